@@ -1,0 +1,99 @@
+// Why a lot weighs less than it did, and whether that's more than the cooperative allows.
+import ./amounts { Milligrams, Moisture, Percent, Reading, milligrams, per_mille }
+import ./coffee { Coffee }
+
+// The kinds of step after which a lot is weighed. A `check` leaves it in the same stage.
+pub table Work | label: Str {
+  drying       | "Drying"
+  hulling      | "Hulling"
+  grading      | "Grading"
+  check        | "Check weighing"
+}
+
+pub type Allowance = Percent where 0 <= it <= 50, "Give a percentage from 0 to 50."
+
+// How much of its dry weight a lot may lose in each kind of step. Hulling's has to cover the husk.
+// `husk` only says how much of that loss to call husk, and has no say in what's held.
+pub data Allowances {
+  drying: Allowance = 2.0,
+  hulling: Allowance = 20.0,
+  grading: Allowance = 1.0,
+  check: Allowance = 0.5,
+  husk: Allowance = 18.0,
+}
+
+pub fn Allowances.of(self, work: Work) -> Allowance {
+  match work {
+    :drying => @drying
+    :hulling => @hulling
+    :grading => @grading
+    :check => @check
+  }
+}
+
+// Coffee can't gain dry weight, so a gain of more than a meter's error means that a reading is
+// wrong, or that water is being counted as coffee.
+pub const allowed_gain: Percent = 1.0
+
+// A lot's weighing after some work, with the allowances that were in force at the time.
+pub data Step { work: Work, before: Coffee, after: Reading, allowances: Allowances }
+
+pub fn Step.allowance(self) -> Allowance { @allowances.of(@work) }
+
+pub fn Step.dry_lost(self) -> Milligrams { @before.dry.total - @after.dry() }
+
+pub fn Step.needs_reason(self) -> Bool {
+  spec kept = @after.dry() * 1000
+  claim result
+    == (kept < @before.dry.total * (1000 - @allowance().units) or kept > @before.dry.total * 1010)
+
+  lost = @dry_lost() * per_mille
+  lost > @allowance().units * @before.dry.total or -lost > allowed_gain.units * @before.dry.total
+}
+
+// The share of its dry weight that the lot lost, which is negative for a gain. It's rounded away
+// from zero, so that a step that's over its allowance never seems to be just at it.
+pub fn Step.dry_lost_percent(self) -> Percent {
+  claim @needs_reason() == (result > @allowance() or -result.units > allowed_gain.units)
+
+  tenths = (@dry_lost().abs() * per_mille).ceil_div(@before.dry.total)
+  Percent.units(if @dry_lost() < 0 { -tenths } else { tenths })
+}
+
+// The part of the dry weight lost that's put down to husk.
+pub fn Step.dry_husk(self) -> Milligrams {
+  claim 0 <= result <= max(0, @dry_lost())
+  claim result * per_mille <= @before.dry.total * @allowances.husk.units
+
+  if @work != :hulling { return 0 }
+  min(max(0, @dry_lost()), @before.dry.total * @allowances.husk.units / per_mille)
+}
+
+// A drop in weight on the scale, by its cause. `water` is negative if the coffee took some up, and
+// `unexplained` is if it gained dry weight.
+pub data Loss { water: Milligrams = 0, husk: Milligrams = 0, unexplained: Milligrams = 0 }
+
+pub fn Loss.total(self) -> Milligrams { @water + @husk + @unexplained }
+
+pub fn Step.loss(self) -> Loss {
+  claim result.water + result.husk + result.unexplained
+    == @before.weight - milligrams(@after.weight)
+
+  // Coffee that goes missing is never passed off as water, and water is never called a loss.
+  claim (result.unexplained > 0) == (@dry_lost() > @dry_husk())
+  claim (result.unexplained == 0) == (@dry_lost() == @dry_husk())
+  claim result.husk >= 0 and (@work == :hulling or result.husk == 0)
+
+  expected = weight_at(@after.moisture, @before.dry.total)
+  without_husk = weight_at(@after.moisture, @before.dry.total - @dry_husk())
+  Loss {
+    water: @before.weight - expected,
+    husk: expected - without_husk,
+    unexplained: without_husk - milligrams(@after.weight),
+  }
+}
+
+// What coffee of this dry weight shows on the scale at this moisture.
+fn weight_at(moisture: Moisture, dry: Milligrams) -> Milligrams {
+  dry * per_mille / (per_mille - moisture.units)
+}
