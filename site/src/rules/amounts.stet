@@ -9,6 +9,8 @@ pub type Moisture = Percent where 0 <= it <= 80, "Give a moisture from 0 to 80%.
 pub type Proceeds = Int
   where 1 <= it <= 1_000_000_000_000, "Give whole pesos, from 1 to a trillion."
 
+pub type Words = Text where not it.is_blank(), "Write something here."
+
 // A tenth of a percent of a tenth of a kilo is 100 mg, so a reading's dry weight is never rounded.
 pub type Milligrams = Int
 

@@ -1,75 +1,215 @@
 // The board, and everything that can be done to its lots.
 import time
-import ./amounts { ScaleWeight, milligrams }
+import ./amounts { Proceeds, ScaleWeight, Words, milligrams }
 import ./coffee { Coffee }
-import ./lots { Delivery, Lot, LotId, is_credited_dry }
+import ./losses { Allowances, Step }
+import ./lots { Delivery, Grade, Hold, Lot, LotId, Origin, Reason, Sale, Weighing, stage_after }
 import ./shares { FarmId }
 
 pub table Refusal | message: Str {
   gone            | "That lot is no longer on the board."
+  held            | "That lot is held until someone records a reason."
+  not_held        | "That lot isn't held."
+  sold            | "That lot has been sold."
+  out_of_order    | "A lot moves forward one stage at a time."
   cannot_join     | "Only lots in the same stage and of the same grade can be combined."
   too_much        | "That would leave nothing in the lot."
   processed       | "Only a delivery that nothing has been done to can be canceled."
 }
 
-pub type Board { pub readonly lots: List<Lot> = [], pub readonly next_tag: Int = 1 }
-  claim every id, lot in @lots { lot.id == id and is_credited_dry(lot) }
-  // Every milligram of dry coffee that a farm delivered is in a lot on the board.
-  claim every farm: FarmId { @lots.sum(lot => unaccounted(lot, farm)) == 0 }
+// A held step that was put down to a wrong reading. It stays on record, but changed nothing.
+pub data Discard { lot: LotId, hold: Hold, reason: Reason }
 
-spec fn unaccounted(lot: Lot, farm: FarmId) -> Int { lot.delivered_by(farm) - lot.holds_for(farm) }
+pub type Board {
+  pub readonly lots: List<Lot> = [],
+  pub readonly discards: List<Discard> = [],
+  pub readonly allowances: Allowances = Allowances {},
+  next_tag: Int = 1,
+}
+  claim every id, lot in @lots { lot.id == id }
+  claim every lot in @lots { lots.is_credited_dry(lot) }
+  claim every lot in @lots { lots.is_explained(lot) }
+  claim every lot in @lots { lots.is_paid_out(lot) }
+  claim every lot in @lots {
+    if lot.status is :held(hold) {
+      identical(hold.step.before, lot.coffee) and lot.stage != :sold
+    }
+  }
+  // Every milligram of dry coffee that a farm delivered is on the board, or was lost in a step.
+  claim every farm: FarmId { @lots.sum(lot => unaccounted(lot, farm)) == 0 }
+  // Nothing but a reason touches a held lot, and nothing at all touches a sold one.
+  claim every method except [accept, discard, finish] {
+    keeps(old @lots, @lots, lot => lot.is_held())
+  }
+  claim every method { keeps(old @lots, @lots, lot => lot.stage == :sold) }
+
+spec fn unaccounted(lot: Lot, farm: FarmId) -> Int {
+  lot.delivered_by(farm) - lot.holds_for(farm) - lot.lost_by(farm)
+}
+
+spec fn keeps(before: [Lot], after: [Lot], is_kept: fn(Lot) -> Bool) -> Bool {
+  before.size <= after.size
+    and every id, lot in before { not is_kept(lot) or identical(after[id], lot) }
+}
 
 pub fn Board.new() -> Board { Board {} }
 
-fn Board.open_lot(self, id: LotId) -> Lot {
+// The lot that was made last, which is what the latest change left on the board.
+pub fn Board.newest(self) -> read Lot { @lots[@lots.size - 1] }
+
+fn Board.free_lot(self, id: LotId) -> Lot {
   lot = @lots.get(id) else fail Refusal.gone
+  if lot.is_held() { fail Refusal.held }
   if lot.status is not :open { fail Refusal.gone }
+  if lot.stage == :sold { fail Refusal.sold }
   lot
 }
 
+fn Board.hold_on(self, id: LotId) -> Hold {
+  lot = @lots.get(id) else fail Refusal.gone
+  :held(hold) = lot.status else fail Refusal.not_held
+  hold
+}
+
+pub fn Board.set_allowances(edit self, allowances: Allowances) { @allowances = allowances }
+
 pub fn Board.deliver(edit self, day: time.Date, delivery: Delivery) {
-  claim @lots.size == old @lots.size + 1
-  claim @lots[old @lots.size].coffee.dry.total == delivery.reading.dry()
+  claim @lots.size == old @lots.size + 1 and @newest().origin == :delivered(delivery)
 
   coffee = Coffee.delivered(delivery.farm, delivery.reading)
-  @lots.push(Lot {
-    id: @lots.size,
-    tag: @next_tag,
-    day,
-    stage: :receiving,
-    coffee,
-    origin: :delivered(delivery),
-  })
-
+  origin = Origin.delivered(delivery)
+  @lots.push(Lot { id: @lots.size, tag: @next_tag, day, stage: :receiving, coffee, origin })
   @next_tag += 1
 }
 
 // Takes back a delivery that was entered by mistake.
 pub fn Board.cancel(edit self, id: LotId) {
-  if @open_lot(id).origin is not :delivered(_) { fail Refusal.processed }
+  if @free_lot(id).origin is not :delivered(_) { fail Refusal.processed }
   @lots[id].status = :canceled
 }
 
 // Pours one lot into another, which keeps its tag.
 pub fn Board.combine(edit self, day: time.Date, id: LotId, into: LotId) {
-  (poured, kept) = (@open_lot(id), @open_lot(into))
+  (poured, kept) = (@free_lot(id), @free_lot(into))
   if not poured.can_join(kept) { fail Refusal.cannot_join }
 
+  coffee = kept.coffee.plus(poured.coffee)
   @lots[id].status = :passed_on
   @lots[into].status = :passed_on
-  coffee = kept.coffee.plus(poured.coffee)
   @lots.push(Lot { ..kept, id: @lots.size, day, coffee, origin: :combined, sources: [into, id] })
 }
 
 // Takes some of a lot to make another. The rest keeps its tag.
 pub fn Board.split(edit self, day: time.Date, id: LotId, weight: ScaleWeight) {
-  lot = @open_lot(id)
+  lot = @free_lot(id)
   if milligrams(weight) >= lot.coffee.weight { fail Refusal.too_much }
+  @split_off(day, id, weight, lot.grade)
+}
 
-  (rest, part) = lot.coffee.split_off(milligrams(weight))
-  piece = Lot { ..lot, day, origin: :split, sources: [id] }
+fn Board.split_off(edit self, day: time.Date, id: LotId, weight: ScaleWeight, grade: Grade?) {
+  proved require id < @lots.size and @lots[id].is_free()
+
+  piece = Lot { ..@lots[id], day, origin: :split, sources: [id] }
+  (rest, part) = piece.coffee.split_off(milligrams(weight))
   @lots[id].status = :passed_on
+  @lots.push(Lot { ..piece, id: @lots.size, tag: @next_tag, grade, coffee: part })
   @lots.push(Lot { ..piece, id: @lots.size, coffee: rest })
-  @lots.push(Lot { ..piece, id: @lots.size, tag: @next_tag, coffee: part })
   @next_tag += 1
+}
+
+// The step that this weighing of a lot would be, under today's allowances.
+pub fn Board.step_for(self, lot: Lot, weighing: Weighing) -> Step {
+  Step { work: weighing.work, before: lot.coffee, after: weighing.reading, allowances: @allowances }
+}
+
+// Moves a lot on with its new weight, or holds it where it is if that needs a reason.
+pub fn Board.weigh(edit self, day: time.Date, id: LotId, weighing: Weighing) {
+  claim succeeds
+    == (id < old @lots.size
+      and (old @lots)[id].is_free()
+      and stage_after((old @lots)[id].stage, weighing.work) is not none)
+  claim if succeeds {
+    @lots[id].is_held() == is_out_of_bounds(
+      (old @lots)[id].coffee.dry.total,
+      weighing.reading.dry(),
+      (old @allowances).of(weighing.work).units,
+    )
+  }
+
+  lot = @free_lot(id)
+  if stage_after(lot.stage, weighing.work) is none { fail Refusal.out_of_order }
+
+  hold = Hold { day, step: @step_for(lot, weighing), grades: weighing.grades }
+  if hold.step.needs_reason() { @lots[id].status = :held(hold) } else { @finish(id, hold, none) }
+}
+
+// Whether a dry weight fell by more than so many tenths of a percent, or rose by more than 1%.
+spec fn is_out_of_bounds(before: Int, after: Int, allowed_tenths: Int) -> Bool {
+  (before - after) * 1000 > before * allowed_tenths or (after - before) * 100 > before
+}
+
+// Lets a held step go through, with the loss that it had.
+pub fn Board.accept(edit self, id: LotId, reason: Reason) {
+  claim succeeds == (id < old @lots.size and (old @lots)[id].is_held())
+  claim keeps(old @lots, @lots, lot => lot.id != id)
+
+  @finish(id, @hold_on(id), reason)
+}
+
+// Throws out a held step's weighing, so that the lot can be weighed again.
+pub fn Board.discard(edit self, id: LotId, reason: Reason) {
+  claim if succeeds {
+    @discards.size == old @discards.size + 1 and @discards.last()?.reason == reason
+  }
+
+  claim keeps(old @lots, @lots, lot => lot.id != id)
+
+  @discards.push(Discard { lot: id, hold: @hold_on(id), reason })
+  @lots[id].status = :open
+}
+
+fn Board.finish(edit self, id: LotId, hold: Hold, reason: Reason?) {
+  proved require id < @lots.size and @lots[id].is_on_board() and @lots[id].stage != :sold
+  proved require identical(hold.step.before, @lots[id].coffee)
+  proved require reason is not none or not hold.step.needs_reason()
+  claim keeps(old @lots, @lots, lot => lot.id != id) and @lots[id].status is :passed_on
+
+  lot = copy @lots[id]
+  @lots[id].status = :passed_on
+  @lots.push(Lot {
+    id: @lots.size,
+    tag: lot.tag,
+    day: hold.day,
+    stage: stage_after(lot.stage, hold.step.work) else panic("`weigh` checked the stage"),
+    grade: hold.grades.first()?.grade else lot.grade,
+    coffee: lot.coffee.weighed(hold.step.after),
+    origin: :weighed(hold.step, reason),
+    sources: [id],
+  })
+
+  // The first grade is what's left once the others have been taken out.
+  for portion in hold.grades[min(1, hold.grades.size)..] {
+    invariant @lots.size > old @lots.size and @lots[@lots.size - 1].is_free()
+    invariant keeps(old @lots, @lots, other => other.id != id) and @lots[id].status is :passed_on
+
+    @split_off(hold.day, @lots.size - 1, portion.weight, portion.grade)
+  }
+}
+
+pub fn Board.sell(edit self, day: time.Date, id: LotId, buyer: Words, proceeds: Proceeds) {
+  claim succeeds
+    == (id < old @lots.size and (old @lots)[id].is_free() and (old @lots)[id].stage == :grading)
+  claim if succeeds {
+    @newest().origin is :sold(sale)
+      and sale.proceeds == proceeds
+      and identical(@newest().coffee, (old @lots)[id].coffee)
+  }
+
+  lot = @free_lot(id)
+  if lot.stage != :grading { fail Refusal.out_of_order }
+
+  payments = lot.coffee.dry.divide(proceeds)
+  origin = Origin.sold(Sale { buyer, proceeds, payments })
+  @lots[id].status = :passed_on
+  @lots.push(Lot { ..lot, id: @lots.size, day, stage: :sold, origin, sources: [id] })
 }

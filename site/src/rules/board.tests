@@ -1,4 +1,6 @@
 import ./amounts { Moisture, Reading }
+import ./losses { Work }
+import ./lots { Portion }
 
 const day = time.Date.of(2026, 11, 2) else panic("that's a date")
 const ana = FarmId(0)
@@ -32,7 +34,7 @@ test "combined lots are shared by dry weight" {
 test "both parts of a split have the same mix" {
   var board = pooled()
   board.split(day, 2, 50.0)
-  expect cards(board) == [(1, 150_000, 45_000, 30_000), (3, 50_000, 15_000, 10_000)]
+  expect cards(board) == [(3, 50_000, 15_000, 10_000), (1, 150_000, 45_000, 30_000)]
 }
 
 test "a split has to leave something" {
@@ -53,4 +55,79 @@ test "only an untouched delivery can be canceled" {
   board.deliver(day, delivery(ana, 10.0, 50.0))
   board.cancel(3)
   expect cards(board) == cards(pooled())
+}
+
+fn weighing(work: Work, weight: ScaleWeight, moisture: Moisture) -> Weighing {
+  Weighing { work, reading: Reading { weight, moisture } }
+}
+
+const spill = Reason { by: "Marta", text: "A bed tipped over" }
+
+// Lot 2 is held, having lost a tenth of its dry weight in drying.
+fn held() -> Board {
+  var board = pooled()
+  board.weigh(day, 2, weighing(:drying, 100.0, 10.0))
+  board
+}
+
+test "a step over its allowance changes nothing until there's a reason" {
+  var board = held()
+  expect board.lots[2].is_held() and cards(board) == cards(pooled())
+  board.accept(2, spill)
+  expect cards(board) == [(1, 100_000, 54_000, 36_000)]
+  expect board.newest().stage == :drying
+}
+
+test "there's no way round a hold" {
+  var board = held()
+  board.deliver(day, delivery(ana, 10.0, 50.0))
+  board.set_allowances(Allowances { drying: 50.0 })
+  expect board.weigh(day, 2, weighing(:drying, 111.1, 10.0)) fails Refusal.held
+  expect board.split(day, 2, 1.0) fails Refusal.held
+  expect board.combine(day, 3, 2) fails Refusal.held
+  expect board.sell(day, 2, "Roaster", 1) fails Refusal.held
+}
+
+test "a discarded weighing stays on record, and frees the lot as it was" {
+  var board = held()
+  board.discard(2, spill)
+  expect board.lots == pooled().lots and board.discards.size == 1
+  expect board.accept(2, spill) fails Refusal.not_held
+}
+
+test "a loss stays with the farms that were in the lot" {
+  var board = pooled()
+  board.split(day, 2, 100.0)
+  board.deliver(day, delivery(bea, 100.0, 50.0))
+  board.weigh(day, 5, weighing(:check, 50.0, 50.0))
+  board.accept(5, spill)
+  board.combine(day, 6, 4)
+  expect cards(board) == [(3, 100_000, 30_000, 20_000), (1, 150_000, 30_000, 45_000)]
+}
+
+test "a lot goes through every stage, and each grade is sold by itself" {
+  var board = pooled()
+  expect board.weigh(day, 2, weighing(:hulling, 100.0, 12.0)) fails Refusal.out_of_order
+  board.weigh(day, 2, weighing(:drying, 125.0, 20.0))
+  board.weigh(day, 3, weighing(:hulling, 100.0, 20.0))
+  expect board.sell(day, 4, "Roaster", 1) fails Refusal.out_of_order
+
+  grades: List<Portion> = [
+    Portion { grade: :supremo, weight: 75.0 },
+    Portion { grade: :pasilla, weight: 25.0 },
+  ]
+  board.weigh(day, 4, Weighing {
+    work: :grading,
+    reading: Reading { weight: 100.0, moisture: 20.0 },
+    grades,
+  })
+
+  expect cards(board) == [(3, 25_000, 12_000, 8_000), (1, 75_000, 36_000, 24_000)]
+  expect board.combine(day, 6, 7) fails Refusal.cannot_join
+
+  board.sell(day, 7, "Roaster", 1_000_001)
+  :sold(sale) = board.newest().origin else panic("it was sold")
+  expect board.newest().grade == :supremo
+  expect sale.payments.ranked() == [(ana, 600_001), (bea, 400_000)]
+  expect board.split(day, 8, 1.0) fails Refusal.sold
 }
