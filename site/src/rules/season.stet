@@ -1,0 +1,100 @@
+// A season is the list of all that was recorded in it. Only that list is saved, and the board is
+// rebuilt from it by the same rules, so no file can hold a board that breaks them.
+import json { Json }
+import time
+import unicode
+import ./amounts { Proceeds, Reading, ScaleWeight, Words }
+import ./board { Board, Refusal }
+import ./losses { Allowances }
+import ./lots { Delivery, LotId, Reason, Weighing }
+import ./shares { FarmId }
+
+pub type Action =
+  | deliver(farmer: Words, reading: Reading)
+  | cancel(lot: LotId)
+  | combine(lot: LotId, into: LotId)
+  | split(lot: LotId, weight: ScaleWeight)
+  | weigh(lot: LotId, weighing: Weighing)
+  | accept(lot: LotId, reason: Reason)
+  | discard(lot: LotId, reason: Reason)
+  | sell(lot: LotId, buyer: Words, proceeds: Proceeds)
+  | allow(Allowances)
+  | rename(farm: FarmId, farmer: Words)
+
+pub data Entry { day: time.Date, action: Action }
+
+pub data Journal { title: Words, is_example: Bool = false, entries: List<Entry> }
+pub Journal is Json
+
+// A farm's id is its farmer's position in `farmers`.
+pub type Season {
+  pub readonly journal: Journal,
+  pub readonly farmers: List<Words> = [],
+  pub readonly board: Board = Board(),
+  farms_by_name: Map<Text, FarmId> = Map(),
+}
+
+pub fn Season.new(title: Words, is_example: Bool = false) -> Season {
+  Season { journal: Journal { title, is_example, entries: [] } }
+}
+
+pub fn Season.name_of(self, farm: FarmId) -> Text { @farmers[Int(farm)] }
+
+pub fn Season.farms(self) -> List<FarmId> { List.filled_by(@farmers.size, index => FarmId(index)) }
+
+pub fn Season.farm_named(self, name: Str) -> FarmId? { @farms_by_name.get(name_key(name)) }
+
+// A name matches however it's capitalized or spaced.
+fn name_key(name: Str) -> Text { unicode.name_key(name).words().list().join(" ") }
+
+// Fails with a Refusal if the action isn't allowed now, and then records nothing.
+pub fn Season.record(edit self, day: time.Date, action: Action) {
+  match action {
+    :deliver(farmer, reading) => @board.deliver(day, Delivery { farm: @enroll(farmer), reading })
+    :cancel(lot) => @board.cancel(lot)
+    :combine(lot, into) => @board.combine(day, lot, into)
+    :split(lot, weight) => @board.split(day, lot, weight)
+    :weigh(lot, weighing) => @board.weigh(day, lot, weighing)
+    :accept(lot, reason) => @board.accept(lot, reason)
+    :discard(lot, reason) => @board.discard(lot, reason)
+    :sell(lot, buyer, proceeds) => @board.sell(day, lot, buyer, proceeds)
+    :allow(allowances) => @board.set_allowances(allowances)
+    :rename(farm, farmer) => @rename(farm, farmer)
+  }
+
+  @journal.entries.push(Entry { day, action })
+}
+
+fn Season.enroll(edit self, farmer: Words) -> FarmId {
+  if @farm_named(farmer) is some(farm) { return farm }
+  new_farm = FarmId(@farmers.size)
+  @farmers.push(farmer)
+  @farms_by_name[name_key(farmer)] = new_farm
+  new_farm
+}
+
+fn Season.rename(edit self, farm: FarmId, farmer: Words) {
+  if @farmers.get(Int(farm)) is none { fail Refusal.no_such_farm }
+  if @farm_named(farmer) is some(other) and other != farm { fail Refusal.name_taken }
+  @farms_by_name.swap_remove(name_key(@name_of(farm)))
+  @farms_by_name[name_key(farmer)] = farm
+  @farmers[Int(farm)] = farmer
+}
+
+// Returns none if any entry isn't allowed where it stands.
+pub fn replay(journal: Journal) -> Season? {
+  var season = Season(journal.title, is_example: journal.is_example)
+  for entry in journal.entries {
+    season.record(entry.day, entry.action) catch _ { return none }
+  }
+
+  season
+}
+
+pub Season is StandIn {
+  fn stand_in(self) -> Journal { @journal }
+
+  fn from_stand_in(take journal: Journal) -> Season? { replay(journal) }
+}
+
+pub Season is Json

@@ -1,0 +1,39 @@
+import ./amounts { Moisture }
+import ./example { example_season }
+
+const day = time.Date.of(2026, 11, 2) else panic("that's a date")
+
+fn deliver(farmer: Words, weight: ScaleWeight = 10.0, moisture: Moisture = 50.0) -> Action {
+  :deliver(farmer, Reading { weight, moisture })
+}
+
+test "a farmer is the same however her name is capitalized or spaced" {
+  var season = Season("Test")
+  for name in ["Ana María", "ana  MARÍA ", "Bea"] { season.record(day, deliver(name)) }
+  expect season.farmers == ["Ana María", "Bea"]
+}
+
+test "a farmer can be renamed, but not to another's name" {
+  var season = Season("Test")
+  for name in ["Ana", "Bea"] { season.record(day, deliver(name)) }
+  season.record(day, :rename(FarmId(0), "ANA"))
+  expect season.record(day, :rename(FarmId(0), "bea")) fails Refusal.name_taken
+  expect season.record(day, :rename(FarmId(-1), "Cleo")) fails Refusal.no_such_farm
+  expect season.farmers == ["ANA", "Bea"] and season.journal.entries.size == 3
+}
+
+test "a saved season comes back as it was" {
+  expect json.try_decode<Season>(json.encode(example_season())) == example_season()
+}
+
+test "a file that goes round a hold isn't loaded" {
+  var journal = copy example_season().journal
+  journal.entries.retain(entry => entry.action is not :accept(_, _))
+  expect json.try_decode<Season>(json.encode(journal)) is none
+}
+
+test "the example has something in every stage, and one hold" {
+  cards = example_season().board.lots.filter(lot => lot.is_on_board())
+  expect Set.of(cards.map(lot => lot.stage)).size == 5
+  expect cards.filter(lot => lot.is_held()).map(lot => lot.tag) == [14]
+}
