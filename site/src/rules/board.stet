@@ -3,7 +3,9 @@ import time
 import ./amounts { Proceeds, ScaleWeight, Words, milligrams }
 import ./coffee { Coffee }
 import ./losses { Allowances, Step }
-import ./lots { Delivery, Grade, Hold, Lot, LotId, Origin, Reason, Sale, Weighing, stage_after }
+import ./lots {
+  Delivery, Grade, Hold, Lot, LotId, Origin, Reason, Sale, Stage, Weighing, stage_after,
+}
 import ./shares { FarmId }
 
 pub table Refusal | message: Str {
@@ -55,6 +57,11 @@ spec fn keeps(before: [Lot], after: [Lot], is_kept: fn(Lot) -> Bool) -> Bool {
 }
 
 pub fn Board.new() -> Board { Board {} }
+
+// The cards in one column, in the order of their tags.
+pub fn Board.cards_in(self, stage: Stage) -> List<Lot> {
+  @lots.filter(lot => lot.stage == stage and lot.is_on_board()).sorted_by(lot => lot.tag)
+}
 
 // The lot that was made last, which is what the latest change left on the board.
 pub fn Board.newest(self) -> read Lot { @lots[@lots.size - 1] }

@@ -1,5 +1,7 @@
 // Why a lot weighs less than it did, and whether that's more than the cooperative allows.
-import ./amounts { Milligrams, Moisture, Percent, Reading, milligrams, per_mille }
+import ./amounts {
+  Milligrams, Moisture, Percent, Reading, milligrams, milligrams_per_tenth, per_mille,
+}
 import ./coffee { Coffee }
 
 // The kinds of step after which a lot is weighed. A `check` leaves it in the same stage.
@@ -75,13 +77,25 @@ pub data Loss { water: Milligrams = 0, husk: Milligrams = 0, unexplained: Millig
 
 pub fn Loss.total(self) -> Milligrams { @water + @husk + @unexplained }
 
+pub fn Loss.plus(self, other: Loss) -> Loss {
+  Loss {
+    water: @water + other.water,
+    husk: @husk + other.husk,
+    unexplained: @unexplained + other.unexplained,
+  }
+}
+
 pub fn Step.loss(self) -> Loss {
   claim result.water + result.husk + result.unexplained
     == @before.weight - milligrams(@after.weight)
 
   // Coffee that goes missing is never passed off as water, and water is never called a loss.
-  claim (result.unexplained > 0) == (@dry_lost() > @dry_husk())
-  claim (result.unexplained == 0) == (@dry_lost() == @dry_husk())
+  spec missing = @dry_lost() - @dry_husk()
+  claim if missing > 0 {
+    result.unexplained >= max(0, missing - milligrams_per_tenth / 2)
+  }
+
+  claim if missing == 0 { result.unexplained == 0 }
   claim result.husk >= 0 and (@work == :hulling or result.husk == 0)
 
   expected = weight_at(@after.moisture, @before.dry.total)
@@ -93,7 +107,9 @@ pub fn Step.loss(self) -> Loss {
   }
 }
 
-// What coffee of this dry weight shows on the scale at this moisture.
+// What coffee of this dry weight shows on the scale at this moisture. It's rounded as a scale
+// rounds, so that the losses that the page shows add up.
 fn weight_at(moisture: Moisture, dry: Milligrams) -> Milligrams {
-  dry * per_mille / (per_mille - moisture.units)
+  per_tenth = Reading { weight: 0.1, moisture }.dry()
+  (dry + per_tenth / 2) / per_tenth * milligrams_per_tenth
 }

@@ -1,0 +1,28 @@
+.lot {
+  position: relative;
+  display: grid;
+  grid-template-columns: minmax(0, 1fr);
+  margin: 0;
+  padding: 0.6rem 0.75rem 0.7rem;
+  border: 1px solid var(--border);
+  border-radius: var(--radius);
+  background: var(--card);
+  box-shadow: 0 1px 2px rgb(51 35 26 / 8%);
+  transition: opacity 0.2s;
+}
+
+.lot.aside { opacity: 0.4 }
+.lot.held { border-color: var(--warning-mark) }
+
+header { display: flex; align-items: center; gap: 0.5rem; min-height: 1.75rem }
+h3 { margin: 0; font-family: var(--font-sans); font-size: 0.9rem; white-space: nowrap }
+p { margin: 0 }
+.figure strong { font-family: var(--font-heading); font-size: 1.5rem; line-height: 1.25 }
+.detail { color: var(--muted-foreground); font-size: 0.82rem; overflow-wrap: anywhere }
+.lot :global(.share-bar) { margin-block: 0.55rem 0.45rem }
+
+.owners { margin: 0; padding: 0; font-size: 0.85rem; list-style: none }
+.owners li { display: flex; justify-content: space-between; gap: 0.5rem; margin: 0 }
+.owners :global(.farm-name) { overflow: hidden; text-overflow: ellipsis; white-space: nowrap }
+.owners .number, .owners .more { color: var(--muted-foreground) }
+.owners .followed, .owners .followed .number { color: var(--foreground); font-weight: 700 }
