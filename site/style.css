@@ -48,8 +48,35 @@ h1, h2 { font-family: var(--font-heading) }
 
 .badge.grade-consumo { background: var(--warning-soft); color: var(--warning) }
 
+.form-dialog { width: min(34rem, 100vw - 1.5rem); max-width: none }
+.form-dialog h2 { font-size: 1.4rem }
+
+.fields {
+  display: grid;
+  grid-template-columns: repeat(auto-fit, minmax(8.5rem, 1fr));
+  gap: 0.75rem;
+}
+
+/* What a form would do if it were sent now. */
+.preview {
+  display: grid;
+  gap: 0.75rem;
+  margin: 0;
+  padding: 0.85rem 1rem;
+  border-radius: var(--radius);
+  background: var(--paper);
+}
+
+p.preview { display: block }
+.preview p { margin: 0 }
+
 @media screen {
-  .shell > header { background: var(--roast); color: var(--cream); color-scheme: dark }
+  .shell > header {
+    background: var(--roast);
+    color: var(--cream);
+    color-scheme: dark;
+    padding-inline: 1.5rem;
+  }
 
   .shell > header .brand {
     color: var(--cream);

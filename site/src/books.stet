@@ -1,8 +1,67 @@
 // The season that's open, which is saved in the browser. Other files change it only through here.
+import locale
 import storage
+import time
+import extra/undo
+import ./desk
+import ./rules/amounts { Words }
 import ./rules/example { example_season }
+import ./rules/season { Action, Journal, Season, replay }
 
-live store = storage.slot("coffee-season", example_season(), area: :unsent)
+live store = storage.slot(
+  "coffee-season",
+  example_season(),
+  area: :unsent,
+  on.outside_change: follow_other_tab(),
+)
+
+var history = undo.History<Journal>.new(max_steps: 50)
 
 pub live season = @store.value
 pub live board = @season.board
+pub live farmer_names = in_order(@season.farmers)
+pub live is_unreadable = @store.is_unreadable
+pub live can_undo = @history.can_undo()
+pub live can_redo = @history.can_redo()
+
+fn in_order(farmers: [Words]) -> List<Text> {
+  var names: List<Text> = farmers.map(name => name)
+  locale.sort_by(edit names, name => name)
+  names
+}
+
+pub fn today() -> time.Date { locale.local_date(Clock.now()) else time.date(Clock.now()) }
+
+// Records all the actions as one step to undo, or fails with a Refusal and records none.
+pub fn record(actions: [Action], day: time.Date? = none) {
+  recorded_on = day else today()
+  before = copy @season.journal
+  @store.change(season => for action in actions { season.record(recorded_on, action) })
+  @history.record(before)
+}
+
+// Puts another season in place of this one, which Undo brings back.
+pub fn open(season: Season) {
+  @history.record(copy @season.journal)
+  @store.set(season)
+}
+
+pub fn undo_last() {
+  var journal = copy @season.journal
+  if @history.undo(edit journal) { restore(journal) }
+}
+
+pub fn redo_last() {
+  var journal = copy @season.journal
+  if @history.redo(edit journal) { restore(journal) }
+}
+
+fn restore(journal: Journal) {
+  @store.set(replay(journal) else panic("this was a season before"))
+}
+
+// Undo would now erase the other tab's work, and an open form may be about a lot that has changed.
+fn follow_other_tab() {
+  @history.clear()
+  desk.close_if_stale(@board)
+}

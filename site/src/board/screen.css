@@ -22,3 +22,17 @@
   .summary { grid-template-columns: 1fr }
   .summary h1 { font-size: 1.4rem }
 }
+
+.example {
+  display: flex;
+  align-items: center;
+  justify-content: space-between;
+  gap: 1rem;
+  margin: 0;
+  padding: 0.4rem 0.4rem 0.4rem 0.9rem;
+  border-radius: var(--radius);
+  background: var(--selected);
+  font-size: 0.9rem;
+}
+
+.example button { flex: none }

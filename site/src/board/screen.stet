@@ -1,6 +1,7 @@
 // The board: the season's totals, and then its lots by stage.
-import locale
+import icons { Icon }
 import ../books
+import ../desk
 import ../parts/figures { kg, pesos }
 import ../parts/weight_bar { Slice, WeightBar }
 import ../rules/totals { totals_of }
@@ -12,22 +13,40 @@ pub view BoardScreen() {
 
   <main class="board">
     <title>"Board · Coffee Lot Shares"</title>
+    <Notice/>
     <Summary/>
     <div class="toolbar">
+      <button
+        class="primary"
+        data-tip="Weigh in a farmer's coffee"
+        data-tip-keys="N"
+        on.click={desk.open(:deliver)}
+      >
+        <Icon name={icons.plus}/>"New delivery"
+      </button>
       <p>"Drag a card to the next stage to weigh it, or onto another card to combine them."</p>
       <select aria-label="Follow a farmer" value={edit @followed_name}>
         <option value="">"Follow a farmer…"</option>
-        for name in farmer_names() { <option value={name}>{name}</option> }
+        for name in books.farmer_names { <option value={name}>{name}</option> }
       </select>
     </div>
     <Columns followed={@followed}/>
   </main>
 }
 
-fn farmer_names() -> List<Text> {
-  var names = books.season.farmers.map(name => name)
-  locale.sort_by(edit names, name => name)
-  names
+view Notice() {
+  if books.is_unreadable {
+    <p class="alert danger" role="alert">
+      "The season that was saved in this browser can't be read, so this is the example. Restore a backup to go on."
+    </p>
+  } else if books.season.journal.is_example {
+    <p class="example">
+      <span>
+        "This is a made-up season to try things on. Drag lot 18 onto lot 19: it's heavier, but only by water, so they share equally."
+      </span>
+      <button class="small" on.click={desk.open(:new_season)}>"Start your own"</button>
+    </p>
+  }
 }
 
 view Summary() {

@@ -1,0 +1,77 @@
+// The form for weighing in a farmer's coffee.
+import text_search
+import unicode
+import widgets/combobox { Combobox }
+import ../books
+import ../desk
+import ../parts/figures { kg, kilos }
+import ../rules/amounts { Moisture, Reading, ScaleWeight, Words, milligrams }
+import ./frame { FormDialog, MoistureField, WeightField }
+
+pub view DeliverForm() {
+  var name = ""
+  var weight: ScaleWeight? = none
+  var moisture: Moisture? = none
+  var day = some(books.today())
+  var problem: Text? = none
+
+  live reading = reading_of(@weight, @moisture)
+  live suggestions = books.farmer_names.filter(farmer => text_search.contains(farmer, @name))
+
+  fn submit() {
+    farmer = Words.of(unicode.trim(@name)) else {
+      @problem = "Say whose coffee this is."
+      return
+    }
+
+    read = copy (@reading else return)
+    if @day is some(chosen) and chosen > books.today() {
+      @problem = "That day hasn't come yet."
+      return
+    }
+
+    books.record([:deliver(farmer, read)], day: @day)
+    desk.finish("Lot {books.board.newest().tag}: {kilos(read.weight)} from {farmer}.")
+  }
+
+  <FormDialog
+    title="New delivery"
+    intro="A farmer's share is set by her coffee's dry weight, so water earns nothing."
+    accept="Add to the board"
+    problem={@problem}
+    on.submit={submit()}
+  >
+    <label>
+      "Farmer"
+      <Combobox
+        aria-label="Farmer"
+        autofocus
+        text={@name}
+        options={@suggestions}
+        on.input={@name = value}
+        on.pick={@name = value}
+      >
+        view row(farmer) { {farmer} }
+      </Combobox>
+      if not @name.is_blank() and books.season.farm_named(@name) is none {
+        <small>"This will add a new farmer."</small>
+      }
+    </label>
+    <div class="fields">
+      <WeightField label="Weight" required weight={edit @weight}/>
+      <MoistureField moisture={edit @moisture}/>
+      <label>"Date" <input type="date" required value={edit @day}/></label>
+    </div>
+    if @reading is some(reading) {
+      <p class="preview" role="status">
+        "That's "
+        <strong>"{kg(reading.dry())} of dry coffee"</strong>
+        " and {kg(milligrams(reading.weight) - reading.dry())} of water."
+      </p>
+    }
+  </FormDialog>
+}
+
+pub fn reading_of(weight: ScaleWeight?, moisture: Moisture?) -> Reading? {
+  Reading { weight: try weight, moisture: try moisture }
+}

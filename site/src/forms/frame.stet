@@ -1,0 +1,52 @@
+// The dialog that every form is drawn in, and the fields that several share.
+import widgets/dialog
+import ../desk
+import ../rules/amounts { Moisture, ScaleWeight }
+
+// A click outside doesn't close it, since that would lose what has been typed.
+pub view FormDialog(
+  title: Str,
+  intro: Str,
+  accept: Str,
+  problem: Str? = none,
+  on.submit,
+  children: view(),
+) {
+  <dialog.AlertDialog class="form-dialog" aria-label={title} on.close={desk.close()}>
+    <form on.submit={on.submit()}>
+      <hgroup><h2>{title}</h2><p>{intro}</p></hgroup>
+      children()
+      if problem is some(message) { <p class="alert danger" role="alert">{message}</p> }
+      <footer>
+        <button type="button" on.click={desk.close()}>"Cancel"</button>
+        <button class="primary">{accept}</button>
+      </footer>
+    </form>
+  </dialog.AlertDialog>
+}
+
+pub view WeightField(label: Str, edit weight: ScaleWeight?, ...input) {
+  <label>
+    {label}
+    <span class="input">
+      <input aria-label={label} inputmode="decimal" autocomplete="off" value={edit @weight} .../>
+      "kg"
+    </span>
+  </label>
+}
+
+pub view MoistureField(edit moisture: Moisture?) {
+  <label>
+    "Moisture"
+    <span class="input">
+      <input
+        aria-label="Moisture"
+        inputmode="decimal"
+        autocomplete="off"
+        required
+        value={edit @moisture}
+      />
+      "%"
+    </span>
+  </label>
+}

@@ -1,0 +1,25 @@
+// Steps that the page's tests share.
+import test_tabs { BrowserTab, css, open_tab }
+
+pub fn open_empty_board() -> BrowserTab {
+  tab = open_tab("/")
+  tab.click("Start your own")
+  tab.type("Name", "Test harvest")
+  tab.click("Start the season")
+  tab
+}
+
+pub fn deliver(tab: BrowserTab, farmer: Str, weight: Str, moisture: Str) {
+  tab.click("New delivery")
+  tab.type("Farmer", farmer)
+  tab.type("Weight", weight)
+  tab.type("Moisture", moisture)
+  tab.click("Add to the board")
+}
+
+// The title and the main figure of each card in a stage, as in "Lot 1 100.0 kg".
+pub fn cards(tab: BrowserTab, stage: Str) -> List<Text> {
+  figures = tab.texts(css(".stage-{stage} .figure"))
+  titles = tab.texts(css(".stage-{stage} h3"))
+  List.filled_by(titles.size, index => "{titles[index]} {figures[index]}")
+}
