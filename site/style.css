@@ -48,7 +48,14 @@ h1, h2 { font-family: var(--font-heading) }
 
 .badge.grade-consumo { background: var(--warning-soft); color: var(--warning) }
 
-.form-dialog { width: min(34rem, 100vw - 1.5rem); max-width: none }
+/* A form hangs from the top, so that its fields stay put when a preview appears below them. */
+.form-dialog {
+  width: min(34rem, 100vw - 1.5rem);
+  max-width: none;
+  max-height: 88dvh;
+  margin-block: 8dvh auto;
+}
+
 .form-dialog h2 { font-size: 1.4rem }
 
 .fields {

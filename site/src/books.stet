@@ -3,6 +3,7 @@ import locale
 import storage
 import time
 import extra/undo
+import widgets/toasts
 import ./desk
 import ./rules/amounts { Words }
 import ./rules/example { example_season }
@@ -32,12 +33,20 @@ fn in_order(farmers: [Words]) -> List<Text> {
 
 pub fn today() -> time.Date { locale.local_date(Clock.now()) else time.date(Clock.now()) }
 
-// Records all the actions as one step to undo, or fails with a Refusal and records none.
-pub fn record(actions: [Action], day: time.Date? = none) {
+// Records all the actions as one step to undo. If one is refused, it says why and records none.
+pub fn record(actions: [Action], day: time.Date? = none) -> Bool {
   recorded_on = day else today()
-  before = copy @season.journal
-  @store.change(season => for action in actions { season.record(recorded_on, action) })
+  before = @store.change(season => {
+    journal = copy season.journal
+    for action in actions { season.record(recorded_on, action) }
+    journal
+  }) catch refusal {
+    toasts.show(refusal.message, kind: :error)
+    return false
+  }
+
   @history.record(before)
+  true
 }
 
 // Puts another season in place of this one, which Undo brings back.

@@ -1,9 +1,14 @@
 // Which form is open over the page. There's never more than one.
 import widgets/toasts
 import ./rules/board { Board }
+import ./rules/losses { Work }
 import ./rules/lots { Lot }
 
-pub type Form = deliver | new_season
+// Something that a person can do with one lot.
+pub type Task = weigh(Work) | explain
+
+// A lot's form keeps the lot as it was when the form opened.
+pub type Form = deliver | new_season | allowances | about(Lot, Task)
 
 pub var form: Form? = none
 
@@ -11,9 +16,32 @@ pub fn open(next: Form) { @form = next }
 
 pub fn close() { @form = none }
 
-pub fn finish(news: Str) {
+pub fn finish(news: Str, kind: toasts.Kind = :success) {
   close()
-  toasts.show(news, kind: :success)
+  toasts.show(news, kind: kind)
 }
 
-pub fn close_if_stale(_board: Board) {}
+pub fn close_if_stale(board: Board) {
+  if @form is some(:about(lot, _)) and board.lots.get(lot.id) != lot {
+    finish("Lot {lot.tag} was changed in another tab, so its form has closed.", kind: :warning)
+  }
+}
+
+// What takes a lot to its next stage.
+pub fn next_task(lot: Lot) -> Task? {
+  if lot.is_held() { return :explain }
+  match lot.stage {
+    :receiving => :weigh(:drying)
+    :drying => :weigh(:hulling)
+    :hulling => :weigh(:grading)
+    :grading | :sold => none
+  }
+}
+
+pub table verb(task: Task) -> Str {
+  :weigh(:drying)  => "Dry"
+  :weigh(:hulling) => "Hull"
+  :weigh(:grading) => "Grade"
+  :weigh(:check)   => "Weigh again"
+  :explain         => "Record a reason"
+}

@@ -23,3 +23,11 @@ pub fn cards(tab: BrowserTab, stage: Str) -> List<Text> {
   titles = tab.texts(css(".stage-{stage} h3"))
   List.filled_by(titles.size, index => "{titles[index]} {figures[index]}")
 }
+
+// Fills in and sends the form that a button such as "Dry: lot 1" opens.
+pub fn weigh(tab: BrowserTab, button: Str, weight: Str, moisture: Str) {
+  tab.click(button)
+  tab.type("Weight", weight)
+  tab.type("Moisture", moisture)
+  tab.click(css("dialog .primary"))
+}

@@ -26,3 +26,16 @@ p { margin: 0 }
 .owners :global(.farm-name) { overflow: hidden; text-overflow: ellipsis; white-space: nowrap }
 .owners .number, .owners .more { color: var(--muted-foreground) }
 .owners .followed, .owners .followed .number { color: var(--foreground); font-weight: 700 }
+
+header .more { margin-inline: auto -0.4rem }
+
+.hold {
+  margin-top: 0.55rem;
+  padding: 0.45rem 0.6rem;
+  border-radius: 6px;
+  background: var(--warning-soft);
+  color: var(--warning);
+  font-size: 0.82rem;
+}
+
+.next { justify-content: space-between; width: 100%; margin-top: 0.55rem }

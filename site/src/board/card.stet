@@ -1,7 +1,11 @@
 // One lot's card.
+import icons { Icon }
 import locale
+import widgets/menus
+import ../desk { Task }
 import ../parts/farm_marks { FarmName, ShareBar }
 import ../parts/figures { kg, moisture, per_kilo, percent, pesos, share }
+import ../parts/step_report { verdict }
 import ../rules/lots { Lot }
 import ../rules/shares { FarmId, Shares }
 
@@ -20,6 +24,7 @@ pub view Card(lot: Lot, followed: FarmId?, ...li) {
       if lot.grade is some(grade) {
         <span class="badge grade-{grade.name}">{grade.label}</span>
       }
+      if lot.is_free() { <LotMenu lot={lot}/> }
     </header>
     if lot.origin is :sold(sale) {
       <p class="figure"><strong>{pesos(sale.proceeds)}</strong></p>
@@ -33,7 +38,29 @@ pub view Card(lot: Lot, followed: FarmId?, ...li) {
     }
     <ShareBar shares={lot.coffee.dry} followed={followed}/>
     <Owners dry={lot.coffee.dry} followed={followed}/>
+    if lot.status is :held(hold) {
+      <p class="hold"><strong>"{hold.step.work.label} is held. "</strong>{verdict(hold.step)}</p>
+    }
+    if desk.next_task(lot) is some(task) {
+      <button
+        class="small next"
+        aria-label="{desk.verb(task)}: lot {lot.tag}"
+        on.click={desk.open(:about(lot, task))}
+      >
+        {desk.verb(task)}
+        <Icon name={if lot.is_held() { icons.pen_line } else { icons.arrow_right }}/>
+      </button>
+    }
   </li>
+}
+
+view LotMenu(lot: Lot) {
+  <menus.Menu class="ghost icon small more" aria-label="More for lot {lot.tag}">
+    view label() { <Icon name={icons.ellipsis}/> }
+    for task in [Task.weigh(:check)] key task {
+      <menus.MenuItem on.click={desk.open(:about(lot, task))}>"{desk.verb(task)}…"</menus.MenuItem>
+    }
+  </menus.Menu>
 }
 
 // The largest shares in a lot. A farm that's being followed comes first, however small its share.

@@ -29,6 +29,9 @@ pub view BoardScreen() {
         <option value="">"Follow a farmer…"</option>
         for name in books.farmer_names { <option value={name}>{name}</option> }
       </select>
+      <button on.click={desk.open(:allowances)}>
+        <Icon name={icons.sliders_horizontal}/>"Allowances"
+      </button>
     </div>
     <Columns followed={@followed}/>
   </main>

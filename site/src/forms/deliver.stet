@@ -30,7 +30,7 @@ pub view DeliverForm() {
       return
     }
 
-    books.record([:deliver(farmer, read)], day: @day)
+    if not books.record([:deliver(farmer, read)], day: @day) { return }
     desk.finish("Lot {books.board.newest().tag}: {kilos(read.weight)} from {farmer}.")
   }
 
@@ -72,6 +72,6 @@ pub view DeliverForm() {
   </FormDialog>
 }
 
-pub fn reading_of(weight: ScaleWeight?, moisture: Moisture?) -> Reading? {
+fn reading_of(weight: ScaleWeight?, moisture: Moisture?) -> Reading? {
   Reading { weight: try weight, moisture: try moisture }
 }

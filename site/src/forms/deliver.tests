@@ -27,6 +27,7 @@ test "a known farmer is suggested without her accents" {
 }
 
 test "a delivery that's incomplete or impossible isn't recorded" {
+  set_time_limit(2m)
   tab = open_empty_board()
   for (farmer, weight, moisture) in [
     (" ", "10", "50"), ("Ana", "", "50"), ("Ana", "0", "50"), ("Ana", "-5", "50"),

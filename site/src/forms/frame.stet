@@ -30,7 +30,7 @@ pub view WeightField(label: Str, edit weight: ScaleWeight?, ...input) {
     {label}
     <span class="input">
       <input aria-label={label} inputmode="decimal" autocomplete="off" value={edit @weight} .../>
-      "kg"
+      <span>"kg"</span>
     </span>
   </label>
 }
@@ -46,7 +46,7 @@ pub view MoistureField(edit moisture: Moisture?) {
         required
         value={edit @moisture}
       />
-      "%"
+      <span>"%"</span>
     </span>
   </label>
 }

@@ -27,11 +27,11 @@ pub table stage_after(stage: Stage, work: Work) -> Stage? {
   _          | _        => none
 }
 
-pub table Grade | label: Str | hint: Str {
-  supremo       | "Supremo"  | "Screen 17 and up"
-  excelso       | "Excelso"  | "Screens 14 to 16"
-  consumo       | "Consumo"  | "Small, sound beans"
-  pasilla       | "Pasilla"  | "Broken and defective"
+pub table Grade | label: Str {
+  supremo       | "Supremo"
+  excelso       | "Excelso"
+  consumo       | "Consumo"
+  pasilla       | "Pasilla"
 }
 
 pub data Delivery { farm: FarmId, reading: Reading }

@@ -1,0 +1,36 @@
+import test_tabs { BrowserTab, css }
+import ../helpers { cards, deliver, open_empty_board, weigh }
+
+with test_tabs
+
+fn open_held_lot() -> BrowserTab {
+  tab = open_empty_board()
+  deliver(tab, "Ana", "176", "50")
+  weigh(tab, "Dry: lot 1", "90", "12")
+  tab
+}
+
+test "a held step waits through a reload and a blank reason" {
+  tab = open_held_lot()
+  tab.reload()
+  expect cards(tab, "receiving") == ["Lot 1 176.0 kg"] and not tab.is_visible("More for lot 1")
+  tab.click("Record a reason: lot 1")
+  tab.type("Your name", "Marta")
+  tab.type("What happened", " \u{a0} ")
+  tab.click("Record the reason")
+  expect tab.is_visible("Say what happened, and give your name.")
+  tab.type("What happened", "A sack split")
+  tab.click("Record the reason")
+  expect cards(tab, "drying") == ["Lot 1 90.0 kg"] and tab.is_visible("More for lot 1")
+  expect tab.texts(css(".summary dd")) == ["0.0 kg", "90.0 kg", "76.0 kg", "0.0 kg", "10.0 kg"]
+}
+
+test "a discarded weighing leaves the lot as it was" {
+  tab = open_held_lot()
+  tab.click("Record a reason: lot 1")
+  tab.click("The weighing is wrong, so discard it")
+  tab.type("Your name", "Marta")
+  tab.type("What happened", "I misread the scale")
+  tab.click("Record the reason")
+  expect cards(tab, "receiving") == ["Lot 1 176.0 kg"] and tab.is_visible("Dry: lot 1")
+}

@@ -1,0 +1,62 @@
+import test_tabs { css, open_tab }
+import ../helpers { cards, deliver, open_empty_board, weigh }
+
+with test_tabs
+
+test "the form separates water from unexplained loss, and warns of a hold" {
+  tab = open_empty_board()
+  deliver(tab, "Ana", "176", "50")
+  tab.click("Dry: lot 1")
+  tab.type("Moisture", "12")
+  tab.type("Weight", "95")
+  expect tab.texts(css("dialog dd")) == ["95.0 kg", "76.0 kg", "5.0 kg"]
+  expect tab.is_visible("Dry weight is down 5.0%, over the 2.0% allowed.")
+  expect tab.is_visible("Hold for a reason")
+  tab.type("Weight", "98")
+  expect tab.is_visible("Dry weight is down 2.0%, within the 2.0% allowed.")
+  tab.click("Record")
+  expect cards(tab, "receiving").is_empty() and cards(tab, "drying") == ["Lot 1 98.0 kg"]
+}
+
+test "grading makes a card for each grade that was weighed" {
+  tab = open_tab("/")
+  tab.click("Grade: lot 11")
+  tab.click("Record")
+  expect tab.count(css("dialog .alert")) == 1
+  tab.type("Excelso", "300")
+  tab.type("Pasilla", "70")
+  expect tab.texts(css("dialog dd")) == ["370.0 kg", "0.0 kg", "2.0 kg"]
+  tab.click("Record")
+  expect cards(tab, "grading")[2..] == ["Lot 11 300.0 kg", "Lot 21 70.0 kg"]
+  expect tab.texts(css(".stage-grading .badge"))[2..] == ["Excelso", "Pasilla"]
+}
+
+test "a lot that's weighed again stays in its stage" {
+  tab = open_tab("/")
+  tab.click("More for lot 16")
+  weigh(tab, "Weigh again…", "249.1", "10")
+  expect cards(tab, "drying") == ["Lot 14 346.0 kg", "Lot 16 249.1 kg"]
+}
+
+test "a new allowance applies to the next weighing, and releases nothing" {
+  tab = open_tab("/")
+  tab.click("Allowances")
+  tab.type("Hulling, with the husk", "30")
+  tab.click("Save")
+  weigh(tab, "Hull: lot 16", "180", "11.2")
+  expect cards(tab, "hulling") == ["Lot 11 372.0 kg", "Lot 16 180.0 kg"]
+  expect tab.texts(css(".hold"))
+    == ["Hulling is held. Dry weight is down 23.2%, over the 20.0% allowed."]
+}
+
+test "a form closes if another tab moves its lot, and stays if it moves another" {
+  first = open_tab("/")
+  second = open_tab("/")
+  first.click("Dry: lot 18")
+  first.type("Weight", "135")
+  weigh(second, "Dry: lot 19", "135", "11")
+  expect first.value("Weight") == "135"
+  weigh(second, "Dry: lot 18", "134", "11")
+  expect first.count(css("dialog")) == 0
+  expect cards(first, "drying")[2..] == ["Lot 18 134.0 kg", "Lot 19 135.0 kg"]
+}
