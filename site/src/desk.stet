@@ -1,11 +1,14 @@
 // Which form is open over the page. There's never more than one.
+import locale
 import widgets/toasts
+import ./books
 import ./rules/board { Board }
 import ./rules/losses { Work }
 import ./rules/lots { Lot }
+import ./rules/season { Action }
 
 // Something that a person can do with one lot.
-pub type Task = weigh(Work) | explain
+pub type Task = weigh(Work) | explain | sell | split | combine
 
 // A lot's form keeps the lot as it was when the form opened.
 pub type Form = deliver | new_season | allowances | about(Lot, Task)
@@ -27,6 +30,22 @@ pub fn close_if_stale(board: Board) {
   }
 }
 
+pub fn combine(lots: [Lot], into: Lot) {
+  // Each pouring makes a new lot at the end of the board's list, which takes the next.
+  first_new = books.board.lots.size
+  actions = List.filled_by(lots.size, index => {
+    Action.combine(lots[index].id, if index == 0 { into.id } else { first_new + index - 1 })
+  })
+
+  news = "Lot {into.tag} now includes {locale.list(lots.map(lot => "lot {lot.tag}"))}."
+  if books.record(actions) { finish(news) }
+}
+
+pub fn cancel_delivery(lot: Lot) {
+  news = "The delivery in lot {lot.tag} is canceled."
+  if books.record([:cancel(lot.id)]) { finish(news) }
+}
+
 // What takes a lot to its next stage.
 pub fn next_task(lot: Lot) -> Task? {
   if lot.is_held() { return :explain }
@@ -34,7 +53,8 @@ pub fn next_task(lot: Lot) -> Task? {
     :receiving => :weigh(:drying)
     :drying => :weigh(:hulling)
     :hulling => :weigh(:grading)
-    :grading | :sold => none
+    :grading => :sell
+    :sold => none
   }
 }
 
@@ -44,4 +64,7 @@ pub table verb(task: Task) -> Str {
   :weigh(:grading) => "Grade"
   :weigh(:check)   => "Weigh again"
   :explain         => "Record a reason"
+  :sell            => "Sell"
+  :split           => "Split"
+  :combine         => "Combine"
 }

@@ -31,3 +31,9 @@ pub fn weigh(tab: BrowserTab, button: Str, weight: Str, moisture: Str) {
   tab.type("Moisture", moisture)
   tab.click(css("dialog .primary"))
 }
+
+// The cells of a table's rows, with a bar between each two.
+pub fn rows(tab: BrowserTab, table: Str) -> List<Text> {
+  width = tab.count(css("{table} thead th"))
+  tab.texts(css("{table} tbody td")).chunks(width).map(cells => cells.join(" | "))
+}

@@ -2,6 +2,7 @@
 import icons { Icon }
 import locale
 import widgets/menus
+import ../books
 import ../desk { Task }
 import ../parts/farm_marks { FarmName, ShareBar }
 import ../parts/figures { kg, moisture, per_kilo, percent, pesos, share }
@@ -57,10 +58,21 @@ pub view Card(lot: Lot, followed: FarmId?, ...li) {
 view LotMenu(lot: Lot) {
   <menus.Menu class="ghost icon small more" aria-label="More for lot {lot.tag}">
     view label() { <Icon name={icons.ellipsis}/> }
-    for task in [Task.weigh(:check)] key task {
-      <menus.MenuItem on.click={desk.open(:about(lot, task))}>"{desk.verb(task)}…"</menus.MenuItem>
+    <TaskItem lot={lot} task={:combine} disabled={books.board.partners_of(lot).is_empty()}/>
+    <TaskItem lot={lot} task={:split}/>
+    <TaskItem lot={lot} task={:weigh(:check)}/>
+    if lot.origin is :delivered(_) {
+      <menus.MenuItem class="danger" on.click={desk.cancel_delivery(lot)}>
+        "Cancel this delivery"
+      </menus.MenuItem>
     }
   </menus.Menu>
+}
+
+view TaskItem(lot: Lot, task: Task, disabled: Bool = false) {
+  <menus.MenuItem disabled={disabled} on.click={desk.open(:about(lot, task))}>
+    "{desk.verb(task)}…"
+  </menus.MenuItem>
 }
 
 // The largest shares in a lot. A farm that's being followed comes first, however small its share.

@@ -2,9 +2,12 @@
 import ../desk { Task }
 import ../rules/lots { Lot }
 import ./allowances { AllowancesForm }
+import ./combine { CombineForm }
 import ./deliver { DeliverForm }
 import ./explain { ExplainForm }
 import ./new_season { NewSeasonForm }
+import ./sell { SellForm }
+import ./split { SplitForm }
 import ./weigh { WeighForm }
 
 pub view OpenForm() {
@@ -21,6 +24,9 @@ pub view OpenForm() {
 view LotForm(lot: Lot, task: Task) {
   match task {
     :weigh(work) => <WeighForm lot={lot} work={work}/>
+    :sell => <SellForm lot={lot}/>
+    :split => <SplitForm lot={lot}/>
+    :combine => <CombineForm lot={lot}/>
     :explain => if lot.status is :held(hold) { <ExplainForm lot={lot} hold={hold}/> }
   }
 }

@@ -44,6 +44,7 @@ pub view WeighForm(lot: Lot, work: Work) {
     <div class="fields">
       if work == :grading {
         for index, grade in Grade.all key grade {
+          // allow(old-index): The grades never move.
           <WeightField
             label={grade.label}
             autofocus={index == 0}

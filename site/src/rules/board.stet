@@ -63,6 +63,11 @@ pub fn Board.cards_in(self, stage: Stage) -> List<Lot> {
   @lots.filter(lot => lot.stage == stage and lot.is_on_board()).sorted_by(lot => lot.tag)
 }
 
+// The lots that could be combined with this one.
+pub fn Board.partners_of(self, lot: Lot) -> List<Lot> {
+  @cards_in(lot.stage).filter(other => other.can_join(lot))
+}
+
 // The lot that was made last, which is what the latest change left on the board.
 pub fn Board.newest(self) -> read Lot { @lots[@lots.size - 1] }
 

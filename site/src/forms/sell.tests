@@ -1,0 +1,35 @@
+import test_tabs { css, open_tab }
+import ../helpers { cards, rows }
+
+with test_tabs
+
+// Lot 9 is all from lot 4, whose farms delivered 176.8, 144.7725 and 102.3 kg dry. Their exact
+// shares of 1,000,000 pesos are 417,106.56, 341,547.28 and 241,346.16.
+test "a sale shows each payment first, and they add up to the peso" {
+  tab = open_tab("/")
+  tab.click("Sell: lot 9")
+  tab.type("Proceeds", "1,000,000")
+  expect rows(tab, "dialog") == [
+    "Nubia Cuéllar | 65.0 kg | 41.7% | $417,107",
+    "Jairo Perdomo | 53.2 kg | 34.2% | $341,547",
+    "Luz Marina Ortiz | 37.6 kg | 24.1% | $241,346",
+  ]
+  expect tab.texts(css(".preview"))
+    == ["The payments add up to $1,000,000, which is $5,682 a kilo."]
+  tab.click("Record the sale")
+  expect tab.is_visible("Say who bought it.")
+  tab.type("Buyer", "Café Norte")
+  tab.double_click("Record the sale")
+  expect cards(tab, "sold") == ["Lot 1 $13,639,500", "Lot 7 $5,260,250", "Lot 9 $1,000,000"]
+  expect not tab.is_visible("More for lot 9") and tab.is_visible("More for lot 8")
+}
+
+test "proceeds have to be whole pesos" {
+  typed = each("", "0", "-5", "10.5")
+  tab = open_tab("/")
+  tab.click("Sell: lot 9")
+  tab.type("Buyer", "Café Norte")
+  tab.type("Proceeds", typed)
+  tab.click("Record the sale")
+  expect cards(tab, "sold").size == 2
+}
