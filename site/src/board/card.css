@@ -39,3 +39,17 @@ header .more { margin-inline: auto -0.4rem }
 }
 
 .next { justify-content: space-between; width: 100%; margin-top: 0.55rem }
+
+.lot.movable { cursor: grab; user-select: none; -webkit-touch-callout: none }
+.lot.movable:hover { box-shadow: 0 3px 10px rgb(51 35 26 / 16%) }
+.lot.lifted { opacity: 0.35 }
+.lot.partner { outline: 2px dashed var(--input); outline-offset: -1px }
+.lot.target { outline: 3px solid var(--ring); background: var(--selected) }
+
+@media (prefers-reduced-motion: no-preference) {
+  .lot { animation: arrive 0.3s ease-out }
+}
+
+@keyframes arrive {
+  from { opacity: 0; scale: 0.94 }
+}

@@ -9,16 +9,21 @@ import ../parts/figures { kg, moisture, per_kilo, percent, pesos, share }
 import ../parts/step_report { verdict }
 import ../rules/lots { Lot }
 import ../rules/shares { FarmId, Shares }
+import ./carrying
 
 const farms_listed = 3
 
-pub view Card(lot: Lot, followed: FarmId?, ...li) {
+pub view Card(lot: Lot, followed: FarmId?) {
   <li
     class="lot"
     class.held={lot.is_held()}
     class.aside={followed is some(farm) and lot.coffee.dry.of(farm) == 0}
-    data-tag={lot.tag}
-    ...
+    id="lot-{lot.tag}"
+    class.movable={lot.stage != :sold}
+    class.lifted={carrying.carried?.id == lot.id}
+    class.partner={carrying.carried?.can_join(lot) else false}
+    class.target={carrying.drop is :combine(into) and into.id == lot.id}
+    on.pointerdown={carrying.press(lot, event)}
   >
     <header>
       <h3>"Lot {lot.tag}"</h3>

@@ -47,3 +47,29 @@
   font-size: 0.9rem;
   text-align: center;
 }
+
+.dragging, .dragging :global(*) { cursor: grabbing !important }
+.stage.next { outline: 2px dashed var(--stage); outline-offset: -2px }
+
+.stage.target {
+  outline-style: solid;
+  background: color-mix(in oklab, var(--stage) 16%, var(--well));
+}
+
+.carried {
+  position: fixed;
+  z-index: 50;
+  display: grid;
+  gap: 0.4rem;
+  width: 13rem;
+  padding: 0.65rem 0.75rem;
+  border-radius: var(--radius);
+  background: var(--popover);
+  box-shadow: 0 12px 32px rgb(0 0 0 / 30%);
+  translate: -50% calc(-100% - 10px);
+  rotate: -2deg;
+  pointer-events: none;
+}
+
+.carried small { color: var(--primary-text); font-weight: 600 }
+.carried.refused small { color: var(--destructive) }

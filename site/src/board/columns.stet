@@ -1,21 +1,48 @@
 // The five stages, side by side.
 import icons { Icon }
 import ../books
+import ../parts/farm_marks { ShareBar }
 import ../parts/figures { kg }
-import ../rules/lots { Stage }
+import ../rules/lots { Lot, Stage }
 import ../rules/shares { FarmId }
 import ./card { Card }
+import ./carrying
 
 pub view Columns(followed: FarmId?) {
-  <div class="stages">
+  <div
+    class="stages"
+    class.dragging={carrying.carried is not none}
+    on.touchmove={if carrying.carried is not none { event.prevent_default() }}
+  >
     for stage in Stage.all key stage { <Column stage={stage} followed={followed}/> }
+  </div>
+  if carrying.carried is some(lot) { <Carried lot={lot}/> }
+}
+
+// A small copy of the card, which follows the pointer and says what a drop would do.
+view Carried(lot: Lot) {
+  <div
+    class="carried"
+    class.refused={carrying.drop is :refuse(_)}
+    style.left="{carrying.pointer.x}px"
+    style.top="{carrying.pointer.y}px"
+  >
+    <strong>"Lot {lot.tag} · {kg(lot.coffee.weight)}"</strong>
+    <ShareBar shares={lot.coffee.dry}/>
+    <small>{carrying.drop.caption()}</small>
   </div>
 }
 
 view Column(stage: Stage, followed: FarmId?) {
   live cards = books.board.cards_in(stage)
+  live is_next = carrying.carried is some(lot) and lot.stage.next == stage
 
-  <section class="stage stage-{stage.name}" aria-label={stage.label}>
+  <section
+    class="stage stage-{stage.name}"
+    class.next={@is_next}
+    class.target={@is_next and carrying.drop is :begin(_)}
+    aria-label={stage.label}
+  >
     <header>
       <Icon name={icon_of(stage)}/>
       <h2>{stage.label}</h2>

@@ -4,6 +4,7 @@ import ../books
 import ../desk
 import ../parts/figures { kg, pesos }
 import ../parts/weight_bar { Slice, WeightBar }
+import ../rules/board { Board }
 import ../rules/totals { totals_of }
 import ./columns { Columns }
 
@@ -45,11 +46,19 @@ view Notice() {
   } else if books.season.journal.is_example {
     <p class="example">
       <span>
-        "This is a made-up season to try things on. Drag lot 18 onto lot 19: it's heavier, but only by water, so they share equally."
+        "This is a made-up season to try things on."
+        if is_untouched(books.board) {
+          " Drag lot 18 onto lot 19: it's heavier, but only by water, so they share equally."
+        }
       </span>
       <button class="small" on.click={desk.open(:new_season)}>"Start your own"</button>
     </p>
   }
+}
+
+// Whether the two deliveries that the tip is about are still waiting.
+fn is_untouched(board: Board) -> Bool {
+  board.cards_in(:receiving).count(lot => lot.tag is 18 | 19 and lot.origin is :delivered(_)) == 2
 }
 
 view Summary() {

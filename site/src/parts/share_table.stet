@@ -10,7 +10,7 @@ data Owner { farm: Int, farmer: Text, dry: Int, payment: Int }
 pub Owner is fields.Fields
 
 const share_columns: List<data_table.Column> = [
-  data_table.column("farmer", "Farmer"),
+  data_table.column("farmer", "Farmer", width: 180, cell_class: "wrap"),
   data_table.column("dry", "Dry weight"),
   data_table.column("share", "Share", numeric: true, has_data: false),
 ]

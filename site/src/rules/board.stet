@@ -10,7 +10,7 @@ import ./shares { FarmId }
 
 pub table Refusal | message: Str {
   gone            | "That lot is no longer on the board."
-  held            | "That lot is held until someone records a reason."
+  held            | "A held lot stays as it is until someone records a reason."
   not_held        | "That lot isn't held."
   sold            | "That lot has been sold."
   out_of_order    | "A lot moves forward one stage at a time."

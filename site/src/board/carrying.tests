@@ -1,0 +1,90 @@
+import test_tabs { BrowserTab, css, open_blank_tab, open_tab, wait }
+import ../helpers { cards }
+
+with test_tabs
+
+fn open_wide() -> BrowserTab {
+  tab = open_tab("/")
+  tab.resize(1440, 1000)
+  tab
+}
+
+fn carry(tab: BrowserTab, tag: Int, over: Str) {
+  tab.point_at(css("#lot-{tag} .figure"), 20.0, 10.0)
+  tab.pointer_down()
+  tab.point_at(css(over), 30.0, 15.0)
+}
+
+test "dropping a card on another combines them, and the wetter one earns no more" {
+  tab = open_wide()
+  expect tab.has_text(css(".example"), "Drag lot 18 onto lot 19")
+  carry(tab, 18, "#lot-19")
+  expect tab.texts(css(".carried small")) == ["Combine them"]
+  tab.pointer_up()
+  expect cards(tab, "receiving") == ["Lot 19 440.0 kg", "Lot 20 132.5 kg"]
+  expect tab.texts(css("#lot-19 .owners li")) == ["Amparo Quintero 50.0%", "Jairo Perdomo 50.0%"]
+  expect not tab.has_text(css(".example"), "Drag lot 18 onto lot 19")
+}
+
+test "dropping a card in the next stage asks for what that needs, and moves nothing yet" {
+  tab = open_wide()
+  for (tag, over, title) in [
+    (18, "#lot-16", "Drying: lot 18"),
+    (14, ".stage-hulling", "Lot 14 is held"),
+    (9, ".stage-sold", "Sell lot 9"),
+  ] {
+    carry(tab, tag, over)
+    tab.pointer_up()
+    expect tab.texts(css("dialog h2")) == [title]
+    tab.press("escape")
+  }
+
+  expect tab.is_disabled("Undo")
+}
+
+test "a drop that isn't allowed says why" {
+  tab = open_wide()
+  for (tag, over, why) in [
+    (18, ".stage-hulling", "A lot moves forward one stage at a time."),
+    (11, ".stage-drying", "A lot moves forward one stage at a time."),
+    (16, "#lot-14", "A held lot stays as it is until someone records a reason."),
+    (8, "#lot-9", "Only lots in the same stage and of the same grade can be combined."),
+  ] {
+    carry(tab, tag, over)
+    expect tab.texts(css(".carried small")) == [why]
+    tab.pointer_up()
+  }
+
+  expect tab.is_disabled("Undo") and tab.count(css("dialog")) == 0
+}
+
+test "Escape gives up a drag" {
+  tab = open_wide()
+  carry(tab, 18, "#lot-19")
+  tab.press("escape")
+  expect tab.count(css(".carried")) == 0
+  tab.pointer_up()
+  expect cards(tab, "receiving").size == 3
+}
+
+test "a card that's undone in the air isn't dropped" {
+  tab = open_wide()
+  carry(tab, 18, "#lot-19")
+  tab.pointer_up()
+  carry(tab, 19, ".stage-drying")
+  tab.press("ctrl+z")
+  tab.pointer_up()
+  expect tab.count(css("dialog, .carried")) == 0 and cards(tab, "receiving").size == 3
+}
+
+test "a finger lifts a card by resting on it" {
+  tab = open_blank_tab()
+  tab.add_touch_screen()
+  tab.resize(1440, 1000)
+  tab.visit("/")
+  tab.finger_down(css("#lot-18 .figure"), 20.0, 10.0)
+  wait(1s)
+  tab.finger_move(css("#lot-19"), 30.0, 15.0)
+  tab.finger_up()
+  expect cards(tab, "receiving") == ["Lot 19 440.0 kg", "Lot 20 132.5 kg"]
+}
