@@ -1,15 +1,27 @@
 // A board on which a cooperative follows each farm's coffee, from its delivery to its sale.
 import icons { Icon }
+import router
 import site
 import widgets/shortcuts { Command }
 import widgets/toasts
 import widgets/tooltips
-import ./board/screen { BoardScreen }
+import ./board/overview { BoardScreen }
 import ./books
 import ./desk
+import ./farmers/roster { FarmersScreen }
+import ./farmers/statement { Statement }
 import ./forms/open_form { OpenForm }
 
 const config = site.Config { base: "./" }
+
+// The screen is named in the query and not the path, so that any host can serve the page as it is.
+table Section | label: Str | icon: icons.Drawing {
+  board       | "Board"    | icons.kanban
+  farmers     | "Farmers"  | icons.users
+}
+
+live section = Section.from_name(router.query("view") else "") else :board
+live farm = books.season.farms().first_where(farm => router.query("farm") == "{Int(farm)}")
 
 type Shortcut = deliver | undo | redo
 
@@ -35,9 +47,16 @@ view Page() {
     on.keydown={if @listener.press(event, commands) is some(shortcut) { run(shortcut) }}
   >
     <header>
-      <a class="brand" href="?">
+      <a class="brand" href="?view=board">
         <Icon name={icons.bean}/><span class="wide-only">"Coffee Lot Shares"</span>
       </a>
+      <nav>
+        for section in Section.all key section {
+          <a href="?view={section.name}" aria-current={if section == @section { "page" }}>
+            <Icon name={section.icon}/>{section.label}
+          </a>
+        }
+      </nav>
       <div class="row tools">
         <button
           class="ghost icon"
@@ -59,7 +78,14 @@ view Page() {
         </button>
       </div>
     </header>
-    <BoardScreen/>
+    match @section {
+      :board => <BoardScreen/>
+      :farmers => if @farm is some(farm) {
+        <Statement key={farm} farm={farm}/>
+      } else {
+        <FarmersScreen/>
+      }
+    }
     <OpenForm/>
     <toasts.ToastList/>
     <tooltips.Tooltips/>

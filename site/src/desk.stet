@@ -6,12 +6,13 @@ import ./rules/board { Board }
 import ./rules/losses { Work }
 import ./rules/lots { Lot }
 import ./rules/season { Action }
+import ./rules/shares { FarmId }
 
 // Something that a person can do with one lot.
 pub type Task = weigh(Work) | explain | sell | split | combine
 
 // A lot's form keeps the lot as it was when the form opened.
-pub type Form = deliver | new_season | allowances | about(Lot, Task)
+pub type Form = deliver | new_season | allowances | rename(FarmId) | about(Lot, Task)
 
 pub var form: Form? = none
 
@@ -25,6 +26,7 @@ pub fn finish(news: Str, kind: toasts.Kind = :success) {
 }
 
 pub fn close_if_stale(board: Board) {
+  if @form is some(:rename(_)) { close() }
   if @form is some(:about(lot, _)) and board.lots.get(lot.id) != lot {
     finish("Lot {lot.tag} was changed in another tab, so its form has closed.", kind: :warning)
   }

@@ -37,7 +37,7 @@ fn aim() {
   }
 
   cards = books.board.cards_in(stage)
-  under = cards.first_where(card => is_over("#lot-{card.tag}", @pointer))
+  under = copy cards.first_where(card => is_over("#lot-{card.tag}", @pointer))
   @drop = drop_for(lot, stage, under)
 }
 

@@ -6,6 +6,7 @@ import ./combine { CombineForm }
 import ./deliver { DeliverForm }
 import ./explain { ExplainForm }
 import ./new_season { NewSeasonForm }
+import ./rename { RenameForm }
 import ./sell { SellForm }
 import ./split { SplitForm }
 import ./weigh { WeighForm }
@@ -16,6 +17,7 @@ pub view OpenForm() {
       :deliver => <DeliverForm/>
       :new_season => <NewSeasonForm/>
       :allowances => <AllowancesForm/>
+      :rename(farm) => <RenameForm key={farm} farm={farm}/>
       :about(lot, task) => <LotForm key={(lot.id, task)} lot={lot} task={task}/>
     }
   }

@@ -40,16 +40,12 @@ pub type Board {
     }
   }
   // Every milligram of dry coffee that a farm delivered is on the board, or was lost in a step.
-  claim every farm: FarmId { @lots.sum(lot => unaccounted(lot, farm)) == 0 }
+  claim every farm: FarmId { @lots.sum(lot => lots.unaccounted(lot, farm)) == 0 }
   // Nothing but a reason touches a held lot, and nothing at all touches a sold one.
   claim every method except [accept, discard, finish] {
     keeps(old @lots, @lots, lot => lot.is_held())
   }
   claim every method { keeps(old @lots, @lots, lot => lot.stage == :sold) }
-
-spec fn unaccounted(lot: Lot, farm: FarmId) -> Int {
-  lot.delivered_by(farm) - lot.holds_for(farm) - lot.lost_by(farm)
-}
 
 spec fn keeps(before: [Lot], after: [Lot], is_kept: fn(Lot) -> Bool) -> Bool {
   before.size <= after.size

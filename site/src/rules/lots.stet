@@ -131,3 +131,17 @@ pub fn Lot.holds_for(self, farm: FarmId) -> Milligrams {
 pub fn Lot.lost_by(self, farm: FarmId) -> Milligrams {
   if @origin is :weighed(step, _) { step.before.dry.of(farm) - @coffee.dry.of(farm) } else { 0 }
 }
+
+// Over all the lots that there have been, this adds up to nothing for every farm.
+pub spec fn unaccounted(lot: Lot, farm: FarmId) -> Int {
+  lot.delivered_by(farm) - lot.holds_for(farm) - lot.lost_by(farm)
+}
+
+pub fn Lot.payment_to(self, farm: FarmId) -> Int {
+  if @origin is :sold(sale) { sale.payments.of(farm) } else { 0 }
+}
+
+// Its tag and any grade, as in "Lot 7, Excelso".
+pub fn Lot.title(self) -> Text {
+  if @grade is some(grade) { "Lot {@tag}, {grade.label}" } else { "Lot {@tag}" }
+}

@@ -1,0 +1,51 @@
+// One farmer's statement, which is written to her and made to be printed.
+import icons { Icon }
+import ../books
+import ../desk
+import ../parts/figures { kg, pesos }
+import ../parts/weight_bar { Slice, WeightBar }
+import ../rules/account { Account, account_of }
+import ../rules/shares { FarmId }
+import ./tables { Tables }
+
+pub view Statement(farm: FarmId) {
+  live name = books.season.name_of(farm)
+  live account = account_of(books.board, farm)
+
+  <main class="statement-page">
+    <title>"{@name} · Coffee Lot Shares"</title>
+    <div class="row controls">
+      <a class="button ghost" href="?view=farmers"><Icon name={icons.arrow_left}/>"All farmers"</a>
+      <button class="ghost end" on.click={desk.open(:rename(farm))}>"Correct the name"</button>
+      <button class="primary" on.click={Window.print()}><Icon name={icons.printer}/>"Print"</button>
+    </div>
+    <article class="statement">
+      <header>
+        <hgroup><p>"Statement · {books.season.journal.title}"</p><h1>{@name}</h1></hgroup>
+        <p class="earned"><span>"Earned so far "</span><strong>{pesos(@account.earned)}</strong></p>
+      </header>
+      <Outcome account={@account}/>
+      <Tables farm={farm}/>
+      <footer>
+        "Your share of a lot is your part of its dry weight. Each payment is that share of the proceeds, to within a peso, and a lot's payments add up exactly. Weights and shares are shown rounded, so they may not."
+      </footer>
+    </article>
+  </main>
+}
+
+view Outcome(account: Account) {
+  <section class="outcome">
+    <p>
+      "You delivered "<strong>{kg(account.weight)}</strong>". Without its water, that's "
+      <strong>"{kg(account.dry)} of dry coffee"</strong>", and this is where it is now."
+    </p>
+    <WeightBar
+      slices={[
+        Slice { fate: :sold, label: "Sold", weight: account.sold },
+        Slice { fate: :in_process, label: "In process", weight: account.in_process },
+        Slice { fate: :husk, label: "Husk, expected", weight: account.husk },
+        Slice { fate: :unexplained, label: "Unexplained", weight: account.unexplained },
+      ]}
+    />
+  </section>
+}

@@ -1,0 +1,64 @@
+import test_tabs { BrowserTab, css, open_tab }
+import ../helpers { rows }
+
+with test_tabs
+
+// The figures here were worked out from the example's readings with exact fractions.
+fn open_luz_marina() -> BrowserTab { open_tab("/?view=farmers&farm=0") }
+
+test "the list has each farmer's totals, and leads to her statement" {
+  tab = open_tab("/")
+  tab.click("Farmers")
+  expect rows(tab, "main") == [
+    "Amparo Quintero | 775.0 kg | 431.4 kg | 261.6 kg | 109.9 kg | $3,629,096",
+    "Edilma Rojas | 419.5 kg | 214.8 kg | 192.6 kg | 0.0 kg | $0",
+    "Hernán Muñoz | 655.5 kg | 310.8 kg | 117.2 kg | 133.7 kg | $4,412,779",
+    "Jairo Perdomo | 538.5 kg | 264.8 kg | 181.4 kg | 51.7 kg | $1,833,477",
+    "Luz Marina Ortiz | 826.0 kg | 449.0 kg | 179.6 kg | 202.8 kg | $6,785,308",
+    "Nubia Cuéllar | 582.0 kg | 306.3 kg | 203.7 kg | 63.1 kg | $2,239,090",
+    "Óscar Tovar | 488.5 kg | 247.6 kg | 246.6 kg | 0.0 kg | $0",
+  ]
+  expect tab.has_text(css("hgroup"), "Together they've earned $18,899,750.")
+  tab.click("Edilma Rojas")
+  expect tab.texts(css("h1")) == ["Edilma Rojas"]
+  expect tab.is_visible("None of your coffee has been sold yet.")
+}
+
+test "a statement follows her deliveries into the lots that sold" {
+  tab = open_luz_marina()
+  expect tab.texts(css(".earned strong, .outcome strong"))
+    == ["$6,785,308", "826.0 kg", "449.0 kg of dry coffee"]
+  expect tab.texts(css(".outcome dd")) == ["202.8 kg", "179.6 kg", "57.4 kg", "9.2 kg"]
+  expect rows(tab, ".sales") == [
+    "Lot 1, Supremo | Dec 1, 2026 | Tostadores del Sur | $13,639,500 | 131.1 kg | 34.1% | $4,651,242",
+    "Lot 7, Excelso | Dec 4, 2026 | Exportadora Andina | $5,260,250 | 71.7 kg | 40.6% | $2,134,066",
+  ]
+  expect rows(tab, ".waiting") == [
+    "Lot 9, Excelso | Grading | 37.6 kg | 24.1%",
+    "Lot 8, Pasilla | Grading | 18.6 kg | 33.5%",
+    "Lot 16 | Drying | 123.5 kg | 55.1%",
+  ]
+  expect rows(tab, ".deliveries") == [
+    "Lot 1 | Nov 2, 2026 | 412.0 kg | 46.0% | 222.5 kg",
+    "Lot 6 | Nov 6, 2026 | 186.0 kg | 45.0% | 102.3 kg",
+    "Lot 16 | Dec 11, 2026 | 228.0 kg | 45.5% | 124.3 kg",
+  ]
+}
+
+test "a name can be corrected, but not to another farmer's, and Undo follows across screens" {
+  tab = open_luz_marina()
+  tab.click("Correct the name")
+  tab.type("Name", "edilma rojas")
+  tab.click("Save")
+  expect tab.is_visible("Another farmer already has that name.")
+  tab.type("Name", "Luz Ortiz")
+  tab.click("Save")
+  tab.click("All farmers")
+  expect tab.is_visible("Luz Ortiz")
+  tab.click("Undo")
+  expect tab.is_visible("Luz Marina Ortiz")
+}
+
+test "an address with no such farm shows the list" {
+  expect open_tab("/?view=farmers&farm=99").texts(css("h1")) == ["Farmers"]
+}
