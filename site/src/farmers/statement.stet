@@ -7,6 +7,7 @@ import ../parts/weight_bar { Slice, WeightBar }
 import ../rules/account { Account, account_of }
 import ../rules/shares { FarmId }
 import ./tables { Tables }
+import ./trail_chart { TrailChart }
 
 pub view Statement(farm: FarmId) {
   live name = books.season.name_of(farm)
@@ -25,6 +26,7 @@ pub view Statement(farm: FarmId) {
         <p class="earned"><span>"Earned so far "</span><strong>{pesos(@account.earned)}</strong></p>
       </header>
       <Outcome account={@account}/>
+      if @account.dry > 0 { <TrailChart farm={farm}/> }
       <Tables farm={farm}/>
       <footer>
         "Your share of a lot is your part of its dry weight. Each payment is that share of the proceeds, to within a peso, and a lot's payments add up exactly. Weights and shares are shown rounded, so they may not."

@@ -1,4 +1,4 @@
-import test_tabs { BrowserTab, css, open_tab }
+import test_tabs { BoundingBox, BrowserTab, css, open_tab }
 import ../helpers { rows }
 
 with test_tabs
@@ -61,4 +61,28 @@ test "a name can be corrected, but not to another farmer's, and Undo follows acr
 
 test "an address with no such farm shows the list" {
   expect open_tab("/?view=farmers&farm=99").texts(css("h1")) == ["Farmers"]
+}
+
+test "the trail draws each of her lots to scale, with its payment at the end" {
+  tab = open_luz_marina()
+  expect tab.texts(css(".stop .amount"))[..3] == ["222.5 kg", "102.3 kg", "124.3 kg"]
+  expect tab.texts(css(".stop.waiting .name")).sorted()
+    == ["Lot 16", "Lot 8, Pasilla", "Lot 9, Excelso"]
+  expect tab.texts(css(".stop.sold text")).sorted()
+    == ["$2,134,066", "$4,651,242", "Lot 1, Supremo", "Lot 7, Excelso"]
+
+  bars = tab.bounding_boxes(css(".stop rect"))
+  expect (bars[0].height / bars[1].height).to_fixed(2) == (222.48 / 102.3).to_fixed(2)
+
+  // Every ribbon runs from the side of one bar to the side of another.
+  ribbons = tab.bounding_boxes(css(".ribbon"))
+  expect ribbons.size == 13
+  for ribbon in ribbons {
+    expect bars.any(bar => touches(ribbon, bar, bar.x + bar.width - ribbon.x))
+    expect bars.any(bar => touches(ribbon, bar, ribbon.x + ribbon.width - bar.x))
+  }
+}
+
+fn touches(ribbon: BoundingBox, bar: BoundingBox, distance: F64) -> Bool {
+  distance.abs() < 2.0 and ribbon.y < bar.y + bar.height and bar.y < ribbon.y + ribbon.height
 }
