@@ -48,6 +48,10 @@ h1, h2 { font-family: var(--font-heading) }
 
 .badge.grade-consumo { background: var(--warning-soft); color: var(--warning) }
 
+main.ledger { max-width: 78rem; width: 100%; margin-inline: auto }
+.ledger > header input { width: 15rem }
+.reason { display: block; max-width: 18rem; font-size: 0.85rem; overflow-wrap: anywhere }
+
 /* A form hangs from the top, so that its fields stay put when a preview appears below them. */
 .form-dialog {
   width: min(34rem, 100vw - 1.5rem);
@@ -85,6 +89,7 @@ p.preview { display: block }
     padding-inline: 1.5rem;
   }
 
+  .shell > header nav [aria-current] { background: rgb(255 255 255 / 12%) }
   .shell > header .brand {
     color: var(--cream);
     font-family: var(--font-heading);

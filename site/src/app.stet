@@ -11,6 +11,7 @@ import ./desk
 import ./farmers/roster { FarmersScreen }
 import ./farmers/statement { Statement }
 import ./forms/open_form { OpenForm }
+import ./losses/log { LossesScreen }
 
 const config = site.Config { base: "./" }
 
@@ -18,6 +19,7 @@ const config = site.Config { base: "./" }
 table Section | label: Str | icon: icons.Drawing {
   board       | "Board"    | icons.kanban
   farmers     | "Farmers"  | icons.users
+  losses      | "Losses"   | icons.droplets
 }
 
 live section = Section.from_name(router.query("view") else "") else :board
@@ -80,6 +82,7 @@ view Page() {
     </header>
     match @section {
       :board => <BoardScreen/>
+      :losses => <LossesScreen/>
       :farmers => if @farm is some(farm) {
         <Statement key={farm} farm={farm}/>
       } else {

@@ -35,7 +35,7 @@ pub view FarmersScreen() {
   live farmers = farmers_in(books.season)
   live table = data_table.table(@farmers, farmer => "{farmer.farm}", columns, default_sort: "name")
 
-  <main class="flow">
+  <main class="flow ledger">
     <title>"Farmers · Coffee Lot Shares"</title>
     <header>
       <hgroup>
@@ -46,24 +46,26 @@ pub view FarmersScreen() {
       </hgroup>
       <data_table.Search table={@table} label="Find a farmer"/>
     </header>
-    <data_table.Table
-      table={@table}
-      label="Farmers"
-      empty="Farmers appear here with their first delivery."
-    >
-      view cell(farmer, field) {
-        match field {
-          "name" => <a class="row-link" href="?view=farmers&farm={farmer.farm}">
-            <FarmName farm={FarmId(farmer.farm)}/>
-          </a>
-          "account.weight" => "{kg(farmer.account.weight)}"
-          "account.dry" => "{kg(farmer.account.dry)}"
-          "account.in_process" => "{kg(farmer.account.in_process)}"
-          "account.sold" => "{kg(farmer.account.sold)}"
-          else => <strong>{pesos(farmer.account.earned)}</strong>
+    <div class="card">
+      <data_table.Table
+        table={@table}
+        label="Farmers"
+        empty="Farmers appear here with their first delivery."
+      >
+        view cell(farmer, field) {
+          match field {
+            "name" => <a class="row-link" href="?view=farmers&farm={farmer.farm}">
+              <FarmName farm={FarmId(farmer.farm)}/>
+            </a>
+            "account.weight" => "{kg(farmer.account.weight)}"
+            "account.dry" => "{kg(farmer.account.dry)}"
+            "account.in_process" => "{kg(farmer.account.in_process)}"
+            "account.sold" => "{kg(farmer.account.sold)}"
+            else => <strong>{pesos(farmer.account.earned)}</strong>
+          }
         }
-      }
-    </data_table.Table>
-    <data_table.Footer table={@table}/>
+      </data_table.Table>
+      if @table.page_count > 1 { <data_table.Footer table={@table}/> }
+    </div>
   </main>
 }

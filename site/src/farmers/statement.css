@@ -14,9 +14,6 @@
   grid-template-columns: minmax(0, 1fr);
   gap: 1.75rem;
   padding: clamp(1rem, 4vw, 2.5rem);
-  border: 1px solid var(--border);
-  border-radius: var(--radius);
-  background: var(--card);
 }
 
 header {

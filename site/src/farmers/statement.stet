@@ -20,7 +20,7 @@ pub view Statement(farm: FarmId) {
       <button class="ghost end" on.click={desk.open(:rename(farm))}>"Correct the name"</button>
       <button class="primary" on.click={Window.print()}><Icon name={icons.printer}/>"Print"</button>
     </div>
-    <article class="statement">
+    <article class="statement card">
       <header>
         <hgroup><p>"Statement · {books.season.journal.title}"</p><h1>{@name}</h1></hgroup>
         <p class="earned"><span>"Earned so far "</span><strong>{pesos(@account.earned)}</strong></p>
