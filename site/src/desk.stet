@@ -9,7 +9,7 @@ import ./rules/season { Action }
 import ./rules/shares { FarmId }
 
 // Something that a person can do with one lot.
-pub type Task = weigh(Work) | explain | sell | split | combine
+pub type Task = weigh(Work) | explain | sell | split | combine | inspect
 
 // A lot's form keeps the lot as it was when the form opened.
 pub type Form = deliver | new_season | allowances | rename(FarmId) | about(Lot, Task)
@@ -69,4 +69,5 @@ pub table verb(task: Task) -> Str {
   :sell            => "Sell"
   :split           => "Split"
   :combine         => "Combine"
+  :inspect         => "Shares and history"
 }

@@ -53,3 +53,10 @@ header .more { margin-inline: auto -0.4rem }
 @keyframes arrive {
   from { opacity: 0; scale: 0.94 }
 }
+
+h3 button {
+  color: inherit;
+  font: inherit;
+  text-decoration: underline dotted var(--input);
+  text-underline-offset: 3px;
+}

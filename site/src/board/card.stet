@@ -14,6 +14,9 @@ import ./carrying
 const farms_listed = 3
 
 pub view Card(lot: Lot, followed: FarmId?) {
+  live next = desk.next_task(lot) else :inspect
+  live next_label = if @next == :inspect { "Payments" } else { desk.verb(@next) }
+
   <li
     class="lot"
     class.held={lot.is_held()}
@@ -26,7 +29,15 @@ pub view Card(lot: Lot, followed: FarmId?) {
     on.pointerdown={carrying.press(lot, event)}
   >
     <header>
-      <h3>"Lot {lot.tag}"</h3>
+      <h3>
+        <button
+          class="link"
+          data-tip={desk.verb(:inspect)}
+          on.click={desk.open(:about(lot, :inspect))}
+        >
+          "Lot {lot.tag}"
+        </button>
+      </h3>
       if lot.grade is some(grade) {
         <span class="badge grade-{grade.name}">{grade.label}</span>
       }
@@ -47,22 +58,21 @@ pub view Card(lot: Lot, followed: FarmId?) {
     if lot.status is :held(hold) {
       <p class="hold"><strong>"{hold.step.work.label} is held. "</strong>{verdict(hold.step)}</p>
     }
-    if desk.next_task(lot) is some(task) {
-      <button
-        class="small next"
-        aria-label="{desk.verb(task)}: lot {lot.tag}"
-        on.click={desk.open(:about(lot, task))}
-      >
-        {desk.verb(task)}
-        <Icon name={if lot.is_held() { icons.pen_line } else { icons.arrow_right }}/>
-      </button>
-    }
+    <button
+      class="small next"
+      aria-label="{@next_label}: lot {lot.tag}"
+      on.click={desk.open(:about(lot, @next))}
+    >
+      {@next_label}
+      <Icon name={if lot.is_held() { icons.pen_line } else { icons.arrow_right }}/>
+    </button>
   </li>
 }
 
 view LotMenu(lot: Lot) {
   <menus.Menu class="ghost icon small more" aria-label="More for lot {lot.tag}">
     view label() { <Icon name={icons.ellipsis}/> }
+    <TaskItem lot={lot} task={:inspect}/>
     <TaskItem lot={lot} task={:combine} disabled={books.board.partners_of(lot).is_empty()}/>
     <TaskItem lot={lot} task={:split}/>
     <TaskItem lot={lot} task={:weigh(:check)}/>

@@ -1,4 +1,5 @@
 // Draws whichever form is open.
+import ../board/details { Details }
 import ../desk { Task }
 import ../rules/lots { Lot }
 import ./allowances { AllowancesForm }
@@ -26,6 +27,7 @@ pub view OpenForm() {
 view LotForm(lot: Lot, task: Task) {
   match task {
     :weigh(work) => <WeighForm lot={lot} work={work}/>
+    :inspect => <Details lot={lot}/>
     :sell => <SellForm lot={lot}/>
     :split => <SplitForm lot={lot}/>
     :combine => <CombineForm lot={lot}/>

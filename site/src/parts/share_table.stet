@@ -10,7 +10,7 @@ data Owner { farm: Int, farmer: Text, dry: Int, payment: Int }
 pub Owner is fields.Fields
 
 const share_columns: List<data_table.Column> = [
-  data_table.column("farmer", "Farmer", width: 180, cell_class: "wrap"),
+  data_table.column("farmer", "Farmer", cell_class: "wrap"),
   data_table.column("dry", "Dry weight"),
   data_table.column("share", "Share", numeric: true, has_data: false),
 ]
@@ -29,15 +29,9 @@ pub view ShareTable(dry: Shares, payments: Shares? = none) {
     share_columns + [data_table.column("payment", "Payment")]
   }
 
-  live table = data_table.table(@owners, owner => "{owner.farm}", @columns, is_paged: false)
+  live table = data_table.table(@owners, owner => "{owner.farm}", @columns)
 
-  <data_table.Table
-    table={@table}
-    label="Shares"
-    cards={false}
-    class="shares"
-    style.max-height="20rem"
-  >
+  <data_table.Table table={@table} label="Shares" class="shares">
     view cell(owner, field) {
       match field {
         "farmer" => <FarmName farm={FarmId(owner.farm)}/>
@@ -47,4 +41,5 @@ pub view ShareTable(dry: Shares, payments: Shares? = none) {
       }
     }
   </data_table.Table>
+  if @table.page_count > 1 { <data_table.Footer table={@table}/> }
 }

@@ -64,6 +64,18 @@ pub fn Board.partners_of(self, lot: Lot) -> List<Lot> {
   @cards_in(lot.stage).filter(other => other.can_join(lot))
 }
 
+// A lot and all those that its coffee came through, from the newest.
+pub fn Board.history_of(self, lot: Lot) -> List<Lot> {
+  var wanted = Set.of([lot.id]), history = List<Lot>()
+  for earlier in reverse @lots {
+    if not wanted.has(earlier.id) { continue }
+    history.push(earlier)
+    for source in earlier.sources { wanted.add(source) }
+  }
+
+  history
+}
+
 // The lot that was made last, which is what the latest change left on the board.
 pub fn Board.newest(self) -> read Lot { @lots[@lots.size - 1] }
 
