@@ -67,6 +67,8 @@ main.ledger { max-width: 78rem; width: 100%; margin-inline: auto }
   grid-template-columns: repeat(auto-fit, minmax(8.5rem, 1fr));
   gap: 0.75rem;
 }
+.fields.choices { grid-template-columns: repeat(auto-fit, minmax(13rem, 1fr)) }
+.choices button { justify-content: start; padding-block: 1.4rem }
 
 /* What a form would do if it were sent now. */
 .preview {

@@ -2,6 +2,7 @@
 import icons { Icon }
 import router
 import site
+import widgets/dialog
 import widgets/shortcuts { Command }
 import widgets/toasts
 import widgets/tooltips
@@ -50,7 +51,7 @@ view Page() {
   >
     <header>
       <a class="brand" href="?view=board">
-        <Icon name={icons.bean}/><span class="wide-only">"Coffee Lot Shares"</span>
+        <Icon name={icons.bean}/>"Coffee Lot Shares"
       </a>
       <nav>
         for section in Section.all key section {
@@ -78,6 +79,9 @@ view Page() {
         >
           <Icon name={icons.redo_2}/>
         </button>
+        <button class="ghost" aria-label="Season" on.click={desk.open(:season_files)}>
+          <Icon name={icons.archive}/><span class="wide-only">"Season"</span>
+        </button>
       </div>
     </header>
     match @section {
@@ -90,6 +94,7 @@ view Page() {
       }
     }
     <OpenForm/>
+    <dialog.ConfirmDialog/>
     <toasts.ToastList/>
     <tooltips.Tooltips/>
   </div>

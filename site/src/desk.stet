@@ -12,7 +12,7 @@ import ./rules/shares { FarmId }
 pub type Task = weigh(Work) | explain | sell | split | combine | inspect
 
 // A lot's form keeps the lot as it was when the form opened.
-pub type Form = deliver | new_season | allowances | rename(FarmId) | about(Lot, Task)
+pub type Form = deliver | new_season | season_files | allowances | rename(FarmId) | about(Lot, Task)
 
 pub var form: Form? = none
 

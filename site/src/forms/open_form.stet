@@ -8,6 +8,7 @@ import ./deliver { DeliverForm }
 import ./explain { ExplainForm }
 import ./new_season { NewSeasonForm }
 import ./rename { RenameForm }
+import ./season_files { SeasonFiles }
 import ./sell { SellForm }
 import ./split { SplitForm }
 import ./weigh { WeighForm }
@@ -17,6 +18,7 @@ pub view OpenForm() {
     match open {
       :deliver => <DeliverForm/>
       :new_season => <NewSeasonForm/>
+      :season_files => <SeasonFiles/>
       :allowances => <AllowancesForm/>
       :rename(farm) => <RenameForm key={farm} farm={farm}/>
       :about(lot, task) => <LotForm key={(lot.id, task)} lot={lot} task={task}/>

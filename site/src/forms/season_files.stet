@@ -1,0 +1,81 @@
+// The dialog for taking the season out of the browser, or putting another in its place.
+import browser
+import icons { Icon }
+import json
+import uploads
+import widgets/dialog
+import ../books
+import ../desk
+import ../rules/example { example_season }
+import ../rules/payroll { payments_csv }
+import ../rules/season { Season }
+
+pub view SeasonFiles() {
+  var problem: Text? = none
+
+  action restore(file: File) {
+    restart if running
+
+    text = await Files.read_text(file) else ""
+    if json.try_decode<Season>(text) is some(season) {
+      await replace_season(season)
+    } else {
+      @problem = "That file isn't a backup of a season, or it breaks the board's rules."
+    }
+  }
+
+  <dialog.Dialog class="form-dialog" aria-label="Season" on.close={desk.close()}>
+    <div class="stack">
+      <hgroup>
+        <h2>{books.season.journal.title}</h2>
+        <p>"This season is kept only in this browser, so download a backup now and then."</p>
+      </hgroup>
+      <div class="fields choices">
+        <button on.click={download("season", "json", json.encode(books.season))}>
+          <Icon name={icons.download}/>"Download a backup"
+        </button>
+        <button on.click={download("payments", "csv", payments_csv(books.season))}>
+          <Icon name={icons.sheet}/>"Download the payments"
+        </button>
+        <uploads.FileButton
+          accept=".json"
+          multiple={false}
+          on.files={for file in value { restore(file) }}
+        >
+          <Icon name={icons.upload}/>"Restore a backup"
+        </uploads.FileButton>
+        <button on.click={desk.open(:new_season)}>
+          <Icon name={icons.sprout}/>"Start a new season"
+        </button>
+      </div>
+      if @problem is some(message) { <p class="alert danger" role="alert">{message}</p> }
+      <footer class="row">
+        <button class="ghost" on.click={await replace_season(example_season())}>
+          "Open the example"
+        </button>
+        <button class="end" on.click={desk.close()}>"Close"</button>
+      </footer>
+    </div>
+  </dialog.Dialog>
+}
+
+fn download(what: Str, extension: Str, text: Str) {
+  Files.download(File([text], "coffee-{what}-{books.today()}.{extension}"))
+}
+
+// Asks first, unless what would be replaced is only the example.
+fn replace_season(season: Season) {
+  if not books.season.journal.is_example {
+    is_sure = await dialog.confirm(
+      "Replace “{books.season.journal.title}”?",
+      detail: "Undo can bring it back only until this page is closed.",
+      accept: "Replace it",
+      is_destructive: true,
+    )
+
+    if not is_sure { return }
+  }
+
+  books.open(season)
+  desk.finish("Opened “{season.journal.title}”.")
+}
