@@ -1,4 +1,5 @@
 import test_tabs { css, open_tab }
+import ./helpers { deliver, open_empty_board, weigh }
 
 with test_tabs
 
@@ -25,4 +26,41 @@ test "the summary says where all the weight went" {
   expect tab.texts(css(".summary p")) == ["4,285.0 kg delivered · $18,899,750 for the farmers"]
   expect tab.texts(css(".summary dd"))
     == ["631.5 kg", "1,781.5 kg", "1,556.1 kg", "274.8 kg", "41.1 kg"]
+}
+
+test "a season goes from two deliveries to a statement" {
+  set_time_limit(2m)
+  tab = open_empty_board()
+  deliver(tab, "Ana", "100", "40")
+  deliver(tab, "Bea", "100", "70")
+  tab.click("More for lot 1")
+  tab.click("Combine…")
+  tab.click("Add lot 2")
+  tab.click("Combine")
+  weigh(tab, "Dry: lot 1", "100", "10")
+  weigh(tab, "Hull: lot 1", "82", "10")
+  tab.click("Grade: lot 1")
+  tab.type("Supremo", "82")
+  tab.click("Record")
+  tab.click("Sell: lot 1")
+  tab.type("Buyer", "Café Norte")
+  tab.type("Proceeds", "1000000")
+  tab.click("Record the sale")
+  expect tab.texts(css(".summary dd")) == ["82.0 kg", "0.0 kg", "100.0 kg", "18.0 kg", "0.0 kg"]
+
+  tab.click("Farmers")
+  expect tab.texts(css("td strong")) == ["$666,667", "$333,333"]
+  tab.click("Bea")
+  expect tab.texts(css(".outcome dd")) == ["24.6 kg", "0.0 kg", "5.4 kg", "0.0 kg"]
+}
+
+test "every screen fits a phone" {
+  tab = open_tab(each("/", "/?view=farmers", "/?view=farmers&farm=0", "/?view=losses"))
+  tab.resize(360, 740)
+  expect not tab.overflows_horizontally(css("html"))
+}
+
+test "clicking and typing at random breaks nothing" {
+  set_time_limit(3m)
+  open_tab("/").run_random_steps(80)
 }
