@@ -1,0 +1,55 @@
+// A large cooperative's harvest, with 300 farmers and 3,000 deliveries.
+import json
+import test_tabs { css, open_tab }
+import time
+import ./helpers { deliver, weigh }
+import ./rules/amounts { Reading }
+import ./rules/lots { Portion, Weighing }
+import ./rules/season { Season }
+
+const day = time.Date.of(2026, 11, 2) else panic("that's a date")
+
+// Thirty deliveries of 30 kg dry each are pooled, and go all the way to a sale.
+fn sell_a_batch(edit season: Season, batch: Int) {
+  for index in 0..30 {
+    pool = season.board.lots.size - 1
+    season.record(day, :deliver("Farmer {(batch * 30 + index) % 300}", Reading {
+      weight: 60.0,
+      moisture: 50.0,
+    }))
+
+    if index > 0 { season.record(day, :combine(pool + 1, pool)) }
+  }
+
+  green = Reading { weight: 820.0, moisture: 10.0 }
+  for weighing in [
+    Weighing { work: :drying, reading: Reading { weight: 995.3, moisture: 10.0 } },
+    Weighing { work: :hulling, reading: green },
+    Weighing {
+      work: :grading,
+      reading: green,
+      grades: [Portion { grade: :excelso, weight: 820.0 }],
+    },
+  ] {
+    season.record(day, :weigh(season.board.newest().id, weighing))
+  }
+
+  season.record(day, :sell(season.board.newest().id, "Roaster", 21_000_000))
+}
+
+test "a large season can be opened and worked on" with test_tabs {
+  set_time_limit(3m)
+  var season = Season("Large")
+  for batch in 0..100 { sell_a_batch(edit season, batch) }
+
+  tab = open_tab("/")
+  tab.store(:unsent, "coffee-season", json.encode(season))
+  tab.reload()
+  deliver(tab, "Farmer 7", "176", "50")
+  weigh(tab, "Dry: lot 3001", "100", "12")
+  tab.click("Undo")
+  expect tab.texts(css(".summary strong")) == ["180,176.0 kg", "$2,100,000,000"]
+  tab.click("Farmers")
+  tab.click("Farmer 0")
+  expect tab.texts(css(".earned strong")) == ["$7,000,000"]
+}
