@@ -35,6 +35,7 @@ const commands: List<Command<Shortcut>> = [
 ]
 
 fn run(shortcut: Shortcut) {
+  if desk.form is not none { return }
   match shortcut {
     :deliver => desk.open(:deliver)
     :undo => books.undo_last()

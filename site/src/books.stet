@@ -5,7 +5,6 @@ import time
 import extra/undo
 import widgets/toasts
 import ./desk
-import ./rules/amounts { Words }
 import ./rules/example { example_season }
 import ./rules/season { Action, Journal, Season, replay }
 
@@ -20,13 +19,13 @@ var history = undo.History<Journal>.new(max_steps: 50)
 
 pub live season = @store.value
 pub live board = @season.board
-pub live farmer_names = in_order(@season.farmers)
+pub live farmer_names = in_order(@season.suppliers())
 pub live is_unreadable = @store.is_unreadable
 pub live can_undo = @history.can_undo()
 pub live can_redo = @history.can_redo()
 
-fn in_order(farmers: [Words]) -> List<Text> {
-  var names: List<Text> = farmers.map(name => name)
+fn in_order(take farmers: List<Text>) -> List<Text> {
+  var names = farmers
   locale.sort_by(edit names, name => name)
   names
 }
@@ -55,18 +54,26 @@ pub fn open(season: Season) {
   @store.set(season)
 }
 
+// Takes back the latest entry, even one from before the page was opened.
+pub fn remove_last_entry() {
+  var journal = copy @season.journal
+  journal.entries.pop()
+  open(replay(journal) else panic("this was a season before"))
+}
+
 pub fn undo_last() {
   var journal = copy @season.journal
-  if @history.undo(edit journal) { restore(journal) }
+  if @history.undo(edit journal) { restore(journal, "The last change is undone.") }
 }
 
 pub fn redo_last() {
   var journal = copy @season.journal
-  if @history.redo(edit journal) { restore(journal) }
+  if @history.redo(edit journal) { restore(journal, "The change is back.") }
 }
 
-fn restore(journal: Journal) {
+fn restore(journal: Journal, news: Str) {
   @store.set(replay(journal) else panic("this was a season before"))
+  toasts.show(news, duration: 2s)
 }
 
 // Undo would now erase the other tab's work, and an open form may be about a lot that has changed.

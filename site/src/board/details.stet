@@ -12,8 +12,6 @@ import ../rules/lots { Lot }
 import ../rules/season { Season }
 
 pub view Details(lot: Lot) {
-  live payments = if lot.origin is :sold(sale) { some(sale.payments) } else { none }
-
   <dialog.Sheet side={:right} class="details" aria-label={lot.title()} on.close={desk.close()}>
     <div class="panel">
       <header>
@@ -28,7 +26,12 @@ pub view Details(lot: Lot) {
         </button>
       </header>
       <ShareBar shares={lot.coffee.dry}/>
-      <ShareTable dry={lot.coffee.dry} payments={@payments}/>
+      <ShareTable dry={lot.coffee.dry} payments={lot.sale()?.payments}/>
+      if lot.stage == :sold {
+        <p>
+          <button class="small" on.click={desk.open(:about(lot, :sell))}>"Correct the sale"</button>
+        </p>
+      }
       <h3>"How it came to be"</h3>
       <ol class="history">
         for earlier in without_repeats(books.board.history_of(lot)) { <Event lot={earlier}/> }

@@ -1,5 +1,5 @@
 import test_tabs { css, open_tab }
-import ../helpers { cards, rows }
+import ../helpers { cards, deliver, open_empty_board, rows }
 
 with test_tabs
 
@@ -48,4 +48,13 @@ test "a canceled delivery leaves the board and the totals" {
   tab.click("Cancel this delivery")
   expect cards(tab, "receiving") == ["Lot 18 240.0 kg", "Lot 20 132.5 kg"]
   expect tab.texts(css(".summary strong")) == ["4,085.0 kg", "$18,899,750"]
+}
+
+test "a farmer whose only delivery is canceled is no longer offered" {
+  tab = open_empty_board()
+  deliver(tab, "Ana", "10", "50")
+  deliver(tab, "Anna", "10", "50")
+  tab.click("More for lot 2")
+  tab.click("Cancel this delivery")
+  expect tab.texts(css(".toolbar option")) == ["Follow a farmer…", "Ana"]
 }

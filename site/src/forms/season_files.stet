@@ -2,13 +2,14 @@
 import browser
 import icons { Icon }
 import json
+import locale
 import uploads
 import widgets/dialog
 import ../books
 import ../desk
 import ../rules/example { example_season }
 import ../rules/payroll { payments_csv }
-import ../rules/season { Season }
+import ../rules/season { Action, Season }
 
 pub view SeasonFiles() {
   var problem: Text? = none
@@ -48,6 +49,12 @@ pub view SeasonFiles() {
           <Icon name={icons.sprout}/>"Start a new season"
         </button>
       </div>
+      if books.season.journal.entries.last() is some(entry) {
+        <p class="row last-entry">
+          <span>"The last entry is {describe(entry.action)}, on {locale.date(entry.day)}."</span>
+          <button class="small end" on.click={take_back()}>"Take it back"</button>
+        </p>
+      }
       if @problem is some(message) { <p class="alert danger" role="alert">{message}</p> }
       <footer class="row">
         <button class="ghost" on.click={await replace_season(example_season())}>
@@ -57,6 +64,26 @@ pub view SeasonFiles() {
       </footer>
     </div>
   </dialog.Dialog>
+}
+
+fn take_back() {
+  books.remove_last_entry()
+  desk.finish("The last entry is taken back.")
+}
+
+fn describe(action: Action) -> Text {
+  match action {
+    :deliver(farmer, _) => "a delivery from {farmer}"
+    :cancel(_) => "a canceled delivery"
+    :combine(_, _) => "one lot joining another"
+    :split(_, _) => "a split"
+    :weigh(_, _) => "a weighing"
+    :accept(_, reason) | :discard(_, reason) => "a reason from {reason.by}"
+    :sell(_, buyer, _) => "a sale to {buyer}"
+    :correct_sale(_, _, _) => "a corrected sale"
+    :allow(_) => "a change of allowances"
+    :rename(_, _) => "a corrected name"
+  }
 }
 
 fn download(what: Str, extension: Str, text: Str) {

@@ -60,3 +60,14 @@ test "the page says so if what was saved can't be read" {
   tab.reload()
   expect tab.has_text(css("main .alert"), "can't be read")
 }
+
+test "the last entry can be taken back after a reload" {
+  tab = open_empty_board()
+  deliver(tab, "Ana", "10", "50")
+  deliver(tab, "Bea", "20", "50")
+  tab.reload()
+  tab.click("Season")
+  expect tab.has_text(css(".last-entry"), "a delivery from Bea")
+  tab.click("Take it back")
+  expect cards(tab, "receiving") == ["Lot 1 10.0 kg"]
+}

@@ -1,18 +1,21 @@
 // The form for selling a graded lot, which shows each farmer's payment before it's recorded.
+// For a lot that has been sold, it corrects the sale.
 import unicode
 import ../books
 import ../desk
 import ../parts/figures { kg, per_kilo, pesos }
 import ../parts/share_table { ShareTable }
-import ../rules/amounts { Proceeds, Words }
+import ../rules/amounts { Words }
 import ../rules/lots { Lot }
+import ../rules/season { Action }
 import ./frame { FormDialog }
 
 pub view SellForm(lot: Lot) {
-  var buyer = ""
-  var proceeds: Proceeds? = none
+  var buyer = Text(lot.sale()?.buyer else "")
+  var proceeds = lot.sale()?.proceeds
   var problem: Text? = none
 
+  live is_sold = lot.stage == :sold
   live payments = @proceeds.map(amount => lot.coffee.dry.divide(amount))
 
   fn submit() {
@@ -22,13 +25,19 @@ pub view SellForm(lot: Lot) {
       return
     }
 
-    if not books.record([:sell(lot.id, name, amount)]) { return }
+    action = if @is_sold {
+      Action.correct_sale(lot.id, name, amount)
+    } else {
+      :sell(lot.id, name, amount)
+    }
+
+    if not books.record([action]) { return }
     desk.finish("Lot {lot.tag} sold for {pesos(amount)}.")
   }
 
   <FormDialog
-    title="Sell lot {lot.tag}"
-    intro="This sells all {kg(lot.coffee.weight)}. To sell a part, split the lot first."
+    title={if @is_sold { "Correct the sale of lot {lot.tag}" } else { "Sell lot {lot.tag}" }}
+    intro={intro_for(lot)}
     accept="Record the sale"
     problem={@problem}
     on.submit={submit()}
@@ -58,4 +67,12 @@ pub view SellForm(lot: Lot) {
       </p>
     }
   </FormDialog>
+}
+
+fn intro_for(lot: Lot) -> Text {
+  if lot.stage == :sold {
+    return "These payments take the place of the earlier ones on every statement."
+  }
+
+  "This sells all {kg(lot.coffee.weight)}. To sell a part, split the lot first."
 }

@@ -33,3 +33,16 @@ test "proceeds have to be whole pesos" {
   tab.click("Record the sale")
   expect cards(tab, "sold").size == 2
 }
+
+// Lot 7 is all from lot 1, where Hernán had 178.835 of the 548.39 kg delivered dry.
+test "a corrected sale replaces the payments on a statement" {
+  tab = open_tab("/")
+  tab.click("Payments: lot 7")
+  tab.click("Correct the sale")
+  expect tab.value("Buyer") == "Exportadora Andina"
+  tab.type("Proceeds", "548390")
+  tab.click("Record the sale")
+  expect cards(tab, "sold") == ["Lot 1 $13,639,500", "Lot 7 $548,390"]
+  tab.visit("/?view=farmers&farm=1")
+  expect tab.texts(css(".sales td strong")) == ["$2,697,363", "$178,835"]
+}

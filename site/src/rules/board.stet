@@ -13,6 +13,7 @@ pub table Refusal | message: Str {
   held            | "A held lot stays as it is until someone records a reason."
   not_held        | "That lot isn't held."
   sold            | "That lot has been sold."
+  not_sold        | "That lot hasn't been sold."
   out_of_order    | "A lot moves forward one stage at a time."
   cannot_join     | "Only lots in the same stage and of the same grade can be combined."
   too_much        | "That would leave nothing in the lot."
@@ -41,11 +42,11 @@ pub type Board {
   }
   // Every milligram of dry coffee that a farm delivered is on the board, or was lost in a step.
   claim every farm: FarmId { @lots.sum(lot => lots.unaccounted(lot, farm)) == 0 }
-  // Nothing but a reason touches a held lot, and nothing at all touches a sold one.
+  // Nothing but a reason touches a held lot, and nothing but a correction touches a sold one.
   claim every method except [accept, discard, finish] {
     keeps(old @lots, @lots, lot => lot.is_held())
   }
-  claim every method { keeps(old @lots, @lots, lot => lot.stage == :sold) }
+  claim every method except [correct_sale] { keeps(old @lots, @lots, lot => lot.stage == :sold) }
 
 spec fn keeps(before: [Lot], after: [Lot], is_kept: fn(Lot) -> Bool) -> Bool {
   before.size <= after.size
@@ -234,4 +235,17 @@ pub fn Board.sell(edit self, day: time.Date, id: LotId, buyer: Words, proceeds: 
   origin = Origin.sold(Sale { buyer, proceeds, payments })
   @lots[id].status = :passed_on
   @lots.push(Lot { ..lot, id: @lots.size, day, stage: :sold, origin, sources: [id] })
+}
+
+// Changes the buyer or the proceeds of a sale that was entered wrongly, and pays it out afresh.
+pub fn Board.correct_sale(edit self, id: LotId, buyer: Words, proceeds: Proceeds) {
+  claim if succeeds {
+    @lots[id].origin is :sold(sale) and sale.proceeds == proceeds
+  }
+
+  claim keeps(old @lots, @lots, lot => lot.id != id)
+
+  if id >= @lots.size or @lots[id].stage != :sold { fail Refusal.not_sold }
+  payments = @lots[id].coffee.dry.divide(proceeds)
+  @lots[id].origin = :sold(Sale { buyer, proceeds, payments })
 }

@@ -137,6 +137,10 @@ pub spec fn unaccounted(lot: Lot, farm: FarmId) -> Int {
   lot.delivered_by(farm) - lot.holds_for(farm) - lot.lost_by(farm)
 }
 
+pub fn Lot.sale(self) -> Sale? {
+  if @origin is :sold(sale) { sale } else { none }
+}
+
 pub fn Lot.payment_to(self, farm: FarmId) -> Int {
   if @origin is :sold(sale) { sale.payments.of(farm) } else { 0 }
 }

@@ -18,6 +18,7 @@ pub type Action =
   | accept(lot: LotId, reason: Reason)
   | discard(lot: LotId, reason: Reason)
   | sell(lot: LotId, buyer: Words, proceeds: Proceeds)
+  | correct_sale(lot: LotId, buyer: Words, proceeds: Proceeds)
   | allow(Allowances)
   | rename(farm: FarmId, farmer: Words)
 
@@ -47,6 +48,18 @@ pub fn Season.farm_named(self, name: Str) -> FarmId? { @farms_by_name.get(name_k
 // A name matches however it's capitalized or spaced.
 fn name_key(name: Str) -> Text { unicode.name_key(name).words().list().join(" ") }
 
+// The names of the farmers who have a delivery that wasn't canceled.
+pub fn Season.suppliers(self) -> List<Text> {
+  var farms = Set<FarmId>()
+  for lot in @board.lots {
+    if lot.origin is :delivered(delivery) and lot.status is not :canceled {
+      farms.add(delivery.farm)
+    }
+  }
+
+  @farms().filter(farm => farms.has(farm)).map(farm => @name_of(farm))
+}
+
 // Fails with a Refusal if the action isn't allowed now, and then records nothing.
 pub fn Season.record(edit self, day: time.Date, action: Action) {
   match action {
@@ -58,6 +71,7 @@ pub fn Season.record(edit self, day: time.Date, action: Action) {
     :accept(lot, reason) => @board.accept(lot, reason)
     :discard(lot, reason) => @board.discard(lot, reason)
     :sell(lot, buyer, proceeds) => @board.sell(day, lot, buyer, proceeds)
+    :correct_sale(lot, buyer, proceeds) => @board.correct_sale(lot, buyer, proceeds)
     :allow(allowances) => @board.set_allowances(allowances)
     :rename(farm, farmer) => @rename(farm, farmer)
   }
