@@ -7,7 +7,7 @@
   --font-heading: "Iowan Old Style", "Palatino Linotype", Palatino, Georgia, "Liberation Serif", serif;
   --radius: 10px;
   --paper: light-dark(#faf6ee, #1a1613);
-  --well: light-dark(#f1eadc, #221d19);
+  --well: light-dark(#f1eadc, #100d0b);
   --roast: #33231a;
   --cream: #f6efe3;
 }
@@ -68,7 +68,7 @@ main.ledger { max-width: 78rem; width: 100%; margin-inline: auto }
   gap: 0.75rem;
 }
 .fields.choices { grid-template-columns: repeat(auto-fit, minmax(13rem, 1fr)) }
-.choices button { justify-content: start; padding-block: 1.4rem }
+.choices button { justify-content: start; padding: 0.9rem 1rem }
 
 /* What a form would do if it were sent now. */
 .preview {
@@ -88,7 +88,7 @@ p.preview { display: block }
     background: var(--roast);
     color: var(--cream);
     color-scheme: dark;
-    padding-inline: 1.5rem;
+    padding-inline: clamp(1rem, 2.5vw, 1.5rem);
   }
 
   .shell > header nav [aria-current] { background: rgb(255 255 255 / 12%) }
@@ -100,6 +100,7 @@ p.preview { display: block }
 }
 
 @media print {
-  body { background: none }
+  :root, body { background: none }
+  .shell > header { display: none }
   * { print-color-adjust: exact }
 }

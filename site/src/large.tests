@@ -2,21 +2,25 @@
 import json
 import test_tabs { css, open_tab }
 import time
-import ./helpers { deliver, weigh }
+import ./helpers { deliver, rows, weigh }
 import ./rules/amounts { Reading }
 import ./rules/lots { Portion, Weighing }
 import ./rules/season { Season }
 
 const day = time.Date.of(2026, 11, 2) else panic("that's a date")
 
-// Thirty deliveries of 30 kg dry each are pooled, and go all the way to a sale.
+// Thirty deliveries of 30 kg dry each are pooled, and go all the way to a sale. Farmer 0 is in
+// every batch, so her statement is a long one.
 fn sell_a_batch(edit season: Season, batch: Int) {
   for index in 0..30 {
     pool = season.board.lots.size - 1
-    season.record(day, :deliver("Farmer {(batch * 30 + index) % 300}", Reading {
-      weight: 60.0,
-      moisture: 50.0,
-    }))
+    season.record(
+      day,
+      :deliver("Farmer {if index == 0 { 0 } else { (batch * 30 + index) % 299 + 1 }}", Reading {
+        weight: 60.0,
+        moisture: 50.0,
+      }),
+    )
 
     if index > 0 { season.record(day, :combine(pool + 1, pool)) }
   }
@@ -51,5 +55,6 @@ test "a large season can be opened and worked on" with test_tabs {
   expect tab.texts(css(".summary strong")) == ["180,176.0 kg", "$2,100,000,000"]
   tab.click("Farmers")
   tab.click("Farmer 0")
-  expect tab.texts(css(".earned strong")) == ["$7,000,000"]
+  expect tab.texts(css(".earned strong")) == ["$70,000,000"]
+  expect rows(tab, ".sales").size == 100
 }

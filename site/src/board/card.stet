@@ -46,7 +46,7 @@ pub view Card(lot: Lot, followed: FarmId?) {
     if lot.origin is :sold(sale) {
       <p class="figure"><strong>{pesos(sale.proceeds)}</strong></p>
       <p class="detail">
-        "{kg(lot.coffee.weight)} at {pesos(per_kilo(sale.proceeds, lot.coffee.weight))}"
+        "{kg(lot.coffee.weight)} at {pesos(per_kilo(sale.proceeds, lot.coffee.weight))} a kilo"
       </p>
       <p class="detail">"{sale.buyer}, {locale.date(lot.day, :month_and_day)}"</p>
     } else {

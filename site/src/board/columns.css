@@ -1,6 +1,6 @@
 .stages {
   display: grid;
-  grid-template-columns: repeat(5, minmax(14rem, 1fr));
+  grid-template-columns: repeat(5, minmax(13.5rem, 1fr));
   gap: 0.75rem;
   overflow-x: auto;
   padding-bottom: 0.5rem;

@@ -19,6 +19,7 @@
 
 @media (width < 56rem) {
   .board { padding: 1rem }
+  .toolbar { justify-content: space-between }
   .summary { grid-template-columns: 1fr }
   .summary h1 { font-size: 1.4rem }
 }
@@ -36,3 +37,7 @@
 }
 
 .example button { flex: none }
+
+@media (width < 36rem) {
+  .example { flex-wrap: wrap; gap: 0.4rem; padding: 0.6rem 0.9rem }
+}

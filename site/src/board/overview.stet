@@ -25,12 +25,14 @@ pub view BoardScreen() {
       >
         <Icon name={icons.plus}/>"New delivery"
       </button>
-      <p>"Drag a card to the next stage to weigh it, or onto another card to combine them."</p>
+      <p class="wide-only">
+        "Drag a card to the next stage to weigh it, or onto another card to combine them."
+      </p>
       <select aria-label="Follow a farmer" value={edit @followed_name}>
         <option value="">"Follow a farmer…"</option>
         for name in books.farmer_names { <option value={name}>{name}</option> }
       </select>
-      <button on.click={desk.open(:allowances)}>
+      <button class="wide-only" on.click={desk.open(:allowances)}>
         <Icon name={icons.sliders_horizontal}/>"Allowances"
       </button>
     </div>

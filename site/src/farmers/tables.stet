@@ -46,28 +46,28 @@ fn line_for(lot: Lot, farm: FarmId) -> Line {
 }
 
 const sale_columns: List<Column> = [
-  column("lot", "Lot"),
-  column("day", "Sold"),
-  column("where_to", "Buyer", cell_class: "wrap"),
-  column("proceeds", "Proceeds"),
-  column("dry", "Yours, dry"),
-  column("share", "Share"),
-  column("payment", "Payment"),
+  column("lot", "Lot", sortable: false),
+  column("day", "Sold", sortable: false),
+  column("where_to", "Buyer", sortable: false, cell_class: "wrap"),
+  column("proceeds", "Proceeds", sortable: false),
+  column("dry", "Yours, dry", sortable: false),
+  column("share", "Share", sortable: false),
+  column("payment", "Payment", sortable: false),
 ]
 
 const waiting_columns: List<Column> = [
-  column("lot", "Lot"),
-  column("where_to", "Stage"),
-  column("dry", "Yours, dry"),
-  column("share", "Share"),
+  column("lot", "Lot", sortable: false),
+  column("where_to", "Stage", sortable: false),
+  column("dry", "Yours, dry", sortable: false),
+  column("share", "Share", sortable: false),
 ]
 
 const delivery_columns: List<Column> = [
-  column("lot", "Lot"),
-  column("day", "Delivered"),
-  column("weight", "Weight"),
-  column("moisture", "Moisture"),
-  column("dry", "Dry weight"),
+  column("lot", "Lot", sortable: false),
+  column("day", "Delivered", sortable: false),
+  column("weight", "Weight", sortable: false),
+  column("moisture", "Moisture", sortable: false),
+  column("dry", "Dry weight", sortable: false),
 ]
 
 pub view Tables(farm: FarmId) {

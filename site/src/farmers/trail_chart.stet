@@ -13,7 +13,7 @@ pub view TrailChart(farm: FarmId) {
   <section class="trail farm-{color_of(farm)}">
     <h2>"Your coffee's trail"</h2>
     <p class="muted">
-      "Each bar is your part of a lot, by dry weight. A pale bar is still on the board."
+      "Each bar is your part of a lot, by dry weight. A pale bar is still in process."
     </p>
     <div class="scroller" tabindex="0">
       <svg
@@ -29,18 +29,24 @@ pub view TrailChart(farm: FarmId) {
         for ribbon in @layout.ribbons key (ribbon.from, ribbon.to) {
           <path class="ribbon" d={ribbon.outline()}/>
         }
-        for bar in @layout.bars key bar.lot.id { <Stop bar={bar} farm={farm}/> }
+        for bar in @layout.bars key bar.lot.id {
+          <Stop
+            bar={bar}
+            farm={farm}
+            is_end={not @layout.ribbons.any(ribbon => ribbon.from == bar.lot.id)}
+          />
+        }
       </svg>
     </div>
   </section>
 }
 
-view Stop(bar: Bar, farm: FarmId) {
+view Stop(bar: Bar, farm: FarmId, is_end: Bool) {
   live is_sold = bar.lot.stage == :sold
   live x = bar.x + bar_width + 7.0
   live middle = bar.y + bar.height / 2.0
 
-  <g class="stop" class.waiting={bar.lot.is_on_board() and not @is_sold} class.sold={@is_sold}>
+  <g class="stop" class.waiting={is_end and not @is_sold} class.sold={@is_sold}>
     <rect x={bar.x} y={bar.y} width={bar_width} height={max(bar.height, 1.5)} rx="2"/>
     <text class="name" x={@x} y={@middle - 2.0}>{bar.lot.title()}</text>
     <text class="amount" x={@x} y={@middle + 14.0}>

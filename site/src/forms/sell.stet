@@ -52,6 +52,7 @@ pub view SellForm(lot: Lot) {
             inputmode="numeric"
             autocomplete="off"
             required
+            placeholder="Digits only"
             value={edit @proceeds}
           />
           <span>"pesos"</span>

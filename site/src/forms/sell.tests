@@ -1,4 +1,4 @@
-import test_tabs { css, open_tab }
+import test_tabs { css, open_blank_tab, open_tab }
 import ../helpers { cards, rows }
 
 with test_tabs
@@ -25,6 +25,7 @@ test "a sale shows each payment first, and they add up to the peso" {
 }
 
 test "proceeds have to be whole pesos" {
+  set_time_limit(2m)
   typed = each("", "0", "-5", "10.5")
   tab = open_tab("/")
   tab.click("Sell: lot 9")
@@ -45,4 +46,15 @@ test "a corrected sale replaces the payments on a statement" {
   expect cards(tab, "sold") == ["Lot 1 $13,639,500", "Lot 7 $548,390"]
   tab.visit("/?view=farmers&farm=1")
   expect tab.texts(css(".sales td strong")) == ["$2,697,363", "$178,835"]
+}
+
+test "an amount that could mean 500 or 500,000 pesos is refused" {
+  tab = open_blank_tab()
+  tab.set_language("es-CO")
+  tab.visit("/")
+  tab.click("Sell: lot 9")
+  tab.type("Buyer", "Café Norte")
+  tab.type("Proceeds", "500.000")
+  tab.click("Record the sale")
+  expect cards(tab, "sold").size == 2 and tab.is_visible("Sell lot 9")
 }

@@ -10,8 +10,8 @@ data Owner { farm: Int, farmer: Text, dry: Int, payment: Int }
 pub Owner is fields.Fields
 
 const share_columns: List<data_table.Column> = [
-  data_table.column("farmer", "Farmer", cell_class: "wrap"),
-  data_table.column("dry", "Dry weight"),
+  data_table.column("farmer", "Farmer", sortable: false, cell_class: "wrap"),
+  data_table.column("dry", "Dry weight", sortable: false),
   data_table.column("share", "Share", numeric: true, has_data: false),
 ]
 
@@ -26,7 +26,7 @@ pub view ShareTable(dry: Shares, payments: Shares? = none) {
   live columns = if payments is none {
     share_columns
   } else {
-    share_columns + [data_table.column("payment", "Payment")]
+    share_columns + [data_table.column("payment", "Payment", sortable: false)]
   }
 
   live table = data_table.table(@owners, owner => "{owner.farm}", @columns)

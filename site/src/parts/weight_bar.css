@@ -14,3 +14,7 @@ dl {
 dl div { padding-inline-start: 0.55rem; border-inline-start: 4px solid var(--mark) }
 dt { color: var(--muted-foreground); font-size: 0.8rem; font-weight: 400 }
 dd { margin: 0; font-weight: 600; font-variant-numeric: tabular-nums; white-space: nowrap }
+
+@media (width < 36rem) {
+  dl { display: grid; grid-template-columns: repeat(auto-fill, minmax(6.4rem, 1fr)); gap: 0.5rem }
+}
