@@ -64,3 +64,19 @@ test "clicking and typing at random breaks nothing" {
   set_time_limit(3m)
   open_tab("/").run_random_steps(80)
 }
+
+test "a sold card gives its price by the kilo, and its largest shares" {
+  tab = open_tab("/")
+  expect tab.texts(css("#lot-1 .detail"))
+    == ["433.0 kg at $31,500 a kilo", "Tostadores del Sur, Dec 1"]
+  expect tab.texts(css("#lot-1 .owners li"))
+    == ["Luz Marina Ortiz 34.1%", "Hernán Muñoz 19.8%", "Nubia Cuéllar 16.4%", "and 2 more"]
+}
+
+test "the bars are drawn to scale" {
+  tab = open_tab("/")
+  stripes = tab.bounding_boxes(css("#lot-16 .share-bar span"))
+  expect (stripes[0].width / stripes[1].width - 124.26 / 101.4).abs() < 0.01
+  slices = tab.bounding_boxes(css(".summary .slices span"))
+  expect (slices[0].width / slices[2].width - 631.5 / 1556.1).abs() < 0.01
+}

@@ -39,7 +39,7 @@ test "a delivery that's incomplete or impossible isn't recorded" {
   }
 }
 
-test "a delivery can't be dated in the future" {
+test "a delivery can be dated in the past, but not in the future" {
   tab = open_empty_board()
   tab.click("New delivery")
   tab.type("Farmer", "Ana")
@@ -48,4 +48,8 @@ test "a delivery can't be dated in the future" {
   tab.type("Date", "2999-01-01")
   tab.click("Add to the board")
   expect tab.texts(role(:alert)).has("That day hasn't come yet.")
+  tab.type("Date", "2020-02-03")
+  tab.click("Add to the board")
+  tab.click("Lot 1")
+  expect tab.texts(css(".history small")) == ["Feb 3"]
 }

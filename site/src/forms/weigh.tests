@@ -60,3 +60,31 @@ test "a form closes if another tab moves its lot, and stays if it moves another"
   expect first.count(css("dialog")) == 0
   expect cards(first, "drying")[2..] == ["Lot 18 134.0 kg", "Lot 19 135.0 kg"]
 }
+
+test "each allowance is saved as itself" {
+  tab = open_tab("/?view=losses")
+  chosen = [
+    ("Drying", "3.1"),
+    ("Hulling, with the husk", "22.2"),
+    ("Grading", "1.3"),
+    ("Check weighing", "0.4"),
+    ("Expected husk", "19.5"),
+  ]
+  tab.click("Allowances")
+  for (label, amount) in chosen { tab.type(css("dialog input[aria-label='{label}']"), amount) }
+  tab.click("Save")
+  expect tab.texts(css(".stats .muted")).map(line => Text(line.cut_last(' ').1 else ""))
+    == ["3.1%", "22.2%", "1.3%", "0.4%"]
+  tab.click("Allowances")
+  for (label, amount) in chosen {
+    expect tab.value(css("dialog input[aria-label='{label}']")) == amount
+  }
+}
+
+test "a lot that gains dry weight is held too" {
+  tab = open_empty_board()
+  deliver(tab, "Ana", "176", "50")
+  weigh(tab, "Dry: lot 1", "105", "12")
+  expect tab.texts(css(".hold"))
+    == ["Drying is held. Dry weight is up 5.0%, over the 1.0% allowed for a meter's error."]
+}
