@@ -6,7 +6,7 @@ import ./losses { Allowances, Step }
 import ./lots {
   Delivery, Grade, Hold, Lot, LotId, Origin, Reason, Sale, Stage, Weighing, stage_after,
 }
-import ./shares { FarmId }
+import ./shares { FarmId, is_fair }
 
 pub table Refusal | message: Str {
   gone            | "That lot is no longer on the board."
@@ -113,6 +113,8 @@ pub fn Board.cancel(edit self, id: LotId) {
 
 // Pours one lot into another, which keeps its tag.
 pub fn Board.combine(edit self, day: time.Date, id: LotId, into: LotId) {
+  claim succeeds == (max(id, into) < old @lots.size and (old @lots)[id].can_join((old @lots)[into]))
+
   (poured, kept) = (@free_lot(id), @free_lot(into))
   if not poured.can_join(kept) { fail Refusal.cannot_join }
 
@@ -124,6 +126,11 @@ pub fn Board.combine(edit self, day: time.Date, id: LotId, into: LotId) {
 
 // Takes some of a lot to make another. The rest keeps its tag.
 pub fn Board.split(edit self, day: time.Date, id: LotId, weight: ScaleWeight) {
+  claim if succeeds {
+    spec part = @lots[@lots.size - 2].coffee
+    part.weight == milligrams(weight) and is_fair(part.dry, (old @lots)[id].coffee.dry)
+  }
+
   lot = @free_lot(id)
   if milligrams(weight) >= lot.coffee.weight { fail Refusal.too_much }
   @split_off(day, id, weight, lot.grade)

@@ -141,9 +141,7 @@ pub fn Lot.sale(self) -> Sale? {
   if @origin is :sold(sale) { sale } else { none }
 }
 
-pub fn Lot.payment_to(self, farm: FarmId) -> Int {
-  if @origin is :sold(sale) { sale.payments.of(farm) } else { 0 }
-}
+pub fn Lot.payment_to(self, farm: FarmId) -> Int { @sale()?.payments.of(farm) else 0 }
 
 // Its tag and any grade, as in "Lot 7, Excelso".
 pub fn Lot.title(self) -> Text {
