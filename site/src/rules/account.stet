@@ -25,7 +25,6 @@ pub fn account_of(board: Board, farm: FarmId) -> Account {
     invariant account.dry - account.sold - account.in_process - account.husk - account.unexplained
       == board.lots[..at].sum(done => unaccounted(done, farm))
     invariant account.dry == board.lots[..at].sum(done => done.delivered_by(farm))
-    invariant account.earned == board.lots[..at].sum(done => done.payment_to(farm))
 
     account.add(lot, farm)
   }

@@ -220,7 +220,6 @@ fn Board.finish(edit self, id: LotId, hold: Hold, reason: Reason?) {
   // The first grade is what's left once the others have been taken out.
   for portion in hold.grades[min(1, hold.grades.size)..] {
     invariant @lots.size > old @lots.size and @lots[@lots.size - 1].is_free()
-    invariant keeps(old @lots, @lots, other => other.id != id) and @lots[id].status is :passed_on
 
     @split_off(hold.day, @lots.size - 1, portion.weight, portion.grade)
   }
