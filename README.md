@@ -43,7 +43,7 @@ Everything else is only tested: the forms, dragging, saving, undo, backups, the 
 - A hold ends with a name and a reason, which either accepts the weighing or discards it. Both stay in the log.
 - Odd pesos go to the largest remainders, and in a tie to the farm that joined the lot first. Nothing is deducted from the proceeds.
 - Weights are read to 0.1 kg, and moisture to 0.1%, from 0 to 80%. Farmers are told apart by name, ignoring capitals and spacing.
-- There are no accounts, and this isn't an audit trail. Undo (50 steps, until the page is closed or another tab makes a change) and Season's "Take it back" remove the latest entries outright, even a held weighing. A sale can be corrected at any time, and a delivery canceled until something is done to it.
+- There are no accounts, and this isn't an audit trail. Undo (50 steps, until the page is reloaded or another tab makes a change) and Season's "Take it back" remove the latest entries outright, even a held weighing. A sale can be corrected at any time, and a delivery canceled until something is done to it.
 
 ## The code
 

@@ -32,12 +32,12 @@ fn in_order(take farmers: List<Text>) -> List<Text> {
 
 pub fn today() -> time.Date { locale.local_date(Clock.now()) else time.date(Clock.now()) }
 
-// Records all the actions as one step to undo. If one is refused, it says why and records none.
-pub fn record(actions: [Action], day: time.Date? = none) -> Bool {
+// If the action is refused, this says why and returns false.
+pub fn record(action: Action, day: time.Date? = none) -> Bool {
   recorded_on = day else today()
   before = @store.change(season => {
     journal = copy season.journal
-    for action in actions { season.record(recorded_on, action) }
+    season.record(recorded_on, action)
     journal
   }) catch refusal {
     toasts.show(refusal.message, kind: :error)

@@ -5,7 +5,6 @@ import ./books
 import ./rules/board { Board }
 import ./rules/losses { Work }
 import ./rules/lots { Lot }
-import ./rules/season { Action }
 import ./rules/shares { FarmId }
 
 // Something that a person can do with one lot.
@@ -33,19 +32,13 @@ pub fn close_if_stale(board: Board) {
 }
 
 pub fn combine(lots: [Lot], into: Lot) {
-  // Each pouring makes a new lot at the end of the board's list, which takes the next.
-  first_new = books.board.lots.size
-  actions = List.filled_by(lots.size, index => {
-    Action.combine(lots[index].id, if index == 0 { into.id } else { first_new + index - 1 })
-  })
-
   news = "Lot {into.tag} now includes {locale.list(lots.map(lot => "lot {lot.tag}"))}."
-  if books.record(actions) { finish(news) }
+  if books.record(:combine(lots.map(lot => lot.id), into.id)) { finish(news) }
 }
 
 pub fn cancel_delivery(lot: Lot) {
   news = "The delivery in lot {lot.tag} is canceled."
-  if books.record([:cancel(lot.id)]) { finish(news) }
+  if books.record(:cancel(lot.id)) { finish(news) }
 }
 
 // What takes a lot to its next stage.

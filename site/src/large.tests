@@ -22,7 +22,7 @@ fn sell_a_batch(edit season: Season, batch: Int) {
       }),
     )
 
-    if index > 0 { season.record(day, :combine(pool + 1, pool)) }
+    if index > 0 { season.record(day, :combine([pool + 1], pool)) }
   }
 
   green = Reading { weight: 820.0, moisture: 10.0 }

@@ -23,7 +23,7 @@ pub view AllowancesForm() {
 
   fn submit() {
     allowances = chosen() else return
-    if not books.record([:allow(allowances)]) { return }
+    if not books.record(:allow(allowances)) { return }
     desk.finish("The allowances are saved.")
   }
 

@@ -30,7 +30,7 @@ pub view DeliverForm() {
       return
     }
 
-    if not books.record([:deliver(farmer, read)], day: @day) { return }
+    if not books.record(:deliver(farmer, read), day: @day) { return }
     desk.finish("Lot {books.board.newest().tag}: {kilos(read.weight)} from {farmer}.")
   }
 

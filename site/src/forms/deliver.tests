@@ -6,6 +6,7 @@ with test_tabs
 test "a delivery becomes a card that shows its dry weight, and outlasts a reload" {
   tab = open_empty_board()
   tab.press("n")
+  expect tab.is_focused("Farmer") and tab.value("Farmer") == ""
   tab.type("Farmer", "Ana")
   expect tab.is_visible("This will add a new farmer.")
   tab.type("Weight", "120.5")

@@ -25,11 +25,11 @@ pub view ExplainForm(lot: Lot, hold: Hold) {
 
     match @outcome {
       :accept => {
-        if not books.record([:accept(lot.id, reason)]) { return }
+        if not books.record(:accept(lot.id, reason)) { return }
         desk.finish("The reason is recorded, and lot {lot.tag} can go on.")
       }
       :discard => {
-        if not books.record([:discard(lot.id, reason)]) { return }
+        if not books.record(:discard(lot.id, reason)) { return }
         desk.finish("The reason is recorded, and lot {lot.tag} can be weighed again.")
       }
     }

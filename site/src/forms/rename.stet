@@ -11,7 +11,7 @@ pub view RenameForm(farm: FarmId) {
 
   fn submit() {
     farmer = Words.of(unicode.trim(@name)) else return
-    if books.record([:rename(farm, farmer)]) { desk.finish("The name is saved.") }
+    if books.record(:rename(farm, farmer)) { desk.finish("The name is saved.") }
   }
 
   <FormDialog

@@ -75,7 +75,7 @@ fn describe(action: Action) -> Text {
   match action {
     :deliver(farmer, _) => "a delivery from {farmer}"
     :cancel(_) => "a canceled delivery"
-    :combine(_, _) => "one lot joining another"
+    :combine(_, _) => "lots being combined"
     :split(_, _) => "a split"
     :weigh(_, _) => "a weighing"
     :accept(_, reason) | :discard(_, reason) => "a reason from {reason.by}"
@@ -95,7 +95,7 @@ fn replace_season(season: Season) {
   if not books.season.journal.is_example {
     is_sure = await dialog.confirm(
       "Replace “{books.season.journal.title}”?",
-      detail: "Undo can bring it back only until this page is closed.",
+      detail: "Undo can bring it back only until this page is closed or reloaded.",
       accept: "Replace it",
       is_destructive: true,
     )

@@ -31,7 +31,7 @@ pub view SellForm(lot: Lot) {
       :sell(lot.id, name, amount)
     }
 
-    if not books.record([action]) { return }
+    if not books.record(action) { return }
     desk.finish("Lot {lot.tag} sold for {pesos(amount)}.")
   }
 

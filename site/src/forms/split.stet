@@ -14,7 +14,7 @@ pub view SplitForm(lot: Lot) {
 
   fn submit() {
     taken = copy @weight else return
-    if @is_too_much or not books.record([:split(lot.id, taken)]) { return }
+    if @is_too_much or not books.record(:split(lot.id, taken)) { return }
     desk.finish("Split {kilos(taken)} off lot {lot.tag}.")
   }
 

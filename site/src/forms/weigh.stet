@@ -26,7 +26,7 @@ pub view WeighForm(lot: Lot, work: Work) {
       return
     }
 
-    if not books.record([:weigh(lot.id, read)]) { return }
+    if not books.record(:weigh(lot.id, read)) { return }
     if books.board.lots[lot.id].is_held() {
       desk.finish("Lot {lot.tag} is held until someone records a reason.", kind: :warning)
     } else {

@@ -111,14 +111,17 @@ pub fn Board.cancel(edit self, id: LotId) {
   @lots[id].status = :canceled
 }
 
+pub fn Board.check_can_join(self, id: LotId, into: LotId) {
+  if not @free_lot(id).can_join(@free_lot(into)) { fail Refusal.cannot_join }
+}
+
 // Pours one lot into another, which keeps its tag.
 pub fn Board.combine(edit self, day: time.Date, id: LotId, into: LotId) {
   claim succeeds == (max(id, into) < old @lots.size and (old @lots)[id].can_join((old @lots)[into]))
 
-  (poured, kept) = (@free_lot(id), @free_lot(into))
-  if not poured.can_join(kept) { fail Refusal.cannot_join }
-
-  coffee = kept.coffee.plus(poured.coffee)
+  @check_can_join(id, into)
+  kept = copy @lots[into]
+  coffee = kept.coffee.plus(@lots[id].coffee)
   @lots[id].status = :passed_on
   @lots[into].status = :passed_on
   @lots.push(Lot { ..kept, id: @lots.size, day, coffee, origin: :combined, sources: [into, id] })

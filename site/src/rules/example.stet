@@ -91,7 +91,7 @@ fn Script.deliver(edit self, farmer: Words, weight: ScaleWeight, moisture: Moist
 }
 
 fn Script.combine(edit self, tags: [Int], into: Int) {
-  for tag in tags { @record(:combine(@lot(tag), @lot(into))) }
+  @record(:combine(tags.map(tag => @lot(tag)), @lot(into)))
 }
 
 fn Script.weigh(edit self, tag: Int, work: Work, weight: ScaleWeight, moisture: Moisture) {

@@ -12,7 +12,7 @@ import ./shares { FarmId }
 pub type Action =
   | deliver(farmer: Words, reading: Reading)
   | cancel(lot: LotId)
-  | combine(lot: LotId, into: LotId)
+  | combine(lots: List<LotId>, into: LotId)
   | split(lot: LotId, weight: ScaleWeight)
   | weigh(lot: LotId, weighing: Weighing)
   | accept(lot: LotId, reason: Reason)
@@ -65,7 +65,7 @@ pub fn Season.record(edit self, day: time.Date, action: Action) {
   match action {
     :deliver(farmer, reading) => @board.deliver(day, Delivery { farm: @enroll(farmer), reading })
     :cancel(lot) => @board.cancel(lot)
-    :combine(lot, into) => @board.combine(day, lot, into)
+    :combine(ids, into) => @combine(day, ids, into)
     :split(lot, weight) => @board.split(day, lot, weight)
     :weigh(lot, weighing) => @board.weigh(day, lot, weighing)
     :accept(lot, reason) => @board.accept(lot, reason)
@@ -85,6 +85,18 @@ fn Season.enroll(edit self, farmer: Words) -> FarmId {
   @farmers.push(farmer)
   @farms_by_name[name_key(farmer)] = new_farm
   new_farm
+}
+
+// All the lots are checked first, so that a refusal leaves none of them poured.
+fn Season.combine(edit self, day: time.Date, ids: [LotId], into: LotId) {
+  if ids.is_empty() or Set.of(ids).size < ids.size { fail Refusal.cannot_join }
+  for id in ids { @board.check_can_join(id, into) }
+
+  var pool = into
+  for id in ids {
+    @board.combine(day, id, pool)
+    pool = @board.newest().id
+  }
 }
 
 fn Season.rename(edit self, farm: FarmId, farmer: Words) {

@@ -37,3 +37,13 @@ test "the example has something in every stage, and one hold" {
   expect Set.of(cards.map(lot => lot.stage)).size == 5
   expect cards.filter(lot => lot.is_held()).map(lot => lot.tag) == [14]
 }
+
+test "if one of several lots can't be combined, none is" {
+  var season = Season("Test")
+  for name in ["Ana", "Bea", "Cleo"] { season.record(day, deliver(name)) }
+  before = copy season
+  expect season.record(day, :combine([1, 2, 1], 0)) fails Refusal.cannot_join
+  expect season.record(day, :combine([1, 0], 0)) fails Refusal.cannot_join
+  expect season.record(day, :combine([1, 3], 0)) fails Refusal.gone
+  expect season == before
+}

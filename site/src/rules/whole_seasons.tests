@@ -49,7 +49,7 @@ fn action_for(season: Season, move: Move) -> Action? {
   lot = try free.get(pick % max(1, free.size))
   tenths = lot.coffee.weight / milligrams_per_tenth
   match move.kind {
-    :combine => :combine((try season.board.partners_of(lot).first()).id, lot.id)
+    :combine => :combine([(try season.board.partners_of(lot).first()).id], lot.id)
     :split if tenths >= 100 => :split(lot.id, Kilos.units(tenths * (amount + 50) / 400))
     :check => :weigh(lot.id, Weighing { work: :check, reading: reading(tenths, 100 + amount) })
     :advance => advance(lot, tenths, amount)
