@@ -49,7 +49,6 @@ h1, h2 { font-family: var(--font-heading) }
 .badge.grade-consumo { background: var(--warning-soft); color: var(--warning) }
 
 main.ledger { max-width: 78rem; width: 100%; margin-inline: auto }
-.ledger > header input { width: 15rem }
 .reason { display: block; max-width: 18rem; font-size: 0.85rem; overflow-wrap: anywhere }
 
 /* A form hangs from the top, so that its fields stay put when a preview appears below them. */
