@@ -25,7 +25,7 @@ The proofs are about the code in site/src/rules, for calls that return.
 
 **Extra water never earns a larger share.** It's proved that a delivery counts for its dry weight alone. It's also proved that when a delivery joins a lot and an amount is divided over that lot, watering the delivery can't raise its farm's part by even one peso, rounding included. That this lasts through the later steps of a season is only tested, on generated seasons. The page has to trust the moisture meter.
 
-**A step that loses more dry weight than its allowance is held until someone records a reason.** It's proved that a weighing is held exactly when it's over the allowance or gains more than 1%, that no lot comes of such a step without a reason, and that no other action on the board changes a held lot, not even a new allowance. That each kind of step looks up its own allowance is only tested.
+**A step that loses more dry weight than its allowance is held until someone records a reason.** It's proved that a weighing is held exactly when it's over the allowance or gains more than 1%, alone or with the lot's earlier gains, that no lot comes of such a step without a reason, and that no other action on the board changes a held lot, not even a new allowance. That each kind of step looks up its own allowance is only tested.
 
 **Every farm's coffee is accounted for.** It's proved that each milligram of dry coffee that a farm delivered is in a lot on the board or was lost in a recorded step, that a step's loss and a split are shared in proportion, and that a statement's sold, in-process, husk and unexplained weights add up to what she delivered. How her loss is divided between husk and unexplained is only tested.
 
@@ -39,7 +39,8 @@ Everything else is only tested: the forms, dragging, saving, undo, backups, the 
 - A loss stays with the farms that were in the lot at the time. Lots combine by the dry weight that they have then.
 - Each kind of step has its own allowance: 2% for drying, 20% for hulling, 1% for grading and 0.5% for weighing again. Hulling's has to cover the husk. Up to 18% of a hulled lot is labeled as expected husk, which has no say in what's held. All five can be changed.
 - An allowance is for one step, so several small losses in a row aren't held. A loss is shown rounded up, so that one that's held never looks allowed.
-- A gain of more than 1% in dry weight is held too, since it means that a reading is wrong.
+- A gain of more than 1% in dry weight is held too, since it means that a reading is wrong. Small gains add up: the 1% is measured from the coffee's lowest reading since it was delivered or a reason was accepted. It carries over into both parts of a split, and a combined lot takes that of the part that has gained most.
+- The first release allowed 1% at every weighing. Its seasons open with the figures that they had, and a weighing that would be held today gets a reason that says so.
 - A hold ends with a name and a reason, which either accepts the weighing or discards it. Both stay in the log.
 - Odd pesos go to the largest remainders, and in a tie to the farm that joined the lot first. Nothing is deducted from the proceeds.
 - Weights are read to 0.1 kg, and moisture to 0.1%, from 0 to 80%. Farmers are told apart by name, ignoring capitals and spacing.

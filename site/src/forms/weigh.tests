@@ -88,3 +88,19 @@ test "a lot that gains dry weight is held too" {
   expect tab.texts(css(".hold"))
     == ["Drying is held. Dry weight is up 5.0%, over the 1.0% allowed for a meter's error."]
 }
+
+test "water that's added a little at a time is held, with the moisture that the form fills in" {
+  tab = open_empty_board()
+  deliver(tab, "Ana", "200", "50")
+  for weight in ["202", "204"] {
+    tab.click("More for lot 1")
+    tab.click("Weigh again…")
+    tab.type("Weight", weight)
+    tab.click(css("dialog .primary"))
+  }
+
+  expect tab.texts(css(".lot .detail")) == ["50.0% water · 101.0 kg dry"]
+  expect tab.texts(css(".hold")) == [
+    "Check weighing is held. Dry weight is up 1.0% and 2.0% with its earlier gains, over the 1.0% allowed for a meter's error.",
+  ]
+}

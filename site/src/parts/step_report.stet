@@ -35,7 +35,9 @@ pub fn verdict(step: Step) -> Text {
   lost = step.dry_lost_percent()
   side = if step.needs_reason() { "over" } else { "within" }
   if lost < 0 {
-    "Dry weight is up {percent(lost.abs())}, {side} the {percent(allowed_gain)} allowed for a meter's error."
+    in_all = step.gained_in_all()
+    earlier = if in_all > lost.abs() { " and {percent(in_all)} with its earlier gains" } else { "" }
+    "Dry weight is up {percent(lost.abs())}{earlier}, {side} the {percent(allowed_gain)} allowed for a meter's error."
   } else {
     "Dry weight is down {percent(lost)}, {side} the {percent(step.allowance())} allowed."
   }

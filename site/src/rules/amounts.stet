@@ -19,6 +19,11 @@ pub const milligrams_per_tenth = 100_000
 // A Percent's `units` are tenths of a percent, so this many of them make a whole.
 pub const per_mille = 1000
 
+// A ratio that's finer than a Percent, so that rounding it at each step adds up to very little.
+pub type Millionths = Int
+
+pub const million = 1_000_000
+
 pub fn milligrams(weight: Kilos) -> Milligrams { weight.units * milligrams_per_tenth }
 
 // What the scale and the moisture meter said.

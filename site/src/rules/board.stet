@@ -35,6 +35,8 @@ pub type Board {
   claim every lot in @lots { lots.is_credited_dry(lot) }
   claim every lot in @lots { lots.is_explained(lot) }
   claim every lot in @lots { lots.is_paid_out(lot) }
+  // No coffee has gained more than 1%, or 10,000 millionths, without a reason.
+  claim every lot in @lots { lot.coffee.gained <= 10_000 }
   claim every lot in @lots {
     if lot.status is :held(hold) {
       identical(hold.step.before, lot.coffee) and lot.stage != :sold
@@ -163,7 +165,7 @@ pub fn Board.weigh(edit self, day: time.Date, id: LotId, weighing: Weighing) {
       and stage_after((old @lots)[id].stage, weighing.work) is not none)
   claim if succeeds {
     @lots[id].is_held() == is_out_of_bounds(
-      (old @lots)[id].coffee.dry.total,
+      (old @lots)[id].coffee,
       weighing.reading.dry(),
       (old @allowances).of(weighing.work).units,
     )
@@ -176,9 +178,13 @@ pub fn Board.weigh(edit self, day: time.Date, id: LotId, weighing: Weighing) {
   if hold.step.needs_reason() { @lots[id].status = :held(hold) } else { @finish(id, hold, none) }
 }
 
-// Whether a dry weight fell by more than so many tenths of a percent, or rose by more than 1%.
-spec fn is_out_of_bounds(before: Int, after: Int, allowed_tenths: Int) -> Bool {
-  (before - after) * 1000 > before * allowed_tenths or (after - before) * 100 > before
+// Whether a dry weight fell by more than so many tenths of a percent, or rose by more than 1%,
+// alone or with what it had gained already.
+spec fn is_out_of_bounds(coffee: Coffee, after: Int, allowed_tenths: Int) -> Bool {
+  before = coffee.dry.total
+  (before - after) * 1000 > before * allowed_tenths
+    or (after - before) * 100 > before
+    or after * (1_000_000 + coffee.gained) > before * 1_010_000
 }
 
 // Lets a held step go through, with the loss that it had.
@@ -215,7 +221,7 @@ fn Board.finish(edit self, id: LotId, hold: Hold, reason: Reason?) {
     day: hold.day,
     stage: stage_after(lot.stage, hold.step.work) else panic("`weigh` checked the stage"),
     grade: hold.grades.first()?.grade else lot.grade,
-    coffee: lot.coffee.weighed(hold.step.after),
+    coffee: lot.coffee.weighed(hold.step.after, reason is not none),
     origin: :weighed(hold.step, reason),
     sources: [id],
   })

@@ -131,3 +131,47 @@ test "a lot goes through every stage, and each grade is sold by itself" {
   expect sale.payments.ranked() == [(ana, 600_001), (bea, 400_000)]
   expect board.split(day, 8, 1.0) fails Refusal.sold
 }
+
+// Weighs the newest lot again at 50% moisture, and says whether that's held.
+fn is_held_at(edit board: Board, weight: ScaleWeight) -> Bool {
+  id = board.newest().id
+  board.weigh(day, id, weighing(:check, weight, 50.0))
+  board.lots[id].is_held()
+}
+
+fn delivered() -> Board {
+  var board = Board()
+  board.deliver(day, delivery(ana, 200.0, 50.0))
+  board
+}
+
+test "small gains add up, to 1% and no further" {
+  var board = delivered()
+  expect not is_held_at(edit board, 201.0) and not is_held_at(edit board, 202.0)
+  expect not is_held_at(edit board, 202.0) and is_held_at(edit board, 202.1)
+}
+
+test "a gain is measured from the lowest reading" {
+  var board = delivered()
+  expect not is_held_at(edit board, 199.0) and not is_held_at(edit board, 200.9)
+  expect not is_held_at(edit board, 200.0) and not is_held_at(edit board, 200.9)
+  expect is_held_at(edit board, 201.0)
+}
+
+test "splitting a lot, or pouring it into a larger one, doesn't let it gain again" {
+  var board = delivered()
+  expect not is_held_at(edit board, 202.0)
+  board.split(day, 1, 2.0)
+  expect is_held_at(edit board, 200.1)
+  board.discard(3, spill)
+  board.deliver(day, delivery(bea, 1000.0, 50.0))
+  board.combine(day, 2, 4)
+  expect is_held_at(edit board, 1002.1)
+}
+
+test "an accepted reason starts the gains afresh" {
+  var board = delivered()
+  expect is_held_at(edit board, 300.0)
+  board.accept(0, spill)
+  expect not is_held_at(edit board, 303.0) and is_held_at(edit board, 303.1)
+}

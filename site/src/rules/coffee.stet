@@ -1,8 +1,11 @@
 // A heap of coffee: what it weighs, and whose dry weight is in it.
-import ./amounts { Milligrams, Reading, milligrams }
+import ./amounts { Milligrams, Millionths, Reading, milligrams, million }
 import ./shares { FarmId, Shares, is_fair }
 
-pub data Coffee { weight: Milligrams, dry: Shares } where weight > 0 and dry.total > 0
+// `gained` is how far its dry weight has risen above its lowest, since it was delivered or a reason
+// was accepted. In a mixture, it's that of the part that has risen most.
+pub data Coffee { weight: Milligrams, dry: Shares, gained: Millionths = 0 }
+  where weight > 0 and dry.total > 0 and gained >= 0
 
 pub fn Coffee.delivered(farm: FarmId, reading: Reading) -> Coffee {
   claim result.dry.total == reading.dry() and result.dry.of(farm) == reading.dry()
@@ -14,16 +17,31 @@ pub fn Coffee.delivered(farm: FarmId, reading: Reading) -> Coffee {
 pub fn Coffee.plus(self, other: Coffee) -> Coffee {
   claim result.weight == @weight + other.weight
   claim every farm: FarmId { result.dry.of(farm) == @dry.of(farm) + other.dry.of(farm) }
+  claim result.gained == max(@gained, other.gained)
 
-  Coffee { weight: @weight + other.weight, dry: @dry.plus(other.dry) }
+  Coffee {
+    weight: @weight + other.weight,
+    dry: @dry.plus(other.dry),
+    gained: max(@gained, other.gained),
+  }
+}
+
+// What `gained` would be at a new reading. It's rounded up, so that no gain is too small to count.
+pub fn Coffee.gained_at(self, reading: Reading) -> Millionths {
+  spec risen = reading.dry() * (million + @gained)
+  claim result >= 0 and risen <= @dry.total * (million + result)
+  claim result == 0 or risen > @dry.total * (million + result - 1)
+
+  max(0, (reading.dry() * (million + @gained)).ceil_div(@dry.total) - million)
 }
 
 // The same coffee at a new reading. Every farm bears any loss in proportion to what it had.
-pub fn Coffee.weighed(self, reading: Reading) -> Coffee {
+pub fn Coffee.weighed(self, reading: Reading, has_reason: Bool) -> Coffee {
   claim result.weight == milligrams(reading.weight) and result.dry.total == reading.dry()
   claim is_fair(result.dry, @dry)
 
-  Coffee { weight: milligrams(reading.weight), dry: @dry.divide(reading.dry()) }
+  gained = if has_reason { 0 } else { @gained_at(reading) }
+  Coffee { weight: milligrams(reading.weight), dry: @dry.divide(reading.dry()), gained }
 }
 
 // Returns what's left and the part that was taken, which have the same mix of farms.
@@ -36,5 +54,6 @@ pub fn Coffee.split_off(self, weight: Milligrams) -> (Coffee, Coffee) {
   }
 
   part = @dry.divide(Int(i128(@dry.total) * weight / @weight))
-  (Coffee { weight: @weight - weight, dry: @dry.minus(part) }, Coffee { weight, dry: part })
+  rest = Coffee { ..self, weight: @weight - weight, dry: @dry.minus(part) }
+  (rest, Coffee { ..self, weight, dry: part })
 }

@@ -1,6 +1,6 @@
 // Why a lot weighs less than it did, and whether that's more than the cooperative allows.
 import ./amounts {
-  Milligrams, Moisture, Percent, Reading, milligrams, milligrams_per_tenth, per_mille,
+  Milligrams, Moisture, Percent, Reading, milligrams, milligrams_per_tenth, million, per_mille,
 }
 import ./coffee { Coffee }
 
@@ -34,7 +34,8 @@ pub fn Allowances.of(self, work: Work) -> Allowance {
 }
 
 // Coffee can't gain dry weight, so a gain of more than a meter's error means that a reading is
-// wrong, or that water is being counted as coffee.
+// wrong, or that water is being counted as coffee. It's for all of a lot's weighings together, or
+// it could be had again at each one.
 pub const allowed_gain: Percent = 1.0
 
 // A lot's weighing after some work, with the allowances that were in force at the time.
@@ -45,18 +46,32 @@ pub fn Step.allowance(self) -> Allowance { @allowances.of(@work) }
 pub fn Step.dry_lost(self) -> Milligrams { @before.dry.total - @after.dry() }
 
 pub fn Step.needs_reason(self) -> Bool {
-  spec kept = @after.dry() * 1000
-  claim result
-    == (kept < @before.dry.total * (1000 - @allowance().units) or kept > @before.dry.total * 1010)
+  spec is_short = @after.dry() * 1000 < @before.dry.total * (1000 - @allowance().units)
+  spec is_over = @after.dry() * (1_000_000 + @before.gained) > @before.dry.total * 1_010_000
+  claim result == (is_short or is_over)
 
-  lost = @dry_lost() * per_mille
-  lost > @allowance().units * @before.dry.total or -lost > allowed_gain.units * @before.dry.total
+  @dry_lost() * per_mille > @allowance().units * @before.dry.total
+    or @gained_in_all() > allowed_gain
+}
+
+// How far this step would leave the dry weight above its lowest, rounded up.
+pub fn Step.gained_in_all(self) -> Percent {
+  Percent.units(@before.gained_at(@after).ceil_div(million / per_mille))
+}
+
+// Whether the step would pass, but for what the coffee had gained before it.
+pub fn Step.is_over_only_in_all(self) -> Bool {
+  alone = Step { ..self, before: Coffee { ..@before, gained: 0 } }
+  @needs_reason() and not alone.needs_reason()
 }
 
 // The share of its dry weight that the lot lost, which is negative for a gain. It's rounded away
 // from zero, so that a step that's over its allowance never seems to be just at it.
 pub fn Step.dry_lost_percent(self) -> Percent {
-  claim @needs_reason() == (result > @allowance() or -result.units > allowed_gain.units)
+  claim @needs_reason() == (result > @allowance() or @gained_in_all() > allowed_gain)
+  claim if @before.gained == 0 {
+    @needs_reason() == (result > @allowance() or -result.units > allowed_gain.units)
+  }
 
   tenths = (@dry_lost().abs() * per_mille).ceil_div(@before.dry.total)
   Percent.units(if @dry_lost() < 0 { -tenths } else { tenths })

@@ -1,5 +1,7 @@
 // A season is replayed by today's rules, so these check that a new rule doesn't misread an old one.
 import json
+import ./amounts { Reading, ScaleWeight }
+import ./lots { Weighing }
 import ./season { Season }
 
 // Written by the first release. Ana's delivery gains 1% twice, and Bea's is held for a loss.
@@ -25,4 +27,21 @@ test "a season from the first release has the shares and the holds that it had" 
   expect cards.map(lot => (lot.tag, lot.is_held())) == [(1, false), (3, true)]
   expect season.farms().map(farm => cards[0].coffee.dry.of(farm)) == [102_000_000, 98_000_000]
   expect opened(json.encode(season)) == season
+}
+
+test "a gain that would be held today is given a reason that says why it wasn't" {
+  reasons = opened(first_release).board.lots
+    .filter_map(lot => if lot.origin is :weighed(_, reason) { reason?.text } else { none })
+  expect reasons == ["This was allowed before small gains were added up."]
+}
+
+test "a gain that's held in today's season is still held when that's opened again" {
+  var season = opened(first_release)
+  weights: List<ScaleWeight> = [404.0, 408.0]
+  for weight in weights {
+    weighing = Weighing { work: :check, reading: Reading { weight, moisture: 50.0 } }
+    season.record(season.journal.entries[0].day, :weigh(season.board.newest().id, weighing))
+  }
+
+  expect season.board.newest().is_held() and opened(json.encode(season)) == season
 }

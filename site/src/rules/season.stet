@@ -24,7 +24,14 @@ pub type Action =
 
 pub data Entry { day: time.Date, action: Action }
 
-pub data Journal { title: Words, is_example: Bool = false, entries: List<Entry> }
+// `adds_up_gains` is false in one from the first release, which allowed 1% at every weighing.
+pub data Journal {
+  title: Words,
+  is_example: Bool = false,
+  adds_up_gains: Bool = false,
+  entries: List<Entry>,
+}
+
 pub Journal is Json
 
 // A farm's id is its farmer's position in `farmers`.
@@ -36,7 +43,7 @@ pub type Season {
 }
 
 pub fn Season.new(title: Words, is_example: Bool = false) -> Season {
-  Season { journal: Journal { title, is_example, entries: [] } }
+  Season { journal: Journal { title, is_example, adds_up_gains: true, entries: [] } }
 }
 
 pub fn Season.name_of(self, farm: FarmId) -> Text { @farmers[Int(farm)] }
@@ -112,9 +119,26 @@ pub fn replay(journal: Journal) -> Season? {
   var season = Season(journal.title, is_example: journal.is_example)
   for entry in journal.entries {
     season.record(entry.day, entry.action) catch _ { return none }
+    if not journal.adds_up_gains {
+      season.excuse_old_gain(entry) catch _ { return none }
+    }
   }
 
   season
+}
+
+const old_gain = Reason {
+  by: "Coffee Lot Shares",
+  text: "This was allowed before small gains were added up.",
+}
+
+// A weighing that went through at the time still does, since later entries are about the lot that
+// it made. The log of losses then says so.
+fn Season.excuse_old_gain(edit self, entry: Entry) {
+  :weigh(id, _) = entry.action else return
+  if @board.lots[id].status is :held(hold) and hold.step.is_over_only_in_all() {
+    @record(entry.day, :accept(id, old_gain))
+  }
 }
 
 pub Season is StandIn {
