@@ -2,6 +2,7 @@
 import time
 import ./amounts { Proceeds, ScaleWeight, Words, milligrams }
 import ./coffee { Coffee }
+import ./effects { keeps }
 import ./losses { Allowances, Step }
 import ./lots {
   Delivery, Grade, Hold, Lot, LotId, Origin, Reason, Sale, Stage, Weighing, stage_after,
@@ -49,11 +50,9 @@ pub type Board {
     keeps(old @lots, @lots, lot => lot.is_held())
   }
   claim every method except [correct_sale] { keeps(old @lots, @lots, lot => lot.stage == :sold) }
-
-spec fn keeps(before: [Lot], after: [Lot], is_kept: fn(Lot) -> Bool) -> Bool {
-  before.size <= after.size
-    and every id, lot in before { not is_kept(lot) or identical(after[id], lot) }
-}
+  claim every pub method { effects.keeps_reasons(old self, self) }
+  claim every pub method except [set_allowances] { identical(@allowances, old @allowances) }
+  claim every pub method { succeeds or identical(self, old self) }
 
 pub fn Board.new() -> Board { Board {} }
 
@@ -96,7 +95,11 @@ fn Board.hold_on(self, id: LotId) -> Hold {
   hold
 }
 
-pub fn Board.set_allowances(edit self, allowances: Allowances) { @allowances = allowances }
+pub fn Board.set_allowances(edit self, allowances: Allowances) {
+  claim identical(self, Board { ..old self, allowances })
+
+  @allowances = allowances
+}
 
 pub fn Board.deliver(edit self, day: time.Date, delivery: Delivery) {
   claim @lots.size == old @lots.size + 1 and @newest().origin == :delivered(delivery)
@@ -163,13 +166,7 @@ pub fn Board.weigh(edit self, day: time.Date, id: LotId, weighing: Weighing) {
     == (id < old @lots.size
       and (old @lots)[id].is_free()
       and stage_after((old @lots)[id].stage, weighing.work) is not none)
-  claim if succeeds {
-    @lots[id].is_held() == is_out_of_bounds(
-      (old @lots)[id].coffee,
-      weighing.reading.dry(),
-      (old @allowances).of(weighing.work).units,
-    )
-  }
+  claim if succeeds { effects.did_weigh(old self, self, day, id, weighing) }
 
   lot = @free_lot(id)
   if stage_after(lot.stage, weighing.work) is none { fail Refusal.out_of_order }
@@ -178,30 +175,18 @@ pub fn Board.weigh(edit self, day: time.Date, id: LotId, weighing: Weighing) {
   if hold.step.needs_reason() { @lots[id].status = :held(hold) } else { @finish(id, hold, none) }
 }
 
-// Whether a dry weight fell by more than so many tenths of a percent, or rose by more than 1%,
-// alone or with what it had gained already.
-spec fn is_out_of_bounds(coffee: Coffee, after: Int, allowed_tenths: Int) -> Bool {
-  before = coffee.dry.total
-  (before - after) * 1000 > before * allowed_tenths
-    or (after - before) * 100 > before
-    or after * (1_000_000 + coffee.gained) > before * 1_010_000
-}
-
 // Lets a held step go through, with the loss that it had.
 pub fn Board.accept(edit self, id: LotId, reason: Reason) {
   claim succeeds == (id < old @lots.size and (old @lots)[id].is_held())
-  claim keeps(old @lots, @lots, lot => lot.id != id)
+  claim if succeeds { effects.did_accept(old self, self, id, reason) }
 
   @finish(id, @hold_on(id), reason)
 }
 
 // Throws out a held step's weighing, so that the lot can be weighed again.
 pub fn Board.discard(edit self, id: LotId, reason: Reason) {
-  claim if succeeds {
-    @discards.size == old @discards.size + 1 and @discards.last()?.reason == reason
-  }
-
-  claim keeps(old @lots, @lots, lot => lot.id != id)
+  claim succeeds == (id < old @lots.size and (old @lots)[id].is_held())
+  claim if succeeds { effects.did_discard(old self, self, id, reason) }
 
   @discards.push(Discard { lot: id, hold: @hold_on(id), reason })
   @lots[id].status = :open
@@ -211,7 +196,7 @@ fn Board.finish(edit self, id: LotId, hold: Hold, reason: Reason?) {
   proved require id < @lots.size and @lots[id].is_on_board() and @lots[id].stage != :sold
   proved require identical(hold.step.before, @lots[id].coffee)
   proved require reason is not none or not hold.step.needs_reason()
-  claim keeps(old @lots, @lots, lot => lot.id != id) and @lots[id].status is :passed_on
+  claim effects.did_finish(old @lots, @lots, id, hold, reason)
 
   lot = copy @lots[id]
   @lots[id].status = :passed_on

@@ -1,0 +1,96 @@
+// What each action has to do to the board, for the claims on `Board` and `Season`. None of this is
+// run, and it shares as little as it can with the code that it describes.
+import time
+import ./board { Board, Discard }
+import ./coffee { Coffee }
+import ./losses { Allowances, Step, Work }
+import ./lots { Hold, Lot, LotId, Reason, Weighing }
+
+// No lot is removed, and those that `is_kept` picks are just as they were.
+pub spec fn keeps(before: [Lot], after: [Lot], is_kept: fn(Lot) -> Bool) -> Bool {
+  before.size <= after.size
+    and every id, lot in before { not is_kept(lot) or identical(after[id], lot) }
+}
+
+// No weighing that's on record is changed or removed, and nor is its reason.
+pub spec fn keeps_reasons(before: Board, after: Board) -> Bool {
+  before.lots.size <= after.lots.size
+    and before.discards.size <= after.discards.size
+    and (every at, discard in before.discards { identical(after.discards[at], discard) })
+    and every id, lot in before.lots {
+      lot.origin is not :weighed(_, _) or identical(after.lots[id].origin, lot.origin)
+    }
+}
+
+// A weighing is held, with all that was entered, if it's out of bounds. Otherwise it goes through.
+pub spec fn did_weigh(
+  before: Board,
+  after: Board,
+  day: time.Date,
+  id: LotId,
+  weighing: Weighing,
+) -> Bool {
+  lot = before.lots[id]
+  step = Step {
+    work: weighing.work,
+    before: lot.coffee,
+    after: weighing.reading,
+    allowances: before.allowances,
+  }
+
+  hold = Hold { day, step, grades: weighing.grades }
+  allowed = allowed_tenths(before.allowances, weighing.work)
+  if not is_out_of_bounds(lot.coffee, weighing.reading.dry(), allowed) {
+    return did_finish(before.lots, after.lots, id, hold, none)
+  }
+
+  identical(after.lots, before.lots.with_item_at(id, Lot { ..lot, status: :held(hold) }))
+}
+
+spec fn allowed_tenths(allowances: Allowances, work: Work) -> Int {
+  match work {
+    :drying => allowances.drying.units
+    :hulling => allowances.hulling.units
+    :grading => allowances.grading.units
+    :check => allowances.check.units
+  }
+}
+
+// Whether a dry weight fell by more than so many tenths of a percent, or rose by more than 1%,
+// alone or with what it had gained already.
+spec fn is_out_of_bounds(coffee: Coffee, after: Int, allowed: Int) -> Bool {
+  before = coffee.dry.total
+  (before - after) * 1000 > before * allowed
+    or (after - before) * 100 > before
+    or after * (1_000_000 + coffee.gained) > before * 1_010_000
+}
+
+// The step that was held goes through as it was entered, with the reason that was given.
+pub spec fn did_accept(before: Board, after: Board, id: LotId, reason: Reason) -> Bool {
+  :held(hold) = before.lots[id].status else return false
+  did_finish(before.lots, after.lots, id, hold, reason)
+}
+
+// The step that was held is filed with the reason that was given, and its lot is free as it was.
+pub spec fn did_discard(before: Board, after: Board, id: LotId, reason: Reason) -> Bool {
+  :held(hold) = before.lots[id].status else return false
+  identical(after.discards, before.discards + [Discard { lot: id, hold, reason }])
+    and identical(after.lots, before.lots.with_item_at(id, Lot {
+      ..before.lots[id],
+      status: :open,
+    }))
+}
+
+// The weighed lot is used up, and the first new lot records the step and any reason.
+pub spec fn did_finish(
+  before: [Lot],
+  after: [Lot],
+  id: LotId,
+  hold: Hold,
+  reason: Reason?,
+) -> Bool {
+  after.size > before.size
+    and keeps(before, after, lot => lot.id != id)
+    and identical(after[id], Lot { ..before[id], status: :passed_on })
+    and identical(after[before.size].origin, :weighed(hold.step, reason))
+}
