@@ -1,13 +1,14 @@
 // The board, and everything that can be done to its lots.
 import time
-import ./amounts { Proceeds, ScaleWeight, Words, milligrams }
+import ./amounts { Proceeds, Reading, ScaleWeight, Words, milligrams }
 import ./coffee { Coffee }
 import ./effects { keeps }
+import ./fairness
 import ./losses { Allowances, Step }
 import ./lots {
   Delivery, Grade, Hold, Lot, LotId, Origin, Reason, Sale, Stage, Weighing, stage_after,
 }
-import ./shares { FarmId, is_fair }
+import ./shares { FarmId, has_mix, is_fair }
 
 pub table Refusal | message: Str {
   gone            | "That lot is no longer on the board."
@@ -39,9 +40,7 @@ pub type Board {
   // No coffee has gained more than 1%, or 10,000 millionths, without a reason.
   claim every lot in @lots { lot.coffee.gained <= 10_000 }
   claim every lot in @lots {
-    if lot.status is :held(hold) {
-      identical(hold.step.before, lot.coffee) and lot.stage != :sold
-    }
+    if lot.status is :held(hold) { effects.is_about(hold, lot) }
   }
   // Every milligram of dry coffee that a farm delivered is on the board, or was lost in a step.
   claim every farm: FarmId { @lots.sum(lot => lots.unaccounted(lot, farm)) == 0 }
@@ -165,7 +164,7 @@ pub fn Board.weigh(edit self, day: time.Date, id: LotId, weighing: Weighing) {
   claim succeeds
     == (id < old @lots.size
       and (old @lots)[id].is_free()
-      and stage_after((old @lots)[id].stage, weighing.work) is not none)
+      and effects.is_due(weighing.work, (old @lots)[id].stage))
   claim if succeeds { effects.did_weigh(old self, self, day, id, weighing) }
 
   lot = @free_lot(id)
@@ -193,8 +192,7 @@ pub fn Board.discard(edit self, id: LotId, reason: Reason) {
 }
 
 fn Board.finish(edit self, id: LotId, hold: Hold, reason: Reason?) {
-  proved require id < @lots.size and @lots[id].is_on_board() and @lots[id].stage != :sold
-  proved require identical(hold.step.before, @lots[id].coffee)
+  proved require id < @lots.size and @lots[id].is_on_board() and effects.is_about(hold, @lots[id])
   proved require reason is not none or not hold.step.needs_reason()
   claim effects.did_finish(old @lots, @lots, id, hold, reason)
 
@@ -212,10 +210,48 @@ fn Board.finish(edit self, id: LotId, hold: Hold, reason: Reason?) {
   })
 
   // The first grade is what's left once the others have been taken out.
-  for portion in hold.grades[min(1, hold.grades.size)..] {
-    invariant @lots.size > old @lots.size and @lots[@lots.size - 1].is_free()
+  spec first = @lots.size - 1
+  for done, portion in hold.grades[min(1, hold.grades.size)..] {
+    invariant @lots.size == first + 2 * done + 1 and @newest().is_free()
+    invariant identical(@lots[first].origin, :weighed(hold.step, reason))
+    invariant @newest().tag == lot.tag
+      and @newest().day == hold.day
+      and @newest().grade == (hold.grades.first()?.grade else lot.grade)
+    invariant @newest().stage == stage_after(lot.stage, hold.step.work)
+    invariant @newest().coffee.weight
+      == 100_000 * (
+        hold.step.after.weight.units
+          - hold.grades[min(1, hold.grades.size)..][..done].sum(it => it.weight.units)
+      )
+    invariant @newest().coffee.dry.total * 1000
+      == @newest().coffee.weight * (1000 - hold.step.after.moisture.units)
+    invariant has_mix(@newest().coffee.dry, lot.coffee.dry, done + 1)
+    invariant every index in 1..done + 1 {
+      at = first + 2 * index - 1
+      @lots[at - 1].status is :passed_on
+        and effects.is_card(
+          @lots[at],
+          lot,
+          hold,
+          hold.grades[index].grade,
+          hold.grades[index].weight,
+        )
+    }
+
+    spec left = @newest().coffee.dry
+    proof fairness.moisture_carries_over(@newest().coffee, Reading {
+      ..hold.step.after,
+      weight: portion.weight,
+    })
 
     @split_off(hold.day, @lots.size - 1, portion.weight, portion.grade)
+    proof fairness.mix_carries_over(lot.coffee.dry, left, @newest().coffee.dry, done + 1)
+    proof fairness.mix_carries_over(
+      lot.coffee.dry,
+      left,
+      @lots[@lots.size - 2].coffee.dry,
+      done + 1,
+    )
   }
 }
 

@@ -175,3 +175,25 @@ test "an accepted reason starts the gains afresh" {
   board.accept(0, spill)
   expect not is_held_at(edit board, 303.0) and is_held_at(edit board, 303.1)
 }
+
+test "a held grading leaves each grade with its own weight and the same mix, once it's accepted" {
+  var board = pooled()
+  board.weigh(day, 2, weighing(:drying, 125.0, 20.0))
+  board.weigh(day, 3, weighing(:hulling, 100.0, 20.0))
+  grades: List<Portion> = [
+    Portion { grade: :excelso, weight: 50.0 },
+    Portion { grade: :consumo, weight: 20.0 },
+    Portion { grade: :pasilla, weight: 10.0 },
+  ]
+  board.weigh(day, 4, Weighing {
+    work: :grading,
+    reading: Reading { weight: 80.0, moisture: 10.0 },
+    grades,
+  })
+
+  board.accept(4, spill)
+  expect cards(board)
+    == [(3, 20_000, 10_800, 7_200), (4, 10_000, 5_400, 3_600), (1, 50_000, 27_000, 18_000)]
+  expect board.cards_in(:grading).map(lot => lot.title())
+    == ["Lot 1, Excelso", "Lot 3, Consumo", "Lot 4, Pasilla"]
+}

@@ -1,6 +1,6 @@
 // A heap of coffee: what it weighs, and whose dry weight is in it.
 import ./amounts { Milligrams, Millionths, Reading, milligrams, million }
-import ./shares { FarmId, Shares, is_fair }
+import ./shares { FarmId, Shares, has_mix, is_fair }
 
 // `gained` is how far its dry weight has risen above its lowest, since it was delivered or a reason
 // was accepted. In a mixture, it's that of the part that has risen most.
@@ -49,6 +49,7 @@ pub fn Coffee.split_off(self, weight: Milligrams) -> (Coffee, Coffee) {
   require 0 < weight < @weight
   claim result.1.weight == weight and result.0.weight == @weight - weight
   claim result.1.dry.total == @dry.total * weight / @weight and is_fair(result.1.dry, @dry)
+  claim has_mix(result.0.dry, @dry, 1) and has_mix(result.1.dry, @dry, 1)
   claim every farm: FarmId {
     result.0.dry.of(farm) + result.1.dry.of(farm) == @dry.of(farm)
   }

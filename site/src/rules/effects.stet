@@ -1,10 +1,12 @@
 // What each action has to do to the board, for the claims on `Board` and `Season`. None of this is
 // run, and it shares as little as it can with the code that it describes.
 import time
+import ./amounts { ScaleWeight }
 import ./board { Board, Discard }
 import ./coffee { Coffee }
 import ./losses { Allowances, Step, Work }
-import ./lots { Hold, Lot, LotId, Reason, Weighing }
+import ./lots { Grade, Hold, Lot, LotId, Reason, Stage, Weighing }
+import ./shares { has_mix }
 
 // No lot is removed, and those that `is_kept` picks are just as they were.
 pub spec fn keeps(before: [Lot], after: [Lot], is_kept: fn(Lot) -> Bool) -> Bool {
@@ -81,7 +83,8 @@ pub spec fn did_discard(before: Board, after: Board, id: LotId, reason: Reason) 
     }))
 }
 
-// The weighed lot is used up, and the first new lot records the step and any reason.
+// The weighed lot is used up, and the first new lot records the step and any reason. It leaves one
+// card, or one for each grade, and no others.
 pub spec fn did_finish(
   before: [Lot],
   after: [Lot],
@@ -89,8 +92,63 @@ pub spec fn did_finish(
   hold: Hold,
   reason: Reason?,
 ) -> Bool {
-  after.size > before.size
+  (source, first, last) = (before[id], before.size, after.size - 1)
+  count = max(1, hold.grades.size)
+  main = hold.grades.first()
+  after.size == first + 2 * count - 1
     and keeps(before, after, lot => lot.id != id)
     and identical(after[id], Lot { ..before[id], status: :passed_on })
-    and identical(after[before.size].origin, :weighed(hold.step, reason))
+    and identical(after[first].origin, :weighed(hold.step, reason))
+    and after[last].tag == source.tag
+    and is_card(
+      after[last],
+      source,
+      hold,
+      main?.grade else source.grade,
+      main?.weight else hold.step.after.weight,
+    )
+    and every index in 1..count {
+      // Each later grade is split off what's left, which makes two lots.
+      portion = hold.grades[index]
+      at = first + 2 * index - 1
+      after[at - 1].status is :passed_on
+        and is_card(after[at], source, hold, portion.grade, portion.weight)
+    }
+}
+
+// A card that a weighing leaves is in the next stage, with its own weight at the moisture that was
+// read, and the mix of farms that went in. Each grade's rounding may cost a milligram.
+pub spec fn is_card(
+  card: Lot,
+  source: Lot,
+  hold: Hold,
+  grade: Grade?,
+  weight: ScaleWeight,
+) -> Bool {
+  card.status is :open
+    and card.stage
+      == (if hold.step.work == :check { some(source.stage) } else { source.stage.next })
+    and card.grade == grade
+    and card.day == hold.day
+    and card.coffee.weight == weight.units * 100_000
+    and card.coffee.dry.total == weight.units * (1000 - hold.step.after.moisture.units) * 100
+    and has_mix(card.coffee.dry, source.coffee.dry, max(1, hold.grades.size))
+}
+
+// The step starts from this lot's coffee and is next for it, and any grades add up to its reading.
+pub spec fn is_about(hold: Hold, lot: Lot) -> Bool {
+  identical(hold.step.before, lot.coffee)
+    and is_due(hold.step.work, lot.stage)
+    and (hold.grades.is_empty()
+      or hold.grades.sum(portion => portion.weight.units) == hold.step.after.weight.units)
+}
+
+// Drying follows receiving, hulling drying, and grading hulling. Any unsold lot can be checked.
+pub spec fn is_due(work: Work, stage: Stage) -> Bool {
+  match work {
+    :drying => stage == :receiving
+    :hulling => stage == :drying
+    :grading => stage == :hulling
+    :check => stage != :sold
+  }
 }

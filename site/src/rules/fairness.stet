@@ -1,12 +1,36 @@
 // What follows, for a farmer, from the way that `Shares.divide` rounds. None of this is run.
-import ./amounts { Reading, is_watered }
-import ./shares { FarmId, Shares, is_fair, shortfall }
+import ./amounts { Reading, is_watered, milligrams }
+import ./coffee { Coffee }
+import ./shares { FarmId, Shares, has_mix, is_fair, shortfall }
 
 // A farm with no coffee in a lot gets nothing, and no farm gets more than one that has more coffee.
 pub proof fn more_coffee_never_gets_less(lot: Shares, paid: Shares, a: FarmId, b: FarmId) {
   require lot.total > 0, is_fair(paid, lot)
   claim if lot.of(a) == 0 { paid.of(a) == 0 }
   claim if lot.of(a) < lot.of(b) { paid.of(a) <= paid.of(b) }
+}
+
+// A piece of a piece has the mix of the whole, but for one more rounding.
+pub proof fn mix_carries_over(whole: Shares, piece: Shares, smaller: Shares, slack: Int) {
+  require whole.total > 0, 0 < smaller.total <= piece.total
+  require has_mix(piece, whole, slack), has_mix(smaller, piece, 1)
+  claim has_mix(smaller, whole, slack + 1)
+
+  prove every farm: FarmId {
+    shortfall(smaller, whole, farm).abs() < (slack + 1) * whole.total
+  } by {
+    prove piece.total * shortfall(smaller, whole, farm)
+      == whole.total * shortfall(smaller, piece, farm)
+        + smaller.total * shortfall(piece, whole, farm)
+  }
+}
+
+// A coffee that has just been weighed can be split at any tenth of a kilo with no rounding.
+pub proof fn moisture_carries_over(whole: Coffee, part: Reading) {
+  require whole.dry.total * 1000 == whole.weight * (1000 - part.moisture.units)
+  claim whole.dry.total * milligrams(part.weight) / whole.weight == part.dry()
+
+  prove whole.dry.total * milligrams(part.weight) == part.dry() * whole.weight
 }
 
 // If one farm's coffee had been less, and everyone else's the same, it couldn't have been paid

@@ -80,6 +80,13 @@ pub spec fn is_fair(parts: Shares, basis: Shares) -> Bool {
   }
 }
 
+// Each part is less than `slack` units from its exact share.
+pub spec fn has_mix(parts: Shares, basis: Shares, slack: Int) -> Bool {
+  every farm: FarmId {
+    -slack * basis.total < shortfall(parts, basis, farm) < slack * basis.total
+  }
+}
+
 // Divides `whole` in proportion to these shares, by the largest remainder. Decimal's
 // `split_by_weights` does too, but it claims too little to show that water never wins a peso.
 pub fn Shares.divide(self, whole: Int) -> Shares {
