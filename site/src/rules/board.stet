@@ -8,7 +8,7 @@ import ./losses { Allowances, Step }
 import ./lots {
   Delivery, Grade, Hold, Lot, LotId, Origin, Reason, Sale, Stage, Weighing, stage_after,
 }
-import ./shares { FarmId, has_mix, is_fair }
+import ./shares { FarmId, has_mix }
 
 pub table Refusal | message: Str {
   gone            | "That lot is no longer on the board."
@@ -101,7 +101,7 @@ pub fn Board.set_allowances(edit self, allowances: Allowances) {
 }
 
 pub fn Board.deliver(edit self, day: time.Date, delivery: Delivery) {
-  claim @lots.size == old @lots.size + 1 and @newest().origin == :delivered(delivery)
+  claim effects.did_deliver(old self, self, day, delivery)
 
   coffee = Coffee.delivered(delivery.farm, delivery.reading)
   origin = Origin.delivered(delivery)
@@ -111,17 +111,23 @@ pub fn Board.deliver(edit self, day: time.Date, delivery: Delivery) {
 
 // Takes back a delivery that was entered by mistake.
 pub fn Board.cancel(edit self, id: LotId) {
+  claim succeeds == (effects.is_free(old self, id) and (old @lots)[id].origin is :delivered(_))
+  claim if succeeds { effects.did_cancel(old self, self, id) }
+
   if @free_lot(id).origin is not :delivered(_) { fail Refusal.processed }
   @lots[id].status = :canceled
 }
 
 pub fn Board.check_can_join(self, id: LotId, into: LotId) {
+  claim succeeds == effects.can_combine(self, id, into)
+
   if not @free_lot(id).can_join(@free_lot(into)) { fail Refusal.cannot_join }
 }
 
 // Pours one lot into another, which keeps its tag.
 pub fn Board.combine(edit self, day: time.Date, id: LotId, into: LotId) {
-  claim succeeds == (max(id, into) < old @lots.size and (old @lots)[id].can_join((old @lots)[into]))
+  claim succeeds == effects.can_combine(old self, id, into)
+  claim if succeeds { effects.did_combine(old @lots, @lots, day, [id], into) }
 
   @check_can_join(id, into)
   kept = copy @lots[into]
@@ -133,10 +139,9 @@ pub fn Board.combine(edit self, day: time.Date, id: LotId, into: LotId) {
 
 // Takes some of a lot to make another. The rest keeps its tag.
 pub fn Board.split(edit self, day: time.Date, id: LotId, weight: ScaleWeight) {
-  claim if succeeds {
-    spec part = @lots[@lots.size - 2].coffee
-    part.weight == milligrams(weight) and is_fair(part.dry, (old @lots)[id].coffee.dry)
-  }
+  claim succeeds
+    == (effects.is_free(old self, id) and weight.units * 100_000 < (old @lots)[id].coffee.weight)
+  claim if succeeds { effects.did_split(old self, self, day, id, weight) }
 
   lot = @free_lot(id)
   if milligrams(weight) >= lot.coffee.weight { fail Refusal.too_much }
@@ -162,9 +167,7 @@ pub fn Board.step_for(self, lot: Lot, weighing: Weighing) -> Step {
 // Moves a lot on with its new weight, or holds it where it is if that needs a reason.
 pub fn Board.weigh(edit self, day: time.Date, id: LotId, weighing: Weighing) {
   claim succeeds
-    == (id < old @lots.size
-      and (old @lots)[id].is_free()
-      and effects.is_due(weighing.work, (old @lots)[id].stage))
+    == (effects.is_free(old self, id) and effects.is_due(weighing.work, (old @lots)[id].stage))
   claim if succeeds { effects.did_weigh(old self, self, day, id, weighing) }
 
   lot = @free_lot(id)
@@ -176,7 +179,7 @@ pub fn Board.weigh(edit self, day: time.Date, id: LotId, weighing: Weighing) {
 
 // Lets a held step go through, with the loss that it had.
 pub fn Board.accept(edit self, id: LotId, reason: Reason) {
-  claim succeeds == (id < old @lots.size and (old @lots)[id].is_held())
+  claim succeeds == effects.is_held(old self, id)
   claim if succeeds { effects.did_accept(old self, self, id, reason) }
 
   @finish(id, @hold_on(id), reason)
@@ -184,7 +187,7 @@ pub fn Board.accept(edit self, id: LotId, reason: Reason) {
 
 // Throws out a held step's weighing, so that the lot can be weighed again.
 pub fn Board.discard(edit self, id: LotId, reason: Reason) {
-  claim succeeds == (id < old @lots.size and (old @lots)[id].is_held())
+  claim succeeds == effects.is_held(old self, id)
   claim if succeeds { effects.did_discard(old self, self, id, reason) }
 
   @discards.push(Discard { lot: id, hold: @hold_on(id), reason })
@@ -256,13 +259,8 @@ fn Board.finish(edit self, id: LotId, hold: Hold, reason: Reason?) {
 }
 
 pub fn Board.sell(edit self, day: time.Date, id: LotId, buyer: Words, proceeds: Proceeds) {
-  claim succeeds
-    == (id < old @lots.size and (old @lots)[id].is_free() and (old @lots)[id].stage == :grading)
-  claim if succeeds {
-    @newest().origin is :sold(sale)
-      and sale.proceeds == proceeds
-      and identical(@newest().coffee, (old @lots)[id].coffee)
-  }
+  claim succeeds == (effects.is_free(old self, id) and (old @lots)[id].stage == :grading)
+  claim if succeeds { effects.did_sell(old self, self, day, id, buyer, proceeds) }
 
   lot = @free_lot(id)
   if lot.stage != :grading { fail Refusal.out_of_order }
@@ -275,11 +273,10 @@ pub fn Board.sell(edit self, day: time.Date, id: LotId, buyer: Words, proceeds: 
 
 // Changes the buyer or the proceeds of a sale that was entered wrongly, and pays it out afresh.
 pub fn Board.correct_sale(edit self, id: LotId, buyer: Words, proceeds: Proceeds) {
+  claim succeeds == (id < old @lots.size and (old @lots)[id].stage == :sold)
   claim if succeeds {
-    @lots[id].origin is :sold(sale) and sale.proceeds == proceeds
+    effects.did_correct_sale(old self, self, id, buyer, proceeds)
   }
-
-  claim keeps(old @lots, @lots, lot => lot.id != id)
 
   if id >= @lots.size or @lots[id].stage != :sold { fail Refusal.not_sold }
   payments = @lots[id].coffee.dry.divide(proceeds)

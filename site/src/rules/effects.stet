@@ -5,8 +5,8 @@ import ./amounts { ScaleWeight }
 import ./board { Board, Discard }
 import ./coffee { Coffee }
 import ./losses { Allowances, Step, Work }
-import ./lots { Grade, Hold, Lot, LotId, Reason, Stage, Weighing }
-import ./shares { has_mix }
+import ./lots { Delivery, Grade, Hold, Lot, LotId, Reason, Stage, Weighing }
+import ./shares { FarmId, has_mix, is_fair }
 
 // No lot is removed, and those that `is_kept` picks are just as they were.
 pub spec fn keeps(before: [Lot], after: [Lot], is_kept: fn(Lot) -> Bool) -> Bool {
@@ -96,8 +96,7 @@ pub spec fn did_finish(
   count = max(1, hold.grades.size)
   main = hold.grades.first()
   after.size == first + 2 * count - 1
-    and keeps(before, after, lot => lot.id != id)
-    and identical(after[id], Lot { ..before[id], status: :passed_on })
+    and uses_up(before, after, used => used == id)
     and identical(after[first].origin, :weighed(hold.step, reason))
     and after[last].tag == source.tag
     and is_card(
@@ -151,4 +150,134 @@ pub spec fn is_due(work: Work, stage: Stage) -> Bool {
     :grading => stage == :hulling
     :check => stage != :sold
   }
+}
+
+// A delivery is a new card in Receiving. `Board` claims that it counts for its dry weight alone.
+pub spec fn did_deliver(before: Board, after: Board, day: time.Date, delivery: Delivery) -> Bool {
+  card = after.lots.last() else return false
+  after.lots.size == before.lots.size + 1
+    and keeps(before.lots, after.lots, _ => true)
+    and card.origin == :delivered(delivery)
+    and card.status is :open
+    and card.stage == :receiving
+    and card.grade is none
+    and card.day == day
+    and card.coffee.weight == delivery.reading.weight.units * 100_000
+    and card.coffee.gained == 0
+}
+
+pub spec fn did_cancel(before: Board, after: Board, id: LotId) -> Bool {
+  identical(after.lots, before.lots.with_item_at(id, Lot { ..before.lots[id], status: :canceled }))
+}
+
+// The lots are used up, and leave one card with all that each farm had in them.
+pub spec fn did_combine(
+  before: [Lot],
+  after: [Lot],
+  day: time.Date,
+  ids: [LotId],
+  into: LotId,
+) -> Bool {
+  card = after.last() else return false
+  after.size == before.size + ids.size
+    and uses_up(before, after, id => id == into or ids.has(id))
+    and (every at in before.size..after.size - 1 { after[at].status is :passed_on })
+    and is_like(card, before[into], day)
+    and card.tag == before[into].tag
+    and card.coffee.weight == before[into].coffee.weight + ids.sum(id => before[id].coffee.weight)
+    and every farm: FarmId {
+      card.coffee.dry.of(farm)
+        == before[into].coffee.dry.of(farm) + ids.sum(id => before[id].coffee.dry.of(farm))
+    }
+}
+
+// The lot is used up, and leaves the weight that was asked for and the rest, with the same mix.
+pub spec fn did_split(
+  before: Board,
+  after: Board,
+  day: time.Date,
+  id: LotId,
+  weight: ScaleWeight,
+) -> Bool {
+  if after.lots.size != before.lots.size + 2 { return false }
+  (source, part, rest) =
+    (before.lots[id], after.lots[before.lots.size], after.lots[before.lots.size + 1])
+  uses_up(before.lots, after.lots, used => used == id)
+    and is_like(part, source, day)
+    and is_like(rest, source, day)
+    and rest.tag == source.tag
+    and part.coffee.weight == weight.units * 100_000
+    and rest.coffee.weight == source.coffee.weight - part.coffee.weight
+    and part.coffee.dry.total == source.coffee.dry.total * part.coffee.weight / source.coffee.weight
+    and is_fair(part.coffee.dry, source.coffee.dry)
+    and has_mix(rest.coffee.dry, source.coffee.dry, 1)
+}
+
+// The whole lot is sold as it is. `Board` claims that its payments follow its shares.
+pub spec fn did_sell(
+  before: Board,
+  after: Board,
+  day: time.Date,
+  id: LotId,
+  buyer: Str,
+  proceeds: Int,
+) -> Bool {
+  card = after.lots.last() else return false
+  source = before.lots[id]
+  after.lots.size == before.lots.size + 1
+    and uses_up(before.lots, after.lots, used => used == id)
+    and is_like(card, Lot { ..source, stage: :sold }, day)
+    and card.tag == source.tag
+    and identical(card.coffee, source.coffee)
+    and is_sold_for(card, buyer, proceeds)
+}
+
+pub spec fn did_correct_sale(
+  before: Board,
+  after: Board,
+  id: LotId,
+  buyer: Str,
+  proceeds: Int,
+) -> Bool {
+  card = after.lots.get(id) else return false
+  identical(after.lots, before.lots.with_item_at(id, Lot {
+    ..before.lots[id],
+    origin: card.origin,
+  })) and is_sold_for(card, buyer, proceeds)
+}
+
+spec fn is_sold_for(card: Lot, buyer: Str, proceeds: Int) -> Bool {
+  card.origin is :sold(sale) and sale.buyer == buyer and sale.proceeds == proceeds
+}
+
+// A new card has the stage and the grade of the lot that it came from.
+spec fn is_like(card: Lot, source: Lot, day: time.Date) -> Bool {
+  card.status is :open
+    and card.stage == source.stage
+    and card.grade == source.grade
+    and card.day == day
+}
+
+// The lots that `is_used` picks are passed on, and the others are just as they were.
+pub spec fn uses_up(before: [Lot], after: [Lot], is_used: fn(Int) -> Bool) -> Bool {
+  before.size <= after.size and every id, lot in before {
+    identical(after[id], if is_used(id) { Lot { ..lot, status: :passed_on } } else { lot })
+  }
+}
+
+// The lot is a card that isn't held or sold.
+pub spec fn is_free(board: Board, id: LotId) -> Bool {
+  id < board.lots.size and board.lots[id].status is :open and board.lots[id].stage != :sold
+}
+
+pub spec fn is_held(board: Board, id: LotId) -> Bool {
+  id < board.lots.size and board.lots[id].status is :held(_)
+}
+
+pub spec fn can_combine(board: Board, id: LotId, into: LotId) -> Bool {
+  id != into
+    and is_free(board, id)
+    and is_free(board, into)
+    and board.lots[id].stage == board.lots[into].stage
+    and board.lots[id].grade == board.lots[into].grade
 }
