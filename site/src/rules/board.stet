@@ -111,7 +111,7 @@ pub fn Board.deliver(edit self, day: time.Date, delivery: Delivery) {
 
 // Takes back a delivery that was entered by mistake.
 pub fn Board.cancel(edit self, id: LotId) {
-  claim succeeds == (effects.is_free(old self, id) and (old @lots)[id].origin is :delivered(_))
+  claim succeeds == effects.can_cancel(old self, id)
   claim if succeeds { effects.did_cancel(old self, self, id) }
 
   if @free_lot(id).origin is not :delivered(_) { fail Refusal.processed }
@@ -139,8 +139,7 @@ pub fn Board.combine(edit self, day: time.Date, id: LotId, into: LotId) {
 
 // Takes some of a lot to make another. The rest keeps its tag.
 pub fn Board.split(edit self, day: time.Date, id: LotId, weight: ScaleWeight) {
-  claim succeeds
-    == (effects.is_free(old self, id) and weight.units * 100_000 < (old @lots)[id].coffee.weight)
+  claim succeeds == effects.can_split(old self, id, weight)
   claim if succeeds { effects.did_split(old self, self, day, id, weight) }
 
   lot = @free_lot(id)
@@ -166,8 +165,7 @@ pub fn Board.step_for(self, lot: Lot, weighing: Weighing) -> Step {
 
 // Moves a lot on with its new weight, or holds it where it is if that needs a reason.
 pub fn Board.weigh(edit self, day: time.Date, id: LotId, weighing: Weighing) {
-  claim succeeds
-    == (effects.is_free(old self, id) and effects.is_due(weighing.work, (old @lots)[id].stage))
+  claim succeeds == effects.can_weigh(old self, id, weighing.work)
   claim if succeeds { effects.did_weigh(old self, self, day, id, weighing) }
 
   lot = @free_lot(id)
@@ -259,7 +257,7 @@ fn Board.finish(edit self, id: LotId, hold: Hold, reason: Reason?) {
 }
 
 pub fn Board.sell(edit self, day: time.Date, id: LotId, buyer: Words, proceeds: Proceeds) {
-  claim succeeds == (effects.is_free(old self, id) and (old @lots)[id].stage == :grading)
+  claim succeeds == effects.can_sell(old self, id)
   claim if succeeds { effects.did_sell(old self, self, day, id, buyer, proceeds) }
 
   lot = @free_lot(id)
@@ -273,7 +271,7 @@ pub fn Board.sell(edit self, day: time.Date, id: LotId, buyer: Words, proceeds: 
 
 // Changes the buyer or the proceeds of a sale that was entered wrongly, and pays it out afresh.
 pub fn Board.correct_sale(edit self, id: LotId, buyer: Words, proceeds: Proceeds) {
-  claim succeeds == (id < old @lots.size and (old @lots)[id].stage == :sold)
+  claim succeeds == effects.is_sold(old self, id)
   claim if succeeds {
     effects.did_correct_sale(old self, self, id, buyer, proceeds)
   }

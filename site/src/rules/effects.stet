@@ -266,7 +266,7 @@ pub spec fn uses_up(before: [Lot], after: [Lot], is_used: fn(Int) -> Bool) -> Bo
 }
 
 // The lot is a card that isn't held or sold.
-pub spec fn is_free(board: Board, id: LotId) -> Bool {
+spec fn is_free(board: Board, id: LotId) -> Bool {
   id < board.lots.size and board.lots[id].status is :open and board.lots[id].stage != :sold
 }
 
@@ -280,4 +280,24 @@ pub spec fn can_combine(board: Board, id: LotId, into: LotId) -> Bool {
     and is_free(board, into)
     and board.lots[id].stage == board.lots[into].stage
     and board.lots[id].grade == board.lots[into].grade
+}
+
+pub spec fn can_cancel(board: Board, id: LotId) -> Bool {
+  is_free(board, id) and board.lots[id].origin is :delivered(_)
+}
+
+pub spec fn can_split(board: Board, id: LotId, weight: ScaleWeight) -> Bool {
+  is_free(board, id) and weight.units * 100_000 < board.lots[id].coffee.weight
+}
+
+pub spec fn can_weigh(board: Board, id: LotId, work: Work) -> Bool {
+  is_free(board, id) and is_due(work, board.lots[id].stage)
+}
+
+pub spec fn can_sell(board: Board, id: LotId) -> Bool {
+  is_free(board, id) and board.lots[id].stage == :grading
+}
+
+pub spec fn is_sold(board: Board, id: LotId) -> Bool {
+  id < board.lots.size and board.lots[id].stage == :sold
 }

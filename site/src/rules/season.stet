@@ -5,8 +5,10 @@ import time
 import unicode
 import ./amounts { Proceeds, Reading, ScaleWeight, Words }
 import ./board { Board, Refusal }
+import ./effects
 import ./losses { Allowances }
 import ./lots { Delivery, LotId, Reason, Weighing }
+import ./recording
 import ./shares { FarmId }
 
 pub type Action =
@@ -41,6 +43,11 @@ pub type Season {
   pub readonly board: Board = Board(),
   farms_by_name: Map<Text, FarmId> = Map(),
 }
+  // Each farmer's name leads to her own farm, and no other name leads anywhere.
+  claim every index, name in @farmers { @farms_by_name.get(name_key(name)) == FarmId(index) }
+  claim every name, farm in @farms_by_name {
+    0 <= Int(farm) < @farmers.size and name_key(@farmers[Int(farm)]) == name
+  }
 
 pub fn Season.new(title: Words, is_example: Bool = false) -> Season {
   Season { journal: Journal { title, is_example, adds_up_gains: true, entries: [] } }
@@ -50,7 +57,15 @@ pub fn Season.name_of(self, farm: FarmId) -> Text { @farmers[Int(farm)] }
 
 pub fn Season.farms(self) -> List<FarmId> { List.filled_by(@farmers.size, index => FarmId(index)) }
 
-pub fn Season.farm_named(self, name: Str) -> FarmId? { @farms_by_name.get(name_key(name)) }
+pub fn Season.farm_named(self, name: Str) -> FarmId? {
+  claim every farm: FarmId { (result == farm) == is_called(self, farm, name) }
+
+  @farms_by_name.get(name_key(name))
+}
+
+pub spec fn is_called(season: Season, farm: FarmId, name: Str) -> Bool {
+  0 <= Int(farm) < season.farmers.size and name_key(season.farmers[Int(farm)]) == name_key(name)
+}
 
 // A name matches however it's capitalized or spaced.
 fn name_key(name: Str) -> Text { unicode.name_key(name).words().list().join(" ") }
@@ -69,6 +84,18 @@ pub fn Season.suppliers(self) -> List<Text> {
 
 // Fails with a Refusal if the action isn't allowed now, and then records nothing.
 pub fn Season.record(edit self, day: time.Date, action: Action) {
+  claim succeeds == recording.is_allowed(old self, action)
+  claim if fails { identical(self, old self) }
+  claim if succeeds { recording.did(old self, self, day, action) }
+  claim if succeeds {
+    identical(@journal, Journal { ..old @journal, entries: @journal.entries })
+      and identical(@journal.entries, old @journal.entries + [Entry { day, action }])
+  }
+
+  claim action is :deliver(_, _) | :rename(_, _) or identical(@farmers, old @farmers)
+  claim action is :allow(_) or identical(@board.allowances, old @board.allowances)
+  claim effects.keeps_reasons(old @board, @board)
+
   match action {
     :deliver(farmer, reading) => @board.deliver(day, Delivery { farm: @enroll(farmer), reading })
     :cancel(lot) => @board.cancel(lot)
@@ -87,6 +114,9 @@ pub fn Season.record(edit self, day: time.Date, action: Action) {
 }
 
 fn Season.enroll(edit self, farmer: Words) -> FarmId {
+  claim recording.did_enroll(old self, self, result, farmer)
+  claim identical(@board, old @board) and identical(@journal, old @journal)
+
   if @farm_named(farmer) is some(farm) { return farm }
   new_farm = FarmId(@farmers.size)
   @farmers.push(farmer)
@@ -96,17 +126,34 @@ fn Season.enroll(edit self, farmer: Words) -> FarmId {
 
 // All the lots are checked first, so that a refusal leaves none of them poured.
 fn Season.combine(edit self, day: time.Date, ids: [LotId], into: LotId) {
+  claim succeeds == recording.can_combine_all(old self, ids, into)
+  claim if fails {
+    identical(self, old self)
+  } else {
+    effects.did_combine(old @board.lots, @board.lots, day, ids, into)
+  }
+
   if ids.is_empty() or Set.of(ids).size < ids.size { fail Refusal.cannot_join }
   for id in ids { @board.check_can_join(id, into) }
 
   var pool = into
-  for id in ids {
+  for done, id in ids {
+    invariant if done == 0 {
+      pool == into and identical(@board, old @board)
+    } else {
+      pool == @board.lots.size - 1
+        and effects.did_combine(old @board.lots, @board.lots, day, ids[..done], into)
+    }
+
     @board.combine(day, id, pool)
     pool = @board.newest().id
   }
 }
 
 fn Season.rename(edit self, farm: FarmId, farmer: Words) {
+  claim succeeds == recording.can_rename(old self, farm, farmer)
+  claim if succeeds { @farmers == (old @farmers).with_item_at(Int(farm), farmer) }
+
   if @farmers.get(Int(farm)) is none { fail Refusal.no_such_farm }
   if @farm_named(farmer) is some(other) and other != farm { fail Refusal.name_taken }
   @farms_by_name.swap_remove(name_key(@name_of(farm)))
@@ -116,8 +163,14 @@ fn Season.rename(edit self, farm: FarmId, farmer: Words) {
 
 // Returns none if any entry isn't allowed where it stands.
 pub fn replay(journal: Journal) -> Season? {
+  claim if journal.adds_up_gains and result is some(season) { season.journal == journal }
+
   var season = Season(journal.title, is_example: journal.is_example)
-  for entry in journal.entries {
+  for done, entry in journal.entries {
+    invariant if journal.adds_up_gains {
+      season.journal == Journal { ..journal, entries: journal.entries[..done] }
+    }
+
     season.record(entry.day, entry.action) catch _ { return none }
     if not journal.adds_up_gains {
       season.excuse_old_gain(entry) catch _ { return none }

@@ -47,3 +47,20 @@ test "if one of several lots can't be combined, none is" {
   expect season.record(day, :combine([1, 3], 0)) fails Refusal.gone
   expect season == before
 }
+
+test "a delivery goes to whoever has that name now" {
+  var season = Season("Test")
+  for name in ["Ana", "Bea"] { season.record(day, deliver(name)) }
+  season.record(day, :rename(FarmId(0), "Cleo"))
+  season.record(day, :rename(FarmId(1), "Ana"))
+  for name in ["cleo", "Ana", "Bea"] { season.record(day, deliver(name)) }
+  expect season.farmers == ["Cleo", "Ana", "Bea"]
+  expect season.board.lots.map(lot => Int(lot.coffee.dry.ranked()[0].0)) == [0, 1, 0, 1, 2]
+}
+
+test "names that differ by a letter, an accent or a word's end are different farmers" {
+  var season = Season("Test")
+  names: List<Words> = ["Ana Peña", "Ana Pena", "Ana Peñas", "Anap Eña", "Ana"]
+  for name in names { season.record(day, deliver(name)) }
+  expect season.farmers == names
+}

@@ -1,0 +1,60 @@
+// When an entry is allowed in a season, and what recording it has to do. None of this is run.
+import time
+import ./amounts { Words }
+import ./effects
+import ./lots { Delivery, LotId }
+import ./season { Action, Season, is_called }
+import ./shares { FarmId }
+
+pub spec fn is_allowed(season: Season, action: Action) -> Bool {
+  board = season.board
+  match action {
+    :deliver(_, _) | :allow(_) => true
+    :cancel(id) => effects.can_cancel(board, id)
+    :combine(ids, into) => can_combine_all(season, ids, into)
+    :split(id, weight) => effects.can_split(board, id, weight)
+    :weigh(id, weighing) => effects.can_weigh(board, id, weighing.work)
+    :accept(id, _) | :discard(id, _) => effects.is_held(board, id)
+    :sell(id, _, _) => effects.can_sell(board, id)
+    :correct_sale(id, _, _) => effects.is_sold(board, id)
+    :rename(farm, name) => can_rename(season, farm, name)
+  }
+}
+
+pub spec fn can_combine_all(season: Season, ids: [LotId], into: LotId) -> Bool {
+  ids.size > 0 and every at, id in ids {
+    effects.can_combine(season.board, id, into) and every earlier in 0..at { ids[earlier] != id }
+  }
+}
+
+pub spec fn can_rename(season: Season, farm: FarmId, name: Str) -> Bool {
+  0 <= Int(farm) < season.farmers.size
+    and every other: FarmId { other == farm or not is_called(season, other, name) }
+}
+
+pub spec fn did(before: Season, after: Season, day: time.Date, action: Action) -> Bool {
+  (was, now) = (before.board, after.board)
+  match action {
+    :deliver(name, reading) => now.lots.last()?.origin is some(:delivered(Delivery { farm, .. }))
+      and did_enroll(before, after, farm, name)
+      and effects.did_deliver(was, now, day, Delivery { farm, reading })
+    :cancel(id) => effects.did_cancel(was, now, id)
+    :combine(ids, into) => effects.did_combine(was.lots, now.lots, day, ids, into)
+    :split(id, weight) => effects.did_split(was, now, day, id, weight)
+    :weigh(id, weighing) => effects.did_weigh(was, now, day, id, weighing)
+    :accept(id, reason) => effects.did_accept(was, now, id, reason)
+    :discard(id, reason) => effects.did_discard(was, now, id, reason)
+    :sell(id, buyer, proceeds) => effects.did_sell(was, now, day, id, buyer, proceeds)
+    :correct_sale(id, buyer, proceeds) => effects.did_correct_sale(was, now, id, buyer, proceeds)
+    :allow(allowances) => identical(now.allowances, allowances) and identical(now.lots, was.lots)
+    :rename(farm, name) =>
+      identical(now, was) and after.farmers == before.farmers.with_item_at(Int(farm), name)
+  }
+}
+
+// The farm is the one whose farmer has this name now. Only if nobody had it is a farmer added.
+pub spec fn did_enroll(before: Season, after: Season, farm: FarmId, name: Words) -> Bool {
+  is_known = any other: FarmId { is_called(before, other, name) }
+  is_called(after, farm, name)
+    and after.farmers == if is_known { before.farmers } else { before.farmers + [name] }
+}
