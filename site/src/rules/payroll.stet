@@ -1,23 +1,82 @@
 // The payments for a whole season, as a spreadsheet for whoever pays them out.
 import csv
+import ./board { Board }
+import ./lots { Lot, LotId }
 import ./season { Season }
+import ./shares { FarmId, Shares }
+
+// One row of the spreadsheet.
+pub data Payment { lot: LotId, farm: FarmId, pesos: Int }
+
+pub fn payments_on(board: Board) -> List<Payment> {
+  // Each row is a farm's whole payment for a lot that has sold.
+  claim every payment in result { is_owed(board, payment) }
+
+  // A lot's rows add up to its proceeds, and a farm's to what its statement says that it earned.
+  claim every id, lot in board.lots { paid_for(result, id) == (lot.sale()?.proceeds else 0) }
+  claim every farm: FarmId {
+    paid_to(result, farm) == board.lots.sum(lot => lot.payment_to(farm))
+  }
+
+  var payments = List<Payment>()
+  for at, lot in board.lots {
+    invariant every payment in payments { is_owed(board, payment) }
+    invariant every id, other in board.lots {
+      paid_for(payments, id) == if id < at { other.sale()?.proceeds else 0 } else { 0 }
+    }
+
+    invariant every farm: FarmId {
+      paid_to(payments, farm) == board.lots[..at].sum(done => done.payment_to(farm))
+    }
+
+    :sold(sale) = lot.origin else continue
+    payments.append(rows_for(lot.id, sale.payments))
+  }
+
+  payments
+}
+
+fn rows_for(lot: LotId, paid: Shares) -> List<Payment> {
+  claim every payment in result {
+    payment.lot == lot and payment.pesos == paid.of(payment.farm)
+  }
+
+  claim every id: LotId {
+    paid_for(result, id) == if id == lot { paid.total } else { 0 }
+  }
+
+  claim every farm: FarmId { paid_to(result, farm) == paid.of(farm) }
+
+  paid.ranked().map(((farm, pesos)) => Payment { lot, farm, pesos })
+}
+
+spec fn is_owed(board: Board, payment: Payment) -> Bool {
+  board.lots.get(payment.lot)?.origin is some(:sold(sale))
+    and payment.pesos == sale.payments.of(payment.farm)
+}
+
+spec fn paid_for(payments: [Payment], lot: LotId) -> Int {
+  payments.sum(payment => if payment.lot == lot { payment.pesos } else { 0 })
+}
+
+spec fn paid_to(payments: [Payment], farm: FarmId) -> Int {
+  payments.sum(payment => if payment.farm == farm { payment.pesos } else { 0 })
+}
 
 pub fn payments_csv(season: Season) -> Text {
   var sheet = csv.Writer.for_people(',', [:general, :general, :words, :words, :words, :general])
   sheet.write_row(["Date", "Lot", "Grade", "Buyer", "Farmer", "Pesos"])
-  for lot in season.board.lots {
-    :sold(sale) = lot.origin else continue
-    for (farm, pesos) in sale.payments.ranked() {
-      grade = lot.grade?.label else ""
-      sheet.write_row([
-        "{lot.day}",
-        "{lot.tag}",
-        grade,
-        sale.buyer,
-        season.name_of(farm),
-        "{pesos}",
-      ])
-    }
+  for payment in payments_on(season.board) {
+    lot = season.board.lots[payment.lot]
+    :sold(sale) = lot.origin else panic("only a sold lot has payments")
+    sheet.write_row([
+      "{lot.day}",
+      "{lot.tag}",
+      lot.grade?.label else "",
+      sale.buyer,
+      season.name_of(payment.farm),
+      "{payment.pesos}",
+    ])
   }
 
   // Excel needs this mark to read accents.
