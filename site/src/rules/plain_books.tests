@@ -1,0 +1,138 @@
+// The README's rules as a clerk would keep them: a list of cards, in floats, with no history. It's
+// told only what's typed in, and uses nothing from the real board.
+import time
+import ./amounts { Reading }
+import ./losses { Allowances }
+import ./lots { Grade, Stage, Weighing }
+
+pub const most_farms = 6
+
+pub data Sold { day: time.Date, buyer: Text, proceeds: Int }
+
+// `dry` has each farm's kilos, and `risen` is their total as a multiple of its lowest.
+pub data Card {
+  tag: Int,
+  stage: Stage = :receiving,
+  grade: Grade? = none,
+  tenths: Int,
+  dry: List<F64>,
+  risen: F64 = 1.0,
+  held: Weighing? = none,
+  sold: Sold? = none,
+}
+
+// The cards are in the order of their tags.
+pub data Books {
+  cards: List<Card> = [],
+  names: List<Text> = [],
+  allowances: Allowances = Allowances {},
+  tags: Int = 0,
+}
+
+pub fn dry_kilos(read: Reading) -> F64 {
+  F64(read.weight.units) / 10.0 * (1.0 - F64(read.moisture.units) / 1000.0)
+}
+
+pub fn Card.is_free(self) -> Bool { @held is none and @sold is none }
+
+fn Card.part(self, tenths: Int) -> Card {
+  Card { ..self, tenths, dry: @dry.map(kilos => kilos * F64(tenths) / F64(@tenths)) }
+}
+
+fn Books.add(edit self, card: Card) {
+  @tags += 1
+  @cards.push(Card { ..card, tag: @tags })
+}
+
+fn Books.farm_named(self, name: Str) -> Int? {
+  @names.find_where(known => known.equals_no_case_ascii(name))
+}
+
+pub fn Books.deliver(edit self, name: Str, read: Reading) {
+  if @farm_named(name) is none { @names.push(name) }
+  owner = @farm_named(name)
+  dry = List.filled_by(most_farms, farm => if owner == farm { dry_kilos(read) } else { 0.0 })
+  @add(Card { tag: 0, tenths: read.weight.units, dry })
+}
+
+// This and the others that return a Bool say whether it was allowed.
+pub fn Books.rename(edit self, farm: Int, name: Str) -> Bool {
+  if farm >= @names.size or (@farm_named(name) else farm) != farm { return false }
+  @names[farm] = name
+  true
+}
+
+pub fn Books.combine(edit self, ats: [Int], into: Int) -> Bool {
+  var pool = copy @cards[into], tags = Set.of([pool.tag])
+  for at in ats {
+    card = @cards[at]
+    is_alike = card.stage == pool.stage and card.grade == pool.grade
+    if not (is_alike and card.is_free() and pool.is_free() and tags.add(card.tag)) { return false }
+    pool.tenths += card.tenths
+    pool.risen = max(pool.risen, card.risen)
+    for farm, kilos in card.dry { pool.dry[farm] += kilos }
+  }
+
+  @cards[into] = pool
+  @cards.retain(card => card.tag == pool.tag or not tags.has(card.tag))
+  true
+}
+
+pub fn Books.split(edit self, at: Int, tenths: Int) -> Bool {
+  card = copy @cards[at]
+  if not card.is_free() or tenths >= card.tenths { return false }
+  @cards[at] = card.part(card.tenths - tenths)
+  @add(card.part(tenths))
+  true
+}
+
+// How far past its nearer limit a weighing is, as a fraction. It's held if that's above zero.
+pub fn Books.excess(self, at: Int, weighing: Weighing) -> F64 {
+  allowed = [@allowances.drying, @allowances.hulling, @allowances.grading, @allowances.check]
+  kept = dry_kilos(weighing.reading) / @cards[at].dry.sum()
+  max(1.0 - kept - F64(allowed[Int(weighing.work)].units) / 1000.0, kept * @cards[at].risen - 1.01)
+}
+
+pub fn Books.weigh(edit self, at: Int, weighing: Weighing) -> Bool {
+  is_due = weighing.work == :check or Stage.from_name(weighing.work.name) == @cards[at].stage.next
+  if not @cards[at].is_free() or not is_due { return false }
+  if @excess(at, weighing) > 0.0 { @cards[at].held = weighing } else { @finish(at, weighing) }
+  true
+}
+
+pub fn Books.explain(edit self, at: Int, is_accepted: Bool) -> Bool {
+  weighing = @cards[at].held.take() else return false
+  if is_accepted { @finish(at, weighing, has_reason: true) }
+  true
+}
+
+fn Books.finish(edit self, at: Int, weighing: Weighing, has_reason: Bool = false) {
+  card = copy @cards[at]
+  kept = dry_kilos(weighing.reading) / card.dry.sum()
+  whole = Card {
+    ..card,
+    stage: Stage.from_name(weighing.work.name) else card.stage,
+    tenths: weighing.reading.weight.units,
+    dry: card.dry.map(kilos => kilos * kept),
+    risen: if has_reason { 1.0 } else { max(1.0, card.risen * kept) },
+  }
+
+  @cards[at] = whole
+  for index, portion in weighing.grades {
+    graded = Card { ..whole.part(portion.weight.units), grade: portion.grade }
+    if index == 0 { @cards[at] = graded } else { @add(graded) }
+  }
+}
+
+pub fn Books.sell(edit self, at: Int, sold: Sold) -> Bool {
+  if not @cards[at].is_free() or @cards[at].stage != :grading { return false }
+  @cards[at].stage = :sold
+  @cards[at].sold = sold
+  true
+}
+
+pub fn Books.correct_sale(edit self, at: Int, buyer: Str, proceeds: Int) -> Bool {
+  day = @cards[at].sold?.day else return false
+  @cards[at].sold = Sold { day, buyer, proceeds }
+  true
+}
