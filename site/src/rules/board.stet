@@ -4,6 +4,7 @@ import ./amounts { Proceeds, Reading, ScaleWeight, Words, milligrams }
 import ./coffee { Coffee }
 import ./effects { keeps }
 import ./fairness
+import ./lineage
 import ./losses { Allowances, Step }
 import ./lots {
   Delivery, Grade, Hold, Lot, LotId, Origin, Reason, Sale, Stage, Weighing, stage_after,
@@ -33,7 +34,8 @@ pub type Board {
   pub readonly allowances: Allowances = Allowances {},
   next_tag: Int = 1,
 }
-  claim every id, lot in @lots { lot.id == id }
+  claim every id, lot in @lots { lot.id == id and lot.tag < @next_tag }
+  claim every lot in @lots { lineage.follows_from_sources(@lots, lot) }
   claim every lot in @lots { lots.is_credited_dry(lot) }
   claim every lot in @lots { lots.is_explained(lot) }
   claim every lot in @lots { lots.is_paid_out(lot) }

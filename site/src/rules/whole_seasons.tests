@@ -5,6 +5,7 @@ import ./account { account_of }
 import ./amounts { Kilos, Percent, Reading, milligrams_per_tenth }
 import ./losses { Work }
 import ./lots { Lot, Portion, Reason, Weighing }
+import ./payroll { payments_csv }
 import ./season { Action, Season }
 import ./shares { FarmId }
 import ./totals { totals_of }
@@ -149,8 +150,8 @@ test "the totals, the statements and the trails agree, and a backup changes noth
   }
 }
 
-// The season is played again with one delivery watered, and every later reading the same. No lot is
-// split but by grading, since the same kilos off a wetter lot would be different coffee.
+// The season is played again with its first delivery watered, and every later reading the same. No
+// lot is split but by grading, since the same kilos off a heavier lot would be different coffee.
 test "a watered delivery never earns more by the end of a season" (moves: List<Move>, water: u8) {
   plain = play(reading(1000, 500), moves.filter(move => move.kind != :split))
   earned = account_of(plain.board, FarmId(0)).earned
@@ -158,12 +159,103 @@ test "a watered delivery never earns more by the end of a season" (moves: List<M
   expect earned_with(plain, reading(1000, 501 + Int(water))) <= earned
 }
 
-fn earned_with(plain: Season, first: Reading) -> Int {
+// The lot weighs the same with water in place of coffee, so this can be any delivery in any season.
+test "water in place of coffee never earns more, in any delivery" (
+  moves: List<Move>,
+  pick: u8,
+  water: u8,
+) {
+  plain = play(reading(1000, 500), warm_up + moves)
+  entries = plain.journal.entries
+  deliveries =
+    List.filled_by(entries.size, at => at).filter(at => entries[at].action is :deliver(_, _))
+  at = deliveries[Int(pick) % deliveries.size]
+  :deliver(farmer, read) = entries[at].action else panic("it was picked as one")
+  farm = plain.farm_named(farmer) else panic("she delivered")
+  wet = reading(read.weight.units, min(800, read.moisture.units + 1 + Int(water)))
+  expect earned_with(plain, wet, at: at) <= account_of(plain.board, farm).earned
+}
+
+// With these first, even a short season has a split lot that three farms are in.
+const warm_up: List<Move> = [
+  Move { kind: :deliver, pick: 1, amount: 90 },
+  Move { kind: :deliver, pick: 2, amount: 200 },
+  Move { kind: :combine, pick: 0, amount: 0 },
+  Move { kind: :split, pick: 1, amount: 100 },
+  Move { kind: :combine, pick: 1, amount: 0 },
+  Move { kind: :split, pick: 1, amount: 30 },
+]
+
+// What a farmer would earn if her delivery in the entry `at` had had this reading.
+fn earned_with(plain: Season, wet: Reading, at: Int = 0) -> Int {
+  :deliver(farmer, _) = plain.journal.entries[at].action else panic("that isn't a delivery")
   var season = Season("Watered")
-  record(edit season, :deliver("Farmer 0", first))
-  for entry in plain.journal.entries[1..] {
-    if entry.action is not :accept(_, _) { record(edit season, entry.action) }
+  for index, entry in plain.journal.entries {
+    if entry.action is :accept(_, _) { continue }
+    record(edit season, if index == at { :deliver(farmer, wet) } else { entry.action })
   }
 
-  account_of(season.board, FarmId(0)).earned
+  account_of(season.board, season.farm_named(farmer) else panic("she delivered")).earned
+}
+
+// lineage.stet proves the same of two boards that had the same steps. This shows that the same
+// entries do lead to the same steps, with the same ones held.
+test "water poured on any of the deliveries changes no hold and no payment" (
+  moves: List<Move>,
+  waters: List<u8>,
+) {
+  var plain = Season("Plain"), wet = Season("Watered")
+  for at, move in [Move { kind: :deliver, pick: 0, amount: 0 }] + warm_up + moves {
+    water = Int(waters.get(at) else 100) % 240
+    (for_plain, for_wet) = actions_for(plain, wet, move, water) else continue
+    record(edit plain, for_plain)
+    record(edit wet, for_wet)
+  }
+
+  while action_for(plain, Move { kind: :advance, pick: 0, amount: 7 }) is some(action) {
+    record(edit plain, action)
+    record(edit wet, action)
+  }
+
+  expect wet.journal.entries.map(entry => entry.action is :accept(_, _))
+    == plain.journal.entries.map(entry => entry.action is :accept(_, _))
+  expect payments_csv(wet) == payments_csv(plain)
+}
+
+// Both deliveries have the same dry weight, and both splits take the same fraction.
+fn actions_for(plain: Season, wet: Season, move: Move, water: Int) -> (Action, Action)? {
+  action = try action_for(plain, move)
+  match action {
+    :deliver(farmer, read) => {
+      (dry, scale) = (1000 - read.moisture.units, 4 + Int(move.amount) % 9)
+      (
+        :deliver(farmer, reading(scale * (dry - water), 1000 - dry)),
+        :deliver(farmer, reading(scale * dry, 1000 - dry + water)),
+      )
+    }
+    :split(id, _) => {
+      light = plain.board.lots[id].coffee.weight / milligrams_per_tenth
+      heavy = wet.board.lots[id].coffee.weight / milligrams_per_tenth
+      parts =
+        try List.filled_by(11, at => 12 - at).first_where(n => light % n == 0 and heavy % n == 0)
+      taken = 1 + Int(move.amount) % (parts - 1)
+      (
+        :split(id, Kilos.units(light / parts * taken)),
+        :split(id, Kilos.units(heavy / parts * taken)),
+      )
+    }
+    else => (action, action)
+  }
+}
+
+test "the same kilos off a watered lot are less coffee, and the rest is that much more" {
+  var dry_left = List<List<Int>>()
+  for first in [reading(2000, 500), reading(2500, 600)] {
+    var season = Season("Test")
+    record(edit season, :deliver("Ana", first))
+    record(edit season, :split(0, 100.0))
+    dry_left.push(season.board.cards_in(:receiving).map(lot => lot.coffee.dry.total / 1_000_000))
+  }
+
+  expect dry_left == [[50, 50], [60, 40]]
 }

@@ -1,0 +1,102 @@
+// How each lot's shares come from those of earlier lots, and what that means for water over a whole
+// season. None of this is run.
+import ./board { Board }
+import ./lots { Lot, LotId }
+import ./shares { FarmId, Shares }
+
+// `Board` claims this of every lot. Nothing in it depends on water, but for where a split falls.
+pub spec fn follows_from_sources(lots: [Lot], lot: Lot) -> Bool {
+  dry = lot.coffee.dry
+  if lot.origin is :delivered(delivery) {
+    return Shares.all_to(delivery.farm, delivery.reading.dry()) returns _
+      and identical(dry, Shares.all_to(delivery.farm, delivery.reading.dry()))
+  }
+
+  if lot.sources.is_empty() or lot.sources[0] >= lot.id { return false }
+  source = lots[lot.sources[0]]
+  before = source.coffee.dry
+  match lot.origin {
+    :delivered(_) => true
+    :combined => lot.sources.size == 2
+      and lot.sources[1] < lot.id
+      and before.plus(lots[lot.sources[1]].coffee.dry) returns _
+      and identical(dry, before.plus(lots[lot.sources[1]].coffee.dry))
+    :split if lot.tag == source.tag => is_left_of(dry, before, lots[lot.id - 1].coffee.dry)
+    :split => dry.total == before.total * lot.coffee.weight / source.coffee.weight
+      and is_division(dry, before)
+    :weighed(step, _) => identical(step.before, source.coffee) and is_division(dry, before)
+    :sold(sale) => identical(dry, before) and is_division(sale.payments, dry)
+  }
+}
+
+spec fn is_division(parts: Shares, basis: Shares) -> Bool {
+  basis.total > 0
+    and parts.total >= 0
+    and basis.divide(parts.total) returns _
+    and identical(parts, basis.divide(parts.total))
+}
+
+spec fn is_left_of(rest: Shares, whole: Shares, part: Shares) -> Bool {
+  (every farm: FarmId { part.of(farm) <= whole.of(farm) })
+    and whole.minus(part) returns _
+    and identical(rest, whole.minus(part))
+}
+
+// Whether two seasons had the same things done in them, apart from water. Any delivery or later
+// reading may be wetter in either, as long as it shows the same dry weight. A split has to take the
+// same fraction, since the same kilos off a wetter lot would be less coffee.
+spec fn differ_only_in_water(wet: [Lot], plain: [Lot]) -> Bool {
+  wet.size == plain.size and every id in 0..wet.size { is_same_step(wet, plain, id) }
+}
+
+spec fn is_same_step(wet: [Lot], plain: [Lot], id: Int) -> Bool {
+  (a, b) = (wet[id], plain[id])
+  a.tag == b.tag and a.sources == b.sources and match (a.origin, b.origin) {
+    (:delivered(x), :delivered(y)) => x.farm == y.farm and x.reading.dry() == y.reading.dry()
+    (:combined, :combined) => true
+    (:split, :split) => a.coffee.weight * plain[b.sources[0]].coffee.weight
+      == b.coffee.weight * wet[a.sources[0]].coffee.weight
+    (:weighed(x, _), :weighed(y, _)) => x.after.dry() == y.after.dry()
+    (:sold(x), :sold(y)) => x.proceeds == y.proceeds
+    else => false
+  }
+}
+
+// However much water is in whichever deliveries, every farm has the same share of every lot to the
+// milligram, and the same payment for it to the peso.
+pub proof fn water_changes_no_payment(wet: Board, plain: Board, id: LotId, farm: FarmId) {
+  require differ_only_in_water(wet.lots, plain.lots), id < wet.lots.size
+  claim wet.lots[id].coffee.dry.of(farm) == plain.lots[id].coffee.dry.of(farm)
+  claim wet.lots[id].payment_to(farm) == plain.lots[id].payment_to(farm)
+
+  water_changes_no_share(wet, plain, id)
+}
+
+proof fn water_changes_no_share(wet: Board, plain: Board, id: LotId) {
+  require differ_only_in_water(wet.lots, plain.lots), id < wet.lots.size
+  claim identical(wet.lots[id].coffee.dry, plain.lots[id].coffee.dry)
+  decreases id
+
+  spec lot = wet.lots[id]
+  prove is_same_step(wet.lots, plain.lots, id)
+  prove follows_from_sources(wet.lots, lot) and follows_from_sources(plain.lots, plain.lots[id])
+  if lot.origin is not :delivered(_) { water_changes_no_share(wet, plain, lot.sources[0]) }
+  if lot.origin is :combined { water_changes_no_share(wet, plain, lot.sources[1]) }
+  if lot.origin is :split {
+    water_changes_no_share(wet, plain, id - 1)
+    prove is_same_step(wet.lots, plain.lots, lot.sources[0])
+    spec source = wet.lots[lot.sources[0]].coffee
+    same_fraction(
+      source.dry.total,
+      lot.coffee.weight,
+      source.weight,
+      plain.lots[id].coffee.weight,
+      plain.lots[lot.sources[0]].coffee.weight,
+    )
+  }
+}
+
+proof fn same_fraction(amount: Int, a: Int, of_a: Int, b: Int, of_b: Int) {
+  require amount > 0, a > 0, b > 0, of_a > 0, of_b > 0, a * of_b == b * of_a
+  claim amount * a / of_a == amount * b / of_b
+}
