@@ -41,6 +41,7 @@ pub type Board {
   claim every lot in @lots { lots.is_paid_out(lot) }
   // No coffee has gained more than 1%, or 10,000 millionths, without a reason.
   claim every lot in @lots { lot.coffee.gained <= 10_000 }
+  claim every lot in @lots { lineage.carries_gains(@lots, lot) }
   claim every lot in @lots {
     if lot.status is :held(hold) { effects.is_about(hold, lot) }
   }

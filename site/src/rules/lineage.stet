@@ -1,5 +1,6 @@
-// How each lot's shares come from those of earlier lots, and what that means for water over a whole
-// season. None of this is run.
+// How each lot's shares come from those of earlier lots, and what that means for water and for
+// gains over a whole season. None of this is run.
+import ./amounts { million }
 import ./board { Board }
 import ./lots { Lot, LotId }
 import ./shares { FarmId, Shares }
@@ -99,4 +100,76 @@ proof fn water_changes_no_share(wet: Board, plain: Board, id: LotId) {
 proof fn same_fraction(amount: Int, a: Int, of_a: Int, b: Int, of_b: Int) {
   require amount > 0, a > 0, b > 0, of_a > 0, of_b > 0, a * of_b == b * of_a
   claim amount * a / of_a == amount * b / of_b
+}
+
+// `Board` claims this of every lot too. Only a delivery or a reason starts a lot's gains afresh.
+pub spec fn carries_gains(lots: [Lot], lot: Lot) -> Bool {
+  every source in lot.sources {
+    source < lot.id
+      and (has_reason(lot)
+        or dry_out(lot) * (million + lots[source].coffee.gained)
+          <= dry_in(lot) * (million + lot.coffee.gained))
+  }
+}
+
+spec fn has_reason(lot: Lot) -> Bool { lot.origin is :weighed(_, some(_)) }
+
+// The step that made a lot multiplied its coffee by `dry_out / dry_in`.
+spec fn dry_in(lot: Lot) -> Int {
+  if lot.origin is :weighed(step, _) { step.before.dry.total } else { 1 }
+}
+
+spec fn dry_out(lot: Lot) -> Int {
+  if lot.origin is :weighed(_, _) { lot.coffee.dry.total } else { 1 }
+}
+
+// Each lot in the path was made from the one before it, with no reason given.
+spec fn is_path(lots: [Lot], path: [LotId]) -> Bool {
+  path.size > 0 and (every id in path { id < lots.size }) and every at in 1..path.size {
+    lots[path[at]].sources.has(path[at - 1]) and not has_reason(lots[path[at]])
+  }
+}
+
+// All the steps along a path multiplied its coffee by the first of these over the second.
+spec fn growth(lots: [Lot], path: [LotId]) -> (Int, Int) {
+  require every id in path { id < lots.size }
+
+  if path.size <= 1 { return (1, 1) }
+  (out, into) = growth(lots, path[..path.size - 1])
+  lot = lots[path[path.size - 1]]
+  (out * dry_out(lot), into * dry_in(lot))
+}
+
+// Whichever way some coffee goes through splits, pools and weighings, they can't together add more
+// than 1% to it unless someone gives a reason.
+pub proof fn gains_never_pass_one_percent(board: Board, path: [LotId]) {
+  require is_path(board.lots, path)
+  claim growth(board.lots, path).0 * 100 <= growth(board.lots, path).1 * 101
+
+  growth_is_counted(board, path)
+}
+
+proof fn growth_is_counted(board: Board, path: [LotId]) {
+  require is_path(board.lots, path)
+
+  spec gained = board.lots[path[path.size - 1]].coffee.gained
+  claim growth(board.lots, path).1 > 0
+  claim growth(board.lots, path).0 * million <= growth(board.lots, path).1 * (million + gained)
+
+  decreases path.size
+
+  if path.size > 1 {
+    growth_is_counted(board, path[..path.size - 1])
+    spec lot = board.lots[path[path.size - 1]]
+    spec earlier = board.lots[path[path.size - 2]].coffee.gained
+    spec so_far = growth(board.lots, path[..path.size - 1])
+    prove carries_gains(board.lots, lot)
+    prove dry_out(lot) * (million + earlier) <= dry_in(lot) * (million + gained)
+    proof mul_monotonic(so_far.0 * million, so_far.1 * (million + earlier), dry_out(lot))
+    proof mul_monotonic(
+      dry_out(lot) * (million + earlier),
+      dry_in(lot) * (million + gained),
+      so_far.1,
+    )
+  }
 }
