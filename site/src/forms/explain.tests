@@ -23,6 +23,9 @@ test "a held step waits through a reload and a blank reason" {
   tab.click("Record the reason")
   expect cards(tab, "drying") == ["Lot 1 90.0 kg"] and tab.is_visible("More for lot 1")
   expect tab.texts(css(".summary dd")) == ["0.0 kg", "90.0 kg", "76.0 kg", "0.0 kg", "10.0 kg"]
+  tab.reload()
+  tab.click("Lot 1")
+  expect tab.texts(css(".history .given")) == ["Marta: “A sack split”"]
 }
 
 test "a discarded weighing leaves the lot as it was" {

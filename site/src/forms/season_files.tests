@@ -1,6 +1,6 @@
 import csv
 import test_tabs { css, open_tab }
-import ../helpers { cards, deliver, open_empty_board }
+import ../helpers { cards, deliver, open_empty_board, weigh }
 
 with test_tabs
 
@@ -70,4 +70,36 @@ test "the last entry can be taken back after a reload" {
   expect tab.has_text(css(".last-entry"), "a delivery from Bea")
   tab.click("Take it back")
   expect cards(tab, "receiving") == ["Lot 1 10.0 kg"]
+}
+
+test "the spreadsheet pays a renamed farmer for her deliveries under both names" {
+  tab = open_empty_board()
+  deliver(tab, "Ana", "20", "50")
+  tab.visit("/?view=farmers&farm=0")
+  tab.click("Correct the name")
+  tab.type("Name", "Ana Ruiz")
+  tab.click("Save")
+  tab.visit("/")
+  deliver(tab, "ana ruiz", "25", "20")
+  deliver(tab, "Ana", "50", "80")
+  tab.click("More for lot 1")
+  tab.click("Combine…")
+  tab.click("Add lot 2")
+  tab.click("Add lot 3")
+  tab.click(css("dialog .primary"))
+  weigh(tab, "Dry: lot 1", "44.4", "10")
+  weigh(tab, "Hull: lot 1", "36.5", "10")
+  tab.click("Grade: lot 1")
+  tab.type("Excelso", "36.5")
+  tab.click("Record")
+  tab.click("Sell: lot 1")
+  tab.type("Buyer", "Roaster")
+  tab.type("Proceeds", "1000001")
+  tab.click("Record the sale")
+  tab.click("Season")
+  tab.click("Download the payments")
+  expect csv.decode<Payment>(tab.downloads()[0].text(), ',') == [
+    Payment { lot: 1, farmer: "Ana Ruiz", pesos: 750_001 },
+    Payment { lot: 1, farmer: "Ana", pesos: 250_000 },
+  ]
 }

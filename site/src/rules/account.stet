@@ -19,6 +19,9 @@ pub fn account_of(board: Board, farm: FarmId) -> Account {
   claim result.dry == board.lots.sum(lot => lot.delivered_by(farm))
   claim result.dry == result.sold + result.in_process + result.husk + result.unexplained
   claim result.earned == board.lots.sum(lot => lot.payment_to(farm))
+  claim result.sold
+    == board.lots.sum(lot => if lot.origin is :sold(_) { lot.holds_for(farm) } else { 0 })
+  claim result.sold + result.in_process == board.lots.sum(lot => lot.holds_for(farm))
 
   var account = Account {}
   for at, lot in board.lots {
