@@ -213,8 +213,9 @@ fn Board.finish(edit self, id: LotId, hold: Hold, reason: Reason?) {
     sources: [id],
   })
 
-  // The first grade is what's left once the others have been taken out.
   spec first = @lots.size - 1
+
+  // The first grade is what's left once the others have been taken out.
   for done, portion in hold.grades[min(1, hold.grades.size)..] {
     invariant @lots.size == first + 2 * done + 1 and @newest().is_free()
     invariant identical(@lots[first].origin, :weighed(hold.step, reason))
@@ -229,6 +230,8 @@ fn Board.finish(edit self, id: LotId, hold: Hold, reason: Reason?) {
       )
     invariant @newest().coffee.dry.total * 1000
       == @newest().coffee.weight * (1000 - hold.step.after.moisture.units)
+
+    // What's left drifts from the lot's mix by less than a milligram at each split.
     invariant has_mix(@newest().coffee.dry, lot.coffee.dry, done + 1)
     invariant every index in 1..done + 1 {
       at = first + 2 * index - 1

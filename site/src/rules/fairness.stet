@@ -29,8 +29,6 @@ pub proof fn mix_carries_over(whole: Shares, piece: Shares, smaller: Shares, sla
 pub proof fn moisture_carries_over(whole: Coffee, part: Reading) {
   require whole.dry.total * 1000 == whole.weight * (1000 - part.moisture.units)
   claim whole.dry.total * milligrams(part.weight) / whole.weight == part.dry()
-
-  prove whole.dry.total * milligrams(part.weight) == part.dry() * whole.weight
 }
 
 // If one farm's coffee had been less, and everyone else's the same, it couldn't have been paid

@@ -79,13 +79,10 @@ proof fn water_changes_no_share(wet: Board, plain: Board, id: LotId) {
   decreases id
 
   spec lot = wet.lots[id]
-  prove is_same_step(wet.lots, plain.lots, id)
-  prove follows_from_sources(wet.lots, lot) and follows_from_sources(plain.lots, plain.lots[id])
   if lot.origin is not :delivered(_) { water_changes_no_share(wet, plain, lot.sources[0]) }
   if lot.origin is :combined { water_changes_no_share(wet, plain, lot.sources[1]) }
   if lot.origin is :split {
     water_changes_no_share(wet, plain, id - 1)
-    prove is_same_step(wet.lots, plain.lots, lot.sources[0])
     spec source = wet.lots[lot.sources[0]].coffee
     same_fraction(
       source.dry.total,
@@ -166,10 +163,5 @@ proof fn growth_is_counted(board: Board, path: [LotId]) {
     prove carries_gains(board.lots, lot)
     prove dry_out(lot) * (million + earlier) <= dry_in(lot) * (million + gained)
     proof mul_monotonic(so_far.0 * million, so_far.1 * (million + earlier), dry_out(lot))
-    proof mul_monotonic(
-      dry_out(lot) * (million + earlier),
-      dry_in(lot) * (million + gained),
-      so_far.1,
-    )
   }
 }
