@@ -23,15 +23,25 @@ The proofs are about the code in site/src/rules, for calls that return.
 
 **A lot's payments add up to its proceeds, to the peso.** That's proved of every sold lot on every board. So is that each payment is less than a peso from the farm's exact share of the lot's dry weight, that a farm with no coffee in the lot gets nothing, and that no farm gets more than one with more coffee in it.
 
-**Extra water never earns a larger share.** It's proved that a delivery counts for its dry weight alone. It's also proved that when a delivery joins a lot and an amount is divided over that lot, watering the delivery can't raise its farm's part by even one peso, rounding included. That this lasts through the later steps of a season is only tested, on generated seasons. The page has to trust the moisture meter.
+**The spreadsheet pays what's owed.** It's proved that each of its rows is a farm's payment for a sold lot, that a lot's rows add up to its proceeds, and that a farm's add up to what her statement says she earned. Writing the rows as text, with their names and dates, is only tested.
 
-**A step that loses more dry weight than its allowance is held until someone records a reason.** It's proved that a weighing is held exactly when it's over the allowance or gains more than 1%, alone or with the lot's earlier gains, that no lot comes of such a step without a reason, and that no other action on the board changes a held lot, not even a new allowance. That each kind of step looks up its own allowance is only tested.
+**Extra water never earns a larger share.** It's proved that a delivery counts for its dry weight alone. Take two seasons with the same steps, the same dry weight in each reading and the same proceeds, whose splits and grades take the same fractions. It's proved that every farm has the same shares and the same payments in both, however much water is in any delivery. It's also proved that when a delivery joins a lot and an amount is divided over that lot, water in place of some of its coffee can't raise its farm's part by even one peso. That this lasts to the end of a season is only tested, and so is that poured water doesn't change which steps are held. The rule stops in three places:
+
+- The page has to trust the moisture meter. Water that a delivery's reading doesn't show counts as coffee.
+- So does water that a later reading doesn't show, as when the weight is up and the form's moisture is left as it was. The farms in the lot are credited with that gain. It's proved that all the weighings that some coffee goes through, however it's split or pooled, can't together add more than 1% to it without a reason. With an accepted reason, any gain is credited.
+- The same kilos split off a wetter lot are less coffee, and leave more. If the two parts sell at different prices, a payment can then go either way.
+
+**A step that loses more dry weight than its allowance is held until someone records a reason.** It's proved that a weighing is held exactly when it's over the allowance for its own kind of step, or gains more than 1%, alone or with the lot's earlier gains. So is that no lot comes of such a step without a reason, and that no other action on the board changes a held lot, not even a new allowance. Accepting or discarding a hold keeps the weighing and the reason just as they were given, and no later entry changes them.
+
+**A weighing leaves what was weighed.** It's proved that it leaves one card in the next stage, or one for each grade, and that a check weighing stays in its stage. Each card has its own weight at the moisture that was read, and the mix of farms that went in, to within a milligram for each grade.
+
+**An entry does what it says, or nothing.** It's proved of every kind of entry just when it's allowed, what it does to the lots, and that one that's refused changes nothing. A delivery goes to the one farmer who has that name now, also after a renaming, and adds a farmer only if nobody has it. Which spellings count as the same name is only tested, and so is that a form records what was typed in it.
 
 **Every farm's coffee is accounted for.** It's proved that each milligram of dry coffee that a farm delivered is in a lot on the board or was lost in a recorded step, that a step's loss and a split are shared in proportion, and that a statement's sold, in-process, husk and unexplained weights add up to what she delivered. How her loss is divided between husk and unexplained is only tested.
 
 **Water is kept apart from unexplained loss.** It's proved that a step's water, husk and unexplained loss add up to its drop on the scale, that nothing is called unexplained if only water and the expected husk are gone, and that missing dry weight is never passed off as water, beyond 50 g of rounding.
 
-Everything else is only tested: the forms, dragging, saving, undo, backups, the season's totals, the trail drawing, and every figure as it's shown. The tests compare generated seasons with a plain model, read the example's figures back against answers that were worked out separately, and open a season of 3,000 deliveries.
+Everything else is only tested: the forms, dragging, saving, undo, backups, opening a season from the first release, the season's totals, the log of losses, the trail drawing, and every figure as it's shown. The tests make generated entries both in a season and in plain books that know only what was typed, and compare every card, hold, refusal and row of the spreadsheet. They also read the example's figures back against answers that were worked out separately, and open a season of 3,000 deliveries. The limits on weights, moistures and proceeds are checked at run time, as they're typed or read from a file.
 
 ## What the brief left open
 
@@ -50,7 +60,7 @@ Everything else is only tested: the forms, dragging, saving, undo, backups, the 
 
 | In site/src | |
 |-|-|
-| rules/ | Plain types and functions, with the claims. Begin at board.stet. A season is saved as its list of entries and replayed through these rules, so a change to them also changes how old seasons read |
+| rules/ | Plain types and functions, with the claims. Begin at board.stet. effects.stet and recording.stet say what each action has to do, and fairness.stet and lineage.stet what follows for a farmer. A season is saved as its list of entries and replayed through these rules, so a change to them also changes how old seasons read. old_seasons.tests keeps one from the first release |
 | books.stet, desk.stet | The saved season with its undo, and which form is open |
 | board/, farmers/, losses/ | The three screens |
 | forms/, parts/ | The dialogs, and the views that screens share |
