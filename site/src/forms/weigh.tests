@@ -104,3 +104,18 @@ test "water that's added a little at a time is held, with the moisture that the 
     "Check weighing is held. Dry weight is up 1.0% and 2.0% with its earlier gains, over the 1.0% allowed for a meter's error.",
   ]
 }
+
+test "a lot that's heavy with water isn't credited for it because the moisture was left alone" {
+  tab = open_empty_board()
+  deliver(tab, "Ana", "176", "50")
+  weigh(tab, "Dry: lot 1", "100", "12")
+
+  // Hulling left 82 kg, and then 18 kg of water was poured on.
+  tab.click("Hull: lot 1")
+  tab.type("Weight", "100")
+  tab.click("Record")
+  expect cards(tab, "hulling").is_empty()
+  tab.type("Moisture", "27.8")
+  tab.click("Record")
+  expect tab.texts(css(".stage-hulling .detail")) == ["27.8% water · 72.2 kg dry"]
+}
