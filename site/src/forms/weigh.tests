@@ -119,3 +119,33 @@ test "a lot that's heavy with water isn't credited for it because the moisture w
   tab.click("Record")
   expect tab.texts(css(".stage-hulling .detail")) == ["27.8% water · 72.2 kg dry"]
 }
+
+// The proofs begin at a reading, so they say nothing of one that a form has made up.
+test "every form that takes a reading waits for both figures, and records those that were typed" {
+  set_time_limit(3m)
+  (clicks, weight_field, weight, moisture, card) = each(
+    ("New delivery", "Weight", 50.0, 40.0, "#lot-21"),
+    ("Dry: lot 18", "Weight", 135.0, 11.5, "#lot-18"),
+    ("Hull: lot 16", "Weight", 215.0, 14.0, "#lot-16"),
+    ("Grade: lot 11", "Supremo", 374.0, 11.5, "#lot-11"),
+    ("More for lot 18;Weigh again…", "Weight", 242.0, 50.4, "#lot-18"),
+    ("More for lot 16;Weigh again…", "Weight", 254.0, 11.8, "#lot-16"),
+    ("More for lot 11;Weigh again…", "Weight", 374.0, 11.4, "#lot-11"),
+    ("More for lot 9;Weigh again…", "Weight", 177.0, 12.0, "#lot-9"),
+  )
+
+  var figures = [(weight_field, weight), ("Moisture", moisture)]
+  if each(false, true) { figures.reverse() }
+  tab = open_tab("/")
+  for target in clicks.split(';') { tab.click(target) }
+  if clicks == "New delivery" { tab.type("Farmer", "Ana") }
+  for (field, figure) in figures {
+    expect tab.stored(:unsent, "coffee-season") is none
+    tab.type(field, figure.to_fixed(1))
+    tab.press_in(field, "enter")
+  }
+
+  dry = weight * (100.0 - moisture) / 100.0
+  expect tab.texts(css("{card} .figure, {card} .detail"))
+    == ["{weight.to_fixed(1)} kg", "{moisture.to_fixed(1)}% water · {dry.to_fixed(1)} kg dry"]
+}
