@@ -28,7 +28,7 @@ The proofs are about the code in site/src/rules, for calls that return.
 **Extra water never earns a larger share.** It's proved that a delivery counts for its dry weight alone. Take two seasons with the same steps, the same dry weight in each reading and the same proceeds, whose splits and grades take the same fractions. It's proved that every farm has the same shares and the same payments in both, however much water is in any delivery. It's also proved that when a delivery joins a lot and an amount is divided over that lot, water in place of some of its coffee can't raise its farm's part by even one peso. That this lasts to the end of a season is only tested, and so is that poured water doesn't change which steps are held. The rule stops in three places:
 
 - The page has to trust the moisture meter. Water that a delivery's reading doesn't show counts as coffee.
-- So does water that a later reading doesn't show, as when the weight is up and the form's moisture is left as it was. The farms in the lot are credited with that gain. It's proved that all the weighings that some coffee goes through, however it's split or pooled, can't together add more than 1% to it without a reason. With an accepted reason, any gain is credited.
+- So does water that a later reading doesn't show, so every weighing asks for the moisture afresh. The farms in the lot are credited with such a gain. It's proved that all the weighings that some coffee goes through, however it's split or pooled, can't together add more than 1% to its dry weight without a reason. That limit doesn't see water that takes the place of husk, which can be a fifth of a lot. With an accepted reason, any gain is credited.
 - The same kilos split off a wetter lot are less coffee, and leave more. If the two parts sell at different prices, a payment can then go either way.
 
 **A step that loses more dry weight than its allowance is held until someone records a reason.** It's proved that a weighing is held exactly when it's over the allowance for its own kind of step, or gains more than 1%, alone or with the lot's earlier gains. So is that no lot comes of such a step without a reason, and that no other action on the board changes a held lot, not even a new allowance. Accepting or discarding a hold keeps the weighing and the reason just as they were given, and no later entry changes them.

@@ -41,6 +41,7 @@ test "a season goes from two deliveries to a statement" {
   weigh(tab, "Hull: lot 1", "82", "10")
   tab.click("Grade: lot 1")
   tab.type("Supremo", "82")
+  tab.type("Moisture", "10")
   tab.click("Record")
   tab.click("Sell: lot 1")
   tab.type("Buyer", "Café Norte")

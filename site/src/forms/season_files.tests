@@ -91,6 +91,7 @@ test "the spreadsheet pays a renamed farmer for her deliveries under both names"
   weigh(tab, "Hull: lot 1", "36.5", "10")
   tab.click("Grade: lot 1")
   tab.type("Excelso", "36.5")
+  tab.type("Moisture", "10")
   tab.click("Record")
   tab.click("Sell: lot 1")
   tab.type("Buyer", "Roaster")

@@ -13,8 +13,9 @@ pub view WeighForm(lot: Lot, work: Work) {
   var grade_weights: List<ScaleWeight?> = List.filled(Grade.all.size, none)
   var problem: Text? = none
 
-  // Only drying is meant to change the moisture, so the other forms begin with what it was.
-  var moisture = if work == :drying { none } else { Moisture.of(figures.moisture(lot.coffee)) }
+  // This begins blank. With the lot's last moisture, water that it has taken up would count as
+  // coffee, and could stand in for some that's missing.
+  var moisture: Moisture? = none
 
   live weighing = weighing_of(work, @weight, @grade_weights, @moisture)
   live step = @weighing.map(weighing => books.board.step_for(lot, weighing))
@@ -63,7 +64,7 @@ pub view WeighForm(lot: Lot, work: Work) {
 table request_for(work: Work) -> Str {
   :drying  => "Enter its readings as it comes off the beds."
   :hulling => "Enter the green coffee's readings, without the husk."
-  :grading => "Each grade becomes a lot. Leave one blank if there was none."
+  :grading => "Each grade becomes a lot. Leave a grade blank if there was none."
   :check   => "Enter its readings now. It stays in the same stage."
 }
 

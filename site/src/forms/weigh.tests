@@ -21,6 +21,7 @@ test "the form separates water from unexplained loss, and warns of a hold" {
 test "grading makes a card for each grade that was weighed" {
   tab = open_tab("/")
   tab.click("Grade: lot 11")
+  tab.type("Moisture", "10.8")
   tab.click("Record")
   expect tab.count(css("dialog .alert")) == 1
   tab.type("Excelso", "300")
@@ -89,14 +90,12 @@ test "a lot that gains dry weight is held too" {
     == ["Drying is held. Dry weight is up 5.0%, over the 1.0% allowed for a meter's error."]
 }
 
-test "water that's added a little at a time is held, with the moisture that the form fills in" {
+test "water that's added a little at a time is held, even if the meter doesn't show it" {
   tab = open_empty_board()
   deliver(tab, "Ana", "200", "50")
   for weight in ["202", "204"] {
     tab.click("More for lot 1")
-    tab.click("Weigh again…")
-    tab.type("Weight", weight)
-    tab.click(css("dialog .primary"))
+    weigh(tab, "Weigh again…", weight, "50")
   }
 
   expect tab.texts(css(".lot .detail")) == ["50.0% water · 101.0 kg dry"]
