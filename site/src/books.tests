@@ -1,5 +1,9 @@
-import test_tabs { open_tab }
-import ./helpers { cards, deliver, open_empty_board }
+import json
+import random
+import test_tabs { BrowserTab, css, open_tab }
+import time
+import ./helpers { cards, deliver, open_empty_board, rows, weigh }
+import ./rules/amounts { Reading }
 
 with test_tabs
 
@@ -28,4 +32,80 @@ test "two tabs fill in deliveries at once, and neither can undo the other's" {
   expect second.is_disabled("Undo")
   first.click("Undo")
   expect cards(first, "receiving") == ["Lot 1 20.0 kg"] and first.is_disabled("Undo")
+}
+
+type Move = weigh_short | weigh_well | accept | discard | undo | redo | take_back | reload
+
+// Six lots of 176 kg wait to be dried, and each should then weigh 100 kg.
+fn open_six_deliveries() -> BrowserTab {
+  var saved = Season("Test")
+  day = time.Date.of(2026, 11, 2) else panic("that's a date")
+  for _ in 0..6 {
+    saved.record(day, :deliver("Ana", Reading { weight: 176.0, moisture: 50.0 }))
+  }
+
+  tab = open_tab("/")
+  tab.store(:unsent, "coffee-season", json.encode(saved))
+  tab.reload()
+  tab
+}
+
+// Presses the first of the cards' buttons whose label begins this way, if there is one. A click
+// could begin a drag, which would move the test to Chromium and slow it.
+fn press_a_card(tab: BrowserTab, verb: Str) -> Bool {
+  label = List.filled_by(6, at => "{verb}: lot {at + 1}").first_where(it => tab.is_visible(it))
+  if label is some(found) { tab.press_in(found, "enter") }
+  label is not none
+}
+
+fn give_a_reason(tab: BrowserTab) {
+  tab.type("What happened", "A sack split")
+  tab.type("Your name", "Marta")
+  tab.click(css("dialog .primary"))
+}
+
+// Returns whether it recorded a weighing that has to be held, which comes to `short` kilos.
+fn make(tab: BrowserTab, move: Move, short: Int) -> Bool {
+  match move {
+    :weigh_short | :weigh_well => if press_a_card(tab, "Dry") {
+      tab.type("Weight", if move == :weigh_short { "{short}" } else { "100" })
+      tab.type("Moisture", "12")
+      tab.click(css("dialog .primary"))
+      return move == :weigh_short
+    }
+    :accept | :discard => if press_a_card(tab, "Record a reason") {
+      if move == :discard { tab.click("The weighing is wrong, so discard it") }
+      give_a_reason(tab)
+    }
+    :undo => tab.press("ctrl+z")
+    :redo => tab.press("ctrl+shift+z")
+    :take_back => {
+      tab.click("Season")
+      tab.click(if tab.is_visible("Take it back") { "Take it back" } else { "Close" })
+      if tab.count(css("dialog")) > 0 { give_a_reason(tab) }
+    }
+    :reload => tab.reload()
+  }
+
+  false
+}
+
+// The claims on Board don't reach code that puts one season in place of another.
+test "a weighing that was ever held is still held, or is in the log with a reason" (seed: u64) {
+  set_time_limit(3m)
+  tab = open_six_deliveries()
+  var rng = random.new(seed), shorts = List<Int>()
+  for short in 50..66 {
+    if make(tab, Move.all[rng.below(Move.all.size)], short) { shorts.push(short) }
+    holds = tab.count(css(".hold"))
+    tab.click("Losses")
+    log = rows(tab, "main")
+    expect log.count(line => line.ends_with("Held")) == holds
+    for weight in shorts {
+      lines = log.filter(line => line.contains("| 176.0 kg | {weight}.0 kg |"))
+      expect lines is [line] and (line.ends_with("Held") or line.ends_with("Marta: “A sack split”"))
+    }
+
+    tab.click("Board")
+  }
 }
