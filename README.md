@@ -31,7 +31,7 @@ The proofs are about the code in site/src/rules, for calls that return.
 - So does water that a later reading doesn't show, so every weighing asks for the moisture afresh. The farms in the lot are credited with such a gain. It's proved that all the weighings that some coffee goes through, however it's split or pooled, can't together add more than 1% to its dry weight without a reason. That limit doesn't see water that takes the place of husk, which can be a fifth of a lot. With an accepted reason, any gain is credited.
 - The same kilos split off a wetter lot are less coffee, and leave more. If the two parts sell at different prices, a payment can then go either way.
 
-**A step that loses more dry weight than its allowance is held until someone records a reason.** It's proved that a weighing is held exactly when it's over the allowance for its own kind of step, or gains more than 1%, alone or with the lot's earlier gains. So is that no lot comes of such a step without a reason, and that no other action on the board changes a held lot, not even a new allowance. Accepting or discarding a hold keeps the weighing and the reason just as they were given, and no later entry changes them.
+**A step that loses more dry weight than its allowance is held until someone records a reason.** It's proved that a weighing is held exactly when it's over the allowance for its own kind of step, or gains more than 1%, alone or with the lot's earlier gains. So is that no lot comes of such a step without a reason, and that no other action on the board changes a held lot, not even a new allowance. Accepting or discarding a hold keeps the weighing and the reason just as they were given, and no later entry changes them. It's also proved that a held weighing's entry can be taken back only with a reason, and that the season then keeps both. That Undo stops at a held weighing, and that taking back any other entry ends no hold, is only tested.
 
 **A weighing leaves what was weighed.** It's proved that it leaves one card in the next stage, or one for each grade, and that a check weighing stays in its stage. Each card has its own weight at the moisture that was read, and the mix of farms that went in, to within a milligram for each grade.
 
@@ -54,7 +54,7 @@ Everything else is only tested: the forms, dragging, saving, undo, backups, open
 - A hold ends with a name and a reason, which either accepts the weighing or discards it. Both stay in the log.
 - Odd pesos go to the largest remainders, and in a tie to the farm that joined the lot first. Nothing is deducted from the proceeds.
 - Weights are read to 0.1 kg, and moisture to 0.1%, from 0 to 80%. Farmers are told apart by name, ignoring capitals and spacing.
-- There are no accounts, and this isn't an audit trail. Undo (50 steps, until the page is reloaded or another tab makes a change) and Season's "Take it back" remove the latest entries outright, even a held weighing. A sale can be corrected at any time, and a delivery canceled until something is done to it.
+- There are no accounts, and this isn't an audit trail. Undo (50 steps, until the page is reloaded or another tab makes a change) and Season's "Take it back" remove the latest entries outright. Undo stops at a held weighing. "Take it back" asks for a reason, and leaves that weighing in the log, so a mistyped delivery that a hold brings to light can still be corrected. A sale can be corrected at any time, and a delivery canceled until something is done to it.
 
 ## The code
 

@@ -6,7 +6,9 @@ import extra/undo
 import widgets/toasts
 import ./desk
 import ./rules/example { example_season }
+import ./rules/lots { Reason }
 import ./rules/season { Action, Journal, Season, replay }
+import ./rules/taking_back
 
 live store = storage.slot(
   "coffee-season",
@@ -21,6 +23,7 @@ pub live season = @store.value
 pub live board = @season.board
 pub live farmer_names = in_order(@season.suppliers())
 pub live is_unreadable = @store.is_unreadable
+pub live just_held = taking_back.just_held(@season)
 pub live can_undo = @history.can_undo()
 pub live can_redo = @history.can_redo()
 
@@ -54,16 +57,25 @@ pub fn open(season: Season) {
   @store.set(season)
 }
 
-// Takes back the latest entry, even one from before the page was opened.
-pub fn remove_last_entry() {
-  var journal = copy @season.journal
-  journal.entries.pop()
+// Takes back the latest entry, even one from before the page was opened. A held weighing needs a
+// reason.
+pub fn remove_last_entry(reason: Reason? = none) {
+  journal = taking_back.without_last_entry(@season, reason)
   open(replay(journal) else panic("this was a season before"))
 }
 
 pub fn undo_last() {
   var journal = copy @season.journal
-  if @history.undo(edit journal) { restore(journal, "The last change is undone.") }
+  if not @history.undo(edit journal) { return }
+  if taking_back.would_end_hold(@season, journal) {
+    @history.redo(edit journal)
+    toasts.show(
+      "A held weighing can't be undone. Record a reason, or take it back under Season.",
+      kind: :warning,
+    )
+  } else {
+    restore(journal, "The last change is undone.")
+  }
 }
 
 pub fn redo_last() {

@@ -1,5 +1,4 @@
 import json
-import random
 import test_tabs { BrowserTab, css, open_tab }
 import time
 import ./helpers { cards, deliver, open_empty_board, rows, weigh }
@@ -91,12 +90,15 @@ fn make(tab: BrowserTab, move: Move, short: Int) -> Bool {
 }
 
 // The claims on Board don't reach code that puts one season in place of another.
-test "a weighing that was ever held is still held, or is in the log with a reason" (seed: u64) {
-  set_time_limit(3m)
+test "a weighing that was ever held is still held, or is in the log with a reason" {
+  set_time_limit(5m)
+
+  // After a hold and any two moves, it tries each way of going back.
+  moves = [Move.weigh_short, each(Move.all), each(Move.all), :undo, :take_back, :undo, :redo]
   tab = open_six_deliveries()
-  var rng = random.new(seed), shorts = List<Int>()
-  for short in 50..66 {
-    if make(tab, Move.all[rng.below(Move.all.size)], short) { shorts.push(short) }
+  var shorts = List<Int>()
+  for at, move in moves {
+    if make(tab, move, 50 + at) { shorts.push(50 + at) }
     holds = tab.count(css(".hold"))
     tab.click("Losses")
     log = rows(tab, "main")

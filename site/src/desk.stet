@@ -11,7 +11,14 @@ import ./rules/shares { FarmId }
 pub type Task = weigh(Work) | explain | sell | split | combine | inspect
 
 // A lot's form keeps the lot as it was when the form opened.
-pub type Form = deliver | new_season | season_files | allowances | rename(FarmId) | about(Lot, Task)
+pub type Form =
+  | deliver
+  | new_season
+  | season_files
+  | allowances
+  | rename(FarmId)
+  | take_back(Lot)
+  | about(Lot, Task)
 
 pub var form: Form? = none
 
@@ -26,6 +33,10 @@ pub fn finish(news: Str, kind: toasts.Kind = :success) {
 
 pub fn close_if_stale(board: Board) {
   if @form is some(:rename(_)) { close() }
+  if @form is some(:take_back(lot)) and books.just_held != lot {
+    finish("The last entry was changed in another tab, so the form has closed.", kind: :warning)
+  }
+
   if @form is some(:about(lot, _)) and board.lots.get(lot.id) != lot {
     finish("Lot {lot.tag} was changed in another tab, so its form has closed.", kind: :warning)
   }

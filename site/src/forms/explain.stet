@@ -19,7 +19,7 @@ pub view ExplainForm(lot: Lot, hold: Hold) {
 
   fn submit() {
     reason = reason_of(@by, @text) else {
-      @problem = "Say what happened, and give your name."
+      @problem = no_reason
       return
     }
 
@@ -63,11 +63,17 @@ pub view ExplainForm(lot: Lot, hold: Hold) {
         "The weighing is wrong, so discard it"
       </label>
     </fieldset>
-    <label>"What happened" <textarea autofocus rows="2" value={edit @text}></textarea></label>
-    <label>"Your name" <input autocomplete="name" value={edit @by}/></label>
+    <ReasonFields text={edit @text} by={edit @by}/>
   </FormDialog>
 }
 
-fn reason_of(by: Str, text: Str) -> Reason? {
+pub view ReasonFields(edit text: Text, edit by: Text) {
+  <label>"What happened" <textarea autofocus rows="2" value={edit @text}></textarea></label>
+  <label>"Your name" <input autocomplete="name" value={edit @by}/></label>
+}
+
+pub const no_reason = "Say what happened, and give your name."
+
+pub fn reason_of(by: Str, text: Str) -> Reason? {
   Reason { by: try Words.of(unicode.trim(by)), text: try Words.of(unicode.trim(text)) }
 }

@@ -11,6 +11,7 @@ import ./rename { RenameForm }
 import ./season_files { SeasonFiles }
 import ./sell { SellForm }
 import ./split { SplitForm }
+import ./take_back { TakeBackForm }
 import ./weigh { WeighForm }
 
 pub view OpenForm() {
@@ -21,6 +22,7 @@ pub view OpenForm() {
       :season_files => <SeasonFiles/>
       :allowances => <AllowancesForm/>
       :rename(farm) => <RenameForm key={farm} farm={farm}/>
+      :take_back(lot) => <TakeBackForm lot={lot}/>
       :about(lot, task) => <LotForm key={(lot.id, task)} lot={lot} task={task}/>
     }
   }

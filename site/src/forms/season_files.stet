@@ -67,6 +67,7 @@ pub view SeasonFiles() {
 }
 
 fn take_back() {
+  if books.just_held is some(lot) { return desk.open(:take_back(lot)) }
   books.remove_last_entry()
   desk.finish("The last entry is taken back.")
 }

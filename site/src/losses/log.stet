@@ -9,7 +9,7 @@ import ../desk
 import ../parts/figures { kg, percent }
 import ../rules/amounts { Percent, milligrams }
 import ../rules/losses { Loss, Work }
-import ../rules/weighings { Outcome, Record, weighings_on }
+import ../rules/weighings { Outcome, Record, weighings_in }
 
 data Line {
   index: Int,
@@ -52,7 +52,7 @@ fn line_for(index: Int, record: Record) -> Line {
 }
 
 pub view LossesScreen() {
-  live records = weighings_on(books.board)
+  live records = weighings_in(books.season)
   live lines = List.filled_by(@records.size, index => line_for(index, @records[index]))
   live table = data_table.table(@lines, line => "{line.index}", columns)
 
@@ -118,8 +118,9 @@ view OutcomeNote(outcome: Outcome) {
     :held => <span class="badge warning">"Held"</span>
     :accepted(_) => <span class="badge success">"Accepted"</span>
     :discarded(_) => <span class="badge">"Discarded"</span>
+    :taken_back(_) => <span class="badge">"Taken back"</span>
   }
-  if outcome is :accepted(reason) | :discarded(reason) {
+  if outcome is :accepted(reason) | :discarded(reason) | :taken_back(reason) {
     <span class="reason">" {reason.by}: “{reason.text}”"</span>
   }
 }

@@ -6,7 +6,7 @@ import unicode
 import ./amounts { Proceeds, Reading, ScaleWeight, Words }
 import ./board { Board, Refusal }
 import ./effects
-import ./losses { Allowances }
+import ./losses { Allowances, Step }
 import ./lots { Delivery, LotId, Reason, Weighing }
 import ./recording
 import ./shares { FarmId }
@@ -26,12 +26,16 @@ pub type Action =
 
 pub data Entry { day: time.Date, action: Action }
 
+// A held weighing whose entry was removed. It has its own figures, since its lot may be gone too.
+pub data TakenBack { day: time.Date, tag: Int, step: Step, reason: Reason }
+
 // `adds_up_gains` is false in one from the first release, which allowed 1% at every weighing.
 pub data Journal {
   title: Words,
   is_example: Bool = false,
   adds_up_gains: Bool = false,
   entries: List<Entry>,
+  taken_back: List<TakenBack> = [],
 }
 
 pub Journal is Json
@@ -166,6 +170,7 @@ pub fn replay(journal: Journal) -> Season? {
   claim if journal.adds_up_gains and result is some(season) { season.journal == journal }
 
   var season = Season(journal.title, is_example: journal.is_example)
+  season.journal.taken_back = journal.taken_back
   for done, entry in journal.entries {
     invariant if journal.adds_up_gains {
       season.journal == Journal { ..journal, entries: journal.entries[..done] }

@@ -1,11 +1,14 @@
 // An amount that belongs to several farms, such as a lot's dry weight or the pesos that it sold
 // for.
+import json { Json }
 
 pub type FarmId = distinct Int
 
 pub type Shares { pub readonly amounts: Map<FarmId, Int> = Map(), pub readonly total: Int = 0 }
   claim @total == @amounts.values().sum()
   claim every _, amount in @amounts { amount >= 0 }
+
+pub Shares is Json
 
 pub fn Shares.new() -> Shares { Shares {} }
 

@@ -1,10 +1,10 @@
 // Every weighing that has been recorded, including those that changed nothing.
 import time
-import ./board { Board }
 import ./losses { Step }
 import ./lots { Reason }
+import ./season { Season }
 
-pub type Outcome = allowed | held | accepted(Reason) | discarded(Reason)
+pub type Outcome = allowed | held | accepted(Reason) | discarded(Reason) | taken_back(Reason)
 
 pub data Record { day: time.Date, tag: Int, step: Step, outcome: Outcome }
 
@@ -12,13 +12,19 @@ pub data Record { day: time.Date, tag: Int, step: Step, outcome: Outcome }
 pub fn Record.counts(self) -> Bool { @outcome is :allowed | :accepted(_) }
 
 // Those that are held come first, and then the rest from the newest.
-pub fn weighings_on(board: Board) -> List<Record> {
+pub fn weighings_in(season: Season) -> List<Record> {
+  board = season.board
   var records = board.discards.map(discard => Record {
     day: discard.hold.day,
     tag: board.lots[discard.lot].tag,
     step: discard.hold.step,
     outcome: :discarded(discard.reason),
   })
+
+  for gone in season.journal.taken_back {
+    outcome = Outcome.taken_back(gone.reason)
+    records.push(Record { day: gone.day, tag: gone.tag, step: gone.step, outcome })
+  }
 
   for lot in board.lots {
     if lot.origin is :weighed(step, reason) {
