@@ -1,4 +1,4 @@
-import test_tabs { css, open_tab }
+import test_tabs { BrowserTab, css, open_blank_tab, open_tab }
 
 with test_tabs
 
@@ -14,4 +14,38 @@ test "a form that was left open doesn't put back an allowance that another tab h
   second.click("Save")
   if first.is_visible("Save") { first.click("Save") }
   expect first.texts(css(".stats .muted"))[0] == "5 steps · allowance 1.0%"
+}
+
+// These forms begin with something from the season, which saving them writes back or relies on.
+type Subject = allowances | first_farmer | second_farmer | sale | lot
+
+// Opens the form, types in it, and returns the field that was typed in.
+fn fill_in(tab: BrowserTab, subject: Subject, figure: Str) -> Text {
+  (address, buttons, field) = match subject {
+    :allowances => ("/", "Allowances", drying)
+    :first_farmer => ("/?view=farmers&farm=0", "Correct the name", "Name")
+    :second_farmer => ("/?view=farmers&farm=1", "Correct the name", "Name")
+    :sale => ("/", "Payments: lot 7;Correct the sale", "Proceeds")
+    :lot => ("/", "Sell: lot 9", "Proceeds")
+  }
+
+  tab.visit(address)
+  for button in buttons.split(';') { tab.press_in(button, "enter") }
+  if subject == :lot { tab.type("Buyer", "Roaster") }
+  tab.type(field, figure)
+  field
+}
+
+test "a form closes and says so if another tab changes its subject, and otherwise loses nothing" {
+  set_time_limit(3m)
+  (mine, theirs) = (each(Subject.all), each(Subject.all))
+  (first, second) = (open_blank_tab(), open_blank_tab())
+  field = fill_in(first, mine, "7")
+  _ = fill_in(second, theirs, "8")
+  second.click(css("dialog .primary"))
+  if mine == theirs {
+    expect first.count(css("dialog")) == 0 and first.has_text(css("body"), "in another tab")
+  } else {
+    expect first.value(field) == "7"
+  }
 }
