@@ -2,21 +2,20 @@
 import locale
 import widgets/toasts
 import ./books
-import ./rules/board { Board }
-import ./rules/losses { Work }
+import ./rules/losses { Allowances, Work }
 import ./rules/lots { Lot }
 import ./rules/shares { FarmId }
 
 // Something that a person can do with one lot.
 pub type Task = weigh(Work) | explain | sell | split | combine | inspect
 
-// A lot's form keeps the lot as it was when the form opened.
+// A form keeps what it's about, as that was when the form opened.
 pub type Form =
   | deliver
   | new_season
   | season_files
-  | allowances
-  | rename(FarmId)
+  | allowances(Allowances)
+  | rename(FarmId, Text)
   | take_back(Lot)
   | about(Lot, Task)
 
@@ -31,15 +30,23 @@ pub fn finish(news: Str, kind: toasts.Kind = :success) {
   toasts.show(news, kind: kind)
 }
 
-pub fn close_if_stale(board: Board) {
-  if @form is some(:rename(_)) { close() }
-  if @form is some(:take_back(lot)) and books.just_held != lot {
-    finish("The last entry was changed in another tab, so the form has closed.", kind: :warning)
+pub fn close_if_stale() {
+  if @form is some(shown) and changed_under(shown) is some(what) {
+    finish("{what} changed in another tab, so the form has closed.", kind: :warning)
+  }
+}
+
+// Names what a form is about, if that's no longer as it was when the form opened.
+fn changed_under(shown: Form) -> Text? {
+  (what, is_same) = match shown {
+    :deliver | :new_season | :season_files => return none
+    :allowances(was) => ("The allowances were", books.board.allowances == was)
+    :rename(farm, was) => ("The name was", books.season.farmers.get(Int(farm)) == was)
+    :take_back(lot) => ("The last entry was", books.just_held == lot)
+    :about(lot, _) => ("Lot {lot.tag} was", books.board.lots.get(lot.id) == lot)
   }
 
-  if @form is some(:about(lot, _)) and board.lots.get(lot.id) != lot {
-    finish("Lot {lot.tag} was changed in another tab, so its form has closed.", kind: :warning)
-  }
+  if is_same { none } else { what }
 }
 
 pub fn combine(lots: [Lot], into: Lot) {

@@ -32,7 +32,7 @@ pub view BoardScreen() {
         <option value="">"Follow a farmer…"</option>
         for name in books.farmer_names { <option value={name}>{name}</option> }
       </select>
-      <button class="wide-only" on.click={desk.open(:allowances)}>
+      <button class="wide-only" on.click={desk.open(:allowances(books.board.allowances))}>
         <Icon name={icons.sliders_horizontal}/>"Allowances"
       </button>
     </div>

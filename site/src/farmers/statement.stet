@@ -17,7 +17,9 @@ pub view Statement(farm: FarmId) {
     <title>"{@name} · Coffee Lot Shares"</title>
     <div class="row controls">
       <a class="button ghost" href="?view=farmers"><Icon name={icons.arrow_left}/>"All farmers"</a>
-      <button class="ghost end" on.click={desk.open(:rename(farm))}>"Correct the name"</button>
+      <button class="ghost end" on.click={desk.open(:rename(farm, @name))}>
+        "Correct the name"
+      </button>
       <button class="primary" on.click={Window.print()}><Icon name={icons.printer}/>"Print"</button>
     </div>
     <article class="statement card">

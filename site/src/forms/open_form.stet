@@ -20,8 +20,8 @@ pub view OpenForm() {
       :deliver => <DeliverForm/>
       :new_season => <NewSeasonForm/>
       :season_files => <SeasonFiles/>
-      :allowances => <AllowancesForm/>
-      :rename(farm) => <RenameForm key={farm} farm={farm}/>
+      :allowances(_) => <AllowancesForm/>
+      :rename(farm, _) => <RenameForm key={farm} farm={farm}/>
       :take_back(lot) => <TakeBackForm lot={lot}/>
       :about(lot, task) => <LotForm key={(lot.id, task)} lot={lot} task={task}/>
     }

@@ -65,7 +65,7 @@ pub view LossesScreen() {
           "Water is what the moisture readings account for. Whatever else is missing, apart from husk, is unexplained."
         </p>
       </hgroup>
-      <button on.click={desk.open(:allowances)}>
+      <button on.click={desk.open(:allowances(books.board.allowances))}>
         <Icon name={icons.sliders_horizontal}/>"Allowances"
       </button>
     </header>
