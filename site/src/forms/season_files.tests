@@ -104,3 +104,12 @@ test "the spreadsheet pays a renamed farmer for her deliveries under both names"
     Payment { lot: 1, farmer: "Ana", pesos: 250_000 },
   ]
 }
+
+test "a delivery that was entered on the example isn't thrown away without a question" {
+  tab = open_tab("/")
+  deliver(tab, "Ana", "10", "50")
+  tab.click("Season")
+  tab.click("Open the example")
+  tab.reload()
+  expect cards(tab, "receiving").has("Lot 21 10.0 kg")
+}
