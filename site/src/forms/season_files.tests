@@ -113,3 +113,31 @@ test "a delivery that was entered on the example isn't thrown away without a que
   tab.reload()
   expect cards(tab, "receiving").has("Lot 21 10.0 kg")
 }
+
+type Start = example | example_with_entry | own_season
+type Replacement = backup | example | new_season
+
+test "every way of replacing a season warns first, unless it holds nothing that a person made" {
+  set_time_limit(3m)
+  start = each(Start.all)
+  tab = if start == :own_season { open_empty_board() } else { open_tab("/") }
+  if start == :example_with_entry {
+    tab.click("Allowances")
+    tab.type(css("dialog input[aria-label='Drying']"), "3")
+    tab.click("Save")
+  }
+
+  tab.reload()
+  tab.click("Season")
+  match each(Replacement.all) {
+    :backup => {
+      tab.add_file("backup.json", "application/json", `{"title":"Other","entries":[]}`.bytes)
+      tab.type(css("input[type=file]"), "backup.json")
+    }
+    :example => tab.click("Open the example")
+    :new_season => tab.click("Start a new season")
+  }
+
+  warnings = tab.count(css("dialog.confirm, dialog .alert.warning"))
+  expect warnings == if start == :example { 0 } else { 1 }
+}
