@@ -36,7 +36,7 @@ pub view NewSeasonForm() {
       />
       <small>"It heads every farmer's statement."</small>
     </label>
-    if not books.season.journal.is_example {
+    if books.has_own_work {
       <p class="alert warning">
         "This replaces “{books.season.journal.title}”. Download a backup first if you want to keep it."
       </p>

@@ -91,9 +91,9 @@ fn download(what: Str, extension: Str, text: Str) {
   Files.download(File([text], "coffee-{what}-{books.today()}.{extension}"))
 }
 
-// Asks first, unless what would be replaced is only the example.
+// Asks first, unless what would be replaced is the example as it came.
 fn replace_season(season: Season) {
-  if not books.season.journal.is_example {
+  if books.has_own_work {
     is_sure = await dialog.confirm(
       "Replace “{books.season.journal.title}”?",
       detail: "Undo can bring it back only until this page is closed or reloaded.",
