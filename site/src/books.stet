@@ -89,7 +89,8 @@ fn restore(journal: Journal, news: Str) {
   toasts.show(news, duration: 2s)
 }
 
-// Undo would now erase the other tab's work, and an open form may be about something that has changed.
+// Undo would now erase the other tab's work, and an open form may be about something that has
+// changed.
 fn follow_other_tab() {
   @history.clear()
   desk.close_if_stale()

@@ -113,6 +113,15 @@ pub fn Step.loss(self) -> Loss {
   claim if missing == 0 { result.unexplained == 0 }
   claim result.husk >= 0 and (@work == :hulling or result.husk == 0)
 
+  // Without its water, the lot is all of its dry coffee at the new moisture, to within 50 g.
+  spec solid = 1000 - @after.moisture.units
+  claim ((@before.weight - result.water) * solid - @before.dry.total * 1000).abs() <= 50_000 * solid
+
+  // This says how much husk is expected by itself, so that `dry_husk` can't be wrong unnoticed.
+  spec gone = @before.dry.total - @after.dry()
+  spec husk_tenths = if @work == :hulling { @allowances.husk.units } else { 0 }
+  claim if 0 <= gone * 1000 <= @before.dry.total * husk_tenths { result.unexplained == 0 }
+
   expected = weight_at(@after.moisture, @before.dry.total)
   without_husk = weight_at(@after.moisture, @before.dry.total - @dry_husk())
   Loss {
