@@ -7,6 +7,17 @@ A board for a coffee cooperative. Farmers' deliveries are pooled, dried, hulled,
     stet prove          # proves the claims
     stet release        # writes the site to site/dist, for any static host
 
+## Questions for the owner
+
+The spec doesn't settle these. Each says what the page does today. The first four can cost a farmer money, so they need an answer before a release.
+
+1. **Should a gain ever be credited?** A 200 kg delivery that's weighed again at 202 kg, with the same moisture, has 1% more share, and no reason is asked. Crediting no gain would stop that, but a meter's error could then only count against a farm.
+2. **Should a hulling that loses too little be held?** 100 kg in and 100 kg out, at the same moisture, passes. That lot then has 22% more share than one that lost the expected husk. Holding it needs a lower limit, which would have to suit each kind of coffee.
+3. **Should small losses add up?** Ten check weighings can each lose 0.45%, and none is held. An allowance could cover a whole stage instead of a step.
+4. **Which changes need a reason?** None of these does, and no screen lists them: canceling a delivery, correcting a sale, and raising an allowance for one weighing. Restoring an older backup drops any later hold, after a warning.
+5. **Should gains be shown apart from losses?** The totals of unexplained weight are net, so a kilo lost in one lot and a kilo gained in another show as 0.0 kg. The log has both.
+6. **How are farmers told apart?** Two with the same name are one farmer, and two spellings of one can't be merged. A name stays taken even if its only delivery was canceled, so nobody can be renamed to it.
+
 ## Using it
 
 A first visit shows a made-up season. Try things on it, and then choose **Start your own**.
@@ -53,6 +64,7 @@ Everything else is only tested: the forms, dragging, saving, undo, backups, open
 - The first release allowed 1% at every weighing. Its seasons open with the figures that they had, and a weighing that would be held today gets a reason that says so.
 - A hold ends with a name and a reason, which either accepts the weighing or discards it. Both stay in the log.
 - Odd pesos go to the largest remainders, and in a tie to the farm that joined the lot first. Nothing is deducted from the proceeds.
+- Replacing a season warns first, unless it's the untouched example. A form closes, and says why, if another tab changes what it's about.
 - Weights are read to 0.1 kg, and moisture to 0.1%, from 0 to 80%. Farmers are told apart by name, ignoring capitals and spacing.
 - There are no accounts, and this isn't an audit trail. Undo (50 steps, until the page is reloaded or another tab makes a change) and Season's "Take it back" remove the latest entries outright. Undo stops at a held weighing. "Take it back" asks for a reason, and leaves that weighing in the log, so a mistyped delivery that a hold brings to light can still be corrected. A sale can be corrected at any time, and a delivery canceled until something is done to it.
 
