@@ -7,17 +7,6 @@ A board for a coffee cooperative. Farmers' deliveries are pooled, dried, hulled,
     stet prove          # proves the claims
     stet release        # writes the site to site/dist, for any static host
 
-## Questions for the owner
-
-The spec doesn't settle these. Each says what the page does today. The first four can cost a farmer money, so they need an answer before a release.
-
-1. **Should a gain ever be credited?** A 200 kg delivery that's weighed again at 202 kg, with the same moisture, has 1% more share, and no reason is asked. Crediting no gain would stop that, but a meter's error could then only count against a farm.
-2. **Should a hulling that loses too little be held?** 100 kg in and 100 kg out, at the same moisture, passes. That lot then has 22% more share than one that lost the expected husk. Holding it needs a lower limit, which would have to suit each kind of coffee.
-3. **Should small losses add up?** Ten check weighings can each lose 0.45%, and none is held. An allowance could cover a whole stage instead of a step.
-4. **Which changes need a reason?** None of these does, and no screen lists them: canceling a delivery, correcting a sale, and raising an allowance for one weighing. Restoring an older backup drops any later hold, after a warning.
-5. **Should gains be shown apart from losses?** The totals of unexplained weight are net, so a kilo lost in one lot and a kilo gained in another show as 0.0 kg. The log has both.
-6. **How are farmers told apart?** Two with the same name are one farmer, and two spellings of one can't be merged. A name stays taken even if its only delivery was canceled, so nobody can be renamed to it.
-
 ## Using it
 
 A first visit shows a made-up season. Try things on it, and then choose **Start your own**.
@@ -59,13 +48,18 @@ Everything else is only tested: the forms, dragging, saving, undo, backups, open
 - A card's column is the last step that it was weighed out of. Lots go forward one stage at a time, and are sold whole once they're graded. Only lots of the same stage and grade combine.
 - A loss stays with the farms that were in the lot at the time. Lots combine by the dry weight that they have then.
 - Each kind of step has its own allowance: 2% for drying, 20% for hulling, 1% for grading and 0.5% for weighing again. Hulling's has to cover the husk. Up to 18% of a hulled lot is labeled as expected husk, which has no say in what's held. All five can be changed.
-- An allowance is for one step, so several small losses in a row aren't held. A loss is shown rounded up, so that one that's held never looks allowed.
-- A gain of more than 1% in dry weight is held too, since it means that a reading is wrong. Small gains add up: the 1% is measured from the coffee's lowest reading since it was delivered or a reason was accepted. It carries over into both parts of a split, and a combined lot takes that of the part that has gained most.
+- An allowance is for one step, so small losses don't add up, and several in a row aren't held. A loss is shown rounded up, so that one that's held never looks allowed.
+- A gain in dry weight of up to 1% in all is credited, as a meter's error. A larger one is held, since it means that a reading is wrong. Small gains add up: the 1% is measured from the coffee's lowest reading since it was delivered or a reason was accepted. It carries over into both parts of a split, and a combined lot takes that of the part that has gained most.
 - The first release allowed 1% at every weighing. Its seasons open with the figures that they had, and a weighing that would be held today gets a reason that says so.
 - A hold ends with a name and a reason, which either accepts the weighing or discards it. Both stay in the log.
+- Canceling a delivery, correcting a sale, and changing an allowance or the expected husk each need a name and a reason. Losses lists these changes, newest first, with the figures before and after. A canceled delivery or a corrected sale is also on the statement of each farmer whose coffee it concerns, and a canceled delivery counts in no total. Saving a form with nothing changed records nothing.
+- Each weighing in the log shows the allowance that it was judged by.
+- In the Board's summary and the totals on Losses, "Unexplained" is the sum of the steps that lost, and "Gained" is the sum of those that gained, shown only where there is some. With it subtracted, the summary adds up to what was delivered. A statement's unexplained weight is net.
 - Odd pesos go to the largest remainders, and in a tie to the farm that joined the lot first. Nothing is deducted from the proceeds.
 - Replacing a season warns first, unless it's the untouched example. A form closes, and says why, if another tab changes what it's about.
-- Weights are read to 0.1 kg, and moisture to 0.1%, from 0 to 80%. Farmers are told apart by name, ignoring capitals and spacing.
+- Weights are read to 0.1 kg, and moisture to 0.1%, from 0 to 80%.
+- Farmers are told apart by name, ignoring capitals and spacing, and aren't merged. So two with the same name are one farmer, and two spellings of one stay two. A name stays taken even if its only delivery was canceled.
+- When the browser's storage is full, the page says that it couldn't save, and new entries are only in that tab until a later save works. Use one tab then. If another tab saves first, its season doesn't have those entries, and the first tab saves nothing more, even once there's room. A reload loses them, so download a backup from that tab first.
 - There are no accounts, and this isn't an audit trail. Undo (50 steps, until the page is reloaded or another tab makes a change) and Season's "Take it back" remove the latest entries outright. Undo stops at a held weighing. "Take it back" asks for a reason, and leaves that weighing in the log, so a mistyped delivery that a hold brings to light can still be corrected. A sale can be corrected at any time, and a delivery canceled until something is done to it.
 
 ## The code
