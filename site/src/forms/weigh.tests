@@ -148,3 +148,11 @@ test "every form that takes a reading waits for both figures, and records those 
   expect tab.texts(css("{card} .figure, {card} .detail"))
     == ["{weight.to_fixed(1)} kg", "{moisture.to_fixed(1)}% water · {dry.to_fixed(1)} kg dry"]
 }
+
+test "a hulling that loses no husk is held" {
+  tab = open_empty_board()
+  deliver(tab, "Bea", "100", "12")
+  weigh(tab, "Dry: lot 1", "100", "12")
+  weigh(tab, "Hull: lot 1", "100", "12")
+  expect cards(tab, "hulling").is_empty() and tab.count(css(".hold")) == 1
+}
