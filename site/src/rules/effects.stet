@@ -42,7 +42,9 @@ pub spec fn did_weigh(
 
   hold = Hold { day, step, grades: weighing.grades }
   allowed = allowed_tenths(before.allowances, weighing.work)
-  if not is_out_of_bounds(lot.coffee, weighing.reading.dry(), allowed) {
+  is_short_of_husk = weighing.work == :hulling
+    and keeps_husk(lot.coffee, weighing.reading.dry(), before.allowances.husk.units)
+  if not is_out_of_bounds(lot.coffee, weighing.reading.dry(), allowed) and not is_short_of_husk {
     return did_finish(before.lots, after.lots, id, hold, none)
   }
 
@@ -65,6 +67,11 @@ spec fn is_out_of_bounds(coffee: Coffee, after: Int, allowed: Int) -> Bool {
   (before - after) * 1000 > before * allowed
     or (after - before) * 100 > before
     or after * (1_000_000 + coffee.gained) > before * 1_010_000
+}
+
+// Whether a dry weight fell by more than 3 points less than the husk, which is in tenths of one.
+spec fn keeps_husk(coffee: Coffee, after: Int, husk: Int) -> Bool {
+  after * 1000 > coffee.dry.total * (1000 - husk + 30)
 }
 
 // The step that was held goes through as it was entered, with the reason that was given.

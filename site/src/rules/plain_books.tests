@@ -86,11 +86,14 @@ pub fn Books.split(edit self, at: Int, tenths: Int) -> Bool {
   true
 }
 
-// How far past its nearer limit a weighing is, as a fraction. It's held if that's above zero.
+// How far past its nearest limit a weighing is, as a fraction. It's held if that's above zero.
 pub fn Books.excess(self, at: Int, weighing: Weighing) -> F64 {
   allowed = [@allowances.drying, @allowances.hulling, @allowances.grading, @allowances.check]
   kept = dry_kilos(weighing.reading) / @cards[at].dry.sum()
-  max(1.0 - kept - F64(allowed[Int(weighing.work)].units) / 1000.0, kept * @cards[at].risen - 1.01)
+  too_much = 1.0 - kept - F64(allowed[Int(weighing.work)].units) / 1000.0
+  too_little = F64(@allowances.husk.units) / 1000.0 - 0.03 - (1.0 - kept)
+  excess = max(too_much, kept * @cards[at].risen - 1.01)
+  if weighing.work == :hulling { max(excess, too_little) } else { excess }
 }
 
 pub fn Books.weigh(edit self, at: Int, weighing: Weighing) -> Bool {

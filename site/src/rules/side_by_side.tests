@@ -99,6 +99,7 @@ fn Clerk.allow(edit self) {
     hulling: Percent.units(170 + @rng.below(30)),
     grading: Percent.units(@rng.below(30)),
     check: Percent.units(@rng.below(30)),
+    husk: Percent.units(160 + @rng.below(40)),
   }
 
   @record(:allow(copy @books.allowances), true)
@@ -128,7 +129,7 @@ fn Clerk.split(edit self, at: Int) {
 // The dry weight ends up within a few percent of what's expected, on both sides of each limit.
 fn Clerk.weigh(edit self, at: Int, work: Work) {
   moisture = 100 + @rng.below(30)
-  kept = (if work == :hulling { 0.79 } else { 0.975 }) + 0.04 * @rng.float()
+  kept = if work == :hulling { 0.79 + 0.09 * @rng.float() } else { 0.975 + 0.04 * @rng.float() }
   tenths = (@books.cards[at].dry.sum() * kept * 10_000.0 / F64(1000 - moisture)).to_int_clamped(
     1,
     1_000_000,
