@@ -28,10 +28,10 @@ The proofs are about the code in site/src/rules, for calls that return.
 **Extra water never earns a larger share.** It's proved that a delivery counts for its dry weight alone. Take two seasons with the same steps, the same dry weight in each reading and the same proceeds, whose splits and grades take the same fractions. It's proved that every farm has the same shares and the same payments in both, however much water is in any delivery. It's also proved that when a delivery joins a lot and an amount is divided over that lot, water in place of some of its coffee can't raise its farm's part by even one peso. That this lasts to the end of a season is only tested, and so is that poured water doesn't change which steps are held. The rule stops in three places:
 
 - The page has to trust the moisture meter. Water that a delivery's reading doesn't show counts as coffee.
-- So does water that a later reading doesn't show, so every weighing asks for the moisture afresh. The farms in the lot are credited with such a gain. It's proved that all the weighings that some coffee goes through, however it's split or pooled, can't together add more than 1% to its dry weight without a reason. That limit doesn't see water that takes the place of husk, which can be a fifth of a lot. With an accepted reason, any gain is credited.
+- So does water that a later reading doesn't show, so every weighing asks for the moisture afresh. The farms in the lot are credited with such a gain. It's proved that all the weighings that some coffee goes through, however it's split or pooled, can't together add more than 1% to its dry weight without a reason. That limit doesn't see water that takes the place of husk. A hulling has its own limits, which with the usual allowances let a lot keep from 80% to 85% of its dry weight. With an accepted reason, any gain is credited.
 - The same kilos split off a wetter lot are less coffee, and leave more. If the two parts sell at different prices, a payment can then go either way.
 
-**A step that loses more dry weight than its allowance is held until someone records a reason.** It's proved that a weighing is held exactly when it's over the allowance for its own kind of step, or gains more than 1%, alone or with the lot's earlier gains. So is that no lot comes of such a step without a reason, and that no other action on the board changes a held lot, not even a new allowance. Accepting or discarding a hold keeps the weighing and the reason just as they were given, and no later entry changes them. It's also proved that a held weighing's entry can be taken back only with a reason, and that the season then keeps both. That Undo stops at a held weighing, and that taking back any other entry ends no hold, is only tested.
+**A step that loses more dry weight than its allowance, or a hulling that loses too little, is held until someone records a reason.** It's proved that a new weighing is held exactly when it's over the allowance for its own kind of step, or gains more than 1%, alone or with the lot's earlier gains, or is a hulling whose loss is more than 3 points under the expected husk. So is that no lot comes of such a step without a reason, and that no other action on the board changes a held lot, not even a new allowance. Accepting or discarding a hold keeps the weighing and the reason just as they were given, and no later entry changes them. It's also proved that a held weighing's entry can be taken back only with a reason, and that the season then keeps both. That Undo stops at a held weighing, and that taking back any other entry ends no hold, is only tested.
 
 **A weighing leaves what was weighed.** It's proved that it leaves one card in the next stage, or one for each grade, and that a check weighing stays in its stage. Each card has its own weight at the moisture that was read, and the mix of farms that went in, to within a milligram for each grade.
 
@@ -41,16 +41,18 @@ The proofs are about the code in site/src/rules, for calls that return.
 
 **Water is kept apart from unexplained loss.** It's proved that a step's water, husk and unexplained loss add up to its drop on the scale, that nothing is called unexplained if only water and the expected husk are gone, and that missing dry weight is never passed off as water, beyond 50 g of rounding.
 
-Everything else is only tested: the forms, dragging, saving, undo, backups, opening a season from the first release, the season's totals, the log of losses, the trail drawing, and every figure as it's shown. The tests make generated entries both in a season and in plain books that know only what was typed, and compare every card, hold, refusal and row of the spreadsheet. They also read the example's figures back against answers that were worked out separately, and open a season of 3,000 deliveries. The limits on weights, moistures and proceeds are checked at run time, as they're typed or read from a file.
+Everything else is only tested: the forms, dragging, saving, undo, backups, opening a season from an earlier release, the season's totals, the log of losses, the trail drawing, and every figure as it's shown. The tests make generated entries both in a season and in plain books that know only what was typed, and compare every card, hold, refusal and row of the spreadsheet. They also read the example's figures back against answers that were worked out separately, and open a season of 3,000 deliveries. The limits on weights, moistures and proceeds are checked at run time, as they're typed or read from a file.
 
 ## What the brief left open
 
 - A card's column is the last step that it was weighed out of. Lots go forward one stage at a time, and are sold whole once they're graded. Only lots of the same stage and grade combine.
 - A loss stays with the farms that were in the lot at the time. Lots combine by the dry weight that they have then.
-- Each kind of step has its own allowance: 2% for drying, 20% for hulling, 1% for grading and 0.5% for weighing again. Hulling's has to cover the husk. Up to 18% of a hulled lot is labeled as expected husk, which has no say in what's held. All five can be changed.
-- An allowance is for one step, so small losses don't add up, and several in a row aren't held. A loss is shown rounded up, so that one that's held never looks allowed.
+- Each kind of step has its own allowance: 2% for drying, 20% for hulling, 1% for grading and 0.5% for weighing again. Hulling's has to cover the husk. Up to 18% of a hulled lot is labeled as expected husk. All five can be changed.
+- A hulling is held if its dry loss is more than 3 points under the expected husk, which usually means under 15%. Exactly 3 points under passes. That holds even for a gain that a meter's error would excuse in another step.
+- An allowance is for one step, so small losses don't add up, and several in a row aren't held. A loss is shown rounded up, or down if it's too little, so that one that's held never looks allowed.
 - A gain in dry weight of up to 1% in all is credited, as a meter's error. A larger one is held, since it means that a reading is wrong. Small gains add up: the 1% is measured from the coffee's lowest reading since it was delivered or a reason was accepted. It carries over into both parts of a split, and a combined lot takes that of the part that has gained most.
 - The first release allowed 1% at every weighing. Its seasons open with the figures that they had, and a weighing that would be held today gets a reason that says so.
+- A season or a backup from before hullings had a lower limit opens with the same lots, holds and payments. Its earlier hullings aren't held for losing too little. Entries that are added to it follow today's rules.
 - A hold ends with a name and a reason, which either accepts the weighing or discards it. Both stay in the log.
 - Canceling a delivery, correcting a sale, and changing an allowance or the expected husk each need a name and a reason. Losses lists these changes, newest first, with the figures before and after. A canceled delivery or a corrected sale is also on the statement of each farmer whose coffee it concerns, and a canceled delivery counts in no total. Saving a form with nothing changed records nothing.
 - Each weighing in the log shows the allowance that it was judged by.
@@ -66,7 +68,7 @@ Everything else is only tested: the forms, dragging, saving, undo, backups, open
 
 | In site/src | |
 |-|-|
-| rules/ | Plain types and functions, with the claims. Begin at board.stet. effects.stet and recording.stet say what each action has to do, and fairness.stet and lineage.stet what follows for a farmer. A season is saved as its list of entries and replayed through these rules, so a change to them also changes how old seasons read. old_seasons.tests keeps one from the first release |
+| rules/ | Plain types and functions, with the claims. Begin at board.stet. effects.stet and recording.stet say what each action has to do, and fairness.stet and lineage.stet what follows for a farmer. A season is saved as its list of entries and replayed through these rules, so a change to them also changes how old seasons read. old_seasons.tests keeps some from earlier releases |
 | books.stet, desk.stet | The saved season with its undo, and which form is open |
 | board/, farmers/, losses/ | The three screens |
 | forms/, parts/ | The dialogs, and the views that screens share |

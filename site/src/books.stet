@@ -22,7 +22,7 @@ var history = undo.History<Journal>.new(max_steps: 50)
 pub live season = @store.value
 pub live board = @season.board
 pub live farmer_names = in_order(@season.suppliers())
-pub live has_own_work = @season.journal != example_season().journal
+pub live has_own_work = Journal { ..@season.journal, old_entries: 0 } != example_season().journal
 pub live is_unreadable = @store.is_unreadable
 pub live just_held = taking_back.just_held(@season)
 pub live can_undo = @history.can_undo()

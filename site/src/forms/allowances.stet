@@ -29,7 +29,7 @@ pub view AllowancesForm() {
 
   <FormDialog
     title="Allowances"
-    intro="A step that loses more of its dry weight than this is held for a reason. A change applies to later weighings, and releases nothing that's held."
+    intro="A step that loses more of its dry weight than this is held for a reason, and so is a hulling that's more than 3 points under the expected husk. A change applies to later weighings, and releases nothing that's held."
     accept="Save"
     on.submit={submit()}
   >

@@ -1,6 +1,7 @@
 import csv
 import test_tabs { css, open_tab }
 import ../helpers { cards, deliver, open_empty_board, weigh }
+import ../rules/season { Journal }
 
 with test_tabs
 
@@ -140,4 +141,13 @@ test "every way of replacing a season warns first, unless it holds nothing that 
 
   warnings = tab.count(css("dialog.confirm, dialog .alert.warning"))
   expect warnings == if start == :example { 0 } else { 1 }
+}
+
+test "the example as the last release saved it is still replaced without a question" {
+  tab = open_tab("/")
+  saved = Journal { ..example_season().journal, old_entries: none }
+  tab.store(:unsent, "coffee-season", json.encode(saved))
+  tab.reload()
+  tab.click("Start your own")
+  expect tab.is_visible("Start the season") and tab.count(css("dialog .alert.warning")) == 0
 }

@@ -156,3 +156,21 @@ test "a hulling that loses no husk is held" {
   weigh(tab, "Hull: lot 1", "100", "12")
   expect cards(tab, "hulling").is_empty() and tab.count(css(".hold")) == 1
 }
+
+test "the form and the card say that a hulling lost too little, and what the limit is" {
+  tab = open_empty_board()
+  deliver(tab, "Ana", "200", "12")
+  weigh(tab, "Dry: lot 1", "200", "12")
+  tab.click("Hull: lot 1")
+  tab.type("Moisture", "12")
+  tab.type("Weight", "170")
+  expect tab.texts(css("dialog .status, dialog .primary"))
+    == ["Dry weight is down 15.0%, within the 20.0% allowed.", "Record"]
+  tab.type("Weight", "170.1")
+  why = "Dry weight is down 14.9%, so too little was lost. A hulling has to lose at least 15.0%."
+  expect tab.texts(css("dialog .status")) == [why]
+  tab.click("Hold for a reason")
+  tab.click("Undo")
+  tab.reload()
+  expect tab.texts(css(".hold")) == ["Hulling is held. {why}"]
+}

@@ -34,7 +34,10 @@ fn slices_of(step: Step) -> List<Slice> {
 pub fn verdict(step: Step) -> Text {
   lost = step.dry_lost_percent()
   side = if step.needs_reason() { "over" } else { "within" }
-  if lost < 0 {
+  if step.lost_too_little() and step.least_loss() is some(least) {
+    way = if lost < 0 { "up" } else { "down" }
+    "Dry weight is {way} {percent(lost.abs())}, so too little was lost. A hulling has to lose at least {percent(least)}."
+  } else if lost < 0 {
     in_all = step.gained_in_all()
     earlier = if in_all > lost.abs() { " and {percent(in_all)} with its earlier gains" } else { "" }
     "Dry weight is up {percent(lost.abs())}{earlier}, {side} the {percent(allowed_gain)} allowed for a meter's error."

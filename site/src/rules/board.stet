@@ -162,19 +162,38 @@ fn Board.split_off(edit self, day: time.Date, id: LotId, weight: ScaleWeight, gr
 }
 
 // The step that this weighing of a lot would be, under today's allowances.
-pub fn Board.step_for(self, lot: Lot, weighing: Weighing) -> Step {
-  Step { work: weighing.work, before: lot.coffee, after: weighing.reading, allowances: @allowances }
+pub fn Board.step_for(self, lot: Lot, weighing: Weighing, checks_husk: Bool = true) -> Step {
+  Step {
+    work: weighing.work,
+    before: lot.coffee,
+    after: weighing.reading,
+    allowances: @allowances,
+    checks_husk,
+  }
 }
 
 // Moves a lot on with its new weight, or holds it where it is if that needs a reason.
-pub fn Board.weigh(edit self, day: time.Date, id: LotId, weighing: Weighing) {
+pub fn Board.weigh(
+  edit self,
+  day: time.Date,
+  id: LotId,
+  weighing: Weighing,
+  checks_husk: Bool = true,
+) {
   claim succeeds == effects.can_weigh(old self, id, weighing.work)
-  claim if succeeds { effects.did_weigh(old self, self, day, id, weighing) }
+  claim if succeeds {
+    effects.did_weigh(old self, self, day, id, weighing, checks_husk)
+  }
 
   lot = @free_lot(id)
   if stage_after(lot.stage, weighing.work) is none { fail Refusal.out_of_order }
 
-  hold = Hold { day, step: @step_for(lot, weighing), grades: weighing.grades }
+  hold = Hold {
+    day,
+    step: @step_for(lot, weighing, checks_husk: checks_husk),
+    grades: weighing.grades,
+  }
+
   if hold.step.needs_reason() { @lots[id].status = :held(hold) } else { @finish(id, hold, none) }
 }
 

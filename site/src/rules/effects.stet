@@ -31,6 +31,7 @@ pub spec fn did_weigh(
   day: time.Date,
   id: LotId,
   weighing: Weighing,
+  checks_husk: Bool,
 ) -> Bool {
   lot = before.lots[id]
   step = Step {
@@ -38,13 +39,15 @@ pub spec fn did_weigh(
     before: lot.coffee,
     after: weighing.reading,
     allowances: before.allowances,
+    checks_husk,
   }
 
   hold = Hold { day, step, grades: weighing.grades }
   allowed = allowed_tenths(before.allowances, weighing.work)
-  is_short_of_husk = weighing.work == :hulling
+  lost_too_little = checks_husk
+    and weighing.work == :hulling
     and keeps_husk(lot.coffee, weighing.reading.dry(), before.allowances.husk.units)
-  if not is_out_of_bounds(lot.coffee, weighing.reading.dry(), allowed) and not is_short_of_husk {
+  if not is_out_of_bounds(lot.coffee, weighing.reading.dry(), allowed) and not lost_too_little {
     return did_finish(before.lots, after.lots, id, hold, none)
   }
 
@@ -69,7 +72,7 @@ spec fn is_out_of_bounds(coffee: Coffee, after: Int, allowed: Int) -> Bool {
     or after * (1_000_000 + coffee.gained) > before * 1_010_000
 }
 
-// Whether a dry weight fell by more than 3 points less than the husk, which is in tenths of one.
+// Whether a dry weight's fall is more than 3 points short of so many tenths of a percent of husk.
 spec fn keeps_husk(coffee: Coffee, after: Int, husk: Int) -> Bool {
   after * 1000 > coffee.dry.total * (1000 - husk + 30)
 }

@@ -1,4 +1,4 @@
-// Why a lot weighs less than it did, and whether that's more than the cooperative allows.
+// Why a lot weighs less than it did, and whether the cooperative allows that.
 import ./amounts {
   Milligrams, Moisture, Percent, Reading, milligrams, milligrams_per_tenth, million, per_mille,
 }
@@ -15,7 +15,7 @@ pub table Work | label: Str {
 pub type Allowance = Percent where 0 <= it <= 50, "Give a percentage from 0 to 50."
 
 // How much of its dry weight a lot may lose in each kind of step. Hulling's has to cover the husk.
-// `husk` only says how much of that loss to call husk, and has no say in what's held.
+// `husk` says how much of that loss to call husk, and sets the least that a hulling has to lose.
 pub data Allowances {
   drying: Allowance = 2.0,
   hulling: Allowance = 20.0,
@@ -38,20 +38,49 @@ pub fn Allowances.of(self, work: Work) -> Allowance {
 // it could be had again at each one.
 pub const allowed_gain: Percent = 1.0
 
-// A lot's weighing after some work, with the allowances that were in force at the time.
-pub data Step { work: Work, before: Coffee, after: Reading, allowances: Allowances }
+// A hulling that loses this many points less than the expected husk still passes. Past that, husk
+// or a wrong reading is being counted as coffee.
+const husk_margin: Percent = 3.0
+
+// A lot's weighing after some work, with the limits that were in force at the time. `checks_husk`
+// is false in one from before a hulling could lose too little.
+pub data Step {
+  work: Work,
+  before: Coffee,
+  after: Reading,
+  allowances: Allowances,
+  checks_husk: Bool = false,
+}
 
 pub fn Step.allowance(self) -> Allowance { @allowances.of(@work) }
 
+// The least that the step has to lose, if that asks more than the limit on gains does.
+pub fn Step.least_loss(self) -> Percent? {
+  least: Percent = @allowances.husk - husk_margin
+  if @work == :hulling and @checks_husk and least.units > -allowed_gain.units {
+    least
+  } else {
+    none
+  }
+}
+
 pub fn Step.dry_lost(self) -> Milligrams { @before.dry.total - @after.dry() }
+
+pub fn Step.lost_too_little(self) -> Bool {
+  @least_loss() is some(least) and @dry_lost() * per_mille < least.units * @before.dry.total
+}
 
 pub fn Step.needs_reason(self) -> Bool {
   spec is_short = @after.dry() * 1000 < @before.dry.total * (1000 - @allowance().units)
   spec is_over = @after.dry() * (1_000_000 + @before.gained) > @before.dry.total * 1_010_000
-  claim result == (is_short or is_over)
+  spec has_husk = @work == :hulling
+    and @checks_husk
+    and @after.dry() * 1000 > @before.dry.total * (1030 - @allowances.husk.units)
+  claim result == (is_short or is_over or has_husk)
 
   @dry_lost() * per_mille > @allowance().units * @before.dry.total
     or @gained_in_all() > allowed_gain
+    or @lost_too_little()
 }
 
 // How far this step would leave the dry weight above its lowest, rounded up.
@@ -66,11 +95,19 @@ pub fn Step.is_over_only_in_all(self) -> Bool {
 }
 
 // The share of its dry weight that the lot lost, which is negative for a gain. It's rounded away
-// from zero, so that a step that's over its allowance never seems to be just at it.
+// from zero, or down if it's too little, so that a step that's past a limit never seems to be at
+// it.
 pub fn Step.dry_lost_percent(self) -> Percent {
-  claim @needs_reason() == (result > @allowance() or @gained_in_all() > allowed_gain)
+  spec looks_wrong = result > @allowance() or (@least_loss() is some(least) and result < least)
+  claim @needs_reason() == (looks_wrong or @gained_in_all() > allowed_gain)
   claim if @before.gained == 0 {
-    @needs_reason() == (result > @allowance() or -result.units > allowed_gain.units)
+    @needs_reason() == (looks_wrong or -result.units > allowed_gain.units)
+  }
+
+  claim @lost_too_little() == (@least_loss() is some(least) and result < least)
+
+  if @lost_too_little() {
+    return Percent.units((@dry_lost() * per_mille).floor_div(@before.dry.total))
   }
 
   tenths = (@dry_lost().abs() * per_mille).ceil_div(@before.dry.total)

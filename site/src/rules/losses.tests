@@ -1,12 +1,18 @@
 import ./amounts { Kilos, ScaleWeight }
 import ./shares { FarmId }
 
-fn step(work: Work, before: (ScaleWeight, Moisture), after: (ScaleWeight, Moisture)) -> Step {
+fn step(
+  work: Work,
+  before: (ScaleWeight, Moisture),
+  after: (ScaleWeight, Moisture),
+  husk: Allowance = 18.0,
+) -> Step {
   Step {
     work,
     before: Coffee.delivered(FarmId(0), Reading { weight: before.0, moisture: before.1 }),
     after: Reading { weight: after.0, moisture: after.1 },
-    allowances: Allowances {},
+    allowances: Allowances { husk },
+    checks_husk: true,
   }
 }
 
@@ -49,6 +55,32 @@ test "water can't hide missing coffee" {
 }
 
 test "a gain in dry weight beyond a meter's error needs a reason too" {
-  expect not step(:hulling, (100.0, 12.0), (101.0, 12.0)).needs_reason()
-  expect step(:hulling, (100.0, 12.0), (101.1, 12.0)).needs_reason()
+  work = each(Work.all)
+  husk: Allowance = if work == :hulling { 0.0 } else { 18.0 }
+  expect not step(work, (100.0, 12.0), (101.0, 12.0), husk: husk).needs_reason()
+  expect step(work, (100.0, 12.0), (101.1, 12.0), husk: husk).needs_reason()
+}
+
+test "a hulling may lose 3 points less than the expected husk, and a hair less shows as less" {
+  expect not step(:hulling, (200.0, 12.0), (170.0, 12.0)).needs_reason()
+  expect not step(:hulling, (200.0, 12.0), (160.0, 12.0)).needs_reason()
+  light = step(:hulling, (200.0, 12.0), (170.1, 12.0))
+  expect light.needs_reason() and light.lost_too_little() and light.dry_lost_percent() == 14.9
+  heavy = step(:hulling, (200.0, 12.0), (159.9, 12.0))
+  expect heavy.needs_reason() and not heavy.lost_too_little() and heavy.dry_lost_percent() == 20.1
+}
+
+test "the least that a hulling has to lose follows the expected husk, even below nothing" {
+  expect not step(:hulling, (200.0, 12.0), (186.0, 12.0), husk: 10.0).needs_reason()
+  expect step(:hulling, (200.0, 12.0), (186.1, 12.0), husk: 10.0).needs_reason()
+  expect not step(:hulling, (200.0, 12.0), (201.0, 12.0), husk: 2.5).needs_reason()
+  expect step(:hulling, (200.0, 12.0), (201.1, 12.0), husk: 2.5).dry_lost_percent() == -0.6
+  expect step(:hulling, (200.0, 12.0), (201.1, 12.0), husk: 2.5).needs_reason()
+}
+
+test "a hulling is judged by its dry weight, and not by the scale" {
+  wet = step(:hulling, (100.0, 12.0), (100.0, 28.0))
+  expect not wet.needs_reason() and wet.dry_lost_percent() == 18.2
+  dry = step(:hulling, (100.0, 12.0), (82.0, 5.0))
+  expect dry.needs_reason() and dry.dry_lost_percent() == 11.4
 }

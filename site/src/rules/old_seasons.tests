@@ -1,8 +1,13 @@
 // A season is replayed by today's rules, so these check that a new rule doesn't misread an old one.
 import json
+import time
+import ./account { account_of }
 import ./amounts { Reading, ScaleWeight }
+import ./losses { Work }
 import ./lots { Weighing }
-import ./season { Season }
+import ./season { Season, replay }
+import ./taking_back { without_last_entry }
+import ./weighings { weighings_in }
 
 // Written by the first release. Ana's delivery gains 1% twice, and Bea's is held for a loss.
 const first_release = `{"title":"Old","is_example":false,"entries":[`
@@ -44,4 +49,90 @@ test "a gain that's held in today's season is still held when that's opened agai
   }
 
   expect season.board.newest().is_held() and opened(json.encode(season)) == season
+}
+
+// These two were written before a hulling could lose too little. Here Bea's lost no husk, and the
+// sale was corrected.
+pub const sold_with_husk = `{"title":"Old","is_example":false,"adds_up_gains":true,"entries":[`
+  + `{"day":"2026-11-02","action":{"deliver":["Ana",{"weight":100.0,"moisture":12.0}]}},`
+  + `{"day":"2026-11-02","action":{"deliver":["Bea",{"weight":100.0,"moisture":12.0}]}},`
+  + `{"day":"2026-11-02","action":{"weigh":[0,`
+  + `{"work":"drying","reading":{"weight":100.0,"moisture":12.0},"grades":[]}]}},`
+  + `{"day":"2026-11-02","action":{"weigh":[1,`
+  + `{"work":"drying","reading":{"weight":100.0,"moisture":12.0},"grades":[]}]}},`
+  + `{"day":"2026-11-02","action":{"weigh":[2,`
+  + `{"work":"hulling","reading":{"weight":82.0,"moisture":12.0},"grades":[]}]}},`
+  + `{"day":"2026-11-02","action":{"weigh":[3,`
+  + `{"work":"hulling","reading":{"weight":100.0,"moisture":12.0},"grades":[]}]}},`
+  + `{"day":"2026-11-02","action":{"combine":[[5],4]}},`
+  + `{"day":"2026-11-02","action":{"weigh":[6,`
+  + `{"work":"grading","reading":{"weight":182.0,"moisture":12.0},`
+  + `"grades":[{"grade":"excelso","weight":182.0}]}]}},`
+  + `{"day":"2026-11-02","action":{"sell":[7,"Roaster",3000000]}},`
+  + `{"day":"2026-11-02","action":{"correct_sale":[8,"Roaster",3640000]}}],`
+  + `"taken_back":[]}`
+
+// Here a delivery is canceled, and the allowances are saved unchanged and then changed. A hulling
+// is taken back, the next one gains 0.8%, and a check weighing is held for gaining 0.7% more.
+pub const held_after_hulling = `{"title":"Old","is_example":false,"adds_up_gains":true,"entries":[`
+  + `{"day":"2026-11-02","action":{"deliver":["Ana",{"weight":100.0,"moisture":12.0}]}},`
+  + `{"day":"2026-11-02","action":{"cancel":0}},`
+  + `{"day":"2026-11-02","action":{"allow":`
+  + `{"drying":2.0,"hulling":20.0,"grading":1.0,"check":0.5,"husk":18.0}}},`
+  + `{"day":"2026-11-02","action":{"allow":`
+  + `{"drying":3.0,"hulling":20.0,"grading":1.0,"check":0.5,"husk":18.0}}},`
+  + `{"day":"2026-11-02","action":{"deliver":["Ana",{"weight":100.0,"moisture":12.0}]}},`
+  + `{"day":"2026-11-02","action":{"weigh":[1,`
+  + `{"work":"drying","reading":{"weight":100.0,"moisture":12.0},"grades":[]}]}},`
+  + `{"day":"2026-11-02","action":{"weigh":[2,`
+  + `{"work":"hulling","reading":{"weight":100.8,"moisture":12.0},"grades":[]}]}},`
+  + `{"day":"2026-11-02","action":{"weigh":[3,`
+  + `{"work":"check","reading":{"weight":101.5,"moisture":12.0},"grades":[]}]}}],`
+  + `"taken_back":[{"day":"2026-11-02","tag":2,"step":{"work":"hulling","before":`
+  + `{"weight":100000000,"dry":{"amounts":[[0,88000000]],"total":88000000},"gained":0},`
+  + `"after":{"weight":105.0,"moisture":12.0},`
+  + `"allowances":{"drying":3.0,"hulling":20.0,"grading":1.0,"check":0.5,"husk":18.0}},`
+  + `"reason":{"by":"Marta","text":"A typo"}}]}`
+
+const today = time.Date.of(2027, 1, 9) else panic("that's a date")
+
+fn weigh_newest(edit season: Season, work: Work) {
+  weighing = Weighing { work, reading: Reading { weight: 100.0, moisture: 12.0 } }
+  season.record(today, :weigh(season.board.newest().id, weighing))
+}
+
+fn earnings(season: Season) -> List<Int> {
+  season.farms().map(farm => account_of(season.board, farm).earned)
+}
+
+test "an old hulling that lost no husk pays what it did, and a new one in that season is held" {
+  var season = opened(sold_with_husk)
+  expect earnings(season) == [1_640_000, 2_000_000]
+  expect weighings_in(season).all(record => record.outcome is :allowed)
+
+  season.record(today, :deliver("Bea", Reading { weight: 100.0, moisture: 12.0 }))
+  weigh_newest(edit season, :drying)
+  weigh_newest(edit season, :hulling)
+  expect season.board.newest().is_held() and earnings(season) == [1_640_000, 2_000_000]
+  expect opened(json.encode(season)) == season
+}
+
+test "an old hulling's gain still counts toward a later hold, and the log judges it as it was" {
+  records = weighings_in(opened(held_after_hulling))
+  expect records.map(it => (it.step.work, it.step.needs_reason(), it.step.lost_too_little())) == [
+    (:check, true, false), (:hulling, false, false), (:drying, false, false),
+    (:hulling, true, false),
+  ]
+  expect records[0].outcome is :held and records[1].outcome is :allowed
+}
+
+test "a hulling that takes the place of an old one follows today's rules" {
+  var season = opened(sold_with_husk)
+  for _ in 0..5 {
+    season = replay(without_last_entry(season, none)) else panic("it was a season")
+  }
+
+  weighing = Weighing { work: :hulling, reading: Reading { weight: 100.0, moisture: 12.0 } }
+  season.record(today, :weigh(3, weighing))
+  expect season.board.lots[3].is_held() and opened(json.encode(season)) == season
 }

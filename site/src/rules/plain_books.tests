@@ -21,12 +21,13 @@ pub data Card {
   sold: Sold? = none,
 }
 
-// The cards are in the order of their tags.
+// The cards are in the order of their tags. While `is_old`, no hulling loses too little.
 pub data Books {
   cards: List<Card> = [],
   names: List<Text> = [],
   allowances: Allowances = Allowances {},
   tags: Int = 0,
+  is_old: Bool = false,
 }
 
 pub fn dry_kilos(read: Reading) -> F64 {
@@ -93,7 +94,7 @@ pub fn Books.excess(self, at: Int, weighing: Weighing) -> F64 {
   too_much = 1.0 - kept - F64(allowed[Int(weighing.work)].units) / 1000.0
   too_little = F64(@allowances.husk.units) / 1000.0 - 0.03 - (1.0 - kept)
   excess = max(too_much, kept * @cards[at].risen - 1.01)
-  if weighing.work == :hulling { max(excess, too_little) } else { excess }
+  if weighing.work == :hulling and not @is_old { max(excess, too_little) } else { excess }
 }
 
 pub fn Books.weigh(edit self, at: Int, weighing: Weighing) -> Bool {

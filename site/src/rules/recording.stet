@@ -32,7 +32,14 @@ pub spec fn can_rename(season: Season, farm: FarmId, name: Str) -> Bool {
     and every other: FarmId { other == farm or not is_called(season, other, name) }
 }
 
-pub spec fn did(before: Season, after: Season, day: time.Date, action: Action) -> Bool {
+// An old entry does the same as a new one, except that a hulling can't lose too little.
+pub spec fn did(
+  before: Season,
+  after: Season,
+  day: time.Date,
+  action: Action,
+  is_old: Bool,
+) -> Bool {
   (was, now) = (before.board, after.board)
   match action {
     :deliver(name, reading) => now.lots.last()?.origin is some(:delivered(Delivery { farm, .. }))
@@ -41,7 +48,7 @@ pub spec fn did(before: Season, after: Season, day: time.Date, action: Action) -
     :cancel(id) => effects.did_cancel(was, now, id)
     :combine(ids, into) => effects.did_combine(was.lots, now.lots, day, ids, into)
     :split(id, weight) => effects.did_split(was, now, day, id, weight)
-    :weigh(id, weighing) => effects.did_weigh(was, now, day, id, weighing)
+    :weigh(id, weighing) => effects.did_weigh(was, now, day, id, weighing, not is_old)
     :accept(id, reason) => effects.did_accept(was, now, id, reason)
     :discard(id, reason) => effects.did_discard(was, now, id, reason)
     :sell(id, buyer, proceeds) => effects.did_sell(was, now, day, id, buyer, proceeds)

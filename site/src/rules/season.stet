@@ -30,15 +30,20 @@ pub data Entry { day: time.Date, action: Action }
 pub data TakenBack { day: time.Date, tag: Int, step: Step, reason: Reason }
 
 // `adds_up_gains` is false in one from the first release, which allowed 1% at every weighing.
+// The first `old_entries` entries are from before a hulling could lose too little, and are read by
+// the rules of their time. A journal that was saved then has no such count, since they all are.
 pub data Journal {
   title: Words,
   is_example: Bool = false,
   adds_up_gains: Bool = false,
+  old_entries: Size? = none,
   entries: List<Entry>,
   taken_back: List<TakenBack> = [],
 }
 
 pub Journal is Json
+
+pub fn Journal.old_count(self) -> Size { min(@old_entries else @entries.size, @entries.size) }
 
 // A farm's id is its farmer's position in `farmers`.
 pub type Season {
@@ -54,7 +59,9 @@ pub type Season {
   }
 
 pub fn Season.new(title: Words, is_example: Bool = false) -> Season {
-  Season { journal: Journal { title, is_example, adds_up_gains: true, entries: [] } }
+  Season {
+    journal: Journal { title, is_example, adds_up_gains: true, old_entries: 0, entries: [] },
+  }
 }
 
 pub fn Season.name_of(self, farm: FarmId) -> Text { @farmers[Int(farm)] }
@@ -90,7 +97,7 @@ pub fn Season.suppliers(self) -> List<Text> {
 pub fn Season.record(edit self, day: time.Date, action: Action) {
   claim succeeds == recording.is_allowed(old self, action)
   claim if fails { identical(self, old self) }
-  claim if succeeds { recording.did(old self, self, day, action) }
+  claim if succeeds { recording.did(old self, self, day, action, false) }
   claim if succeeds {
     identical(@journal, Journal { ..old @journal, entries: @journal.entries })
       and identical(@journal.entries, old @journal.entries + [Entry { day, action }])
@@ -100,12 +107,27 @@ pub fn Season.record(edit self, day: time.Date, action: Action) {
   claim action is :allow(_) or identical(@board.allowances, old @board.allowances)
   claim effects.keeps_reasons(old @board, @board)
 
+  @apply(day, action, is_old: false)
+  @journal.entries.push(Entry { day, action })
+}
+
+// Makes an entry from an earlier release again, with the outcome that it had then.
+fn Season.record_old(edit self, entry: Entry) {
+  claim succeeds == recording.is_allowed(old self, entry.action)
+  claim if succeeds { recording.did(old self, self, entry.day, entry.action, true) }
+
+  @apply(entry.day, entry.action, is_old: true)
+  @journal.entries.push(entry)
+  @journal.old_entries = @journal.entries.size
+}
+
+fn Season.apply(edit self, day: time.Date, action: Action, is_old: Bool) {
   match action {
     :deliver(farmer, reading) => @board.deliver(day, Delivery { farm: @enroll(farmer), reading })
     :cancel(lot) => @board.cancel(lot)
     :combine(ids, into) => @combine(day, ids, into)
     :split(lot, weight) => @board.split(day, lot, weight)
-    :weigh(lot, weighing) => @board.weigh(day, lot, weighing)
+    :weigh(lot, weighing) => @board.weigh(day, lot, weighing, checks_husk: not is_old)
     :accept(lot, reason) => @board.accept(lot, reason)
     :discard(lot, reason) => @board.discard(lot, reason)
     :sell(lot, buyer, proceeds) => @board.sell(day, lot, buyer, proceeds)
@@ -113,8 +135,6 @@ pub fn Season.record(edit self, day: time.Date, action: Action) {
     :allow(allowances) => @board.set_allowances(allowances)
     :rename(farm, farmer) => @rename(farm, farmer)
   }
-
-  @journal.entries.push(Entry { day, action })
 }
 
 fn Season.enroll(edit self, farmer: Words) -> FarmId {
@@ -167,18 +187,28 @@ fn Season.rename(edit self, farm: FarmId, farmer: Words) {
 
 // Returns none if any entry isn't allowed where it stands.
 pub fn replay(journal: Journal) -> Season? {
-  claim if journal.adds_up_gains and result is some(season) { season.journal == journal }
+  claim if journal.adds_up_gains and result is some(season) {
+    season.journal == Journal { ..journal, old_entries: journal.old_count() }
+  }
 
   var season = Season(journal.title, is_example: journal.is_example)
   season.journal.taken_back = journal.taken_back
   for done, entry in journal.entries {
     invariant if journal.adds_up_gains {
-      season.journal == Journal { ..journal, entries: journal.entries[..done] }
+      season.journal == Journal {
+        ..journal,
+        old_entries: min(done, journal.old_count()),
+        entries: journal.entries[..done],
+      }
     }
 
-    season.record(entry.day, entry.action) catch _ { return none }
-    if not journal.adds_up_gains {
-      season.excuse_old_gain(entry) catch _ { return none }
+    if done < journal.old_count() {
+      season.record_old(entry) catch _ { return none }
+      if not journal.adds_up_gains {
+        season.excuse_old_gain(entry) catch _ { return none }
+      }
+    } else {
+      season.record(entry.day, entry.action) catch _ { return none }
     }
   }
 
@@ -195,7 +225,7 @@ const old_gain = Reason {
 fn Season.excuse_old_gain(edit self, entry: Entry) {
   :weigh(id, _) = entry.action else return
   if @board.lots[id].status is :held(hold) and hold.step.is_over_only_in_all() {
-    @record(entry.day, :accept(id, old_gain))
+    @record_old(Entry { day: entry.day, action: :accept(id, old_gain) })
   }
 }
 

@@ -9,7 +9,7 @@ import ./losses { Allowances, Work }
 import ./lots { Grade, LotId, Portion, Reason, Weighing }
 import ./payroll { payments_csv }
 import ./plain_books { Books, Card, Sold }
-import ./season { Action, Season }
+import ./season { Action, Entry, Journal, Season, replay }
 import ./shares { FarmId }
 
 const first_day = time.Date.of(2026, 11, 2) else panic("that's a date")
@@ -29,12 +29,21 @@ fn Clerk.id_of(self, at: Int) -> LotId {
 }
 
 fn Clerk.record(edit self, action: Action, is_allowed: Bool) {
+  if @books.is_old { return @record_old(action, is_allowed) }
   @season.record(@day, action) catch _ {
     expect not is_allowed
     return
   }
 
   expect is_allowed
+}
+
+// Opens the journal that an earlier release would have saved after this entry.
+fn Clerk.record_old(edit self, action: Action, is_allowed: Bool) {
+  entries = @season.journal.entries + [Entry { day: @day, action }]
+  opened = replay(Journal { ..@season.journal, old_entries: none, entries })
+  expect (opened is not none) == is_allowed
+  if opened is some(season) { @season = season }
 }
 
 // Mostly this does what's next for a card, so that much of the coffee gets as far as a sale.
@@ -240,8 +249,17 @@ fn expect_the_same_payments(season: Season, books: Books) {
 fn pesos_in(row: List<Text>) -> Int { row[5].to_int() else panic("that isn't a number") }
 
 test "every card and every row of the spreadsheet agrees with plain books" (seed: u64) {
+  expect_agreement(seed, 0)
+}
+
+test "so does a season that was begun under the old rules" (seed: u64) {
+  expect_agreement(seed, 50)
+}
+
+fn expect_agreement(seed: u64, old_acts: Int) {
   var clerk = Clerk { rng: random.new(seed) }
-  for _ in 0..100 {
+  for act in 0..100 {
+    clerk.books.is_old = act < old_acts
     clerk.act()
     expect_the_same_cards(clerk.season, clerk.books)
   }

@@ -41,5 +41,6 @@ pub fn without_last_entry(season: Season, reason: Reason?) -> Journal {
 
 fn shortened(take journal: Journal) -> Journal {
   journal.entries.pop()
+  journal.old_entries = journal.old_count()
   journal
 }
