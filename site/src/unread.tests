@@ -42,3 +42,73 @@ test "a season that's cut short is warned of and can be downloaded, until it's d
   tab.reload()
   expect tab.count(warning) == 0 and cards(tab, "receiving") == ["Lot 1 20.0 kg"]
 }
+
+type Move = enter | undo | new_season | example | restore | reload | damage | damage_unheard | fill
+
+// Returns any text that it left unreadable.
+fn make(tab: BrowserTab, move: Move, at: Int) -> Text? {
+  damaged = " \{\"title\":\"Peña {at}\r\n"
+  match move {
+    :enter => deliver(tab, "Ana", "10", "50")
+    :undo => tab.press("ctrl+z")
+    :new_season => {
+      tab.click("Season")
+      tab.click("Start a new season")
+      tab.type("Name", "Another")
+      tab.click("Start the season")
+    }
+    :example => {
+      tab.click("Season")
+      tab.click("Open the example")
+    }
+    :restore => {
+      tab.add_file("backup.json", "application/json", `{"title":"Other","entries":[]}`.bytes)
+      tab.click("Season")
+      tab.type(css("input[type=file]"), "backup.json")
+    }
+    :reload => tab.reload()
+    :damage => tab.store(:unsent, slot, damaged)
+    :damage_unheard => {
+      tab.store(:unsent, slot, damaged, is_heard: false)
+      deliver(tab, "Ana", "10", "50")
+    }
+    :fill => {
+      tab.set_storage_full(true)
+      deliver(tab, "Ana", "10", "50")
+      tab.set_storage_full(false)
+    }
+  }
+
+  if tab.is_visible("Replace it") { tab.click("Replace it") }
+  if move is :damage | :damage_unheard { damaged } else { none }
+}
+
+// The texts that the screen offers, as they download.
+fn offered(tab: BrowserTab) -> List<Text> {
+  earlier = tab.downloads().size
+  for at in 0..tab.count(warning) {
+    tab.click(css(".unread .alert:nth-child({at + 1}) button", text: "Download its text"))
+  }
+
+  tab.downloads()[earlier..].map(file => file.text()).sorted()
+}
+
+test "whatever is done next, every screen offers each text that couldn't be read, as it was" {
+  set_time_limit(3m)
+  tab = open_tab("/")
+  tab.store(:unsent, slot, "")
+  tab.reload()
+  var texts: List<Text> = [""]
+
+  // Each move comes once before anything has been saved over the text, and once after.
+  move = each(Move.all)
+  for at, next in [move, :enter, move] {
+    if make(tab, next, at) is some(text) { texts.push(text) }
+    expect offered(tab) == texts.sorted()
+  }
+
+  for address in ["/", "/?view=farmers", "/?view=farmers&farm=0", "/?view=losses"] {
+    tab.visit(address)
+    expect offered(tab) == texts.sorted()
+  }
+}
