@@ -41,6 +41,8 @@ The proofs are about the code in site/src/rules, for calls that return.
 
 **Water is kept apart from unexplained loss.** It's proved that a step's water, husk and unexplained loss add up to its drop on the scale, that nothing is called unexplained if only water and the expected husk are gone, and that missing dry weight is never passed off as water, beyond 50 g of rounding.
 
+**A season that can't be read is kept.** It's proved that the page's way of discarding its text runs only after a yes. That's the one claim outside rules/. Keeping, offering and downloading the text are only tested.
+
 Everything else is only tested: the forms, dragging, saving, undo, backups, opening a season from an earlier release, the season's totals, the log of losses, the trail drawing, and every figure as it's shown. The tests make generated entries both in a season and in plain books that know only what was typed, and compare every card, hold, refusal and row of the spreadsheet. They also read the example's figures back against answers that were worked out separately, and open a season of 3,000 deliveries. The limits on weights, moistures and proceeds are checked at run time, as they're typed or read from a file.
 
 ## What the brief left open
@@ -58,6 +60,7 @@ Everything else is only tested: the forms, dragging, saving, undo, backups, open
 - Each weighing in the log shows the allowance that it was judged by.
 - In the Board's summary and the totals on Losses, "Unexplained" is the sum of the steps that lost, and "Gained" is the sum of those that gained, shown only where there is some. With it subtracted, the summary adds up to what was delivered. A statement's unexplained weight is net.
 - Odd pesos go to the largest remainders, and in a tie to the farm that joined the lot first. Nothing is deducted from the proceeds.
+- If a saved season can't be read, every screen says so and offers to download its text exactly as it was. That lasts through new entries, other seasons and reloads, until the text is discarded with a confirmation. If there are several, each is offered. The warning isn't printed.
 - Replacing a season warns first, unless it's the untouched example. A form closes, and says why, if another tab changes what it's about.
 - Weights are read to 0.1 kg, and moisture to 0.1%, from 0 to 80%.
 - Farmers are told apart by name, ignoring capitals and spacing, and aren't merged. So two with the same name are one farmer, and two spellings of one stay two. A name stays taken even if its only delivery was canceled.
@@ -69,7 +72,7 @@ Everything else is only tested: the forms, dragging, saving, undo, backups, open
 | In site/src | |
 |-|-|
 | rules/ | Plain types and functions, with the claims. Begin at board.stet. effects.stet and recording.stet say what each action has to do, and fairness.stet and lineage.stet what follows for a farmer. A season is saved as its list of entries and replayed through these rules, so a change to them also changes how old seasons read. old_seasons.tests keeps some from earlier releases |
-| books.stet, desk.stet | The saved season with its undo, and which form is open |
+| books.stet, unread.stet, desk.stet | The saved season with its undo, any that couldn't be read, and which form is open |
 | board/, farmers/, losses/ | The three screens |
 | forms/, parts/ | The dialogs, and the views that screens share |
 

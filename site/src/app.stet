@@ -13,6 +13,11 @@ import ./farmers/roster { FarmersScreen }
 import ./farmers/statement { Statement }
 import ./forms/open_form { OpenForm }
 import ./losses/log { LossesScreen }
+import ./parts/unread_notice { UnreadNotice }
+import ./unread
+
+// The text of a season that couldn't be read is discarded only after a yes.
+claim before unread.discard(_) { dialog.confirm returned true }
 
 const config = site.Config { base: "./" }
 
@@ -85,6 +90,7 @@ view Page() {
         </button>
       </div>
     </header>
+    <UnreadNotice/>
     match @section {
       :board => <BoardScreen/>
       :losses => <LossesScreen/>

@@ -9,9 +9,12 @@ import ./rules/example { example_season }
 import ./rules/lots { Reason }
 import ./rules/season { Action, Journal, Season, replay }
 import ./rules/taking_back
+import ./unread
+
+pub const slot_key = "coffee-season"
 
 live store = storage.slot(
-  "coffee-season",
+  slot_key,
   example_season(),
   area: :unsent,
   on.outside_change: follow_other_tab(),
@@ -49,13 +52,20 @@ pub fn record(action: Action, day: time.Date? = none) -> Bool {
   }
 
   @history.record(before)
+  unread.look_again()
   true
+}
+
+// A save may set aside an unreadable text that this tab hadn't heard of.
+pub fn save(season: Season) {
+  @store.set(season)
+  unread.look_again()
 }
 
 // Puts another season in place of this one, which Undo brings back.
 pub fn open(season: Season) {
   @history.record(copy @season.journal)
-  @store.set(season)
+  save(season)
 }
 
 // Takes back the latest entry, even one from before the page was opened. A held weighing needs a
@@ -85,7 +95,7 @@ pub fn redo_last() {
 }
 
 fn restore(journal: Journal, news: Str) {
-  @store.set(replay(journal) else panic("this was a season before"))
+  save(replay(journal) else panic("this was a season before"))
   toasts.show(news, duration: 2s)
 }
 

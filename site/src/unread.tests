@@ -67,10 +67,11 @@ fn make(tab: BrowserTab, move: Move, at: Int) -> Text? {
       tab.type(css("input[type=file]"), "backup.json")
     }
     :reload => tab.reload()
-    :damage => tab.store(:unsent, slot, damaged)
-    :damage_unheard => {
-      tab.store(:unsent, slot, damaged, is_heard: false)
+    :damage | :damage_unheard => {
+      // What's damaged is a newer save, or the test itself would erase the earlier text.
       deliver(tab, "Ana", "10", "50")
+      tab.store(:unsent, slot, damaged, is_heard: move == :damage)
+      if move == :damage_unheard { deliver(tab, "Ana", "10", "50") }
     }
     :fill => {
       tab.set_storage_full(true)
@@ -98,17 +99,49 @@ test "whatever is done next, every screen offers each text that couldn't be read
   tab = open_tab("/")
   tab.store(:unsent, slot, "")
   tab.reload()
-  var texts: List<Text> = [""]
+  var kept: List<Text> = [""]
 
   // Each move comes once before anything has been saved over the text, and once after.
   move = each(Move.all)
   for at, next in [move, :enter, move] {
-    if make(tab, next, at) is some(text) { texts.push(text) }
-    expect offered(tab) == texts.sorted()
+    if make(tab, next, at) is some(text) { kept.push(text) }
+    expect offered(tab) == kept.sorted()
   }
 
   for address in ["/", "/?view=farmers", "/?view=farmers&farm=0", "/?view=losses"] {
     tab.visit(address)
-    expect offered(tab) == texts.sorted()
+    expect offered(tab) == kept.sorted()
   }
+}
+
+test "discarding one text keeps another, in every tab" {
+  (tab, damaged) = open_damaged()
+  other = open_tab("/?view=losses")
+  deliver(tab, "Bea", "20", "50")
+  tab.store(:unsent, slot, "later")
+  expect offered(other) == ["later", damaged]
+  tab.click(css(".unread .alert:nth-child(2) button", text: "Discard it…"))
+  tab.click("Discard it for good")
+  expect offered(other) == [damaged]
+  tab.reload()
+  expect offered(tab) == [damaged] and cards(tab, "receiving").has("Lot 21 20.0 kg")
+}
+
+test "an entry that had no room beside the text is saved once that's discarded" {
+  (tab, _) = open_damaged()
+  tab.set_storage_full(true)
+  deliver(tab, "Bea", "20", "50")
+  tab.set_storage_full(false)
+  tab.click("Discard it…")
+  tab.click("Discard it for good")
+  tab.reload()
+  expect tab.count(warning) == 0 and cards(tab, "receiving").has("Lot 21 20.0 kg")
+}
+
+test "a text that's mended by hand is no longer warned of" {
+  tab = open_tab("/")
+  tab.store(:unsent, slot, "damaged")
+  expect offered(tab) == ["damaged"]
+  tab.store(:unsent, slot, `{"title":"Mended","entries":[]}`)
+  expect tab.count(warning) == 0 and tab.texts(css("h1")) == ["Mended"]
 }

@@ -41,11 +41,7 @@ pub view BoardScreen() {
 }
 
 view Notice() {
-  if books.is_unreadable {
-    <p class="alert danger" role="alert">
-      "The season that was saved in this browser can't be read, so this is the example. Restore a backup to go on."
-    </p>
-  } else if books.season.journal.is_example {
+  if books.season.journal.is_example {
     <p class="example">
       <span>
         "This is a made-up season to try things on."

@@ -7,6 +7,8 @@ import uploads
 import widgets/dialog
 import ../books
 import ../desk
+import ../parts/download { download }
+import ../parts/unread_notice { UnreadNotice }
 import ../rules/example { example_season }
 import ../rules/payroll { payments_csv }
 import ../rules/season { Action, Season }
@@ -31,6 +33,7 @@ pub view SeasonFiles() {
         <h2>{books.season.journal.title}</h2>
         <p>"This season is kept only in this browser, so download a backup now and then."</p>
       </hgroup>
+      <UnreadNotice/>
       <div class="fields choices">
         <button on.click={download("season", "json", json.encode(books.season))}>
           <Icon name={icons.download}/>"Download a backup"
@@ -85,10 +88,6 @@ fn describe(action: Action) -> Text {
     :allow(_) => "a change of allowances"
     :rename(_, _) => "a corrected name"
   }
-}
-
-fn download(what: Str, extension: Str, text: Str) {
-  Files.download(File([text], "coffee-{what}-{books.today()}.{extension}"))
 }
 
 // Asks first, unless what would be replaced is the example as it came.

@@ -59,7 +59,9 @@ test "the page says so if what was saved can't be read" {
   tab = open_tab("/")
   tab.store(:unsent, "coffee-season", "not a season")
   tab.reload()
-  expect tab.has_text(css("main .alert"), "can't be read")
+  expect tab.has_text(css(".alert"), "couldn't be read")
+  tab.click("Season")
+  expect tab.has_text(css("dialog .alert"), "or in a backup, is the made-up example")
 }
 
 test "the last entry can be taken back after a reload" {
