@@ -13,12 +13,8 @@ import ./unread
 
 pub const slot_key = "coffee-season"
 
-live store = storage.slot(
-  slot_key,
-  example_season(),
-  area: :unsent,
-  on.outside_change: follow_other_tab(),
-)
+live store =
+  storage.slot(slot_key, example_season(), area: :unsent, on.outside_change: follow_other_tab())
 
 var history = undo.History<Journal>.new(max_steps: 50)
 
@@ -40,11 +36,11 @@ fn in_order(take farmers: List<Text>) -> List<Text> {
 pub fn today() -> time.Date { locale.local_date(Clock.now()) else time.date(Clock.now()) }
 
 // If the action is refused, this says why and returns false.
-pub fn record(action: Action, day: time.Date? = none) -> Bool {
+pub fn record(action: Action, day: time.Date? = none, reason: Reason? = none) -> Bool {
   recorded_on = day else today()
   before = @store.change(season => {
     journal = copy season.journal
-    season.record(recorded_on, action)
+    season.record(recorded_on, action, reason: reason)
     journal
   }) catch refusal {
     toasts.show(refusal.message, kind: :error)

@@ -7,7 +7,7 @@ import ./rules/lots { Lot }
 import ./rules/shares { FarmId }
 
 // Something that a person can do with one lot.
-pub type Task = weigh(Work) | explain | sell | split | combine | inspect
+pub type Task = weigh(Work) | explain | sell | split | combine | inspect | cancel
 
 // A form keeps what it's about, as that was when the form opened.
 pub type Form =
@@ -29,6 +29,9 @@ pub fn finish(news: Str, kind: toasts.Kind = :success) {
   close()
   toasts.show(news, kind: kind)
 }
+
+// Ends a form that was saved as it opened, which records nothing.
+pub fn finish_unchanged() { finish("Nothing was changed.", kind: :info) }
 
 pub fn close_if_stale() {
   if @form is some(shown) and changed_under(shown) is some(what) {
@@ -54,11 +57,6 @@ pub fn combine(lots: [Lot], into: Lot) {
   if books.record(:combine(lots.map(lot => lot.id), into.id)) { finish(news) }
 }
 
-pub fn cancel_delivery(lot: Lot) {
-  news = "The delivery in lot {lot.tag} is canceled."
-  if books.record(:cancel(lot.id)) { finish(news) }
-}
-
 // What takes a lot to its next stage.
 pub fn next_task(lot: Lot) -> Task? {
   if lot.is_held() { return :explain }
@@ -81,4 +79,5 @@ pub table verb(task: Task) -> Str {
   :split           => "Split"
   :combine         => "Combine"
   :inspect         => "Shares and history"
+  :cancel          => "Cancel this delivery"
 }

@@ -37,3 +37,10 @@ pub fn rows(tab: BrowserTab, table: Str) -> List<Text> {
   width = tab.count(css("{table} thead th"))
   tab.texts(css("{table} tbody td")).chunks(width).map(cells => cells.join(" | "))
 }
+
+// Fills in the open form's reason, as Marta, and sends it.
+pub fn sign(tab: BrowserTab, reason: Str) {
+  tab.type("What happened", reason)
+  tab.type("Your name", "Marta")
+  tab.click(css("dialog .primary"))
+}

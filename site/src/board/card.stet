@@ -77,8 +77,8 @@ view LotMenu(lot: Lot) {
     <TaskItem lot={lot} task={:split}/>
     <TaskItem lot={lot} task={:weigh(:check)}/>
     if lot.origin is :delivered(_) {
-      <menus.MenuItem class="danger" on.click={desk.cancel_delivery(lot)}>
-        "Cancel this delivery"
+      <menus.MenuItem class="danger" on.click={desk.open(:about(lot, :cancel))}>
+        {desk.verb(:cancel)}
       </menus.MenuItem>
     }
   </menus.Menu>

@@ -2,6 +2,7 @@
 import ../books
 import ../desk
 import ../rules/losses { Allowance, Allowances }
+import ./explain { ReasonFields, no_reason, reason_of }
 import ./frame { FormDialog }
 
 pub view AllowancesForm() {
@@ -10,6 +11,9 @@ pub view AllowancesForm() {
   var grading = some(books.board.allowances.grading)
   var check = some(books.board.allowances.check)
   var husk = some(books.board.allowances.husk)
+  var text = ""
+  var by = ""
+  var problem: Text? = none
 
   fn chosen() -> Allowances? {
     Allowances {
@@ -23,7 +27,13 @@ pub view AllowancesForm() {
 
   fn submit() {
     allowances = chosen() else return
-    if not books.record(:allow(allowances)) { return }
+    if allowances == books.board.allowances { return desk.finish_unchanged() }
+    reason = reason_of(@by, @text) else {
+      @problem = no_reason
+      return
+    }
+
+    if not books.record(:allow(allowances), reason: reason) { return }
     desk.finish("The allowances are saved.")
   }
 
@@ -31,6 +41,7 @@ pub view AllowancesForm() {
     title="Allowances"
     intro="A step that loses more of its dry weight than this is held for a reason, and so is a hulling that's more than 3 points under the expected husk. A change applies to later weighings, and releases nothing that's held."
     accept="Save"
+    problem={@problem}
     on.submit={submit()}
   >
     <div class="fields">
@@ -47,6 +58,7 @@ pub view AllowancesForm() {
         "Hulling's allowance doesn't cover the husk, so an ordinary hulling will be held."
       </p>
     }
+    <ReasonFields text={edit @text} by={edit @by} autofocus={false}/>
   </FormDialog>
 }
 

@@ -1,5 +1,5 @@
 import test_tabs { css, open_tab }
-import ../helpers { cards, deliver, open_empty_board, rows }
+import ../helpers { cards, deliver, open_empty_board, rows, sign }
 
 with test_tabs
 
@@ -46,6 +46,7 @@ test "a canceled delivery leaves the board and the totals" {
   tab = open_tab("/")
   tab.click("More for lot 19")
   tab.click("Cancel this delivery")
+  sign(tab, "Entered twice")
   expect cards(tab, "receiving") == ["Lot 18 240.0 kg", "Lot 20 132.5 kg"]
   expect tab.texts(css(".summary strong")) == ["4,085.0 kg", "$18,899,750"]
 }
@@ -56,5 +57,6 @@ test "a farmer whose only delivery is canceled is no longer offered" {
   deliver(tab, "Anna", "10", "50")
   tab.click("More for lot 2")
   tab.click("Cancel this delivery")
+  sign(tab, "Misspelled")
   expect tab.texts(css(".toolbar option")) == ["Follow a farmer…", "Ana"]
 }

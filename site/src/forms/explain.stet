@@ -67,8 +67,10 @@ pub view ExplainForm(lot: Lot, hold: Hold) {
   </FormDialog>
 }
 
-pub view ReasonFields(edit text: Text, edit by: Text) {
-  <label>"What happened" <textarea autofocus rows="2" value={edit @text}></textarea></label>
+pub view ReasonFields(edit text: Text, edit by: Text, autofocus: Bool = true) {
+  <label>
+    "What happened" <textarea autofocus={autofocus} rows="2" value={edit @text}></textarea>
+  </label>
   <label>"Your name" <input autocomplete="name" value={edit @by}/></label>
 }
 

@@ -8,6 +8,7 @@ pub view FormDialog(
   title: Str,
   intro: Str,
   accept: Str,
+  decline: Str = "Cancel",
   problem: Str? = none,
   on.submit,
   children: view(),
@@ -18,7 +19,7 @@ pub view FormDialog(
       children()
       if problem is some(message) { <p class="alert danger" role="alert">{message}</p> }
       <footer>
-        <button type="button" on.click={desk.close()}>"Cancel"</button>
+        <button type="button" on.click={desk.close()}>{decline}</button>
         <button class="primary">{accept}</button>
       </footer>
     </form>

@@ -3,6 +3,7 @@ import ../board/details { Details }
 import ../desk { Task }
 import ../rules/lots { Lot }
 import ./allowances { AllowancesForm }
+import ./cancel { CancelForm }
 import ./combine { CombineForm }
 import ./deliver { DeliverForm }
 import ./explain { ExplainForm }
@@ -35,6 +36,7 @@ view LotForm(lot: Lot, task: Task) {
     :sell => <SellForm lot={lot}/>
     :split => <SplitForm lot={lot}/>
     :combine => <CombineForm lot={lot}/>
+    :cancel => if lot.origin is :delivered(delivery) { <CancelForm lot={lot} delivery={delivery}/> }
     :explain => if lot.status is :held(hold) { <ExplainForm lot={lot} hold={hold}/> }
   }
 }

@@ -11,6 +11,7 @@ pub view RenameForm(farm: FarmId) {
 
   fn submit() {
     farmer = Words.of(unicode.trim(@name)) else return
+    if farmer == books.season.name_of(farm) { return desk.finish_unchanged() }
     if books.record(:rename(farm, farmer)) { desk.finish("The name is saved.") }
   }
 

@@ -1,6 +1,6 @@
 import csv
 import test_tabs { css, open_tab }
-import ../helpers { cards, deliver, open_empty_board, weigh }
+import ../helpers { cards, deliver, open_empty_board, sign, weigh }
 import ../rules/season { Journal }
 
 with test_tabs
@@ -127,7 +127,7 @@ test "every way of replacing a season warns first, unless it holds nothing that 
   if start == :example_with_entry {
     tab.click("Allowances")
     tab.type(css("dialog input[aria-label='Drying']"), "3")
-    tab.click("Save")
+    sign(tab, "A wet week")
   }
 
   tab.reload()

@@ -7,12 +7,14 @@ import ../parts/figures { kg, per_kilo, pesos }
 import ../parts/share_table { ShareTable }
 import ../rules/amounts { Words }
 import ../rules/lots { Lot }
-import ../rules/season { Action }
+import ./explain { ReasonFields, no_reason, reason_of }
 import ./frame { FormDialog }
 
 pub view SellForm(lot: Lot) {
   var buyer = Text(lot.sale()?.buyer else "")
   var proceeds = lot.sale()?.proceeds
+  var text = ""
+  var by = ""
   var problem: Text? = none
 
   live is_sold = lot.stage == :sold
@@ -25,13 +27,18 @@ pub view SellForm(lot: Lot) {
       return
     }
 
-    action = if @is_sold {
-      Action.correct_sale(lot.id, name, amount)
-    } else {
-      :sell(lot.id, name, amount)
+    if lot.sale() is some(sale) {
+      if sale.buyer == name and sale.proceeds == amount { return desk.finish_unchanged() }
+      reason = reason_of(@by, @text) else {
+        @problem = no_reason
+        return
+      }
+
+      if not books.record(:correct_sale(lot.id, name, amount), reason: reason) { return }
+    } else if not books.record(:sell(lot.id, name, amount)) {
+      return
     }
 
-    if not books.record(action) { return }
     desk.finish("Lot {lot.tag} sold for {pesos(amount)}.")
   }
 
@@ -59,6 +66,9 @@ pub view SellForm(lot: Lot) {
         </span>
       </label>
     </div>
+    if @is_sold {
+      <ReasonFields text={edit @text} by={edit @by} autofocus={false}/>
+    }
     <ShareTable dry={lot.coffee.dry} payments={@payments}/>
     if @payments is some(paid) {
       <p class="preview" role="status">

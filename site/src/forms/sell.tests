@@ -1,5 +1,5 @@
 import test_tabs { css, open_blank_tab, open_tab }
-import ../helpers { cards, rows }
+import ../helpers { cards, rows, sign }
 
 with test_tabs
 
@@ -42,7 +42,7 @@ test "a corrected sale replaces the payments on a statement" {
   tab.click("Correct the sale")
   expect tab.value("Buyer") == "Exportadora Andina"
   tab.type("Proceeds", "548390")
-  tab.click("Record the sale")
+  sign(tab, "A typo")
   expect cards(tab, "sold") == ["Lot 1 $13,639,500", "Lot 7 $548,390"]
   tab.visit("/?view=farmers&farm=1")
   expect tab.texts(css(".sales td strong")) == ["$2,697,363", "$178,835"]

@@ -1,5 +1,5 @@
 import test_tabs { css, open_tab }
-import ../helpers { cards, deliver, open_empty_board, weigh }
+import ../helpers { cards, deliver, open_empty_board, sign, weigh }
 
 with test_tabs
 
@@ -43,7 +43,7 @@ test "a new allowance applies to the next weighing, and releases nothing" {
   tab = open_tab("/")
   tab.click("Allowances")
   tab.type("Hulling, with the husk", "30")
-  tab.click("Save")
+  sign(tab, "A thicker husk")
   weigh(tab, "Hull: lot 16", "180", "11.2")
   expect cards(tab, "hulling") == ["Lot 11 372.0 kg", "Lot 16 180.0 kg"]
   expect tab.texts(css(".hold"))
@@ -73,7 +73,7 @@ test "each allowance is saved as itself" {
   ]
   tab.click("Allowances")
   for (label, amount) in chosen { tab.type(css("dialog input[aria-label='{label}']"), amount) }
-  tab.click("Save")
+  sign(tab, "This year's limits")
   expect tab.texts(css(".stats .muted")).map(line => Text(line.cut_last(' ').1 else ""))
     == ["3.1%", "22.2%", "1.3%", "0.4%"]
   tab.click("Allowances")

@@ -21,6 +21,7 @@ pub table Refusal | message: Str {
   cannot_join     | "Only lots in the same stage and of the same grade can be combined."
   too_much        | "That would leave nothing in the lot."
   processed       | "Only a delivery that nothing has been done to can be canceled."
+  no_reason       | "That change needs a name and a reason."
   no_such_farm    | "There's no such farm."
   name_taken      | "Another farmer already has that name."
 }

@@ -1,6 +1,6 @@
 import time
 import ./amounts { Reading, ScaleWeight, Words }
-import ./lots { Portion, Weighing }
+import ./lots { Portion, Reason, Weighing }
 
 const day = time.Date.of(2026, 11, 2) else panic("that's a date")
 const header = "\u{feff}Date,Lot,Grade,Buyer,Farmer,Pesos\r\n"
@@ -31,7 +31,8 @@ test "a corrected sale is paid once, on the day that it sold, to the names that 
   var season = graded("Ana", "Bea")
   season.record(day.plus_days(1) else day, :sell(7, "Roaster", 9_000))
   season.record(day.plus_days(2) else day, :sell(6, "Mill", 101))
-  season.record(day.plus_days(3) else day, :correct_sale(8, "Exporter", 1_000_003))
+  reason = Reason { by: "Marta", text: "It was another sale" }
+  season.record(day.plus_days(3) else day, :correct_sale(8, "Exporter", 1_000_003), reason: reason)
   season.record(day, :rename(FarmId(0), "Ana María"))
   expect payments_csv(season)
     == header

@@ -2,7 +2,7 @@
 import time
 import ./amounts { Words }
 import ./effects
-import ./lots { Delivery, LotId }
+import ./lots { Delivery, LotId, Reason }
 import ./season { Action, Season, is_called }
 import ./shares { FarmId }
 
@@ -19,6 +19,11 @@ pub spec fn is_allowed(season: Season, action: Action) -> Bool {
     :correct_sale(id, _, _) => effects.is_sold(board, id)
     :rename(farm, name) => can_rename(season, farm, name)
   }
+}
+
+// A `Reason` has a name and a text, neither of which can be blank.
+pub spec fn is_signed(action: Action, reason: Reason?) -> Bool {
+  if action is :cancel(_) | :correct_sale(_, _, _) | :allow(_) { reason is not none } else { true }
 }
 
 pub spec fn can_combine_all(season: Season, ids: [LotId], into: LotId) -> Bool {

@@ -24,14 +24,18 @@ pub type Action =
   | allow(Allowances)
   | rename(farm: FarmId, farmer: Words)
 
-pub data Entry { day: time.Date, action: Action }
+// Whether it changes what was settled before, and so has to say who did that and why.
+fn Action.needs_reason(self) -> Bool { self is :cancel(_) | :correct_sale(_, _, _) | :allow(_) }
+
+pub data Entry { day: time.Date, action: Action, reason: Reason? = none }
 
 // A held weighing whose entry was removed. It has its own figures, since its lot may be gone too.
 pub data TakenBack { day: time.Date, tag: Int, step: Step, reason: Reason }
 
 // `adds_up_gains` is false in one from the first release, which allowed 1% at every weighing.
-// The first `old_entries` entries are from before a hulling could lose too little, and are read by
-// the rules of their time. A journal that was saved then has no such count, since they all are.
+// The first `old_entries` entries are from before a hulling could lose too little or a change
+// needed a reason, and are read by the rules of their time. A journal that was saved then has no
+// such count, since they all are.
 pub data Journal {
   title: Words,
   is_example: Bool = false,
@@ -57,6 +61,12 @@ pub type Season {
   claim every name, farm in @farms_by_name {
     0 <= Int(farm) < @farmers.size and name_key(@farmers[Int(farm)]) == name
   }
+  // Every new cancellation, corrected sale and change of allowances has a name and a reason.
+  claim @journal.old_entries is some(count)
+    and count <= @journal.entries.size
+    and every at, entry in @journal.entries {
+      at < count or recording.is_signed(entry.action, entry.reason)
+    }
 
 pub fn Season.new(title: Words, is_example: Bool = false) -> Season {
   Season {
@@ -94,21 +104,22 @@ pub fn Season.suppliers(self) -> List<Text> {
 }
 
 // Fails with a Refusal if the action isn't allowed now, and then records nothing.
-pub fn Season.record(edit self, day: time.Date, action: Action) {
-  claim succeeds == recording.is_allowed(old self, action)
+pub fn Season.record(edit self, day: time.Date, action: Action, reason: Reason? = none) {
+  claim succeeds == (recording.is_allowed(old self, action) and recording.is_signed(action, reason))
   claim if fails { identical(self, old self) }
   claim if succeeds { recording.did(old self, self, day, action, false) }
   claim if succeeds {
     identical(@journal, Journal { ..old @journal, entries: @journal.entries })
-      and identical(@journal.entries, old @journal.entries + [Entry { day, action }])
+      and identical(@journal.entries, old @journal.entries + [Entry { day, action, reason }])
   }
 
   claim action is :deliver(_, _) | :rename(_, _) or identical(@farmers, old @farmers)
   claim action is :allow(_) or identical(@board.allowances, old @board.allowances)
   claim effects.keeps_reasons(old @board, @board)
 
+  if action.needs_reason() and reason is none { fail Refusal.no_reason }
   @apply(day, action, is_old: false)
-  @journal.entries.push(Entry { day, action })
+  @journal.entries.push(Entry { day, action, reason })
 }
 
 // Makes an entry from an earlier release again, with the outcome that it had then.
@@ -208,7 +219,7 @@ pub fn replay(journal: Journal) -> Season? {
         season.excuse_old_gain(entry) catch _ { return none }
       }
     } else {
-      season.record(entry.day, entry.action) catch _ { return none }
+      season.record(entry.day, entry.action, reason: entry.reason) catch _ { return none }
     }
   }
 

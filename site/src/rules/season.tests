@@ -64,3 +64,20 @@ test "names that differ by a letter, an accent or a word's end are different far
   for name in names { season.record(day, deliver(name)) }
   expect season.farmers == names
 }
+
+test "a change without a reason is refused, and so is a file that has lost one" {
+  action = each(
+    Action.cancel(example_season().board.newest().id),
+    :correct_sale(example_season().board.cards_in(:sold)[0].id, "Mill", 1),
+    :allow(Allowances { husk: 17.0 }),
+  )
+  var season = example_season()
+  expect season.record(day, action) fails Refusal.no_reason
+  season.record(day, action, reason: Reason { by: "Inés", text: "A typo" })
+
+  saved = json.encode(season)
+  expect json.try_decode<Season>(saved) == season
+  expect json.try_decode<Season>(saved.replace(`,"reason":{"by":"Inés","text":"A typo"}`, ""))
+    is none
+  expect json.try_decode<Season>(saved.replace("A typo", " ")) is none
+}

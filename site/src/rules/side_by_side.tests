@@ -5,6 +5,7 @@ import random
 import time
 import ./account { account_of }
 import ./amounts { Kilos, Percent, Reading, milligrams_per_tenth }
+import ./board { Refusal }
 import ./losses { Allowances, Work }
 import ./lots { Grade, LotId, Portion, Reason, Weighing }
 import ./payroll { payments_csv }
@@ -30,7 +31,9 @@ fn Clerk.id_of(self, at: Int) -> LotId {
 
 fn Clerk.record(edit self, action: Action, is_allowed: Bool) {
   if @books.is_old { return @record_old(action, is_allowed) }
-  @season.record(@day, action) catch _ {
+  is_change = action is :cancel(_) | :correct_sale(_, _, _) | :allow(_)
+  if is_change { expect @season.record(@day, action) fails Refusal.no_reason }
+  @season.record(@day, action, reason: if is_change { reason } else { none }) catch _ {
     expect not is_allowed
     return
   }
