@@ -14,7 +14,7 @@ A first visit shows a made-up season. Try things on it, and then choose **Start 
 - **New delivery** (or N) weighs in a farmer's coffee, with its moisture.
 - **Drag a card** to the next stage to weigh it there, or onto another card to combine them. A card's button and its menu do the same from the keyboard, and can also split it or weigh it again. Its number opens its shares and history.
 - **Farmers** has a statement to print for each one, with a drawing of her coffee's way into the lots that sold.
-- **Losses** lists every weighing, with its water, husk and unexplained loss, and any reason.
+- **Losses** lists every weighing, with its water, husk and unexplained loss, and any reason. Below that are the canceled deliveries, corrected sales and changes of allowances.
 - **Season** downloads a backup or a spreadsheet of payments. The season is kept only in this browser.
 
 ## The rules, and what's proved
@@ -32,6 +32,10 @@ The proofs are about the code in site/src/rules, for calls that return.
 - The same kilos split off a wetter lot are less coffee, and leave more. If the two parts sell at different prices, a payment can then go either way.
 
 **A step that loses more dry weight than its allowance, or a hulling that loses too little, is held until someone records a reason.** It's proved that a new weighing is held exactly when it's over the allowance for its own kind of step, or gains more than 1%, alone or with the lot's earlier gains, or is a hulling whose loss is more than 3 points under the expected husk. So is that no lot comes of such a step without a reason, and that no other action on the board changes a held lot, not even a new allowance. Accepting or discarding a hold keeps the weighing and the reason just as they were given, and no later entry changes them. It's also proved that a held weighing's entry can be taken back only with a reason, and that the season then keeps both. That Undo stops at a held weighing, and that taking back any other entry ends no hold, is only tested.
+
+**Every new cancellation, corrected sale and change of allowances has a name and a reason.** That's proved of every season, and so is that the change is listed with its day, that reason and the figures before and after, and that no later entry alters the list. Undo and "Take it back" still remove the latest entry, with its reason, and a backup replaces them all. Which statements a change is on, and how its figures are shown, are only tested.
+
+**An old entry does what it did.** It's proved that an entry from an earlier release is allowed and does the same as a new one, except that it needs no reason for a change and its hulling can't lose too little. That a file from that release is read as those entries, and so pays the same to the peso, is only tested.
 
 **A weighing leaves what was weighed.** It's proved that it leaves one card in the next stage, or one for each grade, and that a check weighing stays in its stage. Each card has its own weight at the moisture that was read, and the mix of farms that went in, to within a milligram for each grade.
 
@@ -54,9 +58,9 @@ Everything else is only tested: the forms, dragging, saving, undo, backups, open
 - An allowance is for one step, so small losses don't add up, and several in a row aren't held. A loss is shown rounded up, or down if it's too little, so that one that's held never looks allowed.
 - A gain in dry weight of up to 1% in all is credited, as a meter's error. A larger one is held, since it means that a reading is wrong. Small gains add up: the 1% is measured from the coffee's lowest reading since it was delivered or a reason was accepted. It carries over into both parts of a split, and a combined lot takes that of the part that has gained most.
 - The first release allowed 1% at every weighing. Its seasons open with the figures that they had, and a weighing that would be held today gets a reason that says so.
-- A season or a backup from before hullings had a lower limit opens with the same lots, holds and payments. Its earlier hullings aren't held for losing too little. Entries that are added to it follow today's rules.
+- A season or a backup from before hullings had a lower limit opens with the same lots, holds and payments. Its earlier hullings aren't held for losing too little, and its earlier changes are listed as having no reason recorded. Entries that are added to it follow today's rules.
 - A hold ends with a name and a reason, which either accepts the weighing or discards it. Both stay in the log.
-- Canceling a delivery, correcting a sale, and changing an allowance or the expected husk each need a name and a reason. Losses lists these changes, newest first, with the figures before and after. A canceled delivery or a corrected sale is also on the statement of each farmer whose coffee it concerns, and a canceled delivery counts in no total. Saving a form with nothing changed records nothing.
+- Canceling a delivery, correcting a sale, and changing an allowance or the expected husk each need a name and a reason. Losses lists these changes, newest first, with the figures before and after. A canceled delivery or a corrected sale is also on the statement of each farmer whose coffee it concerns, and a canceled delivery counts in no total. A farmer with only canceled deliveries is named below the table on Farmers. Saving a form with nothing changed records nothing.
 - Each weighing in the log shows the allowance that it was judged by.
 - In the Board's summary and the totals on Losses, "Unexplained" is the sum of the steps that lost, and "Gained" is the sum of those that gained, shown only where there is some. With it subtracted, the summary adds up to what was delivered. A statement's unexplained weight is net.
 - Odd pesos go to the largest remainders, and in a tie to the farm that joined the lot first. Nothing is deducted from the proceeds.

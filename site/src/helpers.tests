@@ -44,3 +44,18 @@ pub fn sign(tab: BrowserTab, reason: Str) {
   tab.type("Your name", "Marta")
   tab.click(css("dialog .primary"))
 }
+
+// Grades all of a lot as Excelso, at 12% moisture.
+pub fn grade(tab: BrowserTab, tag: Int, weight: Str) {
+  tab.click("Grade: lot {tag}")
+  tab.type("Excelso", weight)
+  tab.type("Moisture", "12")
+  tab.click("Record")
+}
+
+pub fn sell(tab: BrowserTab, tag: Int, proceeds: Str) {
+  tab.click("Sell: lot {tag}")
+  tab.type("Buyer", "Roaster")
+  tab.type("Proceeds", proceeds)
+  tab.click("Record the sale")
+}

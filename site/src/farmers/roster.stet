@@ -20,7 +20,6 @@ const columns: List<data_table.Column> = [
   data_table.column("account.earned", "Earned", searchable: false),
 ]
 
-// A farmer whose deliveries were all canceled is left out.
 fn farmers_in(season: Season) -> List<Farmer> {
   season.farms()
     .map(farm => Farmer {
@@ -28,11 +27,14 @@ fn farmers_in(season: Season) -> List<Farmer> {
       name: season.name_of(farm),
       account: account_of(season.board, farm),
     })
-    .filter(farmer => farmer.account.weight > 0)
 }
 
 pub view FarmersScreen() {
-  live farmers = farmers_in(books.season)
+  live everyone = farmers_in(books.season)
+  live farmers = @everyone.filter(farmer => farmer.account.weight > 0)
+
+  // These have no totals for the table, but their statements say what was canceled.
+  live canceled = @everyone.filter(farmer => farmer.account.weight == 0)
   live table = data_table.table(@farmers, farmer => "{farmer.farm}", columns, default_sort: "name")
 
   <main class="flow ledger">
@@ -67,5 +69,13 @@ pub view FarmersScreen() {
       </data_table.Table>
       if @table.page_count > 1 { <data_table.Footer table={@table}/> }
     </div>
+    if not @canceled.is_empty() {
+      <p class="row muted">
+        "With only canceled deliveries:"
+        for farmer in @canceled key farmer.farm {
+          <a href="?view=farmers&farm={farmer.farm}">{farmer.name}</a>
+        }
+      </p>
+    }
   </main>
 }

@@ -4,6 +4,7 @@ import locale
 import time
 import extra/data_table { Column, column }
 import ../books
+import ../parts/change_table { ChangeTable }
 import ../parts/figures { kg, moisture, percent, pesos, share }
 import ../rules/amounts { Percent }
 import ../rules/lots { Lot }
@@ -72,6 +73,7 @@ const delivery_columns: List<Column> = [
 
 pub view Tables(farm: FarmId) {
   live holding = books.board.lots.filter(lot => lot.holds_for(farm) > 0)
+  live changes = books.season.changes.filter(change => change.concerns(books.board, farm))
 
   <Lines
     title="Lots that sold"
@@ -97,6 +99,9 @@ pub view Tables(farm: FarmId) {
     lots={books.board.lots.filter(lot => lot.delivered_by(farm) > 0)}
     empty="There are no deliveries."
   />
+  if not @changes.is_empty() {
+    <section class="changes"><h2>"Changes"</h2><ChangeTable changes={@changes} farm={farm}/></section>
+  }
 }
 
 view Lines(title: Str, farm: FarmId, lots: [Lot], columns: [Column], empty: Str, ...section) {

@@ -6,6 +6,7 @@ import time
 import extra/data_table { Column, column }
 import ../books
 import ../desk
+import ../parts/change_table { ChangeTable }
 import ../parts/figures { kg, percent }
 import ../rules/amounts { Percent, milligrams }
 import ../rules/losses { Loss, Work }
@@ -72,7 +73,7 @@ pub view LossesScreen() {
     <dl class="stats">
       for work in Work.all key work { <Unexplained work={work} records={@records}/> }
     </dl>
-    <div class="card">
+    <div class="card weighings">
       <data_table.Table
         table={@table}
         label="Weighings"
@@ -97,6 +98,12 @@ pub view LossesScreen() {
       </data_table.Table>
       if @table.page_count > 1 { <data_table.Footer table={@table}/> }
     </div>
+    if not books.season.changes.is_empty() {
+      <section class="changes">
+        <h2>"Changes"</h2>
+        <div class="card"><ChangeTable changes={books.season.changes}/></div>
+      </section>
+    }
   </main>
 }
 

@@ -1,6 +1,7 @@
 // When an entry is allowed in a season, and what recording it has to do. None of this is run.
 import time
 import ./amounts { Words }
+import ./changes { Change, Changed }
 import ./effects
 import ./lots { Delivery, LotId, Reason }
 import ./season { Action, Season, is_called }
@@ -62,6 +63,23 @@ pub spec fn did(
     :rename(farm, name) =>
       identical(now, was) and after.farmers == before.farmers.with_item_at(Int(farm), name)
   }
+}
+
+// Whatever an entry cancels, corrects or allows is added to the list of changes, with the reason
+// that was given and the figures on the two boards. Those already listed stay as they were.
+pub spec fn did_list(before: Season, after: Season, day: time.Date, action: Action, reason: Reason?) -> Bool {
+  what = changed_by(before, after, action) else return identical(after.changes, before.changes)
+  identical(after.changes, before.changes + [Change { day, what, reason }])
+}
+
+spec fn changed_by(before: Season, after: Season, action: Action) -> Changed? {
+  (was, now) = (before.board, after.board)
+  if action is :cancel(id) { return :canceled(id) }
+  if was.allowances != now.allowances { return :allowances(was.allowances, now.allowances) }
+  :correct_sale(id, _, _) = action else return none
+  (:sold(first), :sold(second)) = (was.lots[id].origin, now.lots[id].origin) else return none
+  if first.buyer == second.buyer and first.proceeds == second.proceeds { return none }
+  :corrected(id, first, second)
 }
 
 // The farm is the one whose farmer has this name now. Only if nobody had it is a farmer added.

@@ -5,9 +5,10 @@ import time
 import unicode
 import ./amounts { Proceeds, Reading, ScaleWeight, Words }
 import ./board { Board, Refusal }
+import ./changes { Change, Changed }
 import ./effects
 import ./losses { Allowances, Step }
-import ./lots { Delivery, LotId, Reason, Weighing }
+import ./lots { Delivery, LotId, Reason, Sale, Weighing }
 import ./recording
 import ./shares { FarmId }
 
@@ -54,6 +55,7 @@ pub type Season {
   pub readonly journal: Journal,
   pub readonly farmers: List<Words> = [],
   pub readonly board: Board = Board(),
+  pub readonly changes: List<Change> = [],
   farms_by_name: Map<Text, FarmId> = Map(),
 }
   // Each farmer's name leads to her own farm, and no other name leads anywhere.
@@ -108,6 +110,7 @@ pub fn Season.record(edit self, day: time.Date, action: Action, reason: Reason? 
   claim succeeds == (recording.is_allowed(old self, action) and recording.is_signed(action, reason))
   claim if fails { identical(self, old self) }
   claim if succeeds { recording.did(old self, self, day, action, false) }
+  claim if succeeds { recording.did_list(old self, self, day, action, reason) }
   claim if succeeds {
     identical(@journal, Journal { ..old @journal, entries: @journal.entries })
       and identical(@journal.entries, old @journal.entries + [Entry { day, action, reason }])
@@ -118,34 +121,62 @@ pub fn Season.record(edit self, day: time.Date, action: Action, reason: Reason? 
   claim effects.keeps_reasons(old @board, @board)
 
   if action.needs_reason() and reason is none { fail Refusal.no_reason }
-  @apply(day, action, is_old: false)
-  @journal.entries.push(Entry { day, action, reason })
+  entry = Entry { day, action, reason }
+  @apply(entry, is_old: false)
+  @journal.entries.push(entry)
 }
 
 // Makes an entry from an earlier release again, with the outcome that it had then.
 fn Season.record_old(edit self, entry: Entry) {
   claim succeeds == recording.is_allowed(old self, entry.action)
   claim if succeeds { recording.did(old self, self, entry.day, entry.action, true) }
+  claim if succeeds {
+    recording.did_list(old self, self, entry.day, entry.action, entry.reason)
+  }
 
-  @apply(entry.day, entry.action, is_old: true)
+  @apply(entry, is_old: true)
   @journal.entries.push(entry)
   @journal.old_entries = @journal.entries.size
 }
 
-fn Season.apply(edit self, day: time.Date, action: Action, is_old: Bool) {
-  match action {
+fn Season.apply(edit self, entry: Entry, is_old: Bool) {
+  day = entry.day
+  match entry.action {
     :deliver(farmer, reading) => @board.deliver(day, Delivery { farm: @enroll(farmer), reading })
-    :cancel(lot) => @board.cancel(lot)
+    :cancel(lot) => {
+      @board.cancel(lot)
+      @list_change(entry, :canceled(lot))
+    }
     :combine(ids, into) => @combine(day, ids, into)
     :split(lot, weight) => @board.split(day, lot, weight)
     :weigh(lot, weighing) => @board.weigh(day, lot, weighing, checks_husk: not is_old)
     :accept(lot, reason) => @board.accept(lot, reason)
     :discard(lot, reason) => @board.discard(lot, reason)
     :sell(lot, buyer, proceeds) => @board.sell(day, lot, buyer, proceeds)
-    :correct_sale(lot, buyer, proceeds) => @board.correct_sale(lot, buyer, proceeds)
-    :allow(allowances) => @board.set_allowances(allowances)
+    :correct_sale(lot, buyer, proceeds) => {
+      was = @sale_of(lot)
+      @board.correct_sale(lot, buyer, proceeds)
+      if was.buyer != buyer or was.proceeds != proceeds {
+        @list_change(entry, :corrected(lot, was, @sale_of(lot)))
+      }
+    }
+    :allow(allowances) => {
+      if allowances != @board.allowances {
+        @list_change(entry, :allowances(@board.allowances, allowances))
+      }
+
+      @board.set_allowances(allowances)
+    }
     :rename(farm, farmer) => @rename(farm, farmer)
   }
+}
+
+fn Season.list_change(edit self, entry: Entry, what: Changed) {
+  @changes.push(Change { day: entry.day, what, reason: entry.reason })
+}
+
+fn Season.sale_of(self, id: LotId) -> Sale {
+  @board.lots.get(id)?.sale() else fail Refusal.not_sold
 }
 
 fn Season.enroll(edit self, farmer: Words) -> FarmId {

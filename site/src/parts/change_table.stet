@@ -1,0 +1,97 @@
+// Canceled deliveries, corrected sales and changes of allowances, from the newest.
+import fields
+import locale
+import time
+import extra/data_table { Column, column }
+import ../books
+import ../rules/changes { Change, Changed }
+import ../rules/losses { Work }
+import ../rules/season { Season }
+import ../rules/shares { FarmId }
+import ./figures { kg, percent, pesos }
+
+data Line { index: Int, day: time.Date, what: Text, by: Text, reason: Text }
+pub Line is fields.Fields
+
+const columns: List<Column> = [
+  column("day", "Date", sortable: false),
+  column("what", "Change", sortable: false, cell_class: "wrap"),
+  column("figures", "Before and after", cell_class: "wrap", has_data: false),
+  column("by", "Name", sortable: false, cell_class: "wrap"),
+  column("reason", "Reason", sortable: false, cell_class: "wrap"),
+]
+
+// On a farm's statement it has what the change did to her payment, and isn't in pages.
+pub view ChangeTable(changes: [Change], farm: FarmId? = none) {
+  live lines =
+    List.filled_by(changes.size, at => line_for(books.season, at, changes[at])).reversed()
+  live table = data_table.table(
+    @lines,
+    line => "{line.index}",
+    columns,
+    query: if farm is none { none } else { data_table.Query { page_size: 10_000 } },
+  )
+
+  <data_table.Table table={@table} label="Changes">
+    view cell(line, field) {
+      match field {
+        "day" => "{locale.date(line.day)}"
+        "what" => "{line.what}"
+        "by" => "{line.by}"
+        "reason" => <span class="reason">{line.reason}</span>
+        else => if changes.get(line.index) is some(change) {
+          <div>
+            for figure in figures_of(books.season, change.what, farm) { <div>{figure}</div> }
+          </div>
+        }
+      }
+    }
+  </data_table.Table>
+  if @table.page_count > 1 { <data_table.Footer table={@table}/> }
+}
+
+fn line_for(season: Season, index: Int, change: Change) -> Line {
+  Line {
+    index,
+    day: change.day,
+    what: describe(season, change.what),
+    by: change.reason?.by else "",
+    reason: if change.reason is some(given) { "“{given.text}”" } else { "No reason recorded" },
+  }
+}
+
+fn describe(season: Season, what: Changed) -> Text {
+  match what {
+    :canceled(id) => {
+      lot = season.board.lots[id]
+      :delivered(delivery) = lot.origin else panic("only a delivery can be canceled")
+      "Canceled delivery from {season.name_of(delivery.farm)}: {lot.title()}"
+    }
+    :corrected(id, _, _) => "Corrected sale: {season.board.lots[id].title()}"
+    :allowances(_, _) => "Changed allowances"
+  }
+}
+
+// Each figure that changed, as in "Drying: 2.0% to 3.0%".
+fn figures_of(season: Season, what: Changed, farm: FarmId?) -> List<Text> {
+  var figures = List<(Text, Text, Text)>()
+  match what {
+    :canceled(id) => figures.push(("Delivered", kg(season.board.lots[id].coffee.weight), kg(0)))
+    :corrected(_, was, now) => {
+      figures.push(("Buyer", was.buyer, now.buyer))
+      figures.push(("Proceeds", pesos(was.proceeds), pesos(now.proceeds)))
+      if farm is some(hers) {
+        figures.push(("Your payment", pesos(was.payments.of(hers)), pesos(now.payments.of(hers))))
+      }
+    }
+    :allowances(was, now) => {
+      for work in Work.all {
+        figures.push((work.label, percent(was.of(work)), percent(now.of(work))))
+      }
+
+      figures.push(("Expected husk", percent(was.husk), percent(now.husk)))
+    }
+  }
+
+  figures.filter(((_, was, now)) => was != now).map(((name, was, now)) => "{name}: {was} to {now}")
+}

@@ -1,0 +1,20 @@
+// The changes to what was settled before. The board shows only how things stand now, so each
+// keeps its own figures from before and after.
+import time
+import ./board { Board }
+import ./losses { Allowances }
+import ./lots { LotId, Reason, Sale }
+import ./shares { FarmId }
+
+pub type Changed =
+  | canceled(lot: LotId)
+  | corrected(lot: LotId, was: Sale, now: Sale)
+  | allowances(was: Allowances, now: Allowances)
+
+// Only one from before reasons were asked for has none.
+pub data Change { day: time.Date, what: Changed, reason: Reason? }
+
+// Whether it's about a lot that had some of this farm's coffee.
+pub fn Change.concerns(self, board: Board, farm: FarmId) -> Bool {
+  @what is :canceled(id) | :corrected(id, _, _) and board.lots[id].coffee.dry.of(farm) > 0
+}
