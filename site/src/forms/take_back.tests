@@ -51,8 +51,8 @@ test "a mistyped delivery can be corrected after a hold, which stays in the log 
   tab.visit("/?view=losses")
   tab.reload()
   expect rows(tab, "main") == [
-    "Mar 1 | 1 | Drying | 88.0 kg | 50.0 kg | 38.0 kg | 0.0 kg | 0.0 kg | 0.0% | Allowed",
-    "Mar 1 | 1 | Drying | 176.0 kg | 50.0 kg | 76.0 kg | 0.0 kg | 50.0 kg | 50.0% | "
+    "Mar 1 | 1 | Drying | 88.0 kg | 50.0 kg | 38.0 kg | 0.0 kg | 0.0 kg | 0.0% | 2.0% | Allowed",
+    "Mar 1 | 1 | Drying | 176.0 kg | 50.0 kg | 76.0 kg | 0.0 kg | 50.0 kg | 50.0% | 2.0% | "
       + "Taken back Marta: “The delivery was 88 kg”",
   ]
   expect tab.texts(css(".stats dd"))[..2] == ["0.0 kg", "1 step · allowance 2.0%"]

@@ -9,7 +9,7 @@ import ../desk
 import ../parts/change_table { ChangeTable }
 import ../parts/figures { kg, percent }
 import ../rules/amounts { Percent, milligrams }
-import ../rules/losses { Loss, Work }
+import ../rules/losses { Loss, Step, Work, allowed_gain }
 import ../rules/weighings { Outcome, Record, weighings_in }
 
 data Line {
@@ -21,6 +21,7 @@ data Line {
   after: Int,
   loss: Loss,
   dry_lost: Percent,
+  allowance: Text,
 }
 
 pub Line is fields.Fields
@@ -35,6 +36,7 @@ const columns: List<Column> = [
   column("loss.husk", "Husk"),
   column("loss.unexplained", "Unexplained"),
   column("dry_lost", "Dry loss"),
+  column("allowance", "Allowance", sortable: false, numeric: true),
   column("outcome", "Outcome", cell_class: "wrap", has_data: false),
 ]
 
@@ -49,7 +51,15 @@ fn line_for(index: Int, record: Record) -> Line {
     after: milligrams(step.after.weight),
     loss: step.loss(),
     dry_lost: step.dry_lost_percent(),
+    allowance: limits_of(step),
   }
+}
+
+// What the step was judged by, which needn't be today's allowance.
+fn limits_of(step: Step) -> Text {
+  most = percent(step.allowance())
+  if step.least_loss() is some(least) { return "{percent(least)} to {most}" }
+  if step.dry_lost() < 0 { "{most}, or {percent(allowed_gain)} gain" } else { most }
 }
 
 pub view LossesScreen() {
@@ -90,6 +100,7 @@ pub view LossesScreen() {
             "loss.husk" => "{kg(line.loss.husk)}"
             "loss.unexplained" => <strong>{kg(line.loss.unexplained)}</strong>
             "dry_lost" => "{percent(line.dry_lost)}"
+            "allowance" => "{line.allowance}"
             else => if @records.get(line.index) is some(record) {
               <OutcomeNote outcome={record.outcome}/>
             }

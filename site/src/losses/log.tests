@@ -1,5 +1,6 @@
 import test_tabs { css, open_tab }
-import ../helpers { open_empty_board, rows }
+import ../helpers { deliver, open_empty_board, rows, sign, weigh }
+import ../rules/old_seasons { held_after_hulling }
 
 with test_tabs
 
@@ -8,11 +9,11 @@ test "the log has each weighing's losses, with the held one first" {
   lines = rows(tab, "main")
   expect lines.size == 11
   expect lines[0]
-    == "Dec 20 | 14 | Hulling | 346.0 kg | 266.0 kg | 0.0 kg | 62.3 kg | 17.7 kg | 23.2% | Held"
+    == "Dec 20 | 14 | Hulling | 346.0 kg | 266.0 kg | 0.0 kg | 62.3 kg | 17.7 kg | 23.2% | 15.0% to 20.0% | Held"
   expect lines[10]
-    == "Nov 14 | 1 | Drying | 1,057.5 kg | 611.0 kg | 441.3 kg | 0.0 kg | 5.2 kg | 0.9% | Allowed"
+    == "Nov 14 | 1 | Drying | 1,057.5 kg | 611.0 kg | 441.3 kg | 0.0 kg | 5.2 kg | 0.9% | 2.0% | Allowed"
   expect lines[9].ends_with(
-    "19.5 kg | 4.1% | Accepted Marta: “Wind tipped over bed 3 in the night.”"
+    "19.5 kg | 4.1% | 2.0% | Accepted Marta: “Wind tipped over bed 3 in the night.”"
   )
   expect tab.texts(css(".stats dd")) == [
     "31.4 kg", "5 steps · allowance 2.0%",
@@ -42,4 +43,38 @@ test "an empty season's screens say what will be there" {
   expect tab.is_visible("Each weighing is listed here, from the first lot that's dried.")
   tab.click("Farmers")
   expect tab.is_visible("Farmers appear here with their first delivery.")
+}
+
+test "an allowance that was raised for one weighing shows in the log and in the changes" {
+  set_time_limit(2m)
+  drying = css("dialog input[aria-label='Drying']")
+  tab = open_empty_board()
+  deliver(tab, "Ana", "200", "50")
+  tab.click("Allowances")
+  tab.type(drying, "40")
+  sign(tab, "   ")
+  expect tab.is_visible("Say what happened, and give your name.")
+  sign(tab, "Floaters skimmed off")
+  weigh(tab, "Dry: lot 1", "80", "20")
+  tab.click("Allowances")
+  tab.type(drying, "2")
+  sign(tab, "Back to the usual")
+  tab.click("Losses")
+  for _ in 0..2 {
+    expect rows(tab, ".weighings") == [
+      "Mar 1 | 1 | Drying | 200.0 kg | 80.0 kg | 75.0 kg | 0.0 kg | 45.0 kg | 36.0% | 40.0% | Allowed",
+    ]
+    expect rows(tab, ".changes") == [
+      "Mar 1, 2027 | Changed allowances | Drying: 40.0% to 2.0% | Marta | “Back to the usual”",
+      "Mar 1, 2027 | Changed allowances | Drying: 2.0% to 40.0% | Marta | “Floaters skimmed off”",
+    ]
+    tab.reload()
+  }
+}
+
+test "an old hulling shows no lower limit, and a gain shows its own" {
+  tab = open_tab("/?view=losses")
+  tab.store(:unsent, "coffee-season", held_after_hulling)
+  expect tab.texts(css(".weighings td:nth-child(10)"))
+    == ["0.5%, or 1.0% gain", "20.0%, or 1.0% gain", "3.0%", "20.0%, or 1.0% gain"]
 }
