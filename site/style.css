@@ -32,6 +32,7 @@ h1, h2 { font-family: var(--font-heading) }
 .fate-water { --mark: #7fb6d9 }
 .fate-husk { --mark: #d3b277 }
 .fate-unexplained { --mark: #d1402b }
+.fate-gained { --mark: var(--input) }
 
 .stage-receiving { --stage: light-dark(#b23a2a, #ee8474) }
 .stage-drying { --stage: light-dark(#a66d08, #e8b54c) }

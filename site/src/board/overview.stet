@@ -79,7 +79,8 @@ view Summary() {
         Slice { fate: :water, label: "Water, expected", weight: @totals.loss.water },
         Slice { fate: :husk, label: "Husk, expected", weight: @totals.loss.husk },
         Slice { fate: :unexplained, label: "Unexplained", weight: @totals.loss.unexplained },
-      ]}
+        Slice { fate: :gained, label: "Gained", weight: @totals.loss.gained },
+      ].filter(slice => slice.fate != :gained or slice.weight > 0)}
     />
   </section>
 }

@@ -9,7 +9,7 @@ import ../desk
 import ../parts/change_table { ChangeTable }
 import ../parts/figures { kg, percent }
 import ../rules/amounts { Percent, milligrams }
-import ../rules/losses { Loss, Step, Work, allowed_gain }
+import ../rules/losses { Loss, Step, Work, allowed_gain, total_of }
 import ../rules/weighings { Outcome, Record, weighings_in }
 
 data Line {
@@ -120,10 +120,12 @@ pub view LossesScreen() {
 
 view Unexplained(work: Work, records: [Record]) {
   live counted = records.filter(record => record.step.work == work and record.counts())
+  live total = total_of(@counted.map(record => record.step.loss()))
 
   <div>
     <dt>"{work.label}, unexplained"</dt>
-    <dd>{kg(@counted.sum(record => record.step.loss().unexplained))}</dd>
+    <dd>{kg(@total.unexplained)}</dd>
+    if @total.gained > 0 { <dd>"Gained {kg(@total.gained)}"</dd> }
     <dd class="muted">
       "{@counted.size.with_noun("step", "steps")} · allowance {percent(books.board.allowances.of(work))}"
     </dd>

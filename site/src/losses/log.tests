@@ -78,3 +78,31 @@ test "an old hulling shows no lower limit, and a gain shows its own" {
   expect tab.texts(css(".weighings td:nth-child(10)"))
     == ["0.5%, or 1.0% gain", "20.0%, or 1.0% gain", "3.0%", "20.0%, or 1.0% gain"]
 }
+
+test "one lot's gain doesn't hide another's loss, except on a statement" {
+  set_time_limit(2m)
+  second_farmer = each("Bea", "Ana")
+  tab = open_empty_board()
+  deliver(tab, "Ana", "200", "50")
+  deliver(tab, second_farmer, "200", "50")
+  weigh(tab, "Dry: lot 1", "124", "20")
+  expect tab.count(css(".summary dt", text: "Gained")) == 0
+  weigh(tab, "Dry: lot 2", "126", "20")
+  expect tab.texts(css(".summary strong"))[0] == "400.0 kg"
+  expect tab.texts(css(".summary dt"))[4..] == ["Unexplained", "Gained"]
+  expect tab.texts(css(".summary dd"))
+    == ["0.0 kg", "250.0 kg", "150.0 kg", "0.0 kg", "1.0 kg", "1.0 kg"]
+  expect tab.count(css(".summary .slices span")) == 3
+
+  tab.click("Losses")
+  expect tab.texts(css(".stats dd"))[..5] == [
+    "1.0 kg",
+    "Gained 1.0 kg",
+    "2 steps · allowance 2.0%",
+    "0.0 kg",
+    "0 steps · allowance 20.0%",
+  ]
+  tab.visit("/?view=farmers&farm=0")
+  expect tab.texts(css(".outcome dd"))[3..]
+    == [if second_farmer == "Ana" { "0.0 kg" } else { "0.8 kg" }]
+}

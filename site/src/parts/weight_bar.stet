@@ -2,14 +2,15 @@
 import ../rules/amounts { Milligrams }
 import ./figures { kg }
 
-pub type Fate = sold | in_process | water | husk | unexplained
+pub type Fate = sold | in_process | water | husk | unexplained | gained
 
 pub data Slice { key fate: Fate, label: Text, weight: Milligrams }
 
 pub view WeightBar(slices: [Slice]) {
   <div class="weight-bar">
     <div class="slices" aria-hidden="true">
-      for slice in slices if slice.weight > 0 {
+      // What was gained is already in the other slices.
+      for slice in slices if slice.weight > 0 and slice.fate != :gained {
         <span class="fate-{slice.fate.name}" style.flex-grow={slice.weight}></span>
       }
     </div>

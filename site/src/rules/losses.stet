@@ -127,13 +127,21 @@ pub fn Step.dry_husk(self) -> Milligrams {
 // `unexplained` is if it gained dry weight.
 pub data Loss { water: Milligrams = 0, husk: Milligrams = 0, unexplained: Milligrams = 0 }
 
-pub fn Loss.total(self) -> Milligrams { @water + @husk + @unexplained }
+// The losses of several steps. What some gained is kept apart, so that it can't hide what others
+// lost.
+pub data LossTotal {
+  water: Milligrams = 0,
+  husk: Milligrams = 0,
+  unexplained: Milligrams = 0,
+  gained: Milligrams = 0,
+}
 
-pub fn Loss.plus(self, other: Loss) -> Loss {
-  Loss {
-    water: @water + other.water,
-    husk: @husk + other.husk,
-    unexplained: @unexplained + other.unexplained,
+pub fn total_of(losses: [Loss]) -> LossTotal {
+  LossTotal {
+    water: losses.sum(loss => loss.water),
+    husk: losses.sum(loss => loss.husk),
+    unexplained: losses.sum(loss => max(0, loss.unexplained)),
+    gained: losses.sum(loss => max(0, -loss.unexplained)),
   }
 }
 

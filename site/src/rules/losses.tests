@@ -84,3 +84,13 @@ test "a hulling is judged by its dry weight, and not by the scale" {
   dry = step(:hulling, (100.0, 12.0), (82.0, 5.0))
   expect dry.needs_reason() and dry.dry_lost_percent() == 11.4
 }
+
+test "gains and losses are added up apart" {
+  losses: List<Loss> = [
+    Loss { water: 7, unexplained: 3 },
+    Loss { water: -2, unexplained: -1 },
+    Loss { husk: 4, unexplained: 20 },
+    Loss { unexplained: -10 },
+  ]
+  expect total_of(losses) == LossTotal { water: 5, husk: 4, unexplained: 23, gained: 11 }
+}

@@ -131,7 +131,9 @@ test "the totals, the statements and the trails agree, and a backup changes noth
   season = play(reading(1000, 500), moves)
   totals = totals_of(season.board)
   accounts = season.farms().map(farm => account_of(season.board, farm))
-  expect totals.delivered == totals.sold + totals.loss.total() and totals.in_process == 0
+  loss = totals.loss
+  expect totals.delivered == totals.sold + loss.water + loss.husk + loss.unexplained - loss.gained
+  expect totals.in_process == 0
   expect accounts.sum(account => account.weight) == totals.delivered
   expect accounts.sum(account => account.earned) == totals.proceeds
   expect json.try_decode<Season>(json.encode(season)) == season
