@@ -1,5 +1,5 @@
 import test_tabs { BrowserTab, css }
-import ../helpers { cards, deliver, open_empty_board, weigh }
+import ../helpers { cards, deliver, grade, open_empty_board, sell, sign, weigh }
 
 with test_tabs
 
@@ -36,4 +36,28 @@ test "a discarded weighing leaves the lot as it was" {
   tab.type("What happened", "I misread the scale")
   tab.click("Record the reason")
   expect cards(tab, "receiving") == ["Lot 1 176.0 kg"] and tab.is_visible("Dry: lot 1")
+}
+
+test "a hulling that lost no husk changes the pay only if it's accepted" {
+  set_time_limit(2m)
+  is_accepted = each(false, true)
+  tab = open_empty_board()
+  for farmer in ["Ana", "Bea"] { deliver(tab, farmer, "100", "12") }
+  for tag in 1..=2 { weigh(tab, "Dry: lot {tag}", "100", "12") }
+  weigh(tab, "Hull: lot 1", "82", "12")
+  weigh(tab, "Hull: lot 2", "100", "12")
+  tab.click("More for lot 1")
+  expect tab.is_disabled("Combine…") and not tab.is_visible("More for lot 2")
+  tab.press("escape")
+
+  tab.click("Record a reason: lot 2")
+  if not is_accepted { tab.click("The weighing is wrong, so discard it") }
+  sign(tab, "I checked the scale")
+  if not is_accepted { weigh(tab, "Hull: lot 2", "82", "12") }
+  for button in ["More for lot 1", "Combine…", "Add lot 2", "Combine"] { tab.click(button) }
+  grade(tab, 1, if is_accepted { "182" } else { "164" })
+  sell(tab, 1, "3640000")
+  tab.click("Farmers")
+  expect tab.texts(css("td strong"))
+    == if is_accepted { ["$1,640,000", "$2,000,000"] } else { ["$1,820,000", "$1,820,000"] }
 }

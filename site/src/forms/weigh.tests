@@ -174,3 +174,16 @@ test "the form and the card say that a hulling lost too little, and what the lim
   tab.reload()
   expect tab.texts(css(".hold")) == ["Hulling is held. {why}"]
 }
+
+test "a new expected husk moves the least that a hulling has to lose" {
+  (weight, holds) = each(("186", 0), ("186.1", 1))
+  tab = open_empty_board()
+  tab.click("Allowances")
+  tab.type("Expected husk", "10")
+  sign(tab, "A thinner husk")
+  deliver(tab, "Ana", "200", "12")
+  weigh(tab, "Dry: lot 1", "200", "12")
+  weigh(tab, "Hull: lot 1", weight, "12")
+  expect tab.count(css(".hold", showing: "at least 7.0%")) == holds
+  expect cards(tab, "hulling").size == 1 - holds
+}
