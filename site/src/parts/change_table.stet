@@ -17,7 +17,7 @@ const columns: List<Column> = [
   column("day", "Date", sortable: false),
   column("what", "Change", sortable: false, cell_class: "wrap"),
   column("figures", "Before and after", cell_class: "wrap", has_data: false),
-  column("by", "Name", sortable: false, cell_class: "wrap"),
+  column("by", "Name", sortable: false),
   column("reason", "Reason", sortable: false, cell_class: "wrap"),
 ]
 
