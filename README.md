@@ -35,7 +35,7 @@ The proofs are about the code in site/src/rules, for calls that return.
 
 **Every new cancellation, corrected sale and change of allowances has a name and a reason.** That's proved of every season, and so is that the change is listed with its day, that reason and the figures before and after, and that no later entry alters the list. Undo and "Take it back" still remove the latest entry, with its reason, and a backup replaces them all. Which statements a change is on, and how its figures are shown, are only tested.
 
-**An old entry does what it did.** It's proved that an entry from an earlier release is allowed and does the same as a new one, except that it needs no reason for a change and its hulling can't lose too little. That a file from that release is read as those entries, and so pays the same to the peso, is only tested.
+**An old entry does what it did.** It's proved that an entry from an earlier release is allowed and does the same as a new one, except that it needs no reason for a change and its hulling can't lose too little. That a file from that release is read as those entries, and so pays the same to the peso, is only tested. A backup says for itself which of its entries are old, so one that's edited by hand can pass a new entry off as old.
 
 **A weighing leaves what was weighed.** It's proved that it leaves one card in the next stage, or one for each grade, and that a check weighing stays in its stage. Each card has its own weight at the moisture that was read, and the mix of farms that went in, to within a milligram for each grade.
 

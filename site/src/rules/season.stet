@@ -134,6 +134,10 @@ fn Season.record_old(edit self, entry: Entry) {
     recording.did_list(old self, self, entry.day, entry.action, entry.reason)
   }
 
+  claim entry.action is :deliver(_, _) | :rename(_, _) or identical(@farmers, old @farmers)
+  claim entry.action is :allow(_) or identical(@board.allowances, old @board.allowances)
+  claim effects.keeps_reasons(old @board, @board)
+
   @apply(entry, is_old: true)
   @journal.entries.push(entry)
   @journal.old_entries = @journal.entries.size
