@@ -73,14 +73,16 @@ view Summary() {
       </p>
     </hgroup>
     <WeightBar
-      slices={[
-        Slice { fate: :sold, label: "Sold", weight: @totals.sold },
-        Slice { fate: :in_process, label: "In process", weight: @totals.in_process },
-        Slice { fate: :water, label: "Water, expected", weight: @totals.loss.water },
-        Slice { fate: :husk, label: "Husk, expected", weight: @totals.loss.husk },
-        Slice { fate: :unexplained, label: "Unexplained", weight: @totals.loss.unexplained },
-        Slice { fate: :gained, label: "Gained", weight: @totals.loss.gained },
-      ].filter(slice => slice.fate != :gained or slice.weight > 0)}
+      slices={
+        [
+          Slice { fate: :sold, label: "Sold", weight: @totals.sold },
+          Slice { fate: :in_process, label: "In process", weight: @totals.in_process },
+          Slice { fate: :water, label: "Water, expected", weight: @totals.loss.water },
+          Slice { fate: :husk, label: "Husk, expected", weight: @totals.loss.husk },
+          Slice { fate: :unexplained, label: "Unexplained", weight: @totals.loss.unexplained },
+          Slice { fate: :gained, label: "Gained", weight: @totals.loss.gained },
+        ].filter(slice => slice.fate != :gained or slice.weight > 0)
+      }
     />
   </section>
 }

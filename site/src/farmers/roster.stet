@@ -21,12 +21,11 @@ const columns: List<data_table.Column> = [
 ]
 
 fn farmers_in(season: Season) -> List<Farmer> {
-  season.farms()
-    .map(farm => Farmer {
-      farm: Int(farm),
-      name: season.name_of(farm),
-      account: account_of(season.board, farm),
-    })
+  season.farms().map(farm => Farmer {
+    farm: Int(farm),
+    name: season.name_of(farm),
+    account: account_of(season.board, farm),
+  })
 }
 
 pub view FarmersScreen() {

@@ -100,7 +100,9 @@ pub view Tables(farm: FarmId) {
     empty="There are no deliveries."
   />
   if not @changes.is_empty() {
-    <section class="changes"><h2>"Changes"</h2><ChangeTable changes={@changes} farm={farm}/></section>
+    <section class="changes">
+      <h2>"Changes"</h2><ChangeTable changes={@changes} farm={farm}/>
+    </section>
   }
 }
 

@@ -67,7 +67,13 @@ pub spec fn did(
 
 // Whatever an entry cancels, corrects or allows is added to the list of changes, with the reason
 // that was given and the figures on the two boards. Those already listed stay as they were.
-pub spec fn did_list(before: Season, after: Season, day: time.Date, action: Action, reason: Reason?) -> Bool {
+pub spec fn did_list(
+  before: Season,
+  after: Season,
+  day: time.Date,
+  action: Action,
+  reason: Reason?,
+) -> Bool {
   what = changed_by(before, after, action) else return identical(after.changes, before.changes)
   identical(after.changes, before.changes + [Change { day, what, reason }])
 }
