@@ -71,6 +71,20 @@ Everything else is only tested: the forms, dragging, saving, undo, backups, open
 - When the browser's storage is full, the page says that it couldn't save, and new entries are only in that tab until a later save works. Use one tab then. If another tab saves first, its season doesn't have those entries, and the first tab saves nothing more, even once there's room. A reload loses them, so download a backup from that tab first.
 - There are no accounts, and this isn't an audit trail. Undo (50 steps, until the page is reloaded or another tab makes a change) and Season's "Take it back" remove the latest entries outright. Undo stops at a held weighing. "Take it back" asks for a reason, and leaves that weighing in the log, so a mistyped delivery that a hold brings to light can still be corrected. A sale can be corrected at any time, and a delivery canceled until something is done to it.
 
+## Paying the farmers
+
+- **Paid** is a farmer's advances and payday amounts, apart from void ones. What she has earned beyond that is **Owed**, and what she's been paid beyond her earnings is **Ahead**, which comes out of her own later earnings. The two are totaled apart. An older season opens with nothing paid.
+- An advance is from 1 peso to a trillion, whatever she has earned. A new name adds a farmer. Anyone with an advance, even a void one, is in the Farmers table and is suggested in the forms.
+- A payday gives each farmer who isn't left out what she's owed, rounded down to a multiple of 1, 50 or 1,000 pesos. Anyone who'd get nothing isn't on it, and one with nobody is refused. Later entries never change its amounts, and its names are shown as they're spelled now.
+- Either date can be earlier than today, but not later. It's only a label, so a payday pays what's owed now. The list goes by that date, newest first, and within a day by what was recorded last. A statement has them oldest first.
+- Paydays are numbered from 1, and the number of one that was taken back isn't used again. Restoring an earlier backup goes back to that backup's numbers.
+- An advance, or one farmer's amount on a payday, can be voided once, with a name and a reason. It stays in sight, counts in no total and leaves the payday's spreadsheet. The void is among the changes on Losses and on her statement, which is still printed with that payday's.
+- Undo stops at an advance, a payday or a void, and at the taking back of one. It still brings back a season that was replaced.
+- "Take it back" needs a name and a reason for those three. The changes on Losses then keep what was taken back, with its farmers and amounts, and a void's own reason. It's on no statement. If taking back removes a farmer, the record keeps the name that she had.
+- A sale can be corrected after a payday. The form first names each farmer in the lot who would then be ahead, including any who already is.
+- Pesos are typed as 1500000, 1.500.000 or 1,500,000, in any browser language. Groups are threes with one kind of mark, and the first doesn't begin with 0. Anything else is refused.
+- The Sold column has the latest sale first. Correcting a sale doesn't move it.
+
 ## The code
 
 | In site/src | |
