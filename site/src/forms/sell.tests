@@ -1,5 +1,5 @@
 import test_tabs { css, open_blank_tab, open_tab }
-import ../helpers { cards, rows, sign }
+import ../helpers { cards, rows, sell, sign }
 
 with test_tabs
 
@@ -20,8 +20,20 @@ test "a sale shows each payment first, and they add up to the peso" {
   expect tab.is_visible("Say who bought it.")
   tab.type("Buyer", "Café Norte")
   tab.double_click("Record the sale")
-  expect cards(tab, "sold") == ["Lot 1 $13,639,500", "Lot 7 $5,260,250", "Lot 9 $1,000,000"]
+  expect cards(tab, "sold") == ["Lot 9 $1,000,000", "Lot 7 $5,260,250", "Lot 1 $13,639,500"]
   expect not tab.is_visible("More for lot 9") and tab.is_visible("More for lot 8")
+}
+
+test "the latest sale is first, whatever its tag, and a correction doesn't move one" {
+  set_time_limit(2m)
+  tab = open_tab("/")
+  sell(tab, 9, "900")
+  sell(tab, 8, "800")
+  tab.press_in("Payments: lot 1", "enter")
+  tab.click("Correct the sale")
+  tab.type("Proceeds", "100")
+  sign(tab, "A typo")
+  expect cards(tab, "sold") == ["Lot 8 $800", "Lot 9 $900", "Lot 7 $5,260,250", "Lot 1 $100"]
 }
 
 test "proceeds have to be whole pesos" {
@@ -43,7 +55,7 @@ test "a corrected sale replaces the payments on a statement" {
   expect tab.value("Buyer") == "Exportadora Andina"
   tab.type("Proceeds", "548390")
   sign(tab, "A typo")
-  expect cards(tab, "sold") == ["Lot 1 $13,639,500", "Lot 7 $548,390"]
+  expect cards(tab, "sold") == ["Lot 7 $548,390", "Lot 1 $13,639,500"]
   tab.visit("/?view=farmers&farm=1")
   expect tab.texts(css(".sales td strong")) == ["$2,697,363", "$178,835"]
 }

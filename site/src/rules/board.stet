@@ -59,9 +59,10 @@ pub type Board {
 
 pub fn Board.new() -> Board { Board {} }
 
-// The cards in one column, in the order of their tags.
+// The cards in one column, in the order of their tags. Sold has the latest sale first.
 pub fn Board.cards_in(self, stage: Stage) -> List<Lot> {
-  @lots.filter(lot => lot.stage == stage and lot.is_on_board()).sorted_by(lot => lot.tag)
+  cards = @lots.filter(lot => lot.stage == stage and lot.is_on_board())
+  if stage == :sold { cards.reversed() } else { cards.sorted_by(lot => lot.tag) }
 }
 
 // The lots that could be combined with this one.
