@@ -51,3 +51,16 @@ pub view MoistureField(edit moisture: Moisture?) {
     </span>
   </label>
 }
+
+// It's tied to text, since a field for a number would read its marks by the browser's language.
+pub view PesosField(label: Str, edit typed: Text) {
+  <label>
+    {label}
+    <span class="input">
+      <input aria-label={label} inputmode="numeric" autocomplete="off" value={edit @typed}/>
+      <span>"pesos"</span>
+    </span>
+  </label>
+}
+
+pub const not_pesos = "Write whole pesos, from 1 to a trillion, as 1500000, 1.500.000 or 1,500,000."

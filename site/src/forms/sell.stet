@@ -5,23 +5,28 @@ import ../books
 import ../desk
 import ../parts/figures { kg, per_kilo, pesos }
 import ../parts/share_table { ShareTable }
-import ../rules/amounts { Words }
+import ../rules/amounts { Words, read_pesos }
 import ../rules/lots { Lot }
 import ./explain { ReasonFields, no_reason, reason_of }
-import ./frame { FormDialog }
+import ./frame { FormDialog, PesosField, not_pesos }
 
 pub view SellForm(lot: Lot) {
   var buyer = Text(lot.sale()?.buyer else "")
-  var proceeds = lot.sale()?.proceeds
+  var typed = lot.sale().map(sale => "{sale.proceeds}") else ""
   var text = ""
   var by = ""
   var problem: Text? = none
 
   live is_sold = lot.stage == :sold
+  live proceeds = read_pesos(@typed)
   live payments = @proceeds.map(amount => lot.coffee.dry.divide(amount))
 
   fn submit() {
-    amount = copy @proceeds else return
+    amount = copy @proceeds else {
+      @problem = not_pesos
+      return
+    }
+
     name = Words.of(unicode.trim(@buyer)) else {
       @problem = "Say who bought it."
       return
@@ -51,20 +56,7 @@ pub view SellForm(lot: Lot) {
   >
     <div class="fields">
       <label>"Buyer" <input autofocus value={edit @buyer}/></label>
-      <label>
-        "Proceeds"
-        <span class="input">
-          <input
-            aria-label="Proceeds"
-            inputmode="numeric"
-            autocomplete="off"
-            required
-            placeholder="Digits only"
-            value={edit @proceeds}
-          />
-          <span>"pesos"</span>
-        </span>
-      </label>
+      <PesosField label="Proceeds" typed={edit @typed}/>
     </div>
     if @is_sold {
       <ReasonFields text={edit @text} by={edit @by} autofocus={false}/>

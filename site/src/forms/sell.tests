@@ -38,13 +38,14 @@ test "the latest sale is first, whatever its tag, and a correction doesn't move 
 
 test "proceeds have to be whole pesos" {
   set_time_limit(2m)
-  typed = each("", "0", "-5", "10.5")
+  typed = each("", "0", "-5", "10.5", "1.500,000")
   tab = open_tab("/")
   tab.click("Sell: lot 9")
   tab.type("Buyer", "Café Norte")
   tab.type("Proceeds", typed)
   tab.click("Record the sale")
   expect cards(tab, "sold").size == 2
+  expect tab.has_text(css("dialog .alert"), "as 1500000, 1.500.000 or 1,500,000.")
 }
 
 // Lot 7 is all from lot 1, where Hernán had 178.835 of the 548.39 kg delivered dry.
@@ -60,13 +61,18 @@ test "a corrected sale replaces the payments on a statement" {
   expect tab.texts(css(".sales td strong")) == ["$2,697,363", "$178,835"]
 }
 
-test "an amount that could mean 500 or 500,000 pesos is refused" {
+test "proceeds are read the same with dots or commas, in any language" {
+  set_time_limit(2m)
+  (typed, shown) = each(
+    ("3.000.000", "$3,000,000"),
+    ("3,000,000", "$3,000,000"),
+    ("500.000", "$500,000"),
+    ("500,000", "$500,000"),
+  )
+
   tab = open_blank_tab()
-  tab.set_language("es-CO")
+  tab.set_language(each("en-US", "es-CO"))
   tab.visit("/")
-  tab.click("Sell: lot 9")
-  tab.type("Buyer", "Café Norte")
-  tab.type("Proceeds", "500.000")
-  tab.click("Record the sale")
-  expect cards(tab, "sold").size == 2 and tab.is_visible("Sell lot 9")
+  sell(tab, 9, typed)
+  expect cards(tab, "sold")[0] == "Lot 9 {shown}"
 }

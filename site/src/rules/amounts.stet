@@ -1,4 +1,5 @@
 // The quantities that people type in, and the exact unit that the books are kept in.
+import unicode
 
 pub type Kilos = Decimal(1)
 pub type Percent = Decimal(1)
@@ -8,6 +9,18 @@ pub type Moisture = Percent where 0 <= it <= 80, "Give a moisture from 0 to 80%.
 
 pub type Proceeds = Int
   where 1 <= it <= 1_000_000_000_000, "Give whole pesos, from 1 to a trillion."
+
+// Reads 1500000, 1.500.000 or 1,500,000. Pesos are whole, so neither mark can be a decimal point.
+pub fn read_pesos(typed: Str) -> Proceeds? {
+  text = unicode.trim(typed)
+  groups = text.split(if text.has('.') { '.' } else { ',' }).list()
+  if groups.size > 1 {
+    leads = 1 <= groups[0].size <= 3 and not groups[0].starts_with("0")
+    if not leads or groups[1..].any(group => group.size != 3) { return none }
+  }
+
+  Proceeds.of(try groups.join("").parse_digits(10))
+}
 
 pub type Words = Text where not it.is_blank(), "Write something here."
 
