@@ -87,6 +87,7 @@ fn describe(action: Action) -> Text {
     :correct_sale(_, _, _) => "a corrected sale"
     :allow(_) => "a change of allowances"
     :rename(_, _) => "a corrected name"
+    :advance(farmer, _) => "an advance to {farmer}"
   }
 }
 

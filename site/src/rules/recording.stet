@@ -4,13 +4,14 @@ import ./amounts { Words }
 import ./changes { Change, Changed }
 import ./effects
 import ./lots { Delivery, LotId, Reason }
+import ./payouts { Payout }
 import ./season { Action, Season, is_called }
 import ./shares { FarmId }
 
 pub spec fn is_allowed(season: Season, action: Action) -> Bool {
   board = season.board
   match action {
-    :deliver(_, _) | :allow(_) => true
+    :deliver(_, _) | :allow(_) | :advance(_, _) => true
     :cancel(id) => effects.can_cancel(board, id)
     :combine(ids, into) => can_combine_all(season, ids, into)
     :split(id, weight) => effects.can_split(board, id, weight)
@@ -62,6 +63,18 @@ pub spec fn did(
     :allow(allowances) => identical(now.allowances, allowances) and identical(now.lots, was.lots)
     :rename(farm, name) =>
       identical(now, was) and after.farmers == before.farmers.with_item_at(Int(farm), name)
+    :advance(_, _) => identical(now, was)
+  }
+}
+
+// What an entry does to the record of the money that has been handed over. Most do nothing.
+pub spec fn did_pay(before: Season, after: Season, day: time.Date, action: Action) -> Bool {
+  (was, now) = (before.payouts, after.payouts)
+  match action {
+    :advance(name, pesos) => now.last()?.farm is some(farm)
+      and did_enroll(before, after, farm, name)
+      and identical(now, was + [Payout { day, occasion: :advance, farm, pesos }])
+    else => identical(now, was)
   }
 }
 

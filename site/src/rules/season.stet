@@ -9,6 +9,7 @@ import ./changes { Change, Changed }
 import ./effects
 import ./losses { Allowances, Step }
 import ./lots { Delivery, LotId, Reason, Sale, Weighing }
+import ./payouts { Payout }
 import ./recording
 import ./shares { FarmId }
 
@@ -24,6 +25,7 @@ pub type Action =
   | correct_sale(lot: LotId, buyer: Words, proceeds: Proceeds)
   | allow(Allowances)
   | rename(farm: FarmId, farmer: Words)
+  | advance(farmer: Words, pesos: Proceeds)
 
 // Whether it changes what was settled before, and so has to say who did that and why.
 fn Action.needs_reason(self) -> Bool { self is :cancel(_) | :correct_sale(_, _, _) | :allow(_) }
@@ -56,6 +58,7 @@ pub type Season {
   pub readonly farmers: List<Words> = [],
   pub readonly board: Board = Board(),
   pub readonly changes: List<Change> = [],
+  pub readonly payouts: List<Payout> = [],
   farms_by_name: Map<Text, FarmId> = Map(),
 }
   // Each farmer's name leads to her own farm, and no other name leads anywhere.
@@ -111,12 +114,14 @@ pub fn Season.record(edit self, day: time.Date, action: Action, reason: Reason? 
   claim if fails { identical(self, old self) }
   claim if succeeds { recording.did(old self, self, day, action, false) }
   claim if succeeds { recording.did_list(old self, self, day, action, reason) }
+  claim if succeeds { recording.did_pay(old self, self, day, action) }
   claim if succeeds {
     identical(@journal, Journal { ..old @journal, entries: @journal.entries })
       and identical(@journal.entries, old @journal.entries + [Entry { day, action, reason }])
   }
 
-  claim action is :deliver(_, _) | :rename(_, _) or identical(@farmers, old @farmers)
+  claim action is :deliver(_, _) | :rename(_, _) | :advance(_, _)
+    or identical(@farmers, old @farmers)
   claim action is :allow(_) or identical(@board.allowances, old @board.allowances)
   claim effects.keeps_reasons(old @board, @board)
 
@@ -130,11 +135,13 @@ pub fn Season.record(edit self, day: time.Date, action: Action, reason: Reason? 
 fn Season.record_old(edit self, entry: Entry) {
   claim succeeds == recording.is_allowed(old self, entry.action)
   claim if succeeds { recording.did(old self, self, entry.day, entry.action, true) }
+  claim if succeeds { recording.did_pay(old self, self, entry.day, entry.action) }
   claim if succeeds {
     recording.did_list(old self, self, entry.day, entry.action, entry.reason)
   }
 
-  claim entry.action is :deliver(_, _) | :rename(_, _) or identical(@farmers, old @farmers)
+  claim entry.action is :deliver(_, _) | :rename(_, _) | :advance(_, _)
+    or identical(@farmers, old @farmers)
   claim entry.action is :allow(_) or identical(@board.allowances, old @board.allowances)
   claim effects.keeps_reasons(old @board, @board)
 
@@ -172,6 +179,10 @@ fn Season.apply(edit self, entry: Entry, is_old: Bool) {
       @board.set_allowances(allowances)
     }
     :rename(farm, farmer) => @rename(farm, farmer)
+    :advance(farmer, pesos) => {
+      farm = @enroll(farmer)
+      @payouts.push(Payout { day, occasion: :advance, farm, pesos })
+    }
   }
 }
 

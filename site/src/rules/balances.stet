@@ -1,0 +1,65 @@
+// How what each farmer has been paid stands against what she has earned.
+import ./board { Board }
+import ./payouts { Payout, paid_to }
+import ./season { Season }
+import ./shares { FarmId, Shares }
+
+pub data Balance { earned: Int, paid: Int, owed: Int, ahead: Int }
+
+// One farmer's. She's owed or ahead, and never both.
+pub fn Balance.new(earned: Int, paid: Int) -> Balance {
+  Balance { earned, paid, owed: max(0, earned - paid), ahead: max(0, paid - earned) }
+}
+
+// Each farm's, in the order of their ids.
+pub fn balances_of(season: Season) -> List<Balance> {
+  claim result.size == season.farmers.size
+  claim every at, balance in result {
+    balance.earned == earned_by(season.board, FarmId(at))
+      and balance.paid == paid_to(season.payouts, FarmId(at))
+      and balance.paid + balance.owed - balance.ahead == balance.earned
+      and min(balance.owed, balance.ahead) == 0
+  }
+
+  (earned, paid) = (earnings_on(season.board), sums_of(season.payouts))
+  season.farms().map(farm => Balance(earned.of(farm), paid.get(farm) else 0))
+}
+
+pub spec fn earned_by(board: Board, farm: FarmId) -> Int {
+  board.lots.sum(lot => lot.payment_to(farm))
+}
+
+fn earnings_on(board: Board) -> Shares {
+  claim every farm: FarmId { result.of(farm) == earned_by(board, farm) }
+
+  var earned = Shares()
+  for lot in board.lots {
+    if lot.origin is :sold(sale) { earned = earned.plus(sale.payments) }
+  }
+
+  earned
+}
+
+fn sums_of(payouts: [Payout]) -> Map<FarmId, Int> {
+  claim every farm: FarmId { (result.get(farm) else 0) == paid_to(payouts, farm) }
+
+  var paid = Map<FarmId, Int>()
+  for payout in payouts { paid.get_or_insert(payout.farm, 0) += payout.pesos }
+  paid
+}
+
+// One farmer's being ahead takes nothing from what the others are owed.
+pub fn season_total(season: Season) -> Balance {
+  spec each = balances_of(season)
+  claim result.paid + result.owed - result.ahead == result.earned
+  claim result.earned == each.sum(it => it.earned) and result.paid == each.sum(it => it.paid)
+  claim result.owed == each.sum(it => max(0, it.earned - it.paid))
+
+  balances = balances_of(season)
+  Balance {
+    earned: balances.sum(balance => balance.earned),
+    paid: balances.sum(balance => balance.paid),
+    owed: balances.sum(balance => balance.owed),
+    ahead: balances.sum(balance => balance.ahead),
+  }
+}

@@ -1,0 +1,39 @@
+// The season that the tests of paying begin from. Ana has half of it, Bea 30% and Caro 20%.
+import time
+import ./amounts { Reading, ScaleWeight }
+import ./lots { LotId, Portion, Weighing }
+import ./season { Season }
+
+pub const day = time.Date.of(2026, 11, 2) else panic("that's a date")
+
+// Their tags are 1 and 4.
+pub const excelso: LotId = 9
+pub const pasilla: LotId = 8
+
+fn reading(weight: ScaleWeight) -> Reading { Reading { weight, moisture: 12.0 } }
+
+pub fn graded() -> Season {
+  var season = Season("Test harvest")
+  season.record(day, :deliver("Ana", reading(100.0)))
+  season.record(day, :deliver("Bea", reading(60.0)))
+  season.record(day, :deliver("Caro", reading(40.0)))
+  season.record(day, :combine([1, 2], 0))
+  season.record(day, :weigh(4, Weighing { work: :drying, reading: reading(200.0) }))
+  season.record(day, :weigh(5, Weighing { work: :hulling, reading: reading(164.0) }))
+  grades: List<Portion> = [
+    Portion { grade: :excelso, weight: 123.0 },
+    Portion { grade: :pasilla, weight: 41.0 },
+  ]
+
+  season.record(day, :weigh(6, Weighing { work: :grading, reading: reading(164.0), grades }))
+  season
+}
+
+// Ana is owed $1,000,000 and Bea $900,000, and Caro is $100,000 ahead.
+pub fn sold() -> Season {
+  var season = graded()
+  season.record(day, :advance("Ana", 500_000))
+  season.record(day, :advance("Caro", 700_000))
+  season.record(day, :sell(excelso, "Roaster", 3_000_000))
+  season
+}
