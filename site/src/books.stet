@@ -5,6 +5,7 @@ import time
 import extra/undo
 import widgets/toasts
 import ./desk
+import ./rules/balances { balances_of }
 import ./rules/example { example_season }
 import ./rules/lots { Reason }
 import ./rules/season { Action, Journal, Season, replay }
@@ -20,6 +21,7 @@ var history = undo.History<Journal>.new(max_steps: 50)
 
 pub live season = @store.value
 pub live board = @season.board
+pub live balances = balances_of(@season)
 pub live farmer_names = in_order(@season.suppliers())
 pub live has_own_work = Journal { ..@season.journal, old_entries: 0 } != example_season().journal
 pub live is_unreadable = @store.is_unreadable

@@ -1,5 +1,7 @@
 // Steps that the page's tests share.
+import json
 import test_tabs { BrowserTab, css, open_tab }
+import ./rules/season { Season }
 
 pub fn open_empty_board() -> BrowserTab {
   tab = open_tab("/")
@@ -7,6 +9,19 @@ pub fn open_empty_board() -> BrowserTab {
   tab.type("Name", "Test harvest")
   tab.click("Start the season")
   tab
+}
+
+pub fn open_season(season: Season, address: Str) -> BrowserTab {
+  tab = open_tab(address)
+  tab.store(:unsent, "coffee-season", json.encode(season))
+  tab.reload()
+  tab
+}
+
+pub fn restore(tab: BrowserTab, backup: [u8]) {
+  tab.add_file("backup.json", "application/json", backup)
+  tab.click("Season")
+  tab.type(css("input[type=file]"), "backup.json")
 }
 
 pub fn deliver(tab: BrowserTab, farmer: Str, weight: Str, moisture: Str) {
@@ -58,4 +73,11 @@ pub fn sell(tab: BrowserTab, tag: Int, proceeds: Str) {
   tab.type("Buyer", "Roaster")
   tab.type("Proceeds", proceeds)
   tab.click("Record the sale")
+}
+
+// Goes to Farmers, and reads each one's name, earned, paid, owed and ahead, and then the totals.
+pub fn balances(tab: BrowserTab) -> List<Text> {
+  tab.click("Farmers")
+  lines = tab.texts(css("main tbody td")).chunks(9).map(cells => (cells[..1] + cells[5..]).join(" "))
+  lines + ["All {tab.texts(css(".stats dd")).join(" ")}"]
 }

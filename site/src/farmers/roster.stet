@@ -5,10 +5,11 @@ import ../books
 import ../parts/farm_marks { FarmName }
 import ../parts/figures { kg, pesos }
 import ../rules/account { Account, account_of }
+import ../rules/balances { Balance, balances_of, season_total }
 import ../rules/season { Season }
 import ../rules/shares { FarmId }
 
-data Farmer { farm: Int, name: Text, account: Account }
+data Farmer { farm: Int, name: Text, account: Account, balance: Balance, has_payouts: Bool }
 pub Farmer is fields.Fields
 
 const columns: List<data_table.Column> = [
@@ -17,23 +18,33 @@ const columns: List<data_table.Column> = [
   data_table.column("account.dry", "Dry weight", searchable: false),
   data_table.column("account.in_process", "In process, dry", searchable: false),
   data_table.column("account.sold", "Sold, dry", searchable: false),
-  data_table.column("account.earned", "Earned", searchable: false),
+  data_table.column("balance.earned", "Earned", searchable: false),
+  data_table.column("balance.paid", "Paid", searchable: false),
+  data_table.column("balance.owed", "Owed", searchable: false),
+  data_table.column("balance.ahead", "Ahead", searchable: false),
 ]
 
 fn farmers_in(season: Season) -> List<Farmer> {
+  balances = balances_of(season)
+  paid_farms = Set.of(season.payouts.map(payout => payout.farm))
   season.farms().map(farm => Farmer {
     farm: Int(farm),
     name: season.name_of(farm),
     account: account_of(season.board, farm),
+    balance: balances[Int(farm)],
+    has_payouts: paid_farms.has(farm),
   })
 }
 
+fn Farmer.is_listed(self) -> Bool { @account.weight > 0 or @has_payouts }
+
 pub view FarmersScreen() {
   live everyone = farmers_in(books.season)
-  live farmers = @everyone.filter(farmer => farmer.account.weight > 0)
+  live farmers = @everyone.filter(farmer => farmer.is_listed())
+  live total = season_total(books.season)
 
   // These have no totals for the table, but their statements say what was canceled.
-  live canceled = @everyone.filter(farmer => farmer.account.weight == 0)
+  live canceled = @everyone.filter(farmer => not farmer.is_listed())
   live table = data_table.table(@farmers, farmer => "{farmer.farm}", columns, default_sort: "name")
 
   <main class="flow ledger">
@@ -41,17 +52,21 @@ pub view FarmersScreen() {
     <header>
       <hgroup>
         <h1>"Farmers"</h1>
-        <p>
-          "Together they've earned {pesos(@farmers.sum(farmer => farmer.account.earned))}. Open a name for a statement."
-        </p>
+        <p>"Together they've earned {pesos(@total.earned)}. Open a name for a statement."</p>
       </hgroup>
       <data_table.Search table={@table} label="Find a farmer"/>
     </header>
+    <dl class="stats">
+      <div><dt>"Earned"</dt><dd>{pesos(@total.earned)}</dd></div>
+      <div><dt>"Paid"</dt><dd>{pesos(@total.paid)}</dd></div>
+      <div><dt>"Owed"</dt><dd>{pesos(@total.owed)}</dd></div>
+      <div><dt>"Ahead"</dt><dd>{pesos(@total.ahead)}</dd></div>
+    </dl>
     <div class="card">
       <data_table.Table
         table={@table}
         label="Farmers"
-        empty="Farmers appear here with their first delivery."
+        empty="Farmers appear here with their first delivery or advance."
       >
         view cell(farmer, field) {
           match field {
@@ -62,7 +77,10 @@ pub view FarmersScreen() {
             "account.dry" => "{kg(farmer.account.dry)}"
             "account.in_process" => "{kg(farmer.account.in_process)}"
             "account.sold" => "{kg(farmer.account.sold)}"
-            else => <strong>{pesos(farmer.account.earned)}</strong>
+            "balance.earned" => <strong>{pesos(farmer.balance.earned)}</strong>
+            "balance.paid" => "{pesos(farmer.balance.paid)}"
+            "balance.owed" => "{pesos(farmer.balance.owed)}"
+            else => "{pesos(farmer.balance.ahead)}"
           }
         }
       </data_table.Table>

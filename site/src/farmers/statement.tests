@@ -10,13 +10,13 @@ test "the list has each farmer's totals, and leads to her statement" {
   tab = open_tab("/")
   tab.click("Farmers")
   expect rows(tab, "main") == [
-    "Amparo Quintero | 775.0 kg | 431.4 kg | 261.6 kg | 109.9 kg | $3,629,096",
-    "Edilma Rojas | 419.5 kg | 214.8 kg | 192.6 kg | 0.0 kg | $0",
-    "Hernán Muñoz | 655.5 kg | 310.8 kg | 117.2 kg | 133.7 kg | $4,412,779",
-    "Jairo Perdomo | 538.5 kg | 264.8 kg | 181.4 kg | 51.7 kg | $1,833,477",
-    "Luz Marina Ortiz | 826.0 kg | 449.0 kg | 179.6 kg | 202.8 kg | $6,785,308",
-    "Nubia Cuéllar | 582.0 kg | 306.3 kg | 203.7 kg | 63.1 kg | $2,239,090",
-    "Óscar Tovar | 488.5 kg | 247.6 kg | 246.6 kg | 0.0 kg | $0",
+    "Amparo Quintero | 775.0 kg | 431.4 kg | 261.6 kg | 109.9 kg | $3,629,096 | $0 | $3,629,096 | $0",
+    "Edilma Rojas | 419.5 kg | 214.8 kg | 192.6 kg | 0.0 kg | $0 | $0 | $0 | $0",
+    "Hernán Muñoz | 655.5 kg | 310.8 kg | 117.2 kg | 133.7 kg | $4,412,779 | $0 | $4,412,779 | $0",
+    "Jairo Perdomo | 538.5 kg | 264.8 kg | 181.4 kg | 51.7 kg | $1,833,477 | $0 | $1,833,477 | $0",
+    "Luz Marina Ortiz | 826.0 kg | 449.0 kg | 179.6 kg | 202.8 kg | $6,785,308 | $0 | $6,785,308 | $0",
+    "Nubia Cuéllar | 582.0 kg | 306.3 kg | 203.7 kg | 63.1 kg | $2,239,090 | $0 | $2,239,090 | $0",
+    "Óscar Tovar | 488.5 kg | 247.6 kg | 246.6 kg | 0.0 kg | $0 | $0 | $0 | $0",
   ]
   expect tab.has_text(css("hgroup"), "Together they've earned $18,899,750.")
   tab.click("Edilma Rojas")

@@ -1,5 +1,5 @@
 import test_tabs { BrowserTab, css, open_tab }
-import ../helpers { deliver, grade, open_empty_board, rows, sell, sign, weigh }
+import ../helpers { deliver, grade, open_empty_board, restore, rows, sell, sign, weigh }
 import ../rules/old_seasons { held_after_hulling, sold_with_husk }
 
 with test_tabs
@@ -90,12 +90,6 @@ test "Undo and taking back remove a change with its entry, and Redo brings back 
   tab.click("Season")
   tab.click("Take it back")
   expect tab.count(css(".changes")) == 0
-}
-
-fn restore(tab: BrowserTab, backup: [u8]) {
-  tab.add_file("backup.json", "application/json", backup)
-  tab.click("Season")
-  tab.type(css("input[type=file]"), "backup.json")
 }
 
 fn expect_old_pay_and_one_hold(tab: BrowserTab) {

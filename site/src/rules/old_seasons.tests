@@ -136,3 +136,20 @@ test "a hulling that takes the place of an old one follows today's rules" {
   season.record(today, :weigh(3, weighing))
   expect season.board.lots[3].is_held() and opened(json.encode(season)) == season
 }
+
+// Written before advances and paydays. The Excelso sold, and then the Pasilla.
+pub const before_paydays = `{"title":"Old","is_example":false,"adds_up_gains":true,"old_entries":0,`
+  + `"entries":[`
+  + `{"day":"2026-11-02","action":{"deliver":["Ana",{"weight":100.0,"moisture":12.0}]}},`
+  + `{"day":"2026-11-02","action":{"deliver":["Bea",{"weight":60.0,"moisture":12.0}]}},`
+  + `{"day":"2026-11-02","action":{"deliver":["Caro",{"weight":40.0,"moisture":12.0}]}},`
+  + `{"day":"2026-11-02","action":{"combine":[[1,2],0]}},`
+  + `{"day":"2026-11-02","action":{"weigh":[4,`
+  + `{"work":"drying","reading":{"weight":200.0,"moisture":12.0},"grades":[]}]}},`
+  + `{"day":"2026-11-02","action":{"weigh":[5,`
+  + `{"work":"hulling","reading":{"weight":164.0,"moisture":12.0},"grades":[]}]}},`
+  + `{"day":"2026-11-02","action":{"weigh":[6,`
+  + `{"work":"grading","reading":{"weight":164.0,"moisture":12.0},`
+  + `"grades":[{"grade":"excelso","weight":123.0},{"grade":"pasilla","weight":41.0}]}]}},`
+  + `{"day":"2026-11-02","action":{"sell":[9,"Roaster",3000000]}},`
+  + `{"day":"2026-11-02","action":{"sell":[8,"Mill",412340]}}],"taken_back":[]}`
