@@ -88,6 +88,7 @@ fn describe(action: Action) -> Text {
     :allow(_) => "a change of allowances"
     :rename(_, _) => "a corrected name"
     :advance(farmer, _) => "an advance to {farmer}"
+    :payday(payday) => "payday {payday.number}"
   }
 }
 

@@ -24,6 +24,8 @@ pub table Refusal | message: Str {
   no_reason       | "That change needs a name and a reason."
   no_such_farm    | "There's no such farm."
   name_taken      | "Another farmer already has that name."
+  nobody_to_pay   | "A payday needs at least one farmer who would get something."
+  not_owed        | "What's owed has changed since this payday was worked out."
 }
 
 // A held step that was put down to a wrong reading. It stays on record, but changed nothing.

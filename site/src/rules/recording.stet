@@ -4,6 +4,7 @@ import ./amounts { Words }
 import ./changes { Change, Changed }
 import ./effects
 import ./lots { Delivery, LotId, Reason }
+import ./paydays
 import ./payouts { Payout }
 import ./season { Action, Season, is_called }
 import ./shares { FarmId }
@@ -20,6 +21,7 @@ pub spec fn is_allowed(season: Season, action: Action) -> Bool {
     :sell(id, _, _) => effects.can_sell(board, id)
     :correct_sale(id, _, _) => effects.is_sold(board, id)
     :rename(farm, name) => can_rename(season, farm, name)
+    :payday(payday) => paydays.is_due(season, payday)
   }
 }
 
@@ -63,7 +65,7 @@ pub spec fn did(
     :allow(allowances) => identical(now.allowances, allowances) and identical(now.lots, was.lots)
     :rename(farm, name) =>
       identical(now, was) and after.farmers == before.farmers.with_item_at(Int(farm), name)
-    :advance(_, _) => identical(now, was)
+    :advance(_, _) | :payday(_) => identical(now, was)
   }
 }
 
@@ -74,6 +76,12 @@ pub spec fn did_pay(before: Season, after: Season, day: time.Date, action: Actio
     :advance(name, pesos) => now.last()?.farm is some(farm)
       and did_enroll(before, after, farm, name)
       and identical(now, was + [Payout { day, occasion: :advance, farm, pesos }])
+    :payday(payday) => now.size == was.size + payday.amounts.size
+      and identical(now[..was.size], was)
+      and every at, amount in payday.amounts {
+        now[was.size + at]
+          == Payout { day, occasion: :payday(payday.number), farm: amount.farm, pesos: amount.pesos }
+      }
     else => identical(now, was)
   }
 }

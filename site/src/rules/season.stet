@@ -9,7 +9,8 @@ import ./changes { Change, Changed }
 import ./effects
 import ./losses { Allowances, Step }
 import ./lots { Delivery, LotId, Reason, Sale, Weighing }
-import ./payouts { Payout }
+import ./paydays { Payday }
+import ./payouts { Occasion, Payout, paid_to }
 import ./recording
 import ./shares { FarmId }
 
@@ -26,6 +27,7 @@ pub type Action =
   | allow(Allowances)
   | rename(farm: FarmId, farmer: Words)
   | advance(farmer: Words, pesos: Proceeds)
+  | payday(Payday)
 
 // Whether it changes what was settled before, and so has to say who did that and why.
 fn Action.needs_reason(self) -> Bool { self is :cancel(_) | :correct_sale(_, _, _) | :allow(_) }
@@ -125,6 +127,11 @@ pub fn Season.record(edit self, day: time.Date, action: Action, reason: Reason? 
   claim action is :allow(_) or identical(@board.allowances, old @board.allowances)
   claim effects.keeps_reasons(old @board, @board)
 
+  // Only an advance hands a farmer more than she's owed at that moment.
+  claim action is :advance(_, _) or every farm: FarmId {
+    paid_to(@payouts, farm) <= paid_to(old @payouts, farm) + paydays.owed_to(old self, farm)
+  }
+
   if action.needs_reason() and reason is none { fail Refusal.no_reason }
   entry = Entry { day, action, reason }
   @apply(entry, is_old: false)
@@ -183,6 +190,15 @@ fn Season.apply(edit self, entry: Entry, is_old: Bool) {
       farm = @enroll(farmer)
       @payouts.push(Payout { day, occasion: :advance, farm, pesos })
     }
+    :payday(payday) => @pay(day, payday)
+  }
+}
+
+fn Season.pay(edit self, day: time.Date, payday: Payday) {
+  paydays.check(self, payday)
+  for amount in payday.amounts {
+    occasion = Occasion.payday(payday.number)
+    @payouts.push(Payout { day, occasion, farm: amount.farm, pesos: amount.pesos })
   }
 }
 

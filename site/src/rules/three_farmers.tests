@@ -2,6 +2,7 @@
 import time
 import ./amounts { Reading, ScaleWeight }
 import ./lots { LotId, Portion, Weighing }
+import ./paydays { payday_for }
 import ./season { Season }
 
 pub const day = time.Date.of(2026, 11, 2) else panic("that's a date")
@@ -35,5 +36,12 @@ pub fn sold() -> Season {
   season.record(day, :advance("Ana", 500_000))
   season.record(day, :advance("Caro", 700_000))
   season.record(day, :sell(excelso, "Roaster", 3_000_000))
+  season
+}
+
+// Payday 1 has paid Ana and Bea in full.
+pub fn paid() -> Season {
+  var season = sold()
+  season.record(day, :payday(payday_for(season, :one, [])))
   season
 }
