@@ -14,6 +14,7 @@ import ./farmers/statement { Statement }
 import ./forms/open_form { OpenForm }
 import ./losses/log { LossesScreen }
 import ./parts/unread_notice { UnreadNotice }
+import ./paying/history { PaydaysScreen }
 import ./unread
 
 // The text of a season that couldn't be read is discarded only after a yes.
@@ -25,6 +26,7 @@ const config = site.Config { base: "./" }
 table Section | label: Str | icon: icons.Drawing {
   board       | "Board"    | icons.kanban
   farmers     | "Farmers"  | icons.users
+  paydays     | "Paydays"  | icons.banknote
   losses      | "Losses"   | icons.droplets
 }
 
@@ -93,6 +95,7 @@ view Page() {
     <UnreadNotice/>
     match @section {
       :board => <BoardScreen/>
+      :paydays => <PaydaysScreen/>
       :losses => <LossesScreen/>
       :farmers => if @farm is some(farm) {
         <Statement key={farm} farm={farm}/>

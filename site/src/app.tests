@@ -56,7 +56,9 @@ test "a season goes from two deliveries to a statement" {
 }
 
 test "every screen fits a phone" {
-  tab = open_tab(each("/", "/?view=farmers", "/?view=farmers&farm=0", "/?view=losses"))
+  tab = open_tab(
+    each("/", "/?view=farmers", "/?view=farmers&farm=0", "/?view=paydays", "/?view=losses")
+  )
   tab.resize(360, 740)
   expect not tab.overflows_horizontally(css("html"))
 }

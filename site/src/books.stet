@@ -23,11 +23,16 @@ pub live season = @store.value
 pub live board = @season.board
 pub live balances = balances_of(@season)
 pub live farmer_names = in_order(@season.suppliers())
+pub live known_names = in_order(Set.of(@farmer_names + paid_names(@season)).keys())
 pub live has_own_work = Journal { ..@season.journal, old_entries: 0 } != example_season().journal
 pub live is_unreadable = @store.is_unreadable
 pub live just_held = taking_back.just_held(@season)
 pub live can_undo = @history.can_undo()
 pub live can_redo = @history.can_redo()
+
+fn paid_names(season: Season) -> List<Text> {
+  season.payouts.map(payout => season.name_of(payout.farm))
+}
 
 fn in_order(take farmers: List<Text>) -> List<Text> {
   var names = farmers

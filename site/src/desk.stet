@@ -12,6 +12,7 @@ pub type Task = weigh(Work) | explain | sell | split | combine | inspect | cance
 // A form keeps what it's about, as that was when the form opened.
 pub type Form =
   | deliver
+  | advance
   | new_season
   | season_files
   | allowances(Allowances)
@@ -42,7 +43,7 @@ pub fn close_if_stale() {
 // Names what a form is about, if that's no longer as it was when the form opened.
 fn changed_under(shown: Form) -> Text? {
   (what, is_same) = match shown {
-    :deliver | :new_season | :season_files => return none
+    :deliver | :advance | :new_season | :season_files => return none
     :allowances(was) => ("The allowances were", books.board.allowances == was)
     :rename(farm, was) => ("The name was", books.season.farmers.get(Int(farm)) == was)
     :take_back(lot) => ("The last entry was", books.just_held == lot)

@@ -81,3 +81,12 @@ pub fn balances(tab: BrowserTab) -> List<Text> {
   lines = tab.texts(css("main tbody td")).chunks(9).map(cells => (cells[..1] + cells[5..]).join(" "))
   lines + ["All {tab.texts(css(".stats dd")).join(" ")}"]
 }
+
+pub fn advance(tab: BrowserTab, farmer: Str, amount: Str, day: Str? = none) {
+  tab.click("Paydays")
+  tab.click("New advance")
+  tab.type("Farmer", farmer)
+  tab.type("Amount", amount)
+  if day is some(chosen) { tab.type("Date", chosen) }
+  tab.click("Record the advance")
+}

@@ -1,12 +1,10 @@
 // The form for weighing in a farmer's coffee.
-import text_search
 import unicode
-import widgets/combobox { Combobox }
 import ../books
 import ../desk
 import ../parts/figures { kg, kilos }
 import ../rules/amounts { Moisture, Reading, ScaleWeight, Words, milligrams }
-import ./frame { FormDialog, MoistureField, WeightField }
+import ./frame { FarmerField, FormDialog, MoistureField, WeightField, not_yet }
 
 pub view DeliverForm() {
   var name = ""
@@ -16,7 +14,6 @@ pub view DeliverForm() {
   var problem: Text? = none
 
   live reading = reading_of(@weight, @moisture)
-  live suggestions = books.farmer_names.filter(farmer => text_search.contains(farmer, @name))
 
   fn submit() {
     farmer = Words.of(unicode.trim(@name)) else {
@@ -26,7 +23,7 @@ pub view DeliverForm() {
 
     read = copy (@reading else return)
     if @day is some(chosen) and chosen > books.today() {
-      @problem = "That day hasn't come yet."
+      @problem = not_yet
       return
     }
 
@@ -41,22 +38,7 @@ pub view DeliverForm() {
     problem={@problem}
     on.submit={submit()}
   >
-    <label>
-      "Farmer"
-      <Combobox
-        aria-label="Farmer"
-        autofocus
-        text={@name}
-        options={@suggestions}
-        on.input={@name = value}
-        on.pick={@name = value}
-      >
-        view row(farmer) { {farmer} }
-      </Combobox>
-      if not @name.is_blank() and books.season.farm_named(@name) is none {
-        <small>"This will add a new farmer."</small>
-      }
-    </label>
+    <FarmerField name={edit @name}/>
     <div class="fields">
       <WeightField label="Weight" required weight={edit @weight}/>
       <MoistureField moisture={edit @moisture}/>

@@ -1,5 +1,8 @@
 // The dialog that every form is drawn in, and the fields that several share.
+import text_search
+import widgets/combobox { Combobox }
 import widgets/dialog
+import ../books
 import ../desk
 import ../rules/amounts { Moisture, ScaleWeight }
 
@@ -25,6 +28,29 @@ pub view FormDialog(
     </form>
   </dialog.AlertDialog>
 }
+
+pub view FarmerField(edit name: Text) {
+  live suggestions = books.known_names.filter(farmer => text_search.contains(farmer, @name))
+
+  <label>
+    "Farmer"
+    <Combobox
+      aria-label="Farmer"
+      autofocus
+      text={@name}
+      options={@suggestions}
+      on.input={@name = value}
+      on.pick={@name = value}
+    >
+      view row(farmer) { {farmer} }
+    </Combobox>
+    if not @name.is_blank() and books.season.farm_named(@name) is none {
+      <small>"This will add a new farmer."</small>
+    }
+  </label>
+}
+
+pub const not_yet = "That day hasn't come yet."
 
 pub view WeightField(label: Str, edit weight: ScaleWeight?, ...input) {
   <label>

@@ -2,6 +2,7 @@
 import ../board/details { Details }
 import ../desk { Task }
 import ../rules/lots { Lot }
+import ./advance { AdvanceForm }
 import ./allowances { AllowancesForm }
 import ./cancel { CancelForm }
 import ./combine { CombineForm }
@@ -19,6 +20,7 @@ pub view OpenForm() {
   if desk.form is some(open) {
     match open {
       :deliver => <DeliverForm/>
+      :advance => <AdvanceForm/>
       :new_season => <NewSeasonForm/>
       :season_files => <SeasonFiles/>
       :allowances(_) => <AllowancesForm/>

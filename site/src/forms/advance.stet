@@ -1,0 +1,48 @@
+// The form for handing a farmer money outside a payday.
+import unicode
+import ../books
+import ../desk
+import ../parts/figures { pesos }
+import ../rules/amounts { Words, read_pesos }
+import ./frame { FarmerField, FormDialog, PesosField, not_pesos, not_yet }
+
+pub view AdvanceForm() {
+  var name = ""
+  var typed = ""
+  var day = some(books.today())
+  var problem: Text? = none
+
+  fn submit() {
+    farmer = Words.of(unicode.trim(@name)) else {
+      @problem = "Say who it's for."
+      return
+    }
+
+    amount = read_pesos(@typed) else {
+      @problem = not_pesos
+      return
+    }
+
+    if @day is some(chosen) and chosen > books.today() {
+      @problem = not_yet
+      return
+    }
+
+    if not books.record(:advance(farmer, amount), day: @day) { return }
+    desk.finish("An advance of {pesos(amount)} to {farmer} is recorded.")
+  }
+
+  <FormDialog
+    title="New advance"
+    intro="It comes out of her own earnings, and may be more than she has earned so far."
+    accept="Record the advance"
+    problem={@problem}
+    on.submit={submit()}
+  >
+    <FarmerField name={edit @name}/>
+    <div class="fields">
+      <PesosField label="Amount" typed={edit @typed}/>
+      <label>"Date" <input type="date" required value={edit @day}/></label>
+    </div>
+  </FormDialog>
+}

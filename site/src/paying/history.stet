@@ -1,0 +1,74 @@
+// Every advance and payday, from the newest.
+import fields
+import icons { Icon }
+import locale
+import time
+import extra/data_table { Column, column }
+import ../books
+import ../desk
+import ../parts/figures { pesos }
+import ../rules/payouts { Payout }
+
+// An advance or a whole payday. `first` is the position of its first payout.
+data Line { first: Int, day: time.Date, farmers: Int, pesos: Int }
+pub Line is fields.Fields
+
+const columns: List<Column> = [
+  column("what", "What", has_data: false),
+  column("day", "Date", sortable: false),
+  column("to", "To", cell_class: "wrap", has_data: false),
+  column("pesos", "Amount", sortable: false),
+]
+
+fn lines_for(payouts: [Payout]) -> List<Line> {
+  var lines = List<Line>()
+  for at, payout in payouts {
+    goes_on = at > 0 and payout.occasion is :payday(_) and payouts[at - 1].occasion == payout.occasion
+    if not goes_on { lines.push(Line { first: at, day: payout.day, farmers: 0, pesos: 0 }) }
+    edit line = lines[lines.size - 1]
+    line.farmers += 1
+    line.pesos += payout.pesos
+  }
+
+  lines.sorted_by(line => line.day).reversed()
+}
+
+pub view PaydaysScreen() {
+  live lines = lines_for(books.season.payouts)
+  live table = data_table.table(@lines, line => "{line.first}", columns)
+
+  <main class="flow ledger">
+    <title>"Paydays · Coffee Lot Shares"</title>
+    <header>
+      <hgroup>
+        <h1>"Advances and paydays"</h1>
+        <p>"The farmers have been paid {pesos(@lines.sum(line => line.pesos))} in all."</p>
+      </hgroup>
+      <div class="row">
+        <button on.click={desk.open(:advance)}><Icon name={icons.plus}/>"New advance"</button>
+      </div>
+    </header>
+    <div class="card">
+      <data_table.Table
+        table={@table}
+        label="Advances and paydays"
+        empty="Nothing has been paid yet."
+      >
+        view cell(line, field) {
+          payout = books.season.payouts.get(line.first) else return
+          match field {
+            "what" => "{payout.occasion.title()}"
+            "day" => "{locale.date(line.day)}"
+            "to" => if payout.occasion is :advance {
+              "{books.season.name_of(payout.farm)}"
+            } else {
+              "{line.farmers.with_noun("farmer", "farmers")}"
+            }
+            else => <strong>{pesos(line.pesos)}</strong>
+          }
+        }
+      </data_table.Table>
+      if @table.page_count > 1 { <data_table.Footer table={@table}/> }
+    </div>
+  </main>
+}
