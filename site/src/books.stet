@@ -8,6 +8,7 @@ import ./desk
 import ./rules/balances { balances_of }
 import ./rules/example { example_season }
 import ./rules/lots { Reason }
+import ./rules/paydays { payday_for }
 import ./rules/season { Action, Journal, Season, replay }
 import ./rules/taking_back
 import ./unread
@@ -22,6 +23,7 @@ var history = undo.History<Journal>.new(max_steps: 50)
 pub live season = @store.value
 pub live board = @season.board
 pub live balances = balances_of(@season)
+pub live owed = payday_for(@season, :one, []).amounts
 pub live farmer_names = in_order(@season.suppliers())
 pub live known_names = in_order(Set.of(@farmer_names + paid_names(@season)).keys())
 pub live has_own_work = Journal { ..@season.journal, old_entries: 0 } != example_season().journal

@@ -4,6 +4,7 @@ import widgets/toasts
 import ./books
 import ./rules/losses { Allowances, Work }
 import ./rules/lots { Lot }
+import ./rules/paydays { Amount }
 import ./rules/shares { FarmId }
 
 // Something that a person can do with one lot.
@@ -13,6 +14,7 @@ pub type Task = weigh(Work) | explain | sell | split | combine | inspect | cance
 pub type Form =
   | deliver
   | advance
+  | payday(owed: List<Amount>)
   | new_season
   | season_files
   | allowances(Allowances)
@@ -44,6 +46,7 @@ pub fn close_if_stale() {
 fn changed_under(shown: Form) -> Text? {
   (what, is_same) = match shown {
     :deliver | :advance | :new_season | :season_files => return none
+    :payday(was) => ("What's owed was", books.owed == was)
     :allowances(was) => ("The allowances were", books.board.allowances == was)
     :rename(farm, was) => ("The name was", books.season.farmers.get(Int(farm)) == was)
     :take_back(lot) => ("The last entry was", books.just_held == lot)

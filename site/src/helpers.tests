@@ -90,3 +90,15 @@ pub fn advance(tab: BrowserTab, farmer: Str, amount: Str, day: Str? = none) {
   if day is some(chosen) { tab.type("Date", chosen) }
   tab.click("Record the advance")
 }
+
+pub fn begin_payday(tab: BrowserTab) {
+  tab.click("Paydays")
+  tab.click("New payday")
+}
+
+// Records the payday in the open form, and returns the amounts that it showed, and their total.
+pub fn record_payday(tab: BrowserTab) -> List<Text> {
+  shown = rows(tab, "dialog") + tab.texts(css("dialog .preview strong"))
+  tab.click("Record the payday")
+  shown
+}

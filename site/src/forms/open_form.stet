@@ -9,6 +9,7 @@ import ./combine { CombineForm }
 import ./deliver { DeliverForm }
 import ./explain { ExplainForm }
 import ./new_season { NewSeasonForm }
+import ./payday { PaydayForm }
 import ./rename { RenameForm }
 import ./season_files { SeasonFiles }
 import ./sell { SellForm }
@@ -21,6 +22,7 @@ pub view OpenForm() {
     match open {
       :deliver => <DeliverForm/>
       :advance => <AdvanceForm/>
+      :payday(_) => <PaydayForm/>
       :new_season => <NewSeasonForm/>
       :season_files => <SeasonFiles/>
       :allowances(_) => <AllowancesForm/>

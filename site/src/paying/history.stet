@@ -46,6 +46,9 @@ pub view PaydaysScreen() {
       </hgroup>
       <div class="row">
         <button on.click={desk.open(:advance)}><Icon name={icons.plus}/>"New advance"</button>
+        <button class="primary" on.click={desk.open(:payday(books.owed))}>
+          <Icon name={icons.banknote}/>"New payday"
+        </button>
       </div>
     </header>
     <div class="card">

@@ -1,0 +1,108 @@
+import json
+import test_tabs { css, open_tab }
+import ../helpers { advance, balances, begin_payday, open_season, record_payday, rows, sell }
+import ../rules/three_farmers { graded, paid, sold }
+
+with test_tabs
+
+const nobody = "A payday needs at least one farmer who would get something."
+
+test "a payday pays those who are owed, and another is then refused" {
+  set_time_limit(2m)
+  tab = open_season(graded(), "/")
+  advance(tab, "Ana", "500,000")
+  advance(tab, "Caro", "700.000")
+  tab.click("Board")
+  sell(tab, 1, "3000000")
+  begin_payday(tab)
+  expect record_payday(tab)
+    == ["Ana | $1,000,000 | $1,000,000", "Bea | $900,000 | $900,000", "$1,900,000"]
+  expect rows(tab, "main")[0] == "Payday 1 | Mar 1, 2027 | 2 farmers | $1,900,000"
+
+  begin_payday(tab)
+  tab.click("Record the payday")
+  expect tab.is_visible("Nobody is owed anything.") and tab.is_visible(nobody)
+  tab.click("Cancel")
+  expect balances(tab).last() == "All $3,000,000 $3,100,000 $0 $100,000"
+}
+
+test "a payday is in multiples, can leave a farmer out, and leaves the rest owed" {
+  set_time_limit(2m)
+  tab = open_season(paid(), "/")
+  sell(tab, 4, "412.340")
+  begin_payday(tab)
+  tab.type("In multiples of", "$1,000")
+  tab.click("Pay Bea")
+  expect tab.texts(css("dialog h2")) == ["Payday 2"]
+  expect record_payday(tab) == ["Ana | $206,170 | $206,000", "Bea | $123,702 | Nothing", "$206,000"]
+
+  begin_payday(tab)
+  tab.type("In multiples of", "$50")
+  expect record_payday(tab) == ["Ana | $170 | $150", "Bea | $123,702 | $123,700", "$123,850"]
+
+  begin_payday(tab)
+  tab.type("In multiples of", "$50")
+  expect record_payday(tab) == ["Ana | $20 | Nothing", "Bea | $2 | Nothing", "$0"]
+  expect tab.is_visible(nobody)
+  tab.click("Cancel")
+  expect balances(tab)[..3] == [
+    "Ana $1,706,170 $1,706,150 $20 $0",
+    "Bea $1,023,702 $1,023,700 $2 $0",
+    "Caro $682,468 $700,000 $0 $17,532",
+  ]
+}
+
+test "the form lists the farmers by name, and one who's ticked again is paid" {
+  tab = open_tab("/")
+  begin_payday(tab)
+  for name in ["Hernán Muñoz", "Nubia Cuéllar", "Hernán Muñoz"] { tab.click("Pay {name}") }
+  expect record_payday(tab) == [
+    "Amparo Quintero | $3,629,096 | $3,629,096",
+    "Hernán Muñoz | $4,412,779 | $4,412,779",
+    "Jairo Perdomo | $1,833,477 | $1,833,477",
+    "Luz Marina Ortiz | $6,785,308 | $6,785,308",
+    "Nubia Cuéllar | $2,239,090 | Nothing",
+    "$16,660,660",
+  ]
+}
+
+test "a payday can't be dated tomorrow, and one dated before the sale still pays what's owed now" {
+  tab = open_season(sold(), "/")
+  begin_payday(tab)
+  tab.type("Date", "2027-03-02")
+  tab.click("Record the payday")
+  expect tab.texts(css("dialog .alert")) == ["That day hasn't come yet."]
+  tab.type("Date", "2026-10-01")
+  tab.click("Record the payday")
+  expect rows(tab, "main")[2..] == ["Payday 1 | Oct 1, 2026 | 2 farmers | $1,900,000"]
+}
+
+test "a payday that's open in two tabs is recorded once, and the second form says why it closed" {
+  first = open_season(sold(), "/")
+  second = open_tab("/")
+  for tab in [first, second] { begin_payday(tab) }
+  first.double_click("Record the payday")
+  expect second.count(css("dialog")) == 0
+  expect second.is_visible("What's owed was changed in another tab, so the form has closed.")
+  expect rows(second, "main").count(row => row.starts_with("Payday")) == 1
+  expect balances(second).last() == "All $3,000,000 $3,100,000 $0 $100,000"
+}
+
+test "a tab that hasn't yet heard of a payday can't pay it again" {
+  tab = open_season(sold(), "/")
+  begin_payday(tab)
+  tab.store(:unsent, "coffee-season", json.encode(paid()), is_heard: false)
+  tab.click("Record the payday")
+  expect tab.is_visible("What's owed has changed since this payday was worked out.")
+  tab.reload()
+  expect balances(tab).last() == "All $3,000,000 $3,100,000 $0 $100,000"
+}
+
+test "the form stays open, as it was, when another tab changes nothing that's owed" {
+  first = open_season(sold(), "/")
+  begin_payday(first)
+  first.click("Pay Ana")
+  advance(open_tab("/"), "Caro", "5")
+  expect record_payday(first)
+    == ["Ana | $1,000,000 | Nothing", "Bea | $900,000 | $900,000", "$900,000"]
+}
