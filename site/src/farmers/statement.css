@@ -17,25 +17,19 @@
 }
 
 header {
-  display: flex;
-  flex-wrap: wrap;
-  align-items: end;
-  justify-content: space-between;
-  gap: 0.75rem 2rem;
+  display: grid;
+  gap: 1rem;
   padding-bottom: 1rem;
   border-bottom: 3px double var(--input);
 }
 
 h1 { font-size: 2.2rem; overflow-wrap: anywhere }
 p { margin: 0 }
-.earned span { display: block; color: var(--muted-foreground) }
-
-.earned strong {
-  color: var(--primary-text);
-  font-family: var(--font-heading);
-  font-size: 2.2rem;
-  line-height: 1.15;
-}
+.standing { display: flex; flex-wrap: wrap; gap: 0.75rem 3rem }
+.standing span, .standing small { display: block; color: var(--muted-foreground) }
+.standing strong { font-family: var(--font-heading); font-size: 1.9rem; line-height: 1.15 }
+.owed strong { color: var(--primary-text) }
+.ahead strong { color: var(--warning) }
 
 .outcome { display: grid; gap: 0.75rem }
 .statement :global(h2) { margin: 0 0 0.4rem; font-size: 1.3rem; break-after: avoid }

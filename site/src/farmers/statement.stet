@@ -5,13 +5,14 @@ import ../desk
 import ../parts/figures { kg, pesos }
 import ../parts/weight_bar { Slice, WeightBar }
 import ../rules/account { Account, account_of }
+import ../rules/balances { Balance }
 import ../rules/shares { FarmId }
-import ./tables { Tables }
+import ./payout_table { PayoutTable }
+import ./tables { Sales, Tables }
 import ./trail_chart { TrailChart }
 
 pub view Statement(farm: FarmId) {
   live name = books.season.name_of(farm)
-  live account = account_of(books.board, farm)
 
   <main class="statement-page">
     <title>"{@name} · Coffee Lot Shares"</title>
@@ -22,19 +23,44 @@ pub view Statement(farm: FarmId) {
       </button>
       <button class="primary" on.click={Window.print()}><Icon name={icons.printer}/>"Print"</button>
     </div>
-    <article class="statement card">
-      <header>
-        <hgroup><p>"Statement · {books.season.journal.title}"</p><h1>{@name}</h1></hgroup>
-        <p class="earned"><span>"Earned so far "</span><strong>{pesos(@account.earned)}</strong></p>
-      </header>
-      <Outcome account={@account}/>
-      if @account.dry > 0 { <TrailChart farm={farm}/> }
-      <Tables farm={farm}/>
-      <footer>
-        "Your share of a lot is your part of its dry weight. Each payment is that share of the proceeds, to within a peso, and a lot's payments add up exactly. Weights and shares are shown rounded, so they may not."
-      </footer>
-    </article>
+    <Paper farm={farm}/>
   </main>
+}
+
+view Paper(farm: FarmId) {
+  live account = account_of(books.board, farm)
+
+  <article class="statement card">
+    <header>
+      <hgroup>
+        <p>"Statement · {books.season.journal.title}"</p><h1>{books.season.name_of(farm)}</h1>
+      </hgroup>
+      <Standing balance={books.balances[Int(farm)]}/>
+    </header>
+    <PayoutTable farm={farm}/>
+    <Sales farm={farm}/>
+    <Outcome account={@account}/>
+    if @account.dry > 0 { <TrailChart farm={farm}/> }
+    <Tables farm={farm}/>
+    <footer>
+      "Your share of a lot is your part of its dry weight. Each payment is that share of the proceeds, to within a peso, and a lot's payments add up exactly. Weights and shares are shown rounded, so they may not."
+    </footer>
+  </article>
+}
+
+view Standing(balance: Balance) {
+  <div class="standing">
+    <p class="earned"><span>"Earned so far "</span><strong>{pesos(balance.earned)}</strong></p>
+    <p><span>"Paid "</span><strong>{pesos(balance.paid)}</strong></p>
+    if balance.ahead > 0 {
+      <p class="ahead">
+        <span>"Ahead "</span><strong>{pesos(balance.ahead)}</strong>
+        <small>" This comes out of your later earnings."</small>
+      </p>
+    } else {
+      <p class="owed"><span>"Owed "</span><strong>{pesos(balance.owed)}</strong></p>
+    }
+  </div>
 }
 
 view Outcome(account: Account) {

@@ -1,5 +1,8 @@
 import test_tabs { BoundingBox, BrowserTab, css, open_tab }
-import ../helpers { rows }
+import ../helpers { open_season, rows }
+import ../rules/paydays { payday_for }
+import ../rules/shares { FarmId }
+import ../rules/three_farmers { day, paid, pasilla }
 
 with test_tabs
 
@@ -22,6 +25,7 @@ test "the list has each farmer's totals, and leads to her statement" {
   tab.click("Edilma Rojas")
   expect tab.texts(css("h1")) == ["Edilma Rojas"]
   expect tab.is_visible("None of your coffee has been sold yet.")
+  expect tab.is_visible("You haven't been paid anything yet.")
 }
 
 test "a statement follows her deliveries into the lots that sold" {
@@ -43,6 +47,39 @@ test "a statement follows her deliveries into the lots that sold" {
     "Lot 6 | Nov 6, 2026 | 186.0 kg | 45.0% | 102.3 kg",
     "Lot 16 | Dec 11, 2026 | 228.0 kg | 45.5% | 124.3 kg",
   ]
+}
+
+test "a statement leads with what she has earned and been paid, and lists each time she was" {
+  var season = paid()
+  later = day.plus_days(7) else day
+  season.record(later, :sell(pasilla, "Mill", 412_340))
+  season.record(later, :payday(payday_for(season, :thousand, [FarmId(1)])))
+  season.record(later, :payday(payday_for(season, :fifty, [])))
+
+  tab = open_season(season, "/?view=farmers&farm=0")
+  expect tab.texts(css(".standing p"))
+    == ["Earned so far $1,706,170", "Paid $1,706,150", "Owed $20"]
+  expect rows(tab, ".payouts") == [
+    "Advance | Nov 2, 2026 | $500,000",
+    "Payday 1 | Nov 2, 2026 | $1,000,000",
+    "Payday 2 | Nov 9, 2026 | $206,000",
+    "Payday 3 | Nov 9, 2026 | $150",
+  ]
+  expect tab.texts(css(".statement h2")) == [
+    "Advances and paydays",
+    "Lots that sold",
+    "Your coffee's trail",
+    "Still in process",
+    "Deliveries",
+  ]
+
+  tab.visit("/?view=farmers&farm=2")
+  expect tab.texts(css(".standing p")) == [
+    "Earned so far $682,468",
+    "Paid $700,000",
+    "Ahead $17,532 This comes out of your later earnings.",
+  ]
+  expect rows(tab, ".payouts") == ["Advance | Nov 2, 2026 | $700,000"]
 }
 
 test "a name can be corrected, but not to another farmer's, and Undo follows across screens" {

@@ -71,24 +71,26 @@ const delivery_columns: List<Column> = [
   column("dry", "Dry weight", sortable: false),
 ]
 
-pub view Tables(farm: FarmId) {
-  live holding = books.board.lots.filter(lot => lot.holds_for(farm) > 0)
-  live changes = books.season.changes.filter(change => change.concerns(books.board, farm))
-
+pub view Sales(farm: FarmId) {
   <Lines
     title="Lots that sold"
     class="sales"
     farm={farm}
     columns={sale_columns}
-    lots={@holding.filter(lot => lot.stage == :sold)}
+    lots={books.board.lots.filter(lot => lot.stage == :sold and lot.holds_for(farm) > 0)}
     empty="None of your coffee has been sold yet."
   />
+}
+
+pub view Tables(farm: FarmId) {
+  live changes = books.season.changes.filter(change => change.concerns(books.board, farm))
+
   <Lines
     title="Still in process"
     class="waiting"
     farm={farm}
     columns={waiting_columns}
-    lots={@holding.filter(lot => lot.stage != :sold)}
+    lots={books.board.lots.filter(lot => lot.stage != :sold and lot.holds_for(farm) > 0)}
     empty="None of your coffee is waiting."
   />
   <Lines

@@ -12,6 +12,8 @@ test "an advance to a new name adds a farmer, whose later delivery is hers" {
     == "Dora | 0.0 kg | 0.0 kg | 0.0 kg | 0.0 kg | $0 | $250,000 | $0 | $250,000"
   tab.click("Dora")
   expect tab.texts(css("h1")) == ["Dora"]
+  expect tab.texts(css(".ahead strong")) == ["$250,000"]
+  expect rows(tab, ".payouts") == ["Advance | Mar 1, 2027 | $250,000"]
 
   tab.click("Board")
   deliver(tab, "dora", "10", "50")
