@@ -15,6 +15,7 @@ import ./forms/open_form { OpenForm }
 import ./losses/log { LossesScreen }
 import ./parts/unread_notice { UnreadNotice }
 import ./paying/history { PaydaysScreen }
+import ./paying/sheet { PaydayScreen }
 import ./unread
 
 // The text of a season that couldn't be read is discarded only after a yes.
@@ -32,6 +33,7 @@ table Section | label: Str | icon: icons.Drawing {
 
 live section = Section.from_name(router.query("view") else "") else :board
 live farm = books.season.farms().first_where(farm => router.query("farm") == "{Int(farm)}")
+live payday = router.query("payday")?.to_int()
 
 type Shortcut = deliver | undo | redo
 
@@ -95,7 +97,11 @@ view Page() {
     <UnreadNotice/>
     match @section {
       :board => <BoardScreen/>
-      :paydays => <PaydaysScreen/>
+      :paydays => if @payday is some(number) and books.season.has_payday(number) {
+        <PaydayScreen key={number} number={number}/>
+      } else {
+        <PaydaysScreen/>
+      }
       :losses => <LossesScreen/>
       :farmers => if @farm is some(farm) {
         <Statement key={farm} farm={farm}/>

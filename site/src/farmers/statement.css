@@ -38,4 +38,6 @@ footer { color: var(--muted-foreground); font-size: 0.85rem }
 @media print {
   .controls { display: none }
   .statement-page, .statement { padding: 0; border: 0 }
+  .statement-page { display: block }
+  .statement + .statement { break-before: page }
 }

@@ -27,6 +27,22 @@ pub view Statement(farm: FarmId) {
   </main>
 }
 
+// The statements of a payday's farmers, to print in one go.
+pub view PaydayStatements(number: Int, farms: [FarmId]) {
+  <main class="statement-page">
+    <title>"Payday {number}, statements · Coffee Lot Shares"</title>
+    <div class="row controls">
+      <a class="button ghost" href="?view=paydays&payday={number}">
+        <Icon name={icons.arrow_left}/>"Payday {number}"
+      </a>
+      <button class="primary end" on.click={Window.print()}>
+        <Icon name={icons.printer}/>"Print {farms.size.with_noun("statement", "statements")}"
+      </button>
+    </div>
+    for farm in farms key farm { <Paper farm={farm}/> }
+  </main>
+}
+
 view Paper(farm: FarmId) {
   live account = account_of(books.board, farm)
 

@@ -60,7 +60,12 @@ pub view PaydaysScreen() {
         view cell(line, field) {
           payout = books.season.payouts.get(line.first) else return
           match field {
-            "what" => "{payout.occasion.title()}"
+            "what" => match payout.occasion {
+              :advance => "Advance"
+              :payday(number) => <a class="row-link" href="?view=paydays&payday={number}">
+                "Payday {number}"
+              </a>
+            }
             "day" => "{locale.date(line.day)}"
             "to" => if payout.occasion is :advance {
               "{books.season.name_of(payout.farm)}"

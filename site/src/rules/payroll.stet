@@ -1,7 +1,8 @@
-// The payments for a whole season, as a spreadsheet for whoever pays them out.
+// Spreadsheets: the payments by lot for a whole season, and what one payday handed over.
 import csv
 import ./board { Board }
 import ./lots { Lot, LotId }
+import ./payouts { Payout }
 import ./season { Season }
 import ./shares { FarmId, Shares }
 
@@ -79,6 +80,18 @@ pub fn payments_csv(season: Season) -> Text {
     ])
   }
 
-  // Excel needs this mark to read accents.
-  "\u{feff}{sheet.take_text()}"
+  for_excel(sheet.take_text())
 }
+
+pub fn payday_csv(season: Season, number: Int, payouts: [Payout]) -> Text {
+  var sheet = csv.Writer.for_people(',', [:general, :general, :words, :general])
+  sheet.write_row(["Payday", "Date", "Farmer", "Pesos"])
+  for payout in payouts {
+    sheet.write_row(["{number}", "{payout.day}", season.name_of(payout.farm), "{payout.pesos}"])
+  }
+
+  for_excel(sheet.take_text())
+}
+
+// Excel needs this mark to read accents.
+fn for_excel(text: Str) -> Text { "\u{feff}{text}" }

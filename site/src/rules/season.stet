@@ -110,6 +110,10 @@ pub fn Season.suppliers(self) -> List<Text> {
   @farms().filter(farm => farms.has(farm)).map(farm => @name_of(farm))
 }
 
+pub fn Season.has_payday(self, number: Int) -> Bool {
+  @payouts.any(payout => payout.occasion == :payday(number))
+}
+
 // Fails with a Refusal if the action isn't allowed now, and then records nothing.
 pub fn Season.record(edit self, day: time.Date, action: Action, reason: Reason? = none) {
   claim succeeds == (recording.is_allowed(old self, action) and recording.is_signed(action, reason))

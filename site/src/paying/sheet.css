@@ -1,0 +1,34 @@
+.sheet-page {
+  display: grid;
+  grid-template-columns: minmax(0, 1fr);
+  align-content: start;
+  gap: 0.75rem;
+  width: 100%;
+  max-width: 56rem;
+  margin: 0 auto;
+  padding: 1rem 1rem 3rem;
+}
+
+.payday { padding: clamp(1rem, 4vw, 2.5rem) }
+
+header {
+  display: flex;
+  flex-wrap: wrap;
+  align-items: end;
+  justify-content: space-between;
+  gap: 0.75rem 2rem;
+  padding-bottom: 1rem;
+  border-bottom: 3px double var(--input);
+}
+
+h1 { font-size: 2.2rem }
+p { margin: 0 }
+.day, .total { font-family: var(--font-heading); font-size: 1.3rem }
+.total { padding-top: 1rem; border-top: 3px double var(--input); break-before: avoid }
+.payday :global(td) { height: 3.25rem }
+.payday :global(td.signature) { width: 45% }
+
+@media print {
+  .controls { display: none }
+  .sheet-page, .payday { display: block; max-width: none; padding: 0; border: 0 }
+}

@@ -1,0 +1,88 @@
+// One payday's sheet, which is made to be printed and signed.
+import fields
+import icons { Icon }
+import locale
+import router
+import extra/data_table { Column, column }
+import ../books
+import ../farmers/statement { PaydayStatements }
+import ../parts/download { download }
+import ../parts/figures { pesos }
+import ../rules/payouts { Payout }
+import ../rules/payroll { payday_csv }
+import ../rules/season { Season }
+
+// `at` is its payout's position in the season's.
+data Line { at: Int, name: Text, pesos: Int }
+pub Line is fields.Fields
+
+const columns: List<Column> = [
+  column("name", "Farmer", sortable: false, cell_class: "wrap"),
+  column("pesos", "Amount", sortable: false),
+  column("signature", "Signature", cell_class: "signature", has_data: false),
+]
+
+fn lines_for(season: Season, number: Int) -> List<Line> {
+  var lines = List<Line>()
+  for at, payout in season.payouts {
+    if payout.occasion == :payday(number) {
+      lines.push(Line { at, name: season.name_of(payout.farm), pesos: payout.pesos })
+    }
+  }
+
+  locale.sort_by(edit lines, line => line.name)
+  lines
+}
+
+pub view PaydayScreen(number: Int) {
+  live lines = lines_for(books.season, number)
+  live payouts = @lines.map(line => books.season.payouts[line.at])
+
+  if router.query("show") == "statements" {
+    <PaydayStatements number={number} farms={@payouts.map(payout => payout.farm)}/>
+  } else {
+    <Sheet number={number} lines={@lines} payouts={@payouts}/>
+  }
+}
+
+view Sheet(number: Int, lines: List<Line>, payouts: [Payout]) {
+  live table = data_table.table(lines, line => "{line.at}", columns, query: data_table.Query {
+    page_size: 10_000,
+  })
+
+  fn download_rows() {
+    download("payday-{number}", "csv", payday_csv(books.season, number, payouts))
+  }
+
+  <main class="sheet-page">
+    <title>"Payday {number} · Coffee Lot Shares"</title>
+    <div class="row controls">
+      <a class="button ghost" href="?view=paydays"><Icon name={icons.arrow_left}/>"All paydays"</a>
+      <button class="ghost end" on.click={download_rows()}>
+        <Icon name={icons.sheet}/>"Download the spreadsheet"
+      </button>
+      <a class="button ghost" href="?view=paydays&payday={number}&show=statements">
+        <Icon name={icons.files}/>"Print the statements"
+      </a>
+      <button class="primary" on.click={Window.print()}>
+        <Icon name={icons.printer}/>"Print the sheet"
+      </button>
+    </div>
+    <article class="payday card">
+      <header>
+        <hgroup><p>{books.season.journal.title}</p><h1>"Payday {number}"</h1></hgroup>
+        if payouts.first() is some(payout) { <p class="day">{locale.date(payout.day)}</p> }
+      </header>
+      <data_table.Table table={@table} label="Payday {number}" cards={false}>
+        view cell(line, field) {
+          match field {
+            "name" => "{line.name}"
+            "pesos" => <strong>{pesos(line.pesos)}</strong>
+            else => ""
+          }
+        }
+      </data_table.Table>
+      <p class="total">"Total "<strong>{pesos(payouts.sum(payout => payout.pesos))}</strong></p>
+    </article>
+  </main>
+}
