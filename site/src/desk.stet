@@ -5,6 +5,7 @@ import ./books
 import ./rules/losses { Allowances, Work }
 import ./rules/lots { Lot }
 import ./rules/paydays { Amount }
+import ./rules/payouts { Payout }
 import ./rules/shares { FarmId }
 
 // Something that a person can do with one lot.
@@ -19,6 +20,7 @@ pub type Form =
   | season_files
   | allowances(Allowances)
   | rename(FarmId, Text)
+  | void(Size, Payout)
   | take_back(Lot)
   | about(Lot, Task)
 
@@ -49,6 +51,7 @@ fn changed_under(shown: Form) -> Text? {
     :payday(was) => ("What's owed was", books.owed == was)
     :allowances(was) => ("The allowances were", books.board.allowances == was)
     :rename(farm, was) => ("The name was", books.season.farmers.get(Int(farm)) == was)
+    :void(at, was) => ("That amount was", books.season.payouts.get(at) == was)
     :take_back(lot) => ("The last entry was", books.just_held == lot)
     :about(lot, _) => ("Lot {lot.tag} was", books.board.lots.get(lot.id) == lot)
   }

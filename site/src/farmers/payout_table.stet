@@ -4,7 +4,7 @@ import locale
 import time
 import extra/data_table { Column, column }
 import ../books
-import ../parts/figures { pesos }
+import ../parts/payout_marks { PayoutAmount }
 import ../rules/payouts { Payout }
 import ../rules/shares { FarmId }
 
@@ -38,7 +38,7 @@ pub view PayoutTable(farm: FarmId) {
           match field {
             "what" => "{line.what}"
             "day" => "{locale.date(line.day)}"
-            else => <strong>{pesos(line.pesos)}</strong>
+            else => if @hers.get(line.index) is some(payout) { <PayoutAmount payout={payout}/> }
           }
         }
       </data_table.Table>

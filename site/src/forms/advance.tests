@@ -56,11 +56,11 @@ test "advances and paydays are listed by date from the newest, and an advance st
   advance(tab, "Bea", "20")
   advance(tab, "Bea", "10", day: "2026-10-05")
   expect rows(tab, "main") == [
-    "Advance | Mar 1, 2027 | Bea | $20",
-    "Payday 1 | Nov 2, 2026 | 2 farmers | $1,900,000",
-    "Advance | Nov 2, 2026 | Caro | $700,000",
-    "Advance | Nov 2, 2026 | Ana | $500,000",
-    "Advance | Oct 5, 2026 | Bea | $10",
+    "Advance | Mar 1, 2027 | Bea | $20 | Void…",
+    "Payday 1 | Nov 2, 2026 | 2 farmers | $1,900,000 | ",
+    "Advance | Nov 2, 2026 | Caro | $700,000 | Void…",
+    "Advance | Nov 2, 2026 | Ana | $500,000 | Void…",
+    "Advance | Oct 5, 2026 | Bea | $10 | Void…",
   ]
   expect tab.is_visible("The farmers have been paid $3,100,030 in all.")
 }

@@ -15,6 +15,7 @@ import ./season_files { SeasonFiles }
 import ./sell { SellForm }
 import ./split { SplitForm }
 import ./take_back { TakeBackForm }
+import ./void { VoidForm }
 import ./weigh { WeighForm }
 
 pub view OpenForm() {
@@ -27,6 +28,7 @@ pub view OpenForm() {
       :season_files => <SeasonFiles/>
       :allowances(_) => <AllowancesForm/>
       :rename(farm, _) => <RenameForm key={farm} farm={farm}/>
+      :void(at, payout) => <VoidForm key={at} at={at} payout={payout}/>
       :take_back(lot) => <TakeBackForm lot={lot}/>
       :about(lot, task) => <LotForm key={(lot.id, task)} lot={lot} task={task}/>
     }

@@ -17,7 +17,7 @@ test "a payday pays those who are owed, and another is then refused" {
   begin_payday(tab)
   expect record_payday(tab)
     == ["Ana | $1,000,000 | $1,000,000", "Bea | $900,000 | $900,000", "$1,900,000"]
-  expect rows(tab, "main")[0] == "Payday 1 | Mar 1, 2027 | 2 farmers | $1,900,000"
+  expect rows(tab, "main")[0] == "Payday 1 | Mar 1, 2027 | 2 farmers | $1,900,000 | "
 
   begin_payday(tab)
   tab.click("Record the payday")
@@ -74,7 +74,7 @@ test "a payday can't be dated tomorrow, and one dated before the sale still pays
   expect tab.texts(css("dialog .alert")) == ["That day hasn't come yet."]
   tab.type("Date", "2026-10-01")
   tab.click("Record the payday")
-  expect rows(tab, "main")[2..] == ["Payday 1 | Oct 1, 2026 | 2 farmers | $1,900,000"]
+  expect rows(tab, "main")[2..] == ["Payday 1 | Oct 1, 2026 | 2 farmers | $1,900,000 | "]
 }
 
 test "a payday that's open in two tabs is recorded once, and the second form says why it closed" {

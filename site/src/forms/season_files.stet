@@ -89,6 +89,7 @@ fn describe(action: Action) -> Text {
     :rename(_, _) => "a corrected name"
     :advance(farmer, _) => "an advance to {farmer}"
     :payday(payday) => "payday {payday.number}"
+    :void(_, reason) => "a void by {reason.by}"
   }
 }
 

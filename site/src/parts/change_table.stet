@@ -1,4 +1,4 @@
-// Canceled deliveries, corrected sales and changes of allowances, from the newest.
+// The changes to what was settled before, from the newest.
 import fields
 import locale
 import time
@@ -6,6 +6,7 @@ import extra/data_table { Column, column }
 import ../books
 import ../rules/changes { Change, Changed }
 import ../rules/losses { Work }
+import ../rules/payouts { Occasion }
 import ../rules/season { Season }
 import ../rules/shares { FarmId }
 import ./figures { kg, percent, pesos }
@@ -69,8 +70,11 @@ fn describe(season: Season, what: Changed) -> Text {
     }
     :corrected(id, _, _) => "Corrected sale: {season.board.lots[id].title()}"
     :allowances(_, _) => "Changed allowances"
+    :voided(payout) => "Voided for {season.name_of(payout.farm)}: {dated(payout.occasion, payout.day)}"
   }
 }
+
+fn dated(occasion: Occasion, day: time.Date) -> Text { "{occasion.title()}, {locale.date(day)}" }
 
 // Each figure that changed, as in "Drying: 2.0% to 3.0%".
 fn figures_of(season: Season, what: Changed, farm: FarmId?) -> List<Text> {
@@ -91,6 +95,7 @@ fn figures_of(season: Season, what: Changed, farm: FarmId?) -> List<Text> {
 
       figures.push(("Expected husk", percent(was.husk), percent(now.husk)))
     }
+    :voided(payout) => figures.push(("Amount", pesos(payout.pesos), pesos(0)))
   }
 
   figures.filter(((_, was, now)) => was != now).map(((name, was, now)) => "{name}: {was} to {now}")

@@ -7,10 +7,11 @@ import extra/data_table { Column, column }
 import ../books
 import ../desk
 import ../parts/figures { pesos }
+import ../parts/payout_marks { PayoutAmount, VoidButton }
 import ../rules/payouts { Payout }
 
 // An advance or a whole payday. `first` is the position of its first payout.
-data Line { first: Int, day: time.Date, farmers: Int, pesos: Int }
+data Line { first: Size, day: time.Date, farmers: Int = 0, voids: Int = 0, pesos: Int = 0 }
 pub Line is fields.Fields
 
 const columns: List<Column> = [
@@ -18,16 +19,17 @@ const columns: List<Column> = [
   column("day", "Date", sortable: false),
   column("to", "To", cell_class: "wrap", has_data: false),
   column("pesos", "Amount", sortable: false),
+  data_table.actions_column("Void", width: 96),
 ]
 
 fn lines_for(payouts: [Payout]) -> List<Line> {
   var lines = List<Line>()
   for at, payout in payouts {
     goes_on = at > 0 and payout.occasion is :payday(_) and payouts[at - 1].occasion == payout.occasion
-    if not goes_on { lines.push(Line { first: at, day: payout.day, farmers: 0, pesos: 0 }) }
+    if not goes_on { lines.push(Line { first: at, day: payout.day }) }
     edit line = lines[lines.size - 1]
-    line.farmers += 1
-    line.pesos += payout.pesos
+    if payout.voided is none { line.farmers += 1 } else { line.voids += 1 }
+    line.pesos += payout.counted()
   }
 
   lines.sorted_by(line => line.day).reversed()
@@ -71,8 +73,14 @@ pub view PaydaysScreen() {
               "{books.season.name_of(payout.farm)}"
             } else {
               "{line.farmers.with_noun("farmer", "farmers")}"
+              if line.voids > 0 { ", and {line.voids} void" }
             }
-            else => <strong>{pesos(line.pesos)}</strong>
+            "pesos" => if payout.occasion is :advance {
+              <PayoutAmount payout={payout}/>
+            } else {
+              <strong>{pesos(line.pesos)}</strong>
+            }
+            else => if payout.occasion is :advance { <VoidButton at={line.first} payout={payout}/> }
           }
         }
       </data_table.Table>

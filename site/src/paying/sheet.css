@@ -26,9 +26,9 @@ p { margin: 0 }
 .day, .total { font-family: var(--font-heading); font-size: 1.3rem }
 .total { padding-top: 1rem; border-top: 3px double var(--input); break-before: avoid }
 .payday :global(td) { height: 3.25rem }
-.payday :global(td.signature) { width: 45% }
+.payday :global(td.signature) { width: 45%; text-align: end }
 
 @media print {
-  .controls { display: none }
+  .controls, .payday :global(button) { display: none }
   .sheet-page, .payday { display: block; max-width: none; padding: 0; border: 0 }
 }

@@ -8,12 +8,13 @@ import ../books
 import ../farmers/statement { PaydayStatements }
 import ../parts/download { download }
 import ../parts/figures { pesos }
+import ../parts/payout_marks { PayoutAmount, VoidButton }
 import ../rules/payouts { Payout }
 import ../rules/payroll { payday_csv }
 import ../rules/season { Season }
 
 // `at` is its payout's position in the season's.
-data Line { at: Int, name: Text, pesos: Int }
+data Line { at: Size, name: Text, pesos: Int }
 pub Line is fields.Fields
 
 const columns: List<Column> = [
@@ -75,14 +76,15 @@ view Sheet(number: Int, lines: List<Line>, payouts: [Payout]) {
       </header>
       <data_table.Table table={@table} label="Payday {number}" cards={false}>
         view cell(line, field) {
+          payout = books.season.payouts.get(line.at) else return
           match field {
             "name" => "{line.name}"
-            "pesos" => <strong>{pesos(line.pesos)}</strong>
-            else => ""
+            "pesos" => <PayoutAmount payout={payout}/>
+            else => <VoidButton at={line.at} payout={payout}/>
           }
         }
       </data_table.Table>
-      <p class="total">"Total "<strong>{pesos(payouts.sum(payout => payout.pesos))}</strong></p>
+      <p class="total">"Total "<strong>{pesos(payouts.sum(payout => payout.counted()))}</strong></p>
     </article>
   </main>
 }

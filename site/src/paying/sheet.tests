@@ -58,11 +58,12 @@ test "a payday has its names as they're spelled now, in order, and none runs as 
 test "on paper, a sheet has room for each signature and no buttons" {
   tab = open_season(paid(), "/?view=paydays&payday=1")
   tab.resize(700, 1000)
-  expect tab.is_visible("Print the sheet")
+  buttons = ["Print the sheet", "Void $900,000 to Bea"]
+  expect buttons.all(button => tab.is_visible(button))
   tab.set_printing(true)
   rooms = tab.bounding_boxes(css("td.signature"))
   expect rooms.size == 2 and rooms.all(room => room.width > 250.0 and room.height > 45.0)
-  expect not tab.is_visible("Print the sheet")
+  expect not buttons.any(button => tab.is_visible(button))
 }
 
 test "an address with no such payday shows the list" {

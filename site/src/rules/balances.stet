@@ -44,7 +44,7 @@ fn sums_of(payouts: [Payout]) -> Map<FarmId, Int> {
   claim every farm: FarmId { (result.get(farm) else 0) == paid_to(payouts, farm) }
 
   var paid = Map<FarmId, Int>()
-  for payout in payouts { paid.get_or_insert(payout.farm, 0) += payout.pesos }
+  for payout in payouts { paid.get_or_insert(payout.farm, 0) += payout.counted() }
   paid
 }
 

@@ -26,6 +26,8 @@ pub table Refusal | message: Str {
   name_taken      | "Another farmer already has that name."
   nobody_to_pay   | "A payday needs at least one farmer who would get something."
   not_owed        | "What's owed has changed since this payday was worked out."
+  no_such_payout  | "There's no such advance or payday amount."
+  already_void    | "That amount is void already."
 }
 
 // A held step that was put down to a wrong reading. It stays on record, but changed nothing.

@@ -4,17 +4,20 @@ import time
 import ./board { Board }
 import ./losses { Allowances }
 import ./lots { LotId, Reason, Sale }
+import ./payouts { Payout }
 import ./shares { FarmId }
 
 pub type Changed =
   | canceled(lot: LotId)
   | corrected(lot: LotId, was: Sale, now: Sale)
   | allowances(was: Allowances, now: Allowances)
+  | voided(Payout)
 
 // Only one from before reasons were asked for has none.
 pub data Change { day: time.Date, what: Changed, reason: Reason? }
 
-// Whether it's about a lot that had some of this farm's coffee.
+// Whether it's about this farm's money, or a lot that had some of its coffee.
 pub fn Change.concerns(self, board: Board, farm: FarmId) -> Bool {
+  if @what is :voided(payout) { return payout.farm == farm }
   @what is :canceled(id) | :corrected(id, _, _) and board.lots[id].coffee.dry.of(farm) > 0
 }

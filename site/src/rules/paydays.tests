@@ -1,4 +1,5 @@
 import json
+import ./lots { Reason }
 import ./three_farmers { day, paid, pasilla, sold }
 
 fn figures(payday: Payday) -> List<(Int, Int)> {
@@ -52,4 +53,14 @@ test "a file whose payday doesn't pay what was owed isn't loaded" {
   )
 
   expect json.try_decode<Season>(saved.replace(was, now)) is none
+}
+
+test "an amount can be voided once, and is then owed again" {
+  var season = paid()
+  reason = Reason { by: "Marta", text: "Didn't come" }
+  season.record(day, :void(3, reason))
+  expect season.record(day, :void(3, reason)) fails Refusal.already_void
+  expect season.record(day, :void(4, reason)) fails Refusal.no_such_payout
+  expect figures(payday_for(season, :one, [])) == [(1, 900_000)]
+  expect json.try_decode<Season>(json.encode(season).replace("Didn't come", " ")) is none
 }

@@ -87,6 +87,7 @@ pub fn payday_csv(season: Season, number: Int, payouts: [Payout]) -> Text {
   var sheet = csv.Writer.for_people(',', [:general, :general, :words, :general])
   sheet.write_row(["Payday", "Date", "Farmer", "Pesos"])
   for payout in payouts {
+    if payout.voided is not none { continue }
     sheet.write_row(["{number}", "{payout.day}", season.name_of(payout.farm), "{payout.pesos}"])
   }
 

@@ -22,6 +22,7 @@ pub spec fn is_allowed(season: Season, action: Action) -> Bool {
     :correct_sale(id, _, _) => effects.is_sold(board, id)
     :rename(farm, name) => can_rename(season, farm, name)
     :payday(payday) => paydays.is_due(season, payday)
+    :void(at, _) => at < season.payouts.size and season.payouts[at].voided is none
   }
 }
 
@@ -65,7 +66,7 @@ pub spec fn did(
     :allow(allowances) => identical(now.allowances, allowances) and identical(now.lots, was.lots)
     :rename(farm, name) =>
       identical(now, was) and after.farmers == before.farmers.with_item_at(Int(farm), name)
-    :advance(_, _) | :payday(_) => identical(now, was)
+    :advance(_, _) | :payday(_) | :void(_, _) => identical(now, was)
   }
 }
 
@@ -82,12 +83,13 @@ pub spec fn did_pay(before: Season, after: Season, day: time.Date, action: Actio
         now[was.size + at]
           == Payout { day, occasion: :payday(payday.number), farm: amount.farm, pesos: amount.pesos }
       }
+    :void(at, reason) => now == was.with_item_at(at, Payout { ..was[at], voided: reason })
     else => identical(now, was)
   }
 }
 
-// Whatever an entry cancels, corrects or allows is added to the list of changes, with the reason
-// that was given and the figures on the two boards. Those already listed stay as they were.
+// Whatever an entry cancels, corrects, allows or voids is added to the list of changes, with the
+// reason that was given and the figures before and after. Those already listed stay as they were.
 pub spec fn did_list(
   before: Season,
   after: Season,
@@ -96,12 +98,14 @@ pub spec fn did_list(
   reason: Reason?,
 ) -> Bool {
   what = changed_by(before, after, action) else return identical(after.changes, before.changes)
-  identical(after.changes, before.changes + [Change { day, what, reason }])
+  given = if action is :void(_, own) { some(own) } else { reason }
+  identical(after.changes, before.changes + [Change { day, what, reason: given }])
 }
 
 spec fn changed_by(before: Season, after: Season, action: Action) -> Changed? {
   (was, now) = (before.board, after.board)
   if action is :cancel(id) { return :canceled(id) }
+  if action is :void(at, _) { return :voided(before.payouts[at]) }
   if was.allowances != now.allowances { return :allowances(was.allowances, now.allowances) }
   :correct_sale(id, _, _) = action else return none
   (:sold(first), :sold(second)) = (was.lots[id].origin, now.lots[id].origin) else return none

@@ -10,7 +10,7 @@ import ./effects
 import ./losses { Allowances, Step }
 import ./lots { Delivery, LotId, Reason, Sale, Weighing }
 import ./paydays { Payday }
-import ./payouts { Occasion, Payout, paid_to }
+import ./payouts { Occasion, Payout, keeps_payouts, paid_to }
 import ./recording
 import ./shares { FarmId }
 
@@ -28,6 +28,7 @@ pub type Action =
   | rename(farm: FarmId, farmer: Words)
   | advance(farmer: Words, pesos: Proceeds)
   | payday(Payday)
+  | void(payout: Size, reason: Reason)
 
 // Whether it changes what was settled before, and so has to say who did that and why.
 fn Action.needs_reason(self) -> Bool { self is :cancel(_) | :correct_sale(_, _, _) | :allow(_) }
@@ -74,6 +75,8 @@ pub type Season {
     and every at, entry in @journal.entries {
       at < count or recording.is_signed(entry.action, entry.reason)
     }
+  // Money that was handed over never changes, and stops counting only with a name and a reason.
+  claim every pub method { keeps_payouts(old @payouts, @payouts) }
 
 pub fn Season.new(title: Words, is_example: Bool = false) -> Season {
   Season {
@@ -195,6 +198,7 @@ fn Season.apply(edit self, entry: Entry, is_old: Bool) {
       @payouts.push(Payout { day, occasion: :advance, farm, pesos })
     }
     :payday(payday) => @pay(day, payday)
+    :void(at, reason) => @void(day, at, reason)
   }
 }
 
@@ -204,6 +208,13 @@ fn Season.pay(edit self, day: time.Date, payday: Payday) {
     occasion = Occasion.payday(payday.number)
     @payouts.push(Payout { day, occasion, farm: amount.farm, pesos: amount.pesos })
   }
+}
+
+fn Season.void(edit self, day: time.Date, at: Size, reason: Reason) {
+  payout = @payouts.get(at) else fail Refusal.no_such_payout
+  if payout.voided is not none { fail Refusal.already_void }
+  @changes.push(Change { day, what: :voided(payout), reason })
+  @payouts[at].voided = reason
 }
 
 fn Season.list_change(edit self, entry: Entry, what: Changed) {
