@@ -29,6 +29,7 @@ pub live known_names = in_order(Set.of(@farmer_names + paid_names(@season)).keys
 pub live has_own_work = Journal { ..@season.journal, old_entries: 0 } != example_season().journal
 pub live is_unreadable = @store.is_unreadable
 pub live just_held = taking_back.just_held(@season)
+pub live just_paid = taking_back.just_paid(@season)
 pub live can_undo = @history.can_undo()
 pub live can_redo = @history.can_redo()
 
@@ -73,10 +74,10 @@ pub fn open(season: Season) {
   save(season)
 }
 
-// Takes back the latest entry, even one from before the page was opened. A held weighing needs a
-// reason.
+// Takes back the latest entry, even one from before the page was opened. A held weighing, an
+// advance, a payday or a void needs a reason.
 pub fn remove_last_entry(reason: Reason? = none) {
-  journal = taking_back.without_last_entry(@season, reason)
+  journal = taking_back.without_last_entry(@season, today(), reason)
   open(replay(journal) else panic("this was a season before"))
 }
 

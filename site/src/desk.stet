@@ -22,6 +22,7 @@ pub type Form =
   | rename(FarmId, Text)
   | void(Size, Payout)
   | take_back(Lot)
+  | take_back_pay(entries: Size, List<Payout>)
   | about(Lot, Task)
 
 pub var form: Form? = none
@@ -53,6 +54,10 @@ fn changed_under(shown: Form) -> Text? {
     :rename(farm, was) => ("The name was", books.season.farmers.get(Int(farm)) == was)
     :void(at, was) => ("That amount was", books.season.payouts.get(at) == was)
     :take_back(lot) => ("The last entry was", books.just_held == lot)
+    :take_back_pay(entries, payouts) => (
+      "The last entry was",
+      books.season.journal.entries.size == entries and books.just_paid == payouts,
+    )
     :about(lot, _) => ("Lot {lot.tag} was", books.board.lots.get(lot.id) == lot)
   }
 

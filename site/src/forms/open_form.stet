@@ -14,7 +14,7 @@ import ./rename { RenameForm }
 import ./season_files { SeasonFiles }
 import ./sell { SellForm }
 import ./split { SplitForm }
-import ./take_back { TakeBackForm }
+import ./take_back { TakeBackPay, TakeBackWeighing }
 import ./void { VoidForm }
 import ./weigh { WeighForm }
 
@@ -29,7 +29,8 @@ pub view OpenForm() {
       :allowances(_) => <AllowancesForm/>
       :rename(farm, _) => <RenameForm key={farm} farm={farm}/>
       :void(at, payout) => <VoidForm key={at} at={at} payout={payout}/>
-      :take_back(lot) => <TakeBackForm lot={lot}/>
+      :take_back(lot) => <TakeBackWeighing lot={lot}/>
+      :take_back_pay(_, payouts) => <TakeBackPay payouts={payouts}/>
       :about(lot, task) => <LotForm key={(lot.id, task)} lot={lot} task={task}/>
     }
   }

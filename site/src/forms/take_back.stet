@@ -1,11 +1,40 @@
-// The form for removing a held weighing, as when it shows that an earlier entry was mistyped.
+// The form for removing an entry that has to leave a trace, as when an earlier one was mistyped.
 import ../books
 import ../desk
+import ../parts/figures { pesos }
 import ../rules/lots { Lot }
+import ../rules/payouts { Payout }
 import ./explain { ReasonFields, no_reason, reason_of }
 import ./frame { FormDialog }
 
-pub view TakeBackForm(lot: Lot) {
+pub view TakeBackWeighing(lot: Lot) {
+  <TakeBackForm
+    what="the weighing of lot {lot.tag}"
+    intro="It's held, so it stays in the log of losses with your reason."
+  />
+}
+
+pub view TakeBackPay(payouts: [Payout]) {
+  live total = pesos(payouts.sum(payout => payout.pesos))
+  live farmers = if payouts is [only] {
+    books.season.name_of(only.farm)
+  } else {
+    "{payouts.size} farmers"
+  }
+
+  live effect = if payouts[0].voided is none {
+    "no longer count as paid"
+  } else {
+    "count as paid again"
+  }
+
+  <TakeBackForm
+    what={payouts[0].last_act()}
+    intro="The {@total} to {@farmers} will {@effect}. The changes on Losses will keep this with your reason."
+  />
+}
+
+view TakeBackForm(what: Str, intro: Str) {
   var text = ""
   var by = ""
   var problem: Text? = none
@@ -17,12 +46,12 @@ pub view TakeBackForm(lot: Lot) {
     }
 
     books.remove_last_entry(reason: reason)
-    desk.finish("The reason is recorded, and the weighing of lot {lot.tag} is taken back.")
+    desk.finish("The reason is recorded, and {what} is taken back.")
   }
 
   <FormDialog
-    title="Take back the weighing of lot {lot.tag}"
-    intro="It's held, so it stays in the log of losses with your reason. Earlier entries can then be taken back too."
+    title="Take back {what}"
+    intro="{intro} Earlier entries can then be taken back too."
     accept="Take it back"
     problem={@problem}
     on.submit={submit()}

@@ -1,5 +1,8 @@
 import test_tabs { BrowserTab, css, open_tab }
-import ../helpers { cards, deliver, open_empty_board, rows, weigh }
+import ../helpers {
+  advance, balances, begin_payday, cards, deliver, open_empty_board, open_season, rows, sign, weigh,
+}
+import ../rules/three_farmers { paid }
 
 with test_tabs
 
@@ -79,4 +82,84 @@ test "Undo still brings back the season that one with a hold replaced" {
   expect phone.texts(css("h1")) == ["Test harvest"]
   phone.click("Undo")
   expect phone.texts(css("h1")) == ["Cooperativa El Mirador, main harvest"]
+}
+
+fn changes(tab: BrowserTab) -> List<Text> {
+  tab.click("Losses")
+  rows(tab, ".changes")
+}
+
+fn rename(tab: BrowserTab, farm: Int, name: Str) {
+  tab.visit("/?view=farmers&farm={farm}")
+  tab.click("Correct the name")
+  tab.type("Name", name)
+  tab.click("Save")
+}
+
+test "a payday is taken back only with a reason, stays on Losses, and keeps its number" {
+  tab = open_season(paid(), "/")
+  take_back(tab)
+  expect tab.has_text(css("dialog"), "The $1,900,000 to 2 farmers will no longer count as paid.")
+  tab.click("Take it back")
+  expect tab.is_visible("Say what happened, and give your name.")
+  sign(tab, "Wrong week")
+  expect balances(tab)[..2]
+    == ["Ana $1,500,000 $500,000 $1,000,000 $0", "Bea $900,000 $0 $900,000 $0"]
+
+  listed = "Mar 1, 2027 | Taken back: Payday 1, Nov 2, 2026 | Ana: $1,000,000 to $0 Bea: $900,000 to $0 | Marta | “Wrong week”"
+  expect changes(tab) == [listed]
+  tab.reload()
+  expect changes(tab) == [listed]
+  begin_payday(tab)
+  tab.click("Record the payday")
+  tab.reload()
+  expect tab.is_visible("Payday 2") and not tab.is_visible("Payday 1")
+  rename(tab, 0, "Zoila")
+  expect changes(tab)[0].contains("| Bea: $900,000 to $0 Zoila: $1,000,000 to $0 |")
+}
+
+test "a void that's taken back counts again, and Losses keeps both reasons in their turn" {
+  tab = open_season(paid(), "/?view=paydays&payday=1")
+  tab.click("Void $900,000 to Bea")
+  sign(tab, "Didn't come")
+  take_back(tab)
+  sign(tab, "She came late")
+  expect balances(tab)[1] == "Bea $900,000 $900,000 $0 $0"
+  tab.click("Paydays")
+  tab.click("Void $500,000 to Ana")
+  sign(tab, "Not given")
+  tab.reload()
+  expect changes(tab) == [
+    "Mar 1, 2027 | Voided for Ana: Advance, Nov 2, 2026 | Amount: $500,000 to $0 | Marta | “Not given”",
+    "Mar 1, 2027 | Void taken back: Payday 1, Nov 2, 2026 | Bea: $0 to $900,000. Marta had voided it: “Didn't come” | Marta | “She came late”",
+  ]
+}
+
+test "an advance that's taken back keeps its farmer's name, though another farmer takes her place" {
+  tab = open_empty_board()
+  deliver(tab, "Ana", "10", "50")
+  advance(tab, "Dora", "250.000")
+  advance(tab, "Ana", "7")
+  for reason in ["To reach Dora's", "To reach the delivery"] {
+    take_back(tab)
+    sign(tab, reason)
+  }
+
+  take_back(tab)
+  for name in ["Eva", "Flor"] { advance(tab, name, "1") }
+  tab.reload()
+  expect changes(tab) == [
+    "Mar 1, 2027 | Taken back: Advance, Mar 1, 2027 | Dora: $250,000 to $0 | Marta | “To reach the delivery”",
+    "Mar 1, 2027 | Taken back: Advance, Mar 1, 2027 | Ana: $7 to $0 | Marta | “To reach Dora's”",
+  ]
+}
+
+test "if two tabs set out to take back an advance that was entered twice, only one goes" {
+  first = open_empty_board()
+  for _ in 0..2 { advance(first, "Dora", "5") }
+  second = open_tab("/")
+  for tab in [first, second] { take_back(tab) }
+  sign(first, "Entered twice")
+  expect second.count(css("dialog")) == 0 and second.has_text(css("body"), "in another tab")
+  expect balances(second)[0] == "Dora $0 $5 $0 $5"
 }

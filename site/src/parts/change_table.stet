@@ -6,7 +6,7 @@ import extra/data_table { Column, column }
 import ../books
 import ../rules/changes { Change, Changed }
 import ../rules/losses { Work }
-import ../rules/payouts { Occasion }
+import ../rules/payouts { PayTakenBack, Payout }
 import ../rules/season { Season }
 import ../rules/shares { FarmId }
 import ./figures { kg, percent, pesos }
@@ -70,11 +70,15 @@ fn describe(season: Season, what: Changed) -> Text {
     }
     :corrected(id, _, _) => "Corrected sale: {season.board.lots[id].title()}"
     :allowances(_, _) => "Changed allowances"
-    :voided(payout) => "Voided for {season.name_of(payout.farm)}: {dated(payout.occasion, payout.day)}"
+    :voided(payout) => "Voided for {season.name_of(payout.farm)}: {dated(payout)}"
+    :taken_back(gone, _) => {
+      first = gone.lines[0].payout
+      if first.voided is none { "Taken back: {dated(first)}" } else { "Void taken back: {dated(first)}" }
+    }
   }
 }
 
-fn dated(occasion: Occasion, day: time.Date) -> Text { "{occasion.title()}, {locale.date(day)}" }
+fn dated(payout: Payout) -> Text { "{payout.occasion.title()}, {locale.date(payout.day)}" }
 
 // Each figure that changed, as in "Drying: 2.0% to 3.0%".
 fn figures_of(season: Season, what: Changed, farm: FarmId?) -> List<Text> {
@@ -96,7 +100,23 @@ fn figures_of(season: Season, what: Changed, farm: FarmId?) -> List<Text> {
       figures.push(("Expected husk", percent(was.husk), percent(now.husk)))
     }
     :voided(payout) => figures.push(("Amount", pesos(payout.pesos), pesos(0)))
+    :taken_back(gone, farms) => return amounts_in(season, gone, farms)
   }
 
   figures.filter(((_, was, now)) => was != now).map(((name, was, now)) => "{name}: {was} to {now}")
+}
+
+// Each farmer's amount, by name, and the reason that a void had.
+fn amounts_in(season: Season, gone: PayTakenBack, farms: Size) -> List<Text> {
+  var lines = gone.lines.map(line => {
+    is_still_there = 0 <= Int(line.payout.farm) < farms
+    (if is_still_there { season.name_of(line.payout.farm) } else { Text(line.name) }, line.payout)
+  })
+
+  locale.sort_by(edit lines, ((name, _)) => name)
+  lines.map(((name, payout)) => if payout.voided is some(given) {
+    "{name}: {pesos(0)} to {pesos(payout.pesos)}. {given.by} had voided it: “{given.text}”"
+  } else {
+    "{name}: {pesos(payout.pesos)} to {pesos(0)}"
+  })
 }

@@ -4,7 +4,7 @@ import time
 import ./board { Board }
 import ./losses { Allowances }
 import ./lots { LotId, Reason, Sale }
-import ./payouts { Payout }
+import ./payouts { PayTakenBack, Payout }
 import ./shares { FarmId }
 
 pub type Changed =
@@ -12,6 +12,8 @@ pub type Changed =
   | corrected(lot: LotId, was: Sale, now: Sale)
   | allowances(was: Allowances, now: Allowances)
   | voided(Payout)
+  // Only the first `farms` ids still mean the farmers that they did then.
+  | taken_back(PayTakenBack, farms: Size)
 
 // Only one from before reasons were asked for has none.
 pub data Change { day: time.Date, what: Changed, reason: Reason? }

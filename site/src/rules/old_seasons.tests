@@ -129,7 +129,7 @@ test "an old hulling's gain still counts toward a later hold, and the log judges
 test "a hulling that takes the place of an old one follows today's rules" {
   var season = opened(sold_with_husk)
   for _ in 0..5 {
-    season = replay(without_last_entry(season, none)) else panic("it was a season")
+    season = replay(without_last_entry(season, today, none)) else panic("it was a season")
   }
 
   weighing = Weighing { work: :hulling, reading: Reading { weight: 100.0, moisture: 12.0 } }

@@ -47,12 +47,16 @@ fn next_number(season: Season) -> Int {
     if payout.occasion is :payday(number) { number < result }
   }
 
+  claim every gone in season.journal.pay_taken_back { not gone.was_payday(result) }
+
   var last = 0
   for payout in season.payouts {
     if payout.occasion is :payday(number) { last = max(last, number) }
   }
 
-  last + 1
+  var next = last + 1
+  while season.journal.pay_taken_back.any(gone => gone.was_payday(next)) { next += 1 }
+  next
 }
 
 // Refuses one with nobody on it, or that was worked out before something changed.

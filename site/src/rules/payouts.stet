@@ -1,5 +1,6 @@
 // The money that has been handed to farmers.
 import time
+import ./amounts { Words }
 import ./lots { Reason }
 import ./shares { FarmId }
 
@@ -25,10 +26,29 @@ pub fn Occasion.title(self) -> Text {
   if self is :payday(number) { "Payday {number}" } else { "Advance" }
 }
 
+// It has the name that its farmer had, since she may be taken back too.
+pub data NamedPayout { name: Words, payout: Payout }
+
+// An advance, a payday or a void whose entry was removed, with its payouts as they stood until
+// then. `place` is how many of the entries before it are still there.
+pub data PayTakenBack { day: time.Date, place: Size, lines: List<NamedPayout>, reason: Reason }
+  where not lines.is_empty()
+
+pub fn PayTakenBack.was_payday(self, number: Int) -> Bool {
+  first = @lines[0].payout
+  first.occasion == :payday(number) and first.voided is none
+}
+
 // Every payout is still there as it was, except that one may have been voided, with a `Reason`.
 pub spec fn keeps_payouts(before: [Payout], after: [Payout]) -> Bool {
   before.size <= after.size and every at, payout in before {
     after[at] == Payout { ..payout, voided: after[at].voided }
       and (payout.voided is none or after[at].voided == payout.voided)
   }
+}
+
+// As in "payday 2", for the entry that left this payout as it is.
+pub fn Payout.last_act(self) -> Text {
+  if @voided is not none { return "a void" }
+  if @occasion is :payday(number) { "payday {number}" } else { "an advance" }
 }

@@ -10,7 +10,7 @@ import ./effects
 import ./losses { Allowances, Step }
 import ./lots { Delivery, LotId, Reason, Sale, Weighing }
 import ./paydays { Payday }
-import ./payouts { Occasion, Payout, keeps_payouts, paid_to }
+import ./payouts { Occasion, PayTakenBack, Payout, keeps_payouts, paid_to }
 import ./recording
 import ./shares { FarmId }
 
@@ -49,6 +49,7 @@ pub data Journal {
   old_entries: Size? = none,
   entries: List<Entry>,
   taken_back: List<TakenBack> = [],
+  pay_taken_back: List<PayTakenBack> = [],
 }
 
 pub Journal is Json
@@ -281,6 +282,7 @@ pub fn replay(journal: Journal) -> Season? {
 
   var season = Season(journal.title, is_example: journal.is_example)
   season.journal.taken_back = journal.taken_back
+  season.journal.pay_taken_back = journal.pay_taken_back
   for done, entry in journal.entries {
     invariant if journal.adds_up_gains {
       season.journal == Journal {
@@ -290,6 +292,7 @@ pub fn replay(journal: Journal) -> Season? {
       }
     }
 
+    season.list_taken_back(place => place == done)
     if done < journal.old_count() {
       season.record_old(entry) catch _ { return none }
       if not journal.adds_up_gains {
@@ -300,7 +303,18 @@ pub fn replay(journal: Journal) -> Season? {
     }
   }
 
+  season.list_taken_back(place => place >= journal.entries.size)
   season
+}
+
+// What was taken back has no entry, but is listed among the changes in its turn.
+fn Season.list_taken_back(edit self, is_next: fn(Size) -> Bool) {
+  claim identical(self, Season { ..old self, changes: @changes })
+
+  for gone in @journal.pay_taken_back.filter(gone => is_next(gone.place)) {
+    what = Changed.taken_back(gone, @farmers.size)
+    @changes.push(Change { day: gone.day, what, reason: gone.reason })
+  }
 }
 
 const old_gain = Reason {

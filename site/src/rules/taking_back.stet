@@ -1,6 +1,8 @@
-// Removing a season's last entry. Removing a held weighing ends its hold, so that needs a reason.
+// Removing a season's last entry. That needs a reason if it ends a hold or changes what's been paid.
+import time
 import ./board { Refusal }
 import ./lots { Hold, Lot, Reason }
+import ./payouts { NamedPayout, PayTakenBack, Payout }
 import ./season { Journal, Season, TakenBack }
 
 // The lot that the last entry put on hold, if it did.
@@ -9,14 +11,25 @@ pub fn just_held(season: Season) -> Lot? {
   if season.board.lots[id].is_held() { season.board.lots[id] } else { none }
 }
 
+// The payouts that the last entry made or voided, if it did.
+pub fn just_paid(season: Season) -> List<Payout> {
+  match season.journal.entries.last()?.action {
+    some(:advance(_, _)) => [season.payouts[season.payouts.size - 1]]
+    some(:payday(payday)) => season.payouts[season.payouts.size - payday.amounts.size..].list()
+    some(:void(at, _)) => [season.payouts[at]]
+    else => []
+  }
+}
+
 // Whether going back to this journal would only remove a held weighing.
 pub fn would_end_hold(season: Season, earlier: Journal) -> Bool {
   just_held(season) is not none and earlier == shortened(season.journal)
 }
 
-pub fn without_last_entry(season: Season, reason: Reason?) -> Journal {
+pub fn without_last_entry(season: Season, today: time.Date, reason: Reason?) -> Journal {
   spec entries = season.journal.entries
   spec log = season.journal.taken_back
+  spec is_money = entries.last()?.action is some(:advance(_, _) | :payday(_) | :void(_, _))
   claim if succeeds { result.entries == entries[..max(0, entries.size - 1)] }
   claim if entries.last()?.action is some(:weigh(id, _))
       and season.board.lots[id].status is :held(Hold { day, step, .. }) {
@@ -27,7 +40,23 @@ pub fn without_last_entry(season: Season, reason: Reason?) -> Journal {
       fails
     }
   } else {
-    succeeds and result.taken_back == log
+    succeeds == (reason is not none or not is_money) and (fails or result.taken_back == log)
+  }
+
+  // What was taken back before is kept, and an advance, a payday or a void is added to it.
+  spec kept = season.journal.pay_taken_back
+  claim if succeeds {
+    result.pay_taken_back.size == kept.size + (if is_money { 1 } else { 0 })
+      and every at, gone in kept {
+        result.pay_taken_back[at] == PayTakenBack { ..gone, place: result.pay_taken_back[at].place }
+      }
+  }
+
+  claim if succeeds and is_money {
+    gone = result.pay_taken_back[kept.size]
+    gone.day == today
+      and reason == gone.reason
+      and gone.lines.map(line => line.payout) == just_paid(season)
   }
 
   var journal = shortened(season.journal)
@@ -36,11 +65,23 @@ pub fn without_last_entry(season: Season, reason: Reason?) -> Journal {
     journal.taken_back.push(TakenBack { day, tag: lot.tag, step, reason: given })
   }
 
+  lines = just_paid(season).map(payout => named(season, payout))
+  if not lines.is_empty() {
+    given = reason else fail Refusal.no_reason
+    place = journal.entries.size
+    journal.pay_taken_back.push(PayTakenBack { day: today, place, lines, reason: given })
+  }
+
   journal
+}
+
+fn named(season: Season, payout: Payout) -> NamedPayout {
+  NamedPayout { name: season.farmers[Int(payout.farm)], payout }
 }
 
 fn shortened(take journal: Journal) -> Journal {
   journal.entries.pop()
   journal.old_entries = journal.old_count()
+  for edit gone in journal.pay_taken_back { gone.place = min(gone.place, journal.entries.size) }
   journal
 }
