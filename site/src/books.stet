@@ -18,7 +18,11 @@ pub const slot_key = "coffee-season"
 live store =
   storage.slot(slot_key, example_season(), area: :unsent, on.outside_change: follow_other_tab())
 
-var history = undo.History<Journal>.new(max_steps: 50)
+// Two versions are of the same season if none was put in its place between them.
+data Version { journal: Journal, replacements: Int }
+
+var history = undo.History<Version>.new(max_steps: 50)
+var replacements = 0
 
 pub live season = @store.value
 pub live board = @season.board
@@ -57,7 +61,7 @@ pub fn record(action: Action, day: time.Date? = none, reason: Reason? = none) ->
     return false
   }
 
-  @history.record(before)
+  @history.record(Version { journal: before, replacements: @replacements })
   unread.look_again()
   true
 }
@@ -70,7 +74,8 @@ pub fn save(season: Season) {
 
 // Puts another season in place of this one, which Undo brings back.
 pub fn open(season: Season) {
-  @history.record(copy @season.journal)
+  @history.record(current())
+  @replacements += 1
   save(season)
 }
 
@@ -78,30 +83,47 @@ pub fn open(season: Season) {
 // advance, a payday or a void needs a reason.
 pub fn remove_last_entry(reason: Reason? = none) {
   journal = taking_back.without_last_entry(@season, today(), reason)
-  open(replay(journal) else panic("this was a season before"))
+  @history.record(current())
+  save(replay(journal) else panic("this was a season before"))
+}
+
+fn current() -> Version {
+  Version { journal: @season.journal, replacements: @replacements }
 }
 
 pub fn undo_last() {
-  var journal = copy @season.journal
-  if not @history.undo(edit journal) { return }
-  if taking_back.would_end_hold(@season, journal) {
-    @history.redo(edit journal)
-    toasts.show(
-      "A held weighing can't be undone. Record a reason, or take it back under Season.",
-      kind: :warning,
-    )
+  var version = current()
+  if not @history.undo(edit version) { return }
+  if obstacle_to(version) is some(why) {
+    @history.redo(edit version)
+    toasts.show(why, kind: :warning)
   } else {
-    restore(journal, "The last change is undone.")
+    restore(version, "The last change is undone.")
+  }
+}
+
+fn obstacle_to(earlier: Version) -> Text? {
+  if taking_back.would_end_hold(@season, earlier.journal) {
+    return "A held weighing can't be undone. Record a reason, or take it back under Season."
+  }
+
+  if earlier.replacements != @replacements { return none }
+  if not taking_back.would_change_pay(@season.journal, earlier.journal) { return none }
+  if earlier.journal.entries.size > @season.journal.entries.size {
+    "Taking back an advance, a payday or a void can't be undone. Record it again if it was right."
+  } else {
+    "An advance, a payday or a void can't be undone. Take it back under Season, with a reason."
   }
 }
 
 pub fn redo_last() {
-  var journal = copy @season.journal
-  if @history.redo(edit journal) { restore(journal, "The change is back.") }
+  var version = current()
+  if @history.redo(edit version) { restore(version, "The change is back.") }
 }
 
-fn restore(journal: Journal, news: Str) {
-  save(replay(journal) else panic("this was a season before"))
+fn restore(version: Version, news: Str) {
+  save(replay(version.journal) else panic("this was a season before"))
+  @replacements = version.replacements
   toasts.show(news, duration: 2s)
 }
 

@@ -1,8 +1,11 @@
 import json
 import test_tabs { BrowserTab, css, open_tab }
 import time
-import ./helpers { cards, deliver, open_empty_board, rows, weigh }
+import ./helpers {
+  advance, balances, begin_payday, cards, deliver, open_empty_board, open_season, rows, sign, weigh,
+}
 import ./rules/amounts { Reading }
+import ./rules/three_farmers { paid, sold }
 
 with test_tabs
 
@@ -110,4 +113,63 @@ test "a weighing that was ever held is still held, or is in the log with a reaso
 
     tab.click("Board")
   }
+}
+
+type Pay = advance | payday | void
+
+fn pay(tab: BrowserTab, how: Pay) {
+  match how {
+    :advance => advance(tab, "Bea", "5")
+    :payday => {
+      begin_payday(tab)
+      tab.click("Record the payday")
+    }
+    :void => {
+      tab.click("Paydays")
+      tab.click("Void $700,000 to Caro")
+      sign(tab, "Not given")
+    }
+  }
+}
+
+test "Undo stops at an advance, a payday or a void, and at the taking back of one, and says why" {
+  set_time_limit(2m)
+  tab = open_season(sold(), "/")
+  before = balances(tab)
+  pay(tab, each(Pay.all))
+  after = balances(tab)
+  tab.click("Board")
+  deliver(tab, "Eva", "10", "50")
+  for _ in 0..3 { tab.press("ctrl+z") }
+  expect tab.has_text(css(".toasts"), "An advance, a payday or a void can't be undone.")
+  expect after != before and balances(tab) == after
+  tab.press("ctrl+shift+z")
+  expect balances(tab).has("Eva $0 $0 $0 $0")
+
+  tab.press("ctrl+z")
+  tab.click("Season")
+  tab.click("Take it back")
+  sign(tab, "A mistake")
+  tab.press("ctrl+z")
+  expect tab.has_text(css(".toasts"), "Taking back an advance, a payday or a void can't be undone.")
+  tab.press("ctrl+shift+z")
+  expect balances(tab) == before
+  tab.click("Losses")
+  expect rows(tab, ".changes").size == 1
+}
+
+test "Undo brings back a season that a backup replaced, whatever was paid in either" {
+  (mine, backup) = each((sold(), paid()), (paid(), sold()))
+  tab = open_season(mine, "/")
+  advance(tab, "Caro", "5")
+  before = balances(tab)
+  helpers.restore(tab, json.encode(backup))
+  tab.click("Replace it")
+  after = balances(tab)
+  tab.click("Undo")
+  expect after != before and balances(tab) == before
+  tab.click("Undo")
+  expect balances(tab) == before
+  tab.click("Redo")
+  expect balances(tab) == after
 }

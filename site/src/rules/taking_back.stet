@@ -3,7 +3,7 @@ import time
 import ./board { Refusal }
 import ./lots { Hold, Lot, Reason }
 import ./payouts { NamedPayout, PayTakenBack, Payout }
-import ./season { Journal, Season, TakenBack }
+import ./season { Entry, Journal, Season, TakenBack }
 
 // The lot that the last entry put on hold, if it did.
 pub fn just_held(season: Season) -> Lot? {
@@ -24,6 +24,16 @@ pub fn just_paid(season: Season) -> List<Payout> {
 // Whether going back to this journal would only remove a held weighing.
 pub fn would_end_hold(season: Season, earlier: Journal) -> Bool {
   just_held(season) is not none and earlier == shortened(season.journal)
+}
+
+// Whether going back to an earlier journal of the same season would change the record of pay.
+pub fn would_change_pay(journal: Journal, earlier: Journal) -> Bool {
+  pay_entries(journal) != pay_entries(earlier)
+    or journal.pay_taken_back.size != earlier.pay_taken_back.size
+}
+
+fn pay_entries(journal: Journal) -> List<Entry> {
+  journal.entries.filter(entry => entry.action is :advance(_, _) | :payday(_) | :void(_, _))
 }
 
 pub fn without_last_entry(season: Season, today: time.Date, reason: Reason?) -> Journal {
