@@ -81,10 +81,30 @@ pub fn open(season: Season) {
 
 // Takes back the latest entry, even one from before the page was opened. A held weighing, an
 // advance, a payday or a void needs a reason.
-pub fn remove_last_entry(reason: Reason? = none) {
-  journal = taking_back.without_last_entry(@season, today(), reason)
-  @history.record(current())
-  save(replay(journal) else panic("this was a season before"))
+pub fn remove_last_entry(reason: Reason? = none) -> Bool {
+  before = current()
+  if not go_to(taking_back.without_last_entry(@season, today(), reason)) { return false }
+  @history.record(before)
+  true
+}
+
+type OutOfDate {}
+
+// If another tab has saved something that this one hasn't heard of, that would be erased. Then this
+// says so, and returns false.
+fn go_to(journal: Journal) -> Bool {
+  (seen, next) = (copy @season.journal, replay(journal) else panic("this was a season before"))
+  @store.change(season => {
+    if season.journal != seen { fail OutOfDate {} }
+    season = copy next
+  }) catch _ {
+    @history.clear()
+    toasts.show("The season was changed in another tab, so this wasn't done.", kind: :error)
+    return false
+  }
+
+  unread.look_again()
+  true
 }
 
 fn current() -> Version {
@@ -122,7 +142,7 @@ pub fn redo_last() {
 }
 
 fn restore(version: Version, news: Str) {
-  save(replay(version.journal) else panic("this was a season before"))
+  if not go_to(version.journal) { return }
   @replacements = version.replacements
   toasts.show(news, duration: 2s)
 }

@@ -173,3 +173,28 @@ test "Undo brings back a season that a backup replaced, whatever was paid in eit
   tab.click("Redo")
   expect balances(tab) == after
 }
+
+test "a tab that hasn't yet heard of a payday doesn't erase it by going back" {
+  set_time_limit(2m)
+  tab = open_season(sold(), "/")
+  for name in ["Eva", "Flor"] { deliver(tab, name, "10", "50") }
+  tab.click("Undo")
+  tab.store(:unsent, "coffee-season", json.encode(paid()), is_heard: false)
+  for button in each("Undo", "Redo", "Season;Take it back").split(';') { tab.click(button) }
+  expect tab.is_visible("The season was changed in another tab, so this wasn't done.")
+  tab.press("escape")
+  expect balances(tab).last() == "All $3,000,000 $3,100,000 $0 $100,000"
+  tab.reload()
+  expect balances(tab).last() == "All $3,000,000 $3,100,000 $0 $100,000"
+}
+
+test "Undo and taking back still work on entries that there was no room to save" {
+  set_time_limit(2m)
+  tab = open_empty_board()
+  tab.set_storage_full(true)
+  for name in ["Ana", "Bea", "Caro"] { deliver(tab, name, "10", "50") }
+  tab.press("ctrl+z")
+  tab.click("Season")
+  tab.click("Take it back")
+  expect cards(tab, "receiving") == ["Lot 1 10.0 kg"]
+}

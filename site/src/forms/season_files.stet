@@ -75,8 +75,7 @@ fn take_back() {
     return desk.open(:take_back_pay(books.season.journal.entries.size, books.just_paid))
   }
 
-  books.remove_last_entry()
-  desk.finish("The last entry is taken back.")
+  if books.remove_last_entry() { desk.finish("The last entry is taken back.") }
 }
 
 fn describe(action: Action) -> Text {

@@ -45,7 +45,7 @@ view TakeBackForm(what: Str, intro: Str) {
       return
     }
 
-    books.remove_last_entry(reason: reason)
+    if not books.remove_last_entry(reason: reason) { return }
     desk.finish("The reason is recorded, and {what} is taken back.")
   }
 
