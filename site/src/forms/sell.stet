@@ -1,12 +1,15 @@
 // The form for selling a graded lot, which shows each farmer's payment before it's recorded.
 // For a lot that has been sold, it corrects the sale.
+import locale
 import unicode
 import ../books
 import ../desk
 import ../parts/figures { kg, per_kilo, pesos }
 import ../parts/share_table { ShareTable }
 import ../rules/amounts { Words, read_pesos }
+import ../rules/balances { ahead_after }
 import ../rules/lots { Lot }
+import ../rules/shares { FarmId, Shares }
 import ./explain { ReasonFields, no_reason, reason_of }
 import ./frame { FormDialog, PesosField, not_pesos }
 
@@ -68,8 +71,32 @@ pub view SellForm(lot: Lot) {
         <strong>{pesos(paid.total)}</strong>
         ", which is {pesos(per_kilo(paid.total, lot.coffee.weight))} a kilo."
       </p>
+      if @is_sold { <WhoIsAhead lot={lot} payments={paid}/> }
     }
   </FormDialog>
+}
+
+view WhoIsAhead(lot: Lot, payments: Shares) {
+  live farmers = by_name(ahead_after(books.season, lot, payments))
+
+  if not @farmers.is_empty() {
+    <div class="alert warning ahead" role="status">
+      <div>
+        "What's been paid stays as it is, so this would come out of their later earnings."
+        <ul>
+          for (name, amount) in @farmers key name {
+            <li>"{name} would be {pesos(amount)} ahead."</li>
+          }
+        </ul>
+      </div>
+    </div>
+  }
+}
+
+fn by_name(amounts: Map<FarmId, Int>) -> List<(Text, Int)> {
+  var named = amounts.map((farm, amount) => (books.season.name_of(farm), amount))
+  locale.sort_by(edit named, ((name, _)) => name)
+  named
 }
 
 fn intro_for(lot: Lot) -> Text {

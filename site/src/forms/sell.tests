@@ -1,5 +1,7 @@
 import test_tabs { css, open_blank_tab, open_tab }
-import ../helpers { cards, rows, sell, sign }
+import ../helpers { balances, begin_payday, cards, open_season, record_payday, rows, sell, sign }
+import ../paying/sheet { open_sheet, sheet, spreadsheet }
+import ../rules/three_farmers { day, paid }
 
 with test_tabs
 
@@ -75,4 +77,31 @@ test "proceeds are read the same with dots or commas, in any language" {
   tab.visit("/")
   sell(tab, 9, typed)
   expect cards(tab, "sold")[0] == "Lot 9 {shown}"
+}
+
+test "a correction after payday names who in the lot would be ahead, and leaves the payday alone" {
+  set_time_limit(2m)
+  var season = paid()
+  season.record(day, :advance("Dora", 5))
+  tab = open_season(season, "/")
+  tab.click("Payments: lot 1")
+  tab.click("Correct the sale")
+  expect tab.texts(css(".ahead li")) == ["Caro would be $100,000 ahead."]
+  tab.type("Proceeds", "3.500.000")
+  expect tab.count(css(".ahead")) == 0
+  tab.type("Proceeds", "2.700.000")
+  expect tab.texts(css(".ahead li")) == [
+    "Ana would be $150,000 ahead.",
+    "Bea would be $90,000 ahead.",
+    "Caro would be $160,000 ahead.",
+  ]
+
+  sign(tab, "A typo")
+  sell(tab, 4, "412340")
+  open_sheet(tab, 1)
+  expect sheet(tab) == ["Ana $1,000,000", "Bea $900,000", "Total $1,900,000"]
+  expect spreadsheet(tab) == ["1,2026-11-02,Ana,1000000", "1,2026-11-02,Bea,900000"]
+  begin_payday(tab)
+  expect record_payday(tab) == ["Ana | $56,170 | $56,170", "Bea | $33,702 | $33,702", "$89,872"]
+  expect balances(tab)[2] == "Caro $622,468 $700,000 $0 $77,532"
 }

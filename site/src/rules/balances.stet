@@ -1,5 +1,6 @@
 // How what each farmer has been paid stands against what she has earned.
 import ./board { Board }
+import ./lots { Lot }
 import ./payouts { Payout, paid_to }
 import ./season { Season }
 import ./shares { FarmId, Shares }
@@ -62,4 +63,23 @@ pub fn season_total(season: Season) -> Balance {
     owed: balances.sum(balance => balance.owed),
     ahead: balances.sum(balance => balance.ahead),
   }
+}
+
+// The farms in a sold lot that would be ahead if it paid `payments` instead, and by how much.
+pub fn ahead_after(season: Season, lot: Lot, payments: Shares) -> Map<FarmId, Int> {
+  claim every at in 0..season.farmers.size {
+    farm = FarmId(at)
+    earned = earned_by(season.board, farm) - lot.payment_to(farm) + payments.of(farm)
+    over = paid_to(season.payouts, farm) - earned
+    result.get(farm) == if lot.coffee.dry.of(farm) > 0 and over > 0 { some(over) } else { none }
+  }
+
+  var ahead = Map<FarmId, Int>()
+  for at, now in balances_of(season) {
+    farm = FarmId(at)
+    then = Balance(now.earned - lot.payment_to(farm) + payments.of(farm), now.paid)
+    if lot.coffee.dry.of(farm) > 0 and then.ahead > 0 { ahead[farm] = then.ahead }
+  }
+
+  ahead
 }
