@@ -21,6 +21,9 @@ pub data Card {
   sold: Sold? = none,
 }
 
+// A line in the cash book. An advance's `payday` is 0.
+pub data Cash { day: time.Date, payday: Int, farm: Int, pesos: Int, is_void: Bool = false }
+
 // The cards are in the order of their tags. While `is_old`, no hulling loses too little.
 pub data Books {
   cards: List<Card> = [],
@@ -28,6 +31,8 @@ pub data Books {
   allowances: Allowances = Allowances {},
   tags: Int = 0,
   is_old: Bool = false,
+  cash: List<Cash> = [],
+  paydays: Int = 0,
 }
 
 pub fn dry_kilos(read: Reading) -> F64 {
@@ -138,5 +143,34 @@ pub fn Books.sell(edit self, at: Int, sold: Sold) -> Bool {
 pub fn Books.correct_sale(edit self, at: Int, buyer: Str, proceeds: Int) -> Bool {
   day = @cards[at].sold?.day else return false
   @cards[at].sold = Sold { day, buyer, proceeds }
+  true
+}
+
+pub fn Books.paid(self, farm: Int) -> Int {
+  @cash.filter(line => line.farm == farm and not line.is_void).sum(line => line.pesos)
+}
+
+pub fn Books.give_advance(edit self, day: time.Date, name: Str, pesos: Int) {
+  if @farm_named(name) is none { @names.push(name) }
+  @cash.push(Cash { day, payday: 0, farm: @farm_named(name) else panic("she was added"), pesos })
+}
+
+// Floats can't say who gets an odd peso, so this is told what each farm has earned.
+pub fn Books.pay(edit self, day: time.Date, earned: [Int], multiple: Int, left_out: [Int]) -> Bool {
+  lines = @cash.size
+  for farm, hers in earned {
+    pesos = (hers - @paid(farm)).floor_div(multiple) * multiple
+    if pesos > 0 and not left_out.has(farm) {
+      @cash.push(Cash { day, payday: @paydays + 1, farm, pesos })
+    }
+  }
+
+  if @cash.size > lines { @paydays += 1 }
+  @cash.size > lines
+}
+
+pub fn Books.void(edit self, at: Int) -> Bool {
+  if at >= @cash.size or @cash[at].is_void { return false }
+  @cash[at].is_void = true
   true
 }

@@ -5,13 +5,18 @@ import random
 import time
 import ./account { account_of }
 import ./amounts { Kilos, Percent, Reading, milligrams_per_tenth }
+import ./balances { Balance, ahead_after, balances_of, season_total }
 import ./board { Refusal }
 import ./losses { Allowances, Work }
 import ./lots { Grade, LotId, Portion, Reason, Weighing }
+import ./paydays { Multiple, payday_for }
+import ./payouts { Payout }
 import ./payroll { payments_csv }
-import ./plain_books { Books, Card, Sold }
+import ./plain_books { Books, Card, Cash, Sold }
 import ./season { Action, Entry, Journal, Season, replay }
 import ./shares { FarmId }
+import ./taking_back { without_last_entry }
+import ./totals { totals_of }
 
 const first_day = time.Date.of(2026, 11, 2) else panic("that's a date")
 const names = ["Ana", "ANA", "Bea", "=Cleo", "Ruiz, \"Dora\""]
@@ -22,6 +27,9 @@ type Clerk {
   season: Season = Season("Generated"),
   books: Books = Books {},
   day: time.Date = first_day,
+  // The books as they were before each entry, and the lines of each that was taken back.
+  earlier: List<Books> = [],
+  taken_back: List<List<(Text, Cash)>> = [],
 }
 
 fn Clerk.id_of(self, at: Int) -> LotId {
@@ -82,14 +90,17 @@ fn Clerk.advance(edit self, at: Int) {
   }
 }
 
-fn Clerk.deliver(edit self) {
-  // Renaming frees a name, so there could be more farms than the books have room for.
-  name = if @books.names.size < plain_books.most_farms {
+// Renaming frees a name, so there could be more farms than the books have room for.
+fn Clerk.pick_name(edit self) -> Text {
+  if @books.names.size < plain_books.most_farms {
     Text(names[@rng.below(names.size)])
   } else {
     copy @books.names[0]
   }
+}
 
+fn Clerk.deliver(edit self) {
+  name = @pick_name()
   read = Reading {
     weight: Kilos.units(500 + @rng.below(4000)),
     moisture: Percent.units(300 + @rng.below(300)),
@@ -271,4 +282,108 @@ fn expect_agreement(seed: u64, old_acts: Int) {
   expect_the_same_cards(clerk.season, clerk.books)
   expect_the_same_payments(clerk.season, clerk.books)
   expect json.try_decode<Season>(json.encode(clerk.season)) == clerk.season
+}
+
+// A farm's earnings, as she'd add them up from the spreadsheet of payments by lot.
+fn Clerk.earnings(self) -> List<Int> {
+  rows = csv.rows(payments_csv(@season), ',')[1..].list()
+  @books.names.map(name => rows.filter(row => csv.unescape_formula(row[4]) == name).sum(pesos_in))
+}
+
+fn Clerk.act_or_pay(edit self) {
+  before = copy @books
+  match @rng.below(20) {
+    0 => @give_advance()
+    1 | 2 | 3 => @pay()
+    4 => {
+      at = @rng.below(@books.cash.size + 1)
+      is_allowed = @books.void(at)
+      @record(:void(at, reason), is_allowed)
+    }
+    5 => for _ in 0..=@rng.below(3) { @take_back() }
+    else => @act()
+  }
+
+  if @season.journal.entries.size > @earlier.size { @earlier.push(before) }
+}
+
+fn Clerk.give_advance(edit self) {
+  (name, pesos) = (@pick_name(), 1 + @rng.below(600_000))
+  @books.give_advance(@day, name, pesos)
+  @record(:advance(name, pesos), true)
+}
+
+fn Clerk.pay(edit self) {
+  (choice, left_out) = (@rng.below(3), [@rng.below(8), @rng.below(8)])
+  payday = payday_for(@season, Multiple.all[choice], left_out.map(farm => FarmId(farm)))
+  earned = @earnings()
+  is_allowed = @books.pay(@day, earned, [1, 50, 1000][choice], left_out)
+  @record(:payday(payday), is_allowed)
+}
+
+fn Clerk.take_back(edit self) {
+  before = @earlier.pop() else return
+  var lines = List<(Text, Cash)>()
+  for at, line in @books.cash {
+    if before.cash.get(at) != line { lines.push((@books.names[line.farm], line)) }
+  }
+
+  if not lines.is_empty() {
+    expect without_last_entry(@season, @day, none) fails Refusal.no_reason
+    @taken_back.push(lines)
+  }
+
+  @season = replay(without_last_entry(@season, @day, reason)) else panic("it was a season")
+  @books = Books { ..before, paydays: @books.paydays }
+}
+
+fn as_cash(payout: Payout) -> Cash {
+  Cash {
+    day: payout.day,
+    payday: if payout.occasion is :payday(number) { number } else { 0 },
+    farm: Int(payout.farm),
+    pesos: payout.pesos,
+    is_void: payout.voided is not none,
+  }
+}
+
+fn Clerk.expect_the_same_cash(self) {
+  expect @season.payouts.map(as_cash) == @books.cash
+  for farm, earned in @earnings() {
+    paid = @books.paid(farm)
+    (owed, ahead) = if earned > paid { (earned - paid, 0) } else { (0, paid - earned) }
+    expect balances_of(@season)[farm] == Balance { earned, paid, owed, ahead }
+  }
+
+  expect season_total(@season).earned == totals_of(@season.board).proceeds
+  expect @season.changes.count(change => change.what is :voided(_))
+    == @books.cash.count(line => line.is_void)
+  expect @taken_back
+    == @season.changes.filter_map(change => if change.what is :taken_back(gone, _) {
+      gone.lines.map(line => (Text(line.name), as_cash(line.payout)))
+    } else {
+      none
+    })
+}
+
+test "so does every advance, payday, void and balance, with entries taken back" (seed: u64) {
+  set_time_limit(3m)
+  var clerk = Clerk { rng: random.new(seed) }
+  for _ in 0..120 {
+    clerk.act_or_pay()
+    clerk.expect_the_same_cash()
+  }
+
+  expect_the_same_cards(clerk.season, clerk.books)
+  expect json.try_decode<Season>(json.encode(clerk.season)) == clerk.season
+
+  // The warning before a sale is corrected says what the correction then does.
+  lot = copy clerk.season.board.cards_in(:sold).first() else return
+  proceeds = 1 + clerk.rng.below(3_000_000)
+  warned = ahead_after(clerk.season, lot, lot.coffee.dry.divide(proceeds))
+  clerk.record(:correct_sale(lot.id, "Mill", proceeds), true)
+  for farm, balance in balances_of(clerk.season) {
+    expect (warned.get(FarmId(farm)) else 0)
+      == if lot.coffee.dry.of(FarmId(farm)) > 0 { balance.ahead } else { 0 }
+  }
 }
