@@ -2,9 +2,10 @@
 import json
 import test_tabs { css, open_tab }
 import time
-import ./helpers { deliver, rows, weigh }
+import ./helpers { begin_payday, deliver, open_season, rows, weigh }
 import ./rules/amounts { Reading }
 import ./rules/lots { Portion, Weighing }
+import ./rules/paydays { payday_for }
 import ./rules/season { Season }
 
 const day = time.Date.of(2026, 11, 2) else panic("that's a date")
@@ -57,4 +58,29 @@ test "a large season can be opened and worked on" with test_tabs {
   tab.click("Farmer 0")
   expect tab.texts(css(".earned strong")) == ["$70,000,000"]
   expect rows(tab, ".sales").size == 100
+}
+
+test "a large season's paydays have every farmer, on the form, the sheet and in print"
+    with test_tabs {
+  set_time_limit(3m)
+  var season = Season("Large")
+  for batch in 0..100 {
+    sell_a_batch(edit season, batch)
+    if batch % 4 == 0 and batch < 80 {
+      season.record(day, :payday(payday_for(season, :thousand, [])))
+    }
+  }
+
+  // The last payday followed the 77th sale, which leaves 23 to pay.
+  tab = open_season(season, "/")
+  begin_payday(tab)
+  expect rows(tab, "dialog").size == 300
+  tab.click("Record the payday")
+  tab.click("Payday 21")
+  expect rows(tab, ".payday").size == 300 and tab.texts(css(".total")) == ["Total $483,000,000"]
+  tab.click("Download the spreadsheet")
+  expect tab.downloads()[0].text().lines().size == 301
+
+  tab.visit("/?view=paydays&payday=1&show=statements")
+  expect tab.texts(css(".owed strong")) == List.filled(30, Text("$0"))
 }
