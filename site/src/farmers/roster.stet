@@ -5,7 +5,7 @@ import ../books
 import ../parts/farm_marks { FarmName }
 import ../parts/figures { kg, pesos }
 import ../rules/account { Account, account_of }
-import ../rules/balances { Balance, balances_of, season_total }
+import ../rules/balances { Balance, season_total }
 import ../rules/season { Season }
 import ../rules/shares { FarmId }
 
@@ -24,8 +24,7 @@ const columns: List<data_table.Column> = [
   data_table.column("balance.ahead", "Ahead", searchable: false),
 ]
 
-fn farmers_in(season: Season) -> List<Farmer> {
-  balances = balances_of(season)
+fn farmers_in(season: Season, balances: [Balance]) -> List<Farmer> {
   paid_farms = Set.of(season.payouts.map(payout => payout.farm))
   season.farms().map(farm => Farmer {
     farm: Int(farm),
@@ -39,7 +38,7 @@ fn farmers_in(season: Season) -> List<Farmer> {
 fn Farmer.is_listed(self) -> Bool { @account.weight > 0 or @has_payouts }
 
 pub view FarmersScreen() {
-  live everyone = farmers_in(books.season)
+  live everyone = farmers_in(books.season, books.balances)
   live farmers = @everyone.filter(farmer => farmer.is_listed())
   live total = season_total(books.season)
 

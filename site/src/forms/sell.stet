@@ -62,6 +62,7 @@ pub view SellForm(lot: Lot) {
       <PesosField label="Proceeds" typed={edit @typed}/>
     </div>
     if @is_sold {
+      if @payments is some(paid) { <WhoIsAhead lot={lot} payments={paid}/> }
       <ReasonFields text={edit @text} by={edit @by} autofocus={false}/>
     }
     <ShareTable dry={lot.coffee.dry} payments={@payments}/>
@@ -71,7 +72,6 @@ pub view SellForm(lot: Lot) {
         <strong>{pesos(paid.total)}</strong>
         ", which is {pesos(per_kilo(paid.total, lot.coffee.weight))} a kilo."
       </p>
-      if @is_sold { <WhoIsAhead lot={lot} payments={paid}/> }
     }
   </FormDialog>
 }

@@ -80,7 +80,11 @@ pub view PaydaysScreen() {
             } else {
               <strong>{pesos(line.pesos)}</strong>
             }
-            else => if payout.occasion is :advance { <VoidButton at={line.first} payout={payout}/> }
+            else => if payout.occasion is :advance {
+              <VoidButton at={line.first} payout={payout}/>
+            } else {
+              <Icon name={icons.chevron_right}/>
+            }
           }
         }
       </data_table.Table>

@@ -25,10 +25,10 @@ h1 { font-size: 2.2rem }
 p { margin: 0 }
 .day, .total { font-family: var(--font-heading); font-size: 1.3rem }
 .total { padding-top: 1rem; border-top: 3px double var(--input); break-before: avoid }
-.payday :global(td) { height: 3.25rem }
-.payday :global(td.signature) { width: 45%; text-align: end }
+.signature { min-width: 14rem; height: 2.75rem }
 
 @media print {
-  .controls, .payday :global(button) { display: none }
+  .controls, .payday :global(tr > :last-child) { display: none }
+  .signature { min-width: 17rem }
   .sheet-page, .payday { display: block; max-width: none; padding: 0; border: 0 }
 }

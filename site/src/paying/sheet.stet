@@ -20,7 +20,8 @@ pub Line is fields.Fields
 const columns: List<Column> = [
   column("name", "Farmer", sortable: false, cell_class: "wrap"),
   column("pesos", "Amount", sortable: false),
-  column("signature", "Signature", cell_class: "signature", has_data: false),
+  column("signature", "Signature", cell_class: "wide-only", has_data: false),
+  data_table.actions_column("Void", width: 96),
 ]
 
 fn lines_for(season: Season, number: Int) -> List<Line> {
@@ -74,12 +75,13 @@ view Sheet(number: Int, lines: List<Line>, payouts: [Payout]) {
         <hgroup><p>{books.season.journal.title}</p><h1>"Payday {number}"</h1></hgroup>
         if payouts.first() is some(payout) { <p class="day">{locale.date(payout.day)}</p> }
       </header>
-      <data_table.Table table={@table} label="Payday {number}" cards={false}>
+      <data_table.Table table={@table} label="Payday {number}">
         view cell(line, field) {
           payout = books.season.payouts.get(line.at) else return
           match field {
             "name" => "{line.name}"
             "pesos" => <PayoutAmount payout={payout}/>
+            "signature" => <div class="signature"></div>
             else => <VoidButton at={line.at} payout={payout}/>
           }
         }

@@ -61,7 +61,7 @@ test "on paper, a sheet has room for each signature and no buttons" {
   buttons = ["Print the sheet", "Void $900,000 to Bea"]
   expect buttons.all(button => tab.is_visible(button))
   tab.set_printing(true)
-  rooms = tab.bounding_boxes(css("td.signature"))
+  rooms = tab.bounding_boxes(css("td:has(.signature)"))
   expect rooms.size == 2 and rooms.all(room => room.width > 250.0 and room.height > 45.0)
   expect not buttons.any(button => tab.is_visible(button))
 }
