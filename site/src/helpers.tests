@@ -78,7 +78,8 @@ pub fn sell(tab: BrowserTab, tag: Int, proceeds: Str) {
 // Goes to Farmers, and reads each one's name, earned, paid, owed and ahead, and then the totals.
 pub fn balances(tab: BrowserTab) -> List<Text> {
   tab.click("Farmers")
-  lines = tab.texts(css("main tbody td")).chunks(9).map(cells => (cells[..1] + cells[5..]).join(" "))
+  lines =
+    tab.texts(css("main tbody td")).chunks(9).map(cells => (cells[..1] + cells[5..]).join(" "))
   lines + ["All {tab.texts(css(".stats dd")).join(" ")}"]
 }
 

@@ -73,7 +73,11 @@ fn describe(season: Season, what: Changed) -> Text {
     :voided(payout) => "Voided for {season.name_of(payout.farm)}: {dated(payout)}"
     :taken_back(gone, _) => {
       first = gone.lines[0].payout
-      if first.voided is none { "Taken back: {dated(first)}" } else { "Void taken back: {dated(first)}" }
+      if first.voided is none {
+        "Taken back: {dated(first)}"
+      } else {
+        "Void taken back: {dated(first)}"
+      }
     }
   }
 }

@@ -25,7 +25,8 @@ const columns: List<Column> = [
 fn lines_for(payouts: [Payout]) -> List<Line> {
   var lines = List<Line>()
   for at, payout in payouts {
-    goes_on = at > 0 and payout.occasion is :payday(_) and payouts[at - 1].occasion == payout.occasion
+    goes_on =
+      at > 0 and payout.occasion is :payday(_) and payouts[at - 1].occasion == payout.occasion
     if not goes_on { lines.push(Line { first: at, day: payout.day }) }
     edit line = lines[lines.size - 1]
     if payout.voided is none { line.farmers += 1 } else { line.voids += 1 }

@@ -68,18 +68,26 @@ pub fn season_total(season: Season) -> Balance {
 // The farms in a sold lot that would be ahead if it paid `payments` instead, and by how much.
 pub fn ahead_after(season: Season, lot: Lot, payments: Shares) -> Map<FarmId, Int> {
   claim every at in 0..season.farmers.size {
-    farm = FarmId(at)
-    earned = earned_by(season.board, farm) - lot.payment_to(farm) + payments.of(farm)
-    over = paid_to(season.payouts, farm) - earned
-    result.get(farm) == if lot.coffee.dry.of(farm) > 0 and over > 0 { some(over) } else { none }
+    result.get(FarmId(at)) == would_be_ahead(season, lot, payments, FarmId(at))
   }
 
   var ahead = Map<FarmId, Int>()
   for at, now in balances_of(season) {
+    invariant every other: FarmId {
+      ahead.get(other)
+        == if 0 <= Int(other) < at { would_be_ahead(season, lot, payments, other) } else { none }
+    }
+
     farm = FarmId(at)
     then = Balance(now.earned - lot.payment_to(farm) + payments.of(farm), now.paid)
     if lot.coffee.dry.of(farm) > 0 and then.ahead > 0 { ahead[farm] = then.ahead }
   }
 
   ahead
+}
+
+spec fn would_be_ahead(season: Season, lot: Lot, payments: Shares, farm: FarmId) -> Int? {
+  earned = earned_by(season.board, farm) - lot.payment_to(farm) + payments.of(farm)
+  over = paid_to(season.payouts, farm) - earned
+  if lot.coffee.dry.of(farm) > 0 and over > 0 { over } else { none }
 }

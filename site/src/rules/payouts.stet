@@ -13,13 +13,19 @@ pub data Payout {
   farm: FarmId,
   pesos: Int,
   voided: Reason? = none,
-}
+} where pesos > 0
 
 // What it adds to a total.
-pub fn Payout.counted(self) -> Int { if @voided is none { @pesos } else { 0 } }
+pub fn Payout.counted(self) -> Int {
+  if @voided is none { @pesos } else { 0 }
+}
 
 pub spec fn paid_to(payouts: [Payout], farm: FarmId) -> Int {
-  payouts.sum(payout => if payout.farm == farm and payout.voided is none { payout.pesos } else { 0 })
+  payouts.sum(payout => if payout.farm == farm and payout.voided is none {
+    payout.pesos
+  } else {
+    0
+  })
 }
 
 pub fn Occasion.title(self) -> Text {

@@ -80,8 +80,12 @@ pub spec fn did_pay(before: Season, after: Season, day: time.Date, action: Actio
     :payday(payday) => now.size == was.size + payday.amounts.size
       and identical(now[..was.size], was)
       and every at, amount in payday.amounts {
-        now[was.size + at]
-          == Payout { day, occasion: :payday(payday.number), farm: amount.farm, pesos: amount.pesos }
+        now[was.size + at] == Payout {
+          day,
+          occasion: :payday(payday.number),
+          farm: amount.farm,
+          pesos: amount.pesos,
+        }
       }
     :void(at, reason) => now == was.with_item_at(at, Payout { ..was[at], voided: reason })
     else => identical(now, was)

@@ -204,8 +204,19 @@ fn Season.apply(edit self, entry: Entry, is_old: Bool) {
 }
 
 fn Season.pay(edit self, day: time.Date, payday: Payday) {
+  claim every farm: FarmId {
+    paid_to(@payouts, farm) <= paid_to(old @payouts, farm) + paydays.owed_to(old self, farm)
+  }
+
   paydays.check(self, payday)
-  for amount in payday.amounts {
+  for done, amount in payday.amounts {
+    // The farms are in order, so none that's still to come has been paid.
+    invariant every farm: FarmId {
+      is_past = done > 0 and Int(farm) <= Int(payday.amounts[done - 1].farm)
+      paid_to(@payouts, farm)
+        <= paid_to(old @payouts, farm) + if is_past { paydays.owed_to(old self, farm) } else { 0 }
+    }
+
     occasion = Occasion.payday(payday.number)
     @payouts.push(Payout { day, occasion, farm: amount.farm, pesos: amount.pesos })
   }

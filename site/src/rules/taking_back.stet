@@ -1,4 +1,5 @@
-// Removing a season's last entry. That needs a reason if it ends a hold or changes what's been paid.
+// Removing a season's last entry. That needs a reason if it ends a hold or changes what's been
+// paid.
 import time
 import ./board { Refusal }
 import ./lots { Hold, Lot, Reason }
@@ -28,13 +29,11 @@ pub fn would_end_hold(season: Season, earlier: Journal) -> Bool {
 
 // Whether going back to an earlier journal of the same season would change the record of pay.
 pub fn would_change_pay(journal: Journal, earlier: Journal) -> Bool {
-  pay_entries(journal) != pay_entries(earlier)
+  journal.entries.filter(is_pay) != earlier.entries.filter(is_pay)
     or journal.pay_taken_back.size != earlier.pay_taken_back.size
 }
 
-fn pay_entries(journal: Journal) -> List<Entry> {
-  journal.entries.filter(entry => entry.action is :advance(_, _) | :payday(_) | :void(_, _))
-}
+fn is_pay(entry: Entry) -> Bool { entry.action is :advance(_, _) | :payday(_) | :void(_, _) }
 
 pub fn without_last_entry(season: Season, today: time.Date, reason: Reason?) -> Journal {
   spec entries = season.journal.entries
@@ -75,9 +74,9 @@ pub fn without_last_entry(season: Season, today: time.Date, reason: Reason?) -> 
     journal.taken_back.push(TakenBack { day, tag: lot.tag, step, reason: given })
   }
 
-  lines = just_paid(season).map(payout => named(season, payout))
-  if not lines.is_empty() {
+  if season.journal.entries.last() is some(last) and is_pay(last) {
     given = reason else fail Refusal.no_reason
+    lines = just_paid(season).map(payout => named(season, payout))
     place = journal.entries.size
     journal.pay_taken_back.push(PayTakenBack { day: today, place, lines, reason: given })
   }
