@@ -13,9 +13,10 @@ A first visit shows a made-up season. Try things on it, and then choose **Start 
 
 - **New delivery** (or N) weighs in a farmer's coffee, with its moisture.
 - **Drag a card** to the next stage to weigh it there, or onto another card to combine them. A card's button and its menu do the same from the keyboard, and can also split it or weigh it again. Its number opens its shares and history.
-- **Farmers** has a statement to print for each one, with a drawing of her coffee's way into the lots that sold.
-- **Losses** lists every weighing, with its water, husk and unexplained loss, and any reason. Below that are the canceled deliveries, corrected sales and changes of allowances.
-- **Season** downloads a backup or a spreadsheet of payments. The season is kept only in this browser.
+- **Farmers** has what each has earned, been paid, and is owed or ahead. Her statement, to print, leads with those, and has a drawing of her coffee's way into the lots that sold.
+- **Paydays** records and lists advances and paydays. Open a payday for its sheet, its spreadsheet and its farmers' statements, or to void an amount.
+- **Losses** lists every weighing, with its water, husk and unexplained loss, and any reason. Below that are the canceled deliveries, corrected sales, changes of allowances and voids, and any pay that was taken back.
+- **Season** downloads a backup or a spreadsheet of payments by lot. The season is kept only in this browser.
 
 ## The rules, and what's proved
 
@@ -23,7 +24,13 @@ The proofs are about the code in site/src/rules, for calls that return.
 
 **A lot's payments add up to its proceeds, to the peso.** That's proved of every sold lot on every board. So is that each payment is less than a peso from the farm's exact share of the lot's dry weight, that a farm with no coffee in the lot gets nothing, and that no farm gets more than one with more coffee in it.
 
-**The spreadsheet pays what's owed.** It's proved that each of its rows is a farm's payment for a sold lot, that a lot's rows add up to its proceeds, and that a farm's add up to what her statement says she earned. Writing the rows as text, with their names and dates, is only tested.
+**The spreadsheet of payments by lot has what was earned.** It's proved that each of its rows is a farm's payment for a sold lot, that a lot's rows add up to its proceeds, and that a farm's add up to what her statement says she earned. Writing the rows as text, with their names and dates, is only tested.
+
+**Paid plus owed minus ahead is what was earned, to the peso.** That's proved for each farmer and for the season's total. So is that her earnings are her payments for the lots that sold, that what she's been paid is her advances and payday amounts that aren't void, that she's never both owed and ahead, and that the total owed takes nothing off for those who are ahead. That the season's earnings are all of its proceeds is only tested. The amounts that the form for correcting a sale says would be ahead are proved for the payments that it shows, and tested against what the correction then does.
+
+**No payday hands a farmer more than she's owed at that moment.** It's proved that no entry but an advance does. It's also proved that a payday, as it's worked out for the form, gives each farmer who isn't left out exactly what she's owed, rounded down, whatever anyone else's balance is, and that it's accepted just as it is unless nobody is on it. Its number is proved to be higher than any listed payday's, and not that of one which is kept as taken back. That the numbers have no gaps is only tested, and so are the sheet, the spreadsheet and the rule against later dates, which the forms check.
+
+**Money that was handed over never changes or stops counting without a name and a reason.** It's proved that no entry removes an advance or a payday's amount or changes its farmer, date or pesos, that each can be voided once, with a name and a reason that then stay, and that the void is listed among the changes. It's proved that an advance, a payday or a void can be taken back only with a name and a reason, that the season then keeps a record with those, and that later entries and taking back leave such records' contents alone. That the record has just the amounts that were affected and is listed on Losses is only tested. So is that Undo, Redo and taking back any other entry change nothing that was paid. Replacing the season replaces all of this.
 
 **Extra water never earns a larger share.** It's proved that a delivery counts for its dry weight alone. Take two seasons with the same steps, the same dry weight in each reading and the same proceeds, whose splits and grades take the same fractions. It's proved that every farm has the same shares and the same payments in both, however much water is in any delivery. It's also proved that when a delivery joins a lot and an amount is divided over that lot, water in place of some of its coffee can't raise its farm's part by even one peso. That this lasts to the end of a season is only tested, and so is that poured water doesn't change which steps are held. The rule stops in three places:
 
@@ -47,7 +54,7 @@ The proofs are about the code in site/src/rules, for calls that return.
 
 **A season that can't be read is kept.** It's proved that the page's way of discarding its text runs only after a yes. That's the one claim outside rules/. Keeping, offering and downloading the text are only tested.
 
-Everything else is only tested: the forms, dragging, saving, undo, backups, opening a season from an earlier release, the season's totals, the log of losses, the trail drawing, and every figure as it's shown. The tests make generated entries both in a season and in plain books that know only what was typed, and compare every card, hold, refusal and row of the spreadsheet. They also read the example's figures back against answers that were worked out separately, and open a season of 3,000 deliveries. The limits on weights, moistures and proceeds are checked at run time, as they're typed or read from a file.
+Everything else is only tested: the forms, reading typed pesos, dragging, saving, undo, backups, opening a season from an earlier release, the season's weights and proceeds, the log of losses, the trail drawing, and every figure as it's shown. The tests make generated entries both in a season and in plain books that know only what was typed, and compare every card, hold, refusal, balance, amount paid and row of the spreadsheet. They also read the example's figures back against answers that were worked out separately, and open a season of 3,000 deliveries and pay its 300 farmers. That each statement starts a new page was checked by hand. The limits on weights, moistures, proceeds and advances are checked at run time, as they're typed or read from a file.
 
 ## What the brief left open
 
@@ -60,7 +67,7 @@ Everything else is only tested: the forms, dragging, saving, undo, backups, open
 - The first release allowed 1% at every weighing. Its seasons open with the figures that they had, and a weighing that would be held today gets a reason that says so.
 - A season or a backup from before hullings had a lower limit opens with the same lots, holds and payments. Its earlier hullings aren't held for losing too little, and its earlier changes are listed as having no reason recorded. Entries that are added to it follow today's rules.
 - A hold ends with a name and a reason, which either accepts the weighing or discards it. Both stay in the log.
-- Canceling a delivery, correcting a sale, and changing an allowance or the expected husk each need a name and a reason. Losses lists these changes, newest first, with the figures before and after. A canceled delivery or a corrected sale is also on the statement of each farmer whose coffee it concerns, and a canceled delivery counts in no total. A farmer with only canceled deliveries is named below the table on Farmers. Saving a form with nothing changed records nothing.
+- Canceling a delivery, correcting a sale, and changing an allowance or the expected husk each need a name and a reason. Losses lists these changes, newest first, with the figures before and after. A canceled delivery or a corrected sale is also on the statement of each farmer whose coffee it concerns, and a canceled delivery counts in no total. A farmer with only canceled deliveries and no advance is named below the table on Farmers. Saving a form with nothing changed records nothing.
 - Each weighing in the log shows the allowance that it was judged by.
 - In the Board's summary and the totals on Losses, "Unexplained" is the sum of the steps that lost, and "Gained" is the sum of those that gained, shown only where there is some. With it subtracted, the summary adds up to what was delivered. A statement's unexplained weight is net.
 - Odd pesos go to the largest remainders, and in a tie to the farm that joined the lot first. Nothing is deducted from the proceeds.
@@ -69,7 +76,7 @@ Everything else is only tested: the forms, dragging, saving, undo, backups, open
 - Weights are read to 0.1 kg, and moisture to 0.1%, from 0 to 80%.
 - Farmers are told apart by name, ignoring capitals and spacing, and aren't merged. So two with the same name are one farmer, and two spellings of one stay two. A name stays taken even if its only delivery was canceled.
 - When the browser's storage is full, the page says that it couldn't save, and new entries are only in that tab until a later save works. Use one tab then. If another tab saves first, its season doesn't have those entries, and the first tab saves nothing more, even once there's room. A reload loses them, so download a backup from that tab first.
-- There are no accounts, and this isn't an audit trail. Undo (50 steps, until the page is reloaded or another tab makes a change) and Season's "Take it back" remove the latest entries outright. Undo stops at a held weighing. "Take it back" asks for a reason, and leaves that weighing in the log, so a mistyped delivery that a hold brings to light can still be corrected. A sale can be corrected at any time, and a delivery canceled until something is done to it.
+- There are no accounts, and this isn't an audit trail. Undo (50 steps, until the page is reloaded or another tab makes a change) and Season's "Take it back" remove the latest entries outright, apart from those about pay (below). They do nothing, and say so, if another tab has just saved a change that they'd erase. Undo stops at a held weighing. "Take it back" asks for a reason, and leaves that weighing in the log, so a mistyped delivery that a hold brings to light can still be corrected. A sale can be corrected at any time, and a delivery canceled until something is done to it.
 
 ## Paying the farmers
 
@@ -89,14 +96,14 @@ Everything else is only tested: the forms, dragging, saving, undo, backups, open
 
 | In site/src | |
 |-|-|
-| rules/ | Plain types and functions, with the claims. Begin at board.stet. effects.stet and recording.stet say what each action has to do, and fairness.stet and lineage.stet what follows for a farmer. A season is saved as its list of entries and replayed through these rules, so a change to them also changes how old seasons read. old_seasons.tests keeps some from earlier releases |
+| rules/ | Plain types and functions, with the claims. Begin at board.stet. effects.stet and recording.stet say what each action has to do, and fairness.stet and lineage.stet what follows for a farmer. payouts.stet, balances.stet and paydays.stet are about paying. A season is saved as its list of entries and replayed through these rules, so a change to them also changes how old seasons read. old_seasons.tests keeps some from earlier releases |
 | books.stet, unread.stet, desk.stet | The saved season with its undo, any that couldn't be read, and which form is open |
-| board/, farmers/, losses/ | The three screens |
+| board/, farmers/, paying/, losses/ | The four screens |
 | forms/, parts/ | The dialogs, and the views that screens share |
 
 It uses Stet's look, data tables, dialogs, menus, combobox, toasts, tooltips, shortcuts, file button, icons and undo. It leaves these parts:
 
 - extra/sortable's board puts rows in order, and can't drop one card on another. The page uses that package's `dragging` under its own columns.
 - The screens are links and not tabs, so that Back works and a statement has an address.
-- Lots to combine are checkboxes and not a MultiSelect, so that all their weights are in sight. "Follow a farmer" is a plain select, since it only picks.
+- Lots to combine, and the farmers on a payday, are checkboxes and not a MultiSelect, so that all their figures are in sight. A payday doesn't use the table's own selection, which begins with nobody picked. "Follow a farmer" is a plain select, since it only picks.
 - The trail isn't a tree_view, since its branches join again, and it isn't in a zoomable, since it's made to be printed.
