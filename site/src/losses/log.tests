@@ -42,7 +42,7 @@ test "an empty season's screens say what will be there" {
   tab.click("Losses")
   expect tab.is_visible("Each weighing is listed here, from the first lot that's dried.")
   tab.click("Farmers")
-  expect tab.is_visible("Farmers appear here with their first delivery.")
+  expect tab.is_visible("Farmers appear here with their first delivery or advance.")
 }
 
 test "an allowance that was raised for one weighing shows in the log and in the changes" {
