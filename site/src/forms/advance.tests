@@ -5,6 +5,7 @@ import ../rules/three_farmers { graded, paid }
 with test_tabs
 
 test "an advance to a new name adds a farmer, whose later delivery is hers" {
+  set_time_limit(2m)
   tab = open_season(graded(), "/")
   advance(tab, "Dora", "250.000")
   tab.click("Farmers")

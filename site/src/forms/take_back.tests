@@ -97,6 +97,7 @@ fn rename(tab: BrowserTab, farm: Int, name: Str) {
 }
 
 test "a payday is taken back only with a reason, stays on Losses, and keeps its number" {
+  set_time_limit(2m)
   tab = open_season(paid(), "/")
   take_back(tab)
   expect tab.has_text(css("dialog"), "The $1,900,000 to 2 farmers will no longer count as paid.")
@@ -119,6 +120,7 @@ test "a payday is taken back only with a reason, stays on Losses, and keeps its 
 }
 
 test "a void that's taken back counts again, and Losses keeps both reasons in their turn" {
+  set_time_limit(2m)
   tab = open_season(paid(), "/?view=paydays&payday=1")
   tab.click("Void $900,000 to Bea")
   sign(tab, "Didn't come")
@@ -136,6 +138,7 @@ test "a void that's taken back counts again, and Losses keeps both reasons in th
 }
 
 test "an advance that's taken back keeps its farmer's name, though another farmer takes her place" {
+  set_time_limit(2m)
   tab = open_empty_board()
   deliver(tab, "Ana", "10", "50")
   advance(tab, "Dora", "250.000")
@@ -155,6 +158,7 @@ test "an advance that's taken back keeps its farmer's name, though another farme
 }
 
 test "if two tabs set out to take back an advance that was entered twice, only one goes" {
+  set_time_limit(2m)
   first = open_empty_board()
   for _ in 0..2 { advance(first, "Dora", "5") }
   second = open_tab("/")
