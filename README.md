@@ -73,8 +73,8 @@ Everything else is only tested: the forms, reading typed pesos, dragging, saving
 - Odd pesos go to the largest remainders, and in a tie to the farm that joined the lot first. Nothing is deducted from the proceeds.
 - If a saved season can't be read, every screen says so and offers to download its text exactly as it was. That lasts through new entries, other seasons and reloads, until the text is discarded with a confirmation. If there are several, each is offered. The warning isn't printed.
 - Replacing a season warns first, unless it's the untouched example. A form closes, and says why, if another tab changes what it's about.
-- Weights are read to 0.1 kg, and moisture to 0.1%, from 0 to 80%.
-- Farmers are told apart by name, ignoring capitals and spacing, and aren't merged. So two with the same name are one farmer, and two spellings of one stay two. A name stays taken even if its only delivery was canceled.
+- Weights are read to 0.1 kg, and moisture to 0.1%, from 0 to 80%. If one can't be read, its field says how to write it, so 12,5 in an English browser gets "Write it as 12.5".
+- Farmers are told apart by name, ignoring capitals and spacing. So two with the same name are one farmer, and two spellings of one stay two until someone merges them (below). A name stays taken even if its only delivery was canceled.
 - When the browser's storage is full, the page says that it couldn't save, and new entries are only in that tab until a later save works. Use one tab then. If another tab saves first, its season doesn't have those entries, and the first tab saves nothing more, even once there's room. A reload loses them, so download a backup from that tab first.
 - There are no accounts, and this isn't an audit trail. Undo (50 steps, until the page is reloaded or another tab makes a change) and Season's "Take it back" remove the latest entries outright, apart from those about pay (below). They do nothing, and say so, if another tab has just saved a change that they'd erase. Undo stops at a held weighing. "Take it back" asks for a reason, and leaves that weighing in the log, so a mistyped delivery that a hold brings to light can still be corrected. A sale can be corrected at any time, and a delivery canceled until something is done to it.
 
@@ -83,6 +83,7 @@ Everything else is only tested: the forms, reading typed pesos, dragging, saving
 - **Paid** is a farmer's advances and payday amounts, apart from void ones. What she has earned beyond that is **Owed**, and what she's been paid beyond her earnings is **Ahead**, which comes out of her own later earnings. The two are totaled apart. An older season opens with nothing paid.
 - An advance is from 1 peso to a trillion, whatever she has earned. A new name adds a farmer. Anyone with an advance, even a void one, is in the Farmers table and is suggested in the forms.
 - A payday gives each farmer who isn't left out what she's owed, rounded down to a multiple of 1, 50 or 1,000 pesos. Anyone who'd get nothing isn't on it, and one with nobody is refused. Later entries never change its amounts, and its names are shown as they're spelled now.
+- The payday form keeps its total and its button in sight, and can tick or untick everyone at once.
 - Either date can be earlier than today, but not later. It's only a label, so a payday pays what's owed now. The list goes by that date, newest first, and within a day by what was recorded last. A statement has them oldest first.
 - Paydays are numbered from 1, and the number of one that was taken back isn't used again. Restoring an earlier backup goes back to that backup's numbers.
 - An advance, or one farmer's amount on a payday, can be voided once, with a name and a reason. It stays in sight, counts in no total and leaves the payday's spreadsheet. The void is among the changes on Losses and on her statement, which is still printed with that payday's.
@@ -91,6 +92,15 @@ Everything else is only tested: the forms, reading typed pesos, dragging, saving
 - A sale can be corrected after a payday. The form first names each farmer in the lot who would then be ahead, including any who already is.
 - Pesos are typed as 1500000, 1.500.000 or 1,500,000, in any browser language. Groups are threes with one kind of mark, and the first doesn't begin with 0. Anything else is refused.
 - The Sold column has the latest sale first. Correcting a sale doesn't move it.
+
+## Merging two spellings
+
+- Correcting a name to another farmer's offers to merge the two. The form shows what each has delivered, earned and been paid, and needs a name and a reason. The page never merges anyone by itself.
+- They're then one farmer, with the other's name as it's spelled now, and the deliveries, coffee, earnings, advances, payday amounts and changes of both. No lot's weight, hold or proceeds changes. The dropped spelling is free again, and the address of its statement opens hers.
+- **A merge can move an odd peso.** She has one share of each lot, so it's rounded once, as if she'd had one name all along. Adding up her two rounded payments could put her a peso or more from her exact share, which the first rule above forbids. So in a sold lot that had both spellings, a peso can pass to or from another farmer, even one who has been paid. The form first names anyone whose earnings would change, and Losses keeps those figures.
+- The merge is among the changes on Losses and on her statement, with both spellings as they were then. It's on another farmer's statement only if it changed her earnings.
+- If a payday paid both spellings, she has one line on its sheet, one row in its spreadsheet and one statement. The two amounts are shown under their sum, and each can still be voided by itself.
+- Undo and "Take it back" remove a merge while it's the latest entry. They need no reason, since each amount goes back to the name that it was recorded under.
 
 ## The code
 
