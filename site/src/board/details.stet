@@ -44,9 +44,9 @@ pub view Details(lot: Lot) {
 fn without_repeats(history: [Lot]) -> List<Lot> {
   var shown = List<Lot>()
   for lot in history {
-    is_repeat = lot.origin is :split
+    is_repeat = lot.origin is :split(_)
       and shown.last() is some(later)
-      and later.origin is :split
+      and later.origin is :split(_)
       and later.tag == lot.tag
       and later.day == lot.day
     if not is_repeat { shown.push(lot) }
@@ -73,8 +73,8 @@ fn describe(season: Season, lot: Lot) -> Text {
   match lot.origin {
     :delivered(delivery) => "{season.name_of(delivery.farm)} delivered {weight} at {percent(delivery.reading.moisture)} moisture, as lot {lot.tag}."
     :combined => "Lot {source_tags[1]} joined lot {lot.tag}, making {weight}."
-    :split if source_tags[0] == lot.tag => "Lot {lot.tag} kept {weight} after a split."
-    :split => "{weight} was taken from lot {source_tags[0]} to make lot {lot.tag}."
+    :split(true) => "Lot {lot.tag} kept {weight} after a split."
+    :split(false) => "{weight} was taken from lot {source_tags[0]} to make lot {lot.tag}."
     :weighed(step, _) => "{step.work.label} took lot {lot.tag} from {kg(step.before.weight)} to {kilos(step.after.weight)}."
     :sold(sale) => "{sale.buyer} bought it for {pesos(sale.proceeds)}."
   }

@@ -9,6 +9,7 @@ import ./losses { Allowances, Step }
 import ./lots {
   Delivery, Grade, Hold, Lot, LotId, Origin, Reason, Sale, Stage, Weighing, stage_after,
 }
+import ./resharing
 import ./shares { FarmId, has_mix }
 
 pub table Refusal | message: Str {
@@ -52,12 +53,15 @@ pub type Board {
   }
   // Every milligram of dry coffee that a farm delivered is on the board, or was lost in a step.
   claim every farm: FarmId { @lots.sum(lot => lots.unaccounted(lot, farm)) == 0 }
-  // Nothing but a reason touches a held lot, and nothing but a correction touches a sold one.
-  claim every method except [accept, discard, finish] {
+  // Nothing but a reason touches a held lot, and nothing but a correction touches a sold one. A
+  // merge changes whose coffee is in them, and claims to change nothing else.
+  claim every method except [accept, discard, finish, merge] {
     keeps(old @lots, @lots, lot => lot.is_held())
   }
-  claim every method except [correct_sale] { keeps(old @lots, @lots, lot => lot.stage == :sold) }
-  claim every pub method { effects.keeps_reasons(old self, self) }
+  claim every method except [correct_sale, merge] {
+    keeps(old @lots, @lots, lot => lot.stage == :sold)
+  }
+  claim every pub method except [merge] { effects.keeps_reasons(old self, self) }
   claim every pub method except [set_allowances] { identical(@allowances, old @allowances) }
   claim every pub method { succeeds or identical(self, old self) }
 
@@ -159,11 +163,11 @@ pub fn Board.split(edit self, day: time.Date, id: LotId, weight: ScaleWeight) {
 fn Board.split_off(edit self, day: time.Date, id: LotId, weight: ScaleWeight, grade: Grade?) {
   proved require id < @lots.size and @lots[id].is_free()
 
-  piece = Lot { ..@lots[id], day, origin: :split, sources: [id] }
+  piece = Lot { ..@lots[id], day, origin: :split(false), sources: [id] }
   (rest, part) = piece.coffee.split_off(milligrams(weight))
   @lots[id].status = :passed_on
   @lots.push(Lot { ..piece, id: @lots.size, tag: @next_tag, grade, coffee: part })
-  @lots.push(Lot { ..piece, id: @lots.size, coffee: rest })
+  @lots.push(Lot { ..piece, id: @lots.size, coffee: rest, origin: :split(true) })
   @next_tag += 1
 }
 
@@ -310,4 +314,11 @@ pub fn Board.correct_sale(edit self, id: LotId, buyer: Words, proceeds: Proceeds
   if id >= @lots.size or @lots[id].stage != :sold { fail Refusal.not_sold }
   payments = @lots[id].coffee.dry.divide(proceeds)
   @lots[id].origin = :sold(Sale { buyer, proceeds, payments })
+}
+
+// Gives one farm's deliveries to another, and shares out every lot as if they'd always been hers.
+pub fn Board.merge(edit self, farm: FarmId, into: FarmId) {
+  claim effects.did_merge(old self, self, farm, into)
+
+  @lots = resharing.merged(@lots, farm, into)
 }

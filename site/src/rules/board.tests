@@ -197,3 +197,15 @@ test "a held grading leaves each grade with its own weight and the same mix, onc
   expect board.cards_in(:grading).map(lot => lot.title())
     == ["Lot 1, Excelso", "Lot 3, Consumo", "Lot 4, Pasilla"]
 }
+
+test "a merge gives one farm the other's part of every lot, and a held lot stays held" {
+  var board = pooled()
+  board.split(day, 2, 50.0)
+  board.weigh(day, 3, weighing(:drying, 20.0, 10.0))
+  board.merge(bea, ana)
+  expect cards(board) == [(3, 50_000, 25_000, 0), (1, 150_000, 75_000, 0)]
+  expect board.lots[3].is_held() and board.lots.all(lot => lot.coffee.dry.amounts.keys() == [ana])
+
+  board.accept(3, Reason { by: "Marta", text: "A sack split" })
+  expect board.newest().lost_by(ana) == 7_000_000
+}

@@ -256,6 +256,43 @@ pub spec fn did_correct_sale(
   })) and is_sold_for(card, buyer, proceeds)
 }
 
+// The farm's deliveries are the other's, and every lot is as it was but for whose coffee is in it.
+// `Board` claims that the shares and payments follow from the deliveries.
+pub spec fn did_merge(before: Board, after: Board, farm: FarmId, into: FarmId) -> Bool {
+  identical(after.discards, before.discards)
+    and after.lots.size == before.lots.size
+    and every id, lot in before.lots { is_merged(lot, after.lots[id], farm, into) }
+}
+
+pub spec fn is_merged(was: Lot, now: Lot, farm: FarmId, into: FarmId) -> Bool {
+  is_same_origin = match (was.origin, now.origin) {
+    (:delivered(a), :delivered(b)) => b.reading == a.reading
+      and b.farm == if a.farm == farm { into } else { a.farm }
+    (:weighed(a, given), :weighed(b, kept)) => is_same_weighing(a, b) and kept == given
+    (:sold(a), :sold(b)) => b.buyer == a.buyer and b.proceeds == a.proceeds
+    else => identical(now.origin, was.origin)
+  }
+
+  is_same_status = match (was.status, now.status) {
+    (:held(a), :held(b)) =>
+      is_same_weighing(a.step, b.step) and identical(b, Hold { ..a, step: b.step })
+    else => identical(now.status, was.status)
+  }
+
+  is_same_origin
+    and is_same_status
+    and weighs_the_same(was.coffee, now.coffee)
+    and identical(now, Lot { ..was, coffee: now.coffee, origin: now.origin, status: now.status })
+}
+
+spec fn is_same_weighing(was: Step, now: Step) -> Bool {
+  weighs_the_same(was.before, now.before) and identical(now, Step { ..was, before: now.before })
+}
+
+spec fn weighs_the_same(was: Coffee, now: Coffee) -> Bool {
+  now.weight == was.weight and now.dry.total == was.dry.total and now.gained == was.gained
+}
+
 spec fn is_sold_for(card: Lot, buyer: Str, proceeds: Int) -> Bool {
   card.origin is :sold(sale) and sale.buyer == buyer and sale.proceeds == proceeds
 }

@@ -22,8 +22,8 @@ pub spec fn follows_from_sources(lots: [Lot], lot: Lot) -> Bool {
       and lot.sources[1] < lot.id
       and before.plus(lots[lot.sources[1]].coffee.dry) returns _
       and identical(dry, before.plus(lots[lot.sources[1]].coffee.dry))
-    :split if lot.tag == source.tag => is_left_of(dry, before, lots[lot.id - 1].coffee.dry)
-    :split => dry.total == before.total * lot.coffee.weight / source.coffee.weight
+    :split(true) => is_left_of(dry, before, lots[lot.id - 1].coffee.dry)
+    :split(false) => dry.total == before.total * lot.coffee.weight / source.coffee.weight
       and is_division(dry, before)
     :weighed(step, _) => identical(step.before, source.coffee) and is_division(dry, before)
     :sold(sale) => identical(dry, before) and is_division(sale.payments, dry)
@@ -55,8 +55,9 @@ spec fn is_same_step(wet: [Lot], plain: [Lot], id: Int) -> Bool {
   a.tag == b.tag and a.sources == b.sources and match (a.origin, b.origin) {
     (:delivered(x), :delivered(y)) => x.farm == y.farm and x.reading.dry() == y.reading.dry()
     (:combined, :combined) => true
-    (:split, :split) => a.coffee.weight * plain[b.sources[0]].coffee.weight
-      == b.coffee.weight * wet[a.sources[0]].coffee.weight
+    (:split(x), :split(y)) => x == y
+      and a.coffee.weight * plain[b.sources[0]].coffee.weight
+        == b.coffee.weight * wet[a.sources[0]].coffee.weight
     (:weighed(x, _), :weighed(y, _)) => x.after.dry() == y.after.dry()
     (:sold(x), :sold(y)) => x.proceeds == y.proceeds
     else => false
@@ -81,7 +82,7 @@ proof fn water_changes_no_share(wet: Board, plain: Board, id: LotId) {
   spec lot = wet.lots[id]
   if lot.origin is not :delivered(_) { water_changes_no_share(wet, plain, lot.sources[0]) }
   if lot.origin is :combined { water_changes_no_share(wet, plain, lot.sources[1]) }
-  if lot.origin is :split {
+  if lot.origin is :split(_) {
     water_changes_no_share(wet, plain, id - 1)
     spec source = wet.lots[lot.sources[0]].coffee
     same_fraction(

@@ -53,10 +53,11 @@ pub data Hold { day: time.Date, step: Step, grades: List<Portion> }
 
 pub data Sale { buyer: Words, proceeds: Proceeds, payments: Shares }
 
+// A split makes two lots: the part that's taken, and then the rest.
 pub type Origin =
   | delivered(Delivery)
   | combined
-  | split
+  | split(is_rest: Bool)
   | weighed(step: Step, reason: Reason?)
   | sold(Sale)
 

@@ -23,7 +23,7 @@ pub fn totals_of(board: Board) -> Totals {
         totals.sold += lot.coffee.weight
         totals.proceeds += sale.proceeds
       }
-      :combined | :split => {}
+      :combined | :split(_) => {}
     }
   }
 

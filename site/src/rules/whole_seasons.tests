@@ -99,7 +99,7 @@ fn model_of(lots: [Lot]) -> List<List<F64>> {
         0.0
       })
       :weighed(step, _) => poured.map(kilos => kilos * dry_kilos(step.after) / poured.sum())
-      :split => poured.map(
+      :split(_) => poured.map(
         kilos => kilos * F64(lot.coffee.weight) / F64(lots[lot.sources[0]].coffee.weight)
       )
       :combined | :sold(_) => poured
@@ -260,4 +260,37 @@ test "the same kilos off a watered lot are less coffee, and the rest is that muc
   }
 
   expect dry_left == [[50, 50], [60, 40]]
+}
+
+test "a merge leaves the board that one spelling all along would have" (
+  moves: List<Move>,
+  pick: u8,
+  other: u8,
+) {
+  two = play(reading(1000, 500), warm_up + moves)
+  count = two.farmers.size
+  (farm, into) = (Int(pick) % count, (Int(pick) + 1 + Int(other) % (count - 1)) % count)
+  var one = Season("One spelling"), merged = copy two.board
+  merged.merge(FarmId(farm), FarmId(into))
+
+  // The advances give the farms the same ids in both seasons.
+  for name in two.farmers { one.record(day, :advance(name, 1)) }
+  for entry in two.journal.entries {
+    one.record(day, match entry.action {
+      :deliver(name, read) if name == two.farmers[farm] => :deliver(two.farmers[into], read)
+      else => entry.action
+    })
+  }
+
+  expect merged == one.board
+
+  // Only in a lot that had both spellings can anyone's payment be rounded another way.
+  for id, lot in two.board.lots {
+    if [farm, into].all(it => lot.coffee.dry.of(FarmId(it)) > 0) { continue }
+    for at in 0..count {
+      if at != farm and at != into {
+        expect merged.lots[id].payment_to(FarmId(at)) == lot.payment_to(FarmId(at))
+      }
+    }
+  }
 }
