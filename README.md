@@ -100,7 +100,7 @@ Everything else is only tested: the forms, reading typed pesos, dragging, saving
 - **A merge can move an odd peso.** She has one share of each lot, so it's rounded once, as if she'd had one name all along. Adding up her two rounded payments could put her a peso or more from her exact share, which the first rule above forbids. So in a sold lot that had both spellings, a peso can pass to or from another farmer, even one who has been paid. The form first names anyone whose earnings would change, and Losses keeps those figures.
 - The merge is among the changes on Losses and on her statement, with both spellings as they were then. It's on another farmer's statement only if it changed her earnings.
 - If a payday paid both spellings, she has one line on its sheet, one row in its spreadsheet and one statement. The two amounts are shown under their sum, and each can still be voided by itself.
-- Undo and "Take it back" remove a merge while it's the latest entry. They need no reason, since each amount goes back to the name that it was recorded under.
+- Undo and "Take it back" remove a merge while it's the latest entry. If the dropped spelling had an advance or a payday amount, that money would stop counting as the other's. So Undo then stops at the merge, and "Take it back" needs a name and a reason, which Losses keeps with both spellings and the amounts.
 
 ## The code
 

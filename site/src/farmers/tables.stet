@@ -83,7 +83,7 @@ pub view Sales(farm: FarmId) {
 }
 
 pub view Tables(farm: FarmId) {
-  live changes = books.season.changes.filter(change => change.concerns(books.board, farm))
+  live changes = books.season.changes.filter(change => change.concerns(books.season, farm))
 
   <Lines
     title="Still in process"

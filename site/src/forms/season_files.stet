@@ -90,6 +90,7 @@ fn describe(action: Action) -> Text {
     :correct_sale(_, _, _) => "a corrected sale"
     :allow(_) => "a change of allowances"
     :rename(_, _) => "a corrected name"
+    :merge(_, _, reason) => "a merge of two farmers by {reason.by}"
     :advance(farmer, _) => "an advance to {farmer}"
     :payday(payday) => "payday {payday.number}"
     :void(_, reason) => "a void by {reason.by}"

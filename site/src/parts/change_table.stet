@@ -4,11 +4,11 @@ import locale
 import time
 import extra/data_table { Column, column }
 import ../books
-import ../rules/changes { Change, Changed }
+import ../rules/changes { Change, Changed, Merge }
 import ../rules/losses { Work }
 import ../rules/payouts { PayTakenBack, Payout }
 import ../rules/season { Season }
-import ../rules/shares { FarmId }
+import ../rules/shares { FarmId, Shares }
 import ./figures { kg, percent, pesos }
 
 data Line { index: Int, day: time.Date, what: Text, by: Text, reason: Text }
@@ -42,7 +42,9 @@ pub view ChangeTable(changes: [Change], farm: FarmId? = none) {
         "reason" => <span class="reason">{line.reason}</span>
         else => if changes.get(line.index) is some(change) {
           <div>
-            for figure in figures_of(books.season, change.what, farm) { <div>{figure}</div> }
+            for at, figure in figures_of(books.season, change.what, farm) key at {
+              <div>{figure}</div>
+            }
           </div>
         }
       }
@@ -71,6 +73,7 @@ fn describe(season: Season, what: Changed) -> Text {
     :corrected(id, _, _) => "Corrected sale: {season.board.lots[id].title()}"
     :allowances(_, _) => "Changed allowances"
     :voided(payout) => "Voided for {season.name_of(payout.farm)}: {dated(payout)}"
+    :merged(merge) => "Merged {merge.names.dropped} into {merge.names.kept}"
     :taken_back(gone, _) => {
       first = gone.lines[0].payout
       if first.voided is none {
@@ -93,7 +96,8 @@ fn figures_of(season: Season, what: Changed, farm: FarmId?) -> List<Text> {
       figures.push(("Buyer", was.buyer, now.buyer))
       figures.push(("Proceeds", pesos(was.proceeds), pesos(now.proceeds)))
       if farm is some(hers) {
-        figures.push(("Your payment", pesos(was.payments.of(hers)), pesos(now.payments.of(hers))))
+        (before, after) = (part_of(season, was.payments, hers), part_of(season, now.payments, hers))
+        figures.push(("Your payment", pesos(before), pesos(after)))
       }
     }
     :allowances(was, now) => {
@@ -104,10 +108,28 @@ fn figures_of(season: Season, what: Changed, farm: FarmId?) -> List<Text> {
       figures.push(("Expected husk", percent(was.husk), percent(now.husk)))
     }
     :voided(payout) => figures.push(("Amount", pesos(payout.pesos), pesos(0)))
+    :merged(merge) => figures = merge_figures(season, merge, farm)
     :taken_back(gone, farms) => return amounts_in(season, gone, farms)
   }
 
   figures.filter(((_, was, now)) => was != now).map(((name, was, now)) => "{name}: {was} to {now}")
+}
+
+// A farm's part of payments from before a merge is that of all its spellings.
+fn part_of(season: Season, payments: Shares, hers: FarmId) -> Int {
+  payments.amounts.map((farm, pesos) => if season.farm_now(farm) == hers { pesos } else { 0 }).sum()
+}
+
+// A statement has only its own farmer's earnings.
+fn merge_figures(season: Season, merge: Merge, farm: FarmId?) -> List<(Text, Text, Text)> {
+  var figures: List<(Text, Text, Text)> = [("Name", merge.names.dropped, merge.names.kept)]
+  for line in merge.rounded {
+    if farm is some(hers) and season.farm_now(line.farm) != hers { continue }
+    whose = if farm is none { "{season.name_of(line.farm)}'s" } else { "Your" }
+    figures.push(("{whose} earnings, by rounding", pesos(line.was), pesos(line.now)))
+  }
+
+  figures
 }
 
 // Each farmer's amount, by name, and the reason that a void had.

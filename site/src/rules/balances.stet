@@ -12,7 +12,7 @@ pub fn Balance.new(earned: Int, paid: Int) -> Balance {
   Balance { earned, paid, owed: max(0, earned - paid), ahead: max(0, paid - earned) }
 }
 
-// Each farm's, in the order of their ids.
+// Each farm's, in the order of their ids. One that's been merged into another has only zeros.
 pub fn balances_of(season: Season) -> List<Balance> {
   claim result.size == season.farmers.size
   claim every at, balance in result {
@@ -23,14 +23,17 @@ pub fn balances_of(season: Season) -> List<Balance> {
   }
 
   (earned, paid) = (earnings_on(season.board), sums_of(season.payouts))
-  season.farms().map(farm => Balance(earned.of(farm), paid.get(farm) else 0))
+  List.filled_by(
+    season.farmers.size,
+    at => Balance(earned.of(FarmId(at)), paid.get(FarmId(at)) else 0),
+  )
 }
 
 pub spec fn earned_by(board: Board, farm: FarmId) -> Int {
   board.lots.sum(lot => lot.payment_to(farm))
 }
 
-fn earnings_on(board: Board) -> Shares {
+pub fn earnings_on(board: Board) -> Shares {
   claim every farm: FarmId { result.of(farm) == earned_by(board, farm) }
 
   var earned = Shares()

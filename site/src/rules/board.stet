@@ -25,6 +25,7 @@ pub table Refusal | message: Str {
   no_reason       | "That change needs a name and a reason."
   no_such_farm    | "There's no such farm."
   name_taken      | "Another farmer already has that name."
+  cannot_merge    | "Those are no longer two farmers, so they can't be merged."
   nobody_to_pay   | "A payday needs at least one farmer who would get something."
   not_owed        | "What's owed has changed since this payday was worked out."
   no_such_payout  | "There's no such advance or payday amount."

@@ -2,6 +2,7 @@
 import time
 import ./amounts { Words }
 import ./lots { Reason }
+import ./merging { Spellings }
 import ./shares { FarmId }
 
 pub type Occasion = advance | payday(number: Int)
@@ -36,19 +37,27 @@ pub fn Occasion.title(self) -> Text {
 pub data NamedPayout { name: Words, payout: Payout }
 
 // An advance, a payday or a void whose entry was removed, with its payouts as they stood until
-// then. `place` is how many of the entries before it are still there.
-pub data PayTakenBack { day: time.Date, place: Size, lines: List<NamedPayout>, reason: Reason }
-  where not lines.is_empty()
+// then. `place` is how many of the entries before it are still there. With `merge`, it was a merge
+// that had made these payouts another farmer's.
+pub data PayTakenBack {
+  day: time.Date,
+  place: Size,
+  lines: List<NamedPayout>,
+  reason: Reason,
+  merge: Spellings? = none,
+} where not lines.is_empty()
 
 pub fn PayTakenBack.was_payday(self, number: Int) -> Bool {
   first = @lines[0].payout
-  first.occasion == :payday(number) and first.voided is none
+  @merge is none and first.occasion == :payday(number) and first.voided is none
 }
 
-// Every payout is still there as it was, except that one may have been voided, with a `Reason`.
-pub spec fn keeps_payouts(before: [Payout], after: [Payout]) -> Bool {
+// Every payout is still there as it was, except that one may have been voided, or its farm merged
+// into another. Either takes a `Reason`.
+pub spec fn keeps_payouts(before: [Payout], after: [Payout], part_of: [FarmId]) -> Bool {
   before.size <= after.size and every at, payout in before {
-    after[at] == Payout { ..payout, voided: after[at].voided }
+    after[at] == Payout { ..payout, farm: after[at].farm, voided: after[at].voided }
+      and (after[at].farm == payout.farm or part_of.get(Int(payout.farm)) == after[at].farm)
       and (payout.voided is none or after[at].voided == payout.voided)
   }
 }

@@ -28,6 +28,7 @@ pub data Cash { day: time.Date, payday: Int, farm: Int, pesos: Int, is_void: Boo
 pub data Books {
   cards: List<Card> = [],
   names: List<Text> = [],
+  dropped: List<Int> = [],
   allowances: Allowances = Allowances {},
   tags: Int = 0,
   is_old: Bool = false,
@@ -51,8 +52,12 @@ fn Books.add(edit self, card: Card) {
 }
 
 fn Books.farm_named(self, name: Str) -> Int? {
-  @names.find_where(known => known.equals_no_case_ascii(name))
+  List
+    .filled_by(@names.size, farm => farm)
+    .first_where(farm => @has(farm) and @names[farm].equals_no_case_ascii(name))
 }
+
+pub fn Books.has(self, farm: Int) -> Bool { farm < @names.size and not @dropped.has(farm) }
 
 pub fn Books.deliver(edit self, name: Str, read: Reading) {
   if @farm_named(name) is none { @names.push(name) }
@@ -63,8 +68,23 @@ pub fn Books.deliver(edit self, name: Str, read: Reading) {
 
 // This and the others that return a Bool say whether it was allowed.
 pub fn Books.rename(edit self, farm: Int, name: Str) -> Bool {
-  if farm >= @names.size or (@farm_named(name) else farm) != farm { return false }
+  if not @has(farm) or (@farm_named(name) else farm) != farm { return false }
   @names[farm] = name
+  true
+}
+
+pub fn Books.merge(edit self, farm: Int, into: Int) -> Bool {
+  if farm == into or not @has(farm) or not @has(into) { return false }
+  for edit card in @cards {
+    card.dry[into] += card.dry[farm]
+    card.dry[farm] = 0.0
+  }
+
+  for edit line in @cash {
+    if line.farm == farm { line.farm = into }
+  }
+
+  @dropped.push(farm)
   true
 }
 

@@ -1,9 +1,10 @@
 // When an entry is allowed in a season, and what recording it has to do. None of this is run.
 import time
 import ./amounts { Words }
-import ./changes { Change, Changed }
+import ./changes { Change, Changed, Merge }
 import ./effects
 import ./lots { Delivery, LotId, Reason }
+import ./merging { Spellings }
 import ./paydays
 import ./payouts { Payout }
 import ./season { Action, Season, is_called }
@@ -21,6 +22,7 @@ pub spec fn is_allowed(season: Season, action: Action) -> Bool {
     :sell(id, _, _) => effects.can_sell(board, id)
     :correct_sale(id, _, _) => effects.is_sold(board, id)
     :rename(farm, name) => can_rename(season, farm, name)
+    :merge(farm, into, _) => farm != into and season.has_farm(farm) and season.has_farm(into)
     :payday(payday) => paydays.is_due(season, payday)
     :void(at, _) => at < season.payouts.size and season.payouts[at].voided is none
   }
@@ -38,7 +40,7 @@ pub spec fn can_combine_all(season: Season, ids: [LotId], into: LotId) -> Bool {
 }
 
 pub spec fn can_rename(season: Season, farm: FarmId, name: Str) -> Bool {
-  0 <= Int(farm) < season.farmers.size
+  season.has_farm(farm)
     and every other: FarmId { other == farm or not is_called(season, other, name) }
 }
 
@@ -66,8 +68,16 @@ pub spec fn did(
     :allow(allowances) => identical(now.allowances, allowances) and identical(now.lots, was.lots)
     :rename(farm, name) =>
       identical(now, was) and after.farmers == before.farmers.with_item_at(Int(farm), name)
+    :merge(farm, into, _) => effects.did_merge(was, now, farm, into)
+      and after.part_of == before.part_of.map(whole => if whole == farm { into } else { whole })
     :advance(_, _) | :payday(_) | :void(_, _) => identical(now, was)
   }
+}
+
+// Every farm is part of the one that it was, and any new farm stands alone.
+pub spec fn merges_nobody(before: Season, after: Season) -> Bool {
+  before.part_of.size <= after.part_of.size
+    and every at, whole in after.part_of { whole == (before.part_of.get(at) else FarmId(at)) }
 }
 
 // What an entry does to the record of the money that has been handed over. Most do nothing.
@@ -88,12 +98,16 @@ pub spec fn did_pay(before: Season, after: Season, day: time.Date, action: Actio
         }
       }
     :void(at, reason) => now == was.with_item_at(at, Payout { ..was[at], voided: reason })
+    :merge(farm, into, _) => now.size == was.size and every at, payout in was {
+      now[at] == Payout { ..payout, farm: if payout.farm == farm { into } else { payout.farm } }
+    }
     else => identical(now, was)
   }
 }
 
-// Whatever an entry cancels, corrects, allows or voids is added to the list of changes, with the
-// reason that was given and the figures before and after. Those already listed stay as they were.
+// Whatever an entry cancels, corrects, allows, voids or merges is added to the list of changes,
+// with the reason that was given and the figures before and after. Those already listed stay as
+// they were.
 pub spec fn did_list(
   before: Season,
   after: Season,
@@ -101,6 +115,14 @@ pub spec fn did_list(
   action: Action,
   reason: Reason?,
 ) -> Bool {
+  if action is :merge(farm, into, own) {
+    some(:merged(Merge { moved, rounded, .. })) = after.changes.last()?.what else return false
+    names = Spellings { dropped: before.farmers[Int(farm)], kept: before.farmers[Int(into)] }
+    merged = Changed.merged(Merge { into, names, moved, rounded })
+    return moved.size == before.payouts.count(payout => payout.farm == farm)
+      and identical(after.changes, before.changes + [Change { day, what: merged, reason: own }])
+  }
+
   what = changed_by(before, after, action) else return identical(after.changes, before.changes)
   given = if action is :void(_, own) { some(own) } else { reason }
   identical(after.changes, before.changes + [Change { day, what, reason: given }])

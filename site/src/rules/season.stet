@@ -4,11 +4,13 @@ import json { Json }
 import time
 import unicode
 import ./amounts { Proceeds, Reading, ScaleWeight, Words }
+import ./balances
 import ./board { Board, Refusal }
-import ./changes { Change, Changed }
+import ./changes { Change, Changed, Merge }
 import ./effects
 import ./losses { Allowances, Step }
 import ./lots { Delivery, LotId, Reason, Sale, Weighing }
+import ./merging { Spellings }
 import ./paydays { Payday }
 import ./payouts { Occasion, PayTakenBack, Payout, keeps_payouts, paid_to }
 import ./recording
@@ -26,6 +28,7 @@ pub type Action =
   | correct_sale(lot: LotId, buyer: Words, proceeds: Proceeds)
   | allow(Allowances)
   | rename(farm: FarmId, farmer: Words)
+  | merge(farm: FarmId, into: FarmId, reason: Reason)
   | advance(farmer: Words, pesos: Proceeds)
   | payday(Payday)
   | void(payout: Size, reason: Reason)
@@ -56,19 +59,27 @@ pub Journal is Json
 
 pub fn Journal.old_count(self) -> Size { min(@old_entries else @entries.size, @entries.size) }
 
-// A farm's id is its farmer's position in `farmers`.
+// A farm's id is its farmer's position in `farmers`. One that's merged keeps its place, so that no
+// id changes. `part_of` has the farm that each is part of now, which is itself until then.
 pub type Season {
   pub readonly journal: Journal,
   pub readonly farmers: List<Words> = [],
+  pub readonly part_of: List<FarmId> = [],
   pub readonly board: Board = Board(),
   pub readonly changes: List<Change> = [],
   pub readonly payouts: List<Payout> = [],
   farms_by_name: Map<Text, FarmId> = Map(),
 }
+  claim @part_of.size == @farmers.size
+    and every farm in @part_of { @part_of.get(Int(farm)) == farm }
   // Each farmer's name leads to her own farm, and no other name leads anywhere.
-  claim every index, name in @farmers { @farms_by_name.get(name_key(name)) == FarmId(index) }
+  claim every index, name in @farmers {
+    @part_of.get(index) != FarmId(index) or @farms_by_name.get(name_key(name)) == FarmId(index)
+  }
   claim every name, farm in @farms_by_name {
-    0 <= Int(farm) < @farmers.size and name_key(@farmers[Int(farm)]) == name
+    0 <= Int(farm) < @farmers.size
+      and @part_of.get(Int(farm)) == farm
+      and name_key(@farmers[Int(farm)]) == name
   }
   // Every new cancellation, corrected sale and change of allowances has a name and a reason.
   claim @journal.old_entries is some(count)
@@ -77,7 +88,7 @@ pub type Season {
       at < count or recording.is_signed(entry.action, entry.reason)
     }
   // Money that was handed over never changes, and stops counting only with a name and a reason.
-  claim every pub method { keeps_payouts(old @payouts, @payouts) }
+  claim every pub method { keeps_payouts(old @payouts, @payouts, @part_of) }
 
 pub fn Season.new(title: Words, is_example: Bool = false) -> Season {
   Season {
@@ -85,9 +96,17 @@ pub fn Season.new(title: Words, is_example: Bool = false) -> Season {
   }
 }
 
-pub fn Season.name_of(self, farm: FarmId) -> Text { @farmers[Int(farm)] }
+// Whether there's such a farm, and it hasn't been merged into another.
+pub fn Season.has_farm(self, farm: FarmId) -> Bool { @part_of.get(Int(farm)) == farm }
 
-pub fn Season.farms(self) -> List<FarmId> { List.filled_by(@farmers.size, index => FarmId(index)) }
+// The farm that an id from before a merge stands for.
+pub fn Season.farm_now(self, farm: FarmId) -> FarmId { @part_of[Int(farm)] }
+
+pub fn Season.name_of(self, farm: FarmId) -> Text { @farmers[Int(@farm_now(farm))] }
+
+pub fn Season.farms(self) -> List<FarmId> {
+  List.filled_by(@farmers.size, index => FarmId(index)).filter(farm => @has_farm(farm))
+}
 
 pub fn Season.farm_named(self, name: Str) -> FarmId? {
   claim every farm: FarmId { (result == farm) == is_called(self, farm, name) }
@@ -96,7 +115,7 @@ pub fn Season.farm_named(self, name: Str) -> FarmId? {
 }
 
 pub spec fn is_called(season: Season, farm: FarmId, name: Str) -> Bool {
-  0 <= Int(farm) < season.farmers.size and name_key(season.farmers[Int(farm)]) == name_key(name)
+  season.has_farm(farm) and name_key(season.farmers[Int(farm)]) == name_key(name)
 }
 
 // A name matches however it's capitalized or spaced.
@@ -133,10 +152,12 @@ pub fn Season.record(edit self, day: time.Date, action: Action, reason: Reason? 
   claim action is :deliver(_, _) | :rename(_, _) | :advance(_, _)
     or identical(@farmers, old @farmers)
   claim action is :allow(_) or identical(@board.allowances, old @board.allowances)
-  claim effects.keeps_reasons(old @board, @board)
+  claim action is :merge(_, _, _) or effects.keeps_reasons(old @board, @board)
+  claim action is :merge(_, _, _) or recording.merges_nobody(old self, self)
 
-  // Only an advance hands a farmer more than she's owed at that moment.
-  claim action is :advance(_, _) or every farm: FarmId {
+  // Only an advance hands a farmer more than she's owed at that moment. A merge hands over nothing,
+  // and `did_pay` says whose the earlier amounts then are.
+  claim action is :advance(_, _) | :merge(_, _, _) or every farm: FarmId {
     paid_to(@payouts, farm) <= paid_to(old @payouts, farm) + paydays.owed_to(old self, farm)
   }
 
@@ -158,7 +179,8 @@ fn Season.record_old(edit self, entry: Entry) {
   claim entry.action is :deliver(_, _) | :rename(_, _) | :advance(_, _)
     or identical(@farmers, old @farmers)
   claim entry.action is :allow(_) or identical(@board.allowances, old @board.allowances)
-  claim effects.keeps_reasons(old @board, @board)
+  claim entry.action is :merge(_, _, _) or effects.keeps_reasons(old @board, @board)
+  claim entry.action is :merge(_, _, _) or recording.merges_nobody(old self, self)
 
   @apply(entry, is_old: true)
   @journal.entries.push(entry)
@@ -194,6 +216,7 @@ fn Season.apply(edit self, entry: Entry, is_old: Bool) {
       @board.set_allowances(allowances)
     }
     :rename(farm, farmer) => @rename(farm, farmer)
+    :merge(farm, into, reason) => @merge(day, farm, into, reason)
     :advance(farmer, pesos) => {
       farm = @enroll(farmer)
       @payouts.push(Payout { day, occasion: :advance, farm, pesos })
@@ -244,6 +267,7 @@ fn Season.enroll(edit self, farmer: Words) -> FarmId {
   if @farm_named(farmer) is some(farm) { return farm }
   new_farm = FarmId(@farmers.size)
   @farmers.push(farmer)
+  @part_of.push(new_farm)
   @farms_by_name[name_key(farmer)] = new_farm
   new_farm
 }
@@ -278,11 +302,28 @@ fn Season.rename(edit self, farm: FarmId, farmer: Words) {
   claim succeeds == recording.can_rename(old self, farm, farmer)
   claim if succeeds { @farmers == (old @farmers).with_item_at(Int(farm), farmer) }
 
-  if @farmers.get(Int(farm)) is none { fail Refusal.no_such_farm }
+  if not @has_farm(farm) { fail Refusal.no_such_farm }
   if @farm_named(farmer) is some(other) and other != farm { fail Refusal.name_taken }
   @farms_by_name.swap_remove(name_key(@name_of(farm)))
   @farms_by_name[name_key(farmer)] = farm
   @farmers[Int(farm)] = farmer
+}
+
+fn Season.merge(edit self, day: time.Date, farm: FarmId, into: FarmId, reason: Reason) {
+  if farm == into or not @has_farm(farm) or not @has_farm(into) { fail Refusal.cannot_merge }
+  names = Spellings { dropped: @farmers[Int(farm)], kept: @farmers[Int(into)] }
+  moved = @payouts.filter(it => it.farm == farm).map(it => Payout { ..it, farm: into })
+  earned = balances.earnings_on(@board)
+  @board.merge(farm, into)
+  for edit payout in @payouts {
+    if payout.farm == farm { payout.farm = into }
+  }
+
+  @part_of = @part_of.map(whole => if whole == farm { into } else { whole })
+  @farms_by_name.swap_remove(name_key(names.dropped))
+
+  rounded = merging.rounding(earned, balances.earnings_on(@board), farm, into)
+  @changes.push(Change { day, what: :merged(Merge { into, names, moved, rounded }), reason })
 }
 
 // Returns none if any entry isn't allowed where it stands.

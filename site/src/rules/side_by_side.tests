@@ -62,7 +62,7 @@ fn Clerk.act(edit self) {
   @day = @day.plus_days(1) else panic("that's a date")
   if @books.cards.count(card => card.sold is none) < 3 { return @deliver() }
   at = @rng.below(@books.cards.size)
-  match @rng.below(20) {
+  match @rng.below(21) {
     0 => @deliver()
     1 => @rename()
     2 => @allow()
@@ -75,6 +75,7 @@ fn Clerk.act(edit self) {
     } else {
       @sell(at, is_correction: @rng.below(2) == 0)
     }
+    20 => @merge()
     else => @advance(at)
   }
 }
@@ -95,7 +96,7 @@ fn Clerk.pick_name(edit self) -> Text {
   if @books.names.size < plain_books.most_farms {
     Text(names[@rng.below(names.size)])
   } else {
-    copy @books.names[0]
+    copy @books.names[Int(@season.farms()[0])]
   }
 }
 
@@ -114,6 +115,12 @@ fn Clerk.rename(edit self) {
   (farm, name) = (@rng.below(4), names[@rng.below(names.size)])
   is_allowed = @books.rename(farm, name)
   @record(:rename(FarmId(farm), name), is_allowed)
+}
+
+fn Clerk.merge(edit self) {
+  (farm, into) = (@rng.below(plain_books.most_farms), @rng.below(plain_books.most_farms))
+  is_allowed = @books.merge(farm, into)
+  @record(:merge(FarmId(farm), FarmId(into), reason), is_allowed)
 }
 
 fn Clerk.allow(edit self) {
@@ -211,6 +218,8 @@ fn Clerk.sell(edit self, at: Int, is_correction: Bool) {
 fn expect_the_same_cards(season: Season, books: Books) {
   lots = season.board.lots.filter(lot => lot.is_on_board()).sorted_by(lot => lot.tag)
   expect season.farmers.map(name => Text(name)) == books.names
+  expect season.farms().map(farm => Int(farm))
+    == List.filled_by(books.names.size, farm => farm).filter(farm => books.has(farm))
   expect lots.map(lot => (lot.tag, lot.stage, lot.grade, lot.is_held(), lot.coffee.weight))
     == books.cards.map(
       card => (
@@ -287,7 +296,10 @@ fn expect_agreement(seed: u64, old_acts: Int) {
 // A farm's earnings, as she'd add them up from the spreadsheet of payments by lot.
 fn Clerk.earnings(self) -> List<Int> {
   rows = csv.rows(payments_csv(@season), ',')[1..].list()
-  @books.names.map(name => rows.filter(row => csv.unescape_formula(row[4]) == name).sum(pesos_in))
+  List.filled_by(@books.names.size, farm => {
+    hers = rows.filter(row => csv.unescape_formula(row[4]) == @books.names[farm])
+    if @books.has(farm) { hers.sum(pesos_in) } else { 0 }
+  })
 }
 
 fn Clerk.act_or_pay(edit self) {

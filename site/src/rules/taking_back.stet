@@ -2,6 +2,7 @@
 // paid.
 import time
 import ./board { Refusal }
+import ./changes { Merge }
 import ./lots { Hold, Lot, Reason }
 import ./payouts { NamedPayout, PayTakenBack, Payout }
 import ./season { Entry, Journal, Season, TakenBack }
@@ -12,19 +13,34 @@ pub fn just_held(season: Season) -> Lot? {
   if season.board.lots[id].is_held() { season.board.lots[id] } else { none }
 }
 
-// The payouts that the last entry made or voided, if it did.
+// The merge that the last entry made, if it did.
+pub fn just_merged(season: Season) -> Merge? {
+  if (try season.journal.entries.last()).action is not :merge(_, _, _) { return none }
+  some(:merged(merge)) =
+    season.changes.last_where(it => it.what is :merged(_))?.what else panic("every merge is listed")
+  merge
+}
+
+// The payouts that the last entry made, voided or gave to another farmer, if it did.
 pub fn just_paid(season: Season) -> List<Payout> {
   match season.journal.entries.last()?.action {
     some(:advance(_, _)) => [season.payouts[season.payouts.size - 1]]
     some(:payday(payday)) => season.payouts[season.payouts.size - payday.amounts.size..].list()
     some(:void(at, _)) => [season.payouts[at]]
-    else => []
+    else => just_merged(season)?.moved else []
   }
 }
 
 // Whether going back to this journal would only remove a held weighing.
 pub fn would_end_hold(season: Season, earlier: Journal) -> Bool {
   just_held(season) is not none and earlier == shortened(season.journal)
+}
+
+// Whether going back to this journal would only remove a merge that moved some payouts.
+pub fn would_unmerge_pay(season: Season, earlier: Journal) -> Bool {
+  just_merged(season) is some(merge)
+    and not merge.moved.is_empty()
+    and earlier == shortened(season.journal)
 }
 
 // Whether going back to an earlier journal of the same season would change the record of pay.
@@ -39,6 +55,7 @@ pub fn without_last_entry(season: Season, today: time.Date, reason: Reason?) -> 
   spec entries = season.journal.entries
   spec log = season.journal.taken_back
   spec is_money = entries.last()?.action is some(:advance(_, _) | :payday(_) | :void(_, _))
+    or (just_merged(season) is some(merge) and merge.moved.size > 0)
   claim if succeeds { result.entries == entries[..max(0, entries.size - 1)] }
   claim if entries.last()?.action is some(:weigh(id, _))
       and season.board.lots[id].status is :held(Hold { day, step, .. }) {
@@ -52,7 +69,7 @@ pub fn without_last_entry(season: Season, today: time.Date, reason: Reason?) -> 
     succeeds == (reason is not none or not is_money) and (fails or result.taken_back == log)
   }
 
-  // What was taken back before is kept, and an advance, a payday or a void is added to it.
+  // What was taken back before is kept, and an entry about money is added to it.
   spec kept = season.journal.pay_taken_back
   claim if succeeds {
     result.pay_taken_back.size == kept.size + (if is_money { 1 } else { 0 })
@@ -65,6 +82,7 @@ pub fn without_last_entry(season: Season, today: time.Date, reason: Reason?) -> 
     gone = result.pay_taken_back[kept.size]
     gone.day == today
       and reason == gone.reason
+      and gone.merge == just_merged(season)?.names
       and gone.lines.map(line => line.payout) == just_paid(season)
   }
 
@@ -74,11 +92,12 @@ pub fn without_last_entry(season: Season, today: time.Date, reason: Reason?) -> 
     journal.taken_back.push(TakenBack { day, tag: lot.tag, step, reason: given })
   }
 
-  if season.journal.entries.last() is some(last) and is_pay(last) {
+  if not just_paid(season).is_empty() {
     given = reason else fail Refusal.no_reason
     lines = just_paid(season).map(payout => named(season, payout))
     place = journal.entries.size
-    journal.pay_taken_back.push(PayTakenBack { day: today, place, lines, reason: given })
+    merge = just_merged(season)?.names
+    journal.pay_taken_back.push(PayTakenBack { day: today, place, lines, reason: given, merge })
   }
 
   journal

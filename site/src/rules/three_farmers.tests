@@ -1,6 +1,6 @@
 // The season that the tests of paying begin from. Ana has half of it, Bea 30% and Caro 20%.
 import time
-import ./amounts { Reading, ScaleWeight }
+import ./amounts { Reading, ScaleWeight, Words }
 import ./lots { LotId, Portion, Weighing }
 import ./paydays { payday_for }
 import ./season { Season }
@@ -13,11 +13,11 @@ pub const pasilla: LotId = 8
 
 fn reading(weight: ScaleWeight) -> Reading { Reading { weight, moisture: 12.0 } }
 
-pub fn graded() -> Season {
+pub fn graded(first: Words = "Ana", third: Words = "Caro") -> Season {
   var season = Season("Test harvest")
-  season.record(day, :deliver("Ana", reading(100.0)))
+  season.record(day, :deliver(first, reading(100.0)))
   season.record(day, :deliver("Bea", reading(60.0)))
-  season.record(day, :deliver("Caro", reading(40.0)))
+  season.record(day, :deliver(third, reading(40.0)))
   season.record(day, :combine([1, 2], 0))
   season.record(day, :weigh(4, Weighing { work: :drying, reading: reading(200.0) }))
   season.record(day, :weigh(5, Weighing { work: :hulling, reading: reading(164.0) }))
