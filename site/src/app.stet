@@ -32,7 +32,9 @@ table Section | label: Str | icon: icons.Drawing {
 }
 
 live section = Section.from_name(router.query("view") else "") else :board
-live farm = books.season.farms().first_where(farm => router.query("farm") == "{Int(farm)}")
+
+// The address of a farm that has been merged leads to the one that it's part of.
+live farm = if router.query("farm")?.to_int() is some(id) { books.season.part_of.get(id) } else { none }
 live payday = router.query("payday")?.to_int()
 
 type Shortcut = deliver | undo | redo

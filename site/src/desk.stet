@@ -4,6 +4,7 @@ import widgets/toasts
 import ./books
 import ./rules/losses { Allowances, Work }
 import ./rules/lots { Lot }
+import ./rules/merging { Spellings }
 import ./rules/paydays { Amount }
 import ./rules/payouts { Payout }
 import ./rules/shares { FarmId }
@@ -20,6 +21,7 @@ pub type Form =
   | season_files
   | allowances(Allowances)
   | rename(FarmId, Text)
+  | merge(farm: FarmId, into: FarmId, names: Spellings)
   | void(Size, Payout)
   | take_back(Lot)
   | take_back_pay(entries: Size, List<Payout>)
@@ -51,7 +53,11 @@ fn changed_under(shown: Form) -> Text? {
     :deliver | :advance | :new_season | :season_files => return none
     :payday(was) => ("What's owed was", books.owed == was)
     :allowances(was) => ("The allowances were", books.board.allowances == was)
-    :rename(farm, was) => ("The name was", books.season.farmers.get(Int(farm)) == was)
+    :rename(farm, was) => ("The name was", is_still_called(farm, was))
+    :merge(farm, into, was) => (
+      "One of the two farmers was",
+      is_still_called(farm, was.dropped) and is_still_called(into, was.kept),
+    )
     :void(at, was) => ("That amount was", books.season.payouts.get(at) == was)
     :take_back(lot) => ("The last entry was", books.just_held == lot)
     :take_back_pay(entries, payouts) => (
@@ -62,6 +68,10 @@ fn changed_under(shown: Form) -> Text? {
   }
 
   if is_same { none } else { what }
+}
+
+fn is_still_called(farm: FarmId, name: Str) -> Bool {
+  books.season.has_farm(farm) and books.season.name_of(farm) == name
 }
 
 pub fn combine(lots: [Lot], into: Lot) {

@@ -103,3 +103,17 @@ pub fn record_payday(tab: BrowserTab) -> List<Text> {
   tab.click("Record the payday")
   shown
 }
+
+// Corrects a farmer's name on her statement, which opens the form for merging if it's another's.
+pub fn correct_name(tab: BrowserTab, farmer: Str, name: Str) {
+  tab.click("Farmers")
+  tab.click(farmer)
+  tab.click("Correct the name")
+  tab.type("Name", name)
+  tab.click("Save")
+}
+
+pub fn merge(tab: BrowserTab, farmer: Str, into: Str) {
+  correct_name(tab, farmer, into)
+  sign(tab, "Same man")
+}

@@ -82,12 +82,15 @@ test "a statement leads with what she has earned and been paid, and lists each t
   expect rows(tab, ".payouts") == ["Advance | Nov 2, 2026 | $700,000"]
 }
 
-test "a name can be corrected, but not to another farmer's, and Undo follows across screens" {
+test "a name can be corrected, another farmer's only offers a merge, and Undo follows across screens" {
   tab = open_luz_marina()
   tab.click("Correct the name")
   tab.type("Name", "edilma rojas")
   tab.click("Save")
-  expect tab.is_visible("Another farmer already has that name.")
+  expect tab.texts(css("dialog h2")) == ["Merge Luz Marina Ortiz into Edilma Rojas"]
+  tab.click("Cancel")
+  expect tab.is_disabled("Undo")
+  tab.click("Correct the name")
   tab.type("Name", "Luz Ortiz")
   tab.click("Save")
   tab.click("All farmers")

@@ -8,6 +8,7 @@ import ./cancel { CancelForm }
 import ./combine { CombineForm }
 import ./deliver { DeliverForm }
 import ./explain { ExplainForm }
+import ./merge { MergeForm }
 import ./new_season { NewSeasonForm }
 import ./payday { PaydayForm }
 import ./rename { RenameForm }
@@ -28,6 +29,7 @@ pub view OpenForm() {
       :season_files => <SeasonFiles/>
       :allowances(_) => <AllowancesForm/>
       :rename(farm, _) => <RenameForm key={farm} farm={farm}/>
+      :merge(farm, into, names) => <MergeForm farm={farm} into={into} names={names}/>
       :void(at, payout) => <VoidForm key={at} at={at} payout={payout}/>
       :take_back(lot) => <TakeBackWeighing lot={lot}/>
       :take_back_pay(_, payouts) => <TakeBackPay payouts={payouts}/>

@@ -1,5 +1,7 @@
 // What merging two spellings of one farmer does to their names and to everyone's earnings.
 import ./amounts { Words }
+import ./balances { earnings_on }
+import ./board { Board }
 import ./shares { FarmId, Shares }
 
 // The two names, as they were when they were merged.
@@ -16,4 +18,11 @@ pub fn rounding(before: Shares, after: Shares, farm: FarmId, into: FarmId) -> Li
       Rounded { farm: other, was, now }
     })
     .filter(line => line.was != line.now)
+}
+
+// What a merge would round another way, for the form to show first.
+pub fn rounding_if_merged(board: Board, farm: FarmId, into: FarmId) -> List<Rounded> {
+  var merged = copy board
+  merged.merge(farm, into)
+  rounding(earnings_on(board), earnings_on(merged), farm, into)
 }

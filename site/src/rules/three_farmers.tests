@@ -45,3 +45,13 @@ pub fn paid() -> Season {
   season.record(day, :payday(payday_for(season, :one, [])))
   season
 }
+
+pub fn two_spellings() -> Season { graded(first: "Óscar Tovar", third: "Oscar Tovar") }
+
+// Oscar Tovar is $300,000 ahead, and Óscar Tovar is owed $1,500,000.
+pub fn advanced_to_one_spelling() -> Season {
+  var season = two_spellings()
+  season.record(day, :advance("Oscar Tovar", 900_000))
+  season.record(day, :sell(excelso, "Roaster", 3_000_000))
+  season
+}
