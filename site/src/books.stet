@@ -33,6 +33,7 @@ pub live known_names = in_order(Set.of(@farmer_names + paid_names(@season)).keys
 pub live has_own_work = Journal { ..@season.journal, old_entries: 0 } != example_season().journal
 pub live is_unreadable = @store.is_unreadable
 pub live just_held = taking_back.just_held(@season)
+pub live just_merged = taking_back.just_merged(@season)
 pub live just_paid = taking_back.just_paid(@season)
 pub live can_undo = @history.can_undo()
 pub live can_redo = @history.can_redo()
@@ -79,8 +80,8 @@ pub fn open(season: Season) {
   save(season)
 }
 
-// Takes back the latest entry, even one from before the page was opened. A held weighing, an
-// advance, a payday or a void needs a reason.
+// Takes back the latest entry, even one from before the page was opened. A held weighing
+// needs a reason, and so does an entry that changed what anyone has been paid.
 pub fn remove_last_entry(reason: Reason? = none) -> Bool {
   before = current()
   if not go_to(taking_back.without_last_entry(@season, today(), reason)) { return false }
@@ -128,7 +129,16 @@ fn obstacle_to(earlier: Version) -> Text? {
   }
 
   if earlier.replacements != @replacements { return none }
+  if taking_back.would_unmerge_pay(@season, earlier.journal) {
+    return "A merge that moved money can't be undone. Take it back under Season, with a reason."
+  }
+
   if not taking_back.would_change_pay(@season.journal, earlier.journal) { return none }
+  if earlier.journal.entries.last()?.action is some(:merge(_, _, _))
+      and earlier.journal.entries.size > @season.journal.entries.size {
+    return "Taking back a merge that moved money can't be undone. Merge them again if it was right."
+  }
+
   if earlier.journal.entries.size > @season.journal.entries.size {
     "Taking back an advance, a payday or a void can't be undone. Record it again if it was right."
   } else {

@@ -2,6 +2,7 @@
 import locale
 import widgets/toasts
 import ./books
+import ./rules/changes { Merge }
 import ./rules/losses { Allowances, Work }
 import ./rules/lots { Lot }
 import ./rules/merging { Spellings }
@@ -25,6 +26,7 @@ pub type Form =
   | void(Size, Payout)
   | take_back(Lot)
   | take_back_pay(entries: Size, List<Payout>)
+  | take_back_merge(entries: Size, Merge)
   | about(Lot, Task)
 
 pub var form: Form? = none
@@ -63,6 +65,10 @@ fn changed_under(shown: Form) -> Text? {
     :take_back_pay(entries, payouts) => (
       "The last entry was",
       books.season.journal.entries.size == entries and books.just_paid == payouts,
+    )
+    :take_back_merge(entries, merge) => (
+      "The last entry was",
+      books.season.journal.entries.size == entries and books.just_merged == merge,
     )
     :about(lot, _) => ("Lot {lot.tag} was", books.board.lots.get(lot.id) == lot)
   }

@@ -117,3 +117,9 @@ pub fn merge(tab: BrowserTab, farmer: Str, into: Str) {
   correct_name(tab, farmer, into)
   sign(tab, "Same man")
 }
+
+// Goes to Farmers, and reads each one's name and the weight that she delivered.
+pub fn delivered(tab: BrowserTab) -> List<Text> {
+  tab.click("Farmers")
+  tab.texts(css("main td:nth-child(-n+2)")).chunks(2).map(cells => cells.join(" "))
+}

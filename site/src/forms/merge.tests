@@ -1,8 +1,8 @@
 import json
 import test_tabs { BrowserTab, css, open_tab }
 import ../helpers {
-  balances, begin_payday, correct_name, deliver, merge, open_season, record_payday, restore, rows,
-  sell, sign,
+  balances, begin_payday, correct_name, deliver, delivered, merge, open_season, record_payday,
+  restore, rows, sell, sign,
 }
 import ../rules/amounts
 import ../rules/lots { Reason }
@@ -22,12 +22,6 @@ fn merged_and_paid() -> Season {
   season.record(day, :merge(FarmId(2), FarmId(0), reason))
   season.record(day, :payday(payday_for(season, :one, [])))
   season
-}
-
-// Goes to Farmers, and reads each one's name and the weight that she delivered.
-pub fn delivered(tab: BrowserTab) -> List<Text> {
-  tab.click("Farmers")
-  tab.texts(css("main td:nth-child(-n+2)")).chunks(2).map(cells => cells.join(" "))
 }
 
 fn open_statement(tab: BrowserTab, farmer: Str) {

@@ -15,7 +15,7 @@ import ./rename { RenameForm }
 import ./season_files { SeasonFiles }
 import ./sell { SellForm }
 import ./split { SplitForm }
-import ./take_back { TakeBackPay, TakeBackWeighing }
+import ./take_back { TakeBackMerge, TakeBackPay, TakeBackWeighing }
 import ./void { VoidForm }
 import ./weigh { WeighForm }
 
@@ -33,6 +33,7 @@ pub view OpenForm() {
       :void(at, payout) => <VoidForm key={at} at={at} payout={payout}/>
       :take_back(lot) => <TakeBackWeighing lot={lot}/>
       :take_back_pay(_, payouts) => <TakeBackPay payouts={payouts}/>
+      :take_back_merge(_, merge) => <TakeBackMerge merge={merge}/>
       :about(lot, task) => <LotForm key={(lot.id, task)} lot={lot} task={task}/>
     }
   }

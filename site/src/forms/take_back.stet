@@ -2,6 +2,7 @@
 import ../books
 import ../desk
 import ../parts/figures { pesos }
+import ../rules/changes { Merge }
 import ../rules/lots { Lot }
 import ../rules/payouts { Payout }
 import ./explain { ReasonFields, no_reason, reason_of }
@@ -31,6 +32,15 @@ pub view TakeBackPay(payouts: [Payout]) {
   <TakeBackForm
     what={payouts[0].last_act()}
     intro="The {@total} to {@farmers} will {@effect}. The changes on Losses will keep this with your reason."
+  />
+}
+
+pub view TakeBackMerge(merge: Merge) {
+  live total = pesos(merge.moved.sum(payout => payout.counted()))
+
+  <TakeBackForm
+    what="the merge of {merge.names.dropped} into {merge.names.kept}"
+    intro="They'll be two farmers again, and {@total} will count as paid to {merge.names.dropped} and not to {merge.names.kept}. The changes on Losses will keep this with your reason."
   />
 }
 

@@ -1,8 +1,9 @@
 import test_tabs { BrowserTab, css, open_tab }
 import ../helpers {
-  advance, balances, begin_payday, cards, deliver, open_empty_board, open_season, rows, sign, weigh,
+  advance, balances, begin_payday, cards, deliver, delivered, merge, open_empty_board, open_season,
+  rows, sign, weigh,
 }
-import ../rules/three_farmers { paid }
+import ../rules/three_farmers { advanced_to_one_spelling, paid, two_spellings }
 
 with test_tabs
 
@@ -166,4 +167,56 @@ test "if two tabs set out to take back an advance that was entered twice, only o
   sign(first, "Entered twice")
   expect second.count(css("dialog")) == 0 and second.has_text(css("body"), "in another tab")
   expect balances(second)[0] == "Dora $0 $5 $0 $5"
+}
+
+test "a mistaken merge that moved no money is simply taken back or undone" {
+  set_time_limit(2m)
+  tab = open_season(two_spellings(), "/")
+  merge(tab, "Bea", "Óscar Tovar")
+  expect delivered(tab).sorted() == ["Oscar Tovar 40.0 kg", "Óscar Tovar 160.0 kg"]
+  for button in each("Season;Take it back", "Undo").split(';') { tab.click(button) }
+  for _ in 0..2 {
+    expect delivered(tab).sorted() == ["Bea 60.0 kg", "Oscar Tovar 40.0 kg", "Óscar Tovar 100.0 kg"]
+    tab.reload()
+  }
+
+  tab.click("Losses")
+  expect tab.count(css(".changes")) == 0
+}
+
+test "a merge that moved money stops Undo, and is taken back with a reason that stays on Losses" {
+  set_time_limit(2m)
+  tab = open_season(advanced_to_one_spelling(), "/")
+  apart = balances(tab)
+  merge(tab, "Oscar Tovar", "Óscar Tovar")
+  together = balances(tab)
+  tab.press("ctrl+z")
+  expect tab.has_text(css(".toasts"), "A merge that moved money can't be undone.")
+  expect together != apart and balances(tab) == together
+
+  take_back(tab)
+  expect tab.has_text(
+    css("dialog"),
+    "$900,000 will count as paid to Oscar Tovar and not to Óscar Tovar.",
+  )
+  tab.click("Take it back")
+  expect tab.is_visible("Say what happened, and give your name.")
+  sign(tab, "They're cousins")
+  tab.press("ctrl+z")
+  expect tab.has_text(css(".toasts"), "Taking back a merge that moved money can't be undone.")
+  tab.reload()
+  expect balances(tab) == apart
+  expect changes(tab) == [
+    "Mar 1, 2027 | Merge taken back: Oscar Tovar into Óscar Tovar | Advance, Nov 2, 2026, $900,000: Óscar Tovar to Oscar Tovar | Marta | “They're cousins”",
+  ]
+}
+
+test "the form for taking back a merge closes if another tab makes a later entry" {
+  set_time_limit(2m)
+  first = open_season(advanced_to_one_spelling(), "/")
+  merge(first, "Oscar Tovar", "Óscar Tovar")
+  take_back(first)
+  expect first.count(css("dialog")) == 1
+  deliver(open_tab("/"), "Bea", "20", "50")
+  expect first.count(css("dialog")) == 0 and first.has_text(css("body"), "in another tab")
 }

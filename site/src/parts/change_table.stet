@@ -76,7 +76,9 @@ fn describe(season: Season, what: Changed) -> Text {
     :merged(merge) => "Merged {merge.names.dropped} into {merge.names.kept}"
     :taken_back(gone, _) => {
       first = gone.lines[0].payout
-      if first.voided is none {
+      if gone.merge is some(names) {
+        "Merge taken back: {names.dropped} into {names.kept}"
+      } else if first.voided is none {
         "Taken back: {dated(first)}"
       } else {
         "Void taken back: {dated(first)}"
@@ -109,7 +111,13 @@ fn figures_of(season: Season, what: Changed, farm: FarmId?) -> List<Text> {
     }
     :voided(payout) => figures.push(("Amount", pesos(payout.pesos), pesos(0)))
     :merged(merge) => figures = merge_figures(season, merge, farm)
-    :taken_back(gone, farms) => return amounts_in(season, gone, farms)
+    :taken_back(gone, farms) => {
+      names = gone.merge else return amounts_in(season, gone, farms)
+      for line in gone.lines {
+        amount = "{if line.payout.voided is none { "" } else { "void " }}{pesos(line.payout.pesos)}"
+        figures.push(("{dated(line.payout)}, {amount}", names.kept, names.dropped))
+      }
+    }
   }
 
   figures.filter(((_, was, now)) => was != now).map(((name, was, now)) => "{name}: {was} to {now}")
