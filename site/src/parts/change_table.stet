@@ -140,17 +140,20 @@ fn merge_figures(season: Season, merge: Merge, farm: FarmId?) -> List<(Text, Tex
   figures
 }
 
-// Each farmer's amount, by name, and the reason that a void had.
+// Each farmer's amount, by name, and the reason that a void had. Merged spellings have one line.
 fn amounts_in(season: Season, gone: PayTakenBack, farms: Size) -> List<Text> {
-  var lines = gone.lines.map(line => {
+  var amounts = Map<Text, Int>()
+  for line in gone.lines {
     is_still_there = 0 <= Int(line.payout.farm) < farms
-    (if is_still_there { season.name_of(line.payout.farm) } else { Text(line.name) }, line.payout)
-  })
+    name = if is_still_there { season.name_of(line.payout.farm) } else { Text(line.name) }
+    amounts.get_or_insert(name, 0) += line.payout.pesos
+  }
 
-  locale.sort_by(edit lines, ((name, _)) => name)
-  lines.map(((name, payout)) => if payout.voided is some(given) {
-    "{name}: {pesos(0)} to {pesos(payout.pesos)}. {given.by} had voided it: “{given.text}”"
+  var names = amounts.keys()
+  locale.sort_by(edit names, name => name)
+  names.map(name => if gone.lines[0].payout.voided is some(given) {
+    "{name}: {pesos(0)} to {pesos(amounts[name])}. {given.by} had voided it: “{given.text}”"
   } else {
-    "{name}: {pesos(payout.pesos)} to {pesos(0)}"
+    "{name}: {pesos(amounts[name])} to {pesos(0)}"
   })
 }

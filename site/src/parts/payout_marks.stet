@@ -13,14 +13,14 @@ pub view PayoutAmount(payout: Payout) {
 }
 
 // `at` is the payout's position in the season's.
-pub view VoidButton(at: Size, payout: Payout) {
+pub view VoidButton(at: Size, payout: Payout, names_amount: Bool = false) {
   if payout.voided is none {
     <button
       class="ghost small"
       aria-label="Void {pesos(payout.pesos)} to {books.season.name_of(payout.farm)}"
       on.click={desk.open(:void(at, payout))}
     >
-      "Void…"
+      if names_amount { "Void {pesos(payout.pesos)}…" } else { "Void…" }
     </button>
   }
 }

@@ -26,6 +26,9 @@ p { margin: 0 }
 .day, .total { font-family: var(--font-heading); font-size: 1.3rem }
 .total { padding-top: 1rem; border-top: 3px double var(--input); break-before: avoid }
 .signature { min-width: 14rem; height: 2.75rem }
+.parts { margin: 0; padding: 0; list-style: none; font-size: 0.85rem; color: var(--muted-foreground) }
+.parts :global(strong) { font-weight: normal }
+.voids { display: grid; justify-items: end }
 
 @media print {
   .controls, .payday :global(tr > :last-child) { display: none }

@@ -12,9 +12,11 @@ import ../parts/payout_marks { PayoutAmount, VoidButton }
 import ../rules/payouts { Payout }
 import ../rules/payroll { payday_csv }
 import ../rules/season { Season }
+import ../rules/shares { FarmId }
 
-// `at` is its payout's position in the season's.
-data Line { at: Size, name: Text, pesos: Int }
+// `ats` has her payout's position in the season's, or several if the payday paid spellings of her
+// that were merged later.
+data Line { farm: Int, name: Text, ats: List<Size> = [], pesos: Int = 0 }
 pub Line is fields.Fields
 
 const columns: List<Column> = [
@@ -25,30 +27,33 @@ const columns: List<Column> = [
 ]
 
 fn lines_for(season: Season, number: Int) -> List<Line> {
-  var lines = List<Line>()
+  var by_farm = Map<Int, Line>()
   for at, payout in season.payouts {
-    if payout.occasion == :payday(number) {
-      lines.push(Line { at, name: season.name_of(payout.farm), pesos: payout.pesos })
-    }
+    if payout.occasion != :payday(number) { continue }
+    farm = Int(payout.farm)
+    edit line = by_farm.get_or_insert(farm, Line { farm, name: season.name_of(payout.farm) })
+    line.ats.push(at)
+    line.pesos += payout.counted()
   }
 
+  var lines = by_farm.values()
   locale.sort_by(edit lines, line => line.name)
   lines
 }
 
 pub view PaydayScreen(number: Int) {
   live lines = lines_for(books.season, number)
-  live payouts = @lines.map(line => books.season.payouts[line.at])
+  live payouts = @lines.flat_map(line => line.ats).map(at => books.season.payouts[at])
 
   if router.query("show") == "statements" {
-    <PaydayStatements number={number} farms={@payouts.map(payout => payout.farm)}/>
+    <PaydayStatements number={number} farms={@lines.map(line => FarmId(line.farm))}/>
   } else {
     <Sheet number={number} lines={@lines} payouts={@payouts}/>
   }
 }
 
 view Sheet(number: Int, lines: List<Line>, payouts: [Payout]) {
-  live table = data_table.table(lines, line => "{line.at}", columns, query: data_table.Query {
+  live table = data_table.table(lines, line => "{line.farm}", columns, query: data_table.Query {
     page_size: 10_000,
   })
 
@@ -77,12 +82,25 @@ view Sheet(number: Int, lines: List<Line>, payouts: [Payout]) {
       </header>
       <data_table.Table table={@table} label="Payday {number}">
         view cell(line, field) {
-          payout = books.season.payouts.get(line.at) else return
+          hers = line.ats.filter_map(at => (at, copy (try books.season.payouts.get(at))))
           match field {
             "name" => "{line.name}"
-            "pesos" => <PayoutAmount payout={payout}/>
+            "pesos" => if hers is [(_, only)] {
+              <PayoutAmount payout={only}/>
+            } else {
+              <div>
+                <strong>{pesos(line.pesos)}</strong>
+                <ul class="parts">
+                  for (at, payout) in hers key at { <li><PayoutAmount payout={payout}/></li> }
+                </ul>
+              </div>
+            }
             "signature" => <div class="signature"></div>
-            else => <VoidButton at={line.at} payout={payout}/>
+            else => <div class="voids">
+              for (at, payout) in hers key at {
+                <VoidButton at={at} payout={payout} names_amount={hers.size > 1}/>
+              }
+            </div>
           }
         }
       </data_table.Table>

@@ -1,8 +1,9 @@
 import test_tabs { BrowserTab, css }
-import ../helpers { open_season }
+import ../helpers { balances, merge, open_season, rows, sign }
 import ../rules/paydays { payday_for }
+import ../rules/season { Season }
 import ../rules/shares { FarmId }
-import ../rules/three_farmers { day, paid, pasilla }
+import ../rules/three_farmers { day, excelso, paid, pasilla, two_spellings }
 
 with test_tabs
 
@@ -76,4 +77,50 @@ test "the screens of a season with paydays fit a phone" {
   tab = open_season(paid(), each("/?view=paydays", "/?view=paydays&payday=1", "/?view=farmers"))
   tab.resize(360, 740)
   expect not tab.overflows_horizontally(css("html"))
+}
+
+fn paid_as_two(left_out: [FarmId]) -> Season {
+  var season = two_spellings()
+  season.record(day, :sell(excelso, "Roaster", 3_000_000))
+  season.record(day, :payday(payday_for(season, :one, left_out)))
+  season
+}
+
+test "a payday's amount goes with a merged farmer, under the name that she has now" {
+  set_time_limit(2m)
+  tab = open_season(paid_as_two([FarmId(2)]), "/")
+  merge(tab, "Óscar Tovar", "Oscar Tovar")
+  expect balances(tab)[1] == "Oscar Tovar $2,100,000 $1,500,000 $600,000 $0"
+  open_sheet(tab, 1)
+  expect sheet(tab) == ["Bea $900,000", "Oscar Tovar $1,500,000", "Total $2,400,000"]
+}
+
+test "a payday that paid both spellings has her once, and each amount can still be voided" {
+  set_time_limit(2m)
+  tab = open_season(paid_as_two([]), "/")
+  merge(tab, "Oscar Tovar", "Óscar Tovar")
+  tab.click("Paydays")
+  expect rows(tab, "main") == ["Payday 1 | Nov 2, 2026 | 2 farmers | $3,000,000 | "]
+  tab.click("Payday 1")
+  expect sheet(tab)
+    == ["Bea $900,000", "Óscar Tovar $2,100,000 $1,500,000 $600,000", "Total $3,000,000"]
+  expect spreadsheet(tab) == ["1,2026-11-02,Bea,900000", "1,2026-11-02,Óscar Tovar,2100000"]
+
+  tab.click("Void $600,000 to Óscar Tovar")
+  sign(tab, "Not given")
+  expect sheet(tab)[1..] == ["Óscar Tovar $1,500,000 $1,500,000 Void $600,000", "Total $2,400,000"]
+  expect spreadsheet(tab)[1..] == ["1,2026-11-02,Óscar Tovar,1500000"]
+  tab.click("Print the statements")
+  expect tab.texts(css(".statement h1")) == ["Bea", "Óscar Tovar"]
+  expect tab.texts(css(".owed strong")) == ["$0", "$600,000"]
+}
+
+test "so does a payday that was taken back before the merge" {
+  set_time_limit(2m)
+  tab = open_season(paid_as_two([]), "/")
+  for button in ["Season", "Take it back"] { tab.click(button) }
+  sign(tab, "Wrong week")
+  merge(tab, "Oscar Tovar", "Óscar Tovar")
+  tab.click("Losses")
+  expect rows(tab, ".changes")[1].contains("| Bea: $900,000 to $0 Óscar Tovar: $2,100,000 to $0 |")
 }

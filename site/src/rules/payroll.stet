@@ -83,12 +83,17 @@ pub fn payments_csv(season: Season) -> Text {
   for_excel(sheet.take_text())
 }
 
+// A farmer has one row, even if the payday paid two of her spellings, and none if it's all void.
 pub fn payday_csv(season: Season, number: Int, payouts: [Payout]) -> Text {
   var sheet = csv.Writer.for_people(',', [:general, :general, :words, :general])
   sheet.write_row(["Payday", "Date", "Farmer", "Pesos"])
+  var sums = Map<FarmId, Int>()
   for payout in payouts {
-    if payout.voided is not none { continue }
-    sheet.write_row(["{number}", "{payout.day}", season.name_of(payout.farm), "{payout.pesos}"])
+    if payout.voided is none { sums.get_or_insert(payout.farm, 0) += payout.pesos }
+  }
+
+  for farm, pesos in sums {
+    sheet.write_row(["{number}", "{payouts[0].day}", season.name_of(farm), "{pesos}"])
   }
 
   for_excel(sheet.take_text())
