@@ -62,6 +62,17 @@ main.ledger { max-width: 78rem; width: 100%; margin-inline: auto }
 
 .form-dialog h2 { font-size: 1.4rem }
 
+/* A long list scrolls by itself, so that the total and the buttons below it stay in sight. */
+@media screen {
+  .form-dialog[open]:has(.long-list), .form-dialog form:has(.long-list) {
+    display: flex;
+    flex-direction: column;
+    min-height: 0;
+  }
+
+  .long-list { min-height: 6rem; overflow-y: auto }
+}
+
 .fields {
   display: grid;
   grid-template-columns: repeat(auto-fit, minmax(8.5rem, 1fr));

@@ -49,7 +49,17 @@ pub view PaydayForm() {
     if books.owed.is_empty() {
       <p class="preview" role="status">"Nobody is owed anything."</p>
     } else {
-      <Owed payday={@payday} left_out={edit @left_out}/>
+      <div class="row">
+        <button type="button" class="small" on.click={@left_out = []}>"Tick everyone"</button>
+        <button
+          type="button"
+          class="small"
+          on.click={@left_out = books.owed.map(owed => owed.farm)}
+        >
+          "Untick everyone"
+        </button>
+      </div>
+      <div class="long-list"><Owed payday={@payday} left_out={edit @left_out}/></div>
       <p class="preview" role="status">
         "That's "
         <strong>{pesos(@total)}</strong>

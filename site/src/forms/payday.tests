@@ -1,7 +1,10 @@
 import json
 import test_tabs { css, open_tab }
 import ../helpers { advance, balances, begin_payday, open_season, record_payday, rows, sell }
-import ../rules/three_farmers { graded, paid, sold }
+import ../rules/amounts { Reading }
+import ../rules/lots { Portion, Weighing }
+import ../rules/season { Season }
+import ../rules/three_farmers { day, graded, paid, sold }
 
 with test_tabs
 
@@ -105,4 +108,66 @@ test "the form stays open, as it was, when another tab changes nothing that's ow
   advance(open_tab("/"), "Caro", "5")
   expect record_payday(first)
     == ["Ana | $1,000,000 | Nothing", "Bea | $900,000 | $900,000", "$900,000"]
+}
+
+// Each is owed $100,000.
+fn eighty_farmers() -> Season {
+  var season = Season("Eighty")
+  for at in 1..=80 {
+    season.record(day, :deliver("Farmer {at.zero_pad(2)}", Reading {
+      weight: 10.0,
+      moisture: 12.0,
+    }))
+  }
+
+  season.record(day, :combine(List.filled_by(79, at => at + 1), 0))
+  green = Reading { weight: 656.0, moisture: 12.0 }
+  for weighing in [
+    Weighing { work: :drying, reading: Reading { weight: 800.0, moisture: 12.0 } },
+    Weighing { work: :hulling, reading: green },
+    Weighing {
+      work: :grading,
+      reading: green,
+      grades: [Portion { grade: :excelso, weight: 656.0 }],
+    },
+  ] {
+    season.record(day, :weigh(season.board.newest().id, weighing))
+  }
+
+  season.record(day, :sell(season.board.newest().id, "Roaster", 8_000_000))
+  season
+}
+
+test "everyone can be ticked or unticked at once, and then one farmer paid alone" {
+  set_time_limit(2m)
+  tab = open_season(eighty_farmers(), "/")
+  begin_payday(tab)
+  for (button, total) in [
+    ("Pay Farmer 02", "$7,900,000 in all, for 79 farmers"),
+    ("Tick everyone", "$8,000,000 in all, for 80 farmers"),
+    ("Untick everyone", "$0 in all, for 0 farmers"),
+    ("Pay Farmer 57", "$100,000 in all, for 1 farmer"),
+  ] {
+    tab.click(button)
+    expect tab.texts(css("dialog .preview")) == ["That's {total}."]
+  }
+
+  expect tab.is_checked("Pay Farmer 57") and not tab.is_checked("Pay Farmer 02")
+  tab.click("Record the payday")
+  tab.click("Payday 1")
+  expect rows(tab, ".payday") == ["Farmer 57 | $100,000 |  | Void…"]
+}
+
+test "with eighty farmers, the total and the button are in sight without scrolling" {
+  set_time_limit(2m)
+  tab = open_season(eighty_farmers(), "/")
+  (width, height) = each((1280, 800), (390, 800))
+  tab.resize(width, height)
+  begin_payday(tab)
+  frame = tab.bounding_box(css("dialog"))
+  expect frame.y + frame.height <= F64(height)
+  for target in ["Untick everyone", "Pay Farmer 01", css("dialog .preview"), "Record the payday"] {
+    box = tab.bounding_box(target)
+    expect box.y >= frame.y and box.y + box.height <= frame.y + frame.height
+  }
 }
