@@ -73,7 +73,7 @@ Everything else is only tested: the forms, reading typed pesos, dragging, saving
 - Odd pesos go to the largest remainders, and in a tie to the farm that joined the lot first. Nothing is deducted from the proceeds.
 - If a saved season can't be read, every screen says so and offers to download its text exactly as it was. That lasts through new entries, other seasons and reloads, until the text is discarded with a confirmation. If there are several, each is offered. The warning isn't printed.
 - Replacing a season warns first, unless it's the untouched example. A form closes, and says why, if another tab changes what it's about.
-- Weights are read to 0.1 kg, and moisture to 0.1%, from 0 to 80%. If one can't be read, its field says how to write it, so 12,5 in an English browser gets "Write it as 12.5".
+- Weights are read to 0.1 kg, and moisture to 0.1%, from 0 to 80%. If one can't be read, its field says how to write it, so 12,5 in an English browser gets "Write it as 12.5, with a point."
 - Farmers are told apart by name, ignoring capitals and spacing. So two with the same name are one farmer, and two spellings of one stay two until someone merges them (below). A name stays taken even if its only delivery was canceled.
 - When the browser's storage is full, the page says that it couldn't save, and new entries are only in that tab until a later save works. Use one tab then. If another tab saves first, its season doesn't have those entries, and the first tab saves nothing more, even once there's room. A reload loses them, so download a backup from that tab first.
 - There are no accounts, and this isn't an audit trail. Undo (50 steps, until the page is reloaded or another tab makes a change) and Season's "Take it back" remove the latest entries outright, apart from those about pay (below). They do nothing, and say so, if another tab has just saved a change that they'd erase. Undo stops at a held weighing. "Take it back" asks for a reason, and leaves that weighing in the log, so a mistyped delivery that a hold brings to light can still be corrected. A sale can be corrected at any time, and a delivery canceled until something is done to it.

@@ -1,4 +1,4 @@
-import test_tabs { css, open_tab, role }
+import test_tabs { css, open_blank_tab, open_tab, role }
 import ../helpers { cards, deliver, open_empty_board }
 
 with test_tabs
@@ -53,4 +53,36 @@ test "a delivery can be dated in the past, but not in the future" {
   tab.click("Add to the board")
   tab.click("Lot 1")
   expect tab.texts(css(".history small")) == ["Feb 3"]
+}
+
+test "a weight or a moisture that can't be read is refused, and the form says how to write it" {
+  set_time_limit(2m)
+  (weight, moisture, advice) = each(
+    ("12,5", "12", "Write it as 12.5, with a point."),
+    ("40", "12,5", "Write it as 12.5, with a point."),
+    (" 140,3 ", "12", "Write it as 140.3, with a point."),
+    (
+      "12,55",
+      "12",
+      "Write a weight from 0.1 to 1,000,000 kg, with at most one decimal, as in 12.5.",
+    ),
+    ("40", "81", "Write a moisture from 0 to 80%, with at most one decimal, as in 12.5."),
+  )
+
+  tab = open_empty_board()
+  deliver(tab, "Ana", weight, moisture)
+  tab.click("Add to the board")
+  expect tab.texts(css("dialog .field-error")) == [advice] and cards(tab, "receiving").is_empty()
+  for field in ["Weight", "Moisture"] { tab.type(field, "12.5") }
+  expect tab.count(css("dialog .field-error")) == 0
+  tab.click("Add to the board")
+  expect cards(tab, "receiving") == ["Lot 1 12.5 kg"]
+}
+
+test "a Spanish browser still takes 12,5" {
+  tab = open_blank_tab()
+  tab.set_language("es-CO")
+  tab.visit("/")
+  deliver(tab, "Ana", "12,5", "12,5")
+  expect cards(tab, "receiving").last() == "Lot 21 12.5 kg"
 }

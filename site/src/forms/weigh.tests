@@ -187,3 +187,15 @@ test "a new expected husk moves the least that a hulling has to lose" {
   expect tab.count(css(".hold", showing: "at least 7.0%")) == holds
   expect cards(tab, "hulling").size == 1 - holds
 }
+
+test "a grade's weight with a comma isn't left out, and the advice follows what's typed" {
+  tab = open_tab("/")
+  tab.click("Grade: lot 11")
+  tab.type("Supremo", "360")
+  tab.type("Moisture", "10.8")
+  for (typed, meant) in [("12,5", "12.5"), ("11,5", "11.5")] {
+    tab.type("Pasilla", typed)
+    tab.click(css("dialog .primary"))
+    expect tab.texts(css("dialog .field-error")) == ["Write it as {meant}, with a point."]
+  }
+}
