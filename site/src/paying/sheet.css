@@ -27,6 +27,8 @@ p { margin: 0 }
 .total { padding-top: 1rem; border-top: 3px double var(--input); break-before: avoid }
 .signature { min-width: 14rem; height: 2.75rem }
 .parts { margin: 0; padding: 0; list-style: none; font-size: 0.85rem; color: var(--muted-foreground) }
+.parts li::before { content: "+ " }
+.parts li:first-child::before { content: "= " }
 .parts :global(strong) { font-weight: normal }
 .voids { display: grid; justify-items: end }
 

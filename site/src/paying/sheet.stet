@@ -23,7 +23,7 @@ const columns: List<Column> = [
   column("name", "Farmer", sortable: false, cell_class: "wrap"),
   column("pesos", "Amount", sortable: false),
   column("signature", "Signature", cell_class: "wide-only", has_data: false),
-  data_table.actions_column("Void", width: 96),
+  data_table.actions_column("Void", width: 176),
 ]
 
 fn lines_for(season: Season, number: Int) -> List<Line> {
