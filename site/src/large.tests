@@ -2,11 +2,12 @@
 import json
 import test_tabs { css, open_tab }
 import time
-import ./helpers { begin_payday, deliver, open_season, rows, weigh }
+import ./helpers { begin_payday, deliver, open_season, rows, sign, weigh }
 import ./rules/amounts { Reading }
-import ./rules/lots { Portion, Weighing }
+import ./rules/lots { Portion, Reason, Weighing }
 import ./rules/paydays { payday_for }
 import ./rules/season { Season }
+import ./rules/shares { FarmId }
 
 const day = time.Date.of(2026, 11, 2) else panic("that's a date")
 
@@ -83,4 +84,22 @@ test "a large season's paydays have every farmer, on the form, the sheet and in 
 
   tab.visit("/?view=paydays&payday=1&show=statements")
   expect tab.texts(css(".owed strong")) == List.filled(30, Text("$0"))
+}
+
+// Farmers 2 to 11 have 100 deliveries between them, and each of those earned $700,000.
+test "a large season with several merges can be opened, and merged again" with test_tabs {
+  set_time_limit(3m)
+  var season = Season("Large")
+  for batch in 0..100 { sell_a_batch(edit season, batch) }
+  for farm in 1..10 {
+    season.record(day, :merge(FarmId(farm), FarmId(0), Reason { by: "Marta", text: "Same man" }))
+  }
+
+  tab = open_season(season, "/?view=farmers&farm=10")
+  tab.click("Correct the name")
+  tab.type("Name", "Farmer 0")
+  tab.click("Save")
+  sign(tab, "Same man")
+  expect tab.texts(css(".earned strong")) == ["$140,000,000"]
+  expect rows(tab, ".sales").size == 100 and rows(tab, ".changes").size == 10
 }
