@@ -34,7 +34,12 @@ table Section | label: Str | icon: icons.Drawing {
 live section = Section.from_name(router.query("view") else "") else :board
 
 // The address of a farm that has been merged leads to the one that it's part of.
-live farm = if router.query("farm")?.to_int() is some(id) { books.season.part_of.get(id) } else { none }
+live farm = if router.query("farm")?.to_int() is some(id) {
+  books.season.part_of.get(id)
+} else {
+  none
+}
+
 live payday = router.query("payday")?.to_int()
 
 type Shortcut = deliver | undo | redo

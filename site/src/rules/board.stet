@@ -54,6 +54,7 @@ pub type Board {
   }
   // Every milligram of dry coffee that a farm delivered is on the board, or was lost in a step.
   claim every farm: FarmId { @lots.sum(lot => lots.unaccounted(lot, farm)) == 0 }
+  claim every amounts: List<Int> { @lots.sum(lot => lineage.net_flow(lot, amounts)) == 0 }
   // Nothing but a reason touches a held lot, and nothing but a correction touches a sold one. A
   // merge changes whose coffee is in them, and claims to change nothing else.
   claim every method except [accept, discard, finish, merge] {
@@ -248,6 +249,7 @@ fn Board.finish(edit self, id: LotId, hold: Hold, reason: Reason?) {
   // The first grade is what's left once the others have been taken out.
   for done, portion in hold.grades[min(1, hold.grades.size)..] {
     invariant @lots.size == first + 2 * done + 1 and @newest().is_free()
+    invariant effects.uses_up(old @lots, @lots, used => used == id)
     invariant identical(@lots[first].origin, :weighed(hold.step, reason))
     invariant @newest().tag == lot.tag
       and @newest().day == hold.day
@@ -321,5 +323,13 @@ pub fn Board.correct_sale(edit self, id: LotId, buyer: Words, proceeds: Proceeds
 pub fn Board.merge(edit self, farm: FarmId, into: FarmId) {
   claim effects.did_merge(old self, self, farm, into)
 
-  @lots = resharing.merged(@lots, farm, into)
+  spec was = @lots
+  @lots = resharing.merged(self, farm, into)
+  prove every amounts: List<Int> { @lots.sum(lot => lineage.net_flow(lot, amounts)) == 0 } by {
+    resharing.same_flows(was, @lots, farm, into, amounts, was.size)
+  }
+
+  prove every other: FarmId { @lots.sum(lot => lots.unaccounted(lot, other)) == 0 } by {
+    resharing.all_accounted_for(@lots, other)
+  }
 }

@@ -10,6 +10,12 @@ pub proof fn more_coffee_never_gets_less(lot: Shares, paid: Shares, a: FarmId, b
   claim if lot.of(a) < lot.of(b) { paid.of(a) <= paid.of(b) }
 }
 
+// No farm has more in a fair part of a lot than in the whole of it.
+pub proof fn part_fits(whole: Shares, part: Shares) {
+  require 0 < whole.total, part.total <= whole.total, is_fair(part, whole)
+  claim every farm: FarmId { part.of(farm) <= whole.of(farm) }
+}
+
 // A piece of a piece has the mix of the whole, but for one more rounding.
 pub proof fn mix_carries_over(whole: Shares, piece: Shares, smaller: Shares, slack: Int) {
   require whole.total > 0, 0 < smaller.total <= piece.total

@@ -22,7 +22,9 @@ pub spec fn follows_from_sources(lots: [Lot], lot: Lot) -> Bool {
       and lot.sources[1] < lot.id
       and before.plus(lots[lot.sources[1]].coffee.dry) returns _
       and identical(dry, before.plus(lots[lot.sources[1]].coffee.dry))
-    :split(true) => is_left_of(dry, before, lots[lot.id - 1].coffee.dry)
+    :split(true) => lots[lot.id - 1].origin is :split(false)
+      and lots[lot.id - 1].sources == lot.sources
+      and is_left_of(dry, before, lots[lot.id - 1].coffee.dry)
     :split(false) => dry.total == before.total * lot.coffee.weight / source.coffee.weight
       and is_division(dry, before)
     :weighed(step, _) => identical(step.before, source.coffee) and is_division(dry, before)
@@ -42,6 +44,24 @@ spec fn is_left_of(rest: Shares, whole: Shares, part: Shares) -> Bool {
     and whole.minus(part) returns _
     and identical(rest, whole.minus(part))
 }
+
+// What a lot has passed on, less what it took from its sources, if each lot held so much. `Board`
+// claims that this adds up to nothing for any amounts, so each lot is passed on just once.
+pub spec fn net_flow(lot: Lot, amounts: [Int]) -> Int {
+  own = amount_at(amounts, lot.id)
+  first = amount_at(amounts, lot.sources.get(0) else lot.id)
+  taken = match lot.origin {
+    :delivered(_) => if lot.status is :canceled { own } else { 0 }
+    :combined => first + amount_at(amounts, lot.sources.get(1) else lot.id)
+    :split(false) => own
+    :split(true) => first - amount_at(amounts, lot.id - 1)
+    :weighed(_, _) | :sold(_) => first
+  }
+
+  (if lot.is_on_board() { 0 } else { own }) - taken
+}
+
+spec fn amount_at(amounts: [Int], id: Int) -> Int { amounts.get(id) else 0 }
 
 // Whether two seasons had the same things done in them, apart from water. Any delivery or later
 // reading may be wetter in either, as long as it shows the same dry weight. A split has to take the

@@ -38,10 +38,10 @@ pub fn would_end_hold(season: Season, earlier: Journal) -> Bool {
 
 // Whether going back to this journal would only remove a merge that moved some payouts.
 pub fn would_unmerge_pay(season: Season, earlier: Journal) -> Bool {
-  just_merged(season) is some(merge)
-    and not merge.moved.is_empty()
-    and earlier == shortened(season.journal)
+  moves_pay(just_merged(season)) and earlier == shortened(season.journal)
 }
+
+fn moves_pay(merge: Merge?) -> Bool { merge is some(made) and not made.moved.is_empty() }
 
 // Whether going back to an earlier journal of the same season would change the record of pay.
 pub fn would_change_pay(journal: Journal, earlier: Journal) -> Bool {
@@ -92,12 +92,18 @@ pub fn without_last_entry(season: Season, today: time.Date, reason: Reason?) -> 
     journal.taken_back.push(TakenBack { day, tag: lot.tag, step, reason: given })
   }
 
-  if not just_paid(season).is_empty() {
+  merge = just_merged(season)
+  if (season.journal.entries.last() is some(last) and is_pay(last)) or moves_pay(merge) {
     given = reason else fail Refusal.no_reason
     lines = just_paid(season).map(payout => named(season, payout))
     place = journal.entries.size
-    merge = just_merged(season)?.names
-    journal.pay_taken_back.push(PayTakenBack { day: today, place, lines, reason: given, merge })
+    journal.pay_taken_back.push(PayTakenBack {
+      day: today,
+      place,
+      lines,
+      reason: given,
+      merge: merge?.names,
+    })
   }
 
   journal
