@@ -13,9 +13,9 @@ A first visit shows a made-up season. Try things on it, and then choose **Start 
 
 - **New delivery** (or N) weighs in a farmer's coffee, with its moisture.
 - **Drag a card** to the next stage to weigh it there, or onto another card to combine them. A card's button and its menu do the same from the keyboard, and can also split it or weigh it again. Its number opens its shares and history.
-- **Farmers** has what each has earned, been paid, and is owed or ahead. Her statement, to print, leads with those, and has a drawing of her coffee's way into the lots that sold.
+- **Farmers** has what each has earned, been paid, and is owed or ahead. Her statement, to print, leads with those, and has a drawing of her coffee's way into the lots that sold. **Correct the name** is there too, and merges two spellings of one farmer.
 - **Paydays** records and lists advances and paydays. Open a payday for its sheet, its spreadsheet and its farmers' statements, or to void an amount.
-- **Losses** lists every weighing, with its water, husk and unexplained loss, and any reason. Below that are the canceled deliveries, corrected sales, changes of allowances and voids, and any pay that was taken back.
+- **Losses** lists every weighing, with its water, husk and unexplained loss, and any reason. Below that are the canceled deliveries, corrected sales, changes of allowances, voids and merges, and any pay that was taken back.
 - **Season** downloads a backup or a spreadsheet of payments by lot. The season is kept only in this browser.
 
 ## The rules, and what's proved
@@ -30,7 +30,11 @@ The proofs are about the code in site/src/rules, for calls that return.
 
 **No payday hands a farmer more than she's owed at that moment.** It's proved that no entry but an advance does. It's also proved that a payday, as it's worked out for the form, gives each farmer who isn't left out exactly what she's owed, rounded down, whatever anyone else's balance is, and that it's accepted just as it is unless nobody is on it. Its number is proved to be higher than any listed payday's, and not that of one which is kept as taken back. That the numbers have no gaps is only tested, and so are the sheet, the spreadsheet and the rule against later dates, which the forms check.
 
-**Money that was handed over never changes or stops counting without a name and a reason.** It's proved that no entry removes an advance or a payday's amount or changes its farmer, date or pesos, that each can be voided once, with a name and a reason that then stay, and that the void is listed among the changes. It's proved that an advance, a payday or a void can be taken back only with a name and a reason, that the season then keeps a record with those, and that later entries and taking back leave such records' contents alone. That the record has just the amounts that were affected and is listed on Losses is only tested. So is that Undo, Redo and taking back any other entry change nothing that was paid. Replacing the season replaces all of this.
+**Money that was handed over never changes or stops counting without a name and a reason.** It's proved that no entry removes an advance or a payday's amount or changes its date or pesos, that only a merge, with its name and reason, changes its farmer, that each can be voided once, with a name and a reason that then stay, and that the void is listed among the changes. It's proved that an advance, a payday or a void can be taken back only with a name and a reason, that the season then keeps a record with those, and that later entries and taking back leave such records' contents alone. That the record has just the amounts that were affected and is listed on Losses is only tested. So is that taking back a merge that moved money needs a reason too: that's proved of the amounts that the merge is listed with, and finding those is tested. That Undo, Redo and taking back any other entry change nothing that was paid is only tested. Replacing the season replaces all of this.
+
+**A merge loses nothing, and counts nothing twice.** It's proved that the farmer who's kept then has the deliveries of both and has been paid what both were, that everyone else's deliveries and pay are as they were, and that the merge leaves the dropped spelling with no coffee in any lot, no earnings, no pay and no name. It's proved that the merge is listed with both spellings, a name and a reason, and that no other entry merges anyone. The other rules here are proved after a merge as before it. That each screen, paper and spreadsheet has her once is only tested. So are that her statement has the changes of both, that the board is the one that a single spelling would have given, and which earnings move by an odd peso.
+
+**A merge changes no lot's weight, hold or proceeds.** It's proved that every lot, sold or not, keeps its weight, dry weight, stage, grade, hold, weighing, reason, buyer and proceeds. Only whose coffee is in it changes, and with that its payments.
 
 **Extra water never earns a larger share.** It's proved that a delivery counts for its dry weight alone. Take two seasons with the same steps, the same dry weight in each reading and the same proceeds, whose splits and grades take the same fractions. It's proved that every farm has the same shares and the same payments in both, however much water is in any delivery. It's also proved that when a delivery joins a lot and an amount is divided over that lot, water in place of some of its coffee can't raise its farm's part by even one peso. That this lasts to the end of a season is only tested, and so is that poured water doesn't change which steps are held. The rule stops in three places:
 
@@ -38,7 +42,7 @@ The proofs are about the code in site/src/rules, for calls that return.
 - So does water that a later reading doesn't show, so every weighing asks for the moisture afresh. The farms in the lot are credited with such a gain. It's proved that all the weighings that some coffee goes through, however it's split or pooled, can't together add more than 1% to its dry weight without a reason. That limit doesn't see water that takes the place of husk. A hulling has its own limits, which with the usual allowances let a lot keep from 80% to 85% of its dry weight. With an accepted reason, any gain is credited.
 - The same kilos split off a wetter lot are less coffee, and leave more. If the two parts sell at different prices, a payment can then go either way.
 
-**A step that loses more dry weight than its allowance, or a hulling that loses too little, is held until someone records a reason.** It's proved that a new weighing is held exactly when it's over the allowance for its own kind of step, or gains more than 1%, alone or with the lot's earlier gains, or is a hulling whose loss is more than 3 points under the expected husk. So is that no lot comes of such a step without a reason, and that no other action on the board changes a held lot, not even a new allowance. Accepting or discarding a hold keeps the weighing and the reason just as they were given, and no later entry changes them. It's also proved that a held weighing's entry can be taken back only with a reason, and that the season then keeps both. That Undo stops at a held weighing, and that taking back any other entry ends no hold, is only tested.
+**A step that loses more dry weight than its allowance, or a hulling that loses too little, is held until someone records a reason.** It's proved that a new weighing is held exactly when it's over the allowance for its own kind of step, or gains more than 1%, alone or with the lot's earlier gains, or is a hulling whose loss is more than 3 points under the expected husk. So is that no lot comes of such a step without a reason, and that no other action on the board changes a held lot, not even a new allowance, though a merge changes whose coffee is in it. Accepting or discarding a hold keeps the weighing and the reason just as they were given, and no later entry changes them. It's also proved that a held weighing's entry can be taken back only with a reason, and that the season then keeps both. That Undo stops at a held weighing, and that taking back any other entry ends no hold, is only tested.
 
 **Every new cancellation, corrected sale and change of allowances has a name and a reason.** That's proved of every season, and so is that the change is listed with its day, that reason and the figures before and after, and that no later entry alters the list. Undo and "Take it back" still remove the latest entry, with its reason, and a backup replaces them all. Which statements a change is on, and how its figures are shown, are only tested.
 
@@ -54,7 +58,7 @@ The proofs are about the code in site/src/rules, for calls that return.
 
 **A season that can't be read is kept.** It's proved that the page's way of discarding its text runs only after a yes. That's the one claim outside rules/. Keeping, offering and downloading the text are only tested.
 
-Everything else is only tested: the forms, reading typed pesos, dragging, saving, undo, backups, opening a season from an earlier release, the season's weights and proceeds, the log of losses, the trail drawing, and every figure as it's shown. The tests make generated entries both in a season and in plain books that know only what was typed, and compare every card, hold, refusal, balance, amount paid and row of the spreadsheet. They also read the example's figures back against answers that were worked out separately, and open a season of 3,000 deliveries and pay its 300 farmers. That each statement starts a new page was checked by hand. The limits on weights, moistures, proceeds and advances are checked at run time, as they're typed or read from a file.
+Everything else is only tested: the forms, reading typed pesos, dragging, saving, undo, backups, opening a season from an earlier release, the season's weights and proceeds, the log of losses, the trail drawing, and every figure as it's shown. The tests make generated entries both in a season and in plain books that know only what was typed, and compare every card, hold, refusal, balance, amount paid and row of the spreadsheet. They also read the example's figures back against answers that were worked out separately, and open a season of 3,000 deliveries, pay its 300 farmers and merge ten of them. That each statement starts a new page was checked by hand. The limits on weights, moistures, proceeds and advances are checked at run time, as they're typed or read from a file.
 
 ## What the brief left open
 
@@ -106,7 +110,7 @@ Everything else is only tested: the forms, reading typed pesos, dragging, saving
 
 | In site/src | |
 |-|-|
-| rules/ | Plain types and functions, with the claims. Begin at board.stet. effects.stet and recording.stet say what each action has to do, and fairness.stet and lineage.stet what follows for a farmer. payouts.stet, balances.stet and paydays.stet are about paying. A season is saved as its list of entries and replayed through these rules, so a change to them also changes how old seasons read. old_seasons.tests keeps some from earlier releases |
+| rules/ | Plain types and functions, with the claims. Begin at board.stet. effects.stet and recording.stet say what each action has to do, and fairness.stet and lineage.stet what follows for a farmer. payouts.stet, balances.stet and paydays.stet are about paying, and merging.stet and resharing.stet about merging. A season is saved as its list of entries and replayed through these rules, so a change to them also changes how old seasons read. old_seasons.tests keeps some from earlier releases |
 | books.stet, unread.stet, desk.stet | The saved season with its undo, any that couldn't be read, and which form is open |
 | board/, farmers/, paying/, losses/ | The four screens |
 | forms/, parts/ | The dialogs, and the views that screens share |
