@@ -106,6 +106,10 @@ pub proof fn all_accounted_for(lots: [Lot], farm: FarmId) {
   require every amounts: List<Int> { lots.sum(lot => net_flow(lot, amounts)) == 0 }
   claim lots.sum(lot => unaccounted(lot, farm)) == 0
 
+  // With her own dry weights as the amounts, a lot's net flow is what it leaves unaccounted for.
   spec hers = lots.map(lot => lot.coffee.dry.of(farm))
+  prove every id, lot in lots { hers.get(id) == lot.coffee.dry.of(farm) }
   prove every lot in lots { unaccounted(lot, farm) == net_flow(lot, hers) }
+  prove lots.sum(lot => net_flow(lot, hers)) == 0
+  sum_same(lots, lot => unaccounted(lot, farm), lot => net_flow(lot, hers))
 }
