@@ -20,45 +20,78 @@ A first visit shows a made-up season. Try things on it, and then choose **Start 
 
 ## The rules, and what's proved
 
-The proofs are about the code in site/src/rules, for calls that return.
+These limits apply to every rule below:
 
-**A lot's payments add up to its proceeds, to the peso.** That's proved of every sold lot on every board. So is that each payment is less than a peso from the farm's exact share of the lot's dry weight, that a farm with no coffee in the lot gets nothing, and that no farm gets more than one with more coffee in it.
+- The proofs cover recording an entry and working out the figures (site/src/rules), for calls that return. The page around that is only tested: that a form records what was typed, that each figure is shown, printed and downloaded as it was worked out, and that a reload or a backup brings back the same season.
+- Undo and "Take it back" aren't entries. They remove the latest one with its reason, and leave a record only where a rule below says so. Where Undo stops is only tested.
+- Starting a new season or restoring a backup replaces everything, including the pay and the reasons.
 
-**The spreadsheet of payments by lot has what was earned.** It's proved that each of its rows is a farm's payment for a sold lot, that a lot's rows add up to its proceeds, and that a farm's add up to what her statement says she earned. Writing the rows as text, with their names and dates, is only tested.
+**A lot's payments add up to its proceeds, to the peso.** That's proved of every sold lot. So is that each payment is less than a peso from the farm's exact share of the dry weight, that a farm with no coffee in the lot gets nothing, and that no farm gets more than one with more coffee in it.
 
-**Paid plus owed minus ahead is what was earned, to the peso.** That's proved for each farmer and for the season's total. So is that her earnings are her payments for the lots that sold, that what she's been paid is her advances and payday amounts that aren't void, that she's never both owed and ahead, and that the total owed takes nothing off for those who are ahead. That the season's earnings are all of its proceeds is only tested. The amounts that the form for correcting a sale says would be ahead are proved for the payments that it shows, and tested against what the correction then does.
+**The spreadsheet of payments by lot has what was earned.** It's proved that each row is a farm's payment for a sold lot, that a lot's rows add up to its proceeds, and that a farmer's rows add up to her earnings.
 
-**No payday hands a farmer more than she's owed at that moment.** It's proved that no entry but an advance does. It's also proved that a payday, as it's worked out for the form, gives each farmer who isn't left out exactly what she's owed, rounded down, whatever anyone else's balance is, and that it's accepted just as it is unless nobody is on it. Its number is proved to be higher than any listed payday's, and not that of one which is kept as taken back. That the numbers have no gaps is only tested, and so are the sheet, the spreadsheet and the rule against later dates, which the forms check.
+**Paid plus owed minus ahead is what was earned, to the peso.**
 
-**Money that was handed over never changes or stops counting without a name and a reason.** It's proved that no entry removes an advance or a payday's amount or changes its date or pesos, that only a merge, with its name and reason, changes its farmer, that each can be voided once, with a name and a reason that then stay, and that the void is listed among the changes. It's proved that an advance, a payday or a void can be taken back only with a name and a reason, that the season then keeps a record with those, and that later entries and taking back leave such records' contents alone. That the record has just the amounts that were affected and is listed on Losses is only tested. So is that taking back a merge that moved money needs a reason too: that's proved of the amounts that the merge is listed with, and finding those is tested. That Undo, Redo and taking back any other entry change nothing that was paid is only tested. Replacing the season replaces all of this.
+- Proved: this holds for each farmer and for the season. Her earnings are her payments for the lots that sold, and her pay is her advances and payday amounts that aren't void. She's never both owed and ahead, and her being ahead takes nothing off the total owed. The form for correcting a sale works out rightly who would be ahead with the payments that it shows.
+- Only tested: the season's earnings equal its proceeds, and a correction then does what its form showed.
 
-**A merge loses nothing, and counts nothing twice.** It's proved that the farmer who's kept then has the deliveries of both and has been paid what both were, that everyone else's deliveries and pay are as they were, and that the merge leaves the dropped spelling with no coffee in any lot, no earnings, no pay and no name. It's proved that the merge is listed with both spellings, a name and a reason, and that no other entry merges anyone. The other rules here are proved after a merge as before it. That each screen, paper and spreadsheet has her once is only tested. So are that her statement has the changes of both, that the board is the one that a single spelling would have given, and which earnings move by an odd peso.
+**No payday hands a farmer more than she's owed at that moment.**
 
-**A merge changes no lot's weight, hold or proceeds.** It's proved that every lot, sold or not, keeps its weight, dry weight, stage, grade, hold, weighing, reason, buyer and proceeds. Only whose coffee is in it changes, and with that its payments.
+- Proved: only an advance can do that. A payday gives each farmer who isn't left out exactly what she's owed, rounded down, and is accepted unless nobody is on it. Its number is higher than any listed payday's, and isn't that of one that was taken back.
+- Only tested: the numbers have no gaps, and the forms refuse a date after today.
 
-**Extra water never earns a larger share.** It's proved that a delivery counts for its dry weight alone. Take two seasons with the same steps, the same dry weight in each reading and the same proceeds, whose splits and grades take the same fractions. It's proved that every farm has the same shares and the same payments in both, however much water is in any delivery. It's also proved that when a delivery joins a lot and an amount is divided over that lot, water in place of some of its coffee can't raise its farm's part by even one peso. That this lasts to the end of a season is only tested, and so is that poured water doesn't change which steps are held. The rule stops in three places:
+**Money that was handed over never changes or stops counting without a name and a reason.**
 
-- The page has to trust the moisture meter. Water that a delivery's reading doesn't show counts as coffee.
-- So does water that a later reading doesn't show, so every weighing asks for the moisture afresh. The farms in the lot are credited with such a gain. It's proved that all the weighings that some coffee goes through, however it's split or pooled, can't together add more than 1% to its dry weight without a reason. That limit doesn't see water that takes the place of husk. A hulling has its own limits, which with the usual allowances let a lot keep from 80% to 85% of its dry weight. With an accepted reason, any gain is credited.
-- The same kilos split off a wetter lot are less coffee, and leave more. If the two parts sell at different prices, a payment can then go either way.
+- Proved: no entry removes an advance or a payday amount, or changes its date or pesos. Only a merge changes its farmer. It can be voided once, with a name and a reason, which stay and are listed among the changes. Taking back an advance, a payday or a void needs a name and a reason, and leaves a record that doesn't change.
+- Only tested: that record has the right amounts, taking back a merge that moved money needs a reason too, and going back over any other entry changes nobody's pay.
 
-**A step that loses more dry weight than its allowance, or a hulling that loses too little, is held until someone records a reason.** It's proved that a new weighing is held exactly when it's over the allowance for its own kind of step, or gains more than 1%, alone or with the lot's earlier gains, or is a hulling whose loss is more than 3 points under the expected husk. So is that no lot comes of such a step without a reason, and that no other action on the board changes a held lot, not even a new allowance, though a merge changes whose coffee is in it. Accepting or discarding a hold keeps the weighing and the reason just as they were given, and no later entry changes them. It's also proved that a held weighing's entry can be taken back only with a reason, and that the season then keeps both. That Undo stops at a held weighing, and that taking back any other entry ends no hold, is only tested.
+**A merge loses no delivery or pay, and counts none twice.** But it can move a sold lot's odd pesos, even to or from another farmer (see "Merging two spellings").
 
-**Every new cancellation, corrected sale and change of allowances has a name and a reason.** That's proved of every season, and so is that the change is listed with its day, that reason and the figures before and after, and that no later entry alters the list. Undo and "Take it back" still remove the latest entry, with its reason, and a backup replaces them all. Which statements a change is on, and how its figures are shown, are only tested.
+- Proved: the farmer who's kept has the deliveries and the pay of both, and everyone else's are as they were. The dropped spelling is left with no coffee, earnings, pay or name. The merge is listed with both spellings, a name and a reason, and no other entry merges anyone. The other rules here still hold afterward.
+- Only tested: her shares and earnings are those that one spelling would have had, the right farmers are named when a peso moves, her statement has the changes of both, and each screen, paper and spreadsheet has her once.
 
-**An old entry does what it did.** It's proved that an entry from an earlier release is allowed and does the same as a new one, except that it needs no reason for a change and its hulling can't lose too little. That a file from that release is read as those entries, and so pays the same to the peso, is only tested. A backup says for itself which of its entries are old, so one that's edited by hand can pass a new entry off as old.
+**A merge changes no lot's weight, hold or proceeds.** It's proved that every lot, sold or not, stays as it was, but for whose coffee is in it and so who is paid for it.
 
-**A weighing leaves what was weighed.** It's proved that it leaves one card in the next stage, or one for each grade, and that a check weighing stays in its stage. Each card has its own weight at the moisture that was read, and the mix of farms that went in, to within a milligram for each grade.
+**Extra water never earns a larger share.**
 
-**An entry does what it says, or nothing.** It's proved of every kind of entry just when it's allowed, what it does to the lots, and that one that's refused changes nothing. A delivery goes to the one farmer who has that name now, also after a renaming, and adds a farmer only if nobody has it. Which spellings count as the same name is only tested, and so is that a form records what was typed in it.
+- Proved: a delivery counts for its dry weight alone. Two seasons that differ only in water give every farm the same shares and payments, if their splits and grades take the same fractions. Water in place of some of a delivery's coffee can't raise its farm's part of the lot that it joins, even by a peso.
+- Only tested: water in place of coffee still earns no more once that lot has gone through its later steps, and added water doesn't change which steps are held.
 
-**Every farm's coffee is accounted for.** It's proved that each milligram of dry coffee that a farm delivered is in a lot on the board or was lost in a recorded step, that a step's loss and a split are shared in proportion, and that a statement's sold, in-process, husk and unexplained weights add up to what she delivered. How her loss is divided between husk and unexplained is only tested.
+That rule stops in three places:
 
-**Water is kept apart from unexplained loss.** It's proved that a step's water, husk and unexplained loss add up to its drop on the scale, that nothing is called unexplained if only water and the expected husk are gone, and that missing dry weight is never passed off as water, beyond 50 g of rounding.
+- Water that the meter misses at delivery counts as coffee.
+- So does water that it misses later, which is why every weighing asks for the moisture afresh. It's proved that without a reason, coffee's dry weight can't rise more than 1% above its lowest, however it's split or pooled. That doesn't catch water that takes the place of husk, since the usual allowances let a hulling keep from 80% to 85% of the dry weight. With an accepted reason, any gain is credited.
+- The same kilos split off a wetter lot are less coffee. If the two parts sell at different prices, a payment can then go either way.
 
-**A season that can't be read is kept.** It's proved that the page's way of discarding its text runs only after a yes. That's the one claim outside rules/. Keeping, offering and downloading the text are only tested.
+**A step that loses more dry weight than its allowance is held until someone records a reason.** Each step is judged alone, so several small losses aren't held.
 
-Everything else is only tested: the forms, reading typed pesos, dragging, saving, undo, backups, opening a season from an earlier release, the season's weights and proceeds, the log of losses, the trail drawing, and every figure as it's shown. The tests make generated entries both in a season and in plain books that know only what was typed, and compare every card, hold, refusal, balance, amount paid and row of the spreadsheet. They also read the example's figures back against answers that were worked out separately, and open a season of 3,000 deliveries, pay its 300 farmers and merge ten of them. That each statement starts a new page was checked by hand. The limits on weights, moistures, proceeds and advances are checked at run time, as they're typed or read from a file.
+- Proved: a new weighing is held exactly when it's over its allowance, or takes the lot's gains past 1%, or is a hulling that loses more than 3 points less than the expected husk. A held lot goes no further without a reason, and no other entry changes it, except that a merge changes whose coffee is in it. Accepting or discarding the weighing keeps it and the reason as they were given. Taking it back needs a reason too, and keeps both.
+- Only tested: taking back any other entry ends no hold.
+
+**Every new cancellation, corrected sale and change of allowances has a name and a reason.**
+
+- Proved: each is listed with its day, its reason and the figures before and after, and no later entry alters the list.
+- Only tested: which statements it's on.
+
+**An older season opens as it was.** That's only tested, on seasons saved by earlier releases. What's proved is that an old entry follows the same rules as a new one, except that a change needs no reason and a hulling can't lose too little. A backup says for itself which entries are old, so one that's edited by hand can pass a new entry off as old.
+
+**A weighing leaves what was weighed.** It's proved that it leaves one card in the next stage, or one for each grade, and that a check weighing stays in its stage. Each card has the weight and moisture that were read, and the mix of farms that went in, to within a milligram for each grade.
+
+**An entry does what it says, or nothing.**
+
+- Proved: when each kind of entry is allowed, what it does to the lots, and that a refused one changes nothing. A delivery goes to the one farmer who has that name now, and adds a farmer only if nobody has it.
+- Only tested: which spellings count as the same name.
+
+**Every farm's coffee is accounted for.**
+
+- Proved: each milligram of dry coffee that a farm delivered is in a lot or was lost in a recorded step. Losses and splits are shared in proportion. A statement's sold, in-process, husk and unexplained weights add up to her dry weight.
+- Only tested: how her loss is divided between husk and unexplained, and the total of her deliveries as they were on the scale.
+
+**Water is kept apart from unexplained loss.** It's proved that a step's water, husk and unexplained loss add up to its drop on the scale. So is that nothing is called unexplained if only water and the expected husk are gone, and that missing dry weight is never passed off as water, beyond 50 g of rounding.
+
+**A season that can't be read is kept.** Keeping its text and offering it to download are only tested. What's proved, by the one claim outside rules/, is that the page's way of discarding it runs only after a yes.
+
+Everything else is only tested, including reading typed pesos, dragging, the season's totals of weight and proceeds, the log of losses, a lot's history and the trail drawing. The tests make generated entries both in a season and in plain books that know only what was typed, and compare every card, hold, refusal, balance, amount paid and row of the spreadsheet. They also check the example's figures against answers that were worked out separately, and open a season of 3,000 deliveries, pay its 300 farmers and merge ten of them. That each statement starts a new page was checked by hand. The limits on weights, moistures, proceeds and advances are checked as they're typed or read from a file.
 
 ## What the brief left open
 
