@@ -1,6 +1,6 @@
 // The season that the tests of paying begin from. Ana has half of it, Bea 30% and Caro 20%.
 import time
-import ./amounts { Reading, ScaleWeight, Words }
+import ./amounts { Proceeds, Reading, ScaleWeight, Words }
 import ./lots { LotId, Portion, Weighing }
 import ./paydays { payday_for }
 import ./season { Season }
@@ -53,5 +53,19 @@ pub fn advanced_to_one_spelling() -> Season {
   var season = two_spellings()
   season.record(day, :advance("Oscar Tovar", 900_000))
   season.record(day, :sell(excelso, "Roaster", 3_000_000))
+  season
+}
+
+// A smaller season, in which Bea and one other farmer have half each of a single sale.
+pub fn sold_in_halves(other: Words, proceeds: Proceeds) -> Season {
+  var season = Season("Test harvest")
+  season.record(day, :deliver(other, reading(100.0)))
+  season.record(day, :deliver("Bea", reading(100.0)))
+  season.record(day, :combine([1], 0))
+  season.record(day, :weigh(2, Weighing { work: :drying, reading: reading(200.0) }))
+  season.record(day, :weigh(3, Weighing { work: :hulling, reading: reading(164.0) }))
+  grades: List<Portion> = [Portion { grade: :excelso, weight: 164.0 }]
+  season.record(day, :weigh(4, Weighing { work: :grading, reading: reading(164.0), grades }))
+  season.record(day, :sell(5, "Roaster", proceeds))
   season
 }
