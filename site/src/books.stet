@@ -30,7 +30,10 @@ pub live balances = balances_of(@season)
 pub live owed = payday_for(@season, :one, []).amounts
 pub live farmer_names = in_order(@season.suppliers())
 pub live known_names = in_order(Set.of(@farmer_names + paid_names(@season)).keys())
-pub live has_own_work = Journal { ..@season.journal, old_entries: 0 } != example_season().journal
+
+pub live has_own_work =
+  Journal { ..@season.journal, old_entries: 0, third_edition_from: 0 } != example_season().journal
+
 pub live is_unreadable = @store.is_unreadable
 pub live just_held = taking_back.just_held(@season)
 pub live just_merged = taking_back.just_merged(@season)

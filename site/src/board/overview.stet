@@ -10,7 +10,10 @@ import ./columns { Columns }
 
 pub view BoardScreen() {
   var followed_name = ""
-  live followed = books.season.farm_named(@followed_name)
+
+  // It's matched exactly, so that either of two names that look the same can be followed.
+  live followed =
+    books.season.farms().first_where(farm => books.season.name_of(farm) == @followed_name)
 
   <main class="board">
     <title>"Board · Coffee Lot Shares"</title>

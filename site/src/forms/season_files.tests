@@ -147,7 +147,12 @@ test "every way of replacing a season warns first, unless it holds nothing that 
 
 test "the example as the last release saved it is still replaced without a question" {
   tab = open_tab("/")
-  saved = Journal { ..example_season().journal, old_entries: none }
+  saved = Journal {
+    ..example_season().journal,
+    old_entries: each(none, some(0)),
+    third_edition_from: none,
+  }
+
   tab.store(:unsent, "coffee-season", json.encode(saved))
   tab.reload()
   tab.click("Start your own")

@@ -3,6 +3,7 @@ import time
 import ./amounts { Words }
 import ./balances { earnings_on }
 import ./board { Board }
+import ./editions { current }
 import ./effects
 import ./fairness
 import ./lots { Lot, LotId, Reason }
@@ -46,8 +47,8 @@ pub proof fn a_merge_loses_nothing(
   anyone: FarmId,
 ) {
   require farm != into
-  require recording.did(before, after, day, :merge(farm, into, reason), false)
-  require recording.did_pay(before, after, day, :merge(farm, into, reason))
+  require recording.did(before, after, day, :merge(farm, into, reason), current)
+  require recording.did_pay(before, after, day, :merge(farm, into, reason), current)
 
   spec (was, now) = (before.board.lots, after.board.lots)
   claim delivered(now, anyone)

@@ -4,8 +4,9 @@ import time
 import ./account { account_of }
 import ./amounts { Reading, ScaleWeight }
 import ./losses { Work }
-import ./lots { Weighing }
+import ./lots { Reason, Weighing }
 import ./season { Season, replay }
+import ./shares { FarmId }
 import ./taking_back { without_last_entry }
 import ./weighings { weighings_in }
 
@@ -153,3 +154,58 @@ pub const before_paydays = `{"title":"Old","is_example":false,"adds_up_gains":tr
   + `"grades":[{"grade":"excelso","weight":123.0},{"grade":"pasilla","weight":41.0}]}]}},`
   + `{"day":"2026-11-02","action":{"sell":[9,"Roaster",3000000]}},`
   + `{"day":"2026-11-02","action":{"sell":[8,"Mill",412340]}}],"taken_back":[]}`
+
+// Written by the second edition. The advance added a double of Óscar Tovar, since it has a no-break
+// space, and payday 1 paid only Bea.
+pub const with_a_double = `{"title":"Old","is_example":false,"adds_up_gains":true,"old_entries":0,`
+  + `"entries":[`
+  + `{"day":"2026-11-02","action":{"deliver":["Óscar Tovar",{"weight":100.0,"moisture":12.0}]}},`
+  + `{"day":"2026-11-02","action":{"deliver":["Bea",{"weight":100.0,"moisture":12.0}]}},`
+  + `{"day":"2026-11-02","action":{"combine":[[1],0]}},`
+  + `{"day":"2026-11-02","action":{"weigh":[2,`
+  + `{"work":"drying","reading":{"weight":200.0,"moisture":12.0},"grades":[]}]}},`
+  + `{"day":"2026-11-02","action":{"weigh":[3,`
+  + `{"work":"hulling","reading":{"weight":164.0,"moisture":12.0},"grades":[]}]}},`
+  + `{"day":"2026-11-02","action":{"weigh":[4,`
+  + `{"work":"grading","reading":{"weight":164.0,"moisture":12.0},`
+  + `"grades":[{"grade":"excelso","weight":164.0}]}]}},`
+  + `{"day":"2026-11-02","action":{"sell":[5,"Roaster",3000000]}},`
+  + `{"day":"2026-11-02","action":{"advance":["Óscar\u00a0Tovar",900000]}},`
+  + `{"day":"2026-11-02","action":{"payday":`
+  + `{"number":1,"multiple":"one","amounts":[{"farm":1,"pesos":1500000}]}}}],`
+  + `"taken_back":[],"pay_taken_back":[]}`
+
+fn paid_farms(season: Season) -> List<Int> { season.payouts.map(payout => Int(payout.farm)) }
+
+test "an old double stays, and a new entry goes to whichever of the two was added first" {
+  var season = opened(with_a_double)
+  season.record(today, :advance(each("Óscar Tovar", "Óscar\u{a0}Tovar", "Óscar\u{202f}Tovar"), 1))
+  expect season.farmers == ["Óscar Tovar", "Bea", "Óscar\u{a0}Tovar"]
+  expect paid_farms(season) == [2, 1, 0] and opened(json.encode(season)) == season
+
+  season.record(today, :rename(FarmId(0), "Cleo"))
+  season.record(today, :advance("Óscar Tovar", 1))
+  expect paid_farms(season) == [2, 1, 0, 2] and opened(json.encode(season)) == season
+}
+
+test "an old entry goes to the spelling that it had, and could make a double by a correction" {
+  later = `,{"day":"2026-11-03","action":{"rename":[1,"Óscar Tovar\u200b"]}}`
+    + `,{"day":"2026-11-03","action":{"advance":["óscar tovar\u200b",1]}}`
+    + `,{"day":"2026-11-03","action":{"advance":["ÓSCAR\u00a0TOVAR",1]}}`
+    + `,{"day":"2026-11-03","action":{"advance":["Óscar  Tovar",1]}}`
+  saved = with_a_double.replace(`],"taken_back"`, later + `],"taken_back"`)
+  season = opened(each(saved, saved.replace(`"old_entries":0,`, "")))
+  expect season.farms().size == 3 and paid_farms(season) == [2, 1, 1, 2, 0]
+  expect opened(json.encode(season)) == season
+}
+
+test "an advance that takes the place of the one that made a double makes none" {
+  var season = opened(with_a_double)
+  for _ in 0..2 {
+    journal = without_last_entry(season, today, Reason { by: "Marta", text: "A double" })
+    season = replay(journal) else panic("it was a season")
+  }
+
+  season.record(today, :advance("Óscar\u{a0}Tovar", 900_000))
+  expect paid_farms(season) == [0] and opened(json.encode(season)).farmers == ["Óscar Tovar", "Bea"]
+}

@@ -2,6 +2,7 @@
 import time
 import ./amounts { Words }
 import ./changes { Change, Changed, Merge }
+import ./editions { Edition }
 import ./effects
 import ./lots { Delivery, LotId, Reason }
 import ./merging { Spellings }
@@ -10,7 +11,7 @@ import ./payouts { Payout }
 import ./season { Action, Season, is_called }
 import ./shares { FarmId }
 
-pub spec fn is_allowed(season: Season, action: Action) -> Bool {
+pub spec fn is_allowed(season: Season, action: Action, edition: Edition) -> Bool {
   board = season.board
   match action {
     :deliver(_, _) | :allow(_) | :advance(_, _) => true
@@ -21,7 +22,7 @@ pub spec fn is_allowed(season: Season, action: Action) -> Bool {
     :accept(id, _) | :discard(id, _) => effects.is_held(board, id)
     :sell(id, _, _) => effects.can_sell(board, id)
     :correct_sale(id, _, _) => effects.is_sold(board, id)
-    :rename(farm, name) => can_rename(season, farm, name)
+    :rename(farm, name) => can_rename(season, farm, name, edition)
     :merge(farm, into, _) => farm != into and season.has_farm(farm) and season.has_farm(into)
     :payday(payday) => paydays.is_due(season, payday)
     :void(at, _) => at < season.payouts.size and season.payouts[at].voided is none
@@ -39,28 +40,28 @@ pub spec fn can_combine_all(season: Season, ids: [LotId], into: LotId) -> Bool {
   }
 }
 
-pub spec fn can_rename(season: Season, farm: FarmId, name: Str) -> Bool {
+pub spec fn can_rename(season: Season, farm: FarmId, name: Str, edition: Edition) -> Bool {
   season.has_farm(farm)
-    and every other: FarmId { other == farm or not is_called(season, other, name) }
+    and every other: FarmId { other == farm or not is_called(season, other, name, edition) }
 }
 
-// An old entry does the same as a new one, except that a hulling can't lose too little.
+// An old entry does the same as a new one, except as its edition says.
 pub spec fn did(
   before: Season,
   after: Season,
   day: time.Date,
   action: Action,
-  is_old: Bool,
+  edition: Edition,
 ) -> Bool {
   (was, now) = (before.board, after.board)
   match action {
     :deliver(name, reading) => now.lots.last()?.origin is some(:delivered(Delivery { farm, .. }))
-      and did_enroll(before, after, farm, name)
+      and did_enroll(before, after, farm, name, edition)
       and effects.did_deliver(was, now, day, Delivery { farm, reading })
     :cancel(id) => effects.did_cancel(was, now, id)
     :combine(ids, into) => effects.did_combine(was.lots, now.lots, day, ids, into)
     :split(id, weight) => effects.did_split(was, now, day, id, weight)
-    :weigh(id, weighing) => effects.did_weigh(was, now, day, id, weighing, not is_old)
+    :weigh(id, weighing) => effects.did_weigh(was, now, day, id, weighing, edition != :first)
     :accept(id, reason) => effects.did_accept(was, now, id, reason)
     :discard(id, reason) => effects.did_discard(was, now, id, reason)
     :sell(id, buyer, proceeds) => effects.did_sell(was, now, day, id, buyer, proceeds)
@@ -80,12 +81,33 @@ pub spec fn merges_nobody(before: Season, after: Season) -> Bool {
     and every at, whole in after.part_of { whole == (before.part_of.get(at) else FarmId(at)) }
 }
 
+// Any two farmers whose names look the same already did.
+pub spec fn makes_no_double(before: Season, after: Season) -> Bool {
+  every farm: FarmId {
+    every other: FarmId {
+      are_doubles(before, farm, other) or not are_doubles(after, farm, other)
+    }
+  }
+}
+
+spec fn are_doubles(season: Season, farm: FarmId, other: FarmId) -> Bool {
+  farm != other
+    and season.has_farm(other)
+    and is_called(season, farm, season.farmers[Int(other)], :third)
+}
+
 // What an entry does to the record of the money that has been handed over. Most do nothing.
-pub spec fn did_pay(before: Season, after: Season, day: time.Date, action: Action) -> Bool {
+pub spec fn did_pay(
+  before: Season,
+  after: Season,
+  day: time.Date,
+  action: Action,
+  edition: Edition,
+) -> Bool {
   (was, now) = (before.payouts, after.payouts)
   match action {
     :advance(name, pesos) => now.last()?.farm is some(farm)
-      and did_enroll(before, after, farm, name)
+      and did_enroll(before, after, farm, name, edition)
       and identical(now, was + [Payout { day, occasion: :advance, farm, pesos }])
     :payday(payday) => now.size == was.size + payday.amounts.size
       and identical(now[..was.size], was)
@@ -139,9 +161,18 @@ spec fn changed_by(before: Season, after: Season, action: Action) -> Changed? {
   :corrected(id, first, second)
 }
 
-// The farm is the one whose farmer has this name now. Only if nobody had it is a farmer added.
-pub spec fn did_enroll(before: Season, after: Season, farm: FarmId, name: Words) -> Bool {
-  is_known = any other: FarmId { is_called(before, other, name) }
-  is_called(after, farm, name)
+// The farm is the first whose farmer has this name now. Only if nobody had it is a farmer added.
+pub spec fn did_enroll(
+  before: Season,
+  after: Season,
+  farm: FarmId,
+  name: Words,
+  edition: Edition,
+) -> Bool {
+  is_known = any other: FarmId { is_called(before, other, name, edition) }
+  is_called(after, farm, name, edition)
+    and (every other: FarmId {
+      Int(farm) <= Int(other) or not is_called(before, other, name, edition)
+    })
     and after.farmers == if is_known { before.farmers } else { before.farmers + [name] }
 }

@@ -2,15 +2,16 @@
 // rebuilt from it by the same rules, so no file can hold a board that breaks them.
 import json { Json }
 import time
-import unicode
 import ./amounts { Proceeds, Reading, ScaleWeight, Words }
 import ./balances
 import ./board { Board, Refusal }
 import ./changes { Change, Changed, Merge }
+import ./editions { Edition, current }
 import ./effects
 import ./losses { Allowances, Step }
 import ./lots { Delivery, LotId, Reason, Sale, Weighing }
 import ./merging { Spellings }
+import ./names { name_key, spelling }
 import ./paydays { Payday }
 import ./payouts { Occasion, PayTakenBack, Payout, keeps_payouts, paid_to }
 import ./recording
@@ -42,14 +43,15 @@ pub data Entry { day: time.Date, action: Action, reason: Reason? = none }
 pub data TakenBack { day: time.Date, tag: Int, step: Step, reason: Reason }
 
 // `adds_up_gains` is false in one from the first release, which allowed 1% at every weighing.
-// The first `old_entries` entries are from before a hulling could lose too little or a change
-// needed a reason, and are read by the rules of their time. A journal that was saved then has no
-// such count, since they all are.
+// The first `old_entries` entries are of the first edition, and the second's go up to
+// `third_edition_from`. A journal that was saved before an edition has no count of the entries
+// that came before it, since they all did.
 pub data Journal {
   title: Words,
   is_example: Bool = false,
   adds_up_gains: Bool = false,
   old_entries: Size? = none,
+  third_edition_from: Size? = none,
   entries: List<Entry>,
   taken_back: List<TakenBack> = [],
   pay_taken_back: List<PayTakenBack> = [],
@@ -58,6 +60,10 @@ pub data Journal {
 pub Journal is Json
 
 pub fn Journal.old_count(self) -> Size { min(@old_entries else @entries.size, @entries.size) }
+
+pub fn Journal.third_edition_start(self) -> Size {
+  max(@old_count(), min(@third_edition_from else @entries.size, @entries.size))
+}
 
 // A farm's id is its farmer's position in `farmers`. One that's merged keeps its place, so that no
 // id changes. `part_of` has the farm that each is part of now, which is itself until then.
@@ -68,18 +74,19 @@ pub type Season {
   pub readonly board: Board = Board(),
   pub readonly changes: List<Change> = [],
   pub readonly payouts: List<Payout> = [],
-  farms_by_name: Map<Text, FarmId> = Map(),
+  name_keys: List<Text> = [],
 }
   claim @part_of.size == @farmers.size
     and every farm in @part_of { @part_of.get(Int(farm)) == farm }
-  // Each farmer's name leads to her own farm, and no other name leads anywhere.
+  claim @name_keys.size == @farmers.size
+    and every index, name in @farmers { @name_keys[index] == name_key(name) }
+  // No two farmers have the same spelling, though two from an earlier edition may look the same.
   claim every index, name in @farmers {
-    @part_of.get(index) != FarmId(index) or @farms_by_name.get(name_key(name)) == FarmId(index)
-  }
-  claim every name, farm in @farms_by_name {
-    0 <= Int(farm) < @farmers.size
-      and @part_of.get(Int(farm)) == farm
-      and name_key(@farmers[Int(farm)]) == name
+    every earlier in 0..index {
+      @part_of.get(index) != FarmId(index)
+        or @part_of.get(earlier) != FarmId(earlier)
+        or spelling(@farmers[earlier]) != spelling(name)
+    }
   }
   // Every new cancellation, corrected sale and change of allowances has a name and a reason.
   claim @journal.old_entries is some(count)
@@ -92,7 +99,14 @@ pub type Season {
 
 pub fn Season.new(title: Words, is_example: Bool = false) -> Season {
   Season {
-    journal: Journal { title, is_example, adds_up_gains: true, old_entries: 0, entries: [] },
+    journal: Journal {
+      title,
+      is_example,
+      adds_up_gains: true,
+      old_entries: 0,
+      third_edition_from: 0,
+      entries: [],
+    },
   }
 }
 
@@ -108,18 +122,38 @@ pub fn Season.farms(self) -> List<FarmId> {
   List.filled_by(@farmers.size, index => FarmId(index)).filter(farm => @has_farm(farm))
 }
 
-pub fn Season.farm_named(self, name: Str) -> FarmId? {
-  claim every farm: FarmId { (result == farm) == is_called(self, farm, name) }
+// If an earlier edition left several farmers with this name, it's the one who was added first.
+pub fn Season.farm_named(
+  self,
+  name: Str,
+  other_than: FarmId? = none,
+  edition: Edition = current,
+) -> FarmId? {
+  claim if result is some(farm) { other_than != farm and is_called(self, farm, name, edition) }
+  claim every other: FarmId {
+    if other_than != other and is_called(self, other, name, edition) {
+      result is some(farm) and Int(farm) <= Int(other)
+    }
+  }
 
-  @farms_by_name.get(name_key(name))
+  key = name_key(name)
+  for index, own in @name_keys {
+    farm = FarmId(index)
+    if own != key or not @has_farm(farm) or other_than == farm { continue }
+    if edition == :third or spelling(@farmers[index]) == spelling(name) { return farm }
+  }
+
+  none
 }
 
-pub spec fn is_called(season: Season, farm: FarmId, name: Str) -> Bool {
-  season.has_farm(farm) and name_key(season.farmers[Int(farm)]) == name_key(name)
+pub spec fn is_called(season: Season, farm: FarmId, name: Str, edition: Edition) -> Bool {
+  season.has_farm(farm)
+    and if edition == :third {
+      name_key(season.farmers[Int(farm)]) == name_key(name)
+    } else {
+      spelling(season.farmers[Int(farm)]) == spelling(name)
+    }
 }
-
-// A name matches however it's capitalized or spaced.
-fn name_key(name: Str) -> Text { unicode.name_key(name).words().list().join(" ") }
 
 // The names of the farmers who have a delivery that wasn't canceled.
 pub fn Season.suppliers(self) -> List<Text> {
@@ -139,11 +173,12 @@ pub fn Season.has_payday(self, number: Int) -> Bool {
 
 // Fails with a Refusal if the action isn't allowed now, and then records nothing.
 pub fn Season.record(edit self, day: time.Date, action: Action, reason: Reason? = none) {
-  claim succeeds == (recording.is_allowed(old self, action) and recording.is_signed(action, reason))
+  claim succeeds
+    == (recording.is_allowed(old self, action, current) and recording.is_signed(action, reason))
   claim if fails { identical(self, old self) }
-  claim if succeeds { recording.did(old self, self, day, action, false) }
+  claim if succeeds { recording.did(old self, self, day, action, current) }
   claim if succeeds { recording.did_list(old self, self, day, action, reason) }
-  claim if succeeds { recording.did_pay(old self, self, day, action) }
+  claim if succeeds { recording.did_pay(old self, self, day, action, current) }
   claim if succeeds {
     identical(@journal, Journal { ..old @journal, entries: @journal.entries })
       and identical(@journal.entries, old @journal.entries + [Entry { day, action, reason }])
@@ -154,6 +189,7 @@ pub fn Season.record(edit self, day: time.Date, action: Action, reason: Reason? 
   claim action is :allow(_) or identical(@board.allowances, old @board.allowances)
   claim action is :merge(_, _, _) or effects.keeps_reasons(old @board, @board)
   claim action is :merge(_, _, _) or recording.merges_nobody(old self, self)
+  claim recording.makes_no_double(old self, self)
 
   // Only an advance hands a farmer more than she's owed at that moment. A merge hands over nothing,
   // and `did_pay` says whose the earlier amounts then are.
@@ -163,15 +199,23 @@ pub fn Season.record(edit self, day: time.Date, action: Action, reason: Reason? 
 
   if action.needs_reason() and reason is none { fail Refusal.no_reason }
   entry = Entry { day, action, reason }
-  @apply(entry, is_old: false)
+  @apply(entry, current)
   @journal.entries.push(entry)
 }
 
-// Makes an entry from an earlier release again, with the outcome that it had then.
-fn Season.record_old(edit self, entry: Entry) {
-  claim succeeds == recording.is_allowed(old self, entry.action)
-  claim if succeeds { recording.did(old self, self, entry.day, entry.action, true) }
-  claim if succeeds { recording.did_pay(old self, self, entry.day, entry.action) }
+// Makes an entry from an earlier edition again, with the outcome that it had then.
+fn Season.record_old(edit self, entry: Entry, edition: Edition) {
+  claim succeeds
+    == (recording.is_allowed(old self, entry.action, edition)
+      and (edition == :first or recording.is_signed(entry.action, entry.reason)))
+  claim if succeeds {
+    recording.did(old self, self, entry.day, entry.action, edition)
+  }
+
+  claim if succeeds {
+    recording.did_pay(old self, self, entry.day, entry.action, edition)
+  }
+
   claim if succeeds {
     recording.did_list(old self, self, entry.day, entry.action, entry.reason)
   }
@@ -181,23 +225,32 @@ fn Season.record_old(edit self, entry: Entry) {
   claim entry.action is :allow(_) or identical(@board.allowances, old @board.allowances)
   claim entry.action is :merge(_, _, _) or effects.keeps_reasons(old @board, @board)
   claim entry.action is :merge(_, _, _) or recording.merges_nobody(old self, self)
+  claim entry.action is :advance(_, _) | :merge(_, _, _) or every farm: FarmId {
+    paid_to(@payouts, farm) <= paid_to(old @payouts, farm) + paydays.owed_to(old self, farm)
+  }
 
-  @apply(entry, is_old: true)
+  if edition != :first and entry.action.needs_reason() and entry.reason is none {
+    fail Refusal.no_reason
+  }
+
+  @apply(entry, edition)
   @journal.entries.push(entry)
-  @journal.old_entries = @journal.entries.size
+  @journal.third_edition_from = @journal.entries.size
+  if edition == :first { @journal.old_entries = @journal.entries.size }
 }
 
-fn Season.apply(edit self, entry: Entry, is_old: Bool) {
+fn Season.apply(edit self, entry: Entry, edition: Edition) {
   day = entry.day
   match entry.action {
-    :deliver(farmer, reading) => @board.deliver(day, Delivery { farm: @enroll(farmer), reading })
+    :deliver(farmer, reading) =>
+      @board.deliver(day, Delivery { farm: @enroll(farmer, edition), reading })
     :cancel(lot) => {
       @board.cancel(lot)
       @list_change(entry, :canceled(lot))
     }
     :combine(ids, into) => @combine(day, ids, into)
     :split(lot, weight) => @board.split(day, lot, weight)
-    :weigh(lot, weighing) => @board.weigh(day, lot, weighing, checks_husk: not is_old)
+    :weigh(lot, weighing) => @board.weigh(day, lot, weighing, checks_husk: edition != :first)
     :accept(lot, reason) => @board.accept(lot, reason)
     :discard(lot, reason) => @board.discard(lot, reason)
     :sell(lot, buyer, proceeds) => @board.sell(day, lot, buyer, proceeds)
@@ -215,10 +268,10 @@ fn Season.apply(edit self, entry: Entry, is_old: Bool) {
 
       @board.set_allowances(allowances)
     }
-    :rename(farm, farmer) => @rename(farm, farmer)
+    :rename(farm, farmer) => @rename(farm, farmer, edition)
     :merge(farm, into, reason) => @merge(day, farm, into, reason)
     :advance(farmer, pesos) => {
-      farm = @enroll(farmer)
+      farm = @enroll(farmer, edition)
       @payouts.push(Payout { day, occasion: :advance, farm, pesos })
     }
     :payday(payday) => @pay(day, payday)
@@ -260,15 +313,15 @@ fn Season.sale_of(self, id: LotId) -> Sale {
   @board.lots.get(id)?.sale() else fail Refusal.not_sold
 }
 
-fn Season.enroll(edit self, farmer: Words) -> FarmId {
-  claim recording.did_enroll(old self, self, result, farmer)
+fn Season.enroll(edit self, farmer: Words, edition: Edition) -> FarmId {
+  claim recording.did_enroll(old self, self, result, farmer, edition)
   claim identical(@board, old @board) and identical(@journal, old @journal)
 
-  if @farm_named(farmer) is some(farm) { return farm }
+  if @farm_named(farmer, edition: edition) is some(farm) { return farm }
   new_farm = FarmId(@farmers.size)
   @farmers.push(farmer)
   @part_of.push(new_farm)
-  @farms_by_name[name_key(farmer)] = new_farm
+  @name_keys.push(name_key(farmer))
   new_farm
 }
 
@@ -298,14 +351,13 @@ fn Season.combine(edit self, day: time.Date, ids: [LotId], into: LotId) {
   }
 }
 
-fn Season.rename(edit self, farm: FarmId, farmer: Words) {
-  claim succeeds == recording.can_rename(old self, farm, farmer)
+fn Season.rename(edit self, farm: FarmId, farmer: Words, edition: Edition) {
+  claim succeeds == recording.can_rename(old self, farm, farmer, edition)
   claim if succeeds { @farmers == (old @farmers).with_item_at(Int(farm), farmer) }
 
   if not @has_farm(farm) { fail Refusal.no_such_farm }
-  if @farm_named(farmer) is some(other) and other != farm { fail Refusal.name_taken }
-  @farms_by_name.swap_remove(name_key(@name_of(farm)))
-  @farms_by_name[name_key(farmer)] = farm
+  if @farm_named(farmer, other_than: farm, edition: edition) is not none { fail Refusal.name_taken }
+  @name_keys[Int(farm)] = name_key(farmer)
   @farmers[Int(farm)] = farmer
 }
 
@@ -320,7 +372,6 @@ fn Season.merge(edit self, day: time.Date, farm: FarmId, into: FarmId, reason: R
   }
 
   @part_of = @part_of.map(whole => if whole == farm { into } else { whole })
-  @farms_by_name.swap_remove(name_key(names.dropped))
 
   rounded = merging.rounding(earned, balances.earnings_on(@board), farm, into)
   @changes.push(Change { day, what: :merged(Merge { into, names, moved, rounded }), reason })
@@ -329,7 +380,11 @@ fn Season.merge(edit self, day: time.Date, farm: FarmId, into: FarmId, reason: R
 // Returns none if any entry isn't allowed where it stands.
 pub fn replay(journal: Journal) -> Season? {
   claim if journal.adds_up_gains and result is some(season) {
-    season.journal == Journal { ..journal, old_entries: journal.old_count() }
+    season.journal == Journal {
+      ..journal,
+      old_entries: journal.old_count(),
+      third_edition_from: journal.third_edition_start(),
+    }
   }
 
   var season = Season(journal.title, is_example: journal.is_example)
@@ -340,16 +395,19 @@ pub fn replay(journal: Journal) -> Season? {
       season.journal == Journal {
         ..journal,
         old_entries: min(done, journal.old_count()),
+        third_edition_from: min(done, journal.third_edition_start()),
         entries: journal.entries[..done],
       }
     }
 
     season.list_taken_back(place => place == done)
     if done < journal.old_count() {
-      season.record_old(entry) catch _ { return none }
+      season.record_old(entry, :first) catch _ { return none }
       if not journal.adds_up_gains {
         season.excuse_old_gain(entry) catch _ { return none }
       }
+    } else if done < journal.third_edition_start() {
+      season.record_old(entry, :second) catch _ { return none }
     } else {
       season.record(entry.day, entry.action, reason: entry.reason) catch _ { return none }
     }
@@ -379,7 +437,7 @@ const old_gain = Reason {
 fn Season.excuse_old_gain(edit self, entry: Entry) {
   :weigh(id, _) = entry.action else return
   if @board.lots[id].status is :held(hold) and hold.step.is_over_only_in_all() {
-    @record_old(Entry { day: entry.day, action: :accept(id, old_gain) })
+    @record_old(Entry { day: entry.day, action: :accept(id, old_gain) }, :first)
   }
 }
 

@@ -116,6 +116,7 @@ fn named(season: Season, payout: Payout) -> NamedPayout {
 fn shortened(take journal: Journal) -> Journal {
   journal.entries.pop()
   journal.old_entries = journal.old_count()
+  journal.third_edition_from = journal.third_edition_start()
   for edit gone in journal.pay_taken_back { gone.place = min(gone.place, journal.entries.size) }
   journal
 }

@@ -1,0 +1,31 @@
+// Which ways of writing a farmer's name are the same name.
+import unicode
+
+const braille_blank = '\u{2800}'
+
+// Text as a reader sees it: with one ordinary space for each gap, and nothing that doesn't show.
+pub fn as_seen(text: Str) -> Text {
+  var seen = ""
+  for letter in text.chars {
+    if letter.is_space() or letter == braille_blank {
+      if not seen.ends_with(" ") { seen.push(' ') }
+    } else if shows(letter) {
+      seen.push_char(letter)
+    }
+  }
+
+  seen
+}
+
+fn shows(letter: Char) -> Bool {
+  is_placeholder = letter is '\u{fff9}'..='\u{fffc}'
+  not (unicode.is_default_ignorable(letter)
+    or unicode.category(letter) == :control
+    or is_placeholder)
+}
+
+// What told names apart before the third edition. It ignores only capitals and ordinary spacing.
+pub fn spelling(name: Str) -> Text { unicode.name_key(name).words().list().join(" ") }
+
+// What tells them apart now. It's made from the spelling, so it never parts two that were the same.
+pub fn name_key(name: Str) -> Text { spelling(as_seen(spelling(name))) }
