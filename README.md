@@ -73,13 +73,13 @@ That rule stops in three places:
 - Proved: each is listed with its day, its reason and the figures before and after, and no later entry alters the list.
 - Only tested: which statements it's on.
 
-**An older season opens as it was.** That's only tested, on seasons saved by earlier releases. What's proved is that an old entry follows the same rules as a new one, except that a change needs no reason and a hulling can't lose too little. A backup says for itself which entries are old, so one that's edited by hand can pass a new entry off as old.
+**An older season opens as it was.** That's only tested, on seasons saved by earlier releases. What's proved is that an old entry follows the same rules as a new one, except for those that came after it: that a change needs a reason, that a hulling can lose too little, and today's way of comparing names. A backup says for itself which entries are old, so one that's edited by hand can pass a new entry off as old.
 
 **A weighing leaves what was weighed.** It's proved that it leaves one card in the next stage, or one for each grade, and that a check weighing stays in its stage. Each card has the weight and moisture that were read, and the mix of farms that went in, to within a milligram for each grade.
 
 **An entry does what it says, or nothing.**
 
-- Proved: when each kind of entry is allowed, what it does to the lots, and that a refused one changes nothing. A delivery goes to the one farmer who has that name now, and adds a farmer only if nobody has it.
+- Proved: when each kind of entry is allowed, what it does to the lots, and that a refused one changes nothing. A delivery or an advance goes to the first farmer who has that name now, and adds a farmer only if nobody has it. No new entry leaves two farmers with the same name, unless they had it already.
 - Only tested: which spellings count as the same name.
 
 **Every farm's coffee is accounted for.**
@@ -111,7 +111,9 @@ Everything else is only tested, including reading typed pesos, dragging, the sea
 - If a saved season can't be read, every screen says so and offers to download its text exactly as it was. That lasts through new entries, other seasons and reloads, until the text is discarded with a confirmation. If there are several, each is offered. The warning isn't printed.
 - Replacing a season warns first, unless it's the untouched example. A form closes, and says why, if another tab changes what it's about.
 - Weights are read to 0.1 kg, and moisture to 0.1%, from 0 to 80%. If one can't be read, its field says how to write it, so 12,5 in an English browser gets "Write it as 12.5, with a point."
-- Farmers are told apart by name, ignoring capitals and spacing. So two with the same name are one farmer, and two spellings of one stay two until someone merges them (below). A name stays taken even if its only delivery was canceled.
+- Farmers are told apart by name, ignoring capitals, spacing and characters that don't show. Accents count. So two with the same name are one farmer, and two spellings of one stay two until someone merges them (below). A name stays taken even if its only delivery was canceled.
+- Wherever a farmer's name is given, any kind of space is an ordinary one, and what doesn't show is dropped. That includes a zero-width space, so one by itself doesn't part two words. A name in which nothing shows is refused.
+- An older season may have two farmers whose names differ only in that way. Both stay until they're merged, and **a new entry goes to the one who was added first**, however the name is written. Saving the name on either one's statement offers to merge them.
 - When the browser's storage is full, the page says that it couldn't save, and new entries are only in that tab until a later save works. Use one tab then. If another tab saves first, its season doesn't have those entries, and the first tab saves nothing more, even once there's room. A reload loses them, so download a backup from that tab first.
 - There are no accounts, and this isn't an audit trail. Undo (50 steps, until the page is reloaded or another tab makes a change) and Season's "Take it back" remove the latest entries outright, apart from those about pay (below). They do nothing, and say so, if another tab has just saved a change that they'd erase. Undo stops at a held weighing. "Take it back" asks for a reason, and leaves that weighing in the log, so a mistyped delivery that a hold brings to light can still be corrected. A sale can be corrected at any time, and a delivery canceled until something is done to it.
 
@@ -143,7 +145,7 @@ Everything else is only tested, including reading typed pesos, dragging, the sea
 
 | In site/src | |
 |-|-|
-| rules/ | Plain types and functions, with the claims. Begin at board.stet. effects.stet and recording.stet say what each action has to do, and fairness.stet and lineage.stet what follows for a farmer. payouts.stet, balances.stet and paydays.stet are about paying, and merging.stet and resharing.stet about merging. A season is saved as its list of entries and replayed through these rules, so a change to them also changes how old seasons read. old_seasons.tests keeps some from earlier releases |
+| rules/ | Plain types and functions, with the claims. Begin at board.stet. effects.stet and recording.stet say what each action has to do, and fairness.stet and lineage.stet what follows for a farmer. payouts.stet, balances.stet and paydays.stet are about paying, and merging.stet and resharing.stet about merging. A season is saved as its list of entries and replayed through these rules, so a change to them also changes how old seasons read, unless it begins a new edition (editions.stet). old_seasons.tests keeps some from earlier releases |
 | books.stet, unread.stet, desk.stet | The saved season with its undo, any that couldn't be read, and which form is open |
 | board/, farmers/, paying/, losses/ | The four screens |
 | forms/, parts/ | The dialogs, and the views that screens share |

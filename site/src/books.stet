@@ -8,6 +8,7 @@ import ./desk
 import ./rules/balances { balances_of }
 import ./rules/example { example_season }
 import ./rules/lots { Reason }
+import ./rules/names { as_seen }
 import ./rules/paydays { payday_for }
 import ./rules/season { Action, Journal, Season, replay }
 import ./rules/taking_back
@@ -29,7 +30,7 @@ pub live board = @season.board
 pub live balances = balances_of(@season)
 pub live owed = payday_for(@season, :one, []).amounts
 pub live farmer_names = in_order(@season.suppliers())
-pub live known_names = in_order(Set.of(@farmer_names + paid_names(@season)).keys())
+pub live known_names = in_order(once_each(@farmer_names + paid_names(@season)))
 
 pub live has_own_work =
   Journal { ..@season.journal, old_entries: 0, third_edition_from: 0 } != example_season().journal
@@ -43,6 +44,11 @@ pub live can_redo = @history.can_redo()
 
 fn paid_names(season: Season) -> List<Text> {
   season.payouts.map(payout => season.name_of(payout.farm))
+}
+
+// Two names that look the same lead to one farmer, so they're offered once.
+fn once_each(names: [Text]) -> List<Text> {
+  Set.of(Set.of(names).keys().map(name => as_seen(name))).keys()
 }
 
 fn in_order(take farmers: List<Text>) -> List<Text> {

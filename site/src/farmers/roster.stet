@@ -6,6 +6,7 @@ import ../parts/farm_marks { FarmName }
 import ../parts/figures { kg, pesos }
 import ../rules/account { Account, account_of }
 import ../rules/balances { Balance, season_total }
+import ../rules/names { as_seen }
 import ../rules/season { Season }
 import ../rules/shares { FarmId }
 
@@ -28,7 +29,7 @@ fn farmers_in(season: Season, balances: [Balance]) -> List<Farmer> {
   paid_farms = Set.of(season.payouts.map(payout => payout.farm))
   season.farms().map(farm => Farmer {
     farm: Int(farm),
-    name: season.name_of(farm),
+    name: as_seen(season.name_of(farm)),
     account: account_of(season.board, farm),
     balance: balances[Int(farm)],
     has_payouts: paid_farms.has(farm),
@@ -38,13 +39,22 @@ fn farmers_in(season: Season, balances: [Balance]) -> List<Farmer> {
 fn Farmer.is_listed(self) -> Bool { @account.weight > 0 or @has_payouts }
 
 pub view FarmersScreen() {
+  var query = data_table.Query {}
+
   live everyone = farmers_in(books.season, books.balances)
   live farmers = @everyone.filter(farmer => farmer.is_listed())
   live total = season_total(books.season)
 
   // These have no totals for the table, but their statements say what was canceled.
   live canceled = @everyone.filter(farmer => not farmer.is_listed())
-  live table = data_table.table(@farmers, farmer => "{farmer.farm}", columns, default_sort: "name")
+  live table = data_table.table(
+    @farmers,
+    farmer => "{farmer.farm}",
+    columns,
+    query: @query,
+    default_sort: "name",
+    on.query: @query = data_table.Query { ..value, search: as_seen(value.search) },
+  )
 
   <main class="flow ledger">
     <title>"Farmers · Coffee Lot Shares"</title>

@@ -1,9 +1,9 @@
 // The form for handing a farmer money outside a payday.
-import unicode
 import ../books
 import ../desk
 import ../parts/figures { pesos }
-import ../rules/amounts { Words, read_pesos }
+import ../rules/amounts { read_pesos }
+import ../rules/names { read_name }
 import ./frame { FarmerField, FormDialog, PesosField, not_pesos, not_yet }
 
 pub view AdvanceForm() {
@@ -13,7 +13,7 @@ pub view AdvanceForm() {
   var problem: Text? = none
 
   fn submit() {
-    farmer = Words.of(unicode.trim(@name)) else {
+    farmer = read_name(@name) else {
       @problem = "Say who it's for."
       return
     }

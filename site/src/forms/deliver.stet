@@ -1,9 +1,9 @@
 // The form for weighing in a farmer's coffee.
-import unicode
 import ../books
 import ../desk
 import ../parts/figures { kg, kilos }
-import ../rules/amounts { Moisture, Reading, ScaleWeight, Words, milligrams }
+import ../rules/amounts { Moisture, Reading, ScaleWeight, milligrams }
+import ../rules/names { read_name }
 import ./frame { FarmerField, FormDialog, MoistureField, WeightField, not_yet }
 
 pub view DeliverForm() {
@@ -16,7 +16,7 @@ pub view DeliverForm() {
   live reading = reading_of(@weight, @moisture)
 
   fn submit() {
-    farmer = Words.of(unicode.trim(@name)) else {
+    farmer = read_name(@name) else {
       @problem = "Say whose coffee this is."
       return
     }

@@ -6,6 +6,7 @@ import widgets/dialog
 import ../books
 import ../desk
 import ../rules/amounts { Kilos, Moisture, ScaleWeight }
+import ../rules/names { as_seen }
 
 // A click outside doesn't close it, since that would lose what has been typed.
 pub view FormDialog(
@@ -31,7 +32,8 @@ pub view FormDialog(
 }
 
 pub view FarmerField(edit name: Text) {
-  live suggestions = books.known_names.filter(farmer => text_search.contains(farmer, @name))
+  live seen = as_seen(@name)
+  live suggestions = books.known_names.filter(farmer => text_search.contains(farmer, @seen))
 
   <label>
     "Farmer"
@@ -45,7 +47,7 @@ pub view FarmerField(edit name: Text) {
     >
       view row(farmer) { {farmer} }
     </Combobox>
-    if not @name.is_blank() and books.season.farm_named(@name) is none {
+    if not @seen.is_blank() and books.season.farm_named(@name) is none {
       <small>"This will add a new farmer."</small>
     }
   </label>

@@ -1,5 +1,6 @@
 // Which ways of writing a farmer's name are the same name.
 import unicode
+import ./amounts { Words }
 
 const braille_blank = '\u{2800}'
 
@@ -23,6 +24,9 @@ fn shows(letter: Char) -> Bool {
     or unicode.category(letter) == :control
     or is_placeholder)
 }
+
+// The name that's recorded for what was typed or pasted, or none if nothing in that shows.
+pub fn read_name(typed: Str) -> Words? { Words.of(as_seen(typed).trim()) }
 
 // What told names apart before the third edition. It ignores only capitals and ordinary spacing.
 pub fn spelling(name: Str) -> Text { unicode.name_key(name).words().list().join(" ") }
