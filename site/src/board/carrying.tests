@@ -1,5 +1,8 @@
 import test_tabs { BrowserTab, css, open_blank_tab, open_tab, wait }
-import ../helpers { cards }
+import ../helpers { cards, open_season }
+import ../rules/amounts { Reading }
+import ../rules/season { Season }
+import ../rules/three_farmers { day }
 
 with test_tabs
 
@@ -87,4 +90,33 @@ test "a finger lifts a card by resting on it" {
   tab.finger_move(css("#lot-19"), 30.0, 15.0)
   tab.finger_up()
   expect cards(tab, "receiving") == ["Lot 19 440.0 kg", "Lot 20 132.5 kg"]
+}
+
+fn open_twelve_deliveries(width: Int, height: Int) -> BrowserTab {
+  var season = Season("Test harvest")
+  for farm in 1..=12 {
+    season.record(day, :deliver("Farmer {farm}", Reading { weight: 50.0, moisture: 12.0 }))
+  }
+
+  tab = open_season(season, "/")
+  tab.resize(width, height)
+  tab.scroll_by(css("html"), 0.0, 700.0)
+  tab
+}
+
+test "a card that's let go on the top bar stays as it was" {
+  set_time_limit(2m)
+  tab = open_twelve_deliveries(1280, 800)
+  for x in [tab.bounding_box(css(".brand")).x, tab.bounding_box(css(".stage-drying")).x] {
+    tab.point_at(css("#lot-6 .figure"), 20.0, 10.0)
+    tab.pointer_down()
+    tab.point_at(css(".shell > header"), x + 40.0, 25.0)
+    tab.pointer_up()
+    expect tab.count(css("dialog")) == 0
+    expect tab.texts(css(".figure")) == List.filled(12, Text("50.0 kg"))
+  }
+
+  carry(tab, 6, "#lot-5")
+  tab.pointer_up()
+  expect tab.texts(css("#lot-5 .figure")) == ["100.0 kg"]
 }
