@@ -1,4 +1,4 @@
-import test_tabs { BrowserTab, css, open_blank_tab, open_tab, wait }
+import test_tabs { BoundingBox, BrowserTab, css, open_blank_tab, open_tab, wait }
 import ../helpers { cards, open_season }
 import ../rules/amounts { Reading }
 import ../rules/season { Season }
@@ -119,4 +119,38 @@ test "a card that's let go on the top bar stays as it was" {
   carry(tab, 6, "#lot-5")
   tab.pointer_up()
   expect tab.texts(css("#lot-5 .figure")) == ["100.0 kg"]
+}
+
+fn is_in(box: BoundingBox, x: F64, y: F64) -> Bool {
+  box.x <= x < box.x + box.width and box.y <= y < box.y + box.height
+}
+
+// On a phone, one bar is at the bottom and most of the columns are off to the side.
+test "wherever the pointer goes, the target is just what can be seen under it" {
+  set_time_limit(3m)
+  (width, height) = each((1280, 800), (390, 844))
+  tab = open_twelve_deliveries(width, height)
+  tab.point_at(css("#lot-5 .figure"), 20.0, 10.0)
+  tab.pointer_down()
+  for x in [8.0, 120.0, 320.0, F64(width - 20)] {
+    for y in [25.0, 180.0, 520.0, F64(height - 25)] {
+      tab.point_at(css(".shell > header"), x, y)
+      is_in_sight = is_in(tab.bounding_box(css(".stages")), x, y)
+        and not tab.bounding_boxes(css(".shell > header, nav")).any(bar => is_in(bar, x, y))
+      under = tab.bounding_boxes(css(".lot:not(#lot-5), .stage-drying"))
+        .filter(box => is_in_sight and is_in(box, x, y))
+      expect tab.count(css(".target")) == under.size
+      if under is [box] { expect tab.bounding_box(css(".target")) == box }
+    }
+  }
+}
+
+// A test's pointer can't leave the window, so the window shrinks away from it.
+test "a card that's let go outside the window stays as it was" {
+  tab = open_twelve_deliveries(1280, 800)
+  carry(tab, 5, "#lot-7")
+  expect tab.texts(css(".target h3")) == ["Lot 7"]
+  tab.resize(1280, 300)
+  tab.pointer_up()
+  expect tab.count(css("dialog, .carried")) == 0 and tab.is_disabled("Undo")
 }
