@@ -95,6 +95,7 @@ Everything else is only tested, including reading typed pesos, dragging, the sea
 
 ## What the brief left open
 
+- A drop counts only on a card or a column that can be seen under the pointer. On a bar or a message, or outside the window, it does nothing and no card is marked.
 - A card's column is the last step that it was weighed out of. Lots go forward one stage at a time, and are sold whole once they're graded. Only lots of the same stage and grade combine.
 - A loss stays with the farms that were in the lot at the time. Lots combine by the dry weight that they have then.
 - Each kind of step has its own allowance: 2% for drying, 20% for hulling, 1% for grading and 0.5% for weighing again. Hulling's has to cover the husk. Up to 18% of a hulled lot is labeled as expected husk. All five can be changed.

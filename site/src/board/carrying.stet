@@ -1,7 +1,6 @@
 // The card that's being dragged, and where it would land.
 import browser
-import page
-import extra/sortable/dragging { Point }
+import extra/sortable/dragging
 import widgets/toasts
 import ../books
 import ../desk
@@ -31,19 +30,18 @@ fn lift(lot: Lot) {
 
 fn aim() {
   lot = copy @carried else return
-  stage = Stage.all.first_where(stage => is_over(".stage-{stage.name}", @pointer)) else {
+
+  // Boxes wouldn't do, since a card's goes on under the bars and past the window's edges.
+  seen = document.element_from_point(@pointer.x, @pointer.y)
+  stage = Stage.all.first_where(stage => seen?.closest(".stage-{stage.name}") is not none) else {
     @drop = :nothing
     return
   }
 
   cards = books.board.cards_in(stage)
-  under = copy cards.first_where(card => is_over("#lot-{card.tag}", @pointer))
+  card_id = seen?.closest(".lot")?.id
+  under = copy cards.first_where(card => card_id == "lot-{card.tag}")
   @drop = drop_for(lot, stage, under)
-}
-
-fn is_over(selector: Str, point: Point) -> Bool {
-  box = page.rect(selector) else return false
-  0.0 <= point.x - box.x <= box.width and 0.0 <= point.y - box.y <= box.height
 }
 
 fn put_down() {
