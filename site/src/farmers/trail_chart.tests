@@ -1,6 +1,7 @@
+import random
 import test_tabs { BrowserTab, css }
 import ../helpers { open_season }
-import ../rules/amounts { Reading, ScaleWeight }
+import ../rules/amounts { Kilos, Reading, ScaleWeight, milligrams_per_tenth }
 import ../rules/losses { Work }
 import ../rules/lots { LotId, Portion, Reason, Weighing }
 import ../rules/season { Season }
@@ -66,4 +67,45 @@ test "each farmer in a pool that was partly dried has a pale bar in both stages"
 
   tab = open_season(season, "/?view=farmers&farm={each(0, 1)}")
   expect bars(tab, ".waiting") == ["Receiving | Lot 1 | 52.8 kg", "Drying | Lot 3 | 35.2 kg"]
+}
+
+// Does one thing to a lot, or adds one. A hold is left as it is now and then.
+fn act(edit season: Season, edit rng: random.Rng) {
+  free = season.board.lots.filter(lot => lot.is_free())
+  if free.is_empty() or rng.below(5) == 0 {
+    return deliver(edit season, if rng.below(3) == 0 { "Bea" } else { "Ana" })
+  }
+
+  lot = free[rng.below(free.size)]
+  tenths = lot.coffee.weight / milligrams_per_tenth
+  less = Kilos.units(max(1, tenths * (1 + rng.below(9)) / 10))
+  match rng.below(5) {
+    0 if tenths > 1 => season.record(day, :split(lot.id, less))
+    1 if season.board.partners_of(lot).first() is some(other) =>
+      season.record(day, :combine([other.id], lot.id))
+    2 => weigh(edit season, lot.id, :check, less)
+    else => if Work.from_name(lot.stage.next?.name else "") is some(work) {
+      weigh(edit season, lot.id, work, less)
+    } else {
+      season.record(day, :sell(lot.id, "Roaster", 600_000))
+    }
+  }
+
+  if season.board.lots[lot.id].is_held() and rng.below(4) > 0 {
+    season.record(day, :accept(lot.id, Reason { by: "Marta", text: "It was generated" }))
+  }
+}
+
+test "at any point in a season, the pale bars are what her statement lists as in process" (
+  seed: u64,
+) {
+  set_time_limit(2m)
+  var season = Season("Generated"), rng = random.new(seed)
+  deliver(edit season, "Ana")
+  for _ in 0..rng.below(30) { act(edit season, edit rng) }
+
+  tab = open_season(season, "/?view=farmers&farm=0")
+  listed = tab.texts(css("section.waiting tbody td")).chunks(4)
+  expect bars(tab, ".stop.waiting").sorted()
+    == listed.map(cells => "{cells[1].replace(", held", "")} | {cells[0]} | {cells[2]}").sorted()
 }
