@@ -108,6 +108,7 @@ Everything else is only tested, including reading typed pesos, dragging, the sea
 - Canceling a delivery, correcting a sale, and changing an allowance or the expected husk each need a name and a reason. Losses lists these changes, newest first, with the figures before and after. A canceled delivery or a corrected sale is also on the statement of each farmer whose coffee it concerns, and a canceled delivery counts in no total. A farmer with only canceled deliveries and no advance is named below the table on Farmers. Saving a form with nothing changed records nothing.
 - Each weighing in the log shows the allowance that it was judged by.
 - In the Board's summary and the totals on Losses, "Unexplained" is the sum of the steps that lost, and "Gained" is the sum of those that gained, shown only where there is some. With it subtracted, the summary adds up to what was delivered. A statement's unexplained weight is net.
+- A farmer's trail has a pale bar for each lot that still has her coffee in process, in any stage. In Receiving, each solid bar is as much of one delivery as has gone on to Drying.
 - Odd pesos go to the largest remainders, and in a tie to the farm that joined the lot first. Nothing is deducted from the proceeds.
 - If a saved season can't be read, every screen says so and offers to download its text exactly as it was. That lasts through new entries, other seasons and reloads, until the text is discarded with a confirmation. If there are several, each is offered. The warning isn't printed.
 - Replacing a season warns first, unless it's the untouched example. A form closes, and says why, if another tab changes what it's about.

@@ -29,28 +29,22 @@ pub view TrailChart(farm: FarmId) {
         for ribbon in @layout.ribbons key (ribbon.from, ribbon.to) {
           <path class="ribbon" d={ribbon.outline()}/>
         }
-        for bar in @layout.bars key bar.lot.id {
-          <Stop
-            bar={bar}
-            farm={farm}
-            is_end={not @layout.ribbons.any(ribbon => ribbon.from == bar.lot.id)}
-          />
-        }
+        for bar in @layout.bars key bar.stop.lot.id { <Stop bar={bar} farm={farm}/> }
       </svg>
     </div>
   </section>
 }
 
-view Stop(bar: Bar, farm: FarmId, is_end: Bool) {
-  live is_sold = bar.lot.stage == :sold
+view Stop(bar: Bar, farm: FarmId) {
+  live is_sold = bar.stop.lot.stage == :sold
   live x = bar.x + bar_width + 7.0
   live middle = bar.y + bar.height / 2.0
 
-  <g class="stop" class.waiting={is_end and not @is_sold} class.sold={@is_sold}>
+  <g class="stop" class.waiting={bar.stop.is_waiting()} class.sold={@is_sold}>
     <rect x={bar.x} y={bar.y} width={bar_width} height={max(bar.height, 1.5)} rx="2"/>
-    <text class="name" x={@x} y={@middle - 2.0}>{bar.lot.title()}</text>
+    <text class="name" x={@x} y={@middle - 2.0}>{bar.stop.lot.title()}</text>
     <text class="amount" x={@x} y={@middle + 14.0}>
-      {if @is_sold { pesos(bar.lot.payment_to(farm)) } else { kg(bar.lot.coffee.dry.of(farm)) }}
+      {if @is_sold { pesos(bar.stop.lot.payment_to(farm)) } else { kg(bar.stop.dry) }}
     </text>
   </g>
 }

@@ -109,3 +109,19 @@ test "at any point in a season, the pale bars are what her statement lists as in
   expect bars(tab, ".stop.waiting").sorted()
     == listed.map(cells => "{cells[1].replace(", held", "")} | {cells[0]} | {cells[2]}").sorted()
 }
+
+// Ana's first delivery is 88 kg dry and her second 44 kg, and a quarter of the pool is dried.
+test "deliveries that were pooled and partly dried each lead to Drying with their part" {
+  var season = Season("Test harvest")
+  deliver(edit season, "Ana")
+  season.record(day, :deliver("Ana", Reading { weight: 100.0, moisture: 56.0 }))
+  season.record(day, :combine([1], 0))
+  season.record(day, :split(2, 50.0))
+  weigh(edit season, 3, :drying, 37.5)
+
+  tab = open_season(season, "/?view=farmers&farm=0")
+  expect bars(tab, ".stop:not(.waiting)")
+    == ["Receiving | Lot 1 | 22.0 kg", "Receiving | Lot 2 | 11.0 kg"]
+  expect bars(tab, ".waiting") == ["Receiving | Lot 1 | 99.0 kg", "Drying | Lot 3 | 33.0 kg"]
+  expect tab.count(css(".ribbon")) == 2
+}

@@ -1,5 +1,5 @@
 // Where a trail's stops and flows go in its drawing. A height stands for a dry weight.
-import ../rules/lots { Lot, LotId, Stage }
+import ../rules/lots { LotId, Stage }
 import ../rules/trail { Stop, Trail }
 
 pub const width = 1000.0
@@ -9,34 +9,30 @@ const column_width = 212.0
 const top = 36.0
 const gap = 14.0
 
-// All that the farm delivered is this tall, and a thin bar still gets room for its label.
+// The farm's bars in Receiving are this tall in all, and a thin bar still gets room for its label.
 const full_height = 230.0
 const label_height = 32.0
 
-pub data Bar { lot: Lot, x: F64, y: F64, height: F64 }
+pub data Bar { stop: Stop, x: F64, y: F64, height: F64 }
 pub data Ribbon { from: LotId, to: LotId, x: F64, from_y: F64, to_y: F64, height: F64 }
 pub data Layout { bars: List<Bar>, ribbons: List<Ribbon>, height: F64 }
 
 pub fn column_x(stage: Stage) -> F64 { F64(Int(stage)) * column_width }
 
 pub fn lay_out(trail: Trail) -> Layout {
-  delivered = trail.stops.filter(stop => stop.lot.stage == :receiving).sum(stop => stop.dry)
+  received = trail.stops.filter(stop => stop.lot.stage == :receiving).sum(stop => stop.dry)
 
-  // A wrong reading can make a later lot heavier than all that was delivered.
-  scale = full_height / max(delivered, trail.stops.map(stop => stop.dry).max() else 1.0)
+  // A wrong reading can make a later lot heavier than all that's drawn in Receiving.
+  scale = full_height / F64(max(received, trail.stops.map(stop => stop.dry).max() else 1))
 
   var bars = Map<LotId, Bar>(), height = top
   for stage in Stage.all {
     var y = top
     stops = trail.stops.filter(stop => stop.lot.stage == stage)
     for stop in stops.sorted_by(stop => source_level(trail, bars, stop)) {
-      room = max(stop.dry * scale, label_height)
-      bars[stop.lot.id] = Bar {
-        lot: stop.lot,
-        x: column_x(stage),
-        y: y + (room - stop.dry * scale) / 2.0,
-        height: stop.dry * scale,
-      }
+      tall = F64(stop.dry) * scale
+      room = max(tall, label_height)
+      bars[stop.lot.id] = Bar { stop, x: column_x(stage), y: y + (room - tall) / 2.0, height: tall }
 
       y += room + gap
     }
@@ -51,7 +47,7 @@ pub fn lay_out(trail: Trail) -> Layout {
 // so that few ribbons cross.
 fn source_level(trail: Trail, bars: Map<LotId, Bar>, stop: Stop) -> (Int, Int) {
   inflows = trail.flows.filter(flow => flow.to == stop.lot.id)
-  level = inflows.sum(flow => bars[flow.from].y * flow.dry) / stop.dry
+  level = inflows.sum(flow => bars[flow.from].y * flow.dry) / F64(stop.dry)
   (level.round().to_int() else 0, stop.lot.grade.map(grade => Int(grade)) else 0)
 }
 

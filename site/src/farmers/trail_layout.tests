@@ -16,8 +16,8 @@ fn are_stacked(bar: Bar, spans: [(F64, F64)]) -> Bool {
 test "ribbons meet their bars without overlapping, and no bars overlap" {
   layout = lay_out(trail_of(example_season().board, FarmId(each(0..7))))
   for index, bar in layout.bars {
-    leaving = layout.ribbons.filter(ribbon => ribbon.from == bar.lot.id)
-    arriving = layout.ribbons.filter(ribbon => ribbon.to == bar.lot.id)
+    leaving = layout.ribbons.filter(ribbon => ribbon.from == bar.stop.lot.id)
+    arriving = layout.ribbons.filter(ribbon => ribbon.to == bar.stop.lot.id)
     expect are_stacked(bar, leaving.map(ribbon => (ribbon.from_y, ribbon.height)))
     expect are_stacked(bar, arriving.map(ribbon => (ribbon.to_y, ribbon.height)))
     expect layout.bars[..index].all(above => above.x < bar.x or above.y + above.height < bar.y)

@@ -142,7 +142,7 @@ test "the totals, the statements and the trails agree, and a backup changes noth
     trail = trail_of(season.board, farm)
     for stop in trail.stops.filter(stop => stop.lot.stage != :receiving) {
       inflows = trail.flows.filter(flow => flow.to == stop.lot.id)
-      expect (inflows.sum(flow => flow.dry) - stop.dry).abs() < 1.0
+      expect (inflows.sum(flow => flow.dry) - F64(stop.dry)).abs() < 1.0
       for flow in inflows {
         expect trail.stops.any(
           from => from.lot.id == flow.from and from.lot.stage.next == stop.lot.stage
