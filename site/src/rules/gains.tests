@@ -1,6 +1,8 @@
+import random
 import time
-import ./amounts { Reading, ScaleWeight }
+import ./amounts { Kilos, Reading, ScaleWeight }
 import ./board { Board }
+import ./losses { Allowances }
 import ./lots { Delivery, LotId, Weighing }
 import ./shares { FarmId }
 
@@ -36,4 +38,55 @@ test "each part of a split may gain just what's left of the 1%" {
   expect not is_held_at(edit board, 0, 301.0)
   board.split(day, 1, 150.5)
   expect not is_held_at(edit board, 2, 151.5) and is_held_at(edit board, 3, 151.6)
+}
+
+// Weighs a lot again at so many tenths of a kilo, which has to pass, and returns the new lot.
+fn reweigh(edit board: Board, id: LotId, tenths: Int) -> LotId {
+  expect not is_held_at(edit board, id, Kilos.units(tenths))
+  board.newest().id
+}
+
+// `lowest` is what the newest lot would weigh without its gains. It stays a multiple of 10 kg, so
+// that 1% more can be read on the scale.
+test "whatever way coffee takes to a gain of 1%, that passes and 0.1 kg more doesn't" (seed: u64) {
+  var rng = random.new(seed)
+  var lowest = 100 * (2 + rng.below([5, 500, 5000][rng.below(3)])), tenths = lowest
+  var board = delivered(Kilos.units(lowest))
+  board.set_allowances(Allowances { check: 50.0 })
+  for _ in 0..rng.below(40) {
+    id = board.newest().id
+    match rng.below(8) {
+      // It's split anywhere, both parts are weighed, and they're poured together again.
+      0 => {
+        part = 1 + rng.below(tenths - 1)
+        board.split(day, id, Kilos.units(part))
+        first = reweigh(edit board, id + 1, part)
+        second = reweigh(edit board, id + 2, tenths - part)
+        board.combine(day, first, second)
+      }
+      1 if tenths % 2 == 0 and lowest % 200 == 0 => {
+        (tenths, lowest) = (tenths / 2, lowest / 2)
+        board.split(day, id, Kilos.units(tenths))
+      }
+      2 if lowest < 1_000_000 => {
+        reading = Reading { weight: Kilos.units(2 * tenths), moisture: 12.0 }
+        board.deliver(day, Delivery { farm: FarmId(1), reading })
+        board.combine(day, id, id + 1)
+        (tenths, lowest) = (3 * tenths, 3 * lowest)
+      }
+      3 if lowest > 200 => {
+        lowest -= 100
+        tenths = lowest
+        _ = reweigh(edit board, id, tenths)
+      }
+      else => {
+        tenths = lowest + rng.below(lowest / 100 + 1)
+        _ = reweigh(edit board, id, tenths)
+      }
+    }
+  }
+
+  most = lowest + lowest / 100
+  last = reweigh(edit board, board.newest().id, most)
+  expect is_held_at(edit board, last, Kilos.units(most + 1))
 }
