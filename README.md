@@ -73,7 +73,7 @@ That rule stops in three places:
 - Proved: each is listed with its day, its reason and the figures before and after, and no later entry alters the list.
 - Only tested: which statements it's on.
 
-**An older season opens as it was.** That's only tested, on seasons saved by earlier releases. What's proved is that an old entry follows the same rules as a new one, except for those that came after it: that a change needs a reason, that a hulling can lose too little, and today's way of comparing names. A backup says for itself which entries are old, so one that's edited by hand can pass a new entry off as old.
+**An older season opens as it was.** That's only tested, on seasons saved by earlier releases. What's proved is that an old entry follows the same rules as a new one, except for those that came after it: that a change needs a reason, that a hulling can lose too little, and today's ways of comparing names and adding up gains. A backup says for itself which entries are old, so one that's edited by hand can pass a new entry off as old.
 
 **A weighing leaves what was weighed.** It's proved that it leaves one card in the next stage, or one for each grade, and that a check weighing stays in its stage. Each card has the weight and moisture that were read, and the mix of farms that went in, to within a milligram for each grade.
 
@@ -102,6 +102,8 @@ Everything else is only tested, including reading typed pesos, dragging, the sea
 - A hulling is held if its dry loss is more than 3 points under the expected husk, which usually means under 15%. Exactly 3 points under passes. That holds even for a gain that a meter's error would excuse in another step.
 - An allowance is for one step, so small losses don't add up, and several in a row aren't held. A loss is shown rounded up, or down if it's too little, so that one that's held never looks allowed.
 - A gain in dry weight of up to 1% in all is credited, as a meter's error. A larger one is held, since it means that a reading is wrong. Small gains add up: the 1% is measured from the coffee's lowest reading since it was delivered or a reason was accepted. It carries over into both parts of a split, and a combined lot takes that of the part that has gained most.
+- Exactly 1% in all passes, however many weighings it takes, since the gain is kept as a fraction. There's one limit. If coffee gains, is split or pooled, and then changes weight again, that fraction can need more than 12 digits. It's then rounded up, by less than a part in a trillion at each weighing, so a total that close to 1% could be held. More than 1% never passes.
+- Earlier releases rounded a gain up at every weighing, which held some totals of exactly 1%. Their seasons keep those holds, and any reasons that ended them. A new weighing of the same coffee goes by its exact gain.
 - The first release allowed 1% at every weighing. Its seasons open with the figures that they had, and a weighing that would be held today gets a reason that says so.
 - A season or a backup from before hullings had a lower limit opens with the same lots, holds and payments. Its earlier hullings aren't held for losing too little, and its earlier changes are listed as having no reason recorded. Entries that are added to it follow today's rules.
 - A hold ends with a name and a reason, which either accepts the weighing or discards it. Both stay in the log.

@@ -104,6 +104,23 @@ test "water that's added a little at a time is held, even if the meter doesn't s
   ]
 }
 
+test "a gain of exactly 1% in two steps is called that, and isn't held" {
+  tab = open_empty_board()
+  deliver(tab, "Ana", "300", "12")
+  tab.click("More for lot 1")
+  weigh(tab, "Weigh again…", "301", "12")
+  tab.click("More for lot 1")
+  tab.click("Weigh again…")
+  tab.type("Weight", "303")
+  tab.type("Moisture", "12")
+  expect tab.texts(css("dialog .status")) == [
+    "Dry weight is up 0.7% and 1.0% with its earlier gains, within the 1.0% allowed for a meter's error.",
+  ]
+  tab.click("Record")
+  tab.reload()
+  expect cards(tab, "receiving") == ["Lot 1 303.0 kg"] and tab.count(css(".hold")) == 0
+}
+
 test "a lot that's heavy with water isn't credited for it because the moisture was left alone" {
   tab = open_empty_board()
   deliver(tab, "Ana", "176", "50")

@@ -1,6 +1,6 @@
 import test_tabs { css, open_tab }
-import ../helpers { deliver, open_empty_board, rows, sign, weigh }
-import ../rules/old_seasons { held_after_hulling }
+import ../helpers { cards, deliver, open_empty_board, restore, rows, sign, weigh }
+import ../rules/old_seasons { gained_in_steps, held_after_hulling }
 
 with test_tabs
 
@@ -105,4 +105,19 @@ test "one lot's gain doesn't hide another's loss, except on a statement" {
   tab.visit("/?view=farmers&farm=0")
   expect tab.texts(css(".outcome dd"))[3..]
     == [if second_farmer == "Ana" { "0.0 kg" } else { "0.8 kg" }]
+}
+
+test "a backup's hold at exactly 1% opens as it was, with any reason that ended it" {
+  (ending, card, outcome) = each(
+    (none, "Lot 1 301.0 kg", "Held"),
+    (some("accept"), "Lot 1 303.0 kg", "Accepted Marta: “A wet day”"),
+    (some("discard"), "Lot 1 301.0 kg", "Discarded Marta: “A wet day”"),
+  )
+  tab = open_tab("/")
+  restore(tab, gained_in_steps(ending))
+  tab.reload()
+  expect cards(tab, "receiving") == [card] and (tab.count(css(".hold")) == 1) == (ending is none)
+  tab.click("Losses")
+  lines = rows(tab, "main").filter(line => line.contains("301.0 kg | 303.0 kg"))
+  expect lines is [line] and line.ends_with(outcome)
 }

@@ -2,6 +2,7 @@
 import time
 import ./amounts { Proceeds, Reading, ScaleWeight, Words, milligrams }
 import ./coffee { Coffee }
+import ./editions { Edition, current }
 import ./effects { keeps }
 import ./fairness
 import ./lineage
@@ -46,8 +47,8 @@ pub type Board {
   claim every lot in @lots { lots.is_credited_dry(lot) }
   claim every lot in @lots { lots.is_explained(lot) }
   claim every lot in @lots { lots.is_paid_out(lot) }
-  // No coffee has gained more than 1%, or 10,000 millionths, without a reason.
-  claim every lot in @lots { lot.coffee.gained <= 10_000 }
+  // No coffee has gained more than 1% without a reason.
+  claim every lot in @lots { lot.coffee.gain.risen * 100 <= lot.coffee.gain.lowest * 101 }
   claim every lot in @lots { lineage.carries_gains(@lots, lot) }
   claim every lot in @lots {
     if lot.status is :held(hold) { effects.is_about(hold, lot) }
@@ -174,13 +175,14 @@ fn Board.split_off(edit self, day: time.Date, id: LotId, weight: ScaleWeight, gr
 }
 
 // The step that this weighing of a lot would be, under today's allowances.
-pub fn Board.step_for(self, lot: Lot, weighing: Weighing, checks_husk: Bool = true) -> Step {
+pub fn Board.step_for(self, lot: Lot, weighing: Weighing, edition: Edition = current) -> Step {
   Step {
     work: weighing.work,
     before: lot.coffee,
     after: weighing.reading,
     allowances: @allowances,
-    checks_husk,
+    checks_husk: edition != :first,
+    rounds_gains: edition != :third,
   }
 }
 
@@ -190,21 +192,17 @@ pub fn Board.weigh(
   day: time.Date,
   id: LotId,
   weighing: Weighing,
-  checks_husk: Bool = true,
+  edition: Edition = current,
 ) {
   claim succeeds == effects.can_weigh(old self, id, weighing.work)
   claim if succeeds {
-    effects.did_weigh(old self, self, day, id, weighing, checks_husk)
+    effects.did_weigh(old self, self, day, id, weighing, edition)
   }
 
   lot = @free_lot(id)
   if stage_after(lot.stage, weighing.work) is none { fail Refusal.out_of_order }
 
-  hold = Hold {
-    day,
-    step: @step_for(lot, weighing, checks_husk: checks_husk),
-    grades: weighing.grades,
-  }
+  hold = Hold { day, step: @step_for(lot, weighing, edition: edition), grades: weighing.grades }
 
   if hold.step.needs_reason() { @lots[id].status = :held(hold) } else { @finish(id, hold, none) }
 }

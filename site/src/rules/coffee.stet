@@ -1,11 +1,16 @@
 // A heap of coffee: what it weighs, and whose dry weight is in it.
+import json { Json }
 import ./amounts { Milligrams, Millionths, Reading, milligrams, million }
+import ./gain { Gain }
 import ./shares { FarmId, Shares, has_mix, is_fair }
 
-// `gained` is how far its dry weight has risen above its lowest, since it was delivered or a reason
-// was accepted. In a mixture, it's that of the part that has risen most.
-pub data Coffee { weight: Milligrams, dry: Shares, gained: Millionths = 0 }
-  where weight > 0 and dry.total > 0 and gained >= 0
+// `gain` is since it was delivered or a reason was accepted. In a mixture, it's that of the part
+// that has risen most. Weighings from before the third edition are judged by `rounded_gain`, which
+// is the same but for being rounded up at each one.
+pub data Coffee { weight: Milligrams, dry: Shares, gain: Gain = Gain {}, rounded_gain: Millionths = 0 }
+  where weight > 0 and dry.total > 0 and rounded_gain >= 0
+
+pub Coffee is Json { rounded_gain as "gained" }
 
 pub fn Coffee.delivered(farm: FarmId, reading: Reading) -> Coffee {
   claim result.dry.total == reading.dry() and result.dry.of(farm) == reading.dry()
@@ -17,22 +22,24 @@ pub fn Coffee.delivered(farm: FarmId, reading: Reading) -> Coffee {
 pub fn Coffee.plus(self, other: Coffee) -> Coffee {
   claim result.weight == @weight + other.weight
   claim every farm: FarmId { result.dry.of(farm) == @dry.of(farm) + other.dry.of(farm) }
-  claim result.gained == max(@gained, other.gained)
+  claim result.gain == @gain.larger(other.gain)
+  claim result.rounded_gain == max(@rounded_gain, other.rounded_gain)
 
   Coffee {
     weight: @weight + other.weight,
     dry: @dry.plus(other.dry),
-    gained: max(@gained, other.gained),
+    gain: @gain.larger(other.gain),
+    rounded_gain: max(@rounded_gain, other.rounded_gain),
   }
 }
 
-// What `gained` would be at a new reading. It's rounded up, so that no gain is too small to count.
-pub fn Coffee.gained_at(self, reading: Reading) -> Millionths {
-  spec risen = reading.dry() * (million + @gained)
+// What `rounded_gain` would be at a new reading.
+pub fn Coffee.rounded_gain_at(self, reading: Reading) -> Millionths {
+  spec risen = reading.dry() * (million + @rounded_gain)
   claim result >= 0 and risen <= @dry.total * (million + result)
   claim result == 0 or risen > @dry.total * (million + result - 1)
 
-  max(0, (reading.dry() * (million + @gained)).ceil_div(@dry.total) - million)
+  max(0, (reading.dry() * (million + @rounded_gain)).ceil_div(@dry.total) - million)
 }
 
 // The same coffee at a new reading. Every farm bears any loss in proportion to what it had.
@@ -40,8 +47,10 @@ pub fn Coffee.weighed(self, reading: Reading, has_reason: Bool) -> Coffee {
   claim result.weight == milligrams(reading.weight) and result.dry.total == reading.dry()
   claim is_fair(result.dry, @dry)
 
-  gained = if has_reason { 0 } else { @gained_at(reading) }
-  Coffee { weight: milligrams(reading.weight), dry: @dry.divide(reading.dry()), gained }
+  afresh = Coffee { weight: milligrams(reading.weight), dry: @dry.divide(reading.dry()) }
+  if has_reason { return afresh }
+  gain = @gain.then(@dry.total, reading.dry())
+  Coffee { ..afresh, gain, rounded_gain: @rounded_gain_at(reading) }
 }
 
 // Returns what's left and the part that was taken, which have the same mix of farms.

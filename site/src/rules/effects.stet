@@ -4,6 +4,8 @@ import time
 import ./amounts { ScaleWeight }
 import ./board { Board, Discard }
 import ./coffee { Coffee }
+import ./editions { Edition }
+import ./gain { Gain }
 import ./losses { Allowances, Step, Work }
 import ./lots { Delivery, Grade, Hold, Lot, LotId, Reason, Stage, Weighing }
 import ./shares { FarmId, has_mix, is_fair }
@@ -31,8 +33,9 @@ pub spec fn did_weigh(
   day: time.Date,
   id: LotId,
   weighing: Weighing,
-  checks_husk: Bool,
+  edition: Edition,
 ) -> Bool {
+  (checks_husk, rounds_gains) = (edition is :second | :third, edition is :first | :second)
   lot = before.lots[id]
   step = Step {
     work: weighing.work,
@@ -40,6 +43,7 @@ pub spec fn did_weigh(
     after: weighing.reading,
     allowances: before.allowances,
     checks_husk,
+    rounds_gains,
   }
 
   hold = Hold { day, step, grades: weighing.grades }
@@ -47,7 +51,7 @@ pub spec fn did_weigh(
   lost_too_little = checks_husk
     and weighing.work == :hulling
     and keeps_husk(lot.coffee, weighing.reading.dry(), before.allowances.husk.units)
-  if not is_out_of_bounds(lot.coffee, weighing.reading.dry(), allowed) and not lost_too_little {
+  if not is_out_of_bounds(lot.coffee, weighing.reading.dry(), allowed, rounds_gains) and not lost_too_little {
     return did_finish(before.lots, after.lots, id, hold, none)
   }
 
@@ -65,11 +69,12 @@ spec fn allowed_tenths(allowances: Allowances, work: Work) -> Int {
 
 // Whether a dry weight fell by more than so many tenths of a percent, or rose by more than 1%,
 // alone or with what it had gained already.
-spec fn is_out_of_bounds(coffee: Coffee, after: Int, allowed: Int) -> Bool {
+spec fn is_out_of_bounds(coffee: Coffee, after: Int, allowed: Int, rounds_gains: Bool) -> Bool {
   before = coffee.dry.total
   (before - after) * 1000 > before * allowed
     or (after - before) * 100 > before
-    or after * (1_000_000 + coffee.gained) > before * 1_010_000
+    or after * coffee.gain.risen * 100 > before * coffee.gain.lowest * 101
+    or (rounds_gains and after * (1_000_000 + coffee.rounded_gain) > before * 1_010_000)
 }
 
 // Whether a dry weight's fall is more than 3 points short of so many tenths of a percent of husk.
@@ -173,7 +178,8 @@ pub spec fn did_deliver(before: Board, after: Board, day: time.Date, delivery: D
     and card.grade is none
     and card.day == day
     and card.coffee.weight == delivery.reading.weight.units * 100_000
-    and card.coffee.gained == 0
+    and card.coffee.gain == Gain {}
+    and card.coffee.rounded_gain == 0
 }
 
 pub spec fn did_cancel(before: Board, after: Board, id: LotId) -> Bool {
@@ -290,7 +296,7 @@ spec fn is_same_weighing(was: Step, now: Step) -> Bool {
 }
 
 spec fn weighs_the_same(was: Coffee, now: Coffee) -> Bool {
-  now.weight == was.weight and now.dry.total == was.dry.total and now.gained == was.gained
+  now.weight == was.weight and now.dry.total == was.dry.total and now.gain == was.gain and now.rounded_gain == was.rounded_gain
 }
 
 spec fn is_sold_for(card: Lot, buyer: Str, proceeds: Int) -> Bool {

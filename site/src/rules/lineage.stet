@@ -1,7 +1,7 @@
 // How each lot's shares come from those of earlier lots, and what that means for water and for
 // gains over a whole season. None of this is run.
-import ./amounts { million }
 import ./board { Board }
+import ./gain { is_at_least }
 import ./lots { Lot, LotId }
 import ./shares { FarmId, Shares }
 
@@ -123,10 +123,7 @@ proof fn same_fraction(amount: Int, a: Int, of_a: Int, b: Int, of_b: Int) {
 // `Board` claims this of every lot too. Only a delivery or a reason starts a lot's gains afresh.
 pub spec fn carries_gains(lots: [Lot], lot: Lot) -> Bool {
   every source in lot.sources {
-    source < lot.id
-      and (has_reason(lot)
-        or dry_out(lot) * (million + lots[source].coffee.gained)
-          <= dry_in(lot) * (million + lot.coffee.gained))
+    source < lot.id and (has_reason(lot) or is_at_least(lot.coffee.gain, lots[source].coffee.gain.risen * dry_out(lot), lots[source].coffee.gain.lowest * dry_in(lot)))
   }
 }
 
@@ -170,19 +167,19 @@ pub proof fn gains_never_pass_one_percent(board: Board, path: [LotId]) {
 proof fn growth_is_counted(board: Board, path: [LotId]) {
   require is_path(board.lots, path)
 
-  spec gained = board.lots[path[path.size - 1]].coffee.gained
+  spec gain = board.lots[path[path.size - 1]].coffee.gain
   claim growth(board.lots, path).1 > 0
-  claim growth(board.lots, path).0 * million <= growth(board.lots, path).1 * (million + gained)
+  claim is_at_least(gain, growth(board.lots, path).0, growth(board.lots, path).1)
 
   decreases path.size
 
   if path.size > 1 {
     growth_is_counted(board, path[..path.size - 1])
     spec lot = board.lots[path[path.size - 1]]
-    spec earlier = board.lots[path[path.size - 2]].coffee.gained
+    spec earlier = board.lots[path[path.size - 2]].coffee.gain
     spec so_far = growth(board.lots, path[..path.size - 1])
     prove carries_gains(board.lots, lot)
-    prove dry_out(lot) * (million + earlier) <= dry_in(lot) * (million + gained)
-    proof mul_monotonic(so_far.0 * million, so_far.1 * (million + earlier), dry_out(lot))
+    prove is_at_least(gain, earlier.risen * dry_out(lot), earlier.lowest * dry_in(lot))
+    proof mul_monotonic(so_far.0 * earlier.lowest, so_far.1 * earlier.risen, dry_out(lot))
   }
 }

@@ -42,14 +42,15 @@ pub const allowed_gain: Percent = 1.0
 // or a wrong reading is being counted as coffee.
 const husk_margin: Percent = 3.0
 
-// A lot's weighing after some work, with the limits that were in force at the time. `checks_husk`
-// is false in one from before a hulling could lose too little.
+// A lot's weighing after some work, with the limits that were in force at the time. The defaults
+// are those of the first edition.
 pub data Step {
   work: Work,
   before: Coffee,
   after: Reading,
   allowances: Allowances,
   checks_husk: Bool = false,
+  rounds_gains: Bool = true,
 }
 
 pub fn Step.allowance(self) -> Allowance { @allowances.of(@work) }
@@ -72,7 +73,10 @@ pub fn Step.lost_too_little(self) -> Bool {
 
 pub fn Step.needs_reason(self) -> Bool {
   spec is_short = @after.dry() * 1000 < @before.dry.total * (1000 - @allowance().units)
-  spec is_over = @after.dry() * (1_000_000 + @before.gained) > @before.dry.total * 1_010_000
+  spec is_over = @after.dry() * @before.gain.risen * 100
+      > @before.dry.total * @before.gain.lowest * 101
+    or (@rounds_gains
+      and @after.dry() * (1_000_000 + @before.rounded_gain) > @before.dry.total * 1_010_000)
   spec has_husk = @work == :hulling
     and @checks_husk
     and @after.dry() * 1000 > @before.dry.total * (1030 - @allowances.husk.units)
@@ -85,12 +89,16 @@ pub fn Step.needs_reason(self) -> Bool {
 
 // How far this step would leave the dry weight above its lowest, rounded up.
 pub fn Step.gained_in_all(self) -> Percent {
-  Percent.units(@before.gained_at(@after).ceil_div(million / per_mille))
+  exact = @before.gain.percent_then(@before.dry.total, @after.dry())
+  if not @rounds_gains { return exact }
+
+  // The rounded one is never the smaller, but this way the limit of 1% doesn't rest on that.
+  max(exact, Percent.units(@before.rounded_gain_at(@after).ceil_div(million / per_mille)))
 }
 
 // Whether the step would pass, but for what the coffee had gained before it.
 pub fn Step.is_over_only_in_all(self) -> Bool {
-  alone = Step { ..self, before: Coffee { ..@before, gained: 0 } }
+  alone = Step { ..self, before: Coffee { weight: @before.weight, dry: @before.dry } }
   @needs_reason() and not alone.needs_reason()
 }
 
@@ -100,7 +108,7 @@ pub fn Step.is_over_only_in_all(self) -> Bool {
 pub fn Step.dry_lost_percent(self) -> Percent {
   spec looks_wrong = result > @allowance() or (@least_loss() is some(least) and result < least)
   claim @needs_reason() == (looks_wrong or @gained_in_all() > allowed_gain)
-  claim if @before.gained == 0 {
+  claim if @before.gain.risen == @before.gain.lowest and @before.rounded_gain == 0 {
     @needs_reason() == (looks_wrong or -result.units > allowed_gain.units)
   }
 

@@ -13,6 +13,7 @@ fn step(
     after: Reading { weight: after.0, moisture: after.1 },
     allowances: Allowances { husk },
     checks_husk: true,
+    rounds_gains: false,
   }
 }
 

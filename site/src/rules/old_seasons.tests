@@ -209,3 +209,54 @@ test "an advance that takes the place of the one that made a double makes none" 
   season.record(today, :advance("Óscar\u{a0}Tovar", 900_000))
   expect paid_farms(season) == [0] and opened(json.encode(season)).farmers == ["Óscar Tovar", "Bea"]
 }
+
+// Written by the second edition, which held 300 kg that was weighed again at 301 and then 303 kg.
+// `gained_in_steps` finishes it, with any entry that ended the hold.
+const held_at_one_percent =
+  `{"title":"Old","is_example":false,"adds_up_gains":true,"old_entries":0,`
+    + `"entries":[`
+    + `{"day":"2026-11-02","action":{"deliver":["Ana",{"weight":300.0,"moisture":12.0}]}},`
+    + `{"day":"2026-11-02","action":{"weigh":[0,`
+    + `{"work":"check","reading":{"weight":301.0,"moisture":12.0},"grades":[]}]}},`
+    + `{"day":"2026-11-02","action":{"weigh":[1,`
+    + `{"work":"check","reading":{"weight":303.0,"moisture":12.0},"grades":[]}]}}`
+
+pub fn gained_in_steps(ending: Str?) -> Text {
+  last = if ending is some(action) {
+    `,{"day":"2026-11-02","action":{"` + action + `":[1,{"by":"Marta","text":"A wet day"}]}}`
+  } else {
+    ""
+  }
+
+  held_at_one_percent + last + `],"taken_back":[],"pay_taken_back":[]}`
+}
+
+test "an old hold at exactly 1% stays when it's saved again, and a new weighing of that passes" {
+  var season = opened(json.encode(opened(gained_in_steps(none))))
+  expect season.board.newest().is_held()
+
+  reason = Reason { by: "Marta", text: "It was within the limit" }
+  if each(true, false) {
+    season.record(today, :discard(1, reason))
+  } else {
+    season = replay(without_last_entry(season, today, reason)) else panic("it was a season")
+  }
+
+  weighing = Weighing { work: :check, reading: Reading { weight: 303.0, moisture: 12.0 } }
+  season.record(today, :weigh(1, weighing))
+  expect weighings_in(season).map(it => (it.step.needs_reason(), it.step.gained_in_all()))
+    == [(false, 1.0), (false, 0.4), (true, 1.1)]
+  expect season.board.newest().coffee.weight == 303_000_000
+    and opened(json.encode(season)) == season
+}
+
+test "an old hold at exactly 1% that was taken back is still in the log as it was judged" {
+  gone = `"taken_back":[{"day":"2026-11-02","tag":1,"step":{"work":"check","before":`
+    + `{"weight":301000000,"dry":{"amounts":[[0,264880000]],"total":264880000},"gained":3334},`
+    + `"after":{"weight":303.0,"moisture":12.0},`
+    + `"allowances":{"drying":2.0,"hulling":20.0,"grading":1.0,"check":0.5,"husk":18.0},`
+    + `"checks_husk":true},"reason":{"by":"Marta","text":"A typo"}}]`
+  season = opened(gained_in_steps("discard").replace(`"taken_back":[]`, gone))
+  step = opened(json.encode(season)).journal.taken_back[0].step
+  expect step.needs_reason() and step.gained_in_all() == 1.1
+}

@@ -61,7 +61,7 @@ pub spec fn did(
     :cancel(id) => effects.did_cancel(was, now, id)
     :combine(ids, into) => effects.did_combine(was.lots, now.lots, day, ids, into)
     :split(id, weight) => effects.did_split(was, now, day, id, weight)
-    :weigh(id, weighing) => effects.did_weigh(was, now, day, id, weighing, edition != :first)
+    :weigh(id, weighing) => effects.did_weigh(was, now, day, id, weighing, edition)
     :accept(id, reason) => effects.did_accept(was, now, id, reason)
     :discard(id, reason) => effects.did_discard(was, now, id, reason)
     :sell(id, buyer, proceeds) => effects.did_sell(was, now, day, id, buyer, proceeds)

@@ -250,7 +250,7 @@ fn Season.apply(edit self, entry: Entry, edition: Edition) {
     }
     :combine(ids, into) => @combine(day, ids, into)
     :split(lot, weight) => @board.split(day, lot, weight)
-    :weigh(lot, weighing) => @board.weigh(day, lot, weighing, checks_husk: edition != :first)
+    :weigh(lot, weighing) => @board.weigh(day, lot, weighing, edition: edition)
     :accept(lot, reason) => @board.accept(lot, reason)
     :discard(lot, reason) => @board.discard(lot, reason)
     :sell(lot, buyer, proceeds) => @board.sell(day, lot, buyer, proceeds)

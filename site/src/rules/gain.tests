@@ -90,3 +90,16 @@ test "whatever way coffee takes to a gain of 1%, that passes and 0.1 kg more doe
   last = reweigh(edit board, board.newest().id, most)
   expect is_held_at(edit board, last, Kilos.units(most + 1))
 }
+
+// The limit was worked out apart from the page, in a fraction of 28 digits.
+test "gains in several of the largest lots are rounded, and still end at 1%" {
+  var board = delivered(990_000.1)
+  for tenths in [9_924_667, 9_849_161, 9_773_489, 9_690_593] {
+    id = reweigh(edit board, board.newest().id, tenths)
+    board.split(day, id, 10_000.0)
+  }
+
+  expect board.newest().coffee.gain.lowest == finest
+  last = reweigh(edit board, board.newest().id, 9_597_433)
+  expect is_held_at(edit board, last, Kilos.units(9_597_434))
+}
