@@ -1,10 +1,10 @@
 import json
-import test_tabs { css, open_tab }
+import test_tabs { BoundingBox, BrowserTab, css, open_tab }
 import ../helpers { advance, balances, begin_payday, open_season, record_payday, rows, sell }
 import ../rules/amounts { Reading }
 import ../rules/lots { Portion, Weighing }
 import ../rules/season { Season }
-import ../rules/three_farmers { day, graded, paid, sold }
+import ../rules/three_farmers { day, graded, paid, sold, sold_in_halves }
 
 with test_tabs
 
@@ -170,4 +170,37 @@ test "with eighty farmers, the total and the button are in sight without scrolli
     box = tab.bounding_box(target)
     expect box.y >= frame.y and box.y + box.height <= frame.y + frame.height
   }
+}
+
+fn is_inside(box: BoundingBox, frame: BoundingBox) -> Bool {
+  box.x >= frame.x - 0.5
+    and box.x + box.width <= frame.x + frame.width + 0.5
+    and box.y >= frame.y - 0.5
+    and box.y + box.height <= frame.y + frame.height + 0.5
+}
+
+// Nothing in the form scrolls sideways or is cut off, and its total and button are in sight.
+fn expect_form_fits(tab: BrowserTab, width: Int, height: Int) {
+  frame = tab.bounding_box(css("dialog"))
+  expect is_inside(frame, BoundingBox { x: 0.0, y: 0.0, width: F64(width), height: F64(height) })
+  expect not tab.overflows_horizontally(css("dialog, dialog :is(div, td, td label, p)"))
+  for target in [css("dialog .preview"), "Record the payday"] {
+    expect is_inside(tab.bounding_box(target), frame)
+  }
+}
+
+test "a phone shows what each farmer is owed and gets, whole" {
+  set_time_limit(2m)
+  (width, height) = each((360, 740), (390, 844))
+  tab = open_season(sold_in_halves("Ana Cárdenas", 32_400_698), "/")
+  tab.resize(width, height)
+  begin_payday(tab)
+  tab.type("In multiples of", "$1,000")
+  expect_form_fits(tab, width, height)
+  list = tab.bounding_box(css(".long-list"))
+  expect tab.bounding_boxes(css("dialog td")).all(cell => is_inside(cell, list))
+  expect tab.texts(css("dialog td, dialog .preview strong")) == [
+    "Ana Cárdenas", "$16,200,349", "$16,200,000", "Bea", "$16,200,349", "$16,200,000",
+    "$32,400,000",
+  ]
 }
