@@ -1,5 +1,6 @@
 import test_tabs { css, open_tab }
-import ./helpers { deliver, open_empty_board, weigh }
+import ./helpers { correct_name, deliver, open_empty_board, open_season, weigh }
+import ./rules/three_farmers { sold_in_halves }
 
 with test_tabs
 
@@ -61,6 +62,24 @@ test "every screen fits a phone" {
   )
   tab.resize(360, 740)
   expect not tab.overflows_horizontally(css("html"))
+}
+
+// The payday form has a test of its own.
+test "no other dialog cuts off its table on a phone" {
+  set_time_limit(3m)
+  name = "María de los Ángeles Santodomingo Piedrahita"
+  tab = open_season(sold_in_halves(name, 1_999_999_998), "/")
+  tab.resize(360, 740)
+  for button in ["Payments: lot 1", "Correct the sale"] {
+    tab.click(button)
+    expect tab.count(css("dialog table")) == 1
+    expect not tab.overflows_horizontally(css("dialog, dialog :has(> table), dialog td"))
+  }
+
+  tab.click("Cancel")
+  correct_name(tab, name, "Bea")
+  expect tab.count(css("dialog table")) == 1
+  expect not tab.overflows_horizontally(css("dialog, dialog :has(> table), dialog td"))
 }
 
 test "clicking and typing at random breaks nothing" {

@@ -204,3 +204,19 @@ test "a phone shows what each farmer is owed and gets, whole" {
     "$32,400,000",
   ]
 }
+
+const long_names = [
+  "María de los Ángeles Santodomingo Piedrahita",
+  "Maríadelosángelessantodomingopiedrahitaquintero",
+]
+
+test "so does any width from 360 pixels, with long names and the largest amounts" {
+  set_time_limit(3m)
+  tab = open_season(sold_in_halves(each(long_names), 1_999_999_998), "/")
+  begin_payday(tab)
+  for width in [360, 412, 480, 540, 600, 640, 700, 768, 1280] {
+    tab.resize(width, 740)
+    expect_form_fits(tab, width, 740)
+    expect tab.texts(css("dialog td")).count(text => text == "$999,999,999") == 4
+  }
+}
