@@ -126,7 +126,7 @@ Everything else is only tested, including reading typed pesos, dragging, the sea
 - **Paid** is a farmer's advances and payday amounts, apart from void ones. What she has earned beyond that is **Owed**, and what she's been paid beyond her earnings is **Ahead**, which comes out of her own later earnings. The two are totaled apart. An older season opens with nothing paid.
 - An advance is from 1 peso to a trillion, whatever she has earned. A new name adds a farmer. Anyone with an advance, even a void one, is in the Farmers table and is suggested in the forms.
 - A payday gives each farmer who isn't left out what she's owed, rounded down to a multiple of 1, 50 or 1,000 pesos. Anyone who'd get nothing isn't on it, and one with nobody is refused. Later entries never change its amounts, and its names are shown as they're spelled now.
-- The payday form keeps its total and its button in sight, and can tick or untick everyone at once.
+- The payday form keeps its total and its button in sight, and can tick or untick everyone at once. From 360 pixels wide, it shows each name and amounts of up to $999,999,999 whole, with no sideways scrolling. On a phone, her amounts are under her name.
 - Either date can be earlier than today, but not later. It's only a label, so a payday pays what's owed now. The list goes by that date, newest first, and within a day by what was recorded last. A statement has them oldest first.
 - Paydays are numbered from 1, and the number of one that was taken back isn't used again. Restoring an earlier backup goes back to that backup's numbers.
 - An advance, or one farmer's amount on a payday, can be voided once, with a name and a reason. It stays in sight, counts in no total and leaves the payday's spreadsheet. The void is among the changes on Losses and on her statement, which is still printed with that payday's.

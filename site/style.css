@@ -70,7 +70,15 @@ main.ledger { max-width: 78rem; width: 100%; margin-inline: auto }
     min-height: 0;
   }
 
-  .long-list { min-height: 6rem; overflow-y: auto }
+  /* A table reaches a little past its sides, and would scroll sideways without room for that. */
+  .long-list {
+    min-height: 6rem;
+    margin-inline: -0.75rem;
+    padding-inline: 0.75rem;
+    overflow-y: auto;
+  }
+
+  .long-list label { overflow-wrap: anywhere }
 }
 
 .fields {

@@ -103,7 +103,7 @@ view Owed(payday: Payday, edit left_out: List<FarmId>) {
     if not is_ticked { @left_out.push(farm) }
   }
 
-  <data_table.Table table={@table} label="Farmers who are owed" cards={false}>
+  <data_table.Table table={@table} label="Farmers who are owed">
     view cell(line, field) {
       match field {
         "name" => <label>
