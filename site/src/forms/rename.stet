@@ -10,7 +10,11 @@ pub view RenameForm(farm: FarmId) {
   var name = books.season.name_of(farm)
 
   live typed = read_name(@name)
-  live namesake = if @typed is some(farmer) { books.season.farm_named(farmer, other_than: farm) } else { none }
+  live namesake = if @typed is some(farmer) {
+    books.season.farm_named(farmer, other_than: farm)
+  } else {
+    none
+  }
 
   fn submit() {
     farmer = copy @typed else return

@@ -58,7 +58,7 @@ pub type Board {
   claim every amounts: List<Int> { @lots.sum(lot => lineage.net_flow(lot, amounts)) == 0 }
   // Nothing but a reason touches a held lot, and nothing but a correction touches a sold one. A
   // merge changes whose coffee is in them, and claims to change nothing else.
-  claim every method except [accept, discard, finish, merge] {
+  claim every method except [accept, discard, finish, move_on, merge] {
     keeps(old @lots, @lots, lot => lot.is_held())
   }
   claim every method except [correct_sale, merge] {
@@ -165,6 +165,7 @@ pub fn Board.split(edit self, day: time.Date, id: LotId, weight: ScaleWeight) {
 
 fn Board.split_off(edit self, day: time.Date, id: LotId, weight: ScaleWeight, grade: Grade?) {
   proved require id < @lots.size and @lots[id].is_free()
+  claim effects.did_split_off(old @lots, @lots, day, id, weight, grade)
 
   piece = Lot { ..@lots[id], day, origin: :split(false), sources: [id] }
   (rest, part) = piece.coffee.split_off(milligrams(weight))
@@ -226,21 +227,11 @@ pub fn Board.discard(edit self, id: LotId, reason: Reason) {
 
 fn Board.finish(edit self, id: LotId, hold: Hold, reason: Reason?) {
   proved require id < @lots.size and @lots[id].is_on_board() and effects.is_about(hold, @lots[id])
-  proved require reason is not none or not hold.step.needs_reason()
+  proved require reason is not none or not (hold.step.needs_reason() or hold.step.gains_too_much())
   claim effects.did_finish(old @lots, @lots, id, hold, reason)
 
-  lot = copy @lots[id]
-  @lots[id].status = :passed_on
-  @lots.push(Lot {
-    id: @lots.size,
-    tag: lot.tag,
-    day: hold.day,
-    stage: stage_after(lot.stage, hold.step.work) else panic("`weigh` checked the stage"),
-    grade: hold.grades.first()?.grade else lot.grade,
-    coffee: lot.coffee.weighed(hold.step.after, reason is not none),
-    origin: :weighed(hold.step, reason),
-    sources: [id],
-  })
+  spec lot = @lots[id]
+  @move_on(id, hold, reason)
 
   spec first = @lots.size - 1
 
@@ -282,6 +273,8 @@ fn Board.finish(edit self, id: LotId, hold: Hold, reason: Reason?) {
     })
 
     @split_off(hold.day, @lots.size - 1, portion.weight, portion.grade)
+    prove @lots[@lots.size - 2].coffee.dry.total
+      == portion.weight.units * (1000 - hold.step.after.moisture.units) * 100
     proof fairness.mix_carries_over(lot.coffee.dry, left, @newest().coffee.dry, done + 1)
     proof fairness.mix_carries_over(
       lot.coffee.dry,
@@ -290,6 +283,36 @@ fn Board.finish(edit self, id: LotId, hold: Hold, reason: Reason?) {
       done + 1,
     )
   }
+}
+
+// Makes one lot of all that was weighed, with the first grade if there are any.
+fn Board.move_on(edit self, id: LotId, hold: Hold, reason: Reason?) {
+  proved require id < @lots.size and @lots[id].is_on_board() and effects.is_about(hold, @lots[id])
+  proved require reason is not none or not (hold.step.needs_reason() or hold.step.gains_too_much())
+  claim @lots.size == old @lots.size + 1 and effects.uses_up(old @lots, @lots, used => used == id)
+  claim identical(@newest().origin, :weighed(hold.step, reason))
+    and @newest().is_free()
+    and @newest().tag == old @lots[id].tag
+    and @newest().day == hold.day
+    and @newest().stage == stage_after(old @lots[id].stage, hold.step.work)
+    and @newest().grade == (hold.grades.first()?.grade else old @lots[id].grade)
+    and @newest().coffee.weight == milligrams(hold.step.after.weight)
+
+  lot = copy @lots[id]
+  prove reason is not none
+    or hold.step.after.dry() * lot.coffee.gain.risen * 100
+      <= lot.coffee.dry.total * lot.coffee.gain.lowest * 101
+  @lots[id].status = :passed_on
+  @lots.push(Lot {
+    id: @lots.size,
+    tag: lot.tag,
+    day: hold.day,
+    stage: stage_after(lot.stage, hold.step.work) else panic("`weigh` checked the stage"),
+    grade: hold.grades.first()?.grade else lot.grade,
+    coffee: lot.coffee.weighed(hold.step.after, reason is not none),
+    origin: :weighed(hold.step, reason),
+    sources: [id],
+  })
 }
 
 pub fn Board.sell(edit self, day: time.Date, id: LotId, buyer: Words, proceeds: Proceeds) {

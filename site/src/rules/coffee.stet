@@ -1,14 +1,18 @@
 // A heap of coffee: what it weighs, and whose dry weight is in it.
 import json { Json }
 import ./amounts { Milligrams, Millionths, Reading, milligrams, million }
-import ./gain { Gain }
+import ./gain { Gain, is_at_least }
 import ./shares { FarmId, Shares, has_mix, is_fair }
 
 // `gain` is since it was delivered or a reason was accepted. In a mixture, it's that of the part
 // that has risen most. Weighings from before the third edition are judged by `rounded_gain`, which
 // is the same but for being rounded up at each one.
-pub data Coffee { weight: Milligrams, dry: Shares, gain: Gain = Gain {}, rounded_gain: Millionths = 0 }
-  where weight > 0 and dry.total > 0 and rounded_gain >= 0
+pub data Coffee {
+  weight: Milligrams,
+  dry: Shares,
+  gain: Gain = Gain {},
+  rounded_gain: Millionths = 0,
+} where weight > 0 and dry.total > 0 and rounded_gain >= 0
 
 pub Coffee is Json { rounded_gain as "gained" }
 
@@ -45,7 +49,12 @@ pub fn Coffee.rounded_gain_at(self, reading: Reading) -> Millionths {
 // The same coffee at a new reading. Every farm bears any loss in proportion to what it had.
 pub fn Coffee.weighed(self, reading: Reading, has_reason: Bool) -> Coffee {
   claim result.weight == milligrams(reading.weight) and result.dry.total == reading.dry()
-  claim is_fair(result.dry, @dry)
+  claim is_fair(result.dry, @dry) and identical(result.dry, @dry.divide(reading.dry()))
+  claim has_reason
+    or is_at_least(result.gain, @gain.risen * reading.dry(), @gain.lowest * @dry.total)
+  claim if has_reason or reading.dry() * @gain.risen * 100 <= @dry.total * @gain.lowest * 101 {
+    result.gain.risen * 100 <= result.gain.lowest * 101
+  }
 
   afresh = Coffee { weight: milligrams(reading.weight), dry: @dry.divide(reading.dry()) }
   if has_reason { return afresh }
@@ -58,6 +67,7 @@ pub fn Coffee.split_off(self, weight: Milligrams) -> (Coffee, Coffee) {
   require 0 < weight < @weight
   claim result.1.weight == weight and result.0.weight == @weight - weight
   claim result.1.dry.total == @dry.total * weight / @weight and is_fair(result.1.dry, @dry)
+  claim result.0.gain == @gain and result.1.gain == @gain
   claim has_mix(result.0.dry, @dry, 1) and has_mix(result.1.dry, @dry, 1)
   claim every farm: FarmId {
     result.0.dry.of(farm) + result.1.dry.of(farm) == @dry.of(farm)

@@ -51,7 +51,8 @@ pub spec fn did_weigh(
   lost_too_little = checks_husk
     and weighing.work == :hulling
     and keeps_husk(lot.coffee, weighing.reading.dry(), before.allowances.husk.units)
-  if not is_out_of_bounds(lot.coffee, weighing.reading.dry(), allowed, rounds_gains) and not lost_too_little {
+  if not is_out_of_bounds(lot.coffee, weighing.reading.dry(), allowed, rounds_gains)
+      and not lost_too_little {
     return did_finish(before.lots, after.lots, id, hold, none)
   }
 
@@ -215,17 +216,30 @@ pub spec fn did_split(
   id: LotId,
   weight: ScaleWeight,
 ) -> Bool {
-  if after.lots.size != before.lots.size + 2 { return false }
-  (source, part, rest) =
-    (before.lots[id], after.lots[before.lots.size], after.lots[before.lots.size + 1])
-  uses_up(before.lots, after.lots, used => used == id)
-    and is_like(part, source, day)
+  did_split_off(before.lots, after.lots, day, id, weight, before.lots[id].grade)
+}
+
+// Grading does the same, but gives the part a grade of its own.
+pub spec fn did_split_off(
+  before: [Lot],
+  after: [Lot],
+  day: time.Date,
+  id: LotId,
+  weight: ScaleWeight,
+  grade: Grade?,
+) -> Bool {
+  if after.size != before.size + 2 { return false }
+  (source, part, rest) = (before[id], after[before.size], after[before.size + 1])
+  uses_up(before, after, used => used == id)
+    and is_like(part, Lot { ..source, grade }, day)
     and is_like(rest, source, day)
     and rest.tag == source.tag
     and part.coffee.weight == weight.units * 100_000
     and rest.coffee.weight == source.coffee.weight - part.coffee.weight
     and part.coffee.dry.total == source.coffee.dry.total * part.coffee.weight / source.coffee.weight
+    and rest.coffee.dry.total == source.coffee.dry.total - part.coffee.dry.total
     and is_fair(part.coffee.dry, source.coffee.dry)
+    and has_mix(part.coffee.dry, source.coffee.dry, 1)
     and has_mix(rest.coffee.dry, source.coffee.dry, 1)
 }
 
@@ -296,7 +310,10 @@ spec fn is_same_weighing(was: Step, now: Step) -> Bool {
 }
 
 spec fn weighs_the_same(was: Coffee, now: Coffee) -> Bool {
-  now.weight == was.weight and now.dry.total == was.dry.total and now.gain == was.gain and now.rounded_gain == was.rounded_gain
+  now.weight == was.weight
+    and now.dry.total == was.dry.total
+    and now.gain == was.gain
+    and now.rounded_gain == was.rounded_gain
 }
 
 spec fn is_sold_for(card: Lot, buyer: Str, proceeds: Int) -> Bool {

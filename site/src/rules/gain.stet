@@ -35,15 +35,33 @@ pub fn Gain.then(self, before: Milligrams, after: Milligrams) -> Gain {
       or (result.lowest == finest and (result.risen - 1) * under < finest * over)
   }
 
+  // Rounding never takes it past 1%.
+  claim if after * @risen * 100 <= before * @lowest * 101 {
+    result.risen * 100 <= result.lowest * 101
+  }
+
   (risen, lowest) = @times(before, after)
   if risen <= lowest { return Gain {} }
   if lowest <= finest { return Gain { risen: Int(risen), lowest: Int(lowest) } }
-  Gain { risen: Int((risen * finest + lowest - 1) / lowest), lowest: finest }
+  rounded = Int((risen * finest + lowest - 1) / lowest)
+  proof rounds_alike(rounded, risen, lowest, over, under)
+  Gain { risen: rounded, lowest: finest }
+}
+
+// Rounding up a fraction rounds up any that's equal to it.
+proof fn rounds_alike(rounded: Int, risen: Int, lowest: Int, over: Int, under: Int) {
+  require lowest > 0, under > 0, risen * under == lowest * over
+  require (rounded - 1) * lowest < risen * finest <= rounded * lowest
+  claim (rounded - 1) * under < over * finest <= rounded * under
+
+  mul_monotonic(risen * finest, rounded * lowest, under)
+  mul_monotonic((rounded - 1) * lowest + 1, risen * finest, under)
 }
 
 // The same, rounded up to a tenth of a percent.
 pub fn Gain.percent_then(self, before: Milligrams, after: Milligrams) -> Percent {
   require before > 0, after > 0
+  claim (result > 1.0) == (after * @risen * 100 > before * @lowest * 101)
 
   (risen, lowest) = (i128(@risen) * after, i128(@lowest) * before)
   Percent.units(max(0, Int((risen * per_mille + lowest - 1) / lowest) - per_mille))

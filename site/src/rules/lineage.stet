@@ -123,7 +123,13 @@ proof fn same_fraction(amount: Int, a: Int, of_a: Int, b: Int, of_b: Int) {
 // `Board` claims this of every lot too. Only a delivery or a reason starts a lot's gains afresh.
 pub spec fn carries_gains(lots: [Lot], lot: Lot) -> Bool {
   every source in lot.sources {
-    source < lot.id and (has_reason(lot) or is_at_least(lot.coffee.gain, lots[source].coffee.gain.risen * dry_out(lot), lots[source].coffee.gain.lowest * dry_in(lot)))
+    source < lot.id
+      and (has_reason(lot)
+        or is_at_least(
+          lot.coffee.gain,
+          lots[source].coffee.gain.risen * dry_out(lot),
+          lots[source].coffee.gain.lowest * dry_in(lot),
+        ))
   }
 }
 

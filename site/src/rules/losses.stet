@@ -73,22 +73,26 @@ pub fn Step.lost_too_little(self) -> Bool {
 
 pub fn Step.needs_reason(self) -> Bool {
   spec is_short = @after.dry() * 1000 < @before.dry.total * (1000 - @allowance().units)
-  spec is_over = @after.dry() * @before.gain.risen * 100
-      > @before.dry.total * @before.gain.lowest * 101
-    or (@rounds_gains
-      and @after.dry() * (1_000_000 + @before.rounded_gain) > @before.dry.total * 1_010_000)
   spec has_husk = @work == :hulling
     and @checks_husk
     and @after.dry() * 1000 > @before.dry.total * (1030 - @allowances.husk.units)
-  claim result == (is_short or is_over or has_husk)
+  claim result == (is_short or @gains_too_much() or has_husk)
 
   @dry_lost() * per_mille > @allowance().units * @before.dry.total
     or @gained_in_all() > allowed_gain
     or @lost_too_little()
 }
 
+pub spec fn Step.gains_too_much(self) -> Bool {
+  @after.dry() * @before.gain.risen * 100 > @before.dry.total * @before.gain.lowest * 101
+    or (@rounds_gains
+      and @after.dry() * (1_000_000 + @before.rounded_gain) > @before.dry.total * 1_010_000)
+}
+
 // How far this step would leave the dry weight above its lowest, rounded up.
 pub fn Step.gained_in_all(self) -> Percent {
+  claim (result > allowed_gain) == @gains_too_much()
+
   exact = @before.gain.percent_then(@before.dry.total, @after.dry())
   if not @rounds_gains { return exact }
 

@@ -6,12 +6,14 @@ const braille_blank = '\u{2800}'
 
 // Text as a reader sees it: with one ordinary space for each gap, and nothing that doesn't show.
 pub fn as_seen(text: Str) -> Text {
-  var seen = ""
+  var seen = "", is_in_gap = false
   for letter in text.chars {
     if letter.is_space() or letter == braille_blank {
-      if not seen.ends_with(" ") { seen.push(' ') }
+      if not is_in_gap { seen.push(' ') }
+      is_in_gap = true
     } else if shows(letter) {
       seen.push_char(letter)
+      is_in_gap = false
     }
   }
 
