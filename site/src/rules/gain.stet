@@ -55,7 +55,6 @@ proof fn rounds_alike(rounded: Int, risen: Int, lowest: Int, over: Int, under: I
   claim (rounded - 1) * under < over * finest <= rounded * under
 
   mul_monotonic(risen * finest, rounded * lowest, under)
-  mul_monotonic((rounded - 1) * lowest + 1, risen * finest, under)
 }
 
 // The same, rounded up to a tenth of a percent.

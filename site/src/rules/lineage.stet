@@ -183,9 +183,6 @@ proof fn growth_is_counted(board: Board, path: [LotId]) {
     growth_is_counted(board, path[..path.size - 1])
     spec lot = board.lots[path[path.size - 1]]
     spec earlier = board.lots[path[path.size - 2]].coffee.gain
-    spec so_far = growth(board.lots, path[..path.size - 1])
-    prove carries_gains(board.lots, lot)
     prove is_at_least(gain, earlier.risen * dry_out(lot), earlier.lowest * dry_in(lot))
-    proof mul_monotonic(so_far.0 * earlier.lowest, so_far.1 * earlier.risen, dry_out(lot))
   }
 }

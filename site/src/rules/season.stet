@@ -391,6 +391,7 @@ pub fn replay(journal: Journal) -> Season? {
   season.journal.taken_back = journal.taken_back
   season.journal.pay_taken_back = journal.pay_taken_back
   for done, entry in journal.entries {
+    // The new journal is the saved one so far, with each entry in the edition that it was.
     invariant if journal.adds_up_gains {
       season.journal == Journal {
         ..journal,
