@@ -24,7 +24,8 @@ pub data Card {
 // A line in the cash book. An advance's `payday` is 0.
 pub data Cash { day: time.Date, payday: Int, farm: Int, pesos: Int, is_void: Bool = false }
 
-// The cards are in the order of their tags. While `is_old`, no hulling loses too little.
+// The cards are in the order of their tags. While `is_old`, no hulling loses too little, and a
+// zero-width space makes another name.
 pub data Books {
   cards: List<Card> = [],
   names: List<Text> = [],
@@ -51,11 +52,17 @@ fn Books.add(edit self, card: Card) {
   @cards.push(Card { ..card, tag: @tags })
 }
 
-fn Books.farm_named(self, name: Str) -> Int? {
+fn Books.farms_named(self, name: Str) -> List<Int> {
   List
     .filled_by(@names.size, farm => farm)
-    .first_where(farm => @has(farm) and @names[farm].equals_no_case_ascii(name))
+    .filter(farm => @has(farm) and @read(@names[farm]).equals_no_case_ascii(@read(name)))
 }
+
+fn Books.read(self, name: Str) -> Text {
+  if @is_old { Text(name) } else { name.replace("\u{200b}", "") }
+}
+
+fn Books.farm_named(self, name: Str) -> Int? { @farms_named(name).min() }
 
 pub fn Books.has(self, farm: Int) -> Bool { farm < @names.size and not @dropped.has(farm) }
 
@@ -68,7 +75,7 @@ pub fn Books.deliver(edit self, name: Str, read: Reading) {
 
 // This and the others that return a Bool say whether it was allowed.
 pub fn Books.rename(edit self, farm: Int, name: Str) -> Bool {
-  if not @has(farm) or (@farm_named(name) else farm) != farm { return false }
+  if not @has(farm) or @farms_named(name).any(other => other != farm) { return false }
   @names[farm] = name
   true
 }

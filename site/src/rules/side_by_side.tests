@@ -19,7 +19,7 @@ import ./taking_back { without_last_entry }
 import ./totals { totals_of }
 
 const first_day = time.Date.of(2026, 11, 2) else panic("that's a date")
-const names = ["Ana", "ANA", "Bea", "=Cleo", "Ruiz, \"Dora\""]
+const names = ["Ana", "ANA", "A\u{200b}na", "Bea", "=Cleo", "Ruiz, \"Dora\""]
 const reason = Reason { by: "Marta", text: "It was generated" }
 
 type Clerk {
