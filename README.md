@@ -66,7 +66,7 @@ That rule stops in three places:
 **A step that loses more dry weight than its allowance is held until someone records a reason.** Each step is judged alone, so several small losses aren't held.
 
 - Proved: a new weighing is held exactly when it's over its allowance, or takes the lot's gains past 1%, or is a hulling that loses more than 3 points less than the expected husk. A held lot goes no further without a reason, and no other entry changes it, except that a merge changes whose coffee is in it. Accepting or discarding the weighing keeps it and the reason as they were given. Taking it back needs a reason too, and keeps both.
-- Only tested: taking back any other entry ends no hold.
+- Only tested: taking back any other entry ends no hold, and gains that come to exactly 1% pass. The proof shows that a lot's gains are never counted as less than they are. That they aren't counted as more is tested, and has a limit (see "What the brief left open").
 
 **Every new cancellation, corrected sale and change of allowances has a name and a reason.**
 
@@ -80,18 +80,20 @@ That rule stops in three places:
 **An entry does what it says, or nothing.**
 
 - Proved: when each kind of entry is allowed, what it does to the lots, and that a refused one changes nothing. A delivery or an advance goes to the first farmer who has that name now, and adds a farmer only if nobody has it. No new entry leaves two farmers with the same name, unless they had it already.
-- Only tested: which spellings count as the same name.
+- Only tested: which spellings count as the same name, including spaces and characters that don't show.
 
 **Every farm's coffee is accounted for.**
 
 - Proved: each milligram of dry coffee that a farm delivered is in a lot or was lost in a recorded step. Losses and splits are shared in proportion. A statement's sold, in-process, husk and unexplained weights add up to her dry weight.
 - Only tested: how her loss is divided between husk and unexplained, and the total of her deliveries as they were on the scale.
 
+**In each stage, the pale bars of a farmer's trail add up to what she still has in process there.** That's proved of the dry weights that the drawing is given. Drawing them, and the solid bars and ribbons, are only tested.
+
 **Water is kept apart from unexplained loss.** It's proved that a step's water, husk and unexplained loss add up to its drop on the scale. So is that nothing is called unexplained if only water and the expected husk are gone, and that missing dry weight is never passed off as water, beyond 50 g of rounding.
 
 **A season that can't be read is kept.** Keeping its text and offering it to download are only tested. What's proved, by the one claim outside rules/, is that the page's way of discarding it runs only after a yes.
 
-Everything else is only tested, including reading typed pesos, dragging, the season's totals of weight and proceeds, the log of losses, a lot's history and the trail drawing. The tests make generated entries both in a season and in plain books that know only what was typed, and compare every card, hold, refusal, balance, amount paid and row of the spreadsheet. They also check the example's figures against answers that were worked out separately, and open a season of 3,000 deliveries, pay its 300 farmers and merge ten of them. That each statement starts a new page was checked by hand. The limits on weights, moistures, proceeds and advances are checked as they're typed or read from a file.
+Everything else is only tested, including reading typed pesos, dragging, the season's totals of weight and proceeds, the log of losses, a lot's history and the layout on a phone. The tests make generated entries both in a season and in plain books that know only what was typed, and compare every card, hold, refusal, balance, amount paid and row of the spreadsheet. They also check the example's figures against answers that were worked out separately, and open a season of 3,000 deliveries, pay its 300 farmers and merge ten of them. That each statement starts a new page was checked by hand. The limits on weights, moistures, proceeds and advances are checked as they're typed or read from a file.
 
 ## What the brief left open
 
