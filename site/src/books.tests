@@ -1,10 +1,9 @@
 import json
 import test_tabs { BrowserTab, css, open_tab }
-import time
 import ./helpers {
-  advance, balances, begin_payday, cards, deliver, open_empty_board, open_season, rows, sign, weigh,
+  advance, balances, begin_payday, cards, deliver, open_empty_board, open_season, rows, sign,
 }
-import ./rules/amounts { Reading }
+import ./rules/entries { day, delivery }
 import ./rules/three_farmers { paid, sold }
 
 with test_tabs
@@ -41,15 +40,8 @@ type Move = weigh_short | weigh_well | accept | discard | undo | redo | take_bac
 // Six lots of 176 kg wait to be dried, and each should then weigh 100 kg.
 fn open_six_deliveries() -> BrowserTab {
   var saved = Season("Test")
-  day = time.Date.of(2026, 11, 2) else panic("that's a date")
-  for _ in 0..6 {
-    saved.record(day, :deliver("Ana", Reading { weight: 176.0, moisture: 50.0 }))
-  }
-
-  tab = open_tab("/")
-  tab.store(:unsent, "coffee-season", json.encode(saved))
-  tab.reload()
-  tab
+  for _ in 0..6 { saved.record(day, delivery("Ana", 176.0, moisture: 50.0)) }
+  open_season(saved, "/")
 }
 
 // Presses the first of the cards' buttons whose label begins this way, if there is one. A click

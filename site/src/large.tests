@@ -1,46 +1,23 @@
 // A large cooperative's harvest, with 300 farmers and 3,000 deliveries.
-import json
-import test_tabs { css, open_tab }
-import time
+import test_tabs { css }
 import ./helpers { begin_payday, deliver, open_season, rows, sign, weigh }
-import ./rules/amounts { Reading }
-import ./rules/lots { Portion, Reason, Weighing }
+import ./rules/entries { day, delivery, take_to_sale }
+import ./rules/lots { Reason }
 import ./rules/paydays { payday_for }
 import ./rules/season { Season }
 import ./rules/shares { FarmId }
-
-const day = time.Date.of(2026, 11, 2) else panic("that's a date")
 
 // Thirty deliveries of 30 kg dry each are pooled, and go all the way to a sale. Farmer 0 is in
 // every batch, so her statement is a long one.
 fn sell_a_batch(edit season: Season, batch: Int) {
   for index in 0..30 {
     pool = season.board.lots.size - 1
-    season.record(
-      day,
-      :deliver("Farmer {if index == 0 { 0 } else { (batch * 30 + index) % 299 + 1 }}", Reading {
-        weight: 60.0,
-        moisture: 50.0,
-      }),
-    )
-
+    farm = if index == 0 { 0 } else { (batch * 30 + index) % 299 + 1 }
+    season.record(day, delivery("Farmer {farm}", 60.0, moisture: 50.0))
     if index > 0 { season.record(day, :combine([pool + 1], pool)) }
   }
 
-  green = Reading { weight: 820.0, moisture: 10.0 }
-  for weighing in [
-    Weighing { work: :drying, reading: Reading { weight: 995.3, moisture: 10.0 } },
-    Weighing { work: :hulling, reading: green },
-    Weighing {
-      work: :grading,
-      reading: green,
-      grades: [Portion { grade: :excelso, weight: 820.0 }],
-    },
-  ] {
-    season.record(day, :weigh(season.board.newest().id, weighing))
-  }
-
-  season.record(day, :sell(season.board.newest().id, "Roaster", 21_000_000))
+  take_to_sale(edit season, 995.3, 820.0, 21_000_000, moisture: 10.0)
 }
 
 test "a large season can be opened and worked on" with test_tabs {
@@ -48,9 +25,7 @@ test "a large season can be opened and worked on" with test_tabs {
   var season = Season("Large")
   for batch in 0..100 { sell_a_batch(edit season, batch) }
 
-  tab = open_tab("/")
-  tab.store(:unsent, "coffee-season", json.encode(season))
-  tab.reload()
+  tab = open_season(season, "/")
   deliver(tab, "Farmer 7", "176", "50")
   weigh(tab, "Dry: lot 3001", "100", "12")
   tab.click("Undo")

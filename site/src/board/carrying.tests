@@ -1,8 +1,8 @@
 import test_tabs { BoundingBox, BrowserTab, css, open_blank_tab, open_tab, wait }
 import ../helpers { cards, open_season }
 import ../rules/amounts { Reading }
+import ../rules/entries { day }
 import ../rules/season { Season }
-import ../rules/three_farmers { day }
 
 with test_tabs
 

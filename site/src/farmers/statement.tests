@@ -1,8 +1,9 @@
 import test_tabs { BoundingBox, BrowserTab, css, open_tab }
 import ../helpers { open_season, rows }
+import ../rules/entries { day }
 import ../rules/paydays { payday_for }
 import ../rules/shares { FarmId }
-import ../rules/three_farmers { day, paid, pasilla }
+import ../rules/three_farmers { paid, pasilla }
 
 with test_tabs
 

@@ -2,21 +2,17 @@ import random
 import test_tabs { BrowserTab, css }
 import ../helpers { open_season }
 import ../rules/amounts { Kilos, Reading, ScaleWeight, milligrams_per_tenth }
+import ../rules/entries { day, delivery, weighing }
 import ../rules/losses { Work }
-import ../rules/lots { LotId, Portion, Reason, Weighing }
+import ../rules/lots { LotId, Reason }
 import ../rules/season { Season }
-import ../rules/three_farmers { day }
 
 with test_tabs
 
-fn deliver(edit season: Season, farmer: Str) {
-  season.record(day, :deliver(farmer, Reading { weight: 100.0, moisture: 12.0 }))
-}
+fn deliver(edit season: Season, farmer: Str) { season.record(day, delivery(farmer, 100.0)) }
 
 fn weigh(edit season: Season, id: LotId, work: Work, weight: ScaleWeight) {
-  grades: List<Portion> = if work == :grading { [Portion { grade: :excelso, weight }] } else { [] }
-  reading = Reading { weight, moisture: 12.0 }
-  season.record(day, :weigh(id, Weighing { work, reading, grades }))
+  season.record(day, :weigh(id, weighing(work, weight)))
 }
 
 // The labels of the bars that the selector picks, each after its column's name.

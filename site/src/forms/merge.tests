@@ -5,10 +5,11 @@ import ../helpers {
   restore, rows, sell, sign,
 }
 import ../rules/amounts
+import ../rules/entries { day }
 import ../rules/lots { Reason }
 import ../rules/paydays { payday_for }
 import ../rules/season { Season }
-import ../rules/three_farmers { advanced_to_one_spelling, day, excelso, graded, two_spellings }
+import ../rules/three_farmers { advanced_to_one_spelling, excelso, graded, two_spellings }
 
 with test_tabs
 

@@ -1,10 +1,9 @@
 import json
 import test_tabs { BoundingBox, BrowserTab, css, open_tab }
 import ../helpers { advance, balances, begin_payday, open_season, record_payday, rows, sell }
-import ../rules/amounts { Reading }
-import ../rules/lots { Portion, Weighing }
+import ../rules/entries { day, delivery, take_to_sale }
 import ../rules/season { Season }
-import ../rules/three_farmers { day, graded, paid, sold, sold_in_halves }
+import ../rules/three_farmers { graded, paid, sold, sold_in_halves }
 
 with test_tabs
 
@@ -114,27 +113,11 @@ test "the form stays open, as it was, when another tab changes nothing that's ow
 fn eighty_farmers() -> Season {
   var season = Season("Eighty")
   for at in 1..=80 {
-    season.record(day, :deliver("Farmer {at.zero_pad(2)}", Reading {
-      weight: 10.0,
-      moisture: 12.0,
-    }))
+    season.record(day, delivery("Farmer {at.zero_pad(2)}", 10.0))
   }
 
   season.record(day, :combine(List.filled_by(79, at => at + 1), 0))
-  green = Reading { weight: 656.0, moisture: 12.0 }
-  for weighing in [
-    Weighing { work: :drying, reading: Reading { weight: 800.0, moisture: 12.0 } },
-    Weighing { work: :hulling, reading: green },
-    Weighing {
-      work: :grading,
-      reading: green,
-      grades: [Portion { grade: :excelso, weight: 656.0 }],
-    },
-  ] {
-    season.record(day, :weigh(season.board.newest().id, weighing))
-  }
-
-  season.record(day, :sell(season.board.newest().id, "Roaster", 8_000_000))
+  take_to_sale(edit season, 800.0, 656.0, 8_000_000)
   season
 }
 

@@ -1,9 +1,10 @@
 import test_tabs { BrowserTab, css }
 import ../helpers { balances, merge, open_season, rows, sign }
+import ../rules/entries { day }
 import ../rules/paydays { payday_for }
 import ../rules/season { Season }
 import ../rules/shares { FarmId }
-import ../rules/three_farmers { day, excelso, paid, pasilla, two_spellings }
+import ../rules/three_farmers { excelso, paid, pasilla, two_spellings }
 
 with test_tabs
 

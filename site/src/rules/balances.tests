@@ -1,4 +1,5 @@
-import ./three_farmers { day, graded, pasilla, sold }
+import ./entries { day }
+import ./three_farmers { graded, pasilla, sold }
 
 test "what one farmer is ahead comes out of her own later earnings, and nobody else's" {
   var season = sold()

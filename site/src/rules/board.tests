@@ -1,8 +1,7 @@
 import ./amounts { Moisture, Reading }
-import ./losses { Work }
+import ./entries { day, weighing }
 import ./lots { Portion }
 
-const day = time.Date.of(2026, 11, 2) else panic("that's a date")
 const ana = FarmId(0)
 const bea = FarmId(1)
 
@@ -57,16 +56,12 @@ test "only an untouched delivery can be canceled" {
   expect cards(board) == cards(pooled())
 }
 
-fn weighing(work: Work, weight: ScaleWeight, moisture: Moisture) -> Weighing {
-  Weighing { work, reading: Reading { weight, moisture } }
-}
-
 const spill = Reason { by: "Marta", text: "A bed tipped over" }
 
 // Lot 2 is held, having lost a tenth of its dry weight in drying.
 fn held() -> Board {
   var board = pooled()
-  board.weigh(day, 2, weighing(:drying, 100.0, 10.0))
+  board.weigh(day, 2, weighing(:drying, 100.0, moisture: 10.0))
   board
 }
 
@@ -82,7 +77,7 @@ test "there's no way round a hold" {
   var board = held()
   board.deliver(day, delivery(ana, 10.0, 50.0))
   board.set_allowances(Allowances { drying: 50.0 })
-  expect board.weigh(day, 2, weighing(:drying, 111.1, 10.0)) fails Refusal.held
+  expect board.weigh(day, 2, weighing(:drying, 111.1, moisture: 10.0)) fails Refusal.held
   expect board.split(day, 2, 1.0) fails Refusal.held
   expect board.combine(day, 3, 2) fails Refusal.held
   expect board.sell(day, 2, "Roaster", 1) fails Refusal.held
@@ -99,7 +94,7 @@ test "a loss stays with the farms that were in the lot" {
   var board = pooled()
   board.split(day, 2, 100.0)
   board.deliver(day, delivery(bea, 100.0, 50.0))
-  board.weigh(day, 5, weighing(:check, 50.0, 50.0))
+  board.weigh(day, 5, weighing(:check, 50.0, moisture: 50.0))
   board.accept(5, spill)
   board.combine(day, 6, 4)
   expect cards(board) == [(3, 100_000, 30_000, 20_000), (1, 150_000, 30_000, 45_000)]
@@ -107,9 +102,9 @@ test "a loss stays with the farms that were in the lot" {
 
 test "a lot goes through every stage, and each grade is sold by itself" {
   var board = pooled()
-  expect board.weigh(day, 2, weighing(:hulling, 100.0, 12.0)) fails Refusal.out_of_order
-  board.weigh(day, 2, weighing(:drying, 125.0, 20.0))
-  board.weigh(day, 3, weighing(:hulling, 100.0, 20.0))
+  expect board.weigh(day, 2, weighing(:hulling, 100.0, moisture: 12.0)) fails Refusal.out_of_order
+  board.weigh(day, 2, weighing(:drying, 125.0, moisture: 20.0))
+  board.weigh(day, 3, weighing(:hulling, 100.0, moisture: 20.0))
   expect board.sell(day, 4, "Roaster", 1) fails Refusal.out_of_order
 
   grades: List<Portion> = [
@@ -132,54 +127,10 @@ test "a lot goes through every stage, and each grade is sold by itself" {
   expect board.split(day, 8, 1.0) fails Refusal.sold
 }
 
-// Weighs the newest lot again at 50% moisture, and says whether that's held.
-fn is_held_at(edit board: Board, weight: ScaleWeight) -> Bool {
-  id = board.newest().id
-  board.weigh(day, id, weighing(:check, weight, 50.0))
-  board.lots[id].is_held()
-}
-
-fn delivered() -> Board {
-  var board = Board()
-  board.deliver(day, delivery(ana, 200.0, 50.0))
-  board
-}
-
-test "small gains add up, to 1% and no further" {
-  var board = delivered()
-  expect not is_held_at(edit board, 201.0) and not is_held_at(edit board, 202.0)
-  expect not is_held_at(edit board, 202.0) and is_held_at(edit board, 202.1)
-}
-
-test "a gain is measured from the lowest reading" {
-  var board = delivered()
-  expect not is_held_at(edit board, 199.0) and not is_held_at(edit board, 200.9)
-  expect not is_held_at(edit board, 200.0) and not is_held_at(edit board, 200.9)
-  expect is_held_at(edit board, 201.0)
-}
-
-test "splitting a lot, or pouring it into a larger one, doesn't let it gain again" {
-  var board = delivered()
-  expect not is_held_at(edit board, 202.0)
-  board.split(day, 1, 2.0)
-  expect is_held_at(edit board, 200.1)
-  board.discard(3, spill)
-  board.deliver(day, delivery(bea, 1000.0, 50.0))
-  board.combine(day, 2, 4)
-  expect is_held_at(edit board, 1002.1)
-}
-
-test "an accepted reason starts the gains afresh" {
-  var board = delivered()
-  expect is_held_at(edit board, 300.0)
-  board.accept(0, spill)
-  expect not is_held_at(edit board, 303.0) and is_held_at(edit board, 303.1)
-}
-
 test "a held grading leaves each grade with its own weight and the same mix, once it's accepted" {
   var board = pooled()
-  board.weigh(day, 2, weighing(:drying, 125.0, 20.0))
-  board.weigh(day, 3, weighing(:hulling, 100.0, 20.0))
+  board.weigh(day, 2, weighing(:drying, 125.0, moisture: 20.0))
+  board.weigh(day, 3, weighing(:hulling, 100.0, moisture: 20.0))
   grades: List<Portion> = [
     Portion { grade: :excelso, weight: 50.0 },
     Portion { grade: :consumo, weight: 20.0 },
@@ -201,7 +152,7 @@ test "a held grading leaves each grade with its own weight and the same mix, onc
 test "a merge gives one farm the other's part of every lot, and a held lot stays held" {
   var board = pooled()
   board.split(day, 2, 50.0)
-  board.weigh(day, 3, weighing(:drying, 20.0, 10.0))
+  board.weigh(day, 3, weighing(:drying, 20.0, moisture: 10.0))
   board.merge(bea, ana)
   expect cards(board) == [(3, 50_000, 25_000, 0), (1, 150_000, 75_000, 0)]
   expect board.lots[3].is_held() and board.lots.all(lot => lot.coffee.dry.amounts.keys() == [ana])

@@ -1,9 +1,10 @@
 import json
 import ./balances { balances_of }
 import ./board { Refusal }
+import ./entries { day }
 import ./lots { Reason }
 import ./season { Season }
-import ./three_farmers { day, excelso, graded, sold }
+import ./three_farmers { excelso, graded, sold }
 
 const ana = FarmId(0)
 const bea = FarmId(1)

@@ -1,6 +1,7 @@
 import json
+import ./entries { day }
 import ./lots { Reason }
-import ./three_farmers { day, paid, pasilla, sold }
+import ./three_farmers { paid, pasilla, sold }
 
 fn figures(payday: Payday) -> List<(Int, Int)> {
   payday.amounts.map(amount => (Int(amount.farm), amount.pesos))

@@ -1,8 +1,7 @@
-import time
 import ./amounts { Reading, ScaleWeight, Words }
+import ./entries { day }
 import ./lots { Portion, Reason, Weighing }
 
-const day = time.Date.of(2026, 11, 2) else panic("that's a date")
 const header = "\u{feff}Date,Lot,Grade,Buyer,Farmer,Pesos\r\n"
 
 fn reading(weight: ScaleWeight) -> Reading { Reading { weight, moisture: 10.0 } }

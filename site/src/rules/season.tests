@@ -1,9 +1,8 @@
 import random
 import unicode
 import ./amounts { Moisture }
+import ./entries { day }
 import ./example { example_season }
-
-const day = time.Date.of(2026, 11, 2) else panic("that's a date")
 
 fn deliver(farmer: Words, weight: ScaleWeight = 10.0, moisture: Moisture = 50.0) -> Action {
   :deliver(farmer, Reading { weight, moisture })

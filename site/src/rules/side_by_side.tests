@@ -7,18 +7,18 @@ import ./account { account_of }
 import ./amounts { Kilos, Percent, Reading, milligrams_per_tenth }
 import ./balances { Balance, ahead_after, balances_of, season_total }
 import ./board { Refusal }
+import ./entries
 import ./losses { Allowances, Work }
 import ./lots { Grade, LotId, Portion, Reason, Weighing }
 import ./paydays { Multiple, payday_for }
 import ./payouts { Payout }
 import ./payroll { payments_csv }
-import ./plain_books { Books, Card, Cash, Sold }
+import ./plain_books { Books, Cash, Sold }
 import ./season { Action, Entry, Journal, Season, replay }
 import ./shares { FarmId }
 import ./taking_back { without_last_entry }
 import ./totals { totals_of }
 
-const first_day = time.Date.of(2026, 11, 2) else panic("that's a date")
 const names = ["Ana", "ANA", "A\u{200b}na", "Bea", "=Cleo", "Ruiz, \"Dora\""]
 const reason = Reason { by: "Marta", text: "It was generated" }
 
@@ -26,7 +26,7 @@ type Clerk {
   rng: random.Rng,
   season: Season = Season("Generated"),
   books: Books = Books {},
-  day: time.Date = first_day,
+  day: time.Date = entries.day,
   // The books as they were before each entry, and the lines of each that was taken back.
   earlier: List<Books> = [],
   taken_back: List<List<(Text, Cash)>> = [],

@@ -1,32 +1,28 @@
 // The season that the tests of paying begin from. Ana has half of it, Bea 30% and Caro 20%.
-import time
-import ./amounts { Proceeds, Reading, ScaleWeight, Words }
+import ./amounts { Proceeds, Words }
+import ./entries { day, delivery, take_to_sale, weighing }
 import ./lots { LotId, Portion, Weighing }
 import ./paydays { payday_for }
 import ./season { Season }
-
-pub const day = time.Date.of(2026, 11, 2) else panic("that's a date")
 
 // Their tags are 1 and 4.
 pub const excelso: LotId = 9
 pub const pasilla: LotId = 8
 
-fn reading(weight: ScaleWeight) -> Reading { Reading { weight, moisture: 12.0 } }
-
 pub fn graded(first: Words = "Ana", third: Words = "Caro") -> Season {
   var season = Season("Test harvest")
-  season.record(day, :deliver(first, reading(100.0)))
-  season.record(day, :deliver("Bea", reading(60.0)))
-  season.record(day, :deliver(third, reading(40.0)))
+  season.record(day, delivery(first, 100.0))
+  season.record(day, delivery("Bea", 60.0))
+  season.record(day, delivery(third, 40.0))
   season.record(day, :combine([1, 2], 0))
-  season.record(day, :weigh(4, Weighing { work: :drying, reading: reading(200.0) }))
-  season.record(day, :weigh(5, Weighing { work: :hulling, reading: reading(164.0) }))
+  season.record(day, :weigh(4, weighing(:drying, 200.0)))
+  season.record(day, :weigh(5, weighing(:hulling, 164.0)))
   grades: List<Portion> = [
     Portion { grade: :excelso, weight: 123.0 },
     Portion { grade: :pasilla, weight: 41.0 },
   ]
 
-  season.record(day, :weigh(6, Weighing { work: :grading, reading: reading(164.0), grades }))
+  season.record(day, :weigh(6, Weighing { ..weighing(:grading, 164.0), grades }))
   season
 }
 
@@ -59,13 +55,9 @@ pub fn advanced_to_one_spelling() -> Season {
 // A smaller season, in which Bea and one other farmer have half each of a single sale.
 pub fn sold_in_halves(other: Words, proceeds: Proceeds) -> Season {
   var season = Season("Test harvest")
-  season.record(day, :deliver(other, reading(100.0)))
-  season.record(day, :deliver("Bea", reading(100.0)))
+  season.record(day, delivery(other, 100.0))
+  season.record(day, delivery("Bea", 100.0))
   season.record(day, :combine([1], 0))
-  season.record(day, :weigh(2, Weighing { work: :drying, reading: reading(200.0) }))
-  season.record(day, :weigh(3, Weighing { work: :hulling, reading: reading(164.0) }))
-  grades: List<Portion> = [Portion { grade: :excelso, weight: 164.0 }]
-  season.record(day, :weigh(4, Weighing { work: :grading, reading: reading(164.0), grades }))
-  season.record(day, :sell(5, "Roaster", proceeds))
+  take_to_sale(edit season, 200.0, 164.0, proceeds)
   season
 }

@@ -1,9 +1,8 @@
 // These play generated seasons through to the last sale, and check what only shows from end to end.
 import json
-import time
 import ./account { account_of }
 import ./amounts { Kilos, Percent, Reading, milligrams_per_tenth }
-import ./losses { Work }
+import ./entries { day }
 import ./lots { Lot, Portion, Reason, Weighing }
 import ./payroll { payments_csv }
 import ./season { Action, Season }
@@ -11,7 +10,6 @@ import ./shares { FarmId }
 import ./totals { totals_of }
 import ./trail { trail_of }
 
-const day = time.Date.of(2026, 11, 2) else panic("that's a date")
 const farmers = 5
 
 // A move's `pick` chooses among the lots that it could apply to.
