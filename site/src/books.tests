@@ -2,6 +2,7 @@ import json
 import test_tabs { BrowserTab, css, open_tab }
 import ./helpers {
   advance, balances, begin_payday, cards, deliver, open_empty_board, open_season, rows, sign,
+  take_back,
 }
 import ./rules/entries { day, delivery }
 import ./rules/three_farmers { paid, sold }
@@ -52,12 +53,6 @@ fn press_a_card(tab: BrowserTab, verb: Str) -> Bool {
   label is not none
 }
 
-fn give_a_reason(tab: BrowserTab) {
-  tab.type("What happened", "A sack split")
-  tab.type("Your name", "Marta")
-  tab.click(css("dialog .primary"))
-}
-
 // Returns whether it recorded a weighing that has to be held, which comes to `short` kilos.
 fn make(tab: BrowserTab, move: Move, short: Int) -> Bool {
   match move {
@@ -69,14 +64,14 @@ fn make(tab: BrowserTab, move: Move, short: Int) -> Bool {
     }
     :accept | :discard => if press_a_card(tab, "Record a reason") {
       if move == :discard { tab.click("The weighing is wrong, so discard it") }
-      give_a_reason(tab)
+      sign(tab, "A sack split")
     }
     :undo => tab.press("ctrl+z")
     :redo => tab.press("ctrl+shift+z")
     :take_back => {
       tab.click("Season")
       tab.click(if tab.is_visible("Take it back") { "Take it back" } else { "Close" })
-      if tab.count(css("dialog")) > 0 { give_a_reason(tab) }
+      if tab.count(css("dialog")) > 0 { sign(tab, "A sack split") }
     }
     :reload => tab.reload()
   }
@@ -139,8 +134,7 @@ test "Undo stops at an advance, a payday or a void, and at the taking back of on
   expect balances(tab).has("Eva $0 $0 $0 $0")
 
   tab.press("ctrl+z")
-  tab.click("Season")
-  tab.click("Take it back")
+  take_back(tab)
   sign(tab, "A mistake")
   tab.press("ctrl+z")
   expect tab.has_text(css(".toasts"), "Taking back an advance, a payday or a void can't be undone.")
@@ -186,7 +180,6 @@ test "Undo and taking back still work on entries that there was no room to save"
   tab.set_storage_full(true)
   for name in ["Ana", "Bea", "Caro"] { deliver(tab, name, "10", "50") }
   tab.press("ctrl+z")
-  tab.click("Season")
-  tab.click("Take it back")
+  take_back(tab)
   expect cards(tab, "receiving") == ["Lot 1 10.0 kg"]
 }

@@ -11,10 +11,23 @@ pub fn open_empty_board() -> BrowserTab {
   tab
 }
 
-pub fn open_season(season: Season, address: Str) -> BrowserTab {
+// Opens the page on a text that an earlier visit left in the browser's storage.
+pub fn open_saved(text: Str, address: Str) -> BrowserTab {
   tab = open_tab(address)
-  tab.store(:unsent, "coffee-season", json.encode(season))
+  tab.store(:unsent, "coffee-season", text)
   tab.reload()
+  tab
+}
+
+pub fn open_season(season: Season, address: Str) -> BrowserTab {
+  open_saved(json.encode(season), address)
+}
+
+// Ana's 176 kg should weigh 100 kg once it's dried, and weighs only `dried`.
+pub fn open_held_lot(dried: Str) -> BrowserTab {
+  tab = open_empty_board()
+  deliver(tab, "Ana", "176", "50")
+  weigh(tab, "Dry: lot 1", dried, "12")
   tab
 }
 
@@ -58,6 +71,12 @@ pub fn sign(tab: BrowserTab, reason: Str) {
   tab.type("What happened", reason)
   tab.type("Your name", "Marta")
   tab.click(css("dialog .primary"))
+}
+
+pub fn cancel(tab: BrowserTab, tag: Int, reason: Str) {
+  tab.click("More for lot {tag}")
+  tab.click("Cancel this delivery")
+  sign(tab, reason)
 }
 
 // Grades all of a lot as Excelso, at 12% moisture.
@@ -104,10 +123,14 @@ pub fn record_payday(tab: BrowserTab) -> List<Text> {
   shown
 }
 
-// Corrects a farmer's name on her statement, which opens the form for merging if it's another's.
-pub fn correct_name(tab: BrowserTab, farmer: Str, name: Str) {
+pub fn open_statement(tab: BrowserTab, farmer: Str) {
   tab.click("Farmers")
   tab.click(farmer)
+}
+
+// Corrects a farmer's name on her statement, which opens the form for merging if it's another's.
+pub fn correct_name(tab: BrowserTab, farmer: Str, name: Str) {
+  open_statement(tab, farmer)
   tab.click("Correct the name")
   tab.type("Name", name)
   tab.click("Save")
@@ -122,4 +145,35 @@ pub fn merge(tab: BrowserTab, farmer: Str, into: Str) {
 pub fn delivered(tab: BrowserTab) -> List<Text> {
   tab.click("Farmers")
   tab.texts(css("main td:nth-child(-n+2)")).chunks(2).map(cells => cells.join(" "))
+}
+
+// Asks to take back the last entry, which opens a form if that needs a reason.
+pub fn take_back(tab: BrowserTab) {
+  tab.click("Season")
+  tab.click("Take it back")
+}
+
+// Goes to Losses, and reads its changes.
+pub fn changes(tab: BrowserTab) -> List<Text> {
+  tab.click("Losses")
+  rows(tab, ".changes")
+}
+
+pub fn open_sheet(tab: BrowserTab, number: Int) {
+  tab.click("Paydays")
+  tab.click("Payday {number}")
+}
+
+// Each name and amount on the open payday's sheet, and then the total.
+pub fn sheet(tab: BrowserTab) -> List<Text> {
+  tab.texts(css(".payday td:nth-child(-n+2)")).chunks(2).map(cells => cells.join(" "))
+    + tab.texts(css(".total"))
+}
+
+// Downloads the open payday's spreadsheet, and reads its rows after the header.
+pub fn spreadsheet(tab: BrowserTab) -> List<Text> {
+  header = "\u{feff}Payday,Date,Farmer,Pesos\r\n"
+  tab.click("Download the spreadsheet")
+  text = (tab.downloads().last() else panic("nothing was downloaded")).text()
+  (text.strip_prefix(header) else panic("that isn't the header")).lines().map(line => Text(line))
 }

@@ -1,5 +1,5 @@
 import test_tabs { BrowserTab, css, open_tab }
-import ./helpers { cards, deliver, open_empty_board }
+import ./helpers { cards, deliver, open_empty_board, open_saved, restore }
 
 with test_tabs
 
@@ -61,11 +61,7 @@ fn make(tab: BrowserTab, move: Move, at: Int) -> Text? {
       tab.click("Season")
       tab.click("Open the example")
     }
-    :restore => {
-      tab.add_file("backup.json", "application/json", `{"title":"Other","entries":[]}`.bytes)
-      tab.click("Season")
-      tab.type(css("input[type=file]"), "backup.json")
-    }
+    :restore => restore(tab, `{"title":"Other","entries":[]}`)
     :reload => tab.reload()
     :damage | :damage_unheard => {
       // What's damaged is a newer save, or the test itself would erase the earlier text.
@@ -96,9 +92,7 @@ fn offered(tab: BrowserTab) -> List<Text> {
 
 test "whatever is done next, every screen offers each text that couldn't be read, as it was" {
   set_time_limit(3m)
-  tab = open_tab("/")
-  tab.store(:unsent, slot, "")
-  tab.reload()
+  tab = open_saved("", "/")
   var kept: List<Text> = [""]
 
   // Each move comes once before anything has been saved over the text, and once after.

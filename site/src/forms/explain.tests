@@ -1,17 +1,10 @@
-import test_tabs { BrowserTab, css }
-import ../helpers { cards, deliver, grade, open_empty_board, sell, sign, weigh }
+import test_tabs { css }
+import ../helpers { cards, deliver, grade, open_empty_board, open_held_lot, sell, sign, weigh }
 
 with test_tabs
 
-fn open_held_lot() -> BrowserTab {
-  tab = open_empty_board()
-  deliver(tab, "Ana", "176", "50")
-  weigh(tab, "Dry: lot 1", "90", "12")
-  tab
-}
-
 test "a held step waits through a reload and a blank reason" {
-  tab = open_held_lot()
+  tab = open_held_lot("90")
   tab.reload()
   expect cards(tab, "receiving") == ["Lot 1 176.0 kg"] and not tab.is_visible("More for lot 1")
   tab.click("Record a reason: lot 1")
@@ -29,7 +22,7 @@ test "a held step waits through a reload and a blank reason" {
 }
 
 test "a discarded weighing leaves the lot as it was" {
-  tab = open_held_lot()
+  tab = open_held_lot("90")
   tab.click("Record a reason: lot 1")
   tab.click("The weighing is wrong, so discard it")
   tab.type("Your name", "Marta")

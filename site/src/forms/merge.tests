@@ -1,8 +1,8 @@
 import json
 import test_tabs { BrowserTab, css, open_tab }
 import ../helpers {
-  balances, begin_payday, correct_name, deliver, delivered, merge, open_season, record_payday,
-  restore, rows, sell, sign,
+  balances, begin_payday, correct_name, deliver, delivered, merge, open_season, open_statement,
+  record_payday, restore, rows, sell, sign,
 }
 import ../rules/amounts
 import ../rules/entries { day }
@@ -23,11 +23,6 @@ fn merged_and_paid() -> Season {
   season.record(day, :merge(FarmId(2), FarmId(0), reason))
   season.record(day, :payday(payday_for(season, :one, [])))
   season
-}
-
-fn open_statement(tab: BrowserTab, farmer: Str) {
-  tab.click("Farmers")
-  tab.click(farmer)
 }
 
 test "a name that's another's offers a merge, which needs a reason and leaves one balance" {

@@ -1,6 +1,6 @@
 import csv
 import test_tabs { css, open_tab }
-import ../helpers { cards, deliver, open_empty_board, sign, weigh }
+import ../helpers { cards, deliver, open_empty_board, open_saved, restore, sign, weigh }
 import ../rules/season { Journal }
 
 with test_tabs
@@ -12,17 +12,13 @@ test "a backup restores a season in another browser" {
   office.click("Download a backup")
 
   phone = open_tab("/", browser: "phone")
-  phone.add_file("backup.json", "application/json", office.downloads()[0].body)
-  phone.click("Season")
-  phone.type(css("input[type=file]"), "backup.json")
+  restore(phone, office.downloads()[0].body)
   expect phone.is_visible("Test harvest") and cards(phone, "receiving") == ["Lot 1 10.0 kg"]
 }
 
 test "a file that isn't a backup changes nothing" {
   tab = open_tab("/")
-  tab.add_file("notes.json", "application/json", `{"title": "Notes"}`.bytes)
-  tab.click("Season")
-  tab.type(css("input[type=file]"), "notes.json")
+  restore(tab, `{"title": "Notes"}`)
   expect tab.has_text(css("dialog .alert"), "That file isn't a backup")
   expect tab.is_disabled("Undo")
 }
@@ -56,9 +52,7 @@ test "the spreadsheet has every payment" {
 }
 
 test "the page says so if what was saved can't be read" {
-  tab = open_tab("/")
-  tab.store(:unsent, "coffee-season", "not a season")
-  tab.reload()
+  tab = open_saved("not a season", "/")
   expect tab.has_text(css(".alert"), "couldn't be read")
   tab.click("Season")
   expect tab.has_text(css("dialog .alert"), "or in a backup, is the made-up example")
@@ -131,14 +125,10 @@ test "every way of replacing a season warns first, unless it holds nothing that 
   }
 
   tab.reload()
-  tab.click("Season")
   match each(Replacement.all) {
-    :backup => {
-      tab.add_file("backup.json", "application/json", `{"title":"Other","entries":[]}`.bytes)
-      tab.type(css("input[type=file]"), "backup.json")
-    }
-    :example => tab.click("Open the example")
-    :new_season => tab.click("Start a new season")
+    :backup => restore(tab, `{"title":"Other","entries":[]}`)
+    :example => for button in ["Season", "Open the example"] { tab.click(button) }
+    :new_season => for button in ["Season", "Start a new season"] { tab.click(button) }
   }
 
   warnings = tab.count(css("dialog.confirm, dialog .alert.warning"))
@@ -146,15 +136,13 @@ test "every way of replacing a season warns first, unless it holds nothing that 
 }
 
 test "the example as the last release saved it is still replaced without a question" {
-  tab = open_tab("/")
   saved = Journal {
     ..example_season().journal,
     old_entries: each(none, some(0)),
     third_edition_from: none,
   }
 
-  tab.store(:unsent, "coffee-season", json.encode(saved))
-  tab.reload()
+  tab = open_saved(json.encode(saved), "/")
   tab.click("Start your own")
   expect tab.is_visible("Start the season") and tab.count(css("dialog .alert.warning")) == 0
 }

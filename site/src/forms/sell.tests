@@ -1,6 +1,8 @@
 import test_tabs { css, open_blank_tab, open_tab }
-import ../helpers { balances, begin_payday, cards, open_season, record_payday, rows, sell, sign }
-import ../paying/sheet { open_sheet, sheet, spreadsheet }
+import ../helpers {
+  balances, begin_payday, cards, open_season, open_sheet, record_payday, rows, sell, sheet, sign,
+  spreadsheet,
+}
 import ../rules/entries { day }
 import ../rules/three_farmers { paid }
 

@@ -1,52 +1,32 @@
 import test_tabs { BrowserTab, css, open_tab }
 import ../helpers {
-  advance, balances, begin_payday, cards, deliver, delivered, merge, open_empty_board, open_season,
-  rows, sign, weigh,
+  advance, balances, begin_payday, cards, changes, deliver, delivered, merge, open_empty_board,
+  open_held_lot, open_season, restore, rows, sign, take_back, weigh,
 }
 import ../rules/three_farmers { advanced_to_one_spelling, paid, two_spellings }
 
 with test_tabs
 
-// Half of Ana's dry coffee is missing.
-fn open_held_lot() -> BrowserTab {
-  tab = open_empty_board()
-  deliver(tab, "Ana", "176", "50")
-  weigh(tab, "Dry: lot 1", "50", "12")
-  tab
-}
-
 test "Undo doesn't end a hold" {
-  tab = open_held_lot()
+  tab = open_held_lot("50")
   tab.click("Undo")
   expect tab.count(css(".hold")) == 1
 }
 
 test "asking to take back the last entry doesn't end a hold" {
-  tab = open_held_lot()
-  tab.click("Season")
-  tab.click("Take it back")
+  tab = open_held_lot("50")
+  take_back(tab)
   tab.reload()
   expect tab.count(css(".hold")) == 1
 }
 
-fn take_back(tab: BrowserTab) {
-  tab.click("Season")
-  tab.click("Take it back")
-}
-
-fn give_a_reason(tab: BrowserTab) {
-  tab.type("What happened", "The delivery was 88 kg")
-  tab.type("Your name", "Marta")
-  tab.click("Take it back")
-}
-
 test "a mistyped delivery can be corrected after a hold, which stays in the log with its reason" {
   set_time_limit(2m)
-  tab = open_held_lot()
+  tab = open_held_lot("50")
   take_back(tab)
   tab.click("Take it back")
   expect tab.is_visible("Say what happened, and give your name.")
-  give_a_reason(tab)
+  sign(tab, "The delivery was 88 kg")
   take_back(tab)
   deliver(tab, "Ana", "88", "50")
   weigh(tab, "Dry: lot 1", "50", "12")
@@ -63,7 +43,7 @@ test "a mistyped delivery can be corrected after a hold, which stays in the log 
 }
 
 test "the form closes if another tab makes a later entry, so that isn't what's taken back" {
-  first = open_held_lot()
+  first = open_held_lot("50")
   second = open_tab("/")
   take_back(first)
   expect first.count(css("dialog")) == 1
@@ -72,22 +52,15 @@ test "the form closes if another tab makes a later entry, so that isn't what's t
 }
 
 test "Undo still brings back the season that one with a hold replaced" {
-  office = open_held_lot()
+  office = open_held_lot("50")
   office.click("Season")
   office.click("Download a backup")
 
   phone = open_tab("/", browser: "phone")
-  phone.add_file("backup.json", "application/json", office.downloads()[0].body)
-  phone.click("Season")
-  phone.type(css("input[type=file]"), "backup.json")
+  restore(phone, office.downloads()[0].body)
   expect phone.texts(css("h1")) == ["Test harvest"]
   phone.click("Undo")
   expect phone.texts(css("h1")) == ["Cooperativa El Mirador, main harvest"]
-}
-
-fn changes(tab: BrowserTab) -> List<Text> {
-  tab.click("Losses")
-  rows(tab, ".changes")
 }
 
 fn rename(tab: BrowserTab, farm: Int, name: Str) {

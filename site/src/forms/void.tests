@@ -1,9 +1,8 @@
 import test_tabs { BrowserTab, css, open_tab }
 import ../helpers {
-  advance, balances, begin_payday, open_empty_board, open_season, record_payday, restore, rows,
-  sign,
+  advance, balances, begin_payday, open_empty_board, open_season, open_sheet, open_statement,
+  record_payday, restore, rows, sheet, sign, spreadsheet,
 }
-import ../paying/sheet { open_sheet, sheet, spreadsheet }
 import ../rules/three_farmers { paid }
 
 with test_tabs
@@ -12,8 +11,7 @@ const bea_void = "Mar 1, 2027 | Voided for Bea: Payday 1, Nov 2, 2026 | Amount: 
 const caro_void = "Mar 1, 2027 | Voided for Caro: Advance, Nov 2, 2026 | Amount: $700,000 to $0 | Marta | “Not given”"
 
 fn changes_for(tab: BrowserTab, farmer: Str) -> List<Text> {
-  tab.click("Farmers")
-  tab.click(farmer)
+  open_statement(tab, farmer)
   if tab.count(css(".changes")) == 0 { [] } else { rows(tab, ".changes") }
 }
 

@@ -1,14 +1,8 @@
 import test_tabs { BrowserTab, css, open_tab }
-import ../helpers { deliver, grade, open_empty_board, restore, rows, sell, sign, weigh }
+import ../helpers { cancel, deliver, grade, open_empty_board, restore, rows, sell, sign, weigh }
 import ../rules/old_seasons { held_after_hulling, sold_with_husk }
 
 with test_tabs
-
-fn cancel(tab: BrowserTab, tag: Int, reason: Str) {
-  tab.click("More for lot {tag}")
-  tab.click("Cancel this delivery")
-  sign(tab, reason)
-}
 
 fn correct(tab: BrowserTab, tag: Int, field: Str, value: Str, reason: Str) {
   tab.press_in("Payments: lot {tag}", "enter")  // A toast may cover it.

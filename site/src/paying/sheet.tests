@@ -1,5 +1,7 @@
-import test_tabs { BrowserTab, css }
-import ../helpers { balances, merge, open_season, rows, sign }
+import test_tabs { css }
+import ../helpers {
+  balances, merge, open_season, open_sheet, rows, sheet, sign, spreadsheet, take_back,
+}
 import ../rules/entries { day }
 import ../rules/paydays { payday_for }
 import ../rules/season { Season }
@@ -7,26 +9,6 @@ import ../rules/shares { FarmId }
 import ../rules/three_farmers { excelso, paid, pasilla, two_spellings }
 
 with test_tabs
-
-const header = "\u{feff}Payday,Date,Farmer,Pesos\r\n"
-
-pub fn open_sheet(tab: BrowserTab, number: Int) {
-  tab.click("Paydays")
-  tab.click("Payday {number}")
-}
-
-// Each line's name and amount, and then the total.
-pub fn sheet(tab: BrowserTab) -> List<Text> {
-  tab.texts(css(".payday td:nth-child(-n+2)")).chunks(2).map(cells => cells.join(" "))
-    + tab.texts(css(".total"))
-}
-
-// Its rows, after the header.
-pub fn spreadsheet(tab: BrowserTab) -> List<Text> {
-  tab.click("Download the spreadsheet")
-  text = (tab.downloads().last() else panic("nothing was downloaded")).text()
-  (text.strip_prefix(header) else panic("that isn't the header")).lines().map(line => Text(line))
-}
 
 test "a payday has a sheet, a spreadsheet and the statements of just its own farmers" {
   var season = paid()
@@ -119,7 +101,7 @@ test "a payday that paid both spellings has her once, and each amount can still 
 test "so does a payday that was taken back before the merge" {
   set_time_limit(2m)
   tab = open_season(paid_as_two([]), "/")
-  for button in ["Season", "Take it back"] { tab.click(button) }
+  take_back(tab)
   sign(tab, "Wrong week")
   merge(tab, "Oscar Tovar", "Óscar Tovar")
   tab.click("Losses")
