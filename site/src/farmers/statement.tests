@@ -1,9 +1,10 @@
 import test_tabs { BoundingBox, BrowserTab, css, open_tab }
-import ../helpers { open_season, rows }
+import ../helpers { changes, open_season, open_statement, rows }
 import ../rules/entries { day }
+import ../rules/lots { Reason }
 import ../rules/paydays { payday_for }
 import ../rules/shares { FarmId }
-import ../rules/three_farmers { paid, pasilla }
+import ../rules/three_farmers { ana_anna_and_bea, paid, pasilla }
 
 with test_tabs
 
@@ -81,6 +82,21 @@ test "a statement leads with what she has earned and been paid, and lists each t
     "Ahead $17,532 This comes out of your later earnings.",
   ]
   expect rows(tab, ".payouts") == ["Advance | Nov 2, 2026 | $700,000"]
+}
+
+test "a statement has every advance and change, though the screens show them in pages" {
+  var season = ana_anna_and_bea()
+  for at in 0..60 {
+    season.record(day, :advance("Bea", 1_000))
+    season.record(day, :void(at, Reason { by: "Marta", text: "Not given" }))
+  }
+
+  tab = open_season(season, "/?view=paydays")
+  expect rows(tab, "main").size == 25 and changes(tab).size == 25
+  open_statement(tab, "Bea")
+  expect rows(tab, ".payouts") == List.filled(60, Text("Advance | Nov 2, 2026 | Void $1,000"))
+  expect rows(tab, ".changes").size == 60
+  expect tab.texts(css(".standing p")) == ["Earned so far $600,000", "Paid $0", "Owed $600,000"]
 }
 
 test "a name can be corrected, another farmer's only offers a merge, and Undo follows across screens" {

@@ -1,6 +1,6 @@
 import test_tabs { css }
 import ../helpers { advance, balances, deliver, open_empty_board, open_season, rows }
-import ../rules/three_farmers { graded, paid }
+import ../rules/three_farmers { ana_anna_and_bea, graded, paid }
 
 with test_tabs
 
@@ -50,6 +50,22 @@ test "an advance that isn't whole pesos, has no farmer or is dated tomorrow is r
   }
 
   expect tab.is_visible("Nothing has been paid yet.") and balances(tab) == ["All $0 $0 $0 $0"]
+}
+
+test "an advance asks who it's for, then for whole pesos, and then for a day that has come" {
+  tab = open_season(ana_anna_and_bea(), "/?view=paydays")
+  tab.click("New advance")
+  tab.type("Date", "2027-03-02")
+  for (farmer, amount, problem) in [
+    ("", "2,5", "Say who it's for."),
+    ("Bea", "2,5", "Write whole pesos, from 1 to a trillion, as 1500000, 1.500.000 or 1,500,000."),
+    ("Bea", "2.500", "That day hasn't come yet."),
+  ] {
+    tab.type("Farmer", farmer)
+    tab.type("Amount", amount)
+    tab.click("Record the advance")
+    expect tab.texts(css("dialog .alert")) == [problem]
+  }
 }
 
 test "advances and paydays are listed by date from the newest, and an advance starts as today's" {

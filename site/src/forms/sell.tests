@@ -4,7 +4,7 @@ import ../helpers {
   spreadsheet,
 }
 import ../rules/entries { day }
-import ../rules/three_farmers { paid }
+import ../rules/three_farmers { ana_anna_and_bea, paid }
 
 with test_tabs
 
@@ -107,4 +107,25 @@ test "a correction after payday names who in the lot would be ahead, and leaves 
   begin_payday(tab)
   expect record_payday(tab) == ["Ana | $56,170 | $56,170", "Bea | $33,702 | $33,702", "$89,872"]
   expect balances(tab)[2] == "Caro $622,468 $700,000 $0 $77,532"
+}
+
+test "a correction asks for whole pesos, then for its buyer, and then for its reason" {
+  set_time_limit(2m)
+  tab = open_season(ana_anna_and_bea(), "/")
+  tab.click("Payments: lot 1")
+  tab.click("Correct the sale")
+  for (buyer, proceeds, problem) in [
+    ("", "2,5", "Write whole pesos, from 1 to a trillion, as 1500000, 1.500.000 or 1,500,000."),
+    ("", "2.500.000", "Say who bought it."),
+    ("Roaster", "2.500.000", "Say what happened, and give your name."),
+  ] {
+    tab.type("Buyer", buyer)
+    tab.type("Proceeds", proceeds)
+    tab.click("Record the sale")
+    expect tab.texts(css("dialog .alert")) == [problem]
+  }
+
+  sign(tab, "A typo")
+  tab.click("Farmers")
+  expect tab.texts(css("td strong")) == ["$1,250,000", "$750,000", "$500,000"]
 }

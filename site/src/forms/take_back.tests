@@ -3,7 +3,8 @@ import ../helpers {
   advance, balances, begin_payday, cards, changes, deliver, delivered, merge, open_empty_board,
   open_held_lot, open_season, restore, rows, sign, take_back, weigh,
 }
-import ../rules/three_farmers { advanced_to_one_spelling, paid, two_spellings }
+import ../rules/old_seasons { of_two_editions }
+import ../rules/three_farmers { advanced_to_one_spelling, ana_anna_and_bea, paid, two_spellings }
 
 with test_tabs
 
@@ -63,6 +64,60 @@ test "Undo still brings back the season that one with a hold replaced" {
   expect phone.texts(css("h1")) == ["Cooperativa El Mirador, main harvest"]
 }
 
+// Goes to Losses, and reads the outcome of each weighing that ended at this weight.
+fn outcomes_at(tab: BrowserTab, weight: Str) -> List<Text> {
+  tab.click("Losses")
+  lines = tab.texts(css(".weighings td")).chunks(11).filter(cells => cells[4] == weight)
+  lines.map(cells => cells[10])
+}
+
+test "Undo brings back a hold that was taken back, and Losses has its weighing once either way" {
+  set_time_limit(2m)
+  tab = open_empty_board()
+  deliver(tab, "Ana", "100", "12")
+  weigh(tab, "Dry: lot 1", "90", "12")
+  tab.press("ctrl+z")
+  expect tab.is_visible(
+    "A held weighing can't be undone. Record a reason, or take it back under Season."
+  )
+  take_back(tab)
+  sign(tab, "The wrong lot")
+  expect tab.count(css(".hold")) == 0
+
+  tab.press("ctrl+z")
+  expect tab.count(css(".hold")) == 1 and outcomes_at(tab, "90.0 kg") == ["Held"]
+  tab.press("ctrl+shift+z")
+  expect outcomes_at(tab, "90.0 kg") == ["Taken back Marta: “The wrong lot”"]
+}
+
+fn weigh_again(tab: BrowserTab, tag: Int, weight: Str) {
+  tab.click("More for lot {tag}")
+  weigh(tab, "Weigh again…", weight, "12")
+}
+
+test "each entry keeps its edition through reloads, and one that takes its place has today's" {
+  set_time_limit(3m)
+  tab = open_tab("/")
+  restore(tab, of_two_editions)
+  deliver(tab, "Caro", "300", "12")
+  for weight in ["301", "303"] { weigh_again(tab, 3, weight) }
+  tab.reload()
+  expect cards(tab, "hulling") == ["Lot 1 100.0 kg"]
+  expect cards(tab, "receiving") == ["Lot 2 301.0 kg", "Lot 3 303.0 kg"]
+  expect tab.texts(css(".held h3")) == ["Lot 2"]
+
+  for count in 1..=4 {
+    take_back(tab)
+    expect tab.is_visible("What happened") == (count == 4)
+  }
+
+  sign(tab, "It was within the limit")
+  weigh_again(tab, 2, "303")
+  tab.reload()
+  expect cards(tab, "receiving") == ["Lot 2 303.0 kg"] and tab.count(css(".hold")) == 0
+  expect outcomes_at(tab, "303.0 kg") == ["Allowed", "Taken back Marta: “It was within the limit”"]
+}
+
 fn rename(tab: BrowserTab, farm: Int, name: Str) {
   tab.visit("/?view=farmers&farm={farm}")
   tab.click("Correct the name")
@@ -108,6 +163,30 @@ test "a void that's taken back counts again, and Losses keeps both reasons in th
   expect changes(tab) == [
     "Mar 1, 2027 | Voided for Ana: Advance, Nov 2, 2026 | Amount: $500,000 to $0 | Marta | “Not given”",
     "Mar 1, 2027 | Void taken back: Payday 1, Nov 2, 2026 | Bea: $0 to $900,000. Marta had voided it: “Didn't come” | Marta | “She came late”",
+  ]
+}
+
+test "a void and then its advance are taken back, and each form says what will count as paid" {
+  set_time_limit(2m)
+  tab = open_season(ana_anna_and_bea(), "/")
+  advance(tab, "Bea", "700,000")
+  tab.click("Void $700,000 to Bea")
+  sign(tab, "Not given")
+  for (entry, effect, balance) in [
+    ("a void by Marta", "count as paid again", "Bea $600,000 $700,000 $0 $100,000"),
+    ("an advance to Bea", "no longer count as paid", "Bea $600,000 $0 $600,000 $0"),
+  ] {
+    tab.click("Season")
+    expect tab.texts(css(".last-entry span")) == ["The last entry is {entry}, on Mar 1, 2027."]
+    tab.click("Take it back")
+    expect tab.has_text(css("dialog"), "The $700,000 to Bea will {effect}.")
+    sign(tab, "A mistake")
+    expect balances(tab)[2] == balance
+  }
+
+  expect changes(tab) == [
+    "Mar 1, 2027 | Taken back: Advance, Mar 1, 2027 | Bea: $700,000 to $0 | Marta | “A mistake”",
+    "Mar 1, 2027 | Void taken back: Advance, Mar 1, 2027 | Bea: $0 to $700,000. Marta had voided it: “Not given” | Marta | “A mistake”",
   ]
 }
 
@@ -181,6 +260,27 @@ test "a merge that moved money stops Undo, and is taken back with a reason that 
   expect balances(tab) == apart
   expect changes(tab) == [
     "Mar 1, 2027 | Merge taken back: Oscar Tovar into Óscar Tovar | Advance, Nov 2, 2026, $900,000: Óscar Tovar to Oscar Tovar | Marta | “They're cousins”",
+  ]
+}
+
+test "so is a merge that moved only a void amount" {
+  set_time_limit(2m)
+  tab = open_season(ana_anna_and_bea(), "/")
+  advance(tab, "Anna", "500,000")
+  tab.click("Void $500,000 to Anna")
+  sign(tab, "Not given")
+  merge(tab, "Anna", "Ana")
+  expect balances(tab)[0] == "Ana $2,400,000 $0 $2,400,000 $0"
+  tab.press("ctrl+z")
+  expect tab.has_text(css(".toasts"), "A merge that moved money can't be undone.")
+
+  take_back(tab)
+  expect tab.has_text(css("dialog"), "$0 will count as paid to Anna and not to Ana.")
+  sign(tab, "They're cousins")
+  expect balances(tab)[..2] == ["Ana $1,500,000 $0 $1,500,000 $0", "Anna $900,000 $0 $900,000 $0"]
+  expect changes(tab) == [
+    "Mar 1, 2027 | Merge taken back: Anna into Ana | Advance, Mar 1, 2027, void $500,000: Ana to Anna | Marta | “They're cousins”",
+    "Mar 1, 2027 | Voided for Anna: Advance, Mar 1, 2027 | Amount: $500,000 to $0 | Marta | “Not given”",
   ]
 }
 

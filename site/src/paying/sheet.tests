@@ -6,7 +6,7 @@ import ../rules/entries { day }
 import ../rules/paydays { payday_for }
 import ../rules/season { Season }
 import ../rules/shares { FarmId }
-import ../rules/three_farmers { excelso, paid, pasilla, two_spellings }
+import ../rules/three_farmers { ana_anna_and_bea, excelso, paid, pasilla, two_spellings }
 
 with test_tabs
 
@@ -106,4 +106,26 @@ test "so does a payday that was taken back before the merge" {
   merge(tab, "Oscar Tovar", "Óscar Tovar")
   tab.click("Losses")
   expect rows(tab, ".changes")[1].contains("| Bea: $900,000 to $0 Óscar Tovar: $2,100,000 to $0 |")
+}
+
+test "a merged farmer whose amounts are both void has a line and a statement, but no row" {
+  set_time_limit(2m)
+  var season = ana_anna_and_bea()
+  season.record(day, :payday(payday_for(season, :one, [])))
+  tab = open_season(season, "/")
+  merge(tab, "Anna", "Ana")
+  open_sheet(tab, 1)
+  for amount in ["$1,500,000", "$900,000"] {
+    tab.click("Void {amount} to Ana")
+    sign(tab, "Not given")
+  }
+
+  tab.click("Paydays")
+  expect rows(tab, "main") == ["Payday 1 | Nov 2, 2026 | 1 farmer, and 2 void | $600,000 | "]
+  tab.click("Payday 1")
+  expect sheet(tab) == ["Ana $0 Void $1,500,000 Void $900,000", "Bea $600,000", "Total $600,000"]
+  expect spreadsheet(tab) == ["1,2026-11-02,Bea,600000"]
+  tab.click("Print the statements")
+  expect tab.texts(css(".statement h1")) == ["Ana", "Bea"] and tab.is_visible("Print 2 statements")
+  expect tab.texts(css(".owed strong")) == ["$2,400,000", "$0"]
 }

@@ -260,3 +260,20 @@ test "an old hold at exactly 1% that was taken back is still in the log as it wa
   step = opened(json.encode(season)).journal.taken_back[0].step
   expect step.needs_reason() and step.gained_in_all() == 1.1
 }
+
+// Ana's entries are from before a hulling could lose too little, and Bea's from before gains were
+// exact. So Ana's hulling passed, and Bea's second weighing is held.
+pub const of_two_editions =
+  `{"title":"Old","is_example":false,"adds_up_gains":true,"old_entries":3,`
+    + `"entries":[`
+    + `{"day":"2026-11-02","action":{"deliver":["Ana",{"weight":100.0,"moisture":12.0}]}},`
+    + `{"day":"2026-11-02","action":{"weigh":[0,`
+    + `{"work":"drying","reading":{"weight":100.0,"moisture":12.0},"grades":[]}]}},`
+    + `{"day":"2026-11-02","action":{"weigh":[1,`
+    + `{"work":"hulling","reading":{"weight":100.0,"moisture":12.0},"grades":[]}]}},`
+    + `{"day":"2026-11-02","action":{"deliver":["Bea",{"weight":300.0,"moisture":12.0}]}},`
+    + `{"day":"2026-11-02","action":{"weigh":[3,`
+    + `{"work":"check","reading":{"weight":301.0,"moisture":12.0},"grades":[]}]}},`
+    + `{"day":"2026-11-02","action":{"weigh":[4,`
+    + `{"work":"check","reading":{"weight":303.0,"moisture":12.0},"grades":[]}]}}],`
+    + `"taken_back":[],"pay_taken_back":[]}`

@@ -61,3 +61,14 @@ pub fn sold_in_halves(other: Words, proceeds: Proceeds) -> Season {
   take_to_sale(edit season, 200.0, 164.0, proceeds)
   season
 }
+
+// Ana, Anna and Bea have earned $1,500,000, $900,000 and $600,000, and nothing has been paid.
+pub fn ana_anna_and_bea() -> Season {
+  var season = Season("Test harvest")
+  season.record(day, delivery("Ana", 100.0))
+  season.record(day, delivery("Anna", 60.0))
+  season.record(day, delivery("Bea", 40.0))
+  season.record(day, :combine([1, 2], 0))
+  take_to_sale(edit season, 200.0, 164.0, 3_000_000)
+  season
+}
