@@ -2,8 +2,8 @@
 import ../books
 import ../desk
 import ../rules/losses { Allowance, Allowances }
-import ./explain { ReasonFields, no_reason, reason_of }
 import ./frame { FormDialog }
+import ./signing { Signature, SignatureFields }
 
 pub view AllowancesForm() {
   var drying = some(books.board.allowances.drying)
@@ -11,8 +11,7 @@ pub view AllowancesForm() {
   var grading = some(books.board.allowances.grading)
   var check = some(books.board.allowances.check)
   var husk = some(books.board.allowances.husk)
-  var text = ""
-  var by = ""
+  var signature = Signature {}
   var problem: Text? = none
 
   fn chosen() -> Allowances? {
@@ -28,11 +27,7 @@ pub view AllowancesForm() {
   fn submit() {
     allowances = chosen() else return
     if allowances == books.board.allowances { return desk.finish_unchanged() }
-    reason = reason_of(@by, @text) else {
-      @problem = no_reason
-      return
-    }
-
+    reason = @signature.reason(edit @problem) else return
     if not books.record(:allow(allowances), reason: reason) { return }
     desk.finish("The allowances are saved.")
   }
@@ -58,7 +53,7 @@ pub view AllowancesForm() {
         "Hulling's allowance doesn't cover the husk, so an ordinary hulling will be held."
       </p>
     }
-    <ReasonFields text={edit @text} by={edit @by} autofocus={false}/>
+    <SignatureFields signature={edit @signature} autofocus={false}/>
   </FormDialog>
 }
 

@@ -2,33 +2,20 @@
 import ../books
 import ../desk
 import ../parts/figures { kg }
-import ../rules/lots { Delivery, Lot }
-import ./explain { ReasonFields, no_reason, reason_of }
-import ./frame { FormDialog }
+import ../rules/lots { Delivery, Lot, Reason }
+import ./signing { SignedForm }
 
 pub view CancelForm(lot: Lot, delivery: Delivery) {
-  var text = ""
-  var by = ""
-  var problem: Text? = none
-
-  fn submit() {
-    reason = reason_of(@by, @text) else {
-      @problem = no_reason
-      return
-    }
-
+  fn submit(reason: Reason) {
     if not books.record(:cancel(lot.id), reason: reason) { return }
     desk.finish("The delivery in lot {lot.tag} is canceled.")
   }
 
-  <FormDialog
+  <SignedForm
     title="Cancel the delivery in lot {lot.tag}"
     intro="{kg(lot.coffee.weight)} from {books.season.name_of(delivery.farm)} will count in no total. Her statement will show it with your reason."
     accept="Cancel the delivery"
     decline="Keep it"
-    problem={@problem}
-    on.submit={submit()}
-  >
-    <ReasonFields text={edit @text} by={edit @by}/>
-  </FormDialog>
+    on.sign={submit(value)}
+  />
 }

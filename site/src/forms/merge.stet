@@ -5,10 +5,10 @@ import ../books
 import ../desk
 import ../parts/figures { kg, pesos }
 import ../rules/account { account_of }
+import ../rules/lots { Reason }
 import ../rules/merging { Spellings, rounding_if_merged }
 import ../rules/shares { FarmId }
-import ./explain { ReasonFields, no_reason, reason_of }
-import ./frame { FormDialog }
+import ./signing { SignedForm }
 
 data Line { farm: Int, name: Text, delivered: Int, earned: Int, paid: Int }
 pub Line is fields.Fields
@@ -21,10 +21,6 @@ const columns: List<Column> = [
 ]
 
 pub view MergeForm(farm: FarmId, into: FarmId, names: Spellings) {
-  var text = ""
-  var by = ""
-  var problem: Text? = none
-
   live lines = [farm, into].map(one => Line {
     farm: Int(one),
     name: books.season.name_of(one),
@@ -35,22 +31,16 @@ pub view MergeForm(farm: FarmId, into: FarmId, names: Spellings) {
 
   live table = data_table.table(@lines, line => "{line.farm}", columns)
 
-  fn submit() {
-    reason = reason_of(@by, @text) else {
-      @problem = no_reason
-      return
-    }
-
+  fn submit(reason: Reason) {
     if not books.record(:merge(farm, into, reason)) { return }
     desk.finish("{names.dropped} is merged into {names.kept}.")
   }
 
-  <FormDialog
+  <SignedForm
     title="Merge {names.dropped} into {names.kept}"
     intro="They'll be one farmer, {names.kept}, with the coffee, earnings and pay of both. Losses and her statement will show your reason."
     accept="Merge them"
-    problem={@problem}
-    on.submit={submit()}
+    on.sign={submit(value)}
   >
     <data_table.Table table={@table} label="The two farmers">
       view cell(line, field) {
@@ -63,8 +53,7 @@ pub view MergeForm(farm: FarmId, into: FarmId, names: Spellings) {
       }
     </data_table.Table>
     <OddPesos farm={farm} into={into}/>
-    <ReasonFields text={edit @text} by={edit @by}/>
-  </FormDialog>
+  </SignedForm>
 }
 
 view OddPesos(farm: FarmId, into: FarmId) {

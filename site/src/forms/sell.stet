@@ -10,14 +10,13 @@ import ../rules/amounts { Words, read_pesos }
 import ../rules/balances { ahead_after }
 import ../rules/lots { Lot }
 import ../rules/shares { FarmId, Shares }
-import ./explain { ReasonFields, no_reason, reason_of }
 import ./frame { FormDialog, PesosField, not_pesos }
+import ./signing { Signature, SignatureFields }
 
 pub view SellForm(lot: Lot) {
   var buyer = Text(lot.sale()?.buyer else "")
   var typed = lot.sale().map(sale => "{sale.proceeds}") else ""
-  var text = ""
-  var by = ""
+  var signature = Signature {}
   var problem: Text? = none
 
   live is_sold = lot.stage == :sold
@@ -37,11 +36,7 @@ pub view SellForm(lot: Lot) {
 
     if lot.sale() is some(sale) {
       if sale.buyer == name and sale.proceeds == amount { return desk.finish_unchanged() }
-      reason = reason_of(@by, @text) else {
-        @problem = no_reason
-        return
-      }
-
+      reason = @signature.reason(edit @problem) else return
       if not books.record(:correct_sale(lot.id, name, amount), reason: reason) { return }
     } else if not books.record(:sell(lot.id, name, amount)) {
       return
@@ -63,7 +58,7 @@ pub view SellForm(lot: Lot) {
     </div>
     if @is_sold {
       if @payments is some(paid) { <WhoIsAhead lot={lot} payments={paid}/> }
-      <ReasonFields text={edit @text} by={edit @by} autofocus={false}/>
+      <SignatureFields signature={edit @signature} autofocus={false}/>
     }
     <ShareTable dry={lot.coffee.dry} payments={@payments}/>
     if @payments is some(paid) {

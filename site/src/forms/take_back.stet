@@ -3,10 +3,9 @@ import ../books
 import ../desk
 import ../parts/figures { pesos }
 import ../rules/changes { Merge }
-import ../rules/lots { Lot }
+import ../rules/lots { Lot, Reason }
 import ../rules/payouts { Payout }
-import ./explain { ReasonFields, no_reason, reason_of }
-import ./frame { FormDialog }
+import ./signing { SignedForm }
 
 pub view TakeBackWeighing(lot: Lot) {
   <TakeBackForm
@@ -45,27 +44,15 @@ pub view TakeBackMerge(merge: Merge) {
 }
 
 view TakeBackForm(what: Str, intro: Str) {
-  var text = ""
-  var by = ""
-  var problem: Text? = none
-
-  fn submit() {
-    reason = reason_of(@by, @text) else {
-      @problem = no_reason
-      return
-    }
-
+  fn submit(reason: Reason) {
     if not books.remove_last_entry(reason: reason) { return }
     desk.finish("The reason is recorded, and {what} is taken back.")
   }
 
-  <FormDialog
+  <SignedForm
     title="Take back {what}"
     intro="{intro} Earlier entries can then be taken back too."
     accept="Take it back"
-    problem={@problem}
-    on.submit={submit()}
-  >
-    <ReasonFields text={edit @text} by={edit @by}/>
-  </FormDialog>
+    on.sign={submit(value)}
+  />
 }

@@ -3,35 +3,23 @@ import locale
 import ../books
 import ../desk
 import ../parts/figures { pesos }
+import ../rules/lots { Reason }
 import ../rules/payouts { Payout }
-import ./explain { ReasonFields, no_reason, reason_of }
-import ./frame { FormDialog }
+import ./signing { SignedForm }
 
 pub view VoidForm(at: Size, payout: Payout) {
-  var text = ""
-  var by = ""
-  var problem: Text? = none
-
   live name = books.season.name_of(payout.farm)
 
-  fn submit() {
-    reason = reason_of(@by, @text) else {
-      @problem = no_reason
-      return
-    }
-
+  fn submit(reason: Reason) {
     if not books.record(:void(at, reason)) { return }
     desk.finish("The {pesos(payout.pesos)} to {@name} is void.")
   }
 
-  <FormDialog
+  <SignedForm
     title="Void {pesos(payout.pesos)} to {@name}"
     intro="{payout.occasion.title()}, {locale.date(payout.day)}. It will stay in sight, but count in no total. Her statement will show your reason."
     accept="Void it"
     decline="Keep it"
-    problem={@problem}
-    on.submit={submit()}
-  >
-    <ReasonFields text={edit @text} by={edit @by}/>
-  </FormDialog>
+    on.sign={submit(value)}
+  />
 }
