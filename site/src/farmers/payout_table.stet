@@ -4,6 +4,7 @@ import locale
 import time
 import extra/data_table { Column, column }
 import ../books
+import ../parts/paging { on_one_page }
 import ../parts/payout_marks { PayoutAmount }
 import ../rules/payouts { Payout }
 import ../rules/shares { FarmId }
@@ -24,9 +25,7 @@ fn line_for(index: Int, payout: Payout) -> Line {
 pub view PayoutTable(farm: FarmId) {
   live hers = books.season.payouts.filter(it => it.farm == farm).sorted_by(it => it.day)
   live lines = List.filled_by(@hers.size, index => line_for(index, @hers[index]))
-  live table = data_table.table(@lines, line => "{line.index}", columns, query: data_table.Query {
-    page_size: 10_000,
-  })
+  live table = data_table.table(@lines, line => "{line.index}", columns, query: on_one_page)
 
   <section class="payouts">
     <h2>"Advances and paydays"</h2>

@@ -6,6 +6,7 @@ import extra/data_table { Column, column }
 import ../books
 import ../parts/change_table { ChangeTable }
 import ../parts/figures { kg, moisture, percent, pesos, share }
+import ../parts/paging { on_one_page }
 import ../rules/amounts { Percent }
 import ../rules/lots { Lot }
 import ../rules/shares { FarmId }
@@ -110,9 +111,7 @@ pub view Tables(farm: FarmId) {
 
 view Lines(title: Str, farm: FarmId, lots: [Lot], columns: [Column], empty: Str, ...section) {
   live lines = lots.map(lot => line_for(lot, farm))
-  live table = data_table.table(@lines, line => "{line.id}", columns, query: data_table.Query {
-    page_size: 10_000,
-  })
+  live table = data_table.table(@lines, line => "{line.id}", columns, query: on_one_page)
 
   <section ...>
     <h2>{title}</h2>

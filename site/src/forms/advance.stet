@@ -4,7 +4,7 @@ import ../desk
 import ../parts/figures { pesos }
 import ../rules/amounts { read_pesos }
 import ../rules/names { read_name }
-import ./frame { FarmerField, FormDialog, PesosField, not_pesos, not_yet }
+import ./frame { DateField, FarmerField, FormDialog, PesosField, has_come, not_pesos }
 
 pub view AdvanceForm() {
   var name = ""
@@ -23,11 +23,7 @@ pub view AdvanceForm() {
       return
     }
 
-    if @day is some(chosen) and chosen > books.today() {
-      @problem = not_yet
-      return
-    }
-
+    if not has_come(@day, edit @problem) { return }
     if not books.record(:advance(farmer, amount), day: @day) { return }
     desk.finish("An advance of {pesos(amount)} to {farmer} is recorded.")
   }
@@ -42,7 +38,7 @@ pub view AdvanceForm() {
     <FarmerField name={edit @name}/>
     <div class="fields">
       <PesosField label="Amount" typed={edit @typed}/>
-      <label>"Date" <input type="date" required value={edit @day}/></label>
+      <DateField day={edit @day}/>
     </div>
   </FormDialog>
 }

@@ -4,7 +4,7 @@ import ../desk
 import ../parts/figures { kg, kilos }
 import ../rules/amounts { Moisture, Reading, ScaleWeight, milligrams }
 import ../rules/names { read_name }
-import ./frame { FarmerField, FormDialog, MoistureField, WeightField, not_yet }
+import ./frame { DateField, FarmerField, FormDialog, MoistureField, WeightField, has_come }
 
 pub view DeliverForm() {
   var name = ""
@@ -22,11 +22,7 @@ pub view DeliverForm() {
     }
 
     read = copy (@reading else return)
-    if @day is some(chosen) and chosen > books.today() {
-      @problem = not_yet
-      return
-    }
-
+    if not has_come(@day, edit @problem) { return }
     if not books.record(:deliver(farmer, read), day: @day) { return }
     desk.finish("Lot {books.board.newest().tag}: {kilos(read.weight)} from {farmer}.")
   }
@@ -42,7 +38,7 @@ pub view DeliverForm() {
     <div class="fields">
       <WeightField label="Weight" required weight={edit @weight}/>
       <MoistureField moisture={edit @moisture}/>
-      <label>"Date" <input type="date" required value={edit @day}/></label>
+      <DateField day={edit @day}/>
     </div>
     if @reading is some(reading) {
       <p class="preview" role="status">

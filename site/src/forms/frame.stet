@@ -1,6 +1,7 @@
 // The dialog that every form is drawn in, and the fields that several share.
 import browser
 import text_search
+import time
 import widgets/combobox { Combobox }
 import widgets/dialog
 import ../books
@@ -53,9 +54,41 @@ pub view FarmerField(edit name: Text) {
   </label>
 }
 
-pub const not_yet = "That day hasn't come yet."
+pub view DateField(edit day: time.Date?) {
+  <label>"Date" <input type="date" required value={edit @day}/></label>
+}
+
+// If the day is after today, this says so in `problem` and returns false.
+pub fn has_come(day: time.Date?, edit problem: Text?) -> Bool {
+  if day is some(chosen) and chosen > books.today() {
+    problem = "That day hasn't come yet."
+    return false
+  }
+
+  true
+}
 
 pub view WeightField(label: Str, edit weight: ScaleWeight?, ...input) {
+  <ReadingField
+    label={label}
+    unit="kg"
+    wanted="a weight from 0.1 to 1,000,000 kg"
+    value={edit @weight}
+    ...
+  />
+}
+
+pub view MoistureField(edit moisture: Moisture?) {
+  <ReadingField
+    label="Moisture"
+    unit="%"
+    wanted="a moisture from 0 to 80%"
+    required
+    value={edit @moisture}
+  />
+}
+
+view ReadingField(label: Str, unit: Str, wanted: Str, ...input) {
   var advice: Text? = none
 
   <label>
@@ -65,40 +98,15 @@ pub view WeightField(label: Str, edit weight: ScaleWeight?, ...input) {
         aria-label={label}
         inputmode="decimal"
         autocomplete="off"
-        value={edit @weight}
         on.input={@advice = none}
-        on.invalid={advise(browser.event_of(event.handle), weights, edit @advice)}
+        on.invalid={advise(browser.event_of(event.handle), wanted, edit @advice)}
         ...
       />
-      <span>"kg"</span>
+      <span>{unit}</span>
     </span>
     if @advice is some(words) { <small class="field-error">{words}</small> }
   </label>
 }
-
-pub view MoistureField(edit moisture: Moisture?) {
-  var advice: Text? = none
-
-  <label>
-    "Moisture"
-    <span class="input">
-      <input
-        aria-label="Moisture"
-        inputmode="decimal"
-        autocomplete="off"
-        required
-        value={edit @moisture}
-        on.input={@advice = none}
-        on.invalid={advise(browser.event_of(event.handle), moistures, edit @advice)}
-      />
-      <span>"%"</span>
-    </span>
-    if @advice is some(words) { <small class="field-error">{words}</small> }
-  </label>
-}
-
-const weights = "a weight from 0.1 to 1,000,000 kg"
-const moistures = "a moisture from 0 to 80%"
 
 // Stet's words for a number that it can't read. Its other messages already say what to write.
 const unexplained = "This isn't valid."

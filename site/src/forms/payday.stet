@@ -5,9 +5,10 @@ import extra/data_table { Column, column }
 import ../books
 import ../desk
 import ../parts/figures { pesos }
+import ../parts/paging { on_one_page }
 import ../rules/paydays { Multiple, Payday, payday_for }
 import ../rules/shares { FarmId }
-import ./frame { FormDialog, not_yet }
+import ./frame { DateField, FormDialog, has_come }
 
 pub view PaydayForm() {
   var multiple = Multiple.one
@@ -19,11 +20,7 @@ pub view PaydayForm() {
   live total = @payday.amounts.sum(amount => amount.pesos)
 
   fn submit() {
-    if @day is some(chosen) and chosen > books.today() {
-      @problem = not_yet
-      return
-    }
-
+    if not has_come(@day, edit @problem) { return }
     news = "Payday {@payday.number} is recorded, for {pesos(@total)}."
     if books.record(:payday(copy @payday), day: @day) { desk.finish(news) }
   }
@@ -44,7 +41,7 @@ pub view PaydayForm() {
           }
         </select>
       </label>
-      <label>"Date" <input type="date" required value={edit @day}/></label>
+      <DateField day={edit @day}/>
     </div>
     if books.owed.is_empty() {
       <p class="preview" role="status">"Nobody is owed anything."</p>
@@ -94,9 +91,7 @@ fn lines_for(payday: Payday) -> List<Line> {
 // It isn't in pages, so that nobody is paid unseen.
 view Owed(payday: Payday, edit left_out: List<FarmId>) {
   live lines = lines_for(payday)
-  live table = data_table.table(@lines, line => "{line.farm}", columns, query: data_table.Query {
-    page_size: 10_000,
-  })
+  live table = data_table.table(@lines, line => "{line.farm}", columns, query: on_one_page)
 
   fn tick(farm: FarmId, is_ticked: Bool) {
     @left_out.retain(other => other != farm)

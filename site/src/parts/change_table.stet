@@ -10,6 +10,7 @@ import ../rules/payouts { PayTakenBack, Payout }
 import ../rules/season { Season }
 import ../rules/shares { FarmId, Shares }
 import ./figures { kg, percent, pesos }
+import ./paging { on_one_page }
 
 data Line { index: Int, day: time.Date, what: Text, by: Text, reason: Text }
 pub Line is fields.Fields
@@ -30,7 +31,7 @@ pub view ChangeTable(changes: [Change], farm: FarmId? = none) {
     @lines,
     line => "{line.index}",
     columns,
-    query: if farm is none { none } else { data_table.Query { page_size: 10_000 } },
+    query: if farm is none { none } else { on_one_page },
   )
 
   <data_table.Table table={@table} label="Changes">

@@ -8,6 +8,7 @@ import ../books
 import ../farmers/statement { PaydayStatements }
 import ../parts/download { download }
 import ../parts/figures { pesos }
+import ../parts/paging { on_one_page }
 import ../parts/payout_marks { PayoutAmount, VoidButton }
 import ../rules/payouts { Payout }
 import ../rules/payroll { payday_csv }
@@ -53,9 +54,7 @@ pub view PaydayScreen(number: Int) {
 }
 
 view Sheet(number: Int, lines: List<Line>, payouts: [Payout]) {
-  live table = data_table.table(lines, line => "{line.farm}", columns, query: data_table.Query {
-    page_size: 10_000,
-  })
+  live table = data_table.table(lines, line => "{line.farm}", columns, query: on_one_page)
 
   fn download_rows() {
     download("payday-{number}", "csv", payday_csv(books.season, number, payouts))
