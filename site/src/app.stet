@@ -16,6 +16,7 @@ import ./losses/log { LossesScreen }
 import ./parts/unread_notice { UnreadNotice }
 import ./paying/history { PaydaysScreen }
 import ./paying/sheet { PaydayScreen }
+import ./rules/handouts { payday_in }
 import ./unread
 
 // The text of a season that couldn't be read is discarded only after a yes.
@@ -104,8 +105,9 @@ view Page() {
     <UnreadNotice/>
     match @section {
       :board => <BoardScreen/>
-      :paydays => if @payday is some(number) and books.season.has_payday(number) {
-        <PaydayScreen key={number} number={number}/>
+      :paydays => if @payday is some(number)
+          and payday_in(books.season.payouts, number) is some(found) {
+        <PaydayScreen key={number} number={number} payday={found}/>
       } else {
         <PaydaysScreen/>
       }

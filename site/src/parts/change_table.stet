@@ -5,6 +5,7 @@ import time
 import extra/data_table { Column, column }
 import ../books
 import ../rules/changes { Change, Changed, Merge }
+import ../rules/handouts { sums_taken_back }
 import ../rules/losses { Work }
 import ../rules/payouts { PayTakenBack, Payout }
 import ../rules/season { Season }
@@ -141,20 +142,14 @@ fn merge_figures(season: Season, merge: Merge, farm: FarmId?) -> List<(Text, Tex
   figures
 }
 
-// Each farmer's amount, by name, and the reason that a void had. Merged spellings have one line.
+// Each farmer's amount, by name, and the reason that a void had.
 fn amounts_in(season: Season, gone: PayTakenBack, farms: Size) -> List<Text> {
-  var amounts = Map<Text, Int>()
-  for line in gone.lines {
-    is_still_there = 0 <= Int(line.payout.farm) < farms
-    name = if is_still_there { season.name_of(line.payout.farm) } else { Text(line.name) }
-    amounts.get_or_insert(name, 0) += line.payout.pesos
-  }
-
-  var names = amounts.keys()
+  sums = sums_taken_back(season, gone, farms)
+  var names = sums.keys()
   locale.sort_by(edit names, name => name)
   names.map(name => if gone.lines[0].payout.voided is some(given) {
-    "{name}: {pesos(0)} to {pesos(amounts[name])}. {given.by} had voided it: “{given.text}”"
+    "{name}: {pesos(0)} to {pesos(sums[name].pesos)}. {given.by} had voided it: “{given.text}”"
   } else {
-    "{name}: {pesos(amounts[name])} to {pesos(0)}"
+    "{name}: {pesos(sums[name].pesos)} to {pesos(0)}"
   })
 }

@@ -8,11 +8,11 @@ import ../books
 import ../desk
 import ../parts/figures { pesos }
 import ../parts/payout_marks { PayoutAmount, VoidButton }
+import ../rules/handouts { handouts_in }
 import ../rules/payouts { Payout }
-import ../rules/shares { FarmId }
 
 // An advance or a whole payday. `first` is the position of its first payout.
-data Line { first: Size, day: time.Date, farmers: Int = 0, voids: Int = 0, pesos: Int = 0 }
+data Line { first: Size, day: time.Date, farmers: Int, voids: Int, pesos: Int }
 pub Line is fields.Fields
 
 const columns: List<Column> = [
@@ -24,20 +24,13 @@ const columns: List<Column> = [
 ]
 
 fn lines_for(payouts: [Payout]) -> List<Line> {
-  var lines = List<Line>(), counted = Set<(Size, FarmId)>()
-  for at, payout in payouts {
-    goes_on =
-      at > 0 and payout.occasion is :payday(_) and payouts[at - 1].occasion == payout.occasion
-    if not goes_on { lines.push(Line { first: at, day: payout.day }) }
-    edit line = lines[lines.size - 1]
-    if payout.voided is not none {
-      line.voids += 1
-    } else if counted.add((line.first, payout.farm)) {
-      line.farmers += 1
-    }
-
-    line.pesos += payout.counted()
-  }
+  lines = handouts_in(payouts).map(handout => Line {
+    first: handout.first,
+    day: handout.day,
+    farmers: handout.farmers_paid(),
+    voids: handout.voids(),
+    pesos: handout.total(),
+  })
 
   lines.sorted_by(line => line.day).reversed()
 }

@@ -10,14 +10,13 @@ import ../parts/download { download }
 import ../parts/figures { pesos }
 import ../parts/paging { on_one_page }
 import ../parts/payout_marks { PayoutAmount, VoidButton }
-import ../rules/payouts { Payout }
+import ../rules/handouts { Handout }
 import ../rules/payroll { payday_csv }
 import ../rules/season { Season }
 import ../rules/shares { FarmId }
 
-// `ats` has her payout's position in the season's, or several if the payday paid spellings of her
-// that were merged later.
-data Line { farm: Int, name: Text, ats: List<Size> = [], pesos: Int = 0 }
+// `ats` has the positions of her payouts in the season's.
+data Line { farm: Int, name: Text, ats: List<Size>, pesos: Int }
 pub Line is fields.Fields
 
 const columns: List<Column> = [
@@ -27,44 +26,41 @@ const columns: List<Column> = [
   data_table.actions_column("Void", width: 176),
 ]
 
-fn lines_for(season: Season, number: Int) -> List<Line> {
-  var by_farm = Map<Int, Line>()
-  for at, payout in season.payouts {
-    if payout.occasion != :payday(number) { continue }
-    farm = Int(payout.farm)
-    edit line = by_farm.get_or_insert(farm, Line { farm, name: season.name_of(payout.farm) })
-    line.ats.push(at)
-    line.pesos += payout.counted()
-  }
+fn lines_for(season: Season, payday: Handout) -> List<Line> {
+  var lines = payday.sums.map((farm, sum) => Line {
+    farm: Int(farm),
+    name: season.name_of(farm),
+    ats: sum.ats,
+    pesos: sum.counted,
+  })
 
-  var lines = by_farm.values()
   locale.sort_by(edit lines, line => line.name)
   lines
 }
 
-pub view PaydayScreen(number: Int) {
-  live lines = lines_for(books.season, number)
-  live payouts = @lines.flat_map(line => line.ats).map(at => books.season.payouts[at])
+pub view PaydayScreen(number: Int, payday: Handout) {
+  live lines = lines_for(books.season, payday)
+  live farms = @lines.map(line => FarmId(line.farm))
+
+  fn download_rows() {
+    download("payday-{number}", "csv", payday_csv(books.season, number, payday, @farms))
+  }
 
   if router.query("show") == "statements" {
-    <PaydayStatements number={number} farms={@lines.map(line => FarmId(line.farm))}/>
+    <PaydayStatements number={number} farms={@farms}/>
   } else {
-    <Sheet number={number} lines={@lines} payouts={@payouts}/>
+    <Sheet number={number} payday={payday} lines={@lines} on.download={download_rows()}/>
   }
 }
 
-view Sheet(number: Int, lines: List<Line>, payouts: [Payout]) {
+view Sheet(number: Int, payday: Handout, lines: List<Line>, on.download) {
   live table = data_table.table(lines, line => "{line.farm}", columns, query: on_one_page)
-
-  fn download_rows() {
-    download("payday-{number}", "csv", payday_csv(books.season, number, payouts))
-  }
 
   <main class="sheet-page">
     <title>"Payday {number} · Coffee Lot Shares"</title>
     <div class="row controls">
       <a class="button ghost" href="?view=paydays"><Icon name={icons.arrow_left}/>"All paydays"</a>
-      <button class="ghost end" on.click={download_rows()}>
+      <button class="ghost end" on.click={on.download()}>
         <Icon name={icons.sheet}/>"Download the spreadsheet"
       </button>
       <a class="button ghost" href="?view=paydays&payday={number}&show=statements">
@@ -77,7 +73,7 @@ view Sheet(number: Int, lines: List<Line>, payouts: [Payout]) {
     <article class="payday card">
       <header>
         <hgroup><p>{books.season.journal.title}</p><h1>"Payday {number}"</h1></hgroup>
-        if payouts.first() is some(payout) { <p class="day">{locale.date(payout.day)}</p> }
+        <p class="day">{locale.date(payday.day)}</p>
       </header>
       <data_table.Table table={@table} label="Payday {number}">
         view cell(line, field) {
@@ -103,7 +99,7 @@ view Sheet(number: Int, lines: List<Line>, payouts: [Payout]) {
           }
         }
       </data_table.Table>
-      <p class="total">"Total "<strong>{pesos(payouts.sum(payout => payout.counted()))}</strong></p>
+      <p class="total">"Total "<strong>{pesos(payday.total())}</strong></p>
     </article>
   </main>
 }

@@ -1,8 +1,8 @@
 // Spreadsheets: the payments by lot for a whole season, and what one payday handed over.
 import csv
 import ./board { Board }
+import ./handouts { Handout }
 import ./lots { Lot, LotId }
-import ./payouts { Payout }
 import ./season { Season }
 import ./shares { FarmId, Shares }
 
@@ -83,17 +83,15 @@ pub fn payments_csv(season: Season) -> Text {
   for_excel(sheet.take_text())
 }
 
-// A farmer has one row, even if the payday paid two of her spellings, and none if it's all void.
-pub fn payday_csv(season: Season, number: Int, payouts: [Payout]) -> Text {
+// It has a row for each of `farms` in turn, apart from any whose amounts are all void.
+pub fn payday_csv(season: Season, number: Int, payday: Handout, farms: [FarmId]) -> Text {
   var sheet = csv.Writer.for_people(',', [:general, :general, :words, :general])
   sheet.write_row(["Payday", "Date", "Farmer", "Pesos"])
-  var sums = Map<FarmId, Int>()
-  for payout in payouts {
-    if payout.voided is none { sums.get_or_insert(payout.farm, 0) += payout.pesos }
-  }
-
-  for farm, pesos in sums {
-    sheet.write_row(["{number}", "{payouts[0].day}", season.name_of(farm), "{pesos}"])
+  for farm in farms {
+    pesos = payday.sums[farm].counted
+    if pesos > 0 {
+      sheet.write_row(["{number}", "{payday.day}", season.name_of(farm), "{pesos}"])
+    }
   }
 
   for_excel(sheet.take_text())

@@ -167,10 +167,6 @@ pub fn Season.suppliers(self) -> List<Text> {
   @farms().filter(farm => farms.has(farm)).map(farm => @name_of(farm))
 }
 
-pub fn Season.has_payday(self, number: Int) -> Bool {
-  @payouts.any(payout => payout.occasion == :payday(number))
-}
-
 // Fails with a Refusal if the action isn't allowed now, and then records nothing.
 pub fn Season.record(edit self, day: time.Date, action: Action, reason: Reason? = none) {
   claim succeeds
