@@ -100,7 +100,8 @@ fn figures_of(season: Season, what: Changed, farm: FarmId?) -> List<Text> {
       figures.push(("Buyer", was.buyer, now.buyer))
       figures.push(("Proceeds", pesos(was.proceeds), pesos(now.proceeds)))
       if farm is some(hers) {
-        (before, after) = (part_of(season, was.payments, hers), part_of(season, now.payments, hers))
+        (before, after) =
+          (her_payment(season, was.payments, hers), her_payment(season, now.payments, hers))
         figures.push(("Your payment", pesos(before), pesos(after)))
       }
     }
@@ -126,7 +127,7 @@ fn figures_of(season: Season, what: Changed, farm: FarmId?) -> List<Text> {
 }
 
 // A farm's part of payments from before a merge is that of all its spellings.
-fn part_of(season: Season, payments: Shares, hers: FarmId) -> Int {
+fn her_payment(season: Season, payments: Shares, hers: FarmId) -> Int {
   payments.amounts.map((farm, pesos) => if season.farm_now(farm) == hers { pesos } else { 0 }).sum()
 }
 

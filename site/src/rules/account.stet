@@ -1,4 +1,4 @@
-// What became of one farm's coffee, and what it has earned.
+// What became of one farm's coffee.
 import ./amounts { Milligrams }
 import ./board { Board }
 import ./lots { Lot, unaccounted }
@@ -12,13 +12,11 @@ pub data Account {
   in_process: Milligrams = 0,
   husk: Milligrams = 0,
   unexplained: Milligrams = 0,
-  earned: Int = 0,
 }
 
 pub fn account_of(board: Board, farm: FarmId) -> Account {
   claim result.dry == board.lots.sum(lot => lot.delivered_by(farm))
   claim result.dry == result.sold + result.in_process + result.husk + result.unexplained
-  claim result.earned == board.lots.sum(lot => lot.payment_to(farm))
   claim result.sold
     == board.lots.sum(lot => if lot.origin is :sold(_) { lot.holds_for(farm) } else { 0 })
   claim result.sold + result.in_process == board.lots.sum(lot => lot.holds_for(farm))
@@ -43,7 +41,6 @@ fn Account.add(edit self, lot: Lot, farm: FarmId) {
   husk = husk_of(lot, farm)
   @husk += husk
   @unexplained += lot.lost_by(farm) - husk
-  @earned += lot.payment_to(farm)
 }
 
 // The husk is the same part of each farm's loss in a step as it is of the whole lot's.

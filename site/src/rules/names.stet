@@ -31,7 +31,7 @@ fn shows(letter: Char) -> Bool {
 pub fn read_name(typed: Str) -> Words? { Words.of(as_seen(typed).trim()) }
 
 // What told names apart before the third edition. It ignores only capitals and ordinary spacing.
-pub fn spelling(name: Str) -> Text { unicode.name_key(name).words().list().join(" ") }
+pub fn old_name_key(name: Str) -> Text { unicode.name_key(name).words().list().join(" ") }
 
-// What tells them apart now. It's made from the spelling, so it never parts two that were the same.
-pub fn name_key(name: Str) -> Text { spelling(as_seen(spelling(name))) }
+// What tells them apart now. It's made from the old key, so it never parts two that were the same.
+pub fn name_key(name: Str) -> Text { old_name_key(as_seen(old_name_key(name))) }

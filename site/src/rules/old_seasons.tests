@@ -1,8 +1,8 @@
 // A season is replayed by today's rules, so these check that a new rule doesn't misread an old one.
 import json
 import time
-import ./account { account_of }
 import ./amounts { Reading, ScaleWeight }
+import ./balances { balances_of }
 import ./losses { Work }
 import ./lots { Reason, Weighing }
 import ./season { Season, replay }
@@ -102,9 +102,7 @@ fn weigh_newest(edit season: Season, work: Work) {
   season.record(today, :weigh(season.board.newest().id, weighing))
 }
 
-fn earnings(season: Season) -> List<Int> {
-  season.farms().map(farm => account_of(season.board, farm).earned)
-}
+fn earnings(season: Season) -> List<Int> { balances_of(season).map(balance => balance.earned) }
 
 test "an old hulling that lost no husk pays what it did, and a new one in that season is held" {
   var season = opened(sold_with_husk)

@@ -11,23 +11,23 @@ pub data Payment { lot: LotId, farm: FarmId, pesos: Int }
 
 pub fn payments_on(board: Board) -> List<Payment> {
   // Each row is a farm's whole payment for a lot that has sold.
-  claim every payment in result { is_owed(board, payment) }
+  claim every payment in result { is_earned(board, payment) }
 
   // A lot's rows add up to its proceeds, and a farm's to what its statement says that it earned.
-  claim every id, lot in board.lots { paid_for(result, id) == (lot.sale()?.proceeds else 0) }
+  claim every id, lot in board.lots { total_for_lot(result, id) == (lot.sale()?.proceeds else 0) }
   claim every farm: FarmId {
-    paid_to(result, farm) == board.lots.sum(lot => lot.payment_to(farm))
+    total_for_farm(result, farm) == board.lots.sum(lot => lot.payment_to(farm))
   }
 
   var payments = List<Payment>()
   for at, lot in board.lots {
-    invariant every payment in payments { is_owed(board, payment) }
+    invariant every payment in payments { is_earned(board, payment) }
     invariant every id, other in board.lots {
-      paid_for(payments, id) == if id < at { other.sale()?.proceeds else 0 } else { 0 }
+      total_for_lot(payments, id) == if id < at { other.sale()?.proceeds else 0 } else { 0 }
     }
 
     invariant every farm: FarmId {
-      paid_to(payments, farm) == board.lots[..at].sum(done => done.payment_to(farm))
+      total_for_farm(payments, farm) == board.lots[..at].sum(done => done.payment_to(farm))
     }
 
     :sold(sale) = lot.origin else continue
@@ -37,30 +37,30 @@ pub fn payments_on(board: Board) -> List<Payment> {
   payments
 }
 
-fn rows_for(lot: LotId, paid: Shares) -> List<Payment> {
+fn rows_for(lot: LotId, earned: Shares) -> List<Payment> {
   claim every payment in result {
-    payment.lot == lot and payment.pesos == paid.of(payment.farm)
+    payment.lot == lot and payment.pesos == earned.of(payment.farm)
   }
 
   claim every id: LotId {
-    paid_for(result, id) == if id == lot { paid.total } else { 0 }
+    total_for_lot(result, id) == if id == lot { earned.total } else { 0 }
   }
 
-  claim every farm: FarmId { paid_to(result, farm) == paid.of(farm) }
+  claim every farm: FarmId { total_for_farm(result, farm) == earned.of(farm) }
 
-  paid.ranked().map(((farm, pesos)) => Payment { lot, farm, pesos })
+  earned.ranked().map(((farm, pesos)) => Payment { lot, farm, pesos })
 }
 
-spec fn is_owed(board: Board, payment: Payment) -> Bool {
+spec fn is_earned(board: Board, payment: Payment) -> Bool {
   board.lots.get(payment.lot)?.origin is some(:sold(sale))
     and payment.pesos == sale.payments.of(payment.farm)
 }
 
-spec fn paid_for(payments: [Payment], lot: LotId) -> Int {
+spec fn total_for_lot(payments: [Payment], lot: LotId) -> Int {
   payments.sum(payment => if payment.lot == lot { payment.pesos } else { 0 })
 }
 
-spec fn paid_to(payments: [Payment], farm: FarmId) -> Int {
+spec fn total_for_farm(payments: [Payment], farm: FarmId) -> Int {
   payments.sum(payment => if payment.farm == farm { payment.pesos } else { 0 })
 }
 

@@ -11,7 +11,7 @@ import ./effects
 import ./losses { Allowances, Step }
 import ./lots { Delivery, LotId, Reason, Sale, Weighing }
 import ./merging { Spellings }
-import ./names { name_key, spelling }
+import ./names { name_key, old_name_key }
 import ./paydays { Payday }
 import ./payouts { Occasion, PayTakenBack, Payout, keeps_payouts, paid_to }
 import ./recording
@@ -80,12 +80,12 @@ pub type Season {
     and every farm in @part_of { @part_of.get(Int(farm)) == farm }
   claim @name_keys.size == @farmers.size
     and every index, name in @farmers { @name_keys[index] == name_key(name) }
-  // No two farmers have the same spelling, though two from an earlier edition may look the same.
+  // No two farmers have the same old key, though two from an earlier edition may look the same.
   claim every index, name in @farmers {
     every earlier in 0..index {
       @part_of.get(index) != FarmId(index)
         or @part_of.get(earlier) != FarmId(earlier)
-        or spelling(@farmers[earlier]) != spelling(name)
+        or old_name_key(@farmers[earlier]) != old_name_key(name)
     }
   }
   // Every new cancellation, corrected sale and change of allowances has a name and a reason.
@@ -140,7 +140,7 @@ pub fn Season.farm_named(
   for index, own in @name_keys {
     farm = FarmId(index)
     if own != key or not @has_farm(farm) or other_than == farm { continue }
-    if edition == :third or spelling(@farmers[index]) == spelling(name) { return farm }
+    if edition == :third or old_name_key(@farmers[index]) == old_name_key(name) { return farm }
   }
 
   none
@@ -151,7 +151,7 @@ pub spec fn is_called(season: Season, farm: FarmId, name: Str, edition: Edition)
     and if edition == :third {
       name_key(season.farmers[Int(farm)]) == name_key(name)
     } else {
-      spelling(season.farmers[Int(farm)]) == spelling(name)
+      old_name_key(season.farmers[Int(farm)]) == old_name_key(name)
     }
 }
 

@@ -3,7 +3,6 @@ import csv
 import json
 import random
 import time
-import ./account { account_of }
 import ./amounts { Kilos, Percent, Reading, milligrams_per_tenth }
 import ./balances { Balance, ahead_after, balances_of, season_total }
 import ./board { Refusal }
@@ -76,11 +75,11 @@ fn Clerk.act(edit self) {
       @sell(at, is_correction: @rng.below(2) == 0)
     }
     20 => @merge()
-    else => @advance(at)
+    else => @take_further(at)
   }
 }
 
-fn Clerk.advance(edit self, at: Int) {
+fn Clerk.take_further(edit self, at: Int) {
   if @books.cards[at].held is not none { return @explain(at) }
   match @books.cards[at].stage {
     :receiving => @weigh(at, :drying)
@@ -243,7 +242,7 @@ fn expect_the_same_payments(season: Season, books: Books) {
     csv.rows(payments_csv(season), ',')[1..].map(row => row.map(cell => csv.unescape_formula(cell)))
   for farm in season.farms() {
     expect rows.filter(row => row[4] == books.names[Int(farm)]).sum(pesos_in)
-      == account_of(season.board, farm).earned
+      == balances_of(season)[Int(farm)].earned
   }
 
   for card in books.cards {
@@ -287,7 +286,10 @@ fn expect_agreement(seed: u64, old_acts: Int) {
     expect_the_same_cards(clerk.season, clerk.books)
   }
 
-  while clerk.books.cards.find_where(card => card.sold is none) is some(at) { clerk.advance(at) }
+  while clerk.books.cards.find_where(card => card.sold is none) is some(at) {
+    clerk.take_further(at)
+  }
+
   expect_the_same_cards(clerk.season, clerk.books)
   expect_the_same_payments(clerk.season, clerk.books)
   expect json.try_decode<Season>(json.encode(clerk.season)) == clerk.season

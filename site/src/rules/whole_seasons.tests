@@ -2,6 +2,7 @@
 import json
 import ./account { account_of }
 import ./amounts { Kilos, Percent, Reading, milligrams_per_tenth }
+import ./balances { balances_of, season_total }
 import ./entries { day }
 import ./lots { Lot, Portion, Reason, Weighing }
 import ./payroll { payments_csv }
@@ -14,7 +15,7 @@ const farmers = 5
 
 // A move's `pick` chooses among the lots that it could apply to.
 data Move { kind: Kind, pick: u8, amount: u8 }
-type Kind = deliver | combine | split | advance | check
+type Kind = deliver | combine | split | next_stage | check
 
 fn play(first: Reading, moves: [Move]) -> Season {
   var season = Season("Generated")
@@ -23,7 +24,7 @@ fn play(first: Reading, moves: [Move]) -> Season {
     if action_for(season, move) is some(action) { record(edit season, action) }
   }
 
-  while action_for(season, Move { kind: :advance, pick: 0, amount: 7 }) is some(action) {
+  while action_for(season, Move { kind: :next_stage, pick: 0, amount: 7 }) is some(action) {
     record(edit season, action)
   }
 
@@ -51,12 +52,12 @@ fn action_for(season: Season, move: Move) -> Action? {
     :combine => :combine([(try season.board.partners_of(lot).first()).id], lot.id)
     :split if tenths >= 100 => :split(lot.id, Kilos.units(tenths * (amount + 50) / 400))
     :check => :weigh(lot.id, Weighing { work: :check, reading: reading(tenths, 100 + amount) })
-    :advance => advance(lot, tenths, amount)
+    :next_stage => to_next_stage(lot, tenths, amount)
     else => none
   }
 }
 
-fn advance(lot: Lot, tenths: Int, amount: Int) -> Action {
+fn to_next_stage(lot: Lot, tenths: Int, amount: Int) -> Action {
   match lot.stage {
     :receiving => :weigh(lot.id, Weighing {
       work: :drying,
@@ -133,7 +134,7 @@ test "the totals, the statements and the trails agree, and a backup changes noth
   expect totals.delivered == totals.sold + loss.water + loss.husk + loss.unexplained - loss.gained
   expect totals.in_process == 0
   expect accounts.sum(account => account.weight) == totals.delivered
-  expect accounts.sum(account => account.earned) == totals.proceeds
+  expect season_total(season).earned == totals.proceeds
   expect json.try_decode<Season>(json.encode(season)) == season
 
   for farm in season.farms() {
@@ -154,7 +155,7 @@ test "the totals, the statements and the trails agree, and a backup changes noth
 // lot is split but by grading, since the same kilos off a heavier lot would be different coffee.
 test "a watered delivery never earns more by the end of a season" (moves: List<Move>, water: u8) {
   plain = play(reading(1000, 500), moves.filter(move => move.kind != :split))
-  earned = account_of(plain.board, FarmId(0)).earned
+  earned = balances_of(plain)[0].earned
   expect earned_with(plain, reading(1250, 600)) == earned
   expect earned_with(plain, reading(1000, 501 + Int(water))) <= earned
 }
@@ -173,7 +174,7 @@ test "water in place of coffee never earns more, in any delivery" (
   :deliver(farmer, read) = entries[at].action else panic("it was picked as one")
   farm = plain.farm_named(farmer) else panic("she delivered")
   wet = reading(read.weight.units, min(800, read.moisture.units + 1 + Int(water)))
-  expect earned_with(plain, wet, at: at) <= account_of(plain.board, farm).earned
+  expect earned_with(plain, wet, at: at) <= balances_of(plain)[Int(farm)].earned
 }
 
 // With these first, even a short season has a split lot that three farms are in.
@@ -195,7 +196,7 @@ fn earned_with(plain: Season, wet: Reading, at: Int = 0) -> Int {
     record(edit season, if index == at { :deliver(farmer, wet) } else { entry.action })
   }
 
-  account_of(season.board, season.farm_named(farmer) else panic("she delivered")).earned
+  balances_of(season)[Int(season.farm_named(farmer) else panic("she delivered"))].earned
 }
 
 // lineage.stet proves the same of two boards that had the same steps. This shows that the same
@@ -212,7 +213,7 @@ test "water poured on any of the deliveries changes no hold and no payment" (
     record(edit wet, for_wet)
   }
 
-  while action_for(plain, Move { kind: :advance, pick: 0, amount: 7 }) is some(action) {
+  while action_for(plain, Move { kind: :next_stage, pick: 0, amount: 7 }) is some(action) {
     record(edit plain, action)
     record(edit wet, action)
   }
