@@ -7,10 +7,12 @@ import widgets/toasts
 import ./desk
 import ./rules/balances { balances_of }
 import ./rules/example { example_season }
+import ./rules/journal { Action, Journal }
 import ./rules/lots { Reason }
 import ./rules/names { as_seen }
 import ./rules/paydays { payday_for }
-import ./rules/season { Action, Journal, Season, replay }
+import ./rules/replay { replay }
+import ./rules/season { Season }
 import ./rules/taking_back
 import ./unread
 
@@ -32,9 +34,7 @@ pub live owed = payday_for(@season, :one, []).amounts
 pub live farmer_names = in_order(@season.suppliers())
 pub live known_names = in_order(once_each(@farmer_names + paid_names(@season)))
 
-pub live has_own_work =
-  Journal { ..@season.journal, old_entries: 0, third_edition_from: 0 } != example_season().journal
-
+pub live has_own_work = not @season.journal.is_like(example_season().journal)
 pub live is_unreadable = @store.is_unreadable
 pub live just_held = taking_back.just_held(@season)
 pub live just_merged = taking_back.just_merged(@season)

@@ -10,8 +10,9 @@ import ../desk
 import ../parts/download { download }
 import ../parts/unread_notice { UnreadNotice }
 import ../rules/example { example_season }
+import ../rules/journal { Action }
 import ../rules/payroll { payments_csv }
-import ../rules/season { Action, Season }
+import ../rules/season { Season }
 
 pub view SeasonFiles() {
   var problem: Text? = none

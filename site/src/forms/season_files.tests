@@ -1,7 +1,7 @@
 import csv
 import test_tabs { css, open_tab }
 import ../helpers { cards, deliver, open_empty_board, open_saved, restore, sign, weigh }
-import ../rules/season { Journal }
+import ../rules/saved { Saved }
 
 with test_tabs
 
@@ -136,10 +136,10 @@ test "every way of replacing a season warns first, unless it holds nothing that 
 }
 
 test "the example as the last release saved it is still replaced without a question" {
-  saved = Journal {
-    ..example_season().journal,
-    old_entries: each(none, some(0)),
-    third_edition_from: none,
+  saved = Saved {
+    ..Saved.of(example_season()),
+    signed_changes_from: each(none, some(0)),
+    exact_gains_from: none,
   }
 
   tab = open_saved(json.encode(saved), "/")

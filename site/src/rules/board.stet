@@ -182,8 +182,8 @@ pub fn Board.step_for(self, lot: Lot, weighing: Weighing, edition: Edition = cur
     before: lot.coffee,
     after: weighing.reading,
     allowances: @allowances,
-    checks_husk: edition != :first,
-    rounds_gains: edition != :third,
+    checks_husk: edition.checks_husk,
+    rounds_gains: edition.rounds_gains,
   }
 }
 

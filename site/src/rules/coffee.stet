@@ -5,7 +5,7 @@ import ./gain { Gain, is_at_least }
 import ./shares { FarmId, Shares, has_mix, is_fair }
 
 // `gain` is since it was delivered or a reason was accepted. In a mixture, it's that of the part
-// that has risen most. Weighings from before the third edition are judged by `rounded_gain`, which
+// that has risen most. An edition that `rounds_gains` judges a weighing by `rounded_gain`, which
 // is the same but for being rounded up at each one.
 pub data Coffee {
   weight: Milligrams,

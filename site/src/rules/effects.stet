@@ -35,7 +35,8 @@ pub spec fn did_weigh(
   weighing: Weighing,
   edition: Edition,
 ) -> Bool {
-  (checks_husk, rounds_gains) = (edition is :second | :third, edition is :first | :second)
+  checks_husk = edition is :signed_changes | :exact_gains
+  rounds_gains = edition is :original | :summed_gains | :signed_changes
   lot = before.lots[id]
   step = Step {
     work: weighing.work,

@@ -1,9 +1,10 @@
 // The entries that tests build a season from. Their moisture is 12% unless they say otherwise.
 import time
 import ./amounts { Moisture, Proceeds, Reading, ScaleWeight, Words }
+import ./journal { Action }
 import ./losses { Work }
 import ./lots { Portion, Weighing }
-import ./season { Action, Season }
+import ./season { Season }
 
 pub const day = time.Date.of(2026, 11, 2) else panic("that's a date")
 

@@ -1,9 +1,10 @@
 // The made-up season that a first visit shows. It has something in every stage.
 import time
 import ./amounts { Moisture, Proceeds, Reading, ScaleWeight, Words }
+import ./journal { Action }
 import ./losses { Work }
 import ./lots { Grade, LotId, Portion, Reason, Weighing }
-import ./season { Action, Season }
+import ./season { Season }
 
 pub fn example_season() -> Season {
   var script = Script {

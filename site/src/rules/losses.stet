@@ -43,7 +43,7 @@ pub const allowed_gain: Percent = 1.0
 const husk_margin: Percent = 3.0
 
 // A lot's weighing after some work, with the limits that were in force at the time. The defaults
-// are those of the first edition.
+// are for one that was saved before there were such limits.
 pub data Step {
   work: Work,
   before: Coffee,

@@ -30,7 +30,8 @@ fn shows(letter: Char) -> Bool {
 // The name that's recorded for what was typed or pasted, or none if nothing in that shows.
 pub fn read_name(typed: Str) -> Words? { Words.of(as_seen(typed).trim()) }
 
-// What told names apart before the third edition. It ignores only capitals and ordinary spacing.
+// What told names apart before an edition that `sees_names`. It ignores only capitals and ordinary
+// spacing.
 pub fn old_name_key(name: Str) -> Text { unicode.name_key(name).words().list().join(" ") }
 
 // What tells them apart now. It's made from the old key, so it never parts two that were the same.

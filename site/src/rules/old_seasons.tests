@@ -1,17 +1,19 @@
-// A season is replayed by today's rules, so these check that a new rule doesn't misread an old one.
+// Seasons that earlier releases saved. Each entry has to be read by the edition that it was made
+// under, and any that's added by today's.
 import json
 import time
 import ./amounts { Reading, ScaleWeight }
 import ./balances { balances_of }
 import ./losses { Work }
 import ./lots { Reason, Weighing }
-import ./season { Season, replay }
+import ./replay { replay }
+import ./season { Season }
 import ./shares { FarmId }
 import ./taking_back { without_last_entry }
 import ./weighings { weighings_in }
 
-// Written by the first release. Ana's delivery gains 1% twice, and Bea's is held for a loss.
-const first_release = `{"title":"Old","is_example":false,"entries":[`
+// Written under `original`. Ana's delivery gains 1% twice, and Bea's is held for a loss.
+const original_season = `{"title":"Old","is_example":false,"entries":[`
   + `{"day":"2026-11-02","action":{"deliver":["Ana",{"weight":200.0,"moisture":50.0}]}},`
   + `{"day":"2026-11-02","action":{"weigh":[0,`
   + `{"work":"check","reading":{"weight":202.0,"moisture":50.0},"grades":[]}]}},`
@@ -27,8 +29,8 @@ fn opened(saved: Str) -> Season {
   json.try_decode<Season>(saved) else panic("it can't be read")
 }
 
-test "a season from the first release has the shares and the holds that it had" {
-  season = opened(first_release)
+test "a season of the original edition has the shares and the holds that it had" {
+  season = opened(original_season)
   cards = season.board.cards_in(:receiving)
   expect cards.map(lot => (lot.tag, lot.is_held())) == [(1, false), (3, true)]
   expect season.farms().map(farm => cards[0].coffee.dry.of(farm)) == [102_000_000, 98_000_000]
@@ -36,13 +38,13 @@ test "a season from the first release has the shares and the holds that it had" 
 }
 
 test "a gain that would be held today is given a reason that says why it wasn't" {
-  reasons = opened(first_release).board.lots
+  reasons = opened(original_season).board.lots
     .filter_map(lot => if lot.origin is :weighed(_, reason) { reason?.text } else { none })
   expect reasons == ["This was allowed before small gains were added up."]
 }
 
 test "a gain that's held in today's season is still held when that's opened again" {
-  var season = opened(first_release)
+  var season = opened(original_season)
   weights: List<ScaleWeight> = [404.0, 408.0]
   for weight in weights {
     weighing = Weighing { work: :check, reading: Reading { weight, moisture: 50.0 } }
@@ -52,8 +54,8 @@ test "a gain that's held in today's season is still held when that's opened agai
   expect season.board.newest().is_held() and opened(json.encode(season)) == season
 }
 
-// These two were written before a hulling could lose too little. Here Bea's lost no husk, and the
-// sale was corrected.
+// These two were written under `summed_gains`. Here Bea's hulling lost no husk, and the sale was
+// corrected.
 pub const sold_with_husk = `{"title":"Old","is_example":false,"adds_up_gains":true,"entries":[`
   + `{"day":"2026-11-02","action":{"deliver":["Ana",{"weight":100.0,"moisture":12.0}]}},`
   + `{"day":"2026-11-02","action":{"deliver":["Bea",{"weight":100.0,"moisture":12.0}]}},`
@@ -136,7 +138,8 @@ test "a hulling that takes the place of an old one follows today's rules" {
   expect season.board.lots[3].is_held() and opened(json.encode(season)) == season
 }
 
-// Written before advances and paydays. The Excelso sold, and then the Pasilla.
+// Written under `signed_changes`, before advances and paydays. The Excelso sold, and then the
+// Pasilla.
 pub const before_paydays = `{"title":"Old","is_example":false,"adds_up_gains":true,"old_entries":0,`
   + `"entries":[`
   + `{"day":"2026-11-02","action":{"deliver":["Ana",{"weight":100.0,"moisture":12.0}]}},`
@@ -153,8 +156,8 @@ pub const before_paydays = `{"title":"Old","is_example":false,"adds_up_gains":tr
   + `{"day":"2026-11-02","action":{"sell":[9,"Roaster",3000000]}},`
   + `{"day":"2026-11-02","action":{"sell":[8,"Mill",412340]}}],"taken_back":[]}`
 
-// Written by the second edition. The advance added a double of Óscar Tovar, since it has a no-break
-// space, and payday 1 paid only Bea.
+// Written under `signed_changes`. The advance added a double of Óscar Tovar, since it has a
+// no-break space, and payday 1 paid only Bea.
 pub const with_a_double = `{"title":"Old","is_example":false,"adds_up_gains":true,"old_entries":0,`
   + `"entries":[`
   + `{"day":"2026-11-02","action":{"deliver":["Óscar Tovar",{"weight":100.0,"moisture":12.0}]}},`
@@ -208,7 +211,7 @@ test "an advance that takes the place of the one that made a double makes none" 
   expect paid_farms(season) == [0] and opened(json.encode(season)).farmers == ["Óscar Tovar", "Bea"]
 }
 
-// Written by the second edition, which held 300 kg that was weighed again at 301 and then 303 kg.
+// Written under `signed_changes`, which held 300 kg that was weighed again at 301 and then 303 kg.
 // `gained_in_steps` finishes it, with any entry that ended the hold.
 const held_at_one_percent =
   `{"title":"Old","is_example":false,"adds_up_gains":true,"old_entries":0,`
@@ -259,8 +262,8 @@ test "an old hold at exactly 1% that was taken back is still in the log as it wa
   expect step.needs_reason() and step.gained_in_all() == 1.1
 }
 
-// Ana's entries are from before a hulling could lose too little, and Bea's from before gains were
-// exact. So Ana's hulling passed, and Bea's second weighing is held.
+// Ana's entries were made under `summed_gains`, so her hulling passed. Bea's were made under
+// `signed_changes`, so her second weighing is held.
 pub const of_two_editions =
   `{"title":"Old","is_example":false,"adds_up_gains":true,"old_entries":3,`
     + `"entries":[`

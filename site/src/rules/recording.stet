@@ -4,11 +4,12 @@ import ./amounts { Words }
 import ./changes { Change, Changed, Merge }
 import ./editions { Edition }
 import ./effects
+import ./journal { Action }
 import ./lots { Delivery, LotId, Reason }
 import ./merging { Spellings }
 import ./paydays
 import ./payouts { Payout }
-import ./season { Action, Season, is_called }
+import ./season { Season, is_called }
 import ./shares { FarmId }
 
 pub spec fn is_allowed(season: Season, action: Action, edition: Edition) -> Bool {
@@ -30,8 +31,9 @@ pub spec fn is_allowed(season: Season, action: Action, edition: Edition) -> Bool
 }
 
 // A `Reason` has a name and a text, neither of which can be blank.
-pub spec fn is_signed(action: Action, reason: Reason?) -> Bool {
-  if action is :cancel(_) | :correct_sale(_, _, _) | :allow(_) { reason is not none } else { true }
+pub spec fn is_signed(action: Action, reason: Reason?, edition: Edition) -> Bool {
+  is_change = action is :cancel(_) | :correct_sale(_, _, _) | :allow(_)
+  not is_change or reason is not none or edition is :original | :summed_gains
 }
 
 pub spec fn can_combine_all(season: Season, ids: [LotId], into: LotId) -> Bool {
@@ -93,7 +95,7 @@ pub spec fn makes_no_double(before: Season, after: Season) -> Bool {
 spec fn are_doubles(season: Season, farm: FarmId, other: FarmId) -> Bool {
   farm != other
     and season.has_farm(other)
-    and is_called(season, farm, season.farmers[Int(other)], :third)
+    and is_called(season, farm, season.farmers[Int(other)], :exact_gains)
 }
 
 // What an entry does to the record of the money that has been handed over. Most do nothing.

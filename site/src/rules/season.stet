@@ -1,69 +1,23 @@
-// A season is the list of all that was recorded in it. Only that list is saved, and the board is
-// rebuilt from it by the same rules, so no file can hold a board that breaks them.
+// A season's journal, with the farmers, lots and pay that follow from it, and what each kind of
+// entry does to those. Only the journal is saved.
 import json { Json }
 import time
-import ./amounts { Proceeds, Reading, ScaleWeight, Words }
+import ./amounts { Words }
 import ./balances
 import ./board { Board, Refusal }
 import ./changes { Change, Changed, Merge }
 import ./editions { Edition, current }
 import ./effects
-import ./losses { Allowances, Step }
-import ./lots { Delivery, LotId, Reason, Sale, Weighing }
+import ./journal { Action, Entry, Journal }
+import ./lots { Delivery, LotId, Reason, Sale }
 import ./merging { Spellings }
 import ./names { name_key, old_name_key }
 import ./paydays { Payday }
-import ./payouts { Occasion, PayTakenBack, Payout, keeps_payouts, paid_to }
+import ./payouts { Occasion, Payout, keeps_payouts, paid_to }
 import ./recording
+import ./replay { replay }
+import ./saved { Saved }
 import ./shares { FarmId }
-
-pub type Action =
-  | deliver(farmer: Words, reading: Reading)
-  | cancel(lot: LotId)
-  | combine(lots: List<LotId>, into: LotId)
-  | split(lot: LotId, weight: ScaleWeight)
-  | weigh(lot: LotId, weighing: Weighing)
-  | accept(lot: LotId, reason: Reason)
-  | discard(lot: LotId, reason: Reason)
-  | sell(lot: LotId, buyer: Words, proceeds: Proceeds)
-  | correct_sale(lot: LotId, buyer: Words, proceeds: Proceeds)
-  | allow(Allowances)
-  | rename(farm: FarmId, farmer: Words)
-  | merge(farm: FarmId, into: FarmId, reason: Reason)
-  | advance(farmer: Words, pesos: Proceeds)
-  | payday(Payday)
-  | void(payout: Size, reason: Reason)
-
-// Whether it changes what was settled before, and so has to say who did that and why.
-fn Action.needs_reason(self) -> Bool { self is :cancel(_) | :correct_sale(_, _, _) | :allow(_) }
-
-pub data Entry { day: time.Date, action: Action, reason: Reason? = none }
-
-// A held weighing whose entry was removed. It has its own figures, since its lot may be gone too.
-pub data TakenBack { day: time.Date, tag: Int, step: Step, reason: Reason }
-
-// `adds_up_gains` is false in one from the first release, which allowed 1% at every weighing.
-// The first `old_entries` entries are of the first edition, and the second's go up to
-// `third_edition_from`. A journal that was saved before an edition has no count of the entries
-// that came before it, since they all did.
-pub data Journal {
-  title: Words,
-  is_example: Bool = false,
-  adds_up_gains: Bool = false,
-  old_entries: Size? = none,
-  third_edition_from: Size? = none,
-  entries: List<Entry>,
-  taken_back: List<TakenBack> = [],
-  pay_taken_back: List<PayTakenBack> = [],
-}
-
-pub Journal is Json
-
-pub fn Journal.old_count(self) -> Size { min(@old_entries else @entries.size, @entries.size) }
-
-pub fn Journal.third_edition_start(self) -> Size {
-  max(@old_count(), min(@third_edition_from else @entries.size, @entries.size))
-}
 
 // A farm's id is its farmer's position in `farmers`. One that's merged keeps its place, so that no
 // id changes. `part_of` has the farm that each is part of now, which is itself until then.
@@ -88,24 +42,31 @@ pub type Season {
         or old_name_key(@farmers[earlier]) != old_name_key(name)
     }
   }
-  // Every new cancellation, corrected sale and change of allowances has a name and a reason.
-  claim @journal.old_entries is some(count)
-    and count <= @journal.entries.size
-    and every at, entry in @journal.entries {
-      at < count or recording.is_signed(entry.action, entry.reason)
+  // The editions are in order, so a file has only to say where each begins.
+  claim every at, entry in @journal.entries {
+    entry.edition != :original and every earlier in 0..at {
+      not entry.edition.is_before(@journal.entries[earlier].edition)
     }
+  }
+  // Every new cancellation, corrected sale and change of allowances has a name and a reason.
+  claim every entry in @journal.entries {
+    recording.is_signed(entry.action, entry.reason, entry.edition)
+  }
   // Money that was handed over never changes, and stops counting only with a name and a reason.
   claim every pub method { keeps_payouts(old @payouts, @payouts, @part_of) }
 
 pub fn Season.new(title: Words, is_example: Bool = false) -> Season {
+  Season { journal: Journal { title, is_example } }
+}
+
+// Where a replay begins. What was taken back is kept, since no entry would bring it back.
+internal fn Season.before_entries(journal: Journal) -> Season {
   Season {
     journal: Journal {
-      title,
-      is_example,
-      adds_up_gains: true,
-      old_entries: 0,
-      third_edition_from: 0,
-      entries: [],
+      title: journal.title,
+      is_example: journal.is_example,
+      taken_back: journal.taken_back,
+      pay_taken_back: journal.pay_taken_back,
     },
   }
 }
@@ -140,7 +101,7 @@ pub fn Season.farm_named(
   for index, own in @name_keys {
     farm = FarmId(index)
     if own != key or not @has_farm(farm) or other_than == farm { continue }
-    if edition == :third or old_name_key(@farmers[index]) == old_name_key(name) { return farm }
+    if edition.sees_names or old_name_key(@farmers[index]) == old_name_key(name) { return farm }
   }
 
   none
@@ -148,7 +109,7 @@ pub fn Season.farm_named(
 
 pub spec fn is_called(season: Season, farm: FarmId, name: Str, edition: Edition) -> Bool {
   season.has_farm(farm)
-    and if edition == :third {
+    and if edition == :exact_gains {
       name_key(season.farmers[Int(farm)]) == name_key(name)
     } else {
       old_name_key(season.farmers[Int(farm)]) == old_name_key(name)
@@ -167,17 +128,29 @@ pub fn Season.suppliers(self) -> List<Text> {
   @farms().filter(farm => farms.has(farm)).map(farm => @name_of(farm))
 }
 
-// Fails with a Refusal if the action isn't allowed now, and then records nothing.
-pub fn Season.record(edit self, day: time.Date, action: Action, reason: Reason? = none) {
+// Fails with a Refusal if the action isn't allowed now, and then records nothing. Only a replay
+// gives an earlier edition, and the entry then has the outcome that it had at the time.
+pub fn Season.record(
+  edit self,
+  day: time.Date,
+  action: Action,
+  reason: Reason? = none,
+  edition: Edition = current,
+) {
+  require not edition.is_before(@journal.entries.last()?.edition else :summed_gains)
   claim succeeds
-    == (recording.is_allowed(old self, action, current) and recording.is_signed(action, reason))
+    == (recording.is_allowed(old self, action, edition)
+      and recording.is_signed(action, reason, edition))
   claim if fails { identical(self, old self) }
-  claim if succeeds { recording.did(old self, self, day, action, current) }
+  claim if succeeds { recording.did(old self, self, day, action, edition) }
   claim if succeeds { recording.did_list(old self, self, day, action, reason) }
-  claim if succeeds { recording.did_pay(old self, self, day, action, current) }
+  claim if succeeds { recording.did_pay(old self, self, day, action, edition) }
   claim if succeeds {
     identical(@journal, Journal { ..old @journal, entries: @journal.entries })
-      and identical(@journal.entries, old @journal.entries + [Entry { day, action, reason }])
+      and identical(
+        @journal.entries,
+        old @journal.entries + [Entry { day, action, reason, edition }],
+      )
   }
 
   claim action is :deliver(_, _) | :rename(_, _) | :advance(_, _)
@@ -185,7 +158,7 @@ pub fn Season.record(edit self, day: time.Date, action: Action, reason: Reason? 
   claim action is :allow(_) or identical(@board.allowances, old @board.allowances)
   claim action is :merge(_, _, _) or effects.keeps_reasons(old @board, @board)
   claim action is :merge(_, _, _) or recording.merges_nobody(old self, self)
-  claim recording.makes_no_double(old self, self)
+  claim edition != current or recording.makes_no_double(old self, self)
 
   // Only an advance hands a farmer more than she's owed at that moment. A merge hands over nothing,
   // and `did_pay` says whose the earlier amounts then are.
@@ -193,50 +166,14 @@ pub fn Season.record(edit self, day: time.Date, action: Action, reason: Reason? 
     paid_to(@payouts, farm) <= paid_to(old @payouts, farm) + paydays.owed_to(old self, farm)
   }
 
-  if action.needs_reason() and reason is none { fail Refusal.no_reason }
-  entry = Entry { day, action, reason }
-  @apply(entry, current)
+  if edition.needs_reasons and action.needs_reason() and reason is none { fail Refusal.no_reason }
+  entry = Entry { day, action, reason, edition }
+  @apply(entry)
   @journal.entries.push(entry)
 }
 
-// Makes an entry from an earlier edition again, with the outcome that it had then.
-fn Season.record_old(edit self, entry: Entry, edition: Edition) {
-  claim succeeds
-    == (recording.is_allowed(old self, entry.action, edition)
-      and (edition == :first or recording.is_signed(entry.action, entry.reason)))
-  claim if succeeds {
-    recording.did(old self, self, entry.day, entry.action, edition)
-  }
-
-  claim if succeeds {
-    recording.did_pay(old self, self, entry.day, entry.action, edition)
-  }
-
-  claim if succeeds {
-    recording.did_list(old self, self, entry.day, entry.action, entry.reason)
-  }
-
-  claim entry.action is :deliver(_, _) | :rename(_, _) | :advance(_, _)
-    or identical(@farmers, old @farmers)
-  claim entry.action is :allow(_) or identical(@board.allowances, old @board.allowances)
-  claim entry.action is :merge(_, _, _) or effects.keeps_reasons(old @board, @board)
-  claim entry.action is :merge(_, _, _) or recording.merges_nobody(old self, self)
-  claim entry.action is :advance(_, _) | :merge(_, _, _) or every farm: FarmId {
-    paid_to(@payouts, farm) <= paid_to(old @payouts, farm) + paydays.owed_to(old self, farm)
-  }
-
-  if edition != :first and entry.action.needs_reason() and entry.reason is none {
-    fail Refusal.no_reason
-  }
-
-  @apply(entry, edition)
-  @journal.entries.push(entry)
-  @journal.third_edition_from = @journal.entries.size
-  if edition == :first { @journal.old_entries = @journal.entries.size }
-}
-
-fn Season.apply(edit self, entry: Entry, edition: Edition) {
-  day = entry.day
+fn Season.apply(edit self, entry: Entry) {
+  (day, edition) = (entry.day, entry.edition)
   match entry.action {
     :deliver(farmer, reading) =>
       @board.deliver(day, Delivery { farm: @enroll(farmer, edition), reading })
@@ -373,49 +310,8 @@ fn Season.merge(edit self, day: time.Date, farm: FarmId, into: FarmId, reason: R
   @changes.push(Change { day, what: :merged(Merge { into, names, moved, rounded }), reason })
 }
 
-// Returns none if any entry isn't allowed where it stands.
-pub fn replay(journal: Journal) -> Season? {
-  claim if journal.adds_up_gains and result is some(season) {
-    season.journal == Journal {
-      ..journal,
-      old_entries: journal.old_count(),
-      third_edition_from: journal.third_edition_start(),
-    }
-  }
-
-  var season = Season(journal.title, is_example: journal.is_example)
-  season.journal.taken_back = journal.taken_back
-  season.journal.pay_taken_back = journal.pay_taken_back
-  for done, entry in journal.entries {
-    // The new journal is the saved one so far, with each entry in the edition that it was.
-    invariant if journal.adds_up_gains {
-      season.journal == Journal {
-        ..journal,
-        old_entries: min(done, journal.old_count()),
-        third_edition_from: min(done, journal.third_edition_start()),
-        entries: journal.entries[..done],
-      }
-    }
-
-    season.list_taken_back(place => place == done)
-    if done < journal.old_count() {
-      season.record_old(entry, :first) catch _ { return none }
-      if not journal.adds_up_gains {
-        season.excuse_old_gain(entry) catch _ { return none }
-      }
-    } else if done < journal.third_edition_start() {
-      season.record_old(entry, :second) catch _ { return none }
-    } else {
-      season.record(entry.day, entry.action, reason: entry.reason) catch _ { return none }
-    }
-  }
-
-  season.list_taken_back(place => place >= journal.entries.size)
-  season
-}
-
 // What was taken back has no entry, but is listed among the changes in its turn.
-fn Season.list_taken_back(edit self, is_next: fn(Size) -> Bool) {
+internal fn Season.list_taken_back(edit self, is_next: fn(Size) -> Bool) {
   claim identical(self, Season { ..old self, changes: @changes })
 
   for gone in @journal.pay_taken_back.filter(gone => is_next(gone.place)) {
@@ -424,24 +320,10 @@ fn Season.list_taken_back(edit self, is_next: fn(Size) -> Bool) {
   }
 }
 
-const old_gain = Reason {
-  by: "Coffee Lot Shares",
-  text: "This was allowed before small gains were added up.",
-}
-
-// A weighing that went through at the time still does, since later entries are about the lot that
-// it made. The log of losses then says so.
-fn Season.excuse_old_gain(edit self, entry: Entry) {
-  :weigh(id, _) = entry.action else return
-  if @board.lots[id].status is :held(hold) and hold.step.is_over_only_in_all() {
-    @record_old(Entry { day: entry.day, action: :accept(id, old_gain) }, :first)
-  }
-}
-
 pub Season is StandIn {
-  fn stand_in(self) -> Journal { @journal }
+  fn stand_in(self) -> Saved { Saved.of(self) }
 
-  fn from_stand_in(take journal: Journal) -> Season? { replay(journal) }
+  fn from_stand_in(take saved: Saved) -> Season? { replay(saved.journal()) }
 }
 
 pub Season is Json

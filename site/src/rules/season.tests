@@ -1,8 +1,9 @@
 import random
 import unicode
-import ./amounts { Moisture }
+import ./amounts { Moisture, Reading, ScaleWeight }
 import ./entries { day }
 import ./example { example_season }
+import ./losses { Allowances }
 
 fn deliver(farmer: Words, weight: ScaleWeight = 10.0, moisture: Moisture = 50.0) -> Action {
   :deliver(farmer, Reading { weight, moisture })
@@ -80,9 +81,9 @@ test "a saved season comes back as it was" {
 }
 
 test "a file that goes round a hold isn't loaded" {
-  var journal = copy example_season().journal
-  journal.entries.retain(entry => entry.action is not :accept(_, _))
-  expect json.try_decode<Season>(json.encode(journal)) is none
+  var saved = Saved.of(example_season())
+  saved.entries.retain(entry => entry.action is not :accept(_, _))
+  expect json.try_decode<Season>(json.encode(saved)) is none
 }
 
 test "the example has something in every stage, and one hold" {

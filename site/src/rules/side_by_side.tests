@@ -7,13 +7,16 @@ import ./amounts { Kilos, Percent, Reading, milligrams_per_tenth }
 import ./balances { Balance, ahead_after, balances_of, season_total }
 import ./board { Refusal }
 import ./entries
+import ./journal { Action }
 import ./losses { Allowances, Work }
 import ./lots { Grade, LotId, Portion, Reason, Weighing }
 import ./paydays { Multiple, payday_for }
 import ./payouts { Payout }
 import ./payroll { payments_csv }
 import ./plain_books { Books, Cash, Sold }
-import ./season { Action, Entry, Journal, Season, replay }
+import ./replay { replay }
+import ./saved { Saved, SavedEntry }
+import ./season { Season }
 import ./shares { FarmId }
 import ./taking_back { without_last_entry }
 import ./totals { totals_of }
@@ -48,10 +51,11 @@ fn Clerk.record(edit self, action: Action, is_allowed: Bool) {
   expect is_allowed
 }
 
-// Opens the journal that an earlier release would have saved after this entry.
+// Opens the file that an earlier release would have saved after this entry.
 fn Clerk.record_old(edit self, action: Action, is_allowed: Bool) {
-  entries = @season.journal.entries + [Entry { day: @day, action }]
-  opened = replay(Journal { ..@season.journal, old_entries: none, entries })
+  var saved = Saved { ..Saved.of(@season), signed_changes_from: none }
+  saved.entries.push(SavedEntry { day: @day, action })
+  opened = replay(saved.journal())
   expect (opened is not none) == is_allowed
   if opened is some(season) { @season = season }
 }

@@ -3,9 +3,10 @@
 import time
 import ./board { Refusal }
 import ./changes { Merge }
+import ./journal { Entry, Journal, TakenBack }
 import ./lots { Hold, Lot, Reason }
 import ./payouts { NamedPayout, PayTakenBack, Payout }
-import ./season { Entry, Journal, Season, TakenBack }
+import ./season { Season }
 
 // The lot that the last entry put on hold, if it did.
 pub fn just_held(season: Season) -> Lot? {
@@ -115,8 +116,6 @@ fn named(season: Season, payout: Payout) -> NamedPayout {
 
 fn shortened(take journal: Journal) -> Journal {
   journal.entries.pop()
-  journal.old_entries = journal.old_count()
-  journal.third_edition_from = journal.third_edition_start()
   for edit gone in journal.pay_taken_back { gone.place = min(gone.place, journal.entries.size) }
   journal
 }

@@ -4,9 +4,10 @@ import ./account { account_of }
 import ./amounts { Kilos, Percent, Reading, milligrams_per_tenth }
 import ./balances { balances_of, season_total }
 import ./entries { day }
+import ./journal { Action }
 import ./lots { Lot, Portion, Reason, Weighing }
 import ./payroll { payments_csv }
-import ./season { Action, Season }
+import ./season { Season }
 import ./shares { FarmId }
 import ./totals { totals_of }
 import ./trail { trail_of }
