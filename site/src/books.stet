@@ -13,7 +13,7 @@ import ./rules/names { as_seen }
 import ./rules/paydays { payday_for }
 import ./rules/replay { replay }
 import ./rules/season { Season }
-import ./rules/taking_back
+import ./rules/taking_back { Stake, stake_in, without_last_entry }
 import ./unread
 
 pub const slot_key = "coffee-season"
@@ -21,11 +21,10 @@ pub const slot_key = "coffee-season"
 live store =
   storage.slot(slot_key, example_season(), area: :unsent, on.outside_change: follow_other_tab())
 
-// Two versions are of the same season if none was put in its place between them.
-data Version { journal: Journal, replacements: Int }
+// The season as it was before a change, and why Undo can't go back to it, if it can't.
+data Version { journal: Journal, obstacle: Text? = none }
 
 var history = undo.History<Version>.new(max_steps: 50)
-var replacements = 0
 
 pub live season = @store.value
 pub live board = @season.board
@@ -36,9 +35,7 @@ pub live known_names = in_order(once_each(@farmer_names + paid_names(@season)))
 
 pub live has_own_work = not @season.journal.is_like(example_season().journal)
 pub live is_unreadable = @store.is_unreadable
-pub live just_held = taking_back.just_held(@season)
-pub live just_merged = taking_back.just_merged(@season)
-pub live just_paid = taking_back.just_paid(@season)
+pub live stake = stake_in(@season)
 pub live can_undo = @history.can_undo()
 pub live can_redo = @history.can_redo()
 
@@ -71,7 +68,7 @@ pub fn record(action: Action, day: time.Date? = none, reason: Reason? = none) ->
     return false
   }
 
-  @history.record(Version { journal: before, replacements: @replacements })
+  @history.record(Version { journal: before, obstacle: @stake.map(obstacle_to_removing) })
   unread.look_again()
   true
 }
@@ -84,18 +81,37 @@ pub fn save(season: Season) {
 
 // Puts another season in place of this one, which Undo brings back.
 pub fn open(season: Season) {
-  @history.record(current())
-  @replacements += 1
+  // If all that it adds is a held weighing, going back would end that hold.
+  obstacle = if stake_in(season) is some(:hold(lot))
+      and season.journal.shortened() == @season.journal {
+    some(obstacle_to_removing(:hold(lot)))
+  } else {
+    none
+  }
+
+  @history.record(Version { journal: @season.journal, obstacle })
   save(season)
 }
 
 // Takes back the latest entry, even one from before the page was opened. A held weighing
 // needs a reason, and so does an entry that changed what anyone has been paid.
 pub fn remove_last_entry(reason: Reason? = none) -> Bool {
-  before = current()
-  if not go_to(taking_back.without_last_entry(@season, today(), reason)) { return false }
+  before = Version { journal: @season.journal, obstacle: obstacle_to_bringing_back(@stake) }
+  if not go_to(without_last_entry(@season, today(), reason)) { return false }
   @history.record(before)
   true
+}
+
+table obstacle_to_removing(stake: Stake) -> Text {
+  :hold(_)     => "A held weighing can't be undone. Record a reason, or take it back under Season."
+  :pay(_, _)   => "An advance, a payday or a void can't be undone. Take it back under Season, with a reason."
+  :merge(_, _) => "A merge that moved money can't be undone. Take it back under Season, with a reason."
+}
+
+table obstacle_to_bringing_back(stake: Stake?) -> Text? {
+  some(:pay(_, _))   => "Taking back an advance, a payday or a void can't be undone. Record it again if it was right."
+  some(:merge(_, _)) => "Taking back a merge that moved money can't be undone. Merge them again if it was right."
+  else               => none
 }
 
 type OutOfDate {}
@@ -117,53 +133,24 @@ fn go_to(journal: Journal) -> Bool {
   true
 }
 
-fn current() -> Version {
-  Version { journal: @season.journal, replacements: @replacements }
-}
-
 pub fn undo_last() {
-  var version = current()
+  var version = Version { journal: @season.journal }
   if not @history.undo(edit version) { return }
-  if obstacle_to(version) is some(why) {
-    @history.redo(edit version)
+  if version.obstacle is some(why) {
     toasts.show(why, kind: :warning)
+    @history.redo(edit version)
   } else {
     restore(version, "The last change is undone.")
   }
 }
 
-fn obstacle_to(earlier: Version) -> Text? {
-  if taking_back.would_end_hold(@season, earlier.journal) {
-    return "A held weighing can't be undone. Record a reason, or take it back under Season."
-  }
-
-  if earlier.replacements != @replacements { return none }
-  if taking_back.would_unmerge_pay(@season, earlier.journal) {
-    return "A merge that moved money can't be undone. Take it back under Season, with a reason."
-  }
-
-  if not taking_back.would_change_pay(@season.journal, earlier.journal) { return none }
-  if earlier.journal.entries.last()?.action is some(:merge(_, _, _))
-      and earlier.journal.entries.size > @season.journal.entries.size {
-    return "Taking back a merge that moved money can't be undone. Merge them again if it was right."
-  }
-
-  if earlier.journal.entries.size > @season.journal.entries.size {
-    "Taking back an advance, a payday or a void can't be undone. Record it again if it was right."
-  } else {
-    "An advance, a payday or a void can't be undone. Take it back under Season, with a reason."
-  }
-}
-
 pub fn redo_last() {
-  var version = current()
+  var version = Version { journal: @season.journal }
   if @history.redo(edit version) { restore(version, "The change is back.") }
 }
 
 fn restore(version: Version, news: Str) {
-  if not go_to(version.journal) { return }
-  @replacements = version.replacements
-  toasts.show(news, duration: 2s)
+  if go_to(version.journal) { toasts.show(news, duration: 2s) }
 }
 
 // Undo would now erase the other tab's work, and an open form may be about something that has

@@ -4,7 +4,7 @@ import ./helpers {
   advance, balances, begin_payday, cards, deliver, open_empty_board, open_season, rows, sign,
   take_back,
 }
-import ./rules/entries { day, delivery }
+import ./rules/entries { day, delivery, weighing }
 import ./rules/three_farmers { paid, sold }
 
 with test_tabs
@@ -160,6 +160,22 @@ test "Undo brings back a season that a backup replaced, whatever was paid in eit
   expect balances(tab) == after
 }
 
+test "Undo stops at a backup that only adds a held weighing, and not at one that adds more" {
+  var mine = Season("Test")
+  mine.record(day, delivery("Ana", 100.0))
+  var backup = copy mine
+  adds_more = each(false, true)
+  if adds_more { backup.record(day, delivery("Bea", 100.0)) }
+  backup.record(day, :weigh(0, weighing(:drying, 90.0)))
+
+  tab = open_season(mine, "/")
+  helpers.restore(tab, json.encode(backup))
+  tab.click("Replace it")
+  tab.press("ctrl+z")
+  expect tab.count(css(".hold")) == if adds_more { 0 } else { 1 }
+  expect tab.has_text(css(".toasts"), "A held weighing can't be undone.") == not adds_more
+}
+
 test "a tab that hasn't yet heard of a payday doesn't erase it by going back" {
   set_time_limit(2m)
   tab = open_season(sold(), "/")
@@ -172,6 +188,15 @@ test "a tab that hasn't yet heard of a payday doesn't erase it by going back" {
   expect balances(tab).last() == "All $3,000,000 $3,100,000 $0 $100,000"
   tab.reload()
   expect balances(tab).last() == "All $3,000,000 $3,100,000 $0 $100,000"
+}
+
+test "nor does it by recording something of its own, and then going back past that" {
+  tab = open_season(sold(), "/")
+  deliver(tab, "Eva", "10", "50")
+  tab.store(:unsent, "coffee-season", json.encode(paid()), is_heard: false)
+  deliver(tab, "Flor", "10", "50")
+  for _ in 0..2 { tab.press("ctrl+z") }
+  expect balances(tab)[3..] == ["All $3,000,000 $3,100,000 $0 $100,000"]
 }
 
 test "Undo and taking back still work on entries that there was no room to save" {

@@ -2,13 +2,13 @@
 import locale
 import widgets/toasts
 import ./books
-import ./rules/changes { Merge }
 import ./rules/losses { Allowances, Work }
 import ./rules/lots { Lot }
 import ./rules/merging { Spellings }
 import ./rules/paydays { Amount }
 import ./rules/payouts { Payout }
 import ./rules/shares { FarmId }
+import ./rules/taking_back { Stake }
 
 // Something that a person can do with one lot.
 pub type Task = weigh(Work) | explain | sell | split | combine | inspect | cancel
@@ -24,9 +24,7 @@ pub type Form =
   | rename(FarmId, Text)
   | merge(farm: FarmId, into: FarmId, names: Spellings)
   | void(Size, Payout)
-  | take_back(Lot)
-  | take_back_pay(entries: Size, List<Payout>)
-  | take_back_merge(entries: Size, Merge)
+  | take_back(Stake)
   | about(Lot, Task)
 
 pub var form: Form? = none
@@ -61,15 +59,7 @@ fn changed_under(shown: Form) -> Text? {
       is_still_called(farm, was.dropped) and is_still_called(into, was.kept),
     )
     :void(at, was) => ("That amount was", books.season.payouts.get(at) == was)
-    :take_back(lot) => ("The last entry was", books.just_held == lot)
-    :take_back_pay(entries, payouts) => (
-      "The last entry was",
-      books.season.journal.entries.size == entries and books.just_paid == payouts,
-    )
-    :take_back_merge(entries, merge) => (
-      "The last entry was",
-      books.season.journal.entries.size == entries and books.just_merged == merge,
-    )
+    :take_back(was) => ("The last entry was", books.stake == was)
     :about(lot, _) => ("Lot {lot.tag} was", books.board.lots.get(lot.id) == lot)
   }
 

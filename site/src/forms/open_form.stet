@@ -15,7 +15,7 @@ import ./rename { RenameForm }
 import ./season_files { SeasonFiles }
 import ./sell { SellForm }
 import ./split { SplitForm }
-import ./take_back { TakeBackMerge, TakeBackPay, TakeBackWeighing }
+import ./take_back { TakeBackForm }
 import ./void { VoidForm }
 import ./weigh { WeighForm }
 
@@ -31,9 +31,7 @@ pub view OpenForm() {
       :rename(farm, _) => <RenameForm key={farm} farm={farm}/>
       :merge(farm, into, names) => <MergeForm farm={farm} into={into} names={names}/>
       :void(at, payout) => <VoidForm key={at} at={at} payout={payout}/>
-      :take_back(lot) => <TakeBackWeighing lot={lot}/>
-      :take_back_pay(_, payouts) => <TakeBackPay payouts={payouts}/>
-      :take_back_merge(_, merge) => <TakeBackMerge merge={merge}/>
+      :take_back(stake) => <TakeBackForm stake={stake}/>
       :about(lot, task) => <LotForm key={(lot.id, task)} lot={lot} task={task}/>
     }
   }

@@ -71,13 +71,7 @@ pub view SeasonFiles() {
 }
 
 fn take_back() {
-  if books.just_held is some(lot) { return desk.open(:take_back(lot)) }
-  if not books.just_paid.is_empty() {
-    entries = books.season.journal.entries.size
-    if books.just_merged is some(merge) { return desk.open(:take_back_merge(entries, merge)) }
-    return desk.open(:take_back_pay(entries, books.just_paid))
-  }
-
+  if books.stake is some(stake) { return desk.open(:take_back(stake)) }
   if books.remove_last_entry() { desk.finish("The last entry is taken back.") }
 }
 

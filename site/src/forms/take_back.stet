@@ -2,57 +2,63 @@
 import ../books
 import ../desk
 import ../parts/figures { pesos }
-import ../rules/changes { Merge }
-import ../rules/lots { Lot, Reason }
+import ../rules/lots { Reason }
 import ../rules/payouts { Payout }
+import ../rules/taking_back { Stake }
 import ./signing { SignedForm }
 
-pub view TakeBackWeighing(lot: Lot) {
-  <TakeBackForm
-    what="the weighing of lot {lot.tag}"
-    intro="It's held, so it stays in the log of losses with your reason."
+pub view TakeBackForm(stake: Stake) {
+  live words = words_for(stake)
+
+  fn submit(reason: Reason) {
+    news = "The reason is recorded, and {@words.what} is taken back."
+    if books.remove_last_entry(reason: reason) { desk.finish(news) }
+  }
+
+  <SignedForm
+    title="Take back {@words.what}"
+    intro="{@words.effect} Earlier entries can then be taken back too."
+    accept="Take it back"
+    on.sign={submit(value)}
   />
 }
 
-pub view TakeBackPay(payouts: [Payout]) {
-  live total = pesos(payouts.sum(payout => payout.pesos))
-  live farmers = if payouts is [only] {
+// What the entry was, and what taking it back will do.
+data Wording { what: Text, effect: Text }
+
+const is_kept = "The changes on Losses will keep this with your reason."
+
+fn words_for(stake: Stake) -> Wording {
+  match stake {
+    :hold(lot) => Wording {
+      what: "the weighing of lot {lot.tag}",
+      effect: "It's held, so it stays in the log of losses with your reason.",
+    }
+    :pay(_, payouts) => words_for_pay(payouts)
+    :merge(_, merge) => {
+      (dropped, kept) = (merge.names.dropped, merge.names.kept)
+      total = pesos(merge.moved.sum(payout => payout.counted()))
+      Wording {
+        what: "the merge of {dropped} into {kept}",
+        effect: "They'll be two farmers again, and {total} will count as paid to {dropped} and not to {kept}. {is_kept}",
+      }
+    }
+  }
+}
+
+fn words_for_pay(payouts: [Payout]) -> Wording {
+  total = pesos(payouts.sum(payout => payout.pesos))
+  farmers = if payouts is [only] {
     books.season.name_of(only.farm)
   } else {
     "{payouts.size} farmers"
   }
 
-  live effect = if payouts[0].voided is none {
-    "no longer count as paid"
-  } else {
-    "count as paid again"
+  (what, change) = match payouts[0].last_act() {
+    :paid(:advance) => (Text("an advance"), "no longer count as paid")
+    :paid(:payday(number)) => ("payday {number}", "no longer count as paid")
+    else => (Text("a void"), "count as paid again")
   }
 
-  <TakeBackForm
-    what={payouts[0].last_act()}
-    intro="The {@total} to {@farmers} will {@effect}. The changes on Losses will keep this with your reason."
-  />
-}
-
-pub view TakeBackMerge(merge: Merge) {
-  live total = pesos(merge.moved.sum(payout => payout.counted()))
-
-  <TakeBackForm
-    what="the merge of {merge.names.dropped} into {merge.names.kept}"
-    intro="They'll be two farmers again, and {@total} will count as paid to {merge.names.dropped} and not to {merge.names.kept}. The changes on Losses will keep this with your reason."
-  />
-}
-
-view TakeBackForm(what: Str, intro: Str) {
-  fn submit(reason: Reason) {
-    if not books.remove_last_entry(reason: reason) { return }
-    desk.finish("The reason is recorded, and {what} is taken back.")
-  }
-
-  <SignedForm
-    title="Take back {what}"
-    intro="{intro} Earlier entries can then be taken back too."
-    accept="Take it back"
-    on.sign={submit(value)}
-  />
+  Wording { what, effect: "The {total} to {farmers} will {change}. {is_kept}" }
 }

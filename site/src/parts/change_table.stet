@@ -76,15 +76,10 @@ fn describe(season: Season, what: Changed) -> Text {
     :allowances(_, _) => "Changed allowances"
     :voided(payout) => "Voided for {season.name_of(payout.farm)}: {dated(payout)}"
     :merged(merge) => "Merged {merge.names.dropped} into {merge.names.kept}"
-    :taken_back(gone, _) => {
-      first = gone.lines[0].payout
-      if gone.merge is some(names) {
-        "Merge taken back: {names.dropped} into {names.kept}"
-      } else if first.voided is none {
-        "Taken back: {dated(first)}"
-      } else {
-        "Void taken back: {dated(first)}"
-      }
+    :taken_back(gone, _) => match gone.act() {
+      :paid(_) => "Taken back: {dated(gone.lines[0].payout)}"
+      :voided(_) => "Void taken back: {dated(gone.lines[0].payout)}"
+      :merged(names) => "Merge taken back: {names.dropped} into {names.kept}"
     }
   }
 }
@@ -115,7 +110,7 @@ fn figures_of(season: Season, what: Changed, farm: FarmId?) -> List<Text> {
     :voided(payout) => figures.push(("Amount", pesos(payout.pesos), pesos(0)))
     :merged(merge) => figures = merge_figures(season, merge, farm)
     :taken_back(gone, farms) => {
-      names = gone.merge else return amounts_in(season, gone, farms)
+      :merged(names) = gone.act() else return amounts_in(season, gone, farms)
       for line in gone.lines {
         amount = "{if line.payout.voided is none { "" } else { "void " }}{pesos(line.payout.pesos)}"
         figures.push(("{dated(line.payout)}, {amount}", names.kept, names.dropped))
@@ -148,7 +143,7 @@ fn amounts_in(season: Season, gone: PayTakenBack, farms: Size) -> List<Text> {
   sums = sums_taken_back(season, gone, farms)
   var names = sums.keys()
   locale.sort_by(edit names, name => name)
-  names.map(name => if gone.lines[0].payout.voided is some(given) {
+  names.map(name => if gone.act() is :voided(given) {
     "{name}: {pesos(0)} to {pesos(sums[name].pesos)}. {given.by} had voided it: “{given.text}”"
   } else {
     "{name}: {pesos(sums[name].pesos)} to {pesos(0)}"

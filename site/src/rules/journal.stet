@@ -47,3 +47,10 @@ pub fn Journal.is_like(self, other: Journal) -> Bool { @as_if_new() == other.as_
 fn Journal.as_if_new(self) -> Journal {
   Journal { ..self, entries: @entries.map(entry => Entry { ..entry, edition: current }) }
 }
+
+// It leaves no trace of the last entry. taking_back.stet says when there has to be one.
+pub fn Journal.shortened(take self) -> Journal {
+  @entries.pop()
+  for edit gone in @pay_taken_back { gone.place = min(gone.place, @entries.size) }
+  self
+}

@@ -33,6 +33,14 @@ pub fn Occasion.title(self) -> Text {
   if self is :payday(number) { "Payday {number}" } else { "Advance" }
 }
 
+// What an entry did to some payouts.
+pub type PayAct = paid(Occasion) | voided(Reason) | merged(Spellings)
+
+// What the entry that made or voided this payout did, whichever came last.
+pub fn Payout.last_act(self) -> PayAct {
+  if @voided is some(reason) { :voided(reason) } else { :paid(@occasion) }
+}
+
 // It has the name that its farmer had, since she may be taken back too.
 pub data NamedPayout { name: Words, payout: Payout }
 
@@ -47,10 +55,12 @@ pub data PayTakenBack {
   merge: Spellings? = none,
 } where not lines.is_empty()
 
-pub fn PayTakenBack.was_payday(self, number: Int) -> Bool {
-  first = @lines[0].payout
-  @merge is none and first.occasion == :payday(number) and first.voided is none
+// What the entry had done. It isn't saved, since the rest tells it.
+pub fn PayTakenBack.act(self) -> PayAct {
+  if @merge is some(names) { :merged(names) } else { @lines[0].payout.last_act() }
 }
+
+pub fn PayTakenBack.was_payday(self, number: Int) -> Bool { @act() == :paid(:payday(number)) }
 
 // Every payout is still there as it was, except that one may have been voided, or its farm merged
 // into another. Either takes a `Reason`.
@@ -60,10 +70,4 @@ pub spec fn keeps_payouts(before: [Payout], after: [Payout], part_of: [FarmId]) 
       and (after[at].farm == payout.farm or part_of.get(Int(payout.farm)) == after[at].farm)
       and (payout.voided is none or after[at].voided == payout.voided)
   }
-}
-
-// As in "payday 2", for the entry that left this payout as it is.
-pub fn Payout.last_act(self) -> Text {
-  if @voided is not none { return "a void" }
-  if @occasion is :payday(number) { "payday {number}" } else { "an advance" }
 }

@@ -3,60 +3,46 @@
 import time
 import ./board { Refusal }
 import ./changes { Merge }
-import ./journal { Entry, Journal, TakenBack }
+import ./journal { Journal, TakenBack }
 import ./lots { Hold, Lot, Reason }
 import ./payouts { NamedPayout, PayTakenBack, Payout }
 import ./season { Season }
 
-// The lot that the last entry put on hold, if it did.
-pub fn just_held(season: Season) -> Lot? {
-  :weigh(id, _) = (try season.journal.entries.last()).action else return none
-  if season.board.lots[id].is_held() { season.board.lots[id] } else { none }
+// What a last entry did that can't be removed without a reason. `place` is its position, which
+// tells it from another that's just like it.
+pub type Stake =
+  | hold(Lot)
+  // It made or voided these payouts.
+  | pay(place: Size, payouts: List<Payout>)
+  // It gave some payouts to another farmer.
+  | merge(place: Size, merge: Merge)
+
+// Returns none if the last entry can simply go.
+pub fn stake_in(season: Season) -> Stake? {
+  action = (try season.journal.entries.last()).action
+  (place, payouts) = (season.journal.entries.size - 1, season.payouts)
+  match action {
+    :weigh(id, _) if season.board.lots[id].is_held() => :hold(season.board.lots[id])
+    :advance(_, _) => :pay(place, [payouts[payouts.size - 1]])
+    :payday(payday) => :pay(place, payouts[payouts.size - payday.amounts.size..].list())
+    :void(at, _) => :pay(place, [payouts[at]])
+    :merge(_, _, _) if not last_merge(season).moved.is_empty() => :merge(place, last_merge(season))
+    else => none
+  }
 }
 
-// The merge that the last entry made, if it did.
-pub fn just_merged(season: Season) -> Merge? {
-  if (try season.journal.entries.last()).action is not :merge(_, _, _) { return none }
+fn last_merge(season: Season) -> Merge {
   some(:merged(merge)) =
     season.changes.last_where(it => it.what is :merged(_))?.what else panic("every merge is listed")
   merge
 }
 
-// The payouts that the last entry made, voided or gave to another farmer, if it did.
-pub fn just_paid(season: Season) -> List<Payout> {
-  match season.journal.entries.last()?.action {
-    some(:advance(_, _)) => [season.payouts[season.payouts.size - 1]]
-    some(:payday(payday)) => season.payouts[season.payouts.size - payday.amounts.size..].list()
-    some(:void(at, _)) => [season.payouts[at]]
-    else => just_merged(season)?.moved else []
-  }
-}
-
-// Whether going back to this journal would only remove a held weighing.
-pub fn would_end_hold(season: Season, earlier: Journal) -> Bool {
-  just_held(season) is not none and earlier == shortened(season.journal)
-}
-
-// Whether going back to this journal would only remove a merge that moved some payouts.
-pub fn would_unmerge_pay(season: Season, earlier: Journal) -> Bool {
-  moves_pay(just_merged(season)) and earlier == shortened(season.journal)
-}
-
-fn moves_pay(merge: Merge?) -> Bool { merge is some(made) and not made.moved.is_empty() }
-
-// Whether going back to an earlier journal of the same season would change the record of pay.
-pub fn would_change_pay(journal: Journal, earlier: Journal) -> Bool {
-  journal.entries.filter(is_pay) != earlier.entries.filter(is_pay)
-    or journal.pay_taken_back.size != earlier.pay_taken_back.size
-}
-
-fn is_pay(entry: Entry) -> Bool { entry.action is :advance(_, _) | :payday(_) | :void(_, _) }
-
 pub fn without_last_entry(season: Season, today: time.Date, reason: Reason?) -> Journal {
   spec entries = season.journal.entries
   spec log = season.journal.taken_back
+  spec is_merge = entries.last()?.action is some(:merge(_, _, _))
   spec is_money = entries.last()?.action is some(:advance(_, _) | :payday(_) | :void(_, _))
-    or (just_merged(season) is some(merge) and merge.moved.size > 0)
+    or (is_merge and last_merge(season).moved.size > 0)
   claim if succeeds { result.entries == entries[..max(0, entries.size - 1)] }
   claim if entries.last()?.action is some(:weigh(id, _))
       and season.board.lots[id].status is :held(Hold { day, step, .. }) {
@@ -83,39 +69,43 @@ pub fn without_last_entry(season: Season, today: time.Date, reason: Reason?) -> 
     gone = result.pay_taken_back[kept.size]
     gone.day == today
       and reason == gone.reason
-      and gone.merge == just_merged(season)?.names
-      and gone.lines.map(line => line.payout) == just_paid(season)
+      and if is_merge {
+        gone.merge == last_merge(season).names
+          and gone.lines.map(line => line.payout) == last_merge(season).moved
+      } else {
+        gone.merge is none
+          and stake_in(season) is some(:pay(_, payouts))
+          and gone.lines.map(line => line.payout) == payouts
+      }
   }
 
-  var journal = shortened(season.journal)
-  if just_held(season) is some(lot) and lot.status is :held(Hold { day, step, .. }) {
-    given = reason else fail Refusal.held
-    journal.taken_back.push(TakenBack { day, tag: lot.tag, step, reason: given })
-  }
-
-  merge = just_merged(season)
-  if (season.journal.entries.last() is some(last) and is_pay(last)) or moves_pay(merge) {
-    given = reason else fail Refusal.no_reason
-    lines = just_paid(season).map(payout => named(season, payout))
-    place = journal.entries.size
-    journal.pay_taken_back.push(PayTakenBack {
-      day: today,
-      place,
-      lines,
-      reason: given,
-      merge: merge?.names,
-    })
+  var journal = season.journal.shortened()
+  stake = stake_in(season) else return journal
+  given = reason else fail if stake is :hold(_) { Refusal.held } else { Refusal.no_reason }
+  match stake {
+    :hold(lot) => {
+      :held(Hold { day, step, .. }) = lot.status else panic("only a held lot is at stake")
+      journal.taken_back.push(TakenBack { day, tag: lot.tag, step, reason: given })
+    }
+    :pay(place, payouts) => {
+      lines = named(season, payouts)
+      journal.pay_taken_back.push(PayTakenBack { day: today, place, lines, reason: given })
+    }
+    :merge(place, Merge { moved, names, .. }) => {
+      lines = named(season, moved)
+      journal.pay_taken_back.push(PayTakenBack {
+        day: today,
+        place,
+        lines,
+        reason: given,
+        merge: names,
+      })
+    }
   }
 
   journal
 }
 
-fn named(season: Season, payout: Payout) -> NamedPayout {
-  NamedPayout { name: season.farmers[Int(payout.farm)], payout }
-}
-
-fn shortened(take journal: Journal) -> Journal {
-  journal.entries.pop()
-  for edit gone in journal.pay_taken_back { gone.place = min(gone.place, journal.entries.size) }
-  journal
+fn named(season: Season, payouts: [Payout]) -> List<NamedPayout> {
+  payouts.map(payout => NamedPayout { name: season.farmers[Int(payout.farm)], payout })
 }
