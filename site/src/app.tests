@@ -1,5 +1,8 @@
 import test_tabs { css, open_tab }
-import ./helpers { correct_name, deliver, open_empty_board, open_season, weigh }
+import ./helpers {
+  advance, balances, begin_payday, cards, correct_name, deliver, grade, open_empty_board,
+  open_season, open_sheet, record_payday, rows, sheet, weigh,
+}
 import ./rules/three_farmers { sold_in_halves }
 
 with test_tabs
@@ -54,6 +57,60 @@ test "a season goes from two deliveries to a statement" {
   expect tab.texts(css("td strong")) == ["$666,667", "$333,333"]
   tab.click("Bea")
   expect tab.texts(css(".outcome dd")) == ["24.6 kg", "0.0 kg", "5.4 kg", "0.0 kg"]
+}
+
+test "the README's example runs as it's written" {
+  set_time_limit(3m)
+  tab = open_tab("/")
+  tab.click("Start your own")
+  tab.type("Name", "My harvest")
+  tab.click("Start the season")
+  for (farmer, weight, moisture, dry) in [
+    ("Ana", "120", "45", "66.0"), ("Bea", "110", "60", "44.0"),
+  ] {
+    tab.click("New delivery")
+    tab.type("Farmer", farmer)
+    tab.type("Weight", weight)
+    tab.type("Moisture", moisture)
+    expect tab.texts(css("dialog .preview strong")) == ["{dry} kg of dry coffee"]
+    tab.click("Add to the board")
+  }
+
+  for button in ["More for lot 1", "Combine…", "Add lot 2", "Combine"] { tab.click(button) }
+  expect cards(tab, "receiving") == ["Lot 1 230.0 kg"]
+  expect tab.texts(css(".owners li")) == ["Ana 60.0%", "Bea 40.0%"]
+  for (verb, weight, figures) in [
+    ("Dry", "125", "Coffee 125.0 kg Water, expected 105.0 kg Unexplained 0.0 kg"),
+    (
+      "Hull",
+      "102.5",
+      "Coffee 102.5 kg Water, expected 0.0 kg Husk, expected 22.5 kg Unexplained 0.0 kg",
+    ),
+  ] {
+    tab.click("{verb}: lot 1")
+    tab.type("Weight", weight)
+    tab.type("Moisture", "12")
+    expect tab.texts(css("dialog dt, dialog dd")).join(" ") == figures
+    tab.click("Record")
+  }
+
+  grade(tab, 1, "102.5")
+  tab.click("Sell: lot 1")
+  tab.type("Buyer", "Roaster")
+  tab.type("Proceeds", "3,000,000")
+  expect rows(tab, "dialog")
+    == ["Ana | 54.1 kg | 60.0% | $1,800,000", "Bea | 36.1 kg | 40.0% | $1,200,000"]
+  tab.click("Record the sale")
+
+  advance(tab, "Bea", "200,000")
+  begin_payday(tab)
+  expect record_payday(tab)
+    == ["Ana | $1,800,000 | $1,800,000", "Bea | $1,000,000 | $1,000,000", "$2,800,000"]
+  open_sheet(tab, 1)
+  expect sheet(tab) == ["Ana $1,800,000", "Bea $1,000,000", "Total $2,800,000"]
+  expect balances(tab).last() == "All $3,000,000 $3,000,000 $0 $0"
+  tab.click("Losses")
+  expect rows(tab, "main").size == 3
 }
 
 test "every screen fits a phone" {
